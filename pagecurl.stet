@@ -1,0 +1,3 @@
+// Draws the pages of a picture book as they curl and turn.
+
+pub module
