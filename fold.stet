@@ -1,0 +1,64 @@
+// Finds the cylinder that a dragged page rolls around.
+//
+// Seen from above, the cylinder's axis is a line across the page. A point's *depth* is its distance
+// past that line, toward the lifted corner. Paper at a negative depth lies flat. The next pi *
+// radius of it goes around the cylinder, and the rest lies face down on top, heading back the other
+// way.
+
+import math { pi }
+import ./sheet { Point, Sheet }
+
+// Lengths and directions are fixed-point numbers, in which this is 1.
+pub const one = 1 << 16
+
+// The cylinder's largest radius, in page widths.
+pub type Roundness = F64 where 0.0 <= it <= 0.25
+pub type Direction = Int where -one <= it <= one
+pub type Radius = Int where one / 64 <= it <= 4096 * one
+
+pub type Fold {
+  pub readonly sheet: Sheet,
+  // The unit vector along which depth grows.
+  pub readonly normal_x: Direction,
+  pub readonly normal_y: Direction,
+  // How far the axis is from the top of the spine.
+  pub readonly offset: Int where 0 <= it <= 1 << 32,
+  pub readonly radius: Radius,
+}
+  // No point of the spine is lifted, and the fold leans away from the facing page.
+  claim every y in 0..=@sheet.height { @normal_y * y <= @offset }
+  claim if @sheet.corner.is_right { @normal_x >= 0 } else { @normal_x <= 0 }
+
+// The depth of a point whose coordinates are whole pixels of the frame.
+pub fn Fold.depth(self, x: Int, y: Int) -> Int {
+  @normal_x * (x - @sheet.width) + @normal_y * y - @offset
+}
+
+// Returns the fold that brings the corner to `held`, which is within its reach. Returns none if the
+// corner has moved too little to see, or to have a direction.
+pub fn Fold.find(sheet: Sheet, held: Point, roundness: Roundness) -> Fold? {
+  home = sheet.home()
+  pulled = home.distance_to(held)
+  if pulled < 1.0 / 16.0 { return none }
+
+  outward = fixed((home.x - held.x).abs() / pulled).to_int_clamped(0, one)
+  normal_x = if sheet.corner.is_right { outward } else { -outward }
+  normal_y = fixed((home.y - held.y) / pulled).to_int_clamped(-one, one)
+
+  // The roll grows as the page lifts and shrinks as it lands, so that neither end of a turn jumps.
+  // Dividing by more than pi leaves enough paper to get the corner over the top.
+  room = min(pulled, held.distance_to(sheet.landing())) / 4.0
+  radius = fixed(min(room, roundness * F64(sheet.width))).to_int_clamped(one / 64, 4096 * one)
+
+  // A sharp crease would be halfway between the corner and its home. The roll uses up paper, so its
+  // axis is nearer the spine.
+  crease = F64(normal_x) * ((home.x + held.x) / 2.0 - F64(sheet.width))
+    + F64(normal_y) * (home.y + held.y) / 2.0
+  wanted = (crease - F64(radius) * pi / 2.0).round()
+
+  // The axis stops at the spine. When the paper is that taut, the corner trails the finger.
+  offset = wanted.to_int_clamped(max(0, normal_y * sheet.height), 1 << 32)
+  Fold { sheet, normal_x, normal_y, offset, radius }
+}
+
+fn fixed(number: F64) -> F64 { (number * F64(one)).round() }
