@@ -28,6 +28,7 @@ pub type Fold {
   // No point of the spine is lifted, and the fold leans away from the facing page.
   claim every y in 0..=@sheet.height { @normal_y * y <= @offset }
   claim if @sheet.corner.is_right { @normal_x >= 0 } else { @normal_x <= 0 }
+  claim @normal_x != 0 or @normal_y != 0
 
 // The depth of a point whose coordinates are whole pixels of the frame.
 pub fn Fold.depth(self, x: Int, y: Int) -> Int {
@@ -37,6 +38,8 @@ pub fn Fold.depth(self, x: Int, y: Int) -> Int {
 // Returns the fold that brings the corner to `held`, which is within its reach. Returns none if the
 // corner has moved too little to see, or to have a direction.
 pub fn Fold.find(sheet: Sheet, held: Point, roundness: Roundness) -> Fold? {
+  require held.x.is_finite(), held.y.is_finite()
+
   home = sheet.home()
   pulled = home.distance_to(held)
   if pulled < 1.0 / 16.0 { return none }
@@ -44,6 +47,7 @@ pub fn Fold.find(sheet: Sheet, held: Point, roundness: Roundness) -> Fold? {
   outward = fixed((home.x - held.x).abs() / pulled).to_int_clamped(0, one)
   normal_x = if sheet.corner.is_right { outward } else { -outward }
   normal_y = fixed((home.y - held.y) / pulled).to_int_clamped(-one, one)
+  if normal_x == 0 and normal_y == 0 { panic("a unit vector isn't zero") }
 
   // The roll grows as the page lifts and shrinks as it lands, so that neither end of a turn jumps.
   // Dividing by more than pi leaves enough paper to get the corner over the top.

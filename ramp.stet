@@ -1,0 +1,50 @@
+// Runs of columns, and the quantities that change by a fixed step along a row.
+
+pub data Span { start: Int, end: Int } where start <= end
+
+pub fn Span.has(self, x: Int) -> Bool { @start <= x < @end }
+pub fn Span.is_empty(self) -> Bool { @start == @end }
+
+// The parts of this span that are before and after `hole`. Either may be empty.
+pub fn Span.around(self, hole: Span) -> [Span; 2] {
+  claim every x: Int {
+    (result[0].has(x) or result[1].has(x)) == (@has(x) and not hole.has(x))
+  }
+
+  claim result[0].end <= result[1].start
+
+  [
+    Span { start: @start, end: hole.start.clamp(@start, @end) },
+    Span { start: hole.end.clamp(@start, @end), end: @end },
+  ]
+}
+
+pub data Ramp { start: Int, step: Int }
+
+pub fn Ramp.at(self, x: Int) -> Int { @start + @step * x }
+
+// The columns of `span` at which the ramp is under `limit`.
+pub fn Ramp.below(self, limit: Int, span: Span) -> Span {
+  claim span.start <= result.start and result.end <= span.end
+  claim every x in span.start..span.end { result.has(x) == (@start + @step * x < limit) }
+
+  if @step > 0 {
+    Span { ..span, end: (limit - @start).ceil_div(@step).clamp(span.start, span.end) }
+  } else if @step < 0 {
+    Span { ..span, start: ((@start - limit).floor_div(-@step) + 1).clamp(span.start, span.end) }
+  } else {
+    if @start < limit { span } else { Span { ..span, end: span.start } }
+  }
+}
+
+// The columns of `span` at which the ramp is `limit` or more.
+pub fn Ramp.at_least(self, limit: Int, span: Span) -> Span {
+  claim span.start <= result.start and result.end <= span.end
+  claim every x in span.start..span.end { result.has(x) == (@start + @step * x >= limit) }
+
+  Ramp { start: -@start, step: -@step }.below(1 - limit, span)
+}
+
+pub fn Ramp.between(self, low: Int, high: Int, span: Span) -> Span {
+  @below(high, @at_least(low, span))
+}
