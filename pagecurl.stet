@@ -2,13 +2,18 @@
 
 pub module
 
-import ./render
+import ./fold { Fold }
+import ./render { Pages }
+import ./sheet { Sheet }
 import ./picture
 
 pub type Side = picture.Side
 
 pub type Picture = picture.Picture
 pub type BadPicture = picture.BadPicture
+pub type Point = sheet.Point
+pub type Corner = sheet.Corner
+pub type Roundness = fold.Roundness
 pub type BadBook = no_pages | odd_page_count | page_differs_in_size(Int)
 
 BadBook is Shown {
@@ -21,6 +26,26 @@ BadBook is Shown {
   }
 }
 
+pub type Refusal = not_finite | no_page_to_turn | another_corner_is_lifted
+
+Refusal is Shown {
+  fn text(self) -> Text {
+    match self {
+      :not_finite => "a position or a speed must be a finite number"
+      :no_page_to_turn => "there's no page to turn on that side"
+      :another_corner_is_lifted => "another corner is still in the air"
+    }
+  }
+}
+
+pub data Options {
+  // The radius of the roll at its largest, in page widths.
+  roundness: Roundness = 0.1,
+}
+
+// A corner that's off the book.
+type Lift { corner: Corner, at: Point }
+
 // The open book, as rows of pixels from the top. The spine is in the middle.
 pub data Frame { width: Int, height: Int, pixels: [u32] }
 
@@ -30,14 +55,17 @@ pub type Book {
   pub readonly pages: List<Picture>,
   // The book is open at pages[2 * spread] and pages[2 * spread + 1].
   pub readonly spread: Size = 0,
+  pub readonly options: Options,
+  lift: Lift? = none,
   pixels: List<u32>,
 }
   claim 2 * @spread + 1 < @pages.size
+  claim if @lift is some(lift) { has_sheet(@pages.size, @spread, lift.corner) }
   claim every page in @pages { page.width == @page_width and page.height == @page_height }
   claim @pixels.size == 2 * (@page_width * @page_height)
 
 // Opens a book at its first two pages. They go left, right, left, right, and so on.
-pub fn Book.new(take pages: List<Picture>) -> Book fails BadBook {
+pub fn Book.new(take pages: List<Picture>, options: Options = Options {}) -> Book fails BadBook {
   claim if succeeds { identical(result.pages, old pages) and result.spread == 0 }
 
   if pages.is_empty() { fail BadBook.no_pages }
@@ -48,14 +76,65 @@ pub fn Book.new(take pages: List<Picture>) -> Book fails BadBook {
     fail BadBook.page_differs_in_size(index)
   }
 
-  Book { page_width, page_height, pages, pixels: List.filled(2 * (page_width * page_height), 0) }
+  Book {
+    page_width,
+    page_height,
+    pages,
+    options,
+    pixels: List.filled(2 * (page_width * page_height), 0),
+  }
+}
+
+pub fn Book.is_at_rest(self) -> Bool { @lift is none }
+
+// Whether there's a page to turn by that corner. The first and last pages are fixed to the covers.
+pub fn Book.can_turn(self, corner: Corner) -> Bool { has_sheet(@pages.size, @spread, corner) }
+
+fn has_sheet(page_count: Size, spread: Size, corner: Corner) -> Bool {
+  if corner.is_right { 2 * spread + 3 < page_count } else { spread > 0 }
+}
+
+// Brings a corner as near to `finger` as the spine allows, picking it up if it isn't held yet.
+pub fn Book.drag(edit self, corner: Corner, finger: Point) fails Refusal {
+  claim if fails { identical(self, old self) }
+  claim @spread == old @spread
+
+  if not (finger.x.is_finite() and finger.y.is_finite()) { fail :not_finite }
+  if @lift is some(lift) and lift.corner != corner { fail :another_corner_is_lifted }
+  if not @can_turn(corner) { fail :no_page_to_turn }
+  @lift = Lift { corner, at: @sheet(corner).within_reach(finger) }
+}
+
+fn Book.sheet(self, corner: Corner) -> Sheet {
+  Sheet { width: @page_width, height: @page_height, corner }
+}
+
+fn Book.fold(self) -> Fold? {
+  lift = try @lift
+  Fold.find(@sheet(lift.corner), lift.at, @options.roundness)
 }
 
 // Brings the frame up to date.
 pub fn Book.draw(edit self) {
-  claim render.shows(@frame().pixels, @pages[2 * @spread], @pages[2 * @spread + 1])
+  claim if @is_at_rest() {
+    render.shows(@frame().pixels, @pages[2 * @spread], @pages[2 * @spread + 1])
+  }
 
-  render.paint_at_rest(edit @pixels, @pages[2 * @spread], @pages[2 * @spread + 1])
+  if @fold() is some(folded) {
+    render.paint_folded(edit @pixels, turning_pages(@pages, @spread, folded.sheet.corner), folded)
+  } else {
+    render.paint_at_rest(edit @pixels, @pages[2 * @spread], @pages[2 * @spread + 1])
+  }
+}
+
+fn turning_pages(pages: [Picture], spread: Size, corner: Corner) -> Pages {
+  (front, onward) = if corner.is_right { (2 * spread + 1, 1) } else { (2 * spread, -1) }
+  Pages {
+    facing: pages[front - onward],
+    front: pages[front],
+    back: pages[front + onward],
+    next: pages[front + 2 * onward],
+  }
 }
 
 // Lends the frame, as the last `draw` left it.

@@ -14,3 +14,43 @@ test "a new book shows its first two pages, pixel for pixel" {
   expect (drawn.width, drawn.height) == (2 * pages[0].width, pages[0].height)
   expect drawn.pixels == side_by_side(pages[0], pages[1])
 }
+
+test "a drag shows the facing page, the front, the back and the next page, in that order" {
+  var book = Book.new([10, 20, 30, 40].map(alpha => tinted(100, 50, u32(alpha))))
+  book.drag(:bottom_right, Point { x: 140.0, y: 50.0 })
+  book.draw()
+  var seen = book.frame().pixels[..200].map(pixel => pixel >> 24)
+  seen.retain(alpha => alpha % 10 == 0)
+  seen.dedup()
+  expect seen == [10, 20, 30, 40]
+}
+
+// Lighting leaves alpha alone, so it tells which page a pixel came from.
+fn tinted(width: Int, height: Int, alpha: u32) -> Picture {
+  Picture.new(width, height, List.filled(width * height, (alpha << 24) | 0xff_ffff))
+}
+
+test "a drag that makes no sense is refused" {
+  var book = Book.new(noisy_pages(8, 8, 4))
+  middle = Point { x: 8.0, y: 4.0 }
+  expect book.drag(:top_left, middle) fails :no_page_to_turn
+  expect book.drag(:top_right, Point {
+    x: each(F64.nan(), F64.infinity()),
+    y: 0.0,
+  }) fails :not_finite
+
+  expect book.is_at_rest()
+  book.drag(:top_right, middle)
+  expect book.drag(:bottom_right, middle) fails :another_corner_is_lifted
+}
+
+test "a corner that's dragged back home leaves the pages exact" {
+  pages = noisy_pages(20, 10, 4)
+  var book = Book.new(pages)
+  for x in [5.0, 40.0] {
+    book.drag(:bottom_right, Point { x, y: 10.0 })
+    book.draw()
+  }
+
+  expect book.frame().pixels == side_by_side(pages[0], pages[1])
+}

@@ -5,6 +5,10 @@ pub data Span { start: Int, end: Int } where start <= end
 pub fn Span.has(self, x: Int) -> Bool { @start <= x < @end }
 pub fn Span.is_empty(self) -> Bool { @start == @end }
 
+pub fn Span.within(self, other: Span) -> Span {
+  Span { start: @start.clamp(other.start, other.end), end: @end.clamp(other.start, other.end) }
+}
+
 // The parts of this span that are before and after `hole`. Either may be empty.
 pub fn Span.around(self, hole: Span) -> [Span; 2] {
   claim every x: Int {

@@ -1,6 +1,17 @@
 // Paints the open book into a frame, which is two pages wide.
 
+import ./fold { Fold, one }
+import ./paint
 import ./picture { Picture }
+import ./ramp { Span }
+import ./row { Row }
+
+// The four pictures that a turn shows. `front` and `back` are the two sides of the turning sheet.
+pub data Pages { facing: read Picture, front: read Picture, back: read Picture, next: read Picture }
+
+// The rows that one core paints at a time. Neighboring rows read much the same paper, so they share
+// a cache.
+const band_height = 32
 
 // Whether `frame` is exactly the two pictures, side by side.
 pub spec fn shows(frame: [u32], left: Picture, right: Picture) -> Bool {
@@ -29,4 +40,40 @@ pub fn paint_at_rest(edit frame: [u32], left: Picture, right: Picture) {
     frame[start..start + width].copy_from(left.row(y))
     frame[start + width..start + 2 * width].copy_from(right.row(y))
   }
+}
+
+pub fn paint_folded(edit frame: [u32], pages: Pages, fold: Fold) {
+  require frame.size == 2 * (fold.sheet.width * fold.sheet.height)
+
+  width = 2 * fold.sheet.width
+  frame.parallel_chunks(band_height * width, (start, edit band) => {
+    for i in 0..band.size / width {
+      paint_row(edit band.chunk(i, width), pages, fold, start / width + i)
+    }
+  })
+}
+
+// Paints from the bottom layer up, and skips what the flap is sure to hide.
+fn paint_row(edit out: [u32], pages: Pages, fold: Fold, y: Int) {
+  sheet = fold.sheet
+  row = Row.of(fold, y)
+  hidden = row.flap.on_page(sheet, -one / 2, row.reversed)
+
+  for span in row.flat.around(hidden) {
+    copy_page(edit out, span, pages.facing.row(y), sheet.width - sheet.left_edge())
+    copy_page(edit out, span, pages.front.row(y), sheet.left_edge())
+  }
+
+  for span in [row.curled, row.revealed] {
+    copy_page(edit out, span, pages.next.row(y), sheet.left_edge())
+  }
+
+  paint.flap(edit out, hidden, row.flap, pages.back)
+  for span in row.reversed.around(hidden) { paint.flap_edge(edit out, span, row.flap, pages.back) }
+}
+
+// Copies the part of `span` that's on a page, given a row of that page and the column of its edge.
+fn copy_page(edit out: [u32], span: Span, page_row: [u32], left_edge: Int) {
+  Span { start, end } = span.within(Span { start: left_edge, end: left_edge + page_row.size })
+  out[start..end].copy_from(page_row[start - left_edge..end - left_edge])
 }

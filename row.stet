@@ -69,7 +69,6 @@ fn arc(fold: Fold, angle: F64) -> Int {
 // Follows the point that's `ahead - mirrors * depth` along the fold's normal from each pixel. One
 // mirror takes a pixel to the axis, and two take it to its reflection.
 fn track(fold: Fold, y: Int, ahead: Int, mirrors: Int) -> Track {
-  page_left = if fold.sheet.corner.is_right { fold.sheet.width } else { 0 }
   moved = Ramp {
     start: ahead - mirrors * depth_along(fold, y).start,
     step: -mirrors * fold.normal_x,
@@ -77,7 +76,7 @@ fn track(fold: Fold, y: Int, ahead: Int, mirrors: Int) -> Track {
 
   Track {
     x: Ramp {
-      start: one / 2 - page_left * one + times(fold.normal_x, moved.start),
+      start: one / 2 - fold.sheet.left_edge() * one + times(fold.normal_x, moved.start),
       step: one + times(fold.normal_x, moved.step),
     },
     y: Ramp {

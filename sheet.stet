@@ -18,6 +18,11 @@ pub table Corner | is_right: Bool | is_bottom: Bool {
 // A page of the given size, picked up by one corner. The spine is at x == width.
 pub data Sheet { width: Side, height: Side, corner: Corner }
 
+// The left edge of the turning page, before it's lifted.
+internal fn Sheet.left_edge(self) -> Int {
+  if @corner.is_right { @width } else { 0 }
+}
+
 // Where the corner lies before the turn.
 pub fn Sheet.home(self) -> Point {
   Point {

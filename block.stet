@@ -1,0 +1,94 @@
+// Works on sixteen neighboring pixels at once. Each loop over `lanes` becomes vector instructions.
+
+import ./fold { one }
+import ./picture { Picture, max_side }
+import ./ramp { Ramp, Span }
+
+pub const lanes = 16
+
+// A share, in 256ths.
+pub type Weight = u32 where it <= 256
+pub type Pixels = [u32; lanes]
+
+// Positions or distances, in pixels.
+pub type Lengths = [F32; lanes]
+
+// These leave room for a block's last lane in 32 bits. A span never strays that far from the page.
+type Start = i32 where -32_700 * one <= it <= 32_700 * one
+type Step = i32 where -2 * one <= it <= 2 * one
+
+// Replaces each block of `span` by what `paint` makes of its first column and its pixels. The last
+// block may be padded, and its extra lanes are thrown away.
+pub inline fn repaint(edit row: [u32], span: Span, paint: fn(Int, Pixels) -> Pixels) {
+  require 0 <= span.start, span.end <= row.size
+
+  var x = span.start
+  while x < span.end {
+    count = min(lanes, span.end - x)
+    var under = [u32(0); lanes]
+    if count == lanes {
+      for k in 0..lanes { under[k] = row[x + k] }
+    } else {
+      var padded = [u32(0); lanes]
+      padded[..count].copy_from(row[x..x + count])
+      under = copy padded
+    }
+
+    painted = paint(x, under)
+    if count == lanes {
+      for k in 0..lanes { row[x + k] = painted[k] }
+    } else {
+      row[x..x + count].copy_from(painted[..count])
+    }
+
+    x += count
+  }
+}
+
+// Steps along a ramp from column `x`.
+pub inline fn steps(ramp: Ramp, x: Int) -> Lengths {
+  start: Start = i32(ramp.at(x))
+  step: Step = i32(ramp.step)
+  var lengths = [F32(0); lanes]
+  for k in 0..lanes { lengths[k] = F32(start + step * i32(k)) * (1.0 / F32(one)) }
+  lengths
+}
+
+// The nearest weight to a share of 0 to 1. Anything beyond counts as none or all.
+pub inline fn weight(share: F32) -> Weight { u32((share * 256.0 + 0.5).to_int_clamped(0, 256)) }
+
+// Goes from `a` to `b`. Each product holds two channels, with a spare byte above each.
+pub inline fn mix(a: u32, b: u32, share: Weight) -> u32 {
+  even = (a & 0xff_00ff) * (256 - share) + (b & 0xff_00ff) * share + 0x80_0080
+  odd = ((a >> 8) & 0xff_00ff) * (256 - share) + ((b >> 8) & 0xff_00ff) * share + 0x80_0080
+  ((even >> 8) & 0xff_00ff) | (odd & 0xff00_ff00)
+}
+
+// Reads a picture between its pixels. Past an edge, it gets the pixel that's on the edge.
+pub inline fn sample(picture: Picture, x: Lengths, y: Lengths) -> Pixels {
+  (last_x, last_y) = (u32(picture.width - 1), u32(picture.height - 1))
+  stride = u32(picture.width)
+  pixels = picture.pixels[..]
+  var sampled = [u32(0); lanes]
+  for k in 0..lanes {
+    across = min(subpixel(x[k]), last_x * 256)
+    down = min(subpixel(y[k]), last_y * 256)
+    left = across >> 8
+    right = min(left + 1, last_x)
+    above = (down >> 8) * stride
+    below = min((down >> 8) + 1, last_y) * stride
+    sampled[k] = mix(
+      mix(pixels[above + left], pixels[above + right], across & 255),
+      mix(pixels[below + left], pixels[below + right], across & 255),
+      down & 255,
+    )
+  }
+
+  sampled
+}
+
+// Counts 256ths from the first pixel's center, to the nearest. The limits are constants because
+// the conversion is only vectorized then.
+inline fn subpixel(position: F32) -> u32 {
+  u32((position * 256.0 - 127.5).to_int_clamped(0, max_side * 256))
+}

@@ -1,0 +1,62 @@
+// A slow renderer that decides each pixel by itself, with no spans, blocks or packed channels.
+
+import ./fold { Fold }
+import ./render { Pages }
+import ./picture { Picture }
+import ./row { Row, Track }
+
+pub fn frame(pages: Pages, fold: Fold) -> List<u32> {
+  var pixels = List<u32>()
+  for y in 0..fold.sheet.height {
+    row = Row.of(fold, y)
+    for x in 0..2 * fold.sheet.width { pixels.push(pixel(pages, fold, row, x, y)) }
+  }
+
+  pixels
+}
+
+fn pixel(pages: Pages, fold: Fold, row: Row, x: Int, y: Int) -> u32 {
+  width = fold.sheet.width
+  at = y * width + x % width
+  if row.depth.at(x) >= 0 { return pages.next.pixels[at] }
+
+  page = if (x >= width) == fold.sheet.corner.is_right { pages.front } else { pages.facing }
+  (across, down) = position(row.flap, x)
+  mix(page.pixels[at], sample(pages.back, F32(width) - across, down), cover(page, across, down))
+}
+
+fn length(fixed: Int) -> F32 { F32(fixed) / 65_536.0 }
+
+fn position(track: Track, x: Int) -> (F32, F32) { (length(track.x.at(x)), length(track.y.at(x))) }
+
+fn in_256ths(share: F32) -> Int { (share * 256.0 + 0.5).to_int_clamped(0, 256) }
+
+fn cover(page: Picture, x: F32, y: F32) -> Int {
+  in_256ths(min(min(x, F32(page.width) - x), min(y, F32(page.height) - y)) + 0.5)
+}
+
+pub fn mix(a: u32, b: u32, share: Int) -> u32 {
+  var mixed = 0
+  for shift in 0..32 by 8 {
+    channel =
+      (((Int(a) >> shift) & 255) * (256 - share) + ((Int(b) >> shift) & 255) * share + 128) / 256
+    mixed += channel << shift
+  }
+
+  u32(mixed)
+}
+
+fn sample(page: Picture, x: F32, y: F32) -> u32 {
+  across = (x * 256.0 - 127.5).to_int_clamped(0, (page.width - 1) * 256)
+  down = (y * 256.0 - 127.5).to_int_clamped(0, (page.height - 1) * 256)
+  (left, top) = (across / 256, down / 256)
+  mix(
+    mix(nearest(page, left, top), nearest(page, left + 1, top), across % 256),
+    mix(nearest(page, left, top + 1), nearest(page, left + 1, top + 1), across % 256),
+    down % 256,
+  )
+}
+
+fn nearest(page: Picture, x: Int, y: Int) -> u32 {
+  page.pixels[min(y, page.height - 1) * page.width + min(x, page.width - 1)]
+}
