@@ -64,6 +64,13 @@ pub inline fn mix(a: u32, b: u32, share: Weight) -> u32 {
   ((even >> 8) & 0xff_00ff) | (odd & 0xff00_ff00)
 }
 
+// Takes `shade` of a pixel's light away, and leaves its alpha.
+pub inline fn darken(pixel: u32, shade: Weight) -> u32 {
+  even = (pixel & 0xff_00ff) * (256 - shade) + 0x80_0080
+  middle = (pixel & 0xff00) * (256 - shade) + 0x8000
+  (pixel & 0xff00_0000) | ((even >> 8) & 0xff_00ff) | ((middle >> 8) & 0xff00)
+}
+
 // Reads a picture between its pixels. Past an edge, it gets the pixel that's on the edge.
 pub inline fn sample(picture: Picture, x: Lengths, y: Lengths) -> Pixels {
   (last_x, last_y) = (u32(picture.width - 1), u32(picture.height - 1))

@@ -1,10 +1,13 @@
 // The inner loops, which each paint one kind of span.
 
+import math { pi }
 import cpu/simd
-import ./block { Lengths, Pixels, Weight, lanes, mix, repaint, sample, steps, weight }
+import ./block { Lengths, Pixels, Weight, darken, lanes, mix, repaint, sample, steps, weight }
+import ./curves { table_steps }
+import ./fold { Fold, one }
 import ./picture { Picture }
 import ./ramp { Span }
-import ./row { Track }
+import ./row { Row, Track }
 
 // Paints a span that the flap covers completely.
 pub simd fn flap(edit out: [u32], span: Span, track: Track, back: Picture) {
@@ -30,6 +33,60 @@ pub simd fn flap_edge(edit out: [u32], span: Span, track: Track, back: Picture) 
     pixels
   })
 }
+
+// Paints the cylinder over the next page. Its lower half shows the front of the sheet, wherever
+// the upper half doesn't cover that with the back.
+pub simd fn curl(edit out: [u32], row: Row, fold: Fold, front: Picture, back: Picture) {
+  simd.enable_gathers()
+  radius = F32(fold.radius) / F32(one)
+  steps_per_pixel = F32(table_steps) / radius
+  (normal_x, normal_y) = (F32(fold.normal_x) / F32(one), F32(fold.normal_y) / F32(one))
+
+  repaint(edit out, row.curled, (column, under) => {
+    depth = steps(row.depth, column)
+    axis_x = steps(row.axis.x, column)
+    axis_y = steps(row.axis.y, column)
+
+    var entries = [u32(0); lanes]
+    for k in 0..lanes {
+      entries[k] = curves.cylinder[table_index(depth[k] * steps_per_pixel)]
+    }
+
+    var lower_x = [F32(0); lanes], lower_y = [F32(0); lanes]
+    var upper_x = [F32(0); lanes], upper_y = [F32(0); lanes]
+    for k in 0..lanes {
+      lower = radius * curves.angle(entries[k])
+      upper = radius * F32(pi) - lower
+      (lower_x[k], lower_y[k]) = (axis_x[k] + normal_x * lower, axis_y[k] + normal_y * lower)
+      (upper_x[k], upper_y[k]) = (axis_x[k] + normal_x * upper, axis_y[k] + normal_y * upper)
+    }
+
+    var paper = sample_back(back, upper_x, upper_y), gaps: u32 = 0
+    for k in 0..lanes {
+      paper[k] = darken(paper[k], curves.outside_shade(entries[k]))
+      gaps |= 256 - cover(back, upper_x[k], upper_y[k])
+    }
+
+    // Along most of the roll the back hides the front, which then needn't be read.
+    if gaps != 0 {
+      inside = sample(front, lower_x, lower_y)
+      for k in 0..lanes {
+        shaded = darken(inside[k], curves.inside_shade(entries[k]))
+        paper[k] = mix(shaded, paper[k], cover(back, upper_x[k], upper_y[k]))
+      }
+    }
+
+    for k in 0..lanes {
+      outline = weight(radius + 0.5 - depth[k])
+      paper[k] = mix(under[k], paper[k], min(outline, cover(front, lower_x[k], lower_y[k])))
+    }
+
+    paper
+  })
+}
+
+// The nearest entry of a curve table. Past its end, the last entry holds.
+inline fn table_index(position: F32) -> Int { (position + 0.5).to_int_clamped(0, table_steps) }
 
 // Reads what's printed behind the given positions on the front.
 inline fn sample_back(back: Picture, x: Lengths, y: Lengths) -> Pixels {

@@ -1,5 +1,7 @@
 // A slow renderer that decides each pixel by itself, with no spans, blocks or packed channels.
 
+import math { pi }
+import ./curves
 import ./fold { Fold }
 import ./render { Pages }
 import ./picture { Picture }
@@ -18,12 +20,38 @@ pub fn frame(pages: Pages, fold: Fold) -> List<u32> {
 fn pixel(pages: Pages, fold: Fold, row: Row, x: Int, y: Int) -> u32 {
   width = fold.sheet.width
   at = y * width + x % width
-  if row.depth.at(x) >= 0 { return pages.next.pixels[at] }
+  if row.depth.at(x) >= 0 { return lifted(pages, fold, row, x, pages.next.pixels[at]) }
 
   page = if (x >= width) == fold.sheet.corner.is_right { pages.front } else { pages.facing }
   (across, down) = position(row.flap, x)
   mix(page.pixels[at], sample(pages.back, F32(width) - across, down), cover(page, across, down))
 }
+
+// A pixel that's past the axis.
+fn lifted(pages: Pages, fold: Fold, row: Row, x: Int, next: u32) -> u32 {
+  if row.depth.at(x) >= fold.radius + 32_768 { return next }
+
+  (radius, depth) = (length(fold.radius), length(row.depth.at(x)))
+  entry = curves.cylinder[(depth * (4096.0 / radius) + 0.5).to_int_clamped(0, 4096)]
+  arc = radius * curves.angle(entry)
+  (lower_x, lower_y) = past_axis(fold, row, x, arc)
+  (upper_x, upper_y) = past_axis(fold, row, x, radius * F32(pi) - arc)
+
+  front = darken(sample(pages.front, lower_x, lower_y), curves.inside_shade(entry))
+  back = darken(
+    sample(pages.back, F32(fold.sheet.width) - upper_x, upper_y),
+    curves.outside_shade(entry),
+  )
+  paper = mix(front, back, cover(pages.back, upper_x, upper_y))
+  mix(next, paper, min(in_256ths(radius + 0.5 - depth), cover(pages.front, lower_x, lower_y)))
+}
+
+fn past_axis(fold: Fold, row: Row, x: Int, arc: F32) -> (F32, F32) {
+  (across, down) = position(row.axis, x)
+  (across + length(fold.normal_x) * arc, down + length(fold.normal_y) * arc)
+}
+
+fn darken(color: u32, shade: Int) -> u32 { mix(color, color & 0xff00_0000, shade) }
 
 fn length(fixed: Int) -> F32 { F32(fixed) / 65_536.0 }
 

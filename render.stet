@@ -68,6 +68,7 @@ fn paint_row(edit out: [u32], pages: Pages, fold: Fold, y: Int) {
     copy_page(edit out, span, pages.next.row(y), sheet.left_edge())
   }
 
+  paint.curl(edit out, row, fold, pages.front, pages.back)
   paint.flap(edit out, hidden, row.flap, pages.back)
   for span in row.reversed.around(hidden) { paint.flap_edge(edit out, span, row.flap, pages.back) }
 }

@@ -1,6 +1,7 @@
+import math { pi }
 import ./fold { Roundness }
 import ./plain
-import ./samples { noisy_pages }
+import ./samples { noisy_pages, roll }
 import ./sheet { Corner, Point, Sheet }
 
 type Small = Int where 1 <= it <= 40
@@ -31,4 +32,49 @@ test "so are folds of a page that's several blocks wide, and more than one band 
   sheet = Sheet { width: 70, height: 45, corner: each(Corner.all) }
   finger = Point { x: each(0.0, 31.3, 70.0, 101.7, 139.99, 140.0), y: each(0.0, 17.4, 44.0, 90.0) }
   expect agrees_with_plain(sheet, finger, 0.25)
+}
+
+// Lighting leaves alpha alone, so a slope of alpha tells which part of a picture a pixel shows.
+fn sloped(lowest: Int, runs_down: Bool) -> Picture {
+  alphas = List.filled_by(60 * 60, i => lowest + 2 * (if runs_down { i / 60 } else { i % 60 }))
+  Picture.new(60, 60, alphas.map(alpha => u32(alpha) << 24))
+}
+
+test "each point of the paper is painted where rolling it around the cylinder takes it" {
+  sheet = Sheet { width: 60, height: 60, corner: each(Corner.all) }
+  runs_down = each(false, true)
+  (front, back) = (sloped(10, runs_down), sloped(130, runs_down))
+  other = Picture.new(60, 60, List.filled(3600, 0))
+  finger = Point { x: each(50.0, 70.0), y: sheet.home().y + each(-25.0, 0.0, 25.0) }
+  fold = try Fold.find(sheet, sheet.within_reach(finger), 0.15)
+  var frame = List.filled(7200, u32(0))
+  paint_folded(edit frame, Pages { facing: other, front, back, next: other }, fold)
+
+  var backs = 0
+  for y in 2..58 {
+    for x in 2..58 {
+      rolled = roll(fold, Point { x: F64(sheet.left_edge() + x) + 0.5, y: F64(y) + 0.5 })
+      row = rolled.seen_at.y.floor().to_int(0, 59) else continue
+      alpha = Int(frame[row * 120 + try rolled.seen_at.x.floor().to_int()] >> 24)
+
+      // Paper that's nearly edge on is too squeezed to be found in a pixel.
+      if rolled.angle > 0.75 * pi {
+        expect (alpha - (130 + 2 * (if runs_down { y } else { 59 - x }))).abs() <= 2
+        backs += 1
+      } else if rolled.angle < 0.25 * pi and not is_under_back(fold, rolled.seen_at, rolled.angle) {
+        expect (alpha - (10 + 2 * (if runs_down { y } else { x }))).abs() <= 2
+      }
+    }
+  }
+
+  expect backs > 100
+}
+
+// Whether the sheet reaches, or nearly reaches, the place above a point of its own front.
+fn is_under_back(fold: Fold, point: Point, angle: F64) -> Bool {
+  (nx, ny) = (F64(fold.normal_x) / 65_536.0, F64(fold.normal_y) / 65_536.0)
+  depth = nx * (point.x - 60.0) + ny * point.y - F64(fold.offset) / 65_536.0
+  onward = F64(fold.radius) / 65_536.0 * (pi - angle) - min(depth, 0.0) - depth
+  -3.0 < point.x + nx * onward - F64(fold.sheet.left_edge()) < 63.0
+    and -3.0 < point.y + ny * onward < 63.0
 }

@@ -19,6 +19,8 @@ pub data Row {
   depth: Ramp,
   // Follows the flap, which is the paper that has come over the top and lies face down.
   flap: Track,
+  // Follows the point of the axis that's nearest to each pixel.
+  axis: Track,
   // The book as it was before the turn. The flap may cover some of it.
   flat: Span,
   // The part of `flat` that the flap touches.
@@ -50,6 +52,7 @@ pub fn Row.of(fold: Fold, y: Int) -> Row {
   Row {
     depth,
     flap,
+    axis: track(fold, y, 0, 1),
     flat,
     reversed: flap.on_page(fold.sheet, one / 2, flat),
     curled: depth.between(0, outline, columns),
