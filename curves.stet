@@ -19,6 +19,20 @@ pub inline fn inside_shade(entry: u32) -> u32 { (entry >> 16) & 255 }
 // The same for the outside, which is the back of the page.
 pub inline fn outside_shade(entry: u32) -> u32 { entry >> 24 }
 
+// A shadow's share of its full strength, from the paper's edge to the end of its reach. It goes by
+// the square of the distance, which rounds a shadow's corners without a square root.
+pub const falloff: [F32; table_steps + 1] = falloff_table()
+
+fn falloff_table() -> [F32; table_steps + 1] {
+  var entries = [F32(0); table_steps + 1]
+  for step in 0..=table_steps {
+    left = 1.0 - (F32(step) / F32(table_steps)).sqrt()
+    entries[step] = left * left
+  }
+
+  entries
+}
+
 fn cylinder_table() -> [u32; table_steps + 1] {
   var entries = [u32(0); table_steps + 1]
   for step in 0..=table_steps {

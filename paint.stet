@@ -6,8 +6,9 @@ import ./block { Lengths, Pixels, Weight, darken, lanes, mix, repaint, sample, s
 import ./curves { table_steps }
 import ./fold { Fold, one }
 import ./picture { Picture }
-import ./ramp { Span }
+import ./ramp { Ramp, Span }
 import ./row { Row, Track }
+import ./shadow { Shadow }
 
 // Paints a span that the flap covers completely.
 pub simd fn flap(edit out: [u32], span: Span, track: Track, back: Picture) {
@@ -34,6 +35,28 @@ pub simd fn flap_edge(edit out: [u32], span: Span, track: Track, back: Picture) 
   })
 }
 
+// Casts the shadow of the paper that's on `track`, from `apart` farther away.
+pub simd fn shade(
+  edit out: [u32],
+  span: Span,
+  cast: Shadow,
+  track: Track,
+  apart: Ramp,
+  page: Picture,
+) {
+  simd.enable_gathers()
+  repaint(edit out, span, (column, under) => {
+    shadowed(
+      under,
+      cast,
+      page,
+      steps(track.x, column),
+      steps(track.y, column),
+      steps(apart, column),
+    )
+  })
+}
+
 // Paints the cylinder over the next page. Its lower half shows the front of the sheet, wherever
 // the upper half doesn't cover that with the back.
 pub simd fn curl(edit out: [u32], row: Row, fold: Fold, front: Picture, back: Picture) {
@@ -41,6 +64,7 @@ pub simd fn curl(edit out: [u32], row: Row, fold: Fold, front: Picture, back: Pi
   radius = F32(fold.radius) / F32(one)
   steps_per_pixel = F32(table_steps) / radius
   (normal_x, normal_y) = (F32(fold.normal_x) / F32(one), F32(fold.normal_y) / F32(one))
+  (flap_shadow, roll_shadow) = (shadow.of_flap(fold), shadow.of_roll(fold))
 
   repaint(edit out, row.curled, (column, under) => {
     depth = steps(row.depth, column)
@@ -69,20 +93,48 @@ pub simd fn curl(edit out: [u32], row: Row, fold: Fold, front: Picture, back: Pi
 
     // Along most of the roll the back hides the front, which then needn't be read.
     if gaps != 0 {
-      inside = sample(front, lower_x, lower_y)
+      inside =
+        shadowed(sample(front, lower_x, lower_y), flap_shadow, back, upper_x, upper_y, [0.0; lanes])
       for k in 0..lanes {
         shaded = darken(inside[k], curves.inside_shade(entries[k]))
         paper[k] = mix(shaded, paper[k], cover(back, upper_x[k], upper_y[k]))
       }
     }
 
+    var past_roll = [F32(0); lanes]
+    for k in 0..lanes { past_roll[k] = most(depth[k] - radius, 0.0) }
+    next = shadowed(under, roll_shadow, front, lower_x, lower_y, past_roll)
     for k in 0..lanes {
       outline = weight(radius + 0.5 - depth[k])
-      paper[k] = mix(under[k], paper[k], min(outline, cover(front, lower_x[k], lower_y[k])))
+      paper[k] = mix(next[k], paper[k], min(outline, cover(front, lower_x[k], lower_y[k])))
     }
 
     paper
   })
+}
+
+// Darkens pixels by how near the paper is. It's as far away as (x, y) is from the page, and another
+// `apart` at right angles to that.
+inline fn shadowed(
+  pixels: Pixels,
+  cast: Shadow,
+  page: Picture,
+  x: Lengths,
+  y: Lengths,
+  apart: Lengths,
+) -> Pixels {
+  reach = F32(cast.reach) / F32(one)
+  scale = F32(table_steps) / (reach * reach)
+  (width, height, strength) = (F32(page.width), F32(page.height), cast.strength)
+  var darkened = [u32(0); lanes]
+  for k in 0..lanes {
+    across = most(most(-x[k], x[k] - width), 0.0)
+    down = most(most(-y[k], y[k] - height), 0.0)
+    squared = across * across + down * down + apart[k] * apart[k]
+    darkened[k] = darken(pixels[k], weight(strength * curves.falloff[table_index(squared * scale)]))
+  }
+
+  darkened
 }
 
 // The nearest entry of a curve table. Past its end, the last entry holds.
@@ -101,7 +153,11 @@ inline fn cover(page: Picture, x: F32, y: F32) -> Weight {
   weight(inside + 0.5)
 }
 
-// Unlike `min`, this has no case for NaN, so it's one instruction.
+// Unlike `min` and `max`, these have no case for NaN, so each is one instruction.
 inline fn least(a: F32, b: F32) -> F32 {
   if a < b { a } else { b }
+}
+
+inline fn most(a: F32, b: F32) -> F32 {
+  if a > b { a } else { b }
 }

@@ -6,6 +6,7 @@ import ./fold { Fold }
 import ./render { Pages }
 import ./picture { Picture }
 import ./row { Row, Track }
+import ./shadow { Shadow }
 
 pub fn frame(pages: Pages, fold: Fold) -> List<u32> {
   var pixels = List<u32>()
@@ -24,12 +25,16 @@ fn pixel(pages: Pages, fold: Fold, row: Row, x: Int, y: Int) -> u32 {
 
   page = if (x >= width) == fold.sheet.corner.is_right { pages.front } else { pages.facing }
   (across, down) = position(row.flap, x)
-  mix(page.pixels[at], sample(pages.back, F32(width) - across, down), cover(page, across, down))
+  under = darken(page.pixels[at], shade(shadow.of_flap(fold), page, (across, down), 0.0))
+  mix(under, sample(pages.back, F32(width) - across, down), cover(page, across, down))
 }
 
 // A pixel that's past the axis.
 fn lifted(pages: Pages, fold: Fold, row: Row, x: Int, next: u32) -> u32 {
-  if row.depth.at(x) >= fold.radius + 32_768 { return next }
+  if row.depth.at(x) >= fold.radius + 32_768 {
+    apart = length(row.depth.at(x) - fold.radius)
+    return darken(next, shade(shadow.of_roll(fold), pages.front, position(row.rim, x), apart))
+  }
 
   (radius, depth) = (length(fold.radius), length(row.depth.at(x)))
   entry = curves.cylinder[(depth * (4096.0 / radius) + 0.5).to_int_clamped(0, 4096)]
@@ -37,18 +42,33 @@ fn lifted(pages: Pages, fold: Fold, row: Row, x: Int, next: u32) -> u32 {
   (lower_x, lower_y) = past_axis(fold, row, x, arc)
   (upper_x, upper_y) = past_axis(fold, row, x, radius * F32(pi) - arc)
 
-  front = darken(sample(pages.front, lower_x, lower_y), curves.inside_shade(entry))
+  on_next = shade(shadow.of_roll(fold), pages.front, (lower_x, lower_y), max(depth - radius, 0.0))
+  on_front = shade(shadow.of_flap(fold), pages.back, (upper_x, upper_y), 0.0)
+  front =
+    darken(darken(sample(pages.front, lower_x, lower_y), on_front), curves.inside_shade(entry))
   back = darken(
     sample(pages.back, F32(fold.sheet.width) - upper_x, upper_y),
     curves.outside_shade(entry),
   )
   paper = mix(front, back, cover(pages.back, upper_x, upper_y))
-  mix(next, paper, min(in_256ths(radius + 0.5 - depth), cover(pages.front, lower_x, lower_y)))
+  mix(
+    darken(next, on_next),
+    paper,
+    min(in_256ths(radius + 0.5 - depth), cover(pages.front, lower_x, lower_y)),
+  )
 }
 
 fn past_axis(fold: Fold, row: Row, x: Int, arc: F32) -> (F32, F32) {
   (across, down) = position(row.axis, x)
   (across + length(fold.normal_x) * arc, down + length(fold.normal_y) * arc)
+}
+
+fn shade(cast: Shadow, page: Picture, paper: (F32, F32), apart: F32) -> Int {
+  across = paper.0 - paper.0.clamp(0.0, F32(page.width))
+  down = paper.1 - paper.1.clamp(0.0, F32(page.height))
+  squared = across * across + down * down + apart * apart
+  step = squared * (4096.0 / (length(cast.reach) * length(cast.reach)))
+  in_256ths(cast.strength * curves.falloff[(step + 0.5).to_int_clamped(0, 4096)])
 }
 
 fn darken(color: u32, shade: Int) -> u32 { mix(color, color & 0xff00_0000, shade) }

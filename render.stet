@@ -3,8 +3,9 @@
 import ./fold { Fold, one }
 import ./paint
 import ./picture { Picture }
-import ./ramp { Span }
+import ./ramp { Ramp, Span }
 import ./row { Row }
+import ./shadow
 
 // The four pictures that a turn shows. `front` and `back` are the two sides of the turning sheet.
 pub data Pages { facing: read Picture, front: read Picture, back: read Picture, next: read Picture }
@@ -68,6 +69,19 @@ fn paint_row(edit out: [u32], pages: Pages, fold: Fold, y: Int) {
     copy_page(edit out, span, pages.next.row(y), sheet.left_edge())
   }
 
+  for span in row.flap_shadow.around(hidden) {
+    paint.shade(
+      edit out,
+      span,
+      shadow.of_flap(fold),
+      row.flap,
+      Ramp { start: 0, step: 0 },
+      pages.front,
+    )
+  }
+
+  past_roll = Ramp { ..row.depth, start: row.depth.start - fold.radius }
+  paint.shade(edit out, row.roll_shadow, shadow.of_roll(fold), row.rim, past_roll, pages.front)
   paint.curl(edit out, row, fold, pages.front, pages.back)
   paint.flap(edit out, hidden, row.flap, pages.back)
   for span in row.reversed.around(hidden) { paint.flap_edge(edit out, span, row.flap, pages.back) }

@@ -78,3 +78,18 @@ fn is_under_back(fold: Fold, point: Point, angle: F64) -> Bool {
   -3.0 < point.x + nx * onward - F64(fold.sheet.left_edge()) < 63.0
     and -3.0 < point.y + ny * onward < 63.0
 }
+
+test "shadows fall on both sides of the lifted paper, and fade with distance" {
+  white = Picture.new(100, 10, List.filled(1000, 0xffff_ffff))
+  sheet = Sheet { width: 100, height: 10, corner: :bottom_right }
+  fold = try Fold.find(sheet, Point { x: 120.0, y: 10.0 }, 0.1)
+  var frame = List.filled(2000, u32(0))
+  paint_folded(edit frame, Pages { facing: white, front: white, back: white, next: white }, fold)
+
+  // The flap starts at 120, and the roll ends near 154.
+  light = frame[1000..1200].map(pixel => pixel & 255)
+  expect light[105] == 255 and light[119] < 180 and light[..120].reversed().is_sorted()
+  expect light[130] == 255 and light[152] < 200
+  expect light[155] < 140 and light[175] == 255 and light[155..].is_sorted()
+  expect frame.all(pixel => pixel >> 24 == 255)
+}

@@ -3,6 +3,7 @@
 import math { pi }
 import ./fold { Fold, one }
 import ./ramp { Ramp, Span }
+import ./shadow
 import ./sheet { Sheet }
 
 // The paper that's seen along a row, as fixed-point positions on the front of the turning page.
@@ -21,6 +22,8 @@ pub data Row {
   flap: Track,
   // Follows the point of the axis that's nearest to each pixel.
   axis: Track,
+  // Follows the paper on the cylinder's outline, where it's edge on.
+  rim: Track,
   // The book as it was before the turn. The flap may cover some of it.
   flat: Span,
   // The part of `flat` that the flap touches.
@@ -29,6 +32,9 @@ pub data Row {
   curled: Span,
   // The next page.
   revealed: Span,
+  // The parts of `flat` and of `revealed` that a shadow can reach.
+  flap_shadow: Span,
+  roll_shadow: Span,
 }
 
 pub fn Row.of(fold: Fold, y: Int) -> Row {
@@ -48,15 +54,25 @@ pub fn Row.of(fold: Fold, y: Int) -> Row {
   depth = depth_along(fold, y)
   flat = depth.below(0, columns)
   flap = track(fold, y, arc(fold, pi), 2)
+  rim = track(fold, y, arc(fold, pi / 2.0), 1)
   outline = fold.radius + one / 2
+  revealed = depth.at_least(outline, columns)
+  roll_reach = shadow.of_roll(fold).reach
   Row {
     depth,
     flap,
     axis: track(fold, y, 0, 1),
+    rim,
     flat,
     reversed: flap.on_page(fold.sheet, one / 2, flat),
     curled: depth.between(0, outline, columns),
-    revealed: depth.at_least(outline, columns),
+    revealed,
+    flap_shadow: flap.on_page(fold.sheet, shadow.of_flap(fold).reach, flat),
+    roll_shadow: rim.on_page(
+      fold.sheet,
+      roll_reach,
+      depth.below(fold.radius + roll_reach, revealed),
+    ),
   }
 }
 
