@@ -2,6 +2,7 @@
 
 pub module
 
+import ./change { Before }
 import ./fold { Fold }
 import ./render { Pages }
 import ./sheet { Sheet }
@@ -11,6 +12,7 @@ pub type Side = picture.Side
 
 pub type Picture = picture.Picture
 pub type BadPicture = picture.BadPicture
+pub type Area = change.Area
 pub type Point = sheet.Point
 pub type Corner = sheet.Corner
 pub type Roundness = fold.Roundness
@@ -46,6 +48,9 @@ pub data Options {
 // A corner that's off the book.
 type Lift { corner: Corner, at: Point }
 
+// All that decides what a frame looks like.
+type Scene { spread: Size, fold: Fold? }
+
 // The open book, as rows of pixels from the top. The spine is in the middle.
 pub data Frame { width: Int, height: Int, pixels: [u32] }
 
@@ -58,11 +63,16 @@ pub type Book {
   pub readonly options: Options,
   lift: Lift? = none,
   pixels: List<u32>,
+  drawn: Scene? = none,
 }
   claim 2 * @spread + 1 < @pages.size
   claim if @lift is some(lift) { has_sheet(@pages.size, @spread, lift.corner) }
   claim every page in @pages { page.width == @page_width and page.height == @page_height }
   claim @pixels.size == 2 * (@page_width * @page_height)
+  claim if @drawn is some(scene) and scene.fold is none {
+    2 * scene.spread + 1 < @pages.size
+      and render.shows(@pixels, @pages[2 * scene.spread], @pages[2 * scene.spread + 1])
+  }
 
 // Opens a book at its first two pages. They go left, right, left, right, and so on.
 pub fn Book.new(take pages: List<Picture>, options: Options = Options {}) -> Book fails BadBook {
@@ -114,17 +124,34 @@ fn Book.fold(self) -> Fold? {
   Fold.find(@sheet(lift.corner), lift.at, @options.roundness)
 }
 
-// Brings the frame up to date.
-pub fn Book.draw(edit self) {
+// Brings the frame up to date. Returns an area that holds every pixel that changed, or none if
+// there was nothing to paint. The first call returns the whole frame.
+pub fn Book.draw(edit self) -> Area? {
   claim if @is_at_rest() {
     render.shows(@frame().pixels, @pages[2 * @spread], @pages[2 * @spread + 1])
   }
 
-  if @fold() is some(folded) {
-    render.paint_folded(edit @pixels, turning_pages(@pages, @spread, folded.sheet.corner), folded)
-  } else {
-    render.paint_at_rest(edit @pixels, @pages[2 * @spread], @pages[2 * @spread + 1])
+  scene = Scene { spread: @spread, fold: @fold() }
+  if @drawn == scene { return none }
+
+  before = relate(@drawn, scene)
+  if scene.fold is some(folded) {
+    @drawn = scene
+    pages = turning_pages(@pages, @spread, folded.sheet.corner)
+    return render.paint_folded(edit @pixels, pages, folded, before)
   }
+
+  render.paint_at_rest(edit @pixels, @pages[2 * @spread], @pages[2 * @spread + 1])
+  @drawn = scene
+  if before is :folded(earlier) { return change.area_of(earlier) }
+  Area { x: 0, y: 0, width: 2 * @page_width, height: @page_height }
+}
+
+fn relate(drawn: Scene?, scene: Scene) -> Before {
+  earlier = drawn else return :unrelated
+  if earlier.spread != scene.spread { return :unrelated }
+  folded = earlier.fold else return :at_rest
+  if scene.fold is some(next) and next.sheet != folded.sheet { :unrelated } else { :folded(folded) }
 }
 
 fn turning_pages(pages: [Picture], spread: Size, corner: Corner) -> Pages {

@@ -9,6 +9,11 @@ pub fn Span.within(self, other: Span) -> Span {
   Span { start: @start.clamp(other.start, other.end), end: @end.clamp(other.start, other.end) }
 }
 
+// The shortest span that reaches over both.
+pub fn Span.hull(self, other: Span) -> Span {
+  Span { start: min(@start, other.start), end: max(@end, other.end) }
+}
+
 // The parts of this span that are before and after `hole`. Either may be empty.
 pub fn Span.around(self, hole: Span) -> [Span; 2] {
   claim every x: Int {

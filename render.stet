@@ -1,5 +1,7 @@
 // Paints the open book into a frame, which is two pages wide.
 
+import parallel
+import ./change { Area, Before }
 import ./fold { Fold, one }
 import ./paint
 import ./picture { Picture }
@@ -43,29 +45,43 @@ pub fn paint_at_rest(edit frame: [u32], left: Picture, right: Picture) {
   }
 }
 
-pub fn paint_folded(edit frame: [u32], pages: Pages, fold: Fold) {
+// Paints what differs from `before`, and returns an area that holds all of it.
+pub fn paint_folded(edit frame: [u32], pages: Pages, fold: Fold, before: Before) -> Area? {
   require frame.size == 2 * (fold.sheet.width * fold.sheet.height)
 
-  width = 2 * fold.sheet.width
-  frame.parallel_chunks(band_height * width, (start, edit band) => {
+  (width, height) = (2 * fold.sheet.width, fold.sheet.height)
+  bounds =
+    List.filled_by(height.ceil_div(band_height) + 1, i => min(i * band_height, height) * width)
+  areas = parallel.map_parts(edit frame, bounds, (number, edit band) => {
+    var area: Area? = none
     for i in 0..band.size / width {
-      paint_row(edit band.chunk(i, width), pages, fold, start / width + i)
+      y = number * band_height + i
+      row = Row.of(fold, y)
+      stale = change.columns(before, fold.sheet, row, y)
+      paint_row(edit band.chunk(i, width), pages, fold, row, y, stale)
+      area = change.join(area, change.in_row(stale, y))
     }
+
+    area
   })
+
+  var changed: Area? = none
+  for area in areas { changed = change.join(changed, area) }
+  changed
 }
 
-// Paints from the bottom layer up, and skips what the flap is sure to hide.
-fn paint_row(edit out: [u32], pages: Pages, fold: Fold, y: Int) {
+// Paints from the bottom layer up, and skips what the flap is sure to hide. Only the copies need to
+// be cut to `stale`, since it holds every other span.
+fn paint_row(edit out: [u32], pages: Pages, fold: Fold, row: Row, y: Int, stale: Span) {
   sheet = fold.sheet
-  row = Row.of(fold, y)
   hidden = row.flap.on_page(sheet, -one / 2, row.reversed)
 
-  for span in row.flat.around(hidden) {
+  for span in row.flat.within(stale).around(hidden) {
     copy_page(edit out, span, pages.facing.row(y), sheet.width - sheet.left_edge())
     copy_page(edit out, span, pages.front.row(y), sheet.left_edge())
   }
 
-  for span in [row.curled, row.revealed] {
+  for span in [row.curled, row.revealed.within(stale)] {
     copy_page(edit out, span, pages.next.row(y), sheet.left_edge())
   }
 

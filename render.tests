@@ -11,7 +11,7 @@ fn agrees_with_plain(sheet: Sheet, finger: Point, roundness: Roundness) -> Bool 
   pages = Pages { facing: pictures[0], front: pictures[1], back: pictures[2], next: pictures[3] }
   fold = Fold.find(sheet, sheet.within_reach(finger), roundness) else return true
   var frame = List.filled(2 * sheet.width * sheet.height, u32(0))
-  paint_folded(edit frame, pages, fold)
+  _ = paint_folded(edit frame, pages, fold, :unrelated)
   frame == plain.frame(pages, fold)
 }
 
@@ -48,7 +48,7 @@ test "each point of the paper is painted where rolling it around the cylinder ta
   finger = Point { x: each(50.0, 70.0), y: sheet.home().y + each(-25.0, 0.0, 25.0) }
   fold = try Fold.find(sheet, sheet.within_reach(finger), 0.15)
   var frame = List.filled(7200, u32(0))
-  paint_folded(edit frame, Pages { facing: other, front, back, next: other }, fold)
+  _ = paint_folded(edit frame, Pages { facing: other, front, back, next: other }, fold, :unrelated)
 
   var backs = 0
   for y in 2..58 {
@@ -84,7 +84,12 @@ test "shadows fall on both sides of the lifted paper, and fade with distance" {
   sheet = Sheet { width: 100, height: 10, corner: :bottom_right }
   fold = try Fold.find(sheet, Point { x: 120.0, y: 10.0 }, 0.1)
   var frame = List.filled(2000, u32(0))
-  paint_folded(edit frame, Pages { facing: white, front: white, back: white, next: white }, fold)
+  _ = paint_folded(
+    edit frame,
+    Pages { facing: white, front: white, back: white, next: white },
+    fold,
+    :unrelated,
+  )
 
   // The flap starts at 120, and the roll ends near 154.
   light = frame[1000..1200].map(pixel => pixel & 255)
