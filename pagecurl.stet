@@ -4,6 +4,7 @@ pub module
 
 import ./change { Before }
 import ./fold { Fold }
+import ./glide { Glide }
 import ./render { Pages }
 import ./sheet { Sheet }
 import ./picture
@@ -16,6 +17,8 @@ pub type Area = change.Area
 pub type Point = sheet.Point
 pub type Corner = sheet.Corner
 pub type Roundness = fold.Roundness
+pub type Outcome = glide.Outcome
+pub type TurnTime = glide.TurnTime
 pub type BadBook = no_pages | odd_page_count | page_differs_in_size(Int)
 
 BadBook is Shown {
@@ -41,12 +44,18 @@ Refusal is Shown {
 }
 
 pub data Options {
+  // A page that's let go turns if its `progress` is over this. At 0.5 the corner is at the spine.
+  position_threshold: F64 where 0.0 <= it <= 1.0 = 0.5,
+  // It also turns if it's crossing the book faster than this, in page widths a second.
+  speed_threshold: F64 where it >= 0.0 = 2.0,
+  // How long a page takes to glide all the way across. A shorter way takes less.
+  turn_time: TurnTime = 900ms,
   // The radius of the roll at its largest, in page widths.
   roundness: Roundness = 0.1,
 }
 
-// A corner that's off the book.
-type Lift { corner: Corner, at: Point }
+// A corner that's off the book. It has a glide once it's let go.
+type Lift { corner: Corner, at: Point, glide: Glide? = none }
 
 // All that decides what a frame looks like.
 type Scene { spread: Size, fold: Fold? }
@@ -67,6 +76,9 @@ pub type Book {
 }
   claim 2 * @spread + 1 < @pages.size
   claim if @lift is some(lift) { has_sheet(@pages.size, @spread, lift.corner) }
+  claim if @lift is some(lift) and lift.glide is some(going) {
+    going.time_left <= @options.turn_time
+  }
   claim every page in @pages { page.width == @page_width and page.height == @page_height }
   claim @pixels.size == 2 * (@page_width * @page_height)
   claim if @drawn is some(scene) and scene.fold is none {
@@ -97,6 +109,21 @@ pub fn Book.new(take pages: List<Picture>, options: Options = Options {}) -> Boo
 
 pub fn Book.is_at_rest(self) -> Bool { @lift is none }
 
+// The corner that's being dragged, until it's let go.
+pub fn Book.held_corner(self) -> Corner? {
+  lift = try @lift
+  if lift.glide is none { lift.corner } else { none }
+}
+
+// What a page that was let go is doing, until it comes to rest.
+pub fn Book.outcome(self) -> Outcome? { (try (try @lift).glide).outcome }
+
+// How far across the book the lifted corner has been taken, from 0 at home to 1 at the far edge.
+pub fn Book.progress(self) -> F64 {
+  lift = @lift else return 0.0
+  (lift.at.x - @sheet(lift.corner).home().x).abs() / F64(2 * @page_width)
+}
+
 // Whether there's a page to turn by that corner. The first and last pages are fixed to the covers.
 pub fn Book.can_turn(self, corner: Corner) -> Bool { has_sheet(@pages.size, @spread, corner) }
 
@@ -104,15 +131,81 @@ fn has_sheet(page_count: Size, spread: Size, corner: Corner) -> Bool {
   if corner.is_right { 2 * spread + 3 < page_count } else { spread > 0 }
 }
 
-// Brings a corner as near to `finger` as the spine allows, picking it up if it isn't held yet.
+// Brings a corner as near to `finger` as the spine allows, picking it up or catching it if it isn't
+// held yet.
 pub fn Book.drag(edit self, corner: Corner, finger: Point) fails Refusal {
   claim if fails { identical(self, old self) }
+  claim if succeeds { @held_corner() == corner }
   claim @spread == old @spread
 
   if not (finger.x.is_finite() and finger.y.is_finite()) { fail :not_finite }
   if @lift is some(lift) and lift.corner != corner { fail :another_corner_is_lifted }
   if not @can_turn(corner) { fail :no_page_to_turn }
   @lift = Lift { corner, at: @sheet(corner).within_reach(finger) }
+}
+
+// Lets go of the held corner, which was moving at `velocity` pixels a second to the right. Returns
+// what the page will do as it's advanced, or none if no corner was held.
+pub fn Book.release(edit self, velocity: F64 = 0.0) -> Outcome? fails Refusal {
+  spec before = old self
+  spec leftward = -velocity / F64(before.page_width)
+  spec rightward = velocity / F64(before.page_width)
+
+  claim succeeds == velocity.is_finite()
+  claim if succeeds and before.held_corner() is some(corner) {
+    result is some(decided)
+      and @outcome() == decided
+      and (decided is :turns)
+        == (before.progress() > @options.position_threshold
+          or (if corner.is_right { leftward } else { rightward }) > @options.speed_threshold)
+  }
+
+  claim if fails or before.held_corner() is none { identical(self, before) }
+  claim @spread == before.spread
+
+  if not velocity.is_finite() { fail :not_finite }
+  lift = try @lift
+  if lift.glide is not none { return none }
+
+  speed = (if lift.corner.is_right { -velocity } else { velocity }) / F64(@page_width)
+  decided = @options.decide(@progress(), speed)
+  going = Glide.new(@sheet(lift.corner), lift.at, velocity, decided, @options.turn_time)
+  @lift = Lift { ..lift, glide: going }
+  decided
+}
+
+fn Options.decide(self, progress: F64, speed: F64) -> Outcome {
+  if progress > @position_threshold or speed > @speed_threshold { :turns } else { :falls_back }
+}
+
+// Moves a page that was let go, by the time since the last call. Otherwise it does nothing.
+pub fn Book.advance(edit self, elapsed: Duration) {
+  require elapsed >= 0s
+
+  spec before = old self
+
+  claim if before.outcome() is none { identical(self, before) }
+  claim @is_at_rest() or @outcome() == before.outcome()
+  claim if before.outcome() is not none and elapsed >= @options.turn_time { @is_at_rest() }
+
+  // The book moves on by one sheet as a turning page lands, and at no other time.
+  claim if before.outcome() == :turns and @is_at_rest() and before.lift is some(lift) {
+    @spread == before.spread + (if lift.corner.is_right { 1 } else { -1 })
+  } else {
+    @spread == before.spread
+  }
+
+  lift = @lift else return
+  going = lift.glide else return
+  if going.after(elapsed) is some(later) {
+    @lift = Lift { ..lift, at: later.corner_at(@sheet(lift.corner)), glide: later }
+    return
+  }
+
+  @lift = none
+  if going.outcome is :turns {
+    @spread += if lift.corner.is_right { 1 } else { -1 }
+  }
 }
 
 fn Book.sheet(self, corner: Corner) -> Sheet {

@@ -92,12 +92,113 @@ fn drawn_afresh(book: Book) -> List<u32> {
   fresh.pixels
 }
 
+type Step = drag(Corner, u8, u8) | release(i16) | wait(u8) | draw
+
+test "whatever the librarian does, the changed areas keep a screen right" (steps: [Step]) {
+  pages = noisy_pages(21, 35, 6)
+  var book = Book { ..Book.new(pages, Options { roundness: 0.2, turn_time: 200ms }), spread: 1 }
+  var screen = List.filled(42 * 35, u32(0))
+  for step in steps {
+    match step {
+      :drag(corner, x, y) => {
+        book.drag(corner, Point { x: F64(x) / 4.0 - 10.0, y: F64(y) / 4.0 - 10.0 }) catch refusal {
+          expect refusal
+            == (if book.is_at_rest() { :no_page_to_turn } else { :another_corner_is_lifted })
+        }
+      }
+      :release(velocity) => _ = book.release(F64(velocity))
+      :wait(ms) => book.advance(Duration.from_ms(ms))
+      :draw => expect_screen_to_follow(edit book, edit screen)
+    }
+  }
+
+  _ = book.release()
+  book.advance(200ms)
+  expect_screen_to_follow(edit book, edit screen)
+  expect screen == side_by_side(pages[2 * book.spread], pages[2 * book.spread + 1])
+}
+
 test "copying only the changed areas keeps a screen right" (corner: Corner, fingers: [(u8, u8)]) {
   var book = Book { ..Book.new(noisy_pages(21, 35, 6), Options { roundness: 0.2 }), spread: 1 }
   var screen = List.filled(42 * 35, u32(0))
   for (x, y) in fingers {
     book.drag(corner, Point { x: F64(x) / 4.0 - 10.0, y: F64(y) / 4.0 - 10.0 })
-    present(edit book, edit screen)
-    expect screen == book.frame().pixels and screen == drawn_afresh(book)
+    expect_screen_to_follow(edit book, edit screen)
   }
+}
+
+fn expect_screen_to_follow(edit book: Book, edit screen: [u32]) {
+  present(edit book, edit screen)
+  expect screen == book.frame().pixels and screen == drawn_afresh(book)
+}
+
+// Lets go of a page that's 100 wide, `across` pixels from home and crossing at `speed`.
+fn let_go(corner: Corner, across: F64, speed: F64, options: Options = Options {}) -> Outcome? {
+  var book = Book { ..Book.new(noisy_pages(100, 2, 6), options), spread: 1 }
+  book.drag(corner, Point { x: if corner.is_right { 200.0 - across } else { across }, y: 1.0 })
+  book.release(if corner.is_right { -speed } else { speed })
+}
+
+test "a page turns only once it's past a threshold" {
+  corner = each(Corner.all)
+  expect let_go(corner, 100.0, 200.0) == :falls_back
+  expect let_go(corner, 100.01, 0.0) == :turns
+  expect let_go(corner, 10.0, 200.01) == :turns
+  expect let_go(corner, 10.0, -9000.0) == :falls_back
+  expect let_go(corner, 150.0, -9000.0) == :turns
+  expect let_go(corner, -9000.0, 0.0) == :falls_back
+}
+
+test "the thresholds can be chosen" {
+  corner = each(Corner.all)
+  eager = Options { position_threshold: 0.25, speed_threshold: 0.5 }
+  expect let_go(corner, 50.0, 50.0, eager) == :falls_back
+  expect let_go(corner, 51.0, 0.0, eager) == :turns and let_go(corner, 5.0, 51.0, eager) == :turns
+
+  locked = Options { position_threshold: 1.0, speed_threshold: F64.infinity() }
+  expect let_go(corner, 9000.0, 1e300, locked) == :falls_back
+}
+
+test "a book can be read to its end and back, a frame at a time" {
+  pages = noisy_pages(20, 12, 6)
+  var book = Book.new(pages), screen = List.filled(40 * 12, u32(0))
+  for (corner, spread) in [
+    (Corner.top_right, 1),
+    (:bottom_right, 2),
+    (:top_left, 1),
+    (:bottom_left, 0),
+  ] {
+    book.drag(corner, Point { x: if corner.is_right { 19.0 } else { 21.0 }, y: 6.0 })
+    expect book.release() == :turns and book.release() is none
+    while not book.is_at_rest() {
+      book.advance(40ms)
+      expect_screen_to_follow(edit book, edit screen)
+    }
+
+    expect screen == side_by_side(pages[2 * spread], pages[2 * spread + 1])
+    expect book.can_turn(:top_right) == (spread < 2) and book.can_turn(:top_left) == (spread > 0)
+  }
+}
+
+test "a page can be caught as it glides, and brought back" {
+  var book = Book.new(noisy_pages(20, 12, 4))
+  book.drag(:top_right, Point { x: 15.0, y: 3.0 })
+  expect book.release(F64.nan()) fails :not_finite
+  expect book.release() == :turns
+  book.advance(100ms)
+  book.drag(:top_right, Point { x: 35.0, y: 3.0 })
+  book.advance(1h)
+  expect book.release() == :falls_back
+  book.advance(1h)
+  expect book.is_at_rest() and book.spread == 0
+}
+
+test "the frame rate doesn't change a glide" {
+  var smooth = Book.new(noisy_pages(20, 12, 4))
+  smooth.drag(:top_right, Point { x: 15.0, y: 3.0 })
+  _ = smooth.release(-10.0)
+  var jerky = copy smooth
+  for _ in 0..30 { smooth.advance(10ms) }
+  jerky.advance(300ms)
+  expect not jerky.is_at_rest() and smooth.lift == jerky.lift
 }

@@ -1,0 +1,73 @@
+// Carries a corner that was let go to where it comes to rest.
+
+import math { pi }
+import ./sheet { Point, Sheet }
+
+pub type Outcome = turns | falls_back
+pub type TurnTime = Duration where it >= 0s
+
+pub type Glide {
+  pub readonly outcome: Outcome,
+  pub readonly time_left: Duration,
+  duration: Duration,
+  start: Point,
+  // The speed at the start, as a multiple of the average.
+  launch: F64,
+}
+  claim 0s <= @time_left <= @duration
+
+// `velocity` is in pixels a second to the right, and `turn_time` is for crossing the whole book.
+pub fn Glide.new(
+  sheet: Sheet,
+  start: Point,
+  velocity: F64,
+  outcome: Outcome,
+  turn_time: TurnTime,
+) -> Glide {
+  claim result.outcome == outcome and result.time_left <= turn_time
+
+  end = goal(sheet, outcome)
+  distance = start.distance_to(end)
+
+  // As with anything that falls, four times as far takes twice as long.
+  thousandths = (1000.0 * (distance / F64(2 * sheet.width)).sqrt()).to_int_clamped(0, 1000)
+  duration = turn_time / 1000 * thousandths
+
+  // The page keeps the hand's speed, up to 3 times the average. Any faster, and it would overshoot.
+  toward_end = if end.x > start.x { velocity } else { -velocity }
+  launch = (toward_end * duration.float_seconds() / max(distance, 1.0)).clamp(0.0, 3.0)
+  Glide { outcome, time_left: duration, duration, start, launch }
+}
+
+// Returns the glide as it is `elapsed` later, or none if it's over by then.
+pub fn Glide.after(self, elapsed: Duration) -> Glide? {
+  require elapsed >= 0s
+
+  if elapsed >= @time_left { return none }
+  Glide { ..self, time_left: @time_left - elapsed }
+}
+
+pub fn Glide.corner_at(self, sheet: Sheet) -> Point {
+  require @time_left > 0s
+
+  end = goal(sheet, @outcome)
+  left = @time_left.float_seconds() / @duration.float_seconds()
+  done = 1.0 - left
+
+  // This cubic sets off at the launch speed, and comes to a stop.
+  way = @launch * done * left * left + done * done * (3.0 - 2.0 * done)
+
+  // The corner swings toward the middle of the page on its way, as it does in a hand.
+  swing = 0.1 * (end.x - @start.x).abs() * (pi * way).sin()
+  sheet.within_reach(Point {
+    x: @start.x + (end.x - @start.x) * way,
+    y: @start.y + (end.y - @start.y) * way + (if sheet.corner.is_bottom { -swing } else { swing }),
+  })
+}
+
+fn goal(sheet: Sheet, outcome: Outcome) -> Point {
+  match outcome {
+    :turns => sheet.landing()
+    :falls_back => sheet.home()
+  }
+}
