@@ -31,3 +31,28 @@ test "the flap's track leads to the paper that rolls to each pixel" {
 
   expect checked > 50
 }
+
+// Pictures this large are too big for a test to paint, so this checks what the painting relies on.
+test "on the largest pages, all that's stepped along a span fits in 32 bits" (
+  corner: Corner,
+  x: u8,
+  y: u8,
+  line: u8,
+) {
+  (width, height) = each((16_384, 16_384), (16_384, 3), (3, 16_384))
+  sheet = Sheet { width, height, corner }
+  finger = Point { x: (F64(x) - 64.0) * F64(width) / 64.0, y: (F64(y) - 96.0) * 256.0 }
+  fold = Fold.find(sheet, sheet.within_reach(finger), 0.25) else return
+  row = Row.of(fold, (height - 1) * line / 255)
+  for (span, followed) in [
+    (row.flap_shadow, row.flap),
+    (row.curled, row.axis),
+    (row.roll_shadow, row.rim),
+  ] {
+    if span.is_empty() { continue }
+    for ramp in [followed.x, followed.y] {
+      expect ramp.step.abs() <= 2 * one
+      expect max(ramp.at(span.start).abs(), ramp.at(span.end - 1).abs()) <= 32_700 * one
+    }
+  }
+}

@@ -1,0 +1,49 @@
+// Turns pages of a projector's size and of the longest sides allowed, on every core.
+
+import pagecurl { Book, Corner, Options, Picture, Point }
+
+// In page widths and heights. The last is past the spine, so the page turns.
+const fingers = [(1.9, 0.9), (1.0, -9.0), (1.0, 9.0), (0.3, 0.5), (1.6, 0.1), (0.7, 0.8)]
+
+fn main() {
+  for (width, height) in [(960, 1080), (16_384, 40), (40, 16_384), (16_384, 1), (1, 16_384)] {
+    pages = List.filled_by(4, seed => noise(width, height, seed))
+    var book = Book.new(pages, Options { roundness: 0.25 })
+    turn(edit book, :bottom_right)
+    if not shows(book, pages[2], pages[3]) { panic("{width} x {height} didn't land exactly") }
+    turn(edit book, :top_left)
+    if not shows(book, pages[0], pages[1]) { panic("{width} x {height} didn't come back exactly") }
+  }
+}
+
+fn noise(width: Int, height: Int, seed: Int) -> Picture {
+  Picture.new(
+    width,
+    height,
+    List.filled_by(width * height, i => u32.wrap((4 * i + seed) * 2_654_435_761)),
+  )
+}
+
+fn turn(edit book: Book, corner: Corner) {
+  for (across, down) in fingers {
+    x = if corner.is_right { across } else { 2.0 - across }
+    book.drag(corner, Point { x: x * F64(book.page_width), y: down * F64(book.page_height) })
+    _ = book.draw()
+  }
+
+  _ = book.release()
+  while not book.is_at_rest() {
+    book.advance(200ms)
+    _ = book.draw()
+  }
+}
+
+fn shows(book: Book, left: Picture, right: Picture) -> Bool {
+  for y in 0..left.height {
+    row = book.frame().pixels.chunk(y, 2 * left.width)
+    if row[..left.width] != left.pixels.chunk(y, left.width) { return false }
+    if row[left.width..] != right.pixels.chunk(y, left.width) { return false }
+  }
+
+  true
+}
