@@ -85,6 +85,9 @@ pub type Book {
     2 * scene.spread + 1 < @pages.size
       and render.shows(@pixels, @pages[2 * scene.spread], @pages[2 * scene.spread + 1])
   }
+  claim every pub method {
+    identical(@pages, old @pages) and identical(@options, old @options)
+  }
 
 // Opens a book at its first two pages. They go left, right, left, right, and so on.
 pub fn Book.new(take pages: List<Picture>, options: Options = Options {}) -> Book fails BadBook {
@@ -134,9 +137,16 @@ fn has_sheet(page_count: Size, spread: Size, corner: Corner) -> Bool {
 // Brings a corner as near to `finger` as the spine allows, picking it up or catching it if it isn't
 // held yet.
 pub fn Book.drag(edit self, corner: Corner, finger: Point) fails Refusal {
-  claim if fails { identical(self, old self) }
+  spec before = old self
+
+  claim succeeds
+    == (finger.x.is_finite()
+      and finger.y.is_finite()
+      and before.can_turn(corner)
+      and (before.lift?.corner else corner) == corner)
+  claim if fails { identical(self, before) }
   claim if succeeds { @held_corner() == corner }
-  claim @spread == old @spread
+  claim @spread == before.spread
 
   if not (finger.x.is_finite() and finger.y.is_finite()) { fail :not_finite }
   if @lift is some(lift) and lift.corner != corner { fail :another_corner_is_lifted }
@@ -160,6 +170,7 @@ pub fn Book.release(edit self, velocity: F64 = 0.0) -> Outcome? fails Refusal {
           or (if corner.is_right { leftward } else { rightward }) > @options.speed_threshold)
   }
 
+  claim @lift?.corner == before.lift?.corner
   claim if fails or before.held_corner() is none { identical(self, before) }
   claim @spread == before.spread
 
@@ -187,6 +198,11 @@ pub fn Book.advance(edit self, elapsed: Duration) {
   claim if before.outcome() is none { identical(self, before) }
   claim @is_at_rest() or @outcome() == before.outcome()
   claim if before.outcome() is not none and elapsed >= @options.turn_time { @is_at_rest() }
+  claim if @lift?.glide is some(later) and before.lift?.glide is some(earlier) {
+    later.time_left == earlier.time_left - elapsed
+  }
+
+  claim @is_at_rest() or @lift?.corner == before.lift?.corner
 
   // The book moves on by one sheet as a turning page lands, and at no other time.
   claim if before.outcome() == :turns and @is_at_rest() and before.lift is some(lift) {
@@ -223,6 +239,8 @@ pub fn Book.draw(edit self) -> Area? {
   claim if @is_at_rest() {
     render.shows(@frame().pixels, @pages[2 * @spread], @pages[2 * @spread + 1])
   }
+
+  claim @spread == old @spread and identical(@lift, old @lift)
 
   scene = Scene { spread: @spread, fold: @fold() }
   if @drawn == scene { return none }
