@@ -11,3 +11,11 @@
 4. A page that I let go always comes to rest, and the book moves by one sheet at most.
 5. If I copy only the changed area to the screen, the screen shows the whole frame, with nothing left over from the one before.
 6. The picture bends like paper: every pixel is drawn, from the part of the page that is really there.
+
+## Other rules
+- A position or a speed that's exactly at its threshold doesn't turn the page. Only speed across the book, toward the far side, counts.
+- The position that counts is the nearest point to the finger that the paper can reach. When the paper is taut against the spine, the drawn corner trails that point by up to half a turn of the roll, so that the roll keeps its shape.
+- The first and last pages are fixed to the covers, so the book never closes.
+- A corner that's caught in mid-glide jumps to the finger, and its turn is decided again at the next release.
+- Shading changes a pixel's three low bytes, and never its alpha. Pages don't show through each other, whatever their alpha.
+- The changed area may hold pixels that didn't change. It's the whole frame on the first draw, and after a page has turned.
