@@ -202,3 +202,86 @@ test "the frame rate doesn't change a glide" {
   jerky.advance(300ms)
   expect not jerky.is_at_rest() and smooth.lift == jerky.lift
 }
+
+// Six pages, open at `spread`. Each is one color, and only the one at `hidden` has any alpha.
+fn book_hiding(hidden: Int, width: Int, height: Int, spread: Size = 0) -> Book {
+  pages = List.filled_by(6, index => {
+    alpha: u32 = if index == hidden { 0xff00_0000 } else { 0 }
+    Picture.new(width, height, List.filled(width * height, alpha | u32(0x20_2020 * (index + 1))))
+  })
+
+  Book { ..Book.new(pages), spread }
+}
+
+fn projected_book(spread: Size = 0) -> Book { book_hiding(3, 960, 1080, spread) }
+
+// Draws, and returns the share of the hidden page that's in sight.
+fn given_away(edit book: Book) -> F64 {
+  _ = book.draw()
+  alpha = book.frame().pixels.sum(pixel => Int(pixel >> 24))
+  F64(alpha) / F64(255 * book.page_width * book.page_height)
+}
+
+fn frame_for(edit book: Book, corner: Corner, finger: Point) -> List<u32> {
+  book.drag(corner, finger)
+  _ = book.draw()
+  book.pixels
+}
+
+test "a finger that slips a pixel below the book barely lifts the corner" {
+  var book = projected_book()
+  level = frame_for(edit book, :bottom_right, Point { x: 1919.0, y: 1080.0 })
+  slipped = frame_for(edit book, :bottom_right, Point { x: 1919.0, y: 1081.0 })
+  expect given_away(edit book) < 0.02
+  expect slipped == level
+}
+
+test "a finger that's off the book, beyond the corner, lifts nothing" {
+  var book = projected_book()
+  book.drag(:bottom_right, Point { x: 1925.0, y: 1090.0 })
+  expect book.progress() == 0.0
+  _ = book.draw()
+  expect book.frame().pixels == side_by_side(book.pages[0], book.pages[1])
+
+  y = each(F64.infinity(), -F64.infinity())
+  expect book.drag(:bottom_right, Point { x: 1900.0, y }) fails :not_finite
+  expect book.held_corner() == :bottom_right and book.progress() == 0.0 and book.draw() is none
+}
+
+test "at the other corners too, a finger past the edge draws what one on the edge does" {
+  (corner, x, past, edge) = each(
+    (Corner.top_right, 1900.0, -20.0, 0.0),
+    (Corner.bottom_left, 20.0, 1100.0, 1080.0),
+    (Corner.top_left, 20.0, -20.0, 0.0),
+  )
+  var book = projected_book(spread: 1)
+  level = frame_for(edit book, corner, Point { x, y: edge })
+  expect frame_for(edit book, corner, Point { x, y: past }) == level
+}
+
+test "a page that's let go below the book settles as it does from the edge" {
+  var below = projected_book(), level = projected_book()
+  below.drag(:bottom_right, Point { x: 1820.0, y: 1130.0 })
+  level.drag(:bottom_right, Point { x: 1820.0, y: 1080.0 })
+  expect below.release(0.0) == :falls_back and level.release(0.0) == :falls_back
+
+  var last_seen = 1.0, frames_agree = true
+  while not below.is_at_rest() {
+    last_seen = given_away(edit below)
+    _ = level.draw()
+    frames_agree = frames_agree and below.pixels == level.pixels
+    below.advance(16ms)
+    level.advance(16ms)
+  }
+
+  expect last_seen < 0.01
+  expect frames_agree and level.is_at_rest() and below.spread == 0
+}
+
+test "far below the book, only the way across counts" {
+  (x, progress, outcome) = each((900.0, 0.53125, Outcome.turns), (960.0, 0.5, Outcome.falls_back))
+  var book = projected_book()
+  book.drag(:bottom_right, Point { x, y: 5000.0 })
+  expect book.progress() == progress
+  expect book.release(0.0) == outcome
+}
