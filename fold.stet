@@ -29,10 +29,21 @@ pub type Fold {
   claim every y in 0..=@sheet.height { @normal_y * y <= @offset }
   claim if @sheet.corner.is_right { @normal_x >= 0 } else { @normal_x <= 0 }
   claim @normal_x != 0 or @normal_y != 0
+  // The page peels from the corner that's held, so no point of it is deeper than that corner.
+  claim every x in @sheet.left_edge()..=@sheet.left_edge() + @sheet.width {
+    every y in 0..=@sheet.height { @depth(x, y) <= @corner_depth() }
+  }
 
 // The depth of a point whose coordinates are whole pixels of the frame.
 pub fn Fold.depth(self, x: Int, y: Int) -> Int {
   @normal_x * (x - @sheet.width) + @normal_y * y - @offset
+}
+
+spec fn Fold.corner_depth(self) -> Int {
+  @depth(
+    if @sheet.corner.is_right { 2 * @sheet.width } else { 0 },
+    if @sheet.corner.is_bottom { @sheet.height } else { 0 },
+  )
 }
 
 // Returns the fold that brings the corner to `held`, which is within its reach. Returns none if the

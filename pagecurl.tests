@@ -285,3 +285,48 @@ test "far below the book, only the way across counts" {
   expect book.progress() == progress
   expect book.release(0.0) == outcome
 }
+
+type Modest = Int where 1 <= it <= 150
+
+// A book in which `corner` hides the page that `given_away` measures.
+fn book_to_peek_at(corner: Corner, width: Int, height: Int) -> Book {
+  book_hiding(if corner.is_right { 5 } else { 0 }, width, height, spread: 1)
+}
+
+// The share of a page that's in a strip along its side and another along its foot.
+fn margin(book: Book, thickness: F64) -> F64 {
+  thickness / F64(book.page_width) + thickness / F64(book.page_height)
+}
+
+test "whichever way a finger strays, no more of the next page shows than a margin that wide" (
+  width: Modest,
+  height: Modest,
+  corner: Corner,
+  across: i8,
+  down: i8,
+) {
+  var book = book_to_peek_at(corner, width, height)
+  home = book.sheet(corner).home()
+  finger = Point { x: home.x + F64(across) / 16.0, y: home.y + F64(down) / 16.0 }
+  book.drag(corner, finger)
+  expect given_away(edit book) <= margin(book, finger.distance_to(home))
+}
+
+test "wherever a page is let go, it's all but shut in the last frame of falling back" (
+  width: Modest,
+  height: Modest,
+  corner: Corner,
+  x: u8,
+  y: u8,
+  velocity: i16,
+) {
+  locked = Options { position_threshold: 1.0, speed_threshold: F64.infinity() }
+  var book = Book { ..book_to_peek_at(corner, width, height), options: locked }
+
+  // The finger ranges over the book, and half a page beyond it.
+  finger = Point { x: (F64(x) / 85.0 - 0.5) * F64(width), y: (F64(y) / 128.0 - 0.5) * F64(height) }
+  book.drag(corner, finger)
+  expect book.release(F64(velocity)) == :falls_back
+  while (try book.lift?.glide).time_left > 16ms { book.advance(16ms) }
+  expect given_away(edit book) <= margin(book, 0.5)
+}
