@@ -11,6 +11,8 @@
 4. A page that I let go always comes to rest, and the book moves by one sheet at most.
 5. If I copy only the changed area to the screen, the screen shows the whole frame, with nothing left over from the one before.
 6. The picture bends like paper: every pixel is drawn, from the part of the page that is really there.
+7. A corner that has barely moved barely shows the next page, whichever way my finger strays.
+8. A page that falls back settles, with no snap at the end.
 
 ## Other rules
 - A position or a speed that's exactly at its threshold doesn't turn the page. Only speed across the book, toward the far side, counts.

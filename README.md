@@ -38,7 +38,7 @@ fn show(edit book: Book) {
 |-|-|
 | `Picture.new(width, height, pixels)` | Makes a page, of 1 to 16,384 pixels a side. The limit comes from stepping in 32 bits. |
 | `Book.new(pages, options)` | Opens a book at its first two pages. It needs an even number, all of one size. |
-| `drag(corner, finger)` | Picks up, moves or catches a corner. A right corner turns forward, and a left one back. It fails if there's no page to turn, if another corner is in the air, or if the point isn't finite. |
+| `drag(corner, finger)` | Picks up, moves or catches a corner. A right corner turns forward, and a left one back. A finger below the book counts as level with its bottom edge while a bottom corner is held, and one above it as level with its top edge while a top corner is. It fails if there's no page to turn, if another corner is in the air, or if the point isn't finite. |
 | `release(velocity)` | Lets go, and returns `:turns` or `:falls_back`, or none if nothing was held. The velocity is in pixels a second to the right, and must be finite. |
 | `advance(elapsed)` | Moves a page that was let go. A negative time panics. |
 | `draw()` | Updates the frame. Returns a rectangle that holds every changed pixel, or none if there was nothing to paint. |

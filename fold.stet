@@ -50,6 +50,7 @@ spec fn Fold.corner_depth(self) -> Int {
 // corner has moved too little to see, or to have a direction.
 pub fn Fold.find(sheet: Sheet, held: Point, roundness: Roundness) -> Fold? {
   require held.x.is_finite(), held.y.is_finite()
+  proved require not sheet.is_past_edge(held)
 
   home = sheet.home()
   pulled = home.distance_to(held)
@@ -57,7 +58,8 @@ pub fn Fold.find(sheet: Sheet, held: Point, roundness: Roundness) -> Fold? {
 
   outward = fixed((home.x - held.x).abs() / pulled).to_int_clamped(0, one)
   normal_x = if sheet.corner.is_right { outward } else { -outward }
-  normal_y = fixed((home.y - held.y) / pulled).to_int_clamped(-one, one)
+  edgeward = fixed((home.y - held.y).abs() / pulled).to_int_clamped(0, one)
+  normal_y = if sheet.corner.is_bottom { edgeward } else { -edgeward }
   if normal_x == 0 and normal_y == 0 { panic("a unit vector isn't zero") }
 
   // The roll grows as the page lifts and shrinks as it lands, so that neither end of a turn jumps.

@@ -76,6 +76,7 @@ pub type Book {
 }
   claim 2 * @spread + 1 < @pages.size
   claim if @lift is some(lift) { has_sheet(@pages.size, @spread, lift.corner) }
+  claim if @lift is some(lift) { not @sheet(lift.corner).is_past_edge(lift.at) }
   claim if @lift is some(lift) and lift.glide is some(going) {
     going.time_left <= @options.turn_time
   }

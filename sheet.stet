@@ -34,14 +34,29 @@ pub fn Sheet.home(self) -> Point {
 // Where the corner lies after the turn.
 pub fn Sheet.landing(self) -> Point { Point { ..@home(), x: F64(2 * @width) - @home().x } }
 
-// Returns the place nearest to `finger` that the corner can reach. Paper doesn't stretch, so the
-// corner is never farther from either end of the spine than it was when it lay flat.
+// Whether a point is below the book, for a bottom corner, or above it, for a top one. Paper can
+// only get there by folding from its other corner, which uncovers much of the next page at once.
+pub fn Sheet.is_past_edge(self, point: Point) -> Bool {
+  if @corner.is_bottom { point.y > F64(@height) } else { point.y < 0.0 }
+}
+
+fn Sheet.stop_at_edge(self, point: Point) -> Point {
+  if @is_past_edge(point) { Point { ..point, y: @home().y } } else { point }
+}
+
+// Returns the place nearest to `finger` that the corner can reach. It stops at its own edge of the
+// book. Paper doesn't stretch, so the corner is also never farther from either end of the spine
+// than it was when it lay flat.
 pub fn Sheet.within_reach(self, finger: Point) -> Point {
+  claim not @is_past_edge(result)
+
   top = @tether(0)
   bottom = @tether(@height)
   for (first, second) in [(top, bottom), (bottom, top)] {
-    pulled = first.pull(finger)
-    if second.allows(pulled) { return pulled }
+    pulled = first.pull(@stop_at_edge(finger))
+
+    // Rounding can leave a taut corner a hair past the edge.
+    if second.allows(pulled) { return @stop_at_edge(pulled) }
   }
 
   // Both tethers are taut, which they only are where the page lies flat.

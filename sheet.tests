@@ -6,10 +6,23 @@ fn reaches(x: F64, y: F64, expected: Point) -> Bool {
 
 expect reaches(450.0, 300.0, Point { x: 450.0, y: 300.0 })
 expect reaches(300.0, -900.0, Point { x: 300.0, y: 100.0 })
-expect reaches(300.0, 900.0, Point { x: 300.0, y: 500.0 })
+expect reaches(300.0, 900.0, Point { x: 300.0, y: 400.0 })
 expect reaches(900.0, 410.0, Point { x: 600.0, y: 400.0 })
 expect reaches(-900.0, 410.0, Point { x: 0.0, y: 400.0 })
 expect reaches(F64.max_value(), F64.max_value(), Point { x: 600.0, y: 400.0 })
+
+test "a finger past the corner's edge counts as level with it" (any_sheet: Sheet, x: i16, y: u16) {
+  (across, beyond) = (F64(x) * each(0.01, 1.0, 1e300), F64(y) * each(0.01, 1.0, 1e300))
+  (edge, past) = if any_sheet.corner.is_bottom {
+    (F64(any_sheet.height), F64(any_sheet.height) + beyond)
+  } else {
+    (0.0, -beyond)
+  }
+
+  held = any_sheet.within_reach(Point { x: across, y: past })
+  expect held == any_sheet.within_reach(Point { x: across, y: edge })
+  expect held.distance_to(Point { x: across.clamp(0.0, F64(2 * any_sheet.width)), y: edge }) < 1e-9
+}
 
 test "the paper never stretches, however far the finger goes" (any_sheet: Sheet, x: i16, y: i16) {
   scale = each(0.01, 1.0, 1e300)
