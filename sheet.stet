@@ -45,38 +45,19 @@ fn Sheet.stop_at_edge(self, point: Point) -> Point {
 }
 
 // Returns the place nearest to `finger` that the corner can reach. It stops at its own edge of the
-// book. Paper doesn't stretch, so the corner is also never farther from either end of the spine
-// than it was when it lay flat.
+// book. Paper doesn't stretch, so it also stays within a page's width of where that edge meets the
+// spine. On this side of the edge, that leaves slack to every other point of the spine.
 pub fn Sheet.within_reach(self, finger: Point) -> Point {
   claim not @is_past_edge(result)
 
-  top = @tether(0)
-  bottom = @tether(@height)
-  for (first, second) in [(top, bottom), (bottom, top)] {
-    pulled = first.pull(@stop_at_edge(finger))
-
-    // Rounding can leave a taut corner a hair past the edge.
-    if second.allows(pulled) { return @stop_at_edge(pulled) }
-  }
-
-  // Both tethers are taut, which they only are where the page lies flat.
-  if (finger.x > F64(@width)) == @corner.is_right { @home() } else { @landing() }
-}
-
-// The paper between the corner and one point of the spine.
-type Tether { anchor: Point, length: F64 }
-
-fn Sheet.tether(self, y: Int) -> Tether {
-  anchor = Point { x: F64(@width), y: F64(y) }
-  Tether { anchor, length: anchor.distance_to(@home()) }
-}
-
-fn Tether.allows(self, point: Point) -> Bool { @anchor.distance_to(point) <= @length }
-
-fn Tether.pull(self, point: Point) -> Point {
-  if @allows(point) { return point }
+  wanted = @stop_at_edge(finger)
+  anchor = Point { ..@home(), x: F64(@width) }
+  reach = F64(@width)
+  if anchor.distance_to(wanted) <= reach { return wanted }
 
   // This goes by the angle, since the distance to a finite point can still overflow.
-  angle = (point.y - @anchor.y).atan2(point.x - @anchor.x)
-  Point { x: @anchor.x + @length * angle.cos(), y: @anchor.y + @length * angle.sin() }
+  angle = (wanted.y - anchor.y).atan2(wanted.x - anchor.x)
+
+  // The sine of pi isn't quite 0, which can leave the corner a hair past the edge.
+  @stop_at_edge(Point { x: anchor.x + reach * angle.cos(), y: anchor.y + reach * angle.sin() })
 }

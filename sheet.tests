@@ -11,6 +11,11 @@ expect reaches(900.0, 410.0, Point { x: 600.0, y: 400.0 })
 expect reaches(-900.0, 410.0, Point { x: 0.0, y: 400.0 })
 expect reaches(F64.max_value(), F64.max_value(), Point { x: 600.0, y: 400.0 })
 
+expect reaches(F64.max_value(), -F64.max_value(), Point {
+  x: 300.0 + 150.0 * F64(2).sqrt(),
+  y: 400.0 - 150.0 * F64(2).sqrt(),
+})
+
 test "a finger past the corner's edge counts as level with it" (any_sheet: Sheet, x: i16, y: u16) {
   (across, beyond) = (F64(x) * each(0.01, 1.0, 1e300), F64(y) * each(0.01, 1.0, 1e300))
   (edge, past) = if any_sheet.corner.is_bottom {
