@@ -330,3 +330,15 @@ test "wherever a page is let go, it's all but shut in the last frame of falling 
   while (try book.lift?.glide).time_left > 16ms { book.advance(16ms) }
   expect given_away(edit book) <= margin(book, 0.5)
 }
+
+test "no finger within 20 pixels of the corner shows 2% of the next page" {
+  var book = projected_book()
+  for distance in [1.0, 10.0, 20.0] {
+    for degrees in 0..360 by 5 {
+      angle = F64(degrees).to_radians()
+      finger = Point { x: 1920.0 + distance * angle.cos(), y: 1080.0 + distance * angle.sin() }
+      book.drag(:bottom_right, finger)
+      expect given_away(edit book) < 0.02
+    }
+  }
+}
