@@ -48,7 +48,7 @@ fn show(edit book: Book) {
 | Option | Default | Meaning |
 |-|-|-|
 | `position_threshold` | 0.5 | The page turns if its corner was taken more than this share of the way across the book, from 0 to 1. The spine is at 0.5. |
-| `speed_threshold` | 2.0 | It also turns if it's crossing faster than this, in page widths a second. Infinity turns flicks off. |
+| `speed_threshold` | 2.0 | It also turns if it's crossing faster than this, in page widths a second. If it's heading home faster than this, it falls back, however far over it is. Infinity turns both kinds of flick off. |
 | `turn_time` | 900ms | How long a glide across the whole book takes. |
 | `roundness` | 0.1 | The roll's largest radius, from 0 to 0.25 page widths. |
 
@@ -72,7 +72,7 @@ sheet.stet keeps the corner within the paper's reach, and fold.stet finds the cy
 These hold for every call that returns.
 - However far a corner is dragged, the fold lifts no point of the spine, and neither the roll nor the next page is given a pixel on the far side of it.
 - When the book is at rest, `draw` leaves the frame equal to the two open pages, pixel for pixel, whatever came before.
-- `release` decides to turn exactly when `progress()` or the speed is over its threshold. The book moves by one sheet when such a page lands, and at no other time.
+- `release` decides to turn exactly when `progress()` or the speed toward the far side is over its threshold, and the speed toward home isn't. The book moves by one sheet when such a page lands, and at no other time.
 - A page that's let go, and isn't caught, is at rest once it's been advanced by `turn_time`.
 - Each pixel of a row is in exactly one of the flat, curled and revealed spans. The reversed span is painted over the flat one.
 

@@ -46,7 +46,8 @@ Refusal is Shown {
 pub data Options {
   // A page that's let go turns if its `progress` is over this. At 0.5 the corner is at the spine.
   position_threshold: F64 where 0.0 <= it <= 1.0 = 0.5,
-  // It also turns if it's crossing the book faster than this, in page widths a second.
+  // It also turns if it's crossing the book faster than this, in page widths a second. If it's
+  // heading home faster than this, it falls back, however far over it is.
   speed_threshold: F64 where it >= 0.0 = 2.0,
   // How long a page takes to glide all the way across. A shorter way takes less.
   turn_time: TurnTime = 900ms,
@@ -164,11 +165,21 @@ pub fn Book.release(edit self, velocity: F64 = 0.0) -> Outcome? fails Refusal {
 
   claim succeeds == velocity.is_finite()
   claim if succeeds and before.held_corner() is some(corner) {
+    onward = if corner.is_right { leftward } else { rightward }
     result is some(decided)
       and @outcome() == decided
       and (decided is :turns)
-        == (before.progress() > @options.position_threshold
-          or (if corner.is_right { leftward } else { rightward }) > @options.speed_threshold)
+        == ((before.progress() > @options.position_threshold or onward > @options.speed_threshold)
+          and not (-onward > @options.speed_threshold))
+  }
+
+  // A page never turns against a fast hand.
+  claim if succeeds and result == :turns and before.held_corner() is some(corner) {
+    if corner.is_right {
+      velocity < 0.0 or leftward.abs() <= @options.speed_threshold
+    } else {
+      velocity > 0.0 or rightward.abs() <= @options.speed_threshold
+    }
   }
 
   claim @lift?.corner == before.lift?.corner
@@ -187,6 +198,7 @@ pub fn Book.release(edit self, velocity: F64 = 0.0) -> Outcome? fails Refusal {
 }
 
 fn Options.decide(self, progress: F64, speed: F64) -> Outcome {
+  if -speed > @speed_threshold { return :falls_back }
   if progress > @position_threshold or speed > @speed_threshold { :turns } else { :falls_back }
 }
 

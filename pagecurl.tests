@@ -145,8 +145,17 @@ test "a page turns only once it's past a threshold" {
   expect let_go(corner, 100.01, 0.0) == :turns
   expect let_go(corner, 10.0, 200.01) == :turns
   expect let_go(corner, 10.0, -9000.0) == :falls_back
-  expect let_go(corner, 150.0, -9000.0) == :turns
   expect let_go(corner, -9000.0, 0.0) == :falls_back
+}
+
+test "a flick back cancels a turn, however far over the page is" {
+  (corner, across) = (each(Corner.all), each(100.01, 150.0, 9000.0))
+  expect let_go(corner, across, each(-200.01, -9000.0, -F64.max_value())) == :falls_back
+  expect let_go(corner, across, -200.0) == :turns
+
+  touchy = Options { speed_threshold: 0.0 }
+  expect let_go(corner, across, -0.01, touchy) == :falls_back
+  expect let_go(corner, across, 0.0, touchy) == :turns
 }
 
 test "the thresholds can be chosen" {
@@ -341,4 +350,18 @@ test "no finger within 20 pixels of the corner shows 2% of the next page" {
       expect given_away(edit book) < 0.02
     }
   }
+}
+
+test "a projected page that's flicked back leaves the book where it was" {
+  (velocity, options, outcome, spread) = each(
+    (1921.0, Options {}, Outcome.falls_back, 0),
+    (1920.0, Options {}, Outcome.turns, 1),
+    (1921.0, Options { speed_threshold: F64.infinity() }, Outcome.turns, 1),
+  )
+  var book = Book { ..projected_book(), options }
+  book.drag(:bottom_right, Point { x: 600.0, y: 1000.0 })
+  expect book.progress() == 0.6875
+  expect book.release(velocity) == outcome
+  book.advance(options.turn_time)
+  expect book.is_at_rest() and book.spread == spread
 }
