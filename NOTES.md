@@ -14,7 +14,6 @@ None.
 8. A page that falls back settles, with no snap at the end.
 
 ## Other rules
-- The frame is the two open pages, with the spine in the middle. Paper that swings above or below them is cut off.
 - A position or a speed that's exactly at its threshold doesn't turn the page, and a speed toward home that's exactly at it doesn't cancel a turn. Only speed across the book counts.
 - The position that counts is the nearest point to the finger that the paper can reach. When the paper is taut against the spine, the drawn corner trails that point by up to half a turn of the roll, so that the roll keeps its shape.
 - The first and last pages are fixed to the covers, so the book never closes.

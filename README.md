@@ -42,7 +42,7 @@ fn show(edit book: Book) {
 | `release(velocity)` | Lets go, and returns `:turns` or `:falls_back`, or none if nothing was held. The velocity is in pixels a second to the right, and must be finite. |
 | `advance(elapsed)` | Moves a page that was let go. A negative time panics. |
 | `draw()` | Updates the frame. Returns a rectangle that holds every changed pixel, or none if there was nothing to paint. |
-| `frame()` | Lends the frame's pixels, which are two pages wide. |
+| `frame()` | Lends the frame's pixels, which are two pages wide. Paper that swings above or below them is cut off. |
 | `spread`, `can_turn(corner)`, `is_at_rest()`, `held_corner()`, `outcome()`, `progress()` | Say where the book is and what it's doing. |
 
 | Option | Default | Meaning |
@@ -71,6 +71,7 @@ sheet.stet keeps the corner within the paper's reach, and fold.stet finds the cy
 ## What's proved
 These hold for every call that returns.
 - However far a corner is dragged, the fold lifts no point of the spine, and neither the roll nor the next page is given a pixel on the far side of it.
+- A bottom corner is never taken below the book, nor a top corner above it, whether it's held or gliding. The page peels from that corner: no point of it is farther past the fold.
 - When the book is at rest, `draw` leaves the frame equal to the two open pages, pixel for pixel, whatever came before.
 - `release` decides to turn exactly when `progress()` or the speed toward the far side is over its threshold, and the speed toward home isn't. The book moves by one sheet when such a page lands, and at no other time.
 - A page that's let go, and isn't caught, is at rest once it's been advanced by `turn_time`.
@@ -80,4 +81,5 @@ These hold for every call that returns.
 - The pixels of a curl. They're compared exactly with a slow renderer that has no spans, and their places are compared with a model that rolls paper around the cylinder.
 - That copying only the changed areas keeps a screen right, through generated drags, releases and waits.
 - That the corner follows the finger without stretching the paper, that `progress()` measures it rightly, and that a glide is smooth.
+- That a finger past the edge counts as level with it, that a corner which has barely moved barely shows the next page, and that a page which falls back is all but shut in its last frame. The last two are measured in the frame, at every corner and on pages of many shapes.
 - That nothing panics. Indexes and sums that aren't proved are checked at run time.
