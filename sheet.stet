@@ -41,7 +41,10 @@ pub fn Sheet.is_past_edge(self, point: Point) -> Bool {
 }
 
 fn Sheet.stop_at_edge(self, point: Point) -> Point {
-  if @is_past_edge(point) { Point { ..point, y: @home().y } } else { point }
+  Point {
+    ..point,
+    y: if @corner.is_bottom { min(point.y, F64(@height)) } else { max(point.y, 0.0) },
+  }
 }
 
 // Returns the place nearest to `finger` that the corner can reach. It stops at its own edge of the

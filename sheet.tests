@@ -29,6 +29,12 @@ test "a finger past the corner's edge counts as level with it" (any_sheet: Sheet
   expect held.distance_to(Point { x: across.clamp(0.0, F64(2 * any_sheet.width)), y: edge }) < 1e-9
 }
 
+test "a finger at minus zero is on the top edge like any other" {
+  top = Sheet { width: 1, height: 1, corner: :top_left }
+  expect top.within_reach(Point { x: -0.01, y: -0.0 })
+    == top.within_reach(Point { x: -0.01, y: 0.0 })
+}
+
 test "the paper never stretches, however far the finger goes" (any_sheet: Sheet, x: i16, y: i16) {
   scale = each(0.01, 1.0, 1e300)
   held = any_sheet.within_reach(Point { x: F64(x) * scale, y: F64(y) * scale })
