@@ -1,6 +1,7 @@
 // A slow renderer that decides each pixel by itself, with no spans, blocks or packed channels.
 
 import math { pi }
+import ./change { Area, Before }
 import ./curves
 import ./fold { Fold }
 import ./render { Pages }
@@ -16,6 +17,37 @@ pub fn frame(pages: Pages, fold: Fold) -> List<u32> {
   }
 
   pixels
+}
+
+// The area that's reported when `fold` is painted over `before`.
+pub fn changed_area(fold: Fold, before: Before) -> Area? {
+  var left = Int.max_value(), right = 0, top = Int.max_value(), bottom = 0
+  for y in 0..fold.sheet.height {
+    ends = busy_ends(fold, y) + match before {
+      :at_rest => [if fold.sheet.corner.is_right { 2 * fold.sheet.width } else { 0 }]
+      :folded(earlier) => busy_ends(earlier, y)
+      :unrelated => [0, 2 * fold.sheet.width]
+    }
+
+    (start, end) = (try ends.min(), try ends.max())
+    if start < end {
+      (left, right, top, bottom) = (min(left, start), max(right, end), min(top, y), y + 1)
+    }
+  }
+
+  if bottom == 0 { return none }
+  Area { x: left, y: top, width: right - left, height: bottom - top }
+}
+
+// Where a row crosses the axis, and where its flap, roll and shadows start and end.
+fn busy_ends(fold: Fold, y: Int) -> List<Int> {
+  row = Row.of(fold, y)
+  var ends: List<Int> = [if fold.sheet.corner.is_right { row.flat.end } else { row.flat.start }]
+  for span in [row.flap_shadow, row.reversed, row.curled, row.roll_shadow] {
+    if not span.is_empty() { ends.extend([span.start, span.end]) }
+  }
+
+  ends
 }
 
 fn pixel(pages: Pages, fold: Fold, row: Row, x: Int, y: Int) -> u32 {

@@ -1,7 +1,7 @@
 import math { pi }
 import ./fold { Roundness }
 import ./plain
-import ./samples { noisy_pages, roll }
+import ./samples { noisy_pages, roll, side_by_side }
 import ./sheet { Corner, Point, Sheet }
 
 type Small = Int where 1 <= it <= 40
@@ -32,6 +32,57 @@ test "so are folds of a page that's several blocks wide, and more than one band 
   sheet = Sheet { width: 70, height: 45, corner: each(Corner.all) }
   finger = Point { x: each(0.0, 31.3, 70.0, 101.7, 139.99, 140.0), y: each(0.0, 17.4, 44.0, 90.0) }
   expect agrees_with_plain(sheet, finger, 0.25)
+}
+
+// Paints each fold over the last, starting from a book at rest, and compares pixels and areas.
+fn drag_agrees_with_plain(sheet: Sheet, fingers: [Point], roundness: Roundness) -> Bool {
+  pictures = noisy_pages(sheet.width, sheet.height, 4)
+  pages = Pages { facing: pictures[0], front: pictures[1], back: pictures[2], next: pictures[3] }
+  var before: Before = :at_rest
+  var frame = if sheet.corner.is_right {
+    side_by_side(pages.facing, pages.front)
+  } else {
+    side_by_side(pages.front, pages.facing)
+  }
+
+  for finger in fingers {
+    fold = Fold.find(sheet, sheet.within_reach(finger), roundness) else continue
+    if paint_folded(edit frame, pages, fold, before) != plain.changed_area(fold, before) {
+      return false
+    }
+
+    if frame != plain.frame(pages, fold) { return false }
+    before = :folded(fold)
+  }
+
+  true
+}
+
+type Medium = Int where 1 <= it <= 120
+
+test "any drag is painted, and its areas found, as the plain renderer does it" (
+  width: Medium,
+  height: Medium,
+  corner: Corner,
+  moves: [(u8, u8); 3],
+  roundness: Roundness,
+) {
+  fingers = moves.map(((x, y)) => {
+    Point { x: (F64(x) / 85.0 - 0.5) * F64(width), y: (F64(y) / 128.0 - 0.5) * F64(height) }
+  })
+
+  expect drag_agrees_with_plain(Sheet { width, height, corner }, fingers, roundness)
+}
+
+// Past 256 pixels, a position has more bits than an F32, so how it's rounded shows.
+test "so is a peek and a turn of a page that's hundreds of pixels wide" {
+  sheet = Sheet { width: 331, height: 290, corner: each(Corner.all) }
+  home = sheet.home()
+  fingers = [(9.3, 14.1), (61.7, 60.2), (250.4, 90.9), (470.1, 33.3), (655.5, 0.0)].map(
+    ((x, y)) => { Point { x: (home.x - x).abs(), y: (home.y - y).abs() } }
+  )
+
+  expect drag_agrees_with_plain(sheet, fingers, 0.2)
 }
 
 // Lighting leaves alpha alone, so a slope of alpha tells which part of a picture a pixel shows.
