@@ -1,17 +1,13 @@
 // Works on sixteen neighboring pixels at once. Each loop over `lanes` becomes vector instructions.
 
+import ./color { Pixels, Weight, blend }
 import ./fold { one }
+import ./lanes { Floats, lanes, words }
 import ./picture { Picture, max_side }
 import ./ramp { Ramp, Span }
 
-pub const lanes = 16
-
-// A share, in 256ths.
-pub type Weight = u32 where it <= 256
-pub type Pixels = [u32; lanes]
-
 // Positions or distances, in pixels.
-pub type Lengths = [F32; lanes]
+pub type Lengths = Floats
 
 // These leave room for a block's last lane in 32 bits. A span never strays that far from the page.
 type Start = i32 where -32_700 * one <= it <= 32_700 * one
@@ -57,41 +53,24 @@ pub inline fn steps(ramp: Ramp, x: Int) -> Lengths {
 // The nearest weight to a share of 0 to 1. Anything beyond counts as none or all.
 pub inline fn weight(share: F32) -> Weight { u32((share * 256.0 + 0.5).to_int_clamped(0, 256)) }
 
-// Goes from `a` to `b`. Each product holds two channels, with a spare byte above each.
-pub inline fn mix(a: u32, b: u32, share: Weight) -> u32 {
-  even = (a & 0xff_00ff) * (256 - share) + (b & 0xff_00ff) * share + 0x80_0080
-  odd = ((a >> 8) & 0xff_00ff) * (256 - share) + ((b >> 8) & 0xff_00ff) * share + 0x80_0080
-  ((even >> 8) & 0xff_00ff) | (odd & 0xff00_ff00)
-}
-
-// Takes `shade` of a pixel's light away, and leaves its alpha.
-pub inline fn darken(pixel: u32, shade: Weight) -> u32 {
-  even = (pixel & 0xff_00ff) * (256 - shade) + 0x80_0080
-  middle = (pixel & 0xff00) * (256 - shade) + 0x8000
-  (pixel & 0xff00_0000) | ((even >> 8) & 0xff_00ff) | ((middle >> 8) & 0xff00)
-}
-
 // Reads a picture between its pixels. Past an edge, it gets the pixel that's on the edge.
 pub inline fn sample(picture: Picture, x: Lengths, y: Lengths) -> Pixels {
   (last_x, last_y) = (u32(picture.width - 1), u32(picture.height - 1))
   stride = u32(picture.width)
   pixels = picture.pixels[..]
-  var sampled = [u32(0); lanes]
+  across = words(k => min(subpixel(x[k]), last_x * 256))
+  down = words(k => min(subpixel(y[k]), last_y * 256))
+  var near = [[u32(0); lanes]; 4]
   for k in 0..lanes {
-    across = min(subpixel(x[k]), last_x * 256)
-    down = min(subpixel(y[k]), last_y * 256)
-    left = across >> 8
+    left = across[k] >> 8
     right = min(left + 1, last_x)
-    above = (down >> 8) * stride
-    below = min((down >> 8) + 1, last_y) * stride
-    sampled[k] = mix(
-      mix(pixels[above + left], pixels[above + right], across & 255),
-      mix(pixels[below + left], pixels[below + right], across & 255),
-      down & 255,
-    )
+    above = (down[k] >> 8) * stride
+    below = min((down[k] >> 8) + 1, last_y) * stride
+    (near[0][k], near[1][k]) = (pixels[above + left], pixels[above + right])
+    (near[2][k], near[3][k]) = (pixels[below + left], pixels[below + right])
   }
 
-  sampled
+  blend(near, across, down)
 }
 
 // Counts 256ths from the first pixel's center, to the nearest. The limits are constants because

@@ -1,6 +1,7 @@
 // The curve tables. They're worked out when the program is built, and serve a roll of any size.
 
 import math { pi }
+import ./color { Weight }
 
 // At 4,096 steps, a table moves the picture by half a pixel at most, even on the largest roll.
 pub const table_steps = 4096
@@ -14,10 +15,10 @@ pub const cylinder: [u32; table_steps + 1] = cylinder_table()
 pub inline fn angle(entry: u32) -> F32 { F32(entry & 0xffff) * F32(pi / 2.0 / 65_535.0) }
 
 // How much light the inside of the roll has lost, in 256ths. That's the front of the page.
-pub inline fn inside_shade(entry: u32) -> u32 { (entry >> 16) & 255 }
+pub inline fn inside_shade(entry: u32) -> Weight { (entry >> 16) & 255 }
 
 // The same for the outside, which is the back of the page.
-pub inline fn outside_shade(entry: u32) -> u32 { entry >> 24 }
+pub inline fn outside_shade(entry: u32) -> Weight { entry >> 24 }
 
 // A shadow's share of its full strength, from the paper's edge to the end of its reach. It goes by
 // the square of the distance, which rounds a shadow's corners without a square root.

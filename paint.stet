@@ -2,9 +2,11 @@
 
 import math { pi }
 import cpu/simd
-import ./block { Lengths, Pixels, Weight, darken, lanes, mix, repaint, sample, steps, weight }
+import ./block { Lengths, repaint, sample, steps, weight }
+import ./color { Pixels, Weights, darken, mix, weights }
 import ./curves { table_steps }
 import ./fold { Fold, one }
+import ./lanes { floats, lanes }
 import ./picture { Picture }
 import ./ramp { Ramp, Span }
 import ./row { Row, Track }
@@ -26,12 +28,7 @@ pub simd fn flap_edge(edit out: [u32], span: Span, track: Track, back: Picture) 
   repaint(edit out, span, (column, under) => {
     x = steps(track.x, column)
     y = steps(track.y, column)
-    var pixels = sample_back(back, x, y)
-    for k in 0..lanes {
-      pixels[k] = mix(under[k], pixels[k], cover(back, x[k], y[k]))
-    }
-
-    pixels
+    mix(under, sample_back(back, x, y), cover(back, x, y))
   })
 }
 
@@ -85,31 +82,23 @@ pub simd fn curl(edit out: [u32], row: Row, fold: Fold, front: Picture, back: Pi
       (upper_x[k], upper_y[k]) = (axis_x[k] + normal_x * upper, axis_y[k] + normal_y * upper)
     }
 
-    var paper = sample_back(back, upper_x, upper_y), gaps: u32 = 0
-    for k in 0..lanes {
-      paper[k] = darken(paper[k], curves.outside_shade(entries[k]))
-      gaps |= 256 - cover(back, upper_x[k], upper_y[k])
-    }
+    var paper =
+      darken(sample_back(back, upper_x, upper_y), weights(k => curves.outside_shade(entries[k])))
+    on_back = cover(back, upper_x, upper_y)
+    var gaps: u32 = 0
+    for k in 0..lanes { gaps |= 256 - on_back[k] }
 
     // Along most of the roll the back hides the front, which then needn't be read.
     if gaps != 0 {
       inside =
         shadowed(sample(front, lower_x, lower_y), flap_shadow, back, upper_x, upper_y, [0.0; lanes])
-      for k in 0..lanes {
-        shaded = darken(inside[k], curves.inside_shade(entries[k]))
-        paper[k] = mix(shaded, paper[k], cover(back, upper_x[k], upper_y[k]))
-      }
+      paper = mix(darken(inside, weights(k => curves.inside_shade(entries[k]))), paper, on_back)
     }
 
-    var past_roll = [F32(0); lanes]
-    for k in 0..lanes { past_roll[k] = most(depth[k] - radius, 0.0) }
-    next = shadowed(under, roll_shadow, front, lower_x, lower_y, past_roll)
-    for k in 0..lanes {
-      outline = weight(radius + 0.5 - depth[k])
-      paper[k] = mix(next[k], paper[k], min(outline, cover(front, lower_x[k], lower_y[k])))
-    }
-
-    paper
+    past_roll = floats(k => most(depth[k] - radius, 0.0))
+    var shown = cover(front, lower_x, lower_y)
+    for k in 0..lanes { shown[k] = min(shown[k], weight(radius + 0.5 - depth[k])) }
+    mix(shadowed(under, roll_shadow, front, lower_x, lower_y, past_roll), paper, shown)
   })
 }
 
@@ -126,15 +115,15 @@ inline fn shadowed(
   reach = F32(cast.reach) / F32(one)
   scale = F32(table_steps) / (reach * reach)
   (width, height, strength) = (F32(page.width), F32(page.height), cast.strength)
-  var darkened = [u32(0); lanes]
+  var shades: Weights = [0; lanes]
   for k in 0..lanes {
     across = most(most(-x[k], x[k] - width), 0.0)
     down = most(most(-y[k], y[k] - height), 0.0)
     squared = across * across + down * down + apart[k] * apart[k]
-    darkened[k] = darken(pixels[k], weight(strength * curves.falloff[table_index(squared * scale)]))
+    shades[k] = weight(strength * curves.falloff[table_index(squared * scale)])
   }
 
-  darkened
+  darken(pixels, shades)
 }
 
 // The nearest entry of a curve table. Past its end, the last entry holds.
@@ -148,9 +137,14 @@ inline fn sample_back(back: Picture, x: Lengths, y: Lengths) -> Pixels {
 }
 
 // How much of a pixel is on the page, if its center is at (x, y).
-inline fn cover(page: Picture, x: F32, y: F32) -> Weight {
-  inside = least(least(x, F32(page.width) - x), least(y, F32(page.height) - y))
-  weight(inside + 0.5)
+inline fn cover(page: Picture, x: Lengths, y: Lengths) -> Weights {
+  (width, height) = (F32(page.width), F32(page.height))
+  var shares: Weights = [0; lanes]
+  for k in 0..lanes {
+    shares[k] = weight(least(least(x[k], width - x[k]), least(y[k], height - y[k])) + 0.5)
+  }
+
+  shares
 }
 
 // Unlike `min` and `max`, these have no case for NaN, so each is one instruction.
