@@ -1,9 +1,8 @@
 // Works on sixteen neighboring pixels at once. Each loop over `lanes` becomes vector instructions.
 
-import ./color { Pixels, Weight, blend }
+import ./color { Pixels, Weight }
 import ./fold { one }
-import ./lanes { Floats, lanes, words }
-import ./picture { Picture, max_side }
+import ./lanes { Floats, lanes }
 import ./ramp { Ramp, Span }
 
 // Positions or distances, in pixels.
@@ -52,29 +51,3 @@ pub inline fn steps(ramp: Ramp, x: Int) -> Lengths {
 
 // The nearest weight to a share of 0 to 1. Anything beyond counts as none or all.
 pub inline fn weight(share: F32) -> Weight { u32((share * 256.0 + 0.5).to_int_clamped(0, 256)) }
-
-// Reads a picture between its pixels. Past an edge, it gets the pixel that's on the edge.
-pub inline fn sample(picture: Picture, x: Lengths, y: Lengths) -> Pixels {
-  (last_x, last_y) = (u32(picture.width - 1), u32(picture.height - 1))
-  stride = u32(picture.width)
-  pixels = picture.pixels[..]
-  across = words(k => min(subpixel(x[k]), last_x * 256))
-  down = words(k => min(subpixel(y[k]), last_y * 256))
-  var near = [[u32(0); lanes]; 4]
-  for k in 0..lanes {
-    left = across[k] >> 8
-    right = min(left + 1, last_x)
-    above = (down[k] >> 8) * stride
-    below = min((down[k] >> 8) + 1, last_y) * stride
-    (near[0][k], near[1][k]) = (pixels[above + left], pixels[above + right])
-    (near[2][k], near[3][k]) = (pixels[below + left], pixels[below + right])
-  }
-
-  blend(near, across, down)
-}
-
-// Counts 256ths from the first pixel's center, to the nearest. The limits are constants because
-// the conversion is only vectorized then.
-inline fn subpixel(position: F32) -> u32 {
-  u32((position * 256.0 - 127.5).to_int_clamped(0, max_side * 256))
-}

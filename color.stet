@@ -12,7 +12,7 @@ pub type Weights = [Weight; lanes]
 type Halves = [i16; 2 * lanes]
 
 // Blue and red, and green and alpha, with room to be multiplied.
-type Channels { even: Halves, odd: Halves }
+type Channels { low: Halves, high: Halves }
 
 pub inline fn weights(of: fn(Lane) -> Weight) -> Weights {
   var shares: Weights = [0; lanes]
@@ -22,12 +22,7 @@ pub inline fn weights(of: fn(Lane) -> Weight) -> Weights {
 
 // Goes from `a` to `b`.
 pub inline fn mix(a: Pixels, b: Pixels, shares: Weights) -> Pixels {
-  (from, to) = (split(a), split(b))
-  factors = halves(words(k => minus(shares[k]) * 0x1_0001))
-  join(Channels {
-    even: add_share(from.even, difference(from.even, to.even), factors),
-    odd: add_share(from.odd, difference(from.odd, to.odd), factors),
-  })
+  join(toward(split(a), split(b), halves(words(k => minus(shares[k]) * 0x1_0001))))
 }
 
 // Takes a share of each pixel's light away, and leaves its alpha.
@@ -35,33 +30,43 @@ pub inline fn darken(pixels: Pixels, shades: Weights) -> Pixels {
   light = split(pixels)
   factors = words(k => minus(shades[k]))
   join(Channels {
-    even: add_share(light.even, light.even, halves(words(k => factors[k] | (factors[k] << 16)))),
-    odd: add_share(light.odd, light.odd, halves(factors)),
+    low: add_share(light.low, light.low, halves(words(k => factors[k] | (factors[k] << 16)))),
+    high: add_share(light.high, light.high, halves(factors)),
   })
 }
 
-// Blends the four pixels around each position: upper left and right, and then lower left and right.
-// Positions are in 256ths of a pixel, and only their fractions count.
-pub inline fn blend(near: [Pixels; 4], across: Words, down: Words) -> Pixels {
-  sideways = fractions(across)
-  above = between(split(near[0]), split(near[1]), sideways)
-  below = between(split(near[2]), split(near[3]), sideways)
-  join(between(above, below, fractions(down)))
+// Blends the four pixels around each position, which is in 256ths of a pixel. Of the two rows
+// there, one is even and one is odd, and each comes as its left and right pixels. Taking them that
+// way, and not as upper and lower, halves the rows that each has to be picked from.
+pub inline fn blend(even: [Pixels; 2], odd: [Pixels; 2], across: Words, down: Words) -> Pixels {
+  sideways = halves(words(k => (across[k] & 255) * 0x80_0080))
+  on_even = between(split(even[0]), split(even[1]), sideways)
+  on_odd = between(split(odd[0]), split(odd[1]), sideways)
+
+  // An odd row sets the sign bit, so this is how far past the nearest even row each position is.
+  past_even = halves(words(k => (down[k] & 511) * 0x80_0080))
+  var factors = [i16(0); 2 * lanes]
+  for k in 0..2 * lanes { factors[k] = min(past_even[k], 0 -% past_even[k]) }
+  join(toward(on_even, on_odd, factors))
+}
+
+// Like `between`, for factors that are negated.
+inline fn toward(from: Channels, to: Channels, factors: Halves) -> Channels {
+  Channels {
+    low: add_share(from.low, difference(from.low, to.low), factors),
+    high: add_share(from.high, difference(from.high, to.high), factors),
+  }
 }
 
 inline fn between(from: Channels, to: Channels, factors: Halves) -> Channels {
   Channels {
-    even: add_share(from.even, difference(to.even, from.even), factors),
-    odd: add_share(from.odd, difference(to.odd, from.odd), factors),
+    low: add_share(from.low, difference(to.low, from.low), factors),
+    high: add_share(from.high, difference(to.high, from.high), factors),
   }
 }
 
 // A factor counts 32,768ths, so 16 bits can hold minus one but not one.
 inline fn minus(share: Weight) -> u32 { (0 -% share * 128) & 0xffff }
-
-inline fn fractions(positions: Words) -> Halves {
-  halves(words(k => (positions[k] & 255) * 0x80_0080))
-}
 
 // Adds each amount times its factor, to the nearest. Channels are bytes, so nothing here wraps.
 inline fn add_share(base: Halves, amounts: Halves, factors: Halves) -> Halves {
@@ -82,16 +87,16 @@ inline fn difference(a: Halves, b: Halves) -> Halves {
 
 inline fn split(pixels: Pixels) -> Channels {
   pairs = halves(pixels)
-  var even = [i16(0); 2 * lanes], odd = [i16(0); 2 * lanes]
-  for k in 0..2 * lanes { even[k] = pairs[k] & 255 }
-  for k in 0..2 * lanes { odd[k] = i16(u16.wrap(pairs[k]) >> 8) }
-  Channels { even, odd }
+  var low = [i16(0); 2 * lanes], high = [i16(0); 2 * lanes]
+  for k in 0..2 * lanes { low[k] = pairs[k] & 255 }
+  for k in 0..2 * lanes { high[k] = i16(u16.wrap(pairs[k]) >> 8) }
+  Channels { low, high }
 }
 
 inline fn join(channels: Channels) -> Pixels {
   var pairs = [u16(0); 2 * lanes], pixels = [u32(0); lanes]
   for k in 0..2 * lanes {
-    pairs[k] = u16.wrap(channels.even[k]) | (u16.wrap(channels.odd[k]) <<% 8)
+    pairs[k] = u16.wrap(channels.low[k]) | (u16.wrap(channels.high[k]) <<% 8)
   }
 
   for k in 0..lanes {

@@ -20,13 +20,15 @@ test "darkening is mixing with black, and keeps alpha" (pixels: Pixels, shades: 
 }
 
 test "blending is mixing across, and then down" (
-  near: [Pixels; 4],
-  across: [u32; lanes],
-  down: [u32; lanes],
+  even: [Pixels; 2],
+  odd: [Pixels; 2],
+  across: Words,
+  down: Words,
 ) {
-  for k, blended in blend(near, across, down) {
-    above = plain.mix(near[0][k], near[1][k], across[k] % 256)
-    below = plain.mix(near[2][k], near[3][k], across[k] % 256)
+  for k, blended in blend(even, odd, across, down) {
+    (upper, lower) = if down[k] / 256 % 2 == 0 { (even, odd) } else { (odd, even) }
+    above = plain.mix(upper[0][k], upper[1][k], across[k] % 256)
+    below = plain.mix(lower[0][k], lower[1][k], across[k] % 256)
     expect blended == plain.mix(above, below, down[k] % 256)
   }
 }

@@ -1,6 +1,8 @@
 // Builds vectors, a lane at a time. In a `simd fn`, each of these loops becomes vector
 // instructions. `arrays.map` won't do, as it computes its first item apart from the rest.
 
+import masks
+
 pub const lanes = 16
 
 pub type Lane = Int where 0 <= it < lanes
@@ -17,4 +19,33 @@ pub inline fn floats(of: fn(Lane) -> F32) -> Floats {
   var vector = [F32(0); lanes]
   for k in 0..lanes { vector[k] = of(k) }
   vector
+}
+
+pub inline fn all(holds: fn(Lane) -> Bool) -> Bool { masks.bitmask_x16(holds) == 0xffff }
+
+// The least of a tile's four corners, in every lane.
+pub inline fn least_corner(tile: Words) -> Words {
+  opposite = words(k => tile[lanes - 1 - k])
+  diagonals = words(k => min(tile[k], opposite[k]))
+  (first, second) = (words(_ => diagonals[0]), words(_ => diagonals[3]))
+  words(k => min(first[k], second[k]))
+}
+
+// Looks up each index's low five bits.
+pub inline fn pick_32(table: [u32; 32], indexes: Words) -> Words {
+  words(k => table[Int(indexes[k] & 31)])
+}
+
+pub inline fn pick_64(table: [Words; 4], indexes: Words, halves: Words) -> Words {
+  low = pick_from(table[0], table[1], indexes)
+  high = pick_from(table[2], table[3], indexes)
+  words(k => if halves[k] & 32 == 0 { low[k] } else { high[k] })
+}
+
+inline fn pick_from(low: Words, high: Words, indexes: Words) -> Words {
+  words(k => if indexes[k] & 16 == 0 {
+    low[Int(indexes[k] & 15)]
+  } else {
+    high[Int(indexes[k] & 15)]
+  })
 }

@@ -2,35 +2,16 @@
 
 import math { pi }
 import cpu/simd
-import ./block { Lengths, repaint, sample, steps, weight }
+import ./block { Lengths, repaint, steps, weight }
 import ./color { Pixels, Weights, darken, mix, weights }
 import ./curves { table_steps }
 import ./fold { Fold, one }
 import ./lanes { floats, lanes }
+import ./patch { sample }
 import ./picture { Picture }
 import ./ramp { Ramp, Span }
 import ./row { Row, Track }
 import ./shadow { Shadow }
-
-// Paints a span that the flap covers completely.
-pub simd fn flap(edit out: [u32], span: Span, track: Track, back: Picture) {
-  simd.enable_gathers()
-  repaint(
-    edit out,
-    span,
-    (column, _) => sample_back(back, steps(track.x, column), steps(track.y, column)),
-  )
-}
-
-// Blends the flap's edge into what's already there.
-pub simd fn flap_edge(edit out: [u32], span: Span, track: Track, back: Picture) {
-  simd.enable_gathers()
-  repaint(edit out, span, (column, under) => {
-    x = steps(track.x, column)
-    y = steps(track.y, column)
-    mix(under, sample_back(back, x, y), cover(back, x, y))
-  })
-}
 
 // Casts the shadow of the paper that's on `track`, from `apart` farther away.
 pub simd fn shade(
@@ -130,14 +111,14 @@ inline fn shadowed(
 inline fn table_index(position: F32) -> Int { (position + 0.5).to_int_clamped(0, table_steps) }
 
 // Reads what's printed behind the given positions on the front.
-inline fn sample_back(back: Picture, x: Lengths, y: Lengths) -> Pixels {
+pub inline fn sample_back(back: Picture, x: Lengths, y: Lengths) -> Pixels {
   var mirrored = [F32(0); lanes]
   for k in 0..lanes { mirrored[k] = F32(back.width) - x[k] }
   sample(back, mirrored, y)
 }
 
 // How much of a pixel is on the page, if its center is at (x, y).
-inline fn cover(page: Picture, x: Lengths, y: Lengths) -> Weights {
+pub inline fn cover(page: Picture, x: Lengths, y: Lengths) -> Weights {
   (width, height) = (F32(page.width), F32(page.height))
   var shares: Weights = [0; lanes]
   for k in 0..lanes {

@@ -126,7 +126,7 @@ pub fn mix(a: u32, b: u32, share: Int) -> u32 {
   u32(mixed)
 }
 
-fn sample(page: Picture, x: F32, y: F32) -> u32 {
+pub fn sample(page: Picture, x: F32, y: F32) -> u32 {
   across = (x * 256.0 - 127.5).to_int_clamped(0, (page.width - 1) * 256)
   down = (y * 256.0 - 127.5).to_int_clamped(0, (page.height - 1) * 256)
   (left, top) = (across / 256, down / 256)

@@ -14,6 +14,11 @@ pub fn Span.hull(self, other: Span) -> Span {
   Span { start: min(@start, other.start), end: max(@end, other.end) }
 }
 
+// The shortest span that has every column of both. Unlike `hull`, it ignores an empty one.
+pub fn Span.join(self, other: Span) -> Span {
+  if @is_empty() { other } else if other.is_empty() { self } else { @hull(other) }
+}
+
 // The parts of this span that are before and after `hole`. Either may be empty.
 pub fn Span.around(self, hole: Span) -> [Span; 2] {
   claim every x: Int {

@@ -1,13 +1,17 @@
 // Paints the open book into a frame, which is two pages wide.
 
+import arrays
 import parallel
 import ./change { Area, Before }
-import ./fold { Fold, one }
+import ./flap
+import ./fold { Fold }
 import ./paint
 import ./picture { Picture }
 import ./ramp { Ramp, Span }
 import ./row { Row }
 import ./shadow
+import ./strip { Strip }
+import ./tile
 
 // The four pictures that a turn shows. `front` and `back` are the two sides of the turning sheet.
 pub data Pages { facing: read Picture, front: read Picture, back: read Picture, next: read Picture }
@@ -54,12 +58,10 @@ pub fn paint_folded(edit frame: [u32], pages: Pages, fold: Fold, before: Before)
     List.filled_by(height.ceil_div(band_height) + 1, i => min(i * band_height, height) * width)
   areas = parallel.map_parts(edit frame, bounds, (number, edit band) => {
     var area: Area? = none
-    for i in 0..band.size / width {
-      y = number * band_height + i
-      row = Row.of(fold, y)
-      stale = change.columns(before, fold.sheet, row, y)
-      paint_row(edit band.chunk(i, width), pages, fold, row, y, stale)
-      area = change.join(area, change.in_row(stale, y))
+    for i in 0..band.size.ceil_div(tile.side * width) {
+      edit strip = band.chunk_up_to(i, tile.side * width)
+      painted = paint_strip(edit strip, pages, fold, before, number * band_height + i * tile.side)
+      area = change.join(area, painted)
     }
 
     area
@@ -70,19 +72,50 @@ pub fn paint_folded(edit frame: [u32], pages: Pages, fold: Fold, before: Before)
   changed
 }
 
-// Paints from the bottom layer up, and skips what the flap is sure to hide. Only the copies need to
-// be cut to `stale`, since it holds every other span.
-fn paint_row(edit out: [u32], pages: Pages, fold: Fold, row: Row, y: Int, stale: Span) {
-  sheet = fold.sheet
-  hidden = row.flap.on_page(sheet, -one / 2, row.reversed)
+// Paints up to four rows, from the bottom layer up, and skips what the flap is sure to hide. The
+// flap's tiles can spill over the axis, so what's beyond that is painted after them.
+fn paint_strip(edit out: [u32], pages: Pages, fold: Fold, before: Before, top: Int) -> Area? {
+  (sheet, width) = (fold.sheet, 2 * fold.sheet.width)
+  rows = arrays.map([0, 1, 2, 3], i => Row.of(fold, min(top + i, sheet.height - 1)))
+  strip = Strip.of(fold, rows)
 
+  var area: Area? = none, stale = strip.reversed
+  for i in 0..out.size / width {
+    changed = change.columns(before, sheet, rows[i], top + i)
+    area = change.join(area, change.in_row(changed, top + i))
+    stale = stale.join(changed)
+  }
+
+  for i in 0..out.size / width {
+    paint_flat(edit out.chunk(i, width), pages, fold, rows[i], top + i, stale, strip.hidden)
+  }
+
+  flap.paint(edit out, strip.hidden, strip.flap, pages.back)
+  for tiles in strip.reversed.around(strip.hidden) {
+    flap.paint_edge(edit out, tiles, strip.flap, pages.back)
+  }
+
+  for i in 0..out.size / width {
+    paint_lifted(edit out.chunk(i, width), pages, fold, rows[i], top + i, stale)
+  }
+
+  area
+}
+
+// Only the copies need to be cut to `stale`, since it holds every other span.
+fn paint_flat(
+  edit out: [u32],
+  pages: Pages,
+  fold: Fold,
+  row: Row,
+  y: Int,
+  stale: Span,
+  hidden: Span,
+) {
+  sheet = fold.sheet
   for span in row.flat.within(stale).around(hidden) {
     copy_page(edit out, span, pages.facing.row(y), sheet.width - sheet.left_edge())
     copy_page(edit out, span, pages.front.row(y), sheet.left_edge())
-  }
-
-  for span in [row.curled, row.revealed.within(stale)] {
-    copy_page(edit out, span, pages.next.row(y), sheet.left_edge())
   }
 
   for span in row.flap_shadow.around(hidden) {
@@ -95,12 +128,16 @@ fn paint_row(edit out: [u32], pages: Pages, fold: Fold, row: Row, y: Int, stale:
       pages.front,
     )
   }
+}
+
+fn paint_lifted(edit out: [u32], pages: Pages, fold: Fold, row: Row, y: Int, stale: Span) {
+  for span in [row.curled, row.revealed.within(stale)] {
+    copy_page(edit out, span, pages.next.row(y), fold.sheet.left_edge())
+  }
 
   past_roll = Ramp { ..row.depth, start: row.depth.start - fold.radius }
   paint.shade(edit out, row.roll_shadow, shadow.of_roll(fold), row.rim, past_roll, pages.front)
   paint.curl(edit out, row, fold, pages.front, pages.back)
-  paint.flap(edit out, hidden, row.flap, pages.back)
-  for span in row.reversed.around(hidden) { paint.flap_edge(edit out, span, row.flap, pages.back) }
 }
 
 // Copies the part of `span` that's on a page, given a row of that page and the column of its edge.

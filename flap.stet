@@ -1,0 +1,75 @@
+// Paints the flap, which is the paper that has come over the top and lies face down.
+
+import hint
+import cpu/simd
+import ./color { mix }
+import ./fold { one }
+import ./lanes { words }
+import ./paint { cover, sample_back }
+import ./patch
+import ./picture { Picture }
+import ./ramp { Span }
+import ./strip { Tracks }
+import ./tile { Stepper }
+
+// A fixed-point place, less this, rounds down to the nearest 256th from the first pixel's center.
+const to_position = one / 2 - one / 512
+
+// Rounding to an F32 moves a fixed-point place by less than this.
+const slack = 256
+
+// How many pixels ahead along the row the paper is fetched into the cache.
+const lead = 48
+
+// Paints tiles that the flap covers completely.
+pub simd fn paint(edit rows: [u32], tiles: Span, track: Tracks, back: Picture) {
+  simd.enable_gathers()
+  if tiles.is_empty() { return }
+  var x = Stepper.new(track.x, tiles), y = Stepper.new(track.y, tiles)
+  (width, pixels) = (back.width, back.pixels[..])
+  patch_size = (patch.side - 1) * width + patch.side
+
+  // The back is the front's mirror image. A tile reaches under 5 pixels from these, at any angle.
+  var left = width * one - track.x.greatest(tiles.start) - to_position - slack
+  var top = track.y.least(tiles.start) - to_position - slack
+  ahead = ((lead * track.y.step) >> 16) * width - ((lead * track.x.step) >> 16) + patch.side / 2
+
+  for column in tiles.start..tiles.end by tile.side {
+    start = (top >> 16) * width + (left >> 16)
+    if 0 <= start <= pixels.size - patch_size {
+      for row in 0..7 { pixels.prefetch(start + ahead + row * width) }
+      across = words(k => within(left, F32(width * one) - F32(x.values[k])))
+      down = words(k => within(top, F32(y.values[k])))
+      painted = patch.from_square(pixels[start..start + patch_size], width, across, down)
+      tile.store(edit rows, 2 * width, column, painted)
+    } else {
+      hint.cold_path()
+      tile.store(edit rows, 2 * width, column, sample_back(back, x.lengths(), y.lengths()))
+    }
+
+    x.advance()
+    y.advance()
+    left -= tile.side * track.x.step
+    top += tile.side * track.y.step
+  }
+}
+
+// The position of a fixed-point place, in a patch that starts at the pixel that holds `start`.
+inline fn within(start: Int, place: F32) -> u32 {
+  (u32(place.to_int_clamped(0, 1 << 30)) -% u32.wrap((start & -one) + to_position)) >> 8
+}
+
+// Blends the flap's edge into what's already there.
+pub simd fn paint_edge(edit rows: [u32], tiles: Span, track: Tracks, back: Picture) {
+  simd.enable_gathers()
+  if tiles.is_empty() { return }
+  var across = Stepper.new(track.x, tiles), down = Stepper.new(track.y, tiles)
+  for column in tiles.start..tiles.end by tile.side {
+    (x, y) = (across.lengths(), down.lengths())
+    under = tile.load(rows, 2 * back.width, column)
+    painted = mix(under, sample_back(back, x, y), cover(back, x, y))
+    tile.store(edit rows, 2 * back.width, column, painted)
+    across.advance()
+    down.advance()
+  }
+}

@@ -1,0 +1,111 @@
+// Reads, writes and steps over tiles, which are squares of four pixels by four. A vector holds one,
+// row after row.
+
+import hint
+import ./color { Pixels }
+import ./fold { one }
+import ./lanes { Floats, floats, lanes }
+import ./ramp { Span }
+
+pub const side = 4
+
+// The fewest tiles that cover a span. Tiles start at multiples of their side.
+pub fn over(span: Span) -> Span {
+  if span.is_empty() { return Span { start: 0, end: 0 } }
+  Span { start: span.start.round_down(side), end: span.end.round_up(side) }
+}
+
+// The tiles that are wholly inside a span.
+pub fn inside(span: Span) -> Span {
+  start = span.start.round_up(side)
+  Span { start, end: max(start, span.end.round_down(side)) }
+}
+
+// Reads the tile at `column` from up to four rows. What's outside them is 0.
+pub inline fn load(rows: [u32], width: Size, column: Int) -> Pixels {
+  var pixels = [u32(0); lanes]
+  if is_whole(rows, width, column) {
+    for row in 0..side {
+      for k in 0..side { pixels[row * side + k] = rows[row * width + column + k] }
+    }
+  } else {
+    hint.cold_path()
+    pixels = load_part(rows, width, column)
+  }
+
+  pixels
+}
+
+// Writes as much of a tile as is inside the rows.
+pub inline fn store(edit rows: [u32], width: Size, column: Int, pixels: Pixels) {
+  if is_whole(rows, width, column) {
+    for row in 0..side {
+      for k in 0..side { rows[row * width + column + k] = pixels[row * side + k] }
+    }
+  } else {
+    hint.cold_path()
+    store_part(edit rows, width, column, pixels)
+  }
+}
+
+inline fn is_whole(rows: [u32], width: Size, column: Int) -> Bool {
+  0 <= column <= width - side and rows.size == side * width
+}
+
+inline fn load_part(rows: [u32], width: Size, column: Int) -> Pixels {
+  var pixels = [u32(0); lanes]
+  for row in 0..rows.size / width {
+    for x in max(column, 0)..min(column + side, width) {
+      pixels[row * side + x - column] = rows[row * width + x]
+    }
+  }
+
+  pixels
+}
+
+inline fn store_part(edit rows: [u32], width: Size, column: Int, take pixels: Pixels) {
+  for row in 0..rows.size / width {
+    for x in column..min(column + side, width) {
+      rows[row * width + x] = pixels[row * side + x - column]
+    }
+  }
+}
+
+// Four rows' ramps. Each starts within a pixel or so of the one above.
+pub data Ramps { starts: [Int; side], step: Int where -2 * one <= it <= 2 * one }
+
+// The least and the greatest of the values on the tile at `column`.
+pub inline fn Ramps.least(self, column: Int) -> Int {
+  min(@starts[0], @starts[side - 1]) + @step * column + min(0, @step * (side - 1))
+}
+
+pub inline fn Ramps.greatest(self, column: Int) -> Int {
+  max(@starts[0], @starts[side - 1]) + @step * column + max(0, @step * (side - 1))
+}
+
+// This leaves room for a tile's other lanes in 32 bits. A span never strays that far from the page.
+type Position = Int where -32_750 * one <= it <= 32_750 * one
+
+// The values of some ramps on one tile after another.
+pub type Stepper { pub readonly values: [i32; lanes], stride: i32 }
+
+// Starts at the first of `tiles`. Both ends are checked here, so nothing on the way wraps.
+pub inline fn Stepper.new(ramps: Ramps, tiles: Span) -> Stepper {
+  for column in [tiles.start, tiles.end] { _: Position = ramps.starts[0] + ramps.step * column }
+
+  (step, moved) = (i32(ramps.step), i32.wrap(ramps.step * tiles.start))
+  var starts = [i32(0); side], values = [i32(0); lanes]
+  for row in 0..side { starts[row] = i32.wrap(ramps.starts[row]) }
+  for k in 0..lanes {
+    values[k] = starts[k / side] +% moved +% step * i32(k % side)
+  }
+
+  Stepper { values, stride: step * side }
+}
+
+pub inline fn Stepper.advance(edit self) {
+  for k in 0..lanes { @values[k] = @values[k] +% @stride }
+}
+
+// The values, in pixels.
+pub inline fn Stepper.lengths(self) -> Floats { floats(k => F32(@values[k]) * (1.0 / F32(one))) }
