@@ -13,8 +13,16 @@ import ./picture { Picture, Side, max_side }
 // that may be squeezed.
 pub const side = 8
 
+// Where a tile is in a picture. Its positions count from the pixel at `patch` if it fits in one.
+pub data Spot { across: Words, down: Words, patch: Int? }
+
 // Reads at places that are given in pixels. Past an edge, it gets the pixel that's on the edge.
 pub inline fn sample(picture: Picture, x: Floats, y: Floats) -> Pixels {
+  fetch(picture, locate(picture, x, y))
+}
+
+// The first half of `sample`, which doesn't wait for the picture's memory.
+pub inline fn locate(picture: Picture, x: Floats, y: Floats) -> Spot {
   (width, height) = (picture.width, picture.height)
   across = words(k => min(position(x[k]), u32(width - 1) * 256))
   down = words(k => min(position(y[k]), u32(height - 1) * 256))
@@ -24,15 +32,25 @@ pub inline fn sample(picture: Picture, x: Floats, y: Floats) -> Pixels {
   // A position that's before the patch wraps around, and so doesn't fit in it.
   patch_x = words(k => across[k] -% left[k])
   patch_y = words(k => down[k] -% top[k])
-  if width >= 2 * side
-      and height >= side
-      and all(k => (patch_x[k] <= (2 * side - 1) * 256) & (patch_y[k] <= (side - 1) * 256)) {
-    start = Int(top[0] >> 8) * width + Int(left[0] >> 8)
-    patch = picture.pixels[start..start + (side - 1) * width + 2 * side]
-    return from_wide(patch, width, patch_x, patch_y)
+  fits = all(k => (patch_x[k] <= (2 * side - 1) * 256) & (patch_y[k] <= (side - 1) * 256))
+  if fits and width >= 2 * side and height >= side {
+    Spot { across: patch_x, down: patch_y, patch: Int(top[0] >> 8) * width + Int(left[0] >> 8) }
+  } else {
+    Spot { across, down, patch: none }
   }
+}
 
-  gather(picture, across, down)
+pub inline fn prefetch(picture: Picture, spot: Spot) {
+  start = spot.patch else return
+  for row in 0..side {
+    picture.pixels.prefetch(start + row * picture.width + 2 * side - 1)
+  }
+}
+
+pub inline fn fetch(picture: Picture, spot: Spot) -> Pixels {
+  start = spot.patch else return gather(picture, spot.across, spot.down)
+  patch = picture.pixels[start..start + (side - 1) * picture.width + 2 * side]
+  from_wide(patch, picture.width, spot.across, spot.down)
 }
 
 // The nearest position to a place. The limits are constants because the conversion is only

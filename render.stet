@@ -8,6 +8,7 @@ import ./fold { Fold }
 import ./paint
 import ./picture { Picture }
 import ./ramp { Ramp, Span }
+import ./roll
 import ./row { Row }
 import ./shadow
 import ./strip { Strip }
@@ -96,9 +97,11 @@ fn paint_strip(edit out: [u32], pages: Pages, fold: Fold, before: Before, top: I
   }
 
   for i in 0..out.size / width {
-    paint_lifted(edit out.chunk(i, width), pages, fold, rows[i], top + i, stale)
+    paint_revealed(edit out.chunk(i, width), pages, fold, rows[i], top + i, stale)
   }
 
+  next = pages.next.pixels[top * sheet.width..][..out.size / 2]
+  roll.paint(edit out, strip, fold, pages.front, pages.back, next)
   area
 }
 
@@ -130,14 +133,11 @@ fn paint_flat(
   }
 }
 
-fn paint_lifted(edit out: [u32], pages: Pages, fold: Fold, row: Row, y: Int, stale: Span) {
-  for span in [row.curled, row.revealed.within(stale)] {
-    copy_page(edit out, span, pages.next.row(y), fold.sheet.left_edge())
-  }
+fn paint_revealed(edit out: [u32], pages: Pages, fold: Fold, row: Row, y: Int, stale: Span) {
+  copy_page(edit out, row.revealed.within(stale), pages.next.row(y), fold.sheet.left_edge())
 
   past_roll = Ramp { ..row.depth, start: row.depth.start - fold.radius }
   paint.shade(edit out, row.roll_shadow, shadow.of_roll(fold), row.rim, past_roll, pages.front)
-  paint.curl(edit out, row, fold, pages.front, pages.back)
 }
 
 // Copies the part of `span` that's on a page, given a row of that page and the column of its edge.

@@ -107,5 +107,13 @@ pub inline fn Stepper.advance(edit self) {
   for k in 0..lanes { @values[k] = @values[k] +% @stride }
 }
 
+// The stepper as it will be after `count` more tiles.
+pub inline fn Stepper.after(self, count: Int) -> Stepper {
+  moved = @stride *% i32.wrap(count)
+  var values = [i32(0); lanes]
+  for k in 0..lanes { values[k] = @values[k] +% moved }
+  Stepper { values, stride: @stride }
+}
+
 // The values, in pixels.
 pub inline fn Stepper.lengths(self) -> Floats { floats(k => F32(@values[k]) * (1.0 / F32(one))) }
