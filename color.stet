@@ -14,6 +14,9 @@ type Halves = [i16; 2 * lanes]
 // Blue and red, and green and alpha, with room to be multiplied.
 type Channels { low: Halves, high: Halves }
 
+// The nearest weight to a share of 0 to 1. Anything beyond counts as none or all.
+pub inline fn weight(share: F32) -> Weight { u32((share * 256.0 + 0.5).to_int_clamped(0, 256)) }
+
 pub inline fn weights(of: fn(Lane) -> Weight) -> Weights {
   var shares: Weights = [0; lanes]
   for k in 0..lanes { shares[k] = of(k) }

@@ -6,6 +6,9 @@ import ./color { Weight }
 // At 4,096 steps, a table moves the picture by half a pixel at most, even on the largest roll.
 pub const table_steps = 4096
 
+// The nearest entry of a curve table. Past its end, the last entry holds.
+pub inline fn table_index(position: F32) -> Int { (position + 0.5).to_int_clamped(0, table_steps) }
+
 // The cylinder as seen from above, from its axis to its outline. Each entry is packed into one
 // number so that one load gets it all, and the functions below take it apart.
 pub const cylinder: [u32; table_steps + 1] = cylinder_table()

@@ -5,7 +5,7 @@ import cpu/simd
 import ./color { mix }
 import ./fold { one }
 import ./lanes { words }
-import ./paint { cover, sample_back }
+import ./paper { Places }
 import ./patch
 import ./picture { Picture }
 import ./ramp { Span }
@@ -44,7 +44,8 @@ pub simd fn paint(edit rows: [u32], tiles: Span, track: Tracks, back: Picture) {
       tile.store(edit rows, 2 * width, column, painted)
     } else {
       hint.cold_path()
-      tile.store(edit rows, 2 * width, column, sample_back(back, x.lengths(), y.lengths()))
+      places = Places { x: x.lengths(), y: y.lengths() }
+      tile.store(edit rows, 2 * width, column, patch.sample(back, places.behind(back)))
     }
 
     x.advance()
@@ -63,13 +64,13 @@ inline fn within(start: Int, place: F32) -> u32 {
 pub simd fn paint_edge(edit rows: [u32], tiles: Span, track: Tracks, back: Picture) {
   simd.enable_gathers()
   if tiles.is_empty() { return }
-  var across = Stepper.new(track.x, tiles), down = Stepper.new(track.y, tiles)
+  var x = Stepper.new(track.x, tiles), y = Stepper.new(track.y, tiles)
   for column in tiles.start..tiles.end by tile.side {
-    (x, y) = (across.lengths(), down.lengths())
+    places = Places { x: x.lengths(), y: y.lengths() }
     under = tile.load(rows, 2 * back.width, column)
-    painted = mix(under, sample_back(back, x, y), cover(back, x, y))
+    painted = mix(under, patch.sample(back, places.behind(back)), places.cover(back))
     tile.store(edit rows, 2 * back.width, column, painted)
-    across.advance()
-    down.advance()
+    x.advance()
+    y.advance()
   }
 }

@@ -49,3 +49,12 @@ inline fn pick_from(low: Words, high: Words, indexes: Words) -> Words {
     high[Int(indexes[k] & 15)]
   })
 }
+
+// Unlike `min` and `max`, these have no case for NaN, so each is one instruction.
+pub inline fn least(a: F32, b: F32) -> F32 {
+  if a < b { a } else { b }
+}
+
+pub inline fn most(a: F32, b: F32) -> F32 {
+  if a > b { a } else { b }
+}

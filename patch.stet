@@ -6,7 +6,8 @@
 // Positions here are in 256ths of a pixel, from the center of the first.
 
 import ./color { Pixels, blend }
-import ./lanes { Floats, Words, all, lanes, least_corner, pick_32, pick_64, words }
+import ./lanes { Words, all, lanes, least_corner, pick_32, pick_64, words }
+import ./paper { Places }
 import ./picture { Picture, Side, max_side }
 
 // A patch is this many rows high. It's as wide as that for flat paper, and twice as wide for paper
@@ -17,15 +18,15 @@ pub const side = 8
 pub data Spot { across: Words, down: Words, patch: Int? }
 
 // Reads at places that are given in pixels. Past an edge, it gets the pixel that's on the edge.
-pub inline fn sample(picture: Picture, x: Floats, y: Floats) -> Pixels {
-  fetch(picture, locate(picture, x, y))
+pub inline fn sample(picture: Picture, places: Places) -> Pixels {
+  fetch(picture, locate(picture, places))
 }
 
 // The first half of `sample`, which doesn't wait for the picture's memory.
-pub inline fn locate(picture: Picture, x: Floats, y: Floats) -> Spot {
+pub inline fn locate(picture: Picture, places: Places) -> Spot {
   (width, height) = (picture.width, picture.height)
-  across = words(k => min(position(x[k]), u32(width - 1) * 256))
-  down = words(k => min(position(y[k]), u32(height - 1) * 256))
+  across = words(k => min(position(places.x[k]), u32(width - 1) * 256))
+  down = words(k => min(position(places.y[k]), u32(height - 1) * 256))
   left = first_pixel(across, max(width - 2 * side, 0))
   top = first_pixel(down, max(height - side, 0))
 

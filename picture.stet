@@ -42,3 +42,9 @@ internal fn Picture.row(self, y: Int) -> [u32] {
 
   @pixels[y * @width..y * @width + @width]
 }
+
+internal fn Picture.rows(self, top: Int, count: Int) -> [u32] {
+  require 0 <= top, 0 <= count, top + count <= @height
+
+  @pixels[top * @width..(top + count) * @width]
+}

@@ -5,11 +5,11 @@ import parallel
 import ./change { Area, Before }
 import ./flap
 import ./fold { Fold }
-import ./paint
 import ./picture { Picture }
-import ./ramp { Ramp, Span }
+import ./ramp { Span }
 import ./roll
 import ./row { Row }
+import ./shade
 import ./shadow
 import ./strip { Strip }
 import ./tile
@@ -80,15 +80,37 @@ fn paint_strip(edit out: [u32], pages: Pages, fold: Fold, before: Before, top: I
   rows = arrays.map([0, 1, 2, 3], i => Row.of(fold, min(top + i, sheet.height - 1)))
   strip = Strip.of(fold, rows)
 
-  var area: Area? = none, stale = strip.reversed
-  for i in 0..out.size / width {
+  var area: Area? = none, stale = strip.flap_shadow
+  count = out.size / width
+  for i in 0..count {
     changed = change.columns(before, sheet, rows[i], top + i)
     area = change.join(area, change.in_row(changed, top + i))
     stale = stale.join(changed)
   }
 
-  for i in 0..out.size / width {
-    paint_flat(edit out.chunk(i, width), pages, fold, rows[i], top + i, stale, strip.hidden)
+  (left, right) = if sheet.corner.is_right {
+    (pages.facing, pages.front)
+  } else {
+    (pages.front, pages.facing)
+  }
+
+  for i in 0..count {
+    for span in rows[i].flat.within(stale).around(strip.flap_shadow) {
+      copy_page(edit out.chunk(i, width), span, left.row(top + i), 0)
+      copy_page(edit out.chunk(i, width), span, right.row(top + i), sheet.width)
+    }
+  }
+
+  for tiles in strip.flap_shadow.around(strip.hidden) {
+    shade.under_flap(
+      edit out,
+      tiles,
+      strip,
+      shadow.of_flap(fold),
+      pages.front,
+      left.rows(top, count),
+      right.rows(top, count),
+    )
   }
 
   flap.paint(edit out, strip.hidden, strip.flap, pages.back)
@@ -96,48 +118,16 @@ fn paint_strip(edit out: [u32], pages: Pages, fold: Fold, before: Before, top: I
     flap.paint_edge(edit out, tiles, strip.flap, pages.back)
   }
 
-  for i in 0..out.size / width {
-    paint_revealed(edit out.chunk(i, width), pages, fold, rows[i], top + i, stale)
+  for i in 0..count {
+    for span in rows[i].revealed.within(stale).around(strip.roll_shadow) {
+      copy_page(edit out.chunk(i, width), span, pages.next.row(top + i), sheet.left_edge())
+    }
   }
 
-  next = pages.next.pixels[top * sheet.width..][..out.size / 2]
+  next = pages.next.rows(top, count)
+  shade.past_roll(edit out, strip, fold, pages.front, next)
   roll.paint(edit out, strip, fold, pages.front, pages.back, next)
   area
-}
-
-// Only the copies need to be cut to `stale`, since it holds every other span.
-fn paint_flat(
-  edit out: [u32],
-  pages: Pages,
-  fold: Fold,
-  row: Row,
-  y: Int,
-  stale: Span,
-  hidden: Span,
-) {
-  sheet = fold.sheet
-  for span in row.flat.within(stale).around(hidden) {
-    copy_page(edit out, span, pages.facing.row(y), sheet.width - sheet.left_edge())
-    copy_page(edit out, span, pages.front.row(y), sheet.left_edge())
-  }
-
-  for span in row.flap_shadow.around(hidden) {
-    paint.shade(
-      edit out,
-      span,
-      shadow.of_flap(fold),
-      row.flap,
-      Ramp { start: 0, step: 0 },
-      pages.front,
-    )
-  }
-}
-
-fn paint_revealed(edit out: [u32], pages: Pages, fold: Fold, row: Row, y: Int, stale: Span) {
-  copy_page(edit out, row.revealed.within(stale), pages.next.row(y), fold.sheet.left_edge())
-
-  past_roll = Ramp { ..row.depth, start: row.depth.start - fold.radius }
-  paint.shade(edit out, row.roll_shadow, shadow.of_roll(fold), row.rim, past_roll, pages.front)
 }
 
 // Copies the part of `span` that's on a page, given a row of that page and the column of its edge.

@@ -3,14 +3,14 @@
 
 import math { pi }
 import cpu/simd
-import ./block { weight }
-import ./color { Pixels, darken, mix, weights }
-import ./curves { table_steps }
+import ./color { darken, mix, weight, weights }
+import ./curves { table_index, table_steps }
 import ./fold { Fold, one }
-import ./lanes { Floats, Words, all, floats, lanes, words }
-import ./paint { cover, inset, least, most, shadowed, table_index }
+import ./lanes { Floats, Words, all, floats, lanes, least, most, words }
+import ./paper { Places }
 import ./patch { Spot }
 import ./picture { Picture }
+import ./shade
 import ./shadow
 import ./strip { Strip }
 import ./tile { Stepper }
@@ -18,9 +18,6 @@ import ./tile { Stepper }
 // Each stage of the work is done for this many tiles before the next begins. One tile's stages all
 // wait for each other, and the paper that one asks for has arrived by the time that it's read.
 const batch = 16
-
-// Places on the front of the page, in pixels.
-type Places { x: Floats, y: Floats }
 
 // The paper that the two halves of the cylinder hold under a tile.
 type Layers { lower: Places, upper: Places }
@@ -83,13 +80,13 @@ pub simd fn paint(
       depth = depths.after(t).lengths()
       Layers { lower, upper } =
         cylinder.layers(across.after(t).lengths(), down.after(t).lengths(), entries[t])
-      (on_back, on_front) = (inset(back, upper.x, upper.y), inset(back, lower.x, lower.y))
+      (on_back, on_front) = (upper.inset(back), lower.inset(back))
       is_plain[t] = all(
         k => (least(least(on_back[k], on_front[k]), radius - depth[k]) >= 0.5) & (depth[k] >= 0.0)
       )
       is_bare[t] = all(k => on_back[k] <= -0.5)
       if not is_bare[t] {
-        spot = patch.locate(back, floats(k => F32(width) - upper.x[k]), upper.y)
+        spot = patch.locate(back, upper.behind(back))
         patch.prefetch(back, spot)
         (xs[t], ys[t], patches[t]) = (spot.across, spot.down, spot.patch)
       }
@@ -108,27 +105,22 @@ pub simd fn paint(
         depth = here.lengths()
         Layers { lower, upper } =
           cylinder.layers(across.after(t).lengths(), down.after(t).lengths(), entries[t])
-        on_back = cover(back, upper.x, upper.y)
+        on_back = upper.cover(back)
         if not all(k => on_back[k] == 256) {
-          inside = shadowed(
-            patch.sample(front, lower.x, lower.y),
-            flap_shadow,
-            back,
-            upper.x,
-            upper.y,
-            [0.0; lanes],
-          )
+          inside =
+            shade.darkened(patch.sample(front, lower), flap_shadow, upper.squared_distance(back))
           paper =
             mix(darken(inside, weights(k => curves.inside_shade(entries[t][k]))), paper, on_back)
         }
 
-        on_front = cover(front, lower.x, lower.y)
+        on_front = lower.cover(front)
         shown = weights(k => min(on_front[k], weight(radius + 0.5 - depth[k])))
         if not all(k => shown[k] == 256) {
           under = tile.load(next, width, column - fold.sheet.left_edge())
           past_roll = floats(k => most(depth[k] - radius, 0.0))
-          paper =
-            mix(shadowed(under, roll_shadow, front, lower.x, lower.y, past_roll), paper, shown)
+          beside = lower.squared_distance(front)
+          squared = floats(k => beside[k] + past_roll[k] * past_roll[k])
+          paper = mix(shade.darkened(under, roll_shadow, squared), paper, shown)
         }
 
         if not all(k => u32.wrap(here.values[k]) < outline) {
@@ -137,6 +129,7 @@ pub simd fn paint(
         }
       }
 
+      tile.prefetch_below(rows, 2 * width, column)
       tile.store(edit rows, 2 * width, column, paper)
     }
 

@@ -4,7 +4,7 @@
 import hint
 import ./color { Pixels }
 import ./fold { one }
-import ./lanes { Floats, floats, lanes }
+import ./lanes { Floats, floats, lanes, words }
 import ./ramp { Span }
 
 pub const side = 4
@@ -21,6 +21,12 @@ pub fn inside(span: Span) -> Span {
   Span { start, end: max(start, span.end.round_down(side)) }
 }
 
+// Asks for a line of the cache from the next four rows, which may not exist. A line is four tiles
+// wide, so each tile asks for a different row's.
+pub inline fn prefetch_below(rows: [u32], width: Size, column: Int) {
+  rows.prefetch((side + ((column >> 2) & 3)) * width + column)
+}
+
 // Reads the tile at `column` from up to four rows. What's outside them is 0.
 pub inline fn load(rows: [u32], width: Size, column: Int) -> Pixels {
   var pixels = [u32(0); lanes]
@@ -30,7 +36,8 @@ pub inline fn load(rows: [u32], width: Size, column: Int) -> Pixels {
     }
   } else {
     hint.cold_path()
-    pixels = load_part(rows, width, column)
+    part = load_part(rows, width, column)
+    for k in 0..lanes { pixels[k] = part[k] }
   }
 
   pixels
@@ -44,7 +51,7 @@ pub inline fn store(edit rows: [u32], width: Size, column: Int, pixels: Pixels) 
     }
   } else {
     hint.cold_path()
-    store_part(edit rows, width, column, pixels)
+    store_part(edit rows, width, column, words(k => pixels[k]))
   }
 }
 
@@ -52,7 +59,9 @@ inline fn is_whole(rows: [u32], width: Size, column: Int) -> Bool {
   0 <= column <= width - side and rows.size == side * width
 }
 
-inline fn load_part(rows: [u32], width: Size, column: Int) -> Pixels {
+// These two stay out of line, so that the loops which might call them keep a tile in a register.
+fn load_part(rows: [u32], width: Size, column: Int) -> Pixels {
+  hint.no_inline()
   var pixels = [u32(0); lanes]
   for row in 0..rows.size / width {
     for x in max(column, 0)..min(column + side, width) {
@@ -63,7 +72,8 @@ inline fn load_part(rows: [u32], width: Size, column: Int) -> Pixels {
   pixels
 }
 
-inline fn store_part(edit rows: [u32], width: Size, column: Int, take pixels: Pixels) {
+fn store_part(edit rows: [u32], width: Size, column: Int, pixels: Pixels) {
+  hint.no_inline()
   for row in 0..rows.size / width {
     for x in column..min(column + side, width) {
       rows[row * width + x] = pixels[row * side + x - column]
