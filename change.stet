@@ -1,8 +1,9 @@
 // Works out which pixels can differ from one frame to the next.
 
+import masks
+import ./band { Band, Spans }
 import ./fold { Fold }
-import ./ramp { Span }
-import ./row { Row }
+import ./lanes { lanes, words }
 import ./sheet { Sheet }
 
 // A rectangle of the frame, in pixels.
@@ -12,31 +13,53 @@ pub data Area { x: Int, y: Int, width: Int, height: Int }
 // sheet, or anything else.
 pub type Before = at_rest | folded(Fold) | unrelated
 
-// The columns of a row that have to be painted again.
-pub fn columns(before: Before, sheet: Sheet, row: Row, y: Int) -> Span {
-  match before {
-    :at_rest => busy(sheet, row).hull(outer_edge(sheet))
-    :folded(earlier) => busy(sheet, row).hull(busy(sheet, Row.of(earlier, y)))
-    :unrelated => Span { start: 0, end: 2 * sheet.width }
+// The columns of each of a band's rows that have to be painted again.
+pub inline fn columns(before: Before, sheet: Sheet, band: Band, top: Int) -> Spans {
+  (near, far) = if sheet.corner.is_right { (2 * sheet.width, 0) } else { (0, 2 * sheet.width) }
+  earlier = match before {
+    :at_rest => reaching(near, near)
+    :folded(fold) => busy(sheet, Band.of(fold, top))
+    :unrelated => reaching(near, far)
+  }
+
+  now = busy(sheet, band)
+  Spans {
+    starts: words(k => min(now.starts[k], earlier.starts[k])),
+    ends: words(k => max(now.ends[k], earlier.ends[k])),
   }
 }
 
+inline fn reaching(a: Int, b: Int) -> Spans {
+  Spans { starts: words(_ => u32(min(a, b))), ends: words(_ => u32(max(a, b))) }
+}
+
 // The area in which a fold differs from the book at rest.
-pub fn area_of(fold: Fold) -> Area? {
+pub simd fn area_of(fold: Fold) -> Area? {
   var area: Area? = none
-  for y in 0..fold.sheet.height {
-    area = join(area, in_row(columns(:at_rest, fold.sheet, Row.of(fold, y), y), y))
+  for top in 0..fold.sheet.height by lanes {
+    stale = columns(:at_rest, fold.sheet, Band.of(fold, top), top)
+    area = join(area, in_band(stale, fold.sheet, top))
   }
 
   area
 }
 
-pub fn in_row(span: Span, y: Int) -> Area? {
-  if span.is_empty() {
-    none
-  } else {
-    Area { x: span.start, y, width: span.end - span.start, height: 1 }
+pub inline fn in_band(spans: Spans, sheet: Sheet, top: Int) -> Area? {
+  rows = masks.bitmask_x16(k => spans.starts[k] < spans.ends[k])
+  if rows == 0 { return none }
+
+  var left = u32.max_value(), right: u32 = 0
+  for k in 0..lanes {
+    left =
+      min(left, if spans.starts[k] < spans.ends[k] { spans.starts[k] } else { u32.max_value() })
   }
+
+  for k in 0..lanes {
+    right = max(right, if spans.starts[k] < spans.ends[k] { spans.ends[k] } else { 0 })
+  }
+
+  (y, bottom) = (top + rows.trailing_zeros(), min(top + rows.bit_width(), sheet.height))
+  Area { x: left, y, width: right - left, height: bottom - y }
 }
 
 // The smallest area that holds both.
@@ -54,17 +77,25 @@ pub fn join(first: Area?, second: Area?) -> Area? {
 
 // On one side of this span the row is a plain copy of the book before the turn, and on the other
 // it's a plain copy of the next page. So even when it's empty, it matters where it is.
-fn busy(sheet: Sheet, row: Row) -> Span {
-  axis = if sheet.corner.is_right { row.flat.end } else { row.flat.start }
-  var span = Span { start: axis, end: axis }
-  for painted in [row.flap_shadow, row.reversed, row.curled, row.roll_shadow] {
-    if not painted.is_empty() { span = span.hull(painted) }
-  }
-
-  span
+inline fn busy(sheet: Sheet, band: Band) -> Spans {
+  axis = words(k => if sheet.corner.is_right { band.flat.ends[k] } else { band.flat.starts[k] })
+  grown(
+    grown(grown(Spans { starts: axis, ends: axis }, band.flap_shadow), band.curled),
+    band.roll_shadow,
+  )
 }
 
-fn outer_edge(sheet: Sheet) -> Span {
-  x = if sheet.corner.is_right { 2 * sheet.width } else { 0 }
-  Span { start: x, end: x }
+inline fn grown(spans: Spans, by: Spans) -> Spans {
+  Spans {
+    starts: words(k => if by.starts[k] < by.ends[k] {
+      min(spans.starts[k], by.starts[k])
+    } else {
+      spans.starts[k]
+    }),
+    ends: words(k => if by.starts[k] < by.ends[k] {
+      max(spans.ends[k], by.ends[k])
+    } else {
+      spans.ends[k]
+    }),
+  }
 }

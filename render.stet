@@ -1,25 +1,21 @@
 // Paints the open book into a frame, which is two pages wide.
 
-import arrays
 import parallel
+import ./band { Band, Spans }
 import ./change { Area, Before }
 import ./flap
 import ./fold { Fold }
+import ./lanes { all, lanes }
 import ./picture { Picture }
 import ./ramp { Span }
 import ./roll
-import ./row { Row }
 import ./shade
 import ./shadow
-import ./strip { Strip }
+import ./strip { First, Strip, in_any }
 import ./tile
 
 // The four pictures that a turn shows. `front` and `back` are the two sides of the turning sheet.
 pub data Pages { facing: read Picture, front: read Picture, back: read Picture, next: read Picture }
-
-// The rows that one core paints at a time. Neighboring rows read much the same paper, so they share
-// a cache.
-const band_height = 32
 
 // Whether `frame` is exactly the two pictures, side by side.
 pub spec fn shows(frame: [u32], left: Picture, right: Picture) -> Bool {
@@ -54,18 +50,13 @@ pub fn paint_at_rest(edit frame: [u32], left: Picture, right: Picture) {
 pub fn paint_folded(edit frame: [u32], pages: Pages, fold: Fold, before: Before) -> Area? {
   require frame.size == 2 * (fold.sheet.width * fold.sheet.height)
 
-  (width, height) = (2 * fold.sheet.width, fold.sheet.height)
-  bounds =
-    List.filled_by(height.ceil_div(band_height) + 1, i => min(i * band_height, height) * width)
-  areas = parallel.map_parts(edit frame, bounds, (number, edit band) => {
-    var area: Area? = none
-    for i in 0..band.size.ceil_div(tile.side * width) {
-      edit strip = band.chunk_up_to(i, tile.side * width)
-      painted = paint_strip(edit strip, pages, fold, before, number * band_height + i * tile.side)
-      area = change.join(area, painted)
-    }
-
-    area
+  (first, end) = stale_bands(fold, before)
+  band_size = lanes * 2 * fold.sheet.width
+  edit stale = frame[first * band_size..]
+  var areas = List<Area?>.filled(end - first, none)
+  parallel.each_index(areas.size, i => {
+    areas[i] =
+      paint_band(edit stale.chunk_up_to(i, band_size), pages, fold, before, (first + i) * lanes)
   })
 
   var changed: Area? = none
@@ -73,35 +64,62 @@ pub fn paint_folded(edit frame: [u32], pages: Pages, fold: Fold, before: Before)
   changed
 }
 
-// Paints up to four rows, from the bottom layer up, and skips what the flap is sure to hide. The
-// flap's tiles can spill over the axis, so what's beyond that is painted after them.
-fn paint_strip(edit out: [u32], pages: Pages, fold: Fold, before: Before, top: Int) -> Area? {
-  (sheet, width) = (fold.sheet, 2 * fold.sheet.width)
-  rows = arrays.map([0, 1, 2, 3], i => Row.of(fold, min(top + i, sheet.height - 1)))
-  strip = Strip.of(fold, rows)
-
-  var area: Area? = none, stale = strip.flap_shadow
-  count = out.size / width
-  for i in 0..count {
-    changed = change.columns(before, sheet, rows[i], top + i)
-    area = change.join(area, change.in_row(changed, top + i))
-    stale = stale.join(changed)
+// The bands from the first that has changed to the last. The cores share the work out by count, so
+// bands with nothing to paint would leave some of them idle.
+simd fn stale_bands(fold: Fold, before: Before) -> (Int, Int) {
+  var first = 0, end = fold.sheet.height.ceil_div(lanes)
+  while first < end {
+    top = (if fold.sheet.corner.is_bottom { first } else { end - 1 }) * lanes
+    stale = change.columns(before, fold.sheet, Band.of(fold, top), top)
+    if not all(k => stale.starts[k] >= stale.ends[k]) { break }
+    if fold.sheet.corner.is_bottom { first += 1 } else { end -= 1 }
   }
 
+  (first, end)
+}
+
+simd fn paint_band(edit out: [u32], pages: Pages, fold: Fold, before: Before, top: Int) -> Area? {
+  band = Band.of(fold, top)
+  stale = change.columns(before, fold.sheet, band, top)
+  strip_size = tile.side * 2 * fold.sheet.width
+  for i in 0..out.size.ceil_div(strip_size) {
+    paint_strip(edit out.chunk_up_to(i, strip_size), pages, fold, band, stale, top, i * tile.side)
+  }
+
+  change.in_band(stale, fold.sheet, top)
+}
+
+// Paints up to four rows, from the bottom layer up, and skips what the flap is sure to hide. The
+// flap's tiles can spill over the axis, so what's beyond that is painted after them.
+fn paint_strip(
+  edit out: [u32],
+  pages: Pages,
+  fold: Fold,
+  band: Band,
+  changed: Spans,
+  band_top: Int,
+  first: First,
+) {
+  (sheet, width) = (fold.sheet, 2 * fold.sheet.width)
+  (top, count) = (band_top + first, min(tile.side, sheet.height - band_top - first))
+  strip = Strip.of(band, first)
+  stale = in_any(changed, first).join(strip.flap_shadow)
   (left, right) = if sheet.corner.is_right {
     (pages.facing, pages.front)
   } else {
     (pages.front, pages.facing)
   }
 
-  for i in 0..count {
-    for span in rows[i].flat.within(stale).around(strip.flap_shadow) {
+  for span in in_any(band.flat, first).within(stale).around(strip.flap_shadow) {
+    if span.is_empty() { continue }
+    for i in 0..count {
       copy_page(edit out.chunk(i, width), span, left.row(top + i), 0)
       copy_page(edit out.chunk(i, width), span, right.row(top + i), sheet.width)
     }
   }
 
   for tiles in strip.flap_shadow.around(strip.hidden) {
+    if tiles.is_empty() { continue }
     shade.under_flap(
       edit out,
       tiles,
@@ -118,16 +136,17 @@ fn paint_strip(edit out: [u32], pages: Pages, fold: Fold, before: Before, top: I
     flap.paint_edge(edit out, tiles, strip.flap, pages.back)
   }
 
-  for i in 0..count {
-    for span in rows[i].revealed.within(stale).around(strip.roll_shadow) {
-      copy_page(edit out.chunk(i, width), span, pages.next.row(top + i), sheet.left_edge())
+  for span in in_any(band.revealed, first).within(stale).around(strip.roll_shadow) {
+    if span.is_empty() { continue }
+    for i in 0..count {
+      revealed = span.within(band.revealed.row(first + i))
+      copy_page(edit out.chunk(i, width), revealed, pages.next.row(top + i), sheet.left_edge())
     }
   }
 
   next = pages.next.rows(top, count)
   shade.past_roll(edit out, strip, fold, pages.front, next)
   roll.paint(edit out, strip, fold, pages.front, pages.back, next)
-  area
 }
 
 // Copies the part of `span` that's on a page, given a row of that page and the column of its edge.

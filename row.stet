@@ -1,4 +1,6 @@
 // Divides a row of the frame into spans, by which part of the paper each pixel shows.
+//
+// This is the plain version. The renderer uses band.stet, which is checked against it.
 
 import math { pi }
 import ./fold { Fold, one }
@@ -81,7 +83,7 @@ fn depth_along(fold: Fold, y: Int) -> Ramp {
 }
 
 // The length of paper that goes `angle` radians around the cylinder.
-fn arc(fold: Fold, angle: F64) -> Int {
+pub fn arc(fold: Fold, angle: F64) -> Int {
   (F64(fold.radius) * angle).round().to_int() else panic("a radius is small")
 }
 
@@ -105,4 +107,4 @@ fn track(fold: Fold, y: Int, ahead: Int, mirrors: Int) -> Track {
   }
 }
 
-fn times(a: Int, b: Int) -> Int { (a * b + one / 2) >> 16 }
+pub inline fn times(a: Int, b: Int) -> Int { (a * b + one / 2) >> 16 }

@@ -1,8 +1,8 @@
 // Joins the spans of four rows into spans of tiles.
 
-import ./fold { Fold, one }
-import ./ramp { Ramp, Span }
-import ./row { Row, Track }
+import ./band { Band, Slopes, Spans }
+import ./lanes { lanes }
+import ./ramp { Span }
 import ./tile { Ramps, side }
 
 pub data Tracks { x: Ramps, y: Ramps }
@@ -22,36 +22,39 @@ pub data Strip {
   roll_shadow: Span,
 }
 
-pub fn Strip.of(fold: Fold, rows: [Row; side]) -> Strip {
-  var hidden = Span { start: 0, end: 2 * fold.sheet.width }
-  for row in rows { hidden = row.flap.on_page(fold.sheet, -one / 2, hidden) }
+// A strip's first row, in its band.
+pub type First = Int where 0 <= it <= lanes - side
 
-  reversed = touched(rows, row => row.reversed)
+pub inline fn Strip.of(band: Band, first: First) -> Strip {
+  reversed = tile.over(in_any(band.reversed, first))
   Strip {
-    depth: ramps(rows, row => row.depth),
-    flap: tracks(rows, row => row.flap),
-    axis: tracks(rows, row => row.axis),
-    rim: tracks(rows, row => row.rim),
+    depth: ramps(band.depth, first),
+    flap: Tracks { x: ramps(band.flap.x, first), y: ramps(band.flap.y, first) },
+    axis: Tracks { x: ramps(band.axis.x, first), y: ramps(band.axis.y, first) },
+    rim: Tracks { x: ramps(band.rim.x, first), y: ramps(band.rim.y, first) },
     reversed,
-    hidden: tile.inside(hidden).within(reversed),
-    curled: touched(rows, row => row.curled),
-    flap_shadow: touched(rows, row => row.flap_shadow),
-    roll_shadow: touched(rows, row => row.roll_shadow),
+    hidden: tile.inside(in_all(band.hidden, first)).within(reversed),
+    curled: tile.over(in_any(band.curled, first)),
+    flap_shadow: tile.over(in_any(band.flap_shadow, first)),
+    roll_shadow: tile.over(in_any(band.roll_shadow, first)),
   }
 }
 
-inline fn touched(rows: [Row; side], of: fn(Row) -> Span) -> Span {
-  var span = of(rows[0])
-  for i in 1..side { span = span.join(of(rows[i])) }
-  tile.over(span)
+// The shortest span that has every column of a strip's rows.
+pub inline fn in_any(spans: Spans, first: First) -> Span {
+  var span = spans.row(first)
+  for i in 1..side { span = span.join(spans.row(first + i)) }
+  span
 }
 
-inline fn tracks(rows: [Row; side], of: fn(Row) -> Track) -> Tracks {
-  Tracks { x: ramps(rows, row => of(row).x), y: ramps(rows, row => of(row).y) }
+inline fn in_all(spans: Spans, first: First) -> Span {
+  var span = spans.row(first)
+  for i in 1..side { span = span.within(spans.row(first + i)) }
+  span
 }
 
-inline fn ramps(rows: [Row; side], of: fn(Row) -> Ramp) -> Ramps {
+inline fn ramps(slopes: Slopes, first: First) -> Ramps {
   var starts = [0; side]
-  for i in 0..side { starts[i] = of(rows[i]).start }
-  Ramps { starts, step: of(rows[0]).step }
+  for i in 0..side { starts[i] = slopes.starts[first + i] }
+  Ramps { starts, step: slopes.step }
 }
