@@ -30,8 +30,11 @@ pub data Band {
   revealed: Spans,
   flap_shadow: Spans,
   roll_shadow: Spans,
-  // The columns that the flap would cover completely, if it went on past the axis.
-  hidden: Spans,
+  // The columns at which the flap's x, and its y, are at least half a pixel inside the page. The
+  // flap would cover those that are in both, if it went on past the axis.
+  flap_x_inside: Spans,
+  flap_y_inside: Spans,
+  rim_inside: Spans,
 }
 
 pub inline fn Band.of(fold: Fold, top: Int) -> Band {
@@ -67,7 +70,9 @@ pub inline fn Band.of(fold: Fold, top: Int) -> Band {
       roll_reach,
       by_depth(fold, depth, outline, fold.radius + roll_reach, columns),
     ),
-    hidden: flap.on_page(fold, -one / 2, columns),
+    flap_x_inside: flap.x.on_side(fold.sheet.width, -one / 2, columns),
+    flap_y_inside: flap.y.on_side(fold.sheet.height, -one / 2, columns),
+    rim_inside: rim.on_page(fold, 0, columns),
   }
 }
 
@@ -96,8 +101,11 @@ inline fn by_depth(fold: Fold, depth: Slopes, low: Int, high: Int, spans: Spans)
 }
 
 inline fn Tracks.on_page(self, fold: Fold, margin: Int, spans: Spans) -> Spans {
-  across = @x.between(-margin, fold.sheet.width * one + margin, spans, is_rising: @x.step >= 0)
-  @y.between(-margin, fold.sheet.height * one + margin, across, is_rising: @y.step >= 0)
+  @y.on_side(fold.sheet.height, margin, @x.on_side(fold.sheet.width, margin, spans))
+}
+
+inline fn Slopes.on_side(self, length: Int, margin: Int, spans: Spans) -> Spans {
+  @between(-margin, length * one + margin, spans, is_rising: @step >= 0)
 }
 
 // A level ramp is taken as barely rising or falling, which decides where an empty span is.

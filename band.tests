@@ -6,8 +6,11 @@ fn expect_plain_rows(fold: Fold, top: Int) {
   band = Band.of(fold, top)
   for k in 0..lanes {
     plain = Row.of(fold, min(top + k, fold.sheet.height - 1))
-    hidden = plain.flap.on_page(fold.sheet, -one / 2, Span { start: 0, end: 2 * fold.sheet.width })
-    expect band.hidden.row(k) == hidden or (band.hidden.row(k).is_empty() and hidden.is_empty())
+    columns = Span { start: 0, end: 2 * fold.sheet.width }
+    hidden = band.flap_x_inside.row(k).within(band.flap_y_inside.row(k))
+    expect columns_of(hidden) == columns_of(plain.flap.on_page(fold.sheet, -one / 2, columns))
+    expect columns_of(band.rim_inside.row(k))
+      == columns_of(plain.rim.on_page(fold.sheet, 0, columns))
 
     // The changed area depends on where the axis is, even in a row that it doesn't cross.
     if fold.sheet.corner.is_right {
@@ -42,4 +45,8 @@ test "so are they when the fold is level, upright or diagonal" {
   finger = Point { x: (home.x - across).abs(), y: (home.y - inward).abs() }
   fold = try Fold.find(sheet, sheet.within_reach(finger), each(0.0, 0.25))
   for top in 0..40 by lanes { expect_plain_rows(fold, top) }
+}
+
+fn columns_of(span: Span) -> Span? {
+  if span.is_empty() { none } else { span }
 }

@@ -30,11 +30,23 @@ pub inline fn mix(a: Pixels, b: Pixels, shares: Weights) -> Pixels {
 
 // Takes a share of each pixel's light away, and leaves its alpha.
 pub inline fn darken(pixels: Pixels, shades: Weights) -> Pixels {
-  light = split(pixels)
-  factors = words(k => minus(shades[k]))
+  dim(pixels, words(k => light(shades[k])))
+}
+
+// The light that a shade leaves, in 32,768ths. One short of all still rounds to the same byte.
+pub type Light = u32 where it < 32_768
+
+pub inline fn light(shade: Weight) -> Light { min(32_768 - shade * 128, 32_767) }
+
+// Like `darken`, given a `Light` in the low half of each lane. The high half may hold another.
+pub inline fn dim(pixels: Pixels, lights: Words) -> Pixels {
+  Channels { low, high } = split(pixels)
+  given = halves(lights)
+  var doubled = [i16(0); 2 * lanes]
+  for k in 0..2 * lanes { doubled[k] = given[k - k % 2] }
   join(Channels {
-    low: add_share(light.low, light.low, halves(words(k => factors[k] | (factors[k] << 16)))),
-    high: add_share(light.high, light.high, halves(factors)),
+    low: times(low, doubled),
+    high: times(high, halves(words(k => lights[k] | 0x7fff_0000))),
   })
 }
 
@@ -71,15 +83,21 @@ inline fn between(from: Channels, to: Channels, factors: Halves) -> Channels {
 // A factor counts 32,768ths, so 16 bits can hold minus one but not one.
 inline fn minus(share: Weight) -> u32 { (0 -% share * 128) & 0xffff }
 
-// Adds each amount times its factor, to the nearest. Channels are bytes, so nothing here wraps.
+// Channels are bytes, and factors are at most one, so nothing in these three wraps.
 inline fn add_share(base: Halves, amounts: Halves, factors: Halves) -> Halves {
-  var shares = [i16(0); 2 * lanes], sums = [i16(0); 2 * lanes]
-  for k in 0..2 * lanes {
-    shares[k] = i16.wrap((i32(amounts[k]) * i32(factors[k]) + 0x4000) >> 15)
-  }
-
+  shares = times(amounts, factors)
+  var sums = [i16(0); 2 * lanes]
   for k in 0..2 * lanes { sums[k] = base[k] +% shares[k] }
   sums
+}
+
+inline fn times(amounts: Halves, factors: Halves) -> Halves {
+  var rounded = [i16(0); 2 * lanes]
+  for k in 0..2 * lanes {
+    rounded[k] = i16.wrap((i32(amounts[k]) * i32(factors[k]) + 0x4000) >> 15)
+  }
+
+  rounded
 }
 
 inline fn difference(a: Halves, b: Halves) -> Halves {

@@ -9,6 +9,7 @@ import ./paper { Places }
 import ./patch
 import ./picture { Picture }
 import ./ramp { Span }
+import ./sheet { Sheet }
 import ./strip { Tracks }
 import ./tile { Stepper }
 
@@ -22,7 +23,7 @@ const slack = 256
 const lead = 48
 
 // Paints tiles that the flap covers completely.
-pub simd fn paint(edit rows: [u32], tiles: Span, track: Tracks, back: Picture) {
+pub simd fn paint(edit rows: [u32], tiles: Span, track: Tracks, sheet: Sheet, back: Picture) {
   simd.enable_gathers()
   if tiles.is_empty() { return }
   var x = Stepper.new(track.x, tiles), y = Stepper.new(track.y, tiles)
@@ -45,7 +46,7 @@ pub simd fn paint(edit rows: [u32], tiles: Span, track: Tracks, back: Picture) {
     } else {
       hint.cold_path()
       places = Places { x: x.lengths(), y: y.lengths() }
-      tile.store(edit rows, 2 * width, column, patch.sample(back, places.behind(back)))
+      tile.store(edit rows, 2 * width, column, patch.sample(back, places.behind(sheet)))
     }
 
     x.advance()
@@ -61,14 +62,14 @@ inline fn within(start: Int, place: F32) -> u32 {
 }
 
 // Blends the flap's edge into what's already there.
-pub simd fn paint_edge(edit rows: [u32], tiles: Span, track: Tracks, back: Picture) {
+pub simd fn paint_edge(edit rows: [u32], tiles: Span, track: Tracks, sheet: Sheet, back: Picture) {
   simd.enable_gathers()
   if tiles.is_empty() { return }
   var x = Stepper.new(track.x, tiles), y = Stepper.new(track.y, tiles)
   for column in tiles.start..tiles.end by tile.side {
     places = Places { x: x.lengths(), y: y.lengths() }
     under = tile.load(rows, 2 * back.width, column)
-    painted = mix(under, patch.sample(back, places.behind(back)), places.cover(back))
+    painted = mix(under, patch.sample(back, places.behind(sheet)), places.cover(sheet))
     tile.store(edit rows, 2 * back.width, column, painted)
     x.advance()
     y.advance()

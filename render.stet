@@ -9,8 +9,7 @@ import ./lanes { all, lanes }
 import ./picture { Picture }
 import ./ramp { Span }
 import ./roll
-import ./shade
-import ./shadow
+import ./shade { Spread }
 import ./strip { First, Strip, in_any }
 import ./tile
 
@@ -120,20 +119,15 @@ fn paint_strip(
 
   for tiles in strip.flap_shadow.around(strip.hidden) {
     if tiles.is_empty() { continue }
-    shade.under_flap(
-      edit out,
-      tiles,
-      strip,
-      shadow.of_flap(fold),
-      pages.front,
-      left.rows(top, count),
-      right.rows(top, count),
-    )
+    shade.under_flap(edit out, tiles, strip, fold, Spread {
+      left: left.rows(top, count),
+      right: right.rows(top, count),
+    })
   }
 
-  flap.paint(edit out, strip.hidden, strip.flap, pages.back)
+  flap.paint(edit out, strip.hidden, strip.flap, sheet, pages.back)
   for tiles in strip.reversed.around(strip.hidden) {
-    flap.paint_edge(edit out, tiles, strip.flap, pages.back)
+    flap.paint_edge(edit out, tiles, strip.flap, sheet, pages.back)
   }
 
   for span in in_any(band.revealed, first).within(stale).around(strip.roll_shadow) {
@@ -145,7 +139,7 @@ fn paint_strip(
   }
 
   next = pages.next.rows(top, count)
-  shade.past_roll(edit out, strip, fold, pages.front, next)
+  shade.past_roll(edit out, strip, fold, next)
   roll.paint(edit out, strip, fold, pages.front, pages.back, next)
 }
 

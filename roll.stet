@@ -80,13 +80,13 @@ pub simd fn paint(
       depth = depths.after(t).lengths()
       Layers { lower, upper } =
         cylinder.layers(across.after(t).lengths(), down.after(t).lengths(), entries[t])
-      (on_back, on_front) = (upper.inset(back), lower.inset(back))
+      (on_back, on_front) = (upper.inset(fold.sheet), lower.inset(fold.sheet))
       is_plain[t] = all(
         k => (least(least(on_back[k], on_front[k]), radius - depth[k]) >= 0.5) & (depth[k] >= 0.0)
       )
       is_bare[t] = all(k => on_back[k] <= -0.5)
       if not is_bare[t] {
-        spot = patch.locate(back, upper.behind(back))
+        spot = patch.locate(back, upper.behind(fold.sheet))
         patch.prefetch(back, spot)
         (xs[t], ys[t], patches[t]) = (spot.across, spot.down, spot.patch)
       }
@@ -105,20 +105,23 @@ pub simd fn paint(
         depth = here.lengths()
         Layers { lower, upper } =
           cylinder.layers(across.after(t).lengths(), down.after(t).lengths(), entries[t])
-        on_back = upper.cover(back)
+        on_back = upper.cover(fold.sheet)
         if not all(k => on_back[k] == 256) {
-          inside =
-            shade.darkened(patch.sample(front, lower), flap_shadow, upper.squared_distance(back))
+          inside = shade.darkened(
+            patch.sample(front, lower),
+            flap_shadow,
+            upper.squared_distance(fold.sheet),
+          )
           paper =
             mix(darken(inside, weights(k => curves.inside_shade(entries[t][k]))), paper, on_back)
         }
 
-        on_front = lower.cover(front)
+        on_front = lower.cover(fold.sheet)
         shown = weights(k => min(on_front[k], weight(radius + 0.5 - depth[k])))
         if not all(k => shown[k] == 256) {
           under = tile.load(next, width, column - fold.sheet.left_edge())
           past_roll = floats(k => most(depth[k] - radius, 0.0))
-          beside = lower.squared_distance(front)
+          beside = lower.squared_distance(fold.sheet)
           squared = floats(k => beside[k] + past_roll[k] * past_roll[k])
           paper = mix(shade.darkened(under, roll_shadow, squared), paper, shown)
         }

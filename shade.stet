@@ -2,83 +2,126 @@
 
 import cpu/simd
 import ./color { Pixels, darken, weight, weights }
-import ./curves { table_index, table_steps }
-import ./fold { Fold, one }
+import ./curves { table_index }
+import ./fade
+import ./fold { Fold }
 import ./lanes { Floats, all, floats, words }
 import ./paper { Places }
-import ./picture { Picture }
+import ./picture { Side }
 import ./ramp { Span }
 import ./shadow { Shadow }
+import ./sheet { Sheet }
+import ./straight { Edge }
 import ./strip { Strip }
-import ./tile { Ramps, Stepper }
+import ./tile { Stepper }
 
 // Darkens pixels by the square of their distance from the paper.
 pub inline fn darkened(pixels: Pixels, cast: Shadow, squared: Floats) -> Pixels {
-  reach = F32(cast.reach) / F32(one)
-  scale = F32(table_steps) / (reach * reach)
+  scale = cast.steps_per_square()
   darken(
     pixels,
     weights(k => weight(cast.strength * curves.falloff[table_index(squared[k] * scale)])),
   )
 }
 
-// Paints tiles of the open book in the flap's shadow. `left` and `right` are its pages' same rows.
-pub simd fn under_flap(
+// A strip's rows of the two open pages.
+pub data Spread { left: [u32], right: [u32] }
+
+// Paints tiles of the open book in the flap's shadow. That's straight wherever just one of the
+// flap's x and y is off the page.
+pub fn under_flap(edit rows: [u32], tiles: Span, strip: Strip, fold: Fold, under: Spread) {
+  (sheet, cast) = (fold.sheet, shadow.of_flap(fold))
+  side = Edge.nearest(strip.flap.x, sheet.width, strip.flap_y_inside.within(tiles))
+  for rest in tiles.around(beside_flap(edit rows, side, cast, sheet.width, under)) {
+    if rest.is_empty() { continue }
+    end = Edge.nearest(strip.flap.y, sheet.height, strip.flap_x_inside.within(rest))
+    for corner in rest.around(beside_flap(edit rows, end, cast, sheet.width, under)) {
+      if not corner.is_empty() { around_flap(edit rows, corner, strip, cast, sheet, under) }
+    }
+  }
+}
+
+// Paints what it can of a straight shadow, on the page that has more of it. Returns those tiles.
+fn beside_flap(edit rows: [u32], edge: Edge, cast: Shadow, width: Side, under: Spread) -> Span {
+  is_left = edge.tiles.start + edge.tiles.end < 2 * width
+  (page, left_edge) = if is_left { (under.left, 0) } else { (under.right, width) }
+  straight.paint(edit rows, edge, cast, fade.of_flap, page, left_edge, width)
+}
+
+simd fn around_flap(
   edit rows: [u32],
   tiles: Span,
   strip: Strip,
   cast: Shadow,
-  page: Picture,
-  left: [u32],
-  right: [u32],
+  sheet: Sheet,
+  under: Spread,
 ) {
   simd.enable_gathers()
-  if tiles.is_empty() { return }
-  width = page.width
+  width = sheet.width
   var x = Stepper.new(strip.flap.x, tiles), y = Stepper.new(strip.flap.y, tiles)
   for column in tiles.start..tiles.end by tile.side {
+    squared = Places { x: x.lengths(), y: y.lengths() }.squared_distance(sheet)
     tile.prefetch_below(rows, 2 * width, column)
-    under = if column >= width {
-      tile.prefetch_below(right, width, column - width)
-      tile.load(right, width, column - width)
-    } else if column + tile.side <= width {
-      tile.prefetch_below(left, width, column)
-      tile.load(left, width, column)
-    } else {
-      (before, after) = (tile.load(left, width, column), tile.load(right, width, column - width))
-      words(k => before[k] | after[k])
-    }
-
-    squared = Places { x: x.lengths(), y: y.lengths() }.squared_distance(page)
-    tile.store(edit rows, 2 * width, column, darkened(under, cast, squared))
+    tile.store(edit rows, 2 * width, column, darkened(under.load(width, column), cast, squared))
     x.advance()
     y.advance()
   }
 }
 
-// Paints the next page in the roll's shadow. Lanes that are before the axis keep what they have.
-pub simd fn past_roll(edit rows: [u32], strip: Strip, fold: Fold, page: Picture, next: [u32]) {
+inline fn Spread.load(self, width: Side, column: Int) -> Pixels {
+  if column >= width {
+    tile.prefetch_below(@right, width, column - width)
+    tile.load(@right, width, column - width)
+  } else if column + tile.side <= width {
+    tile.prefetch_below(@left, width, column)
+    tile.load(@left, width, column)
+  } else {
+    (before, after) = (tile.load(@left, width, column), tile.load(@right, width, column - width))
+    words(k => before[k] | after[k])
+  }
+}
+
+// Paints the next page in the roll's shadow. That's straight, except near the roll's ends.
+pub fn past_roll(edit rows: [u32], strip: Strip, fold: Fold, next: [u32]) {
+  (sheet, cast, tiles) = (fold.sheet, shadow.of_roll(fold), strip.roll_shadow)
+  rim = Edge { along: strip.depth.plus(-fold.radius), at: 0, tiles: strip.rim_inside.within(tiles) }
+  beside = straight.paint(edit rows, rim, cast, fade.of_roll, next, sheet.left_edge(), sheet.width)
+  for end in tiles.around(beside) {
+    if not end.is_empty() { around_roll(edit rows, end, strip, fold, cast, next) }
+  }
+}
+
+// Lanes that are before the axis keep what they have.
+simd fn around_roll(
+  edit rows: [u32],
+  tiles: Span,
+  strip: Strip,
+  fold: Fold,
+  cast: Shadow,
+  next: [u32],
+) {
   simd.enable_gathers()
-  tiles = strip.roll_shadow
-  if tiles.is_empty() { return }
-  (width, cast, radius) = (page.width, shadow.of_roll(fold), i32(fold.radius))
+  (width, left_edge) = (fold.sheet.width, fold.sheet.left_edge())
   var x = Stepper.new(strip.rim.x, tiles), y = Stepper.new(strip.rim.y, tiles)
-  var depth = Stepper.new(strip.depth, tiles)
+  var past_rim = Stepper.new(strip.depth.plus(-fold.radius), tiles)
+  axis = i32(-fold.radius)
   for column in tiles.start..tiles.end by tile.side {
-    beside = Places { x: x.lengths(), y: y.lengths() }.squared_distance(page)
-    apart = floats(k => F32(depth.values[k] -% radius) * (1.0 / F32(one)))
-    tile.prefetch_below(rows, 2 * width, column)
-    tile.prefetch_below(next, width, column - fold.sheet.left_edge())
-    under = tile.load(next, width, column - fold.sheet.left_edge())
-    var painted = darkened(under, cast, floats(k => beside[k] + apart[k] * apart[k]))
-    if not all(k => depth.values[k] >= 0) {
+    beside = Places { x: x.lengths(), y: y.lengths() }.squared_distance(fold.sheet)
+    apart = past_rim.lengths()
+    squared = floats(k => beside[k] + apart[k] * apart[k])
+    shaded = darkened(tile.load(next, width, column - left_edge), cast, squared)
+    painted = if all(k => past_rim.values[k] >= axis) {
+      shaded
+    } else {
       flat = tile.load(rows, 2 * width, column)
-      painted = words(k => if depth.values[k] >= 0 { painted[k] } else { flat[k] })
+      words(k => if past_rim.values[k] >= axis { shaded[k] } else { flat[k] })
     }
 
+    tile.prefetch_below(next, width, column - left_edge)
+    tile.prefetch_below(rows, 2 * width, column)
     tile.store(edit rows, 2 * width, column, painted)
     x.advance()
     y.advance()
-    depth.advance()
+    past_rim.advance()
   }
 }

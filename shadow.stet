@@ -1,19 +1,30 @@
 // How wide and how dark the shadows of a fold are.
 
+import ./curves { table_steps }
 import ./fold { Fold, one }
 
 // A shadow takes `strength` of the light at the paper's edge, and none at `reach` from it, which is
 // a fixed-point length.
 pub data Shadow { reach: Int, strength: F32 }
 
+// Turns the square of a distance in pixels into a step of the falloff table.
+pub inline fn Shadow.steps_per_square(self) -> F32 {
+  reach = F32(@reach) / F32(one)
+  F32(table_steps) / (reach * reach)
+}
+
+// The strengths when the paper is well clear of the book.
+pub const flap_strength: F32 = 0.4
+pub const roll_strength: F32 = 0.6
+
 // The shadow that the back of the sheet casts on whatever it hangs over.
 pub fn of_flap(fold: Fold) -> Shadow {
-  Shadow { reach: one + fold.radius, strength: 0.4 * lift(fold) }
+  Shadow { reach: one + fold.radius, strength: flap_strength * lift(fold) }
 }
 
 // The shadow that the cylinder casts on the next page.
 pub fn of_roll(fold: Fold) -> Shadow {
-  Shadow { reach: one + fold.radius * 3 / 2, strength: 0.6 * lift(fold) }
+  Shadow { reach: one + fold.radius * 3 / 2, strength: roll_strength * lift(fold) }
 }
 
 // Shadows fade as the roll shrinks below a fiftieth of the page, so none pops in or out.

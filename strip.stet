@@ -20,6 +20,10 @@ pub data Strip {
   // The tiles that a shadow can reach.
   flap_shadow: Span,
   roll_shadow: Span,
+  // The tiles in which the flap's x is on the page, its y is, and both of the rim's are.
+  flap_x_inside: Span,
+  flap_y_inside: Span,
+  rim_inside: Span,
 }
 
 // A strip's first row, in its band.
@@ -27,16 +31,21 @@ pub type First = Int where 0 <= it <= lanes - side
 
 pub inline fn Strip.of(band: Band, first: First) -> Strip {
   reversed = tile.over(in_any(band.reversed, first))
+  flap_x_inside = tile.inside(in_all(band.flap_x_inside, first))
+  flap_y_inside = tile.inside(in_all(band.flap_y_inside, first))
   Strip {
     depth: ramps(band.depth, first),
     flap: Tracks { x: ramps(band.flap.x, first), y: ramps(band.flap.y, first) },
     axis: Tracks { x: ramps(band.axis.x, first), y: ramps(band.axis.y, first) },
     rim: Tracks { x: ramps(band.rim.x, first), y: ramps(band.rim.y, first) },
     reversed,
-    hidden: tile.inside(in_all(band.hidden, first)).within(reversed),
+    hidden: flap_x_inside.within(flap_y_inside).within(reversed),
     curled: tile.over(in_any(band.curled, first)),
     flap_shadow: tile.over(in_any(band.flap_shadow, first)),
     roll_shadow: tile.over(in_any(band.roll_shadow, first)),
+    flap_x_inside,
+    flap_y_inside,
+    rim_inside: tile.inside(in_all(band.rim_inside, first)),
   }
 }
 

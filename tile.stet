@@ -29,29 +29,39 @@ pub inline fn prefetch_below(rows: [u32], width: Size, column: Int) {
 
 // Reads the tile at `column` from up to four rows. What's outside them is 0.
 pub inline fn load(rows: [u32], width: Size, column: Int) -> Pixels {
-  var pixels = [u32(0); lanes]
-  if is_whole(rows, width, column) {
-    for row in 0..side {
-      for k in 0..side { pixels[row * side + k] = rows[row * width + column + k] }
-    }
-  } else {
-    hint.cold_path()
-    part = load_part(rows, width, column)
-    for k in 0..lanes { pixels[k] = part[k] }
-  }
+  if is_whole(rows, width, column) { return load_whole(rows, width, column) }
 
-  pixels
+  hint.cold_path()
+  part = load_part(rows, width, column)
+  words(k => part[k])
 }
 
 // Writes as much of a tile as is inside the rows.
 pub inline fn store(edit rows: [u32], width: Size, column: Int, pixels: Pixels) {
   if is_whole(rows, width, column) {
-    for row in 0..side {
-      for k in 0..side { rows[row * width + column + k] = pixels[row * side + k] }
-    }
+    store_whole(edit rows, width, column, pixels)
   } else {
     hint.cold_path()
     store_part(edit rows, width, column, words(k => pixels[k]))
+  }
+}
+
+pub inline fn load_whole(rows: [u32], width: Size, column: Int) -> Pixels {
+  require is_whole(rows, width, column)
+
+  var pixels = [u32(0); lanes]
+  for row in 0..side {
+    for k in 0..side { pixels[row * side + k] = rows[row * width + column + k] }
+  }
+
+  pixels
+}
+
+pub inline fn store_whole(edit rows: [u32], width: Size, column: Int, pixels: Pixels) {
+  require is_whole(rows, width, column)
+
+  for row in 0..side {
+    for k in 0..side { rows[row * width + column + k] = pixels[row * side + k] }
   }
 }
 
@@ -91,6 +101,24 @@ pub inline fn Ramps.least(self, column: Int) -> Int {
 
 pub inline fn Ramps.greatest(self, column: Int) -> Int {
   max(@starts[0], @starts[side - 1]) + @step * column + max(0, @step * (side - 1))
+}
+
+// Both of those, over all of `tiles`.
+pub inline fn Ramps.range(self, tiles: Span) -> (Int, Int) {
+  (first, last) = (tiles.start, tiles.end - side)
+  (min(@least(first), @least(last)), max(@greatest(first), @greatest(last)))
+}
+
+pub inline fn Ramps.plus(self, amount: Int) -> Ramps {
+  var starts = [0; side]
+  for row in 0..side { starts[row] = @starts[row] + amount }
+  Ramps { starts, step: @step }
+}
+
+pub inline fn Ramps.negated(self) -> Ramps {
+  var starts = [0; side]
+  for row in 0..side { starts[row] = -@starts[row] }
+  Ramps { starts, step: -@step }
 }
 
 // This leaves room for a tile's other lanes in 32 bits. A span never strays that far from the page.

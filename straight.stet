@@ -1,0 +1,115 @@
+// Paints the shadow beside a straight edge, which is most of any large shadow. It gives just what
+// the falloff table would, in half the time.
+
+import ./color { dim }
+import ./fade { Fade, margin, window }
+import ./fold { one }
+import ./lanes { floats, pick_32, words }
+import ./picture { Side }
+import ./ramp { Span }
+import ./shadow { Shadow }
+import ./tile { Ramps, Stepper, side }
+
+// In `tiles`, a pixel's distance from the paper is how far `along` is past `at`.
+pub data Edge { along: Ramps, at: Int, tiles: Span }
+
+// The edge that `tiles` are beside, if `along` crosses a page of that length. It has no tiles if
+// they're on both sides of the page's middle.
+pub fn Edge.nearest(along: Ramps, length: Side, tiles: Span) -> Edge {
+  (least, greatest) = along.range(tiles)
+  if 2 * least >= length * one { return Edge { along, at: length * one, tiles } }
+  Edge {
+    along: along.negated(),
+    at: 0,
+    tiles: if 2 * greatest <= length * one { tiles } else { no_tiles },
+  }
+}
+
+const no_tiles = Span { start: 0, end: 0 }
+
+// Cells are counted in fixed point, in which this is 1.
+const one_cell = 1 << 40
+
+// Paints the edge's tiles that are wholly on `page`, which is a strip's rows of one, and returns
+// them. It paints none if the shadow is too faint or too narrow for its table.
+pub fn paint(
+  edit rows: [u32],
+  edge: Edge,
+  cast: Shadow,
+  table: Fade,
+  page: [u32],
+  left_edge: Int,
+  width: Side,
+) -> Span {
+  tiles = edge.tiles.within(tile.inside(Span { start: left_edge, end: left_edge + width }))
+  if tiles.is_empty() or page.size != side * width or cast.strength != table.strength {
+    return no_tiles
+  }
+
+  per_unit = table.cells * one_cell / cast.reach
+  (least, greatest) = edge.along.range(tiles)
+  if (edge.along.greatest(0) - edge.along.least(0)) * per_unit > (window - 2) * one_cell
+      or (least - edge.at) * per_unit < -margin * one_cell
+      or (greatest - edge.at) * per_unit > (table.cells + margin) * one_cell {
+    return no_tiles
+  }
+
+  paint_tiles(edit rows, Edge { ..edge, tiles }, cast, table, per_unit, page, left_edge, width)
+  tiles
+}
+
+simd fn paint_tiles(
+  edit rows: [u32],
+  edge: Edge,
+  cast: Shadow,
+  table: Fade,
+  per_unit: Int,
+  page: [u32],
+  left_edge: Int,
+  width: Side,
+) {
+  require rows.size == side * 2 * width, page.size == side * width
+  require 0 <= left_edge <= width,
+    left_edge <= edge.tiles.start,
+    edge.tiles.end <= left_edge + width
+
+  tiles = edge.tiles
+  var places = Stepper.new(edge.along, tiles)
+  (at, scale) = (F32(edge.at), cast.steps_per_square() / F32(one * one))
+
+  // Each tile's window starts at the cell of its nearest lane. The lanes keep their distances from
+  // that, in 65,536ths of a cell.
+  nearest = edge.along.least(tiles.start)
+  var cell = (nearest - edge.at) * per_unit + margin * one_cell
+  stride = side * edge.along.step * per_unit
+  (from, spread) = (i32(nearest), F32(per_unit) / F32(one_cell / one))
+  apart = floats(k => F32(places.values[k] - from) * spread)
+  offsets = words(k => u32(apart[k].to_int_clamped(0, window * one)))
+
+  var column = tiles.start
+  while column + side <= tiles.end {
+    first = cell >> 40
+    (near_changes, near_lights) =
+      (table.changes[first..][..window], table.lights[first..][..window])
+    var changes = [F32(0); window], lights = [u32(0); window]
+    for k in 0..window { changes[k] = near_changes[k] }
+    for k in 0..window { lights[k] = near_lights[k] }
+
+    cells = words(k => (offsets[k] +% u32((cell >> 24) & 0xffff)) >> 16)
+    change = floats(k => changes[Int(cells[k] & 31)])
+    both = pick_32(lights, cells)
+
+    // This has to round just as it would on the way to the falloff table.
+    distance = floats(k => F32(places.values[k]) - at)
+    step = floats(k => distance[k] * distance[k] * scale + 0.5)
+    lit = words(k => if step[k] >= change[k] { both[k] >> 16 } else { both[k] })
+
+    tile.prefetch_below(page, width, column - left_edge)
+    tile.prefetch_below(rows, 2 * width, column)
+    under = tile.load_whole(page, width, column - left_edge)
+    tile.store_whole(edit rows, 2 * width, column, dim(under, lit))
+    places.advance()
+    cell += stride
+    column += side
+  }
+}
