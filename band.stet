@@ -35,6 +35,8 @@ pub data Band {
   flap_x_inside: Spans,
   flap_y_inside: Spans,
   rim_inside: Spans,
+  // The part of `curled` that's a pixel or more inside the roll's soft outline.
+  within_outline: Spans,
 }
 
 pub inline fn Band.of(fold: Fold, top: Int) -> Band {
@@ -72,6 +74,7 @@ pub inline fn Band.of(fold: Fold, top: Int) -> Band {
     ),
     flap_x_inside: flap.x.on_side(fold.sheet.width, -one / 2, columns),
     flap_y_inside: flap.y.on_side(fold.sheet.height, -one / 2, columns),
+    within_outline: by_depth(fold, depth, 0, fold.radius - one, columns),
     rim_inside: rim.on_page(fold, 0, columns),
   }
 }

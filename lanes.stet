@@ -36,10 +36,17 @@ pub inline fn pick_32(table: [u32; 32], indexes: Words) -> Words {
   words(k => table[Int(indexes[k] & 31)])
 }
 
-pub inline fn pick_64(table: [Words; 4], indexes: Words, halves: Words) -> Words {
+// The same for six bits, and for seven.
+pub inline fn pick_64(table: [Words; 4], indexes: Words) -> Words {
   low = pick_from(table[0], table[1], indexes)
   high = pick_from(table[2], table[3], indexes)
-  words(k => if halves[k] & 32 == 0 { low[k] } else { high[k] })
+  words(k => if indexes[k] & 32 == 0 { low[k] } else { high[k] })
+}
+
+pub inline fn pick_128(table: [Words; 8], indexes: Words) -> Words {
+  low = pick_64([table[0], table[1], table[2], table[3]], indexes)
+  high = pick_64([table[4], table[5], table[6], table[7]], indexes)
+  words(k => if indexes[k] & 64 == 0 { low[k] } else { high[k] })
 }
 
 inline fn pick_from(low: Words, high: Words, indexes: Words) -> Words {

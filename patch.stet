@@ -99,8 +99,8 @@ inline fn from_wide(patch: [u32], stride: Side, across: Words, down: Words) -> P
   at_even = words(k => ((across[k] >> 8) & 15) | (((down[k] +% 256) >> 5) & ~15))
   at_odd = words(k => ((across[k] >> 8) & 15) | ((down[k] >> 5) & ~15))
   blend(
-    [pick_64(even, at_even, at_even), pick_64(even, words(k => at_even[k] +% 1), at_even)],
-    [pick_64(odd, at_odd, at_odd), pick_64(odd, words(k => at_odd[k] +% 1), at_odd)],
+    [pick_64(even, at_even), pick_64(even, words(k => at_even[k] +% 1))],
+    [pick_64(odd, at_odd), pick_64(odd, words(k => at_odd[k] +% 1))],
     across,
     down,
   )

@@ -140,7 +140,9 @@ fn paint_strip(
 
   next = pages.next.rows(top, count)
   shade.past_roll(edit out, strip, fold, next)
-  roll.paint(edit out, strip, fold, pages.front, pages.back, next)
+  if not strip.curled.is_empty() {
+    roll.paint(edit out, strip, fold, pages.front, pages.back, next)
+  }
 }
 
 // Copies the part of `span` that's on a page, given a row of that page and the column of its edge.

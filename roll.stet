@@ -3,13 +3,15 @@
 
 import math { pi }
 import cpu/simd
-import ./color { darken, mix, weight, weights }
-import ./curves { table_index, table_steps }
+import ./color { Pixels, darken, mix, weight, weights }
+import ./curves
+import ./cylinder
 import ./fold { Fold, one }
 import ./lanes { Floats, Words, all, floats, lanes, least, most, words }
 import ./paper { Places }
 import ./patch { Spot }
 import ./picture { Picture }
+import ./ramp { Span }
 import ./shade
 import ./shadow
 import ./strip { Strip }
@@ -17,24 +19,32 @@ import ./tile { Stepper }
 
 // Each stage of the work is done for this many tiles before the next begins. One tile's stages all
 // wait for each other, and the paper that one asks for has arrived by the time that it's read.
-const batch = 16
+const batch_size = 16
 
 // The paper that the two halves of the cylinder hold under a tile.
 type Layers { lower: Places, upper: Places }
 
-// A fold's measures, in pixels.
-type Cylinder { radius: F32, normal_x: F32, normal_y: F32 }
+// The cylinder's measures, in pixels.
+type Shape { radius: F32, normal_x: F32, normal_y: F32 }
 
-inline fn Cylinder.layers(self, axis_x: Floats, axis_y: Floats, entries: Words) -> Layers {
-  lower = floats(k => @radius * curves.angle(entries[k]))
-  upper = floats(k => @radius * F32(pi) - lower[k])
-  Layers { lower: @past(axis_x, axis_y, lower), upper: @past(axis_x, axis_y, upper) }
+inline fn Shape.of(fold: Fold) -> Shape {
+  Shape {
+    radius: F32(fold.radius) / F32(one),
+    normal_x: F32(fold.normal_x) / F32(one),
+    normal_y: F32(fold.normal_y) / F32(one),
+  }
 }
 
-inline fn Cylinder.past(self, axis_x: Floats, axis_y: Floats, arcs: Floats) -> Places {
+inline fn Shape.layers(self, axis: Places, entries: Words) -> Layers {
+  lower = floats(k => @radius * curves.angle(entries[k]))
+  upper = floats(k => @radius * F32(pi) - lower[k])
+  Layers { lower: @past(axis, lower), upper: @past(axis, upper) }
+}
+
+inline fn Shape.past(self, axis: Places, arcs: Floats) -> Places {
   Places {
-    x: floats(k => axis_x[k] + @normal_x * arcs[k]),
-    y: floats(k => axis_y[k] + @normal_y * arcs[k]),
+    x: floats(k => axis.x[k] + @normal_x * arcs[k]),
+    y: floats(k => axis.y[k] + @normal_y * arcs[k]),
   }
 }
 
@@ -48,94 +58,115 @@ pub simd fn paint(
   next: [u32],
 ) {
   simd.enable_gathers()
-  if strip.curled.is_empty() { return }
-  width = fold.sheet.width
-  radius = F32(fold.radius) / F32(one)
-  outline = u32(fold.radius + one / 2)
-  steps_per_pixel = F32(table_steps) / radius
-  cylinder = Cylinder {
-    radius,
-    normal_x: F32(fold.normal_x) / F32(one),
-    normal_y: F32(fold.normal_y) / F32(one),
+  var work = Batch {}, start = strip.curled.start
+  while start < strip.curled.end {
+    tiles = Span { start, end: min(start + batch_size * tile.side, strip.curled.end) }
+    cylinder.look_up(edit work.entries[..count(tiles)], strip.depth, tiles, fold)
+    work.locate(tiles, strip, fold, back)
+    work.paint_back(edit rows, tiles, back)
+    work.finish(edit rows, tiles, strip, fold, front, next)
+    start = tiles.end
   }
+}
 
+// What's known of some neighboring tiles, from one stage to the next.
+type Batch {
+  // From the cylinder's table.
+  entries: [Words; batch_size] = [[0; lanes]; batch_size],
+  // The parts of each tile's spot on the back. They're kept apart so that vectors stay aligned.
+  across: [Words; batch_size] = [[0; lanes]; batch_size],
+  down: [Words; batch_size] = [[0; lanes]; batch_size],
+  // The back as it's lit, for a tile that shows something else too.
+  outside: [Pixels; batch_size] = [[0; lanes]; batch_size],
+  patches: [Int?; batch_size] = [none; batch_size],
+  shows_only_back: [Bool; batch_size] = [false; batch_size],
+  shows_no_back: [Bool; batch_size] = [false; batch_size],
+}
+
+inline fn count(tiles: Span) -> Int {
+  require tiles.end - tiles.start <= batch_size * tile.side
+
+  (tiles.end - tiles.start) / tile.side
+}
+
+inline fn Batch.locate(edit self, tiles: Span, strip: Strip, fold: Fold, back: Picture) {
+  (sheet, shape) = (fold.sheet, Shape.of(fold))
+  var x = Stepper.new(strip.axis.x, tiles), y = Stepper.new(strip.axis.y, tiles)
+  for t in 0..count(tiles) {
+    axis = Places { x: x.lengths(), y: y.lengths() }
+    Layers { lower, upper } = shape.layers(axis, @entries[t])
+    (on_back, on_front) = (upper.inset(sheet), lower.inset(sheet))
+    @shows_no_back[t] = all(k => on_back[k] <= -0.5)
+    @shows_only_back[t] = all(k => least(on_back[k], on_front[k]) >= 0.5)
+      & strip.within_outline.has(tiles.start + t * tile.side)
+    if not @shows_no_back[t] {
+      spot = patch.locate(back, upper.behind(sheet))
+      patch.prefetch(back, spot)
+      (@across[t], @down[t], @patches[t]) = (spot.across, spot.down, spot.patch)
+    }
+
+    x.advance()
+    y.advance()
+  }
+}
+
+inline fn Batch.paint_back(edit self, edit rows: [u32], tiles: Span, back: Picture) {
+  for t in 0..count(tiles) {
+    column = tiles.start + t * tile.side
+    tile.prefetch_below(rows, 2 * back.width, column)
+    if @shows_no_back[t] { continue }
+
+    spot = Spot { across: @across[t], down: @down[t], patch: @patches[t] }
+    lit = darken(patch.fetch(back, spot), weights(k => curves.outside_shade(@entries[t][k])))
+    if @shows_only_back[t] {
+      tile.store(edit rows, 2 * back.width, column, lit)
+    } else {
+      @outside[t] = lit
+    }
+  }
+}
+
+// Paints the tiles that show the front, the next page or something that's off the roll.
+inline fn Batch.finish(
+  self,
+  edit rows: [u32],
+  tiles: Span,
+  strip: Strip,
+  fold: Fold,
+  front: Picture,
+  next: [u32],
+) {
+  (sheet, shape) = (fold.sheet, Shape.of(fold))
   (flap_shadow, roll_shadow) = (shadow.of_flap(fold), shadow.of_roll(fold))
+  (x, y) = (Stepper.new(strip.axis.x, tiles), Stepper.new(strip.axis.y, tiles))
+  depths = Stepper.new(strip.depth, tiles)
+  for t in 0..count(tiles) {
+    if @shows_only_back[t] { continue }
 
-  var depths = Stepper.new(strip.depth, strip.curled)
-  var across = Stepper.new(strip.axis.x, strip.curled)
-  var down = Stepper.new(strip.axis.y, strip.curled)
-  var entries = [[u32(0); lanes]; batch]
-  var xs = [[u32(0); lanes]; batch]
-  var ys = [[u32(0); lanes]; batch]
-  var patches: [Int?; batch] = [none; batch], is_plain = [false; batch], is_bare = [false; batch]
-  for first in strip.curled.start..strip.curled.end by batch * tile.side {
-    count = min(batch, (strip.curled.end - first) / tile.side)
-    for t in 0..count {
-      depth = depths.after(t).lengths()
-      entries[t] = words(k => curves.cylinder[table_index(depth[k] * steps_per_pixel)])
+    (column, depth) = (tiles.start + t * tile.side, depths.after(t))
+    axis = Places { x: x.after(t).lengths(), y: y.after(t).lengths() }
+    Layers { lower, upper } = shape.layers(axis, @entries[t])
+    on_back = upper.cover(sheet)
+    paper = if all(k => on_back[k] == 256) {
+      words(k => @outside[t][k])
+    } else {
+      shaded =
+        shade.darkened(patch.sample(front, lower), flap_shadow, upper.squared_distance(sheet))
+      mix(darken(shaded, weights(k => curves.inside_shade(@entries[t][k]))), @outside[t], on_back)
     }
 
-    // A plain tile shows nothing but the back, and a bare one shows none of it.
-    for t in 0..count {
-      depth = depths.after(t).lengths()
-      Layers { lower, upper } =
-        cylinder.layers(across.after(t).lengths(), down.after(t).lengths(), entries[t])
-      (on_back, on_front) = (upper.inset(fold.sheet), lower.inset(fold.sheet))
-      is_plain[t] = all(
-        k => (least(least(on_back[k], on_front[k]), radius - depth[k]) >= 0.5) & (depth[k] >= 0.0)
-      )
-      is_bare[t] = all(k => on_back[k] <= -0.5)
-      if not is_bare[t] {
-        spot = patch.locate(back, upper.behind(fold.sheet))
-        patch.prefetch(back, spot)
-        (xs[t], ys[t], patches[t]) = (spot.across, spot.down, spot.patch)
-      }
+    (on_front, deep) = (lower.cover(sheet), depth.lengths())
+    shown = weights(k => min(on_front[k], weight(shape.radius + 0.5 - deep[k])))
+    painted = if all(k => shown[k] == 256) {
+      paper
+    } else {
+      beside = lower.squared_distance(sheet)
+      apart = floats(k => most(deep[k] - shape.radius, 0.0))
+      under = tile.load(next, sheet.width, column - sheet.left_edge())
+      squared = floats(k => beside[k] + apart[k] * apart[k])
+      mix(shade.darkened(under, roll_shadow, squared), paper, shown)
     }
 
-    for t in 0..count {
-      column = first + t * tile.side
-      var paper = [u32(0); lanes]
-      if not is_bare[t] {
-        spot = Spot { across: xs[t], down: ys[t], patch: patches[t] }
-        paper = darken(patch.fetch(back, spot), weights(k => curves.outside_shade(entries[t][k])))
-      }
-
-      if not is_plain[t] {
-        here = depths.after(t)
-        depth = here.lengths()
-        Layers { lower, upper } =
-          cylinder.layers(across.after(t).lengths(), down.after(t).lengths(), entries[t])
-        on_back = upper.cover(fold.sheet)
-        if not all(k => on_back[k] == 256) {
-          inside = shade.darkened(
-            patch.sample(front, lower),
-            flap_shadow,
-            upper.squared_distance(fold.sheet),
-          )
-          paper =
-            mix(darken(inside, weights(k => curves.inside_shade(entries[t][k]))), paper, on_back)
-        }
-
-        on_front = lower.cover(fold.sheet)
-        shown = weights(k => min(on_front[k], weight(radius + 0.5 - depth[k])))
-        if not all(k => shown[k] == 256) {
-          under = tile.load(next, width, column - fold.sheet.left_edge())
-          past_roll = floats(k => most(depth[k] - radius, 0.0))
-          beside = lower.squared_distance(fold.sheet)
-          squared = floats(k => beside[k] + past_roll[k] * past_roll[k])
-          paper = mix(shade.darkened(under, roll_shadow, squared), paper, shown)
-        }
-
-        if not all(k => u32.wrap(here.values[k]) < outline) {
-          around = tile.load(rows, 2 * width, column)
-          paper = words(k => if u32.wrap(here.values[k]) < outline { paper[k] } else { around[k] })
-        }
-      }
-
-      tile.prefetch_below(rows, 2 * width, column)
-      tile.store(edit rows, 2 * width, column, paper)
-    }
-
-    (depths, across, down) = (depths.after(batch), across.after(batch), down.after(batch))
+    tile.store_between(edit rows, 2 * sheet.width, column, painted, depth, 0, fold.radius + one / 2)
   }
 }

@@ -5,7 +5,7 @@ import ./color { Pixels, darken, weight, weights }
 import ./curves { table_index }
 import ./fade
 import ./fold { Fold }
-import ./lanes { Floats, all, floats, words }
+import ./lanes { Floats, floats, words }
 import ./paper { Places }
 import ./picture { Side }
 import ./ramp { Span }
@@ -104,22 +104,22 @@ simd fn around_roll(
   (width, left_edge) = (fold.sheet.width, fold.sheet.left_edge())
   var x = Stepper.new(strip.rim.x, tiles), y = Stepper.new(strip.rim.y, tiles)
   var past_rim = Stepper.new(strip.depth.plus(-fold.radius), tiles)
-  axis = i32(-fold.radius)
   for column in tiles.start..tiles.end by tile.side {
     beside = Places { x: x.lengths(), y: y.lengths() }.squared_distance(fold.sheet)
     apart = past_rim.lengths()
     squared = floats(k => beside[k] + apart[k] * apart[k])
     shaded = darkened(tile.load(next, width, column - left_edge), cast, squared)
-    painted = if all(k => past_rim.values[k] >= axis) {
-      shaded
-    } else {
-      flat = tile.load(rows, 2 * width, column)
-      words(k => if past_rim.values[k] >= axis { shaded[k] } else { flat[k] })
-    }
-
     tile.prefetch_below(next, width, column - left_edge)
     tile.prefetch_below(rows, 2 * width, column)
-    tile.store(edit rows, 2 * width, column, painted)
+    tile.store_between(
+      edit rows,
+      2 * width,
+      column,
+      shaded,
+      past_rim,
+      -fold.radius,
+      i32.max_value(),
+    )
     x.advance()
     y.advance()
     past_rim.advance()

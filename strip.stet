@@ -15,8 +15,9 @@ pub data Strip {
   // The tiles that the flap touches, and those that it covers completely.
   reversed: Span,
   hidden: Span,
-  // The tiles that the cylinder touches.
+  // The tiles that the cylinder touches, and those that are wholly within its soft outline.
   curled: Span,
+  within_outline: Span,
   // The tiles that a shadow can reach.
   flap_shadow: Span,
   roll_shadow: Span,
@@ -41,6 +42,7 @@ pub inline fn Strip.of(band: Band, first: First) -> Strip {
     reversed,
     hidden: flap_x_inside.within(flap_y_inside).within(reversed),
     curled: tile.over(in_any(band.curled, first)),
+    within_outline: tile.inside(in_all(band.within_outline, first)),
     flap_shadow: tile.over(in_any(band.flap_shadow, first)),
     roll_shadow: tile.over(in_any(band.roll_shadow, first)),
     flap_x_inside,

@@ -4,7 +4,7 @@
 import hint
 import ./color { Pixels }
 import ./fold { one }
-import ./lanes { Floats, floats, lanes, words }
+import ./lanes { Floats, all, floats, lanes, words }
 import ./ramp { Span }
 
 pub const side = 4
@@ -43,6 +43,34 @@ pub inline fn store(edit rows: [u32], width: Size, column: Int, pixels: Pixels) 
   } else {
     hint.cold_path()
     store_part(edit rows, width, column, words(k => pixels[k]))
+  }
+}
+
+// Writes only the lanes whose `depth` is at least `low` and under `high`.
+pub inline fn store_between(
+  edit rows: [u32],
+  width: Size,
+  column: Int,
+  pixels: Pixels,
+  depth: Stepper,
+  low: Int,
+  high: Int,
+) {
+  (from, to) = (i32(low), i32(high))
+  if all(k => (from <= depth.values[k]) & (depth.values[k] < to)) {
+    store(edit rows, width, column, pixels)
+  } else {
+    before = load(rows, width, column)
+    store(
+      edit rows,
+      width,
+      column,
+      words(k => if (from <= depth.values[k]) & (depth.values[k] < to) {
+        pixels[k]
+      } else {
+        before[k]
+      }),
+    )
   }
 }
 

@@ -1,0 +1,63 @@
+// Reads the cylinder's table for one tile after another.
+//
+// On a large roll, a tile's entries are close together. Loading them all and shuffling them is then
+// faster than a gather.
+
+import ./curves { table_index, table_steps }
+import ./fold { Fold, one }
+import ./lanes { Words, lanes, pick_128, words }
+import ./ramp { Span }
+import ./tile { Ramps, Stepper }
+
+const last_row = table_steps / lanes
+
+// The table again, a vector to a row, with room for the widest window to start at its last entry.
+const rows: [Words; last_row + 16] = in_rows()
+
+fn in_rows() -> [Words; last_row + 16] {
+  var table = [[u32(0); lanes]; last_row + 16]
+  for step, entry in curves.cylinder { table[step / lanes][step % lanes] = entry }
+  table
+}
+
+// Steps are estimated in fixed point, in which this is 1.
+const one_step = 1 << 32
+
+// Fills `entries` for the first tiles of `tiles`.
+pub inline fn look_up(edit entries: [Words], depth: Ramps, tiles: Span, fold: Fold) {
+  scale = F32(table_steps) / (F32(fold.radius) / F32(one)) / F32(one)
+  var depths = Stepper.new(depth, tiles)
+
+  // No lane's step is before `first`, or as many as `spread` after it. A window starts up to a row
+  // earlier still.
+  per_unit = table_steps * one_step / fold.radius
+  spread = (depth.greatest(0) - depth.least(0)) * per_unit / one_step + 4
+  var first = depth.least(tiles.start) * per_unit - one_step
+  stride = tile.side * depth.step * per_unit
+
+  for t in 0..entries.size {
+    steps = words(k => u32(table_index(F32(depths.values[k]) * scale)))
+    row = (first >> 36).clamp(0, last_row)
+    near = words(k => steps[k] -% u32(row * lanes))
+    entries[t] = if spread <= 128 - lanes {
+      window(row, near)
+    } else if spread <= 256 - lanes {
+      (low, high) = (window(row, near), window(row + 8, near))
+      words(k => if near[k] & 128 == 0 { low[k] } else { high[k] })
+    } else {
+      words(k => curves.cylinder[steps[k]])
+    }
+
+    depths.advance()
+    first += stride
+  }
+}
+
+inline fn window(first_row: Int, indexes: Words) -> Words {
+  var loaded = [[u32(0); lanes]; 8]
+  for i in 0..8 {
+    for k in 0..lanes { loaded[i][k] = rows[first_row + i][k] }
+  }
+
+  pick_128(loaded, indexes)
+}
