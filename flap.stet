@@ -38,7 +38,7 @@ pub simd fn paint(edit rows: [u32], tiles: Span, track: Tracks, sheet: Sheet, ba
   for column in tiles.start..tiles.end by tile.side {
     start = (top >> 16) * width + (left >> 16)
     if 0 <= start <= pixels.size - patch_size {
-      for row in 0..7 { pixels.prefetch(start + ahead + row * width) }
+      for row in 0..patch.side { pixels.prefetch(start + ahead + row * width) }
       across = words(k => within(left, F32(width * one) - F32(x.values[k])))
       down = words(k => within(top, F32(y.values[k])))
       painted = patch.from_square(pixels[start..start + patch_size], width, across, down)

@@ -36,13 +36,13 @@ pub fn paint_at_rest(edit frame: [u32], left: Picture, right: Picture) {
   claim shows(frame, left, right)
 
   width = left.width
-  for y in 0..left.height {
+  parallel.each_index(left.height, y => {
     invariant every done in 0..y { row_shows(frame, left, right, done) }
 
-    start = 2 * (y * width)
-    frame[start..start + width].copy_from(left.row(y))
-    frame[start + width..start + 2 * width].copy_from(right.row(y))
-  }
+    edit row = frame.chunk(y, 2 * width)
+    row[..width].copy_from(left.row(y))
+    row[width..].copy_from(right.row(y))
+  })
 }
 
 // Paints what differs from `before`, and returns an area that holds all of it.
