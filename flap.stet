@@ -1,6 +1,5 @@
 // Paints the flap, which is the paper that has come over the top and lies face down.
 
-import hint
 import cpu/simd
 import ./color { mix }
 import ./fold { one }
@@ -44,7 +43,6 @@ pub simd fn paint(edit rows: [u32], tiles: Span, track: Tracks, sheet: Sheet, ba
       painted = patch.from_square(pixels[start..start + patch_size], width, across, down)
       tile.store(edit rows, 2 * width, column, painted)
     } else {
-      hint.cold_path()
       places = Places { x: x.lengths(), y: y.lengths() }
       tile.store(edit rows, 2 * width, column, patch.sample(back, places.behind(sheet)))
     }

@@ -66,7 +66,8 @@ inline fn first_pixel(positions: Words, last_start: Int) -> Words {
   words(k => min(least[k] & ~255, u32(last_start) * 256))
 }
 
-// Reads positions of up to 7 pixels each way, from rows that start `stride` apart.
+// Reads positions of up to 7 pixels each way, from rows that start `stride` apart. At exactly 7,
+// the neighbor that's picked is the wrong pixel, but it gets no share.
 pub inline fn from_square(patch: [u32], stride: Side, across: Words, down: Words) -> Pixels {
   require patch.size == (side - 1) * stride + side
 

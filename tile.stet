@@ -1,7 +1,6 @@
 // Reads, writes and steps over tiles, which are squares of four pixels by four. A vector holds one,
 // row after row.
 
-import hint
 import ./color { Pixels }
 import ./fold { one }
 import ./lanes { Floats, all, floats, lanes, words }
@@ -31,7 +30,6 @@ pub inline fn prefetch_below(rows: [u32], width: Size, column: Int) {
 pub inline fn load(rows: [u32], width: Size, column: Int) -> Pixels {
   if is_whole(rows, width, column) { return load_whole(rows, width, column) }
 
-  hint.cold_path()
   part = load_part(rows, width, column)
   words(k => part[k])
 }
@@ -41,7 +39,6 @@ pub inline fn store(edit rows: [u32], width: Size, column: Int, pixels: Pixels) 
   if is_whole(rows, width, column) {
     store_whole(edit rows, width, column, pixels)
   } else {
-    hint.cold_path()
     store_part(edit rows, width, column, words(k => pixels[k]))
   }
 }
@@ -97,25 +94,25 @@ inline fn is_whole(rows: [u32], width: Size, column: Int) -> Bool {
   0 <= column <= width - side and rows.size == side * width
 }
 
-// These two stay out of line, so that the loops which might call them keep a tile in a register.
+// These two copy whole slices. With a loop over single pixels, the functions that call them would
+// lose their versions for AVX-512, which `stet build -v` lists.
 fn load_part(rows: [u32], width: Size, column: Int) -> Pixels {
-  hint.no_inline()
+  Span { start, end } =
+    Span { start: 0, end: width }.within(Span { start: column, end: column + side })
   var pixels = [u32(0); lanes]
+  if start == end { return pixels }
   for row in 0..rows.size / width {
-    for x in max(column, 0)..min(column + side, width) {
-      pixels[row * side + x - column] = rows[row * width + x]
-    }
+    pixels.chunk(row, side)[start - column..end - column]
+      .copy_from(rows.chunk(row, width)[start..end])
   }
 
   pixels
 }
 
 fn store_part(edit rows: [u32], width: Size, column: Int, pixels: Pixels) {
-  hint.no_inline()
+  end = min(column + side, width)
   for row in 0..rows.size / width {
-    for x in column..min(column + side, width) {
-      rows[row * width + x] = pixels[row * side + x - column]
-    }
+    rows.chunk(row, width)[column..end].copy_from(pixels.chunk(row, side)[..end - column])
   }
 }
 
