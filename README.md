@@ -52,33 +52,46 @@ fn show(edit book: Book) {
 | `turn_time` | 900ms | How long a glide across the whole book takes. |
 | `roundness` | 0.1 | The roll's largest radius, from 0 to 0.25 page widths. |
 
-## The demo and the benchmark
-The demo turns one page, and saves twelve moments of it in turn.bmp.
+## The demo and the benchmarks
+The demo turns one page, and saves twelve moments of it in turn.bmp. One benchmark reads a book of 32 pages aloud, with peeks, slow drags and glides, and the other times a single turn.
 
     stet build demo/main.stet -o tmp/demo && tmp/demo
+    stet build bench/story_hour.stet -o tmp/story_hour && tmp/story_hour
     stet build bench/main.stet -o tmp/bench && tmp/bench
 
-These are the times for `draw` during a slow turn, on a Xeon with AVX-512. With only AVX2, they're about a third longer.
+These are the mean times for `draw` in that reading, on a shared AMD EPYC with AVX-512. The memory is the pages and one frame, and the package keeps nothing else of any size.
 
-| Frame | Four cores, mean and worst | One core, mean and worst |
-|-|-|-|
-| 1920 x 1080 | 1.2 ms, 2 ms | 4.8 ms, 8 ms |
-| 3840 x 2160 | 4.6 ms, 9 ms | 17 ms, 36 ms |
+| Frame | Four cores | Four cores, only AVX2 | One core | Peak memory |
+|-|-|-|-|-|
+| 1920 x 1080 | 0.09 ms | 0.18 ms | 0.33 ms | 140 MiB |
+| 3840 x 2160 | 0.31 ms | 0.72 ms | 1.5 ms | 548 MiB |
+
+After a change to the painting, see that `stet build -v` still lists each `simd fn` as having a version for AVX-512. A scalar loop in one can silently cost it that.
 
 ## How it works
-sheet.stet keeps the corner within the paper's reach, and fold.stet finds the cylinder. row.stet divides each row into flat, reversed, curled and revealed spans. render.stet copies the flat and revealed ones, and paint.stet steps along the rest, sixteen pixels at a time, through the tables in curves.stet. change.stet finds what has to be painted again, and glide.stet moves a page that was let go.
+sheet.stet keeps the corner within the paper's reach, fold.stet finds the cylinder, and glide.stet moves a page that was let go. band.stet divides each row into flat, reversed, curled and revealed spans, sixteen rows at a time, and row.stet is its plain version. change.stet finds what has to be painted again.
+
+render.stet gives each core some bands, copies the flat and revealed spans, and has the rest painted in tiles of four pixels by four (strip.stet, tile.stet). A tile's pixels are close together on the paper and in the curve tables (curves.stet), so it can usually load a few vectors and shuffle them, where a run along a row would have to gather.
+
+| To paint | See |
+|-|-|
+| The reversed flap | flap.stet |
+| The roll | roll.stet, which reads its table through cylinder.stet |
+| Shadows | shade.stet. Beside a straight edge, straight.stet reads the falloff as fade.stet has rearranged it |
+| Any of them | patch.stet to read a page between its pixels, paper.stet for its edges, and color.stet to mix |
 
 ## What's proved
 These hold for every call that returns.
-- However far a corner is dragged, the fold lifts no point of the spine, and neither the roll nor the next page is given a pixel on the far side of it.
+- However far a corner is dragged, the fold lifts no point of the spine.
 - A bottom corner is never taken below the book, nor a top corner above it, whether it's held or gliding. The page peels from that corner: no point of it is farther past the fold.
 - When the book is at rest, `draw` leaves the frame equal to the two open pages, pixel for pixel, whatever came before.
 - `release` decides to turn exactly when `progress()` or the speed toward the far side is over its threshold, and the speed toward home isn't. The book moves by one sheet when such a page lands, and at no other time.
 - A page that's let go, and isn't caught, is at rest once it's been advanced by `turn_time`.
-- Each pixel of a row is in exactly one of the flat, curled and revealed spans. The reversed span is painted over the flat one.
+- In the plain version of a row, each pixel is in exactly one of the flat, curled and revealed spans, and every pixel on the far side of the spine is in the flat one. That `draw` finds the same spans, and keeps to them, is only tested.
 
 ## What's only tested
-- The pixels of a curl. They're compared exactly with a slow renderer that has no spans, and their places are compared with a model that rolls paper around the cylinder.
+- That the spans which are found sixteen rows at a time are the plain ones. It's a `tested` claim on `Band.of`.
+- The pixels of a curl, and the changed areas. They're compared exactly with a slow renderer that has no spans or tiles, and on large pages with hashes from before the package was tuned. The pixels' places are compared with a model that rolls paper around the cylinder.
 - That copying only the changed areas keeps a screen right, through generated drags, releases and waits.
 - That the corner follows the finger without stretching the paper, that `progress()` measures it rightly, and that a glide is smooth.
 - That a finger past the edge counts as level with it, that a corner which has barely moved barely shows the next page, and that a page which falls back is all but shut in its last frame. The last two are measured in the frame, at every corner and on pages of many shapes.

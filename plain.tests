@@ -1,4 +1,4 @@
-// A slow renderer that decides each pixel by itself, with no spans, blocks or packed channels.
+// A slow renderer that decides each pixel by itself, with no spans, tiles or packed channels.
 
 import math { pi }
 import ./change { Area, Before }

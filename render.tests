@@ -28,7 +28,7 @@ test "any fold is painted as the plain renderer paints it" (
   expect agrees_with_plain(Sheet { width, height, corner }, finger, roundness)
 }
 
-test "so are folds of a page that's several blocks wide, and more than one band high" {
+test "so are folds of a page that's several tiles wide, and more than one band high" {
   sheet = Sheet { width: 70, height: 45, corner: each(Corner.all) }
   finger = Point { x: each(0.0, 31.3, 70.0, 101.7, 139.99, 140.0), y: each(0.0, 17.4, 44.0, 90.0) }
   expect agrees_with_plain(sheet, finger, 0.25)
