@@ -85,6 +85,16 @@ test "so is a peek and a turn of a page that's hundreds of pixels wide" {
   expect drag_agrees_with_plain(sheet, fingers, 0.2)
 }
 
+test "so is a page that's far lower than its shadows are wide" {
+  sheet = Sheet { width: 400, height: each(1, 4, 9), corner: each(Corner.all) }
+  home = sheet.home()
+  fingers = [(390.0, 0.0), (420.3, 2.2), (500.0, 160.7)].map(((x, y)) => {
+    Point { x: (home.x - x).abs(), y: if sheet.corner.is_bottom { home.y - y } else { y } }
+  })
+
+  expect drag_agrees_with_plain(sheet, fingers, 0.25)
+}
+
 // Lighting leaves alpha alone, so a slope of alpha tells which part of a picture a pixel shows.
 fn sloped(lowest: Int, runs_down: Bool) -> Picture {
   alphas = List.filled_by(60 * 60, i => lowest + 2 * (if runs_down { i / 60 } else { i % 60 }))

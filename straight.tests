@@ -24,10 +24,18 @@ test "a straight shadow is just what the falloff table gives, at any width, angl
   // The first tile is anywhere from the paper's edge to the end of the shadow.
   start = length * one + reach * depth / 65_535
   along = Ramps { starts: [start, start + down, start + 2 * down, start + 3 * down], step: across }
-  edge = Edge { along, at: length * one, tiles: Span { start: 0, end: 2 * side } }
+  edge = Edge.nearest(along, length, Span { start: 0, end: 2 * side })
   page = noise(width, side, 0).pixels
   var rows = List.filled(side * 2 * width, u32(0))
-  expect paint(edit rows, edge, cast, table, page, 0, width) == edge.tiles
+  painted = paint(edit rows, edge, cast, table, page, 0, width)
+
+  // On a page that's only a few pixels long, the tiles may be beside both of its edges.
+  if 2 * (start + min(0, 7 * across) + min(0, 3 * down)) < length * one {
+    expect painted.is_empty() and rows.all(pixel => pixel == 0)
+    return
+  }
+
+  expect painted == Span { start: 0, end: 2 * side }
 
   var x = Stepper.new(along, edge.tiles)
   sheet = Sheet { width: length, height: 1, corner: :top_right }
@@ -47,4 +55,9 @@ test "a shadow that's faint or narrow is left for the falloff table" {
   page = noise(width, side, 0).pixels
   expect paint(edit rows, edge, Shadow { reach, strength }, fade.of_flap, page, 0, width).is_empty()
   expect rows.all(pixel => pixel == 0)
+}
+
+test "tiles that reach right across a page of one pixel aren't beside just one edge" {
+  along = Ramps { starts: [one, 2 * one, 3 * one, 4 * one], step: -19_161 }
+  expect Edge.nearest(along, 1, Span { start: 0, end: 2 * side }).tiles.is_empty()
 }
