@@ -37,6 +37,7 @@ pub fn paint_at_rest(edit frame: [u32], left: Picture, right: Picture) {
 
   width = left.width
   parallel.each_index(left.height, y => {
+    // The passes run on every core, but the proof can take them in order.
     invariant every done in 0..y { row_shows(frame, left, right, done) }
 
     edit row = frame.chunk(y, 2 * width)
