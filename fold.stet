@@ -36,6 +36,10 @@ pub type Fold {
 
 // The depth of a point whose coordinates are whole pixels of the frame.
 pub fn Fold.depth(self, x: Int, y: Int) -> Int {
+  require 0 <= x <= 2 * @sheet.width, 0 <= y <= @sheet.height
+
+  claim never panics
+
   @normal_x * (x - @sheet.width) + @normal_y * y - @offset
 }
 

@@ -93,7 +93,15 @@ pub type Book {
 
 // Opens a book at its first two pages. They go left, right, left, right, and so on.
 pub fn Book.new(take pages: List<Picture>, options: Options = Options {}) -> Book fails BadBook {
-  claim if succeeds { identical(result.pages, old pages) and result.spread == 0 }
+  spec given = old pages
+
+  claim succeeds
+    == (given.size >= 2 and given.size % 2 == 0 and every page in given {
+      page.width == given[0].width and page.height == given[0].height
+    })
+
+  claim if succeeds { identical(result.pages, given) and result.spread == 0 }
+  claim if succeeds { identical(result.options, options) and result.is_at_rest() }
 
   if pages.is_empty() { fail BadBook.no_pages }
   if pages.size % 2 != 0 { fail BadBook.odd_page_count }
