@@ -53,8 +53,7 @@ spec fn Fold.corner_depth(self) -> Int {
 // Returns the fold that brings the corner to `held`, which is within its reach. Returns none if the
 // corner has moved too little to see, or to have a direction.
 pub fn Fold.find(sheet: Sheet, held: Point, roundness: Roundness) -> Fold? {
-  require held.x.is_finite(), held.y.is_finite()
-  proved require not sheet.is_past_edge(held)
+  proved require sheet.is_in_bounds(held), not sheet.is_past_edge(held)
 
   home = sheet.home()
   pulled = home.distance_to(held)
@@ -64,7 +63,8 @@ pub fn Fold.find(sheet: Sheet, held: Point, roundness: Roundness) -> Fold? {
   normal_x = if sheet.corner.is_right { outward } else { -outward }
   edgeward = fixed((home.y - held.y).abs() / pulled).to_int_clamped(0, one)
   normal_y = if sheet.corner.is_bottom { edgeward } else { -edgeward }
-  if normal_x == 0 and normal_y == 0 { panic("a unit vector isn't zero") }
+  prove (home.x - held.x).abs() <= 32_768.0 and (home.y - held.y).abs() <= 32_768.0
+  prove (home.x - held.x).abs() / pulled >= 0.5 or (home.y - held.y).abs() / pulled >= 0.5
 
   // The roll grows as the page lifts and shrinks as it lands, so that neither end of a turn jumps.
   // Dividing by more than pi leaves enough paper to get the corner over the top.

@@ -78,6 +78,7 @@ pub type Book {
   claim 2 * @spread + 1 < @pages.size
   claim if @lift is some(lift) { has_sheet(@pages.size, @spread, lift.corner) }
   claim if @lift is some(lift) { not @sheet(lift.corner).is_past_edge(lift.at) }
+  claim if @lift is some(lift) { @sheet(lift.corner).is_in_bounds(lift.at) }
   claim if @lift is some(lift) and lift.glide is some(going) {
     going.time_left <= @options.turn_time
   }
@@ -133,8 +134,41 @@ pub fn Book.outcome(self) -> Outcome? { (try (try @lift).glide).outcome }
 
 // How far across the book the lifted corner has been taken, from 0 at home to 1 at the far edge.
 pub fn Book.progress(self) -> F64 {
+  claim 0.0 <= result <= 1.0
+  claim if @lift is some(lift) {
+    @is_share_across(result, lift.corner, lift.at.x)
+      and (result <= 0.5 or @is_past_spine(lift.corner, lift.at.x))
+  } else {
+    result == 0.0
+  }
+
   lift = @lift else return 0.0
-  (lift.at.x - @sheet(lift.corner).home().x).abs() / F64(2 * @page_width)
+  width = F64(2 * @page_width)
+  across = if lift.corner.is_right { width - lift.at.x } else { lift.at.x }
+  prove width - F64(@page_width) == F64(@page_width)
+  prove if lift.at.x >= F64(@page_width) { width - lift.at.x <= width - F64(@page_width) }
+  prove across <= F64(@page_width) or @is_past_spine(lift.corner, lift.at.x)
+  share_of_book(across, @page_width)
+}
+
+fn share_of_book(across: F64, page_width: Side) -> F64 {
+  proved require 0.0 <= across <= F64(2 * page_width)
+
+  claim 0.0 <= result <= 1.0
+  claim (result * F64(2 * page_width) - across).abs() <= 1e-9
+  claim if across <= F64(page_width) { result <= 0.5 }
+
+  min(across / F64(page_width) / 2.0, 1.0)
+}
+
+// Whether that share of the book's width is between a corner's home and `x`, but for rounding.
+spec fn Book.is_share_across(self, share: F64, corner: Corner, x: F64) -> Bool {
+  width = F64(2 * @page_width)
+  (share * width - (if corner.is_right { width - x } else { x })).abs() <= 1e-9
+}
+
+spec fn Book.is_past_spine(self, corner: Corner, x: F64) -> Bool {
+  if corner.is_right { x < F64(@page_width) } else { x > F64(@page_width) }
 }
 
 // Whether there's a page to turn by that corner. The first and last pages are fixed to the covers.
@@ -157,6 +191,13 @@ pub fn Book.drag(edit self, corner: Corner, finger: Point) fails Refusal {
   claim if fails { identical(self, before) }
   claim if succeeds { @held_corner() == corner }
   claim @spread == before.spread
+
+  // The corner is under any finger that it can reach, and never crosses the spine by itself.
+  claim if succeeds and @sheet(corner).can_reach(finger) {
+    @is_share_across(@progress(), corner, finger.x)
+  }
+
+  claim if succeeds and not @is_past_spine(corner, finger.x) { @progress() <= 0.5 }
 
   if not (finger.x.is_finite() and finger.y.is_finite()) { fail :not_finite }
   if @lift is some(lift) and lift.corner != corner { fail :another_corner_is_lifted }

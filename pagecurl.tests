@@ -365,3 +365,11 @@ test "a projected page that's flicked back leaves the book where it was" {
   book.advance(options.turn_time)
   expect book.is_at_rest() and book.spread == spread
 }
+
+test "a finger that's right over the spine doesn't turn the page, even from out of reach" {
+  corner = each(Corner.all)
+  var book = Book { ..Book.new(noisy_pages(each(100, 960, 1023), 1, 6)), spread: 1 }
+  book.drag(corner, Point { x: F64(book.page_width), y: each(-5000.0, 5000.0) })
+  expect book.release() == :falls_back
+  expect book.progress() == 0.5
+}
