@@ -1,21 +1,33 @@
 // Divides sixteen rows into spans at once, with a row in each lane. row.stet is the plain version.
 
 import math { pi }
-import ./fold { Fold, one }
-import ./lanes { Lane, Words, lanes, words }
-import ./ramp { Ramp, Span }
-import ./row { Row, Track, arc }
+import ./fold { Depth, Fold, one }
+import ./lanes { Lane, lanes }
+import ./picture { Side }
+import ./ramp { Length, Limit, Ramp, Span, Step, max_column }
+import ./row { Arc, Mirrors, Row, Track, arc }
 import ./shadow
 
+pub type Bound = u32 where it <= max_column
+pub type Bounds = [Bound; lanes]
+
+pub inline fn bounds(of: fn(Lane) -> Bound) -> Bounds {
+  var columns: Bounds = [0; lanes]
+  for k in 0..lanes { columns[k] = of(k) }
+  columns
+}
+
 // A span for each row. One that's empty may end before it starts.
-pub data Spans { starts: Words, ends: Words }
+pub data Spans { starts: Bounds, ends: Bounds }
 
 pub inline fn Spans.row(self, k: Lane) -> Span {
+  claim never panics
+
   Span { start: @starts[k], end: max(@starts[k], @ends[k]) }
 }
 
 // A ramp for each row.
-pub data Slopes { starts: [Int; lanes], step: Int }
+pub data Slopes { starts: [Length; lanes], step: Step }
 pub data Tracks { x: Slopes, y: Slopes }
 
 // These are as in a `Row`. Lanes that would be below the frame repeat its last row.
@@ -42,19 +54,28 @@ pub data Band {
 pub inline fn Band.of(fold: Fold, top: Int) -> Band {
   require 0 <= top < fold.sheet.height
 
-  tested claim every k in 0..lanes {
-    result.has_row(k, Row.of(fold, min(top + k, fold.sheet.height - 1)))
+  claim every k in 0..lanes {
+    result.row(k).follows(fold, min(top + k, fold.sheet.height - 1))
   }
 
-  var ys = [0; lanes], depths = [0; lanes]
-  for k in 0..lanes { ys[k] = min(top + k, fold.sheet.height - 1) }
-  first = fold.depth(0, 0) + ((fold.normal_x + fold.normal_y) >> 1)
-  for k in 0..lanes { depths[k] = first + fold.normal_y * ys[k] }
+  claim every k in 0..lanes {
+    every x: Int { result.row(k).sorts_by_depth(fold, x) }
+  }
 
-  depth = Slopes { starts: depths, step: fold.normal_x }
+  claim every k in 0..lanes {
+    every x: Int { result.row(k).sorts_by_flap(fold, x) }
+  }
+
+  claim every k in 0..lanes {
+    every x: Int { result.row(k).sorts_by_rim(fold, x) }
+  }
+
+  var ys: Ys = [0; lanes]
+  for k in 0..lanes { ys[k] = min(top + k, fold.sheet.height - 1) }
+  depth = depths(fold, ys)
   flap = tracks(fold, ys, depth, arc(fold, pi), 2)
   rim = tracks(fold, ys, depth, arc(fold, pi / 2.0), 1)
-  columns = Spans { starts: words(_ => 0), ends: words(_ => u32(2 * fold.sheet.width)) }
+  columns = Spans { starts: bounds(_ => 0), ends: bounds(_ => u32(2 * fold.sheet.width)) }
   (outline, roll_reach) = (fold.radius + one / 2, shadow.of_roll(fold).reach)
   flat = by_depth(fold, depth, -far, 0, columns)
   Band {
@@ -79,6 +100,58 @@ pub inline fn Band.of(fold: Fold, top: Int) -> Band {
   }
 }
 
+// Each of a band's rows is the plain one.
+pub proof fn rows_are_plain(fold: Fold, top: Int, k: Lane) {
+  require 0 <= top < fold.sheet.height
+
+  claim Band.of(fold, top).has_row(k, Row.of(fold, min(top + k, fold.sheet.height - 1)))
+
+  (fast, plain) = (Band.of(fold, top).row(k), Row.of(fold, min(top + k, fold.sheet.height - 1)))
+  same_columns(fast.flat, plain.flat)
+  same_columns(fast.reversed, plain.reversed)
+  same_columns(fast.curled, plain.curled)
+  same_columns(fast.revealed, plain.revealed)
+  same_columns(fast.flap_shadow, plain.flap_shadow)
+  same_columns(fast.roll_shadow, plain.roll_shadow)
+}
+
+// Every pixel is in exactly one of its row's three spans, and no gap opens on the far side of the
+// spine.
+pub proof fn rows_are_whole(fold: Fold, top: Int, k: Lane, x: Int) {
+  require 0 <= top < fold.sheet.height, 0 <= x < 2 * fold.sheet.width
+
+  spec found = Band.of(fold, top).row(k)
+
+  claim Int(found.flat.has(x)) + Int(found.curled.has(x)) + Int(found.revealed.has(x)) == 1
+  claim if (x < fold.sheet.width) == fold.sheet.corner.is_right { found.flat.has(x) }
+
+  rows_are_plain(fold, top, k)
+}
+
+proof fn same_columns(a: Span, b: Span) {
+  require every x: Int { a.has(x) == b.has(x) }
+
+  claim is_same(a, b)
+
+  prove a.has(a.start) == b.has(a.start) and a.has(a.end - 1) == b.has(a.end - 1)
+  prove a.has(b.start) == b.has(b.start) and a.has(b.end - 1) == b.has(b.end - 1)
+}
+
+pub spec fn Band.row(self, k: Lane) -> Row {
+  Row {
+    depth: @depth.row(k),
+    flap: @flap.row(k),
+    axis: @axis.row(k),
+    rim: @rim.row(k),
+    flat: @flat.row(k),
+    reversed: @reversed.row(k),
+    curled: @curled.row(k),
+    revealed: @revealed.row(k),
+    flap_shadow: @flap_shadow.row(k),
+    roll_shadow: @roll_shadow.row(k),
+  }
+}
+
 spec fn Band.has_row(self, k: Lane, plain: Row) -> Bool {
   @depth.row(k) == plain.depth
     and @flap.row(k) == plain.flap
@@ -99,41 +172,127 @@ spec fn Tracks.row(self, k: Lane) -> Track { Track { x: @x.row(k), y: @y.row(k) 
 // No pixel is this deep, either way.
 const far = 1 << 40
 
-inline fn by_depth(fold: Fold, depth: Slopes, low: Int, high: Int, spans: Spans) -> Spans {
+inline fn by_depth(fold: Fold, depth: Slopes, low: Limit, high: Limit, spans: Spans) -> Spans {
+  proved require depth.step == fold.normal_x
+
   depth.between(low, high, spans, is_rising: fold.sheet.corner.is_right)
 }
 
-inline fn Tracks.on_page(self, fold: Fold, margin: Int, spans: Spans) -> Spans {
+inline fn Tracks.on_page(self, fold: Fold, margin: Length, spans: Spans) -> Spans {
   @y.on_side(fold.sheet.height, margin, @x.on_side(fold.sheet.width, margin, spans))
 }
 
-inline fn Slopes.on_side(self, length: Int, margin: Int, spans: Spans) -> Spans {
+inline fn Slopes.on_side(self, length: Side, margin: Length, spans: Spans) -> Spans {
   @between(-margin, length * one + margin, spans, is_rising: @step >= 0)
 }
 
 // A level ramp is taken as barely rising or falling, which decides where an empty span is.
-inline fn Slopes.between(self, low: Int, high: Int, spans: Spans, is_rising: Bool = true) -> Spans {
-  per_step = if @step != 0 { 1.0 / F64(@step) } else if is_rising { 1e6 } else { -1e6 }
-  starts = @crossings(if is_rising { low } else { high }, per_step)
-  ends = @crossings(if is_rising { high } else { low }, per_step)
+inline fn Slopes.between(
+  self,
+  low: Limit,
+  high: Limit,
+  spans: Spans,
+  is_rising: Bool = true,
+) -> Spans {
+  proved require if is_rising { @step >= 0 } else { @step <= 0 }
+
+  claim every k in 0..lanes {
+    every x: Int {
+      result.row(k).has(x) == (spans.row(k).has(x) and low <= @starts[k] + @step * x < high)
+    }
+  }
+
+  starts = @crossings(if is_rising { low } else { high }, is_rising)
+  ends = @crossings(if is_rising { high } else { low }, is_rising)
   Spans {
-    starts: words(k => min(max(starts[k], spans.starts[k]), spans.ends[k])),
-    ends: words(k => min(ends[k], spans.ends[k])),
+    starts: bounds(k => min(max(starts[k], spans.starts[k]), spans.ends[k])),
+    ends: bounds(k => min(ends[k], spans.ends[k])),
   }
 }
 
-// The first column at which each ramp has crossed `limit`. A ramp is a whole number at every
-// column, so it passes half under the limit well clear of one, and rounding can't change the
-// answer.
-inline fn Slopes.crossings(self, limit: Int, per_step: F64) -> Words {
-  level = F64(limit) - 0.5
-  words(k => u32(((level - F64(@starts[k])) * per_step + 1.0).to_int_clamped(0, 65_536)))
+inline fn Slopes.crossings(self, limit: Limit, is_rising: Bool) -> Bounds {
+  proved require if is_rising { @step >= 0 } else { @step <= 0 }
+
+  claim every k in 0..lanes { is_crossing(result[k], @starts[k], @step, limit, is_rising) }
+
+  per_step = inverse(@step, is_rising)
+  var columns: Bounds = [0; lanes]
+  for k in 0..lanes {
+    invariant every done in 0..k {
+      is_crossing(columns[done], @starts[done], @step, limit, is_rising)
+    }
+
+    proof crossing_is_exact(@starts[k], @step, limit, is_rising)
+    columns[k] = crossing(@starts[k], limit, per_step)
+  }
+
+  columns
 }
 
-inline fn tracks(fold: Fold, ys: [Int; lanes], depth: Slopes, ahead: Int, mirrors: Int) -> Tracks {
-  var xs = [0; lanes], downs = [0; lanes]
+// Whether `column` is the first at which a ramp has crossed `limit`.
+spec fn is_crossing(column: Int, start: Int, step: Int, limit: Int, is_rising: Bool) -> Bool {
+  every x in 0..max_column { (x >= column) == ((start + step * x >= limit) == is_rising) }
+}
+
+inline fn inverse(step: Step, is_rising: Bool) -> F64 {
+  if step != 0 { 1.0 / F64(step) } else if is_rising { 1e6 } else { -1e6 }
+}
+
+inline fn crossing(start: Length, limit: Limit, per_step: F64) -> Bound {
+  u32(((F64(limit) - 0.5 - F64(start)) * per_step + 1.0).to_int_clamped(0, max_column))
+}
+
+// A ramp is a whole number at every column, so it passes half under the limit well clear of one,
+// and rounding can't change the answer.
+proof fn crossing_is_exact(start: Length, step: Step, limit: Limit, is_rising: Bool) {
+  require if is_rising { step >= 0 } else { step <= 0 }
+
+  spec column = Int(crossing(start, limit, inverse(step, is_rising)))
+
+  claim is_crossing(column, start, step, limit, is_rising)
+
+  if step > 0 {
+    prove column == max_column or start + step * column >= limit
+    prove column == 0 or start + step * (column - 1) < limit
+  } else if step < 0 {
+    prove column == max_column or start + step * column < limit
+    prove column == 0 or start + step * (column - 1) >= limit
+  } else {
+    prove column == (if (start >= limit) == is_rising { 0 } else { max_column })
+  }
+}
+
+// The row of the frame that's in each lane.
+type Y = Int where 0 <= it < picture.max_side
+type Ys = [Y; lanes]
+
+inline fn depths(fold: Fold, ys: Ys) -> Slopes {
+  proved require every k in 0..lanes { ys[k] < fold.sheet.height }
+
+  claim result.step == fold.normal_x
+  claim every k in 0..lanes { result.starts[k] == row.depth_along(fold, ys[k]).start }
+
+  var starts: [Length; lanes] = [0; lanes]
+  first = fold.depth(0, 0) + ((fold.normal_x + fold.normal_y) >> 1)
+  for k in 0..lanes { starts[k] = first + fold.normal_y * ys[k] }
+  Slopes { starts, step: fold.normal_x }
+}
+
+inline fn tracks(fold: Fold, ys: Ys, depth: Slopes, ahead: Arc, mirrors: Mirrors) -> Tracks {
+  proved require every k in 0..lanes {
+    ys[k] < fold.sheet.height and depth.starts[k] == row.depth_along(fold, ys[k]).start
+  }
+
+  claim every k in 0..lanes { result.row(k) == row.track(fold, ys[k], ahead, mirrors) }
+
+  var xs: [Length; lanes] = [0; lanes], downs: [Length; lanes] = [0; lanes]
   left = one / 2 - fold.sheet.left_edge() * one
   for k in 0..lanes {
+    invariant every done in 0..k {
+      plain = row.track(fold, ys[done], ahead, mirrors)
+      xs[done] == plain.x.start and downs[done] == plain.y.start
+    }
+
     moved = ahead - mirrors * depth.starts[k]
     xs[k] = left + row.times(fold.normal_x, moved)
     downs[k] = one / 2 + ys[k] * one + row.times(fold.normal_y, moved)

@@ -1,11 +1,21 @@
 import ./fold { Roundness }
 import ./sheet { Corner, Point, Sheet }
 
-// `Band.of` has a tested claim, which compares each of its rows with the plain one.
 fn expect_plain_rows(fold: Fold, top: Int) {
   band = Band.of(fold, top)
   for k in 0..lanes {
     plain = Row.of(fold, min(top + k, fold.sheet.height - 1))
+    for (spans, span) in [
+      (band.flat, plain.flat),
+      (band.reversed, plain.reversed),
+      (band.curled, plain.curled),
+      (band.revealed, plain.revealed),
+      (band.flap_shadow, plain.flap_shadow),
+      (band.roll_shadow, plain.roll_shadow),
+    ] {
+      expect columns_of(spans.row(k)) == columns_of(span)
+    }
+
     columns = Span { start: 0, end: 2 * fold.sheet.width }
     hidden = band.flap_x_inside.row(k).within(band.flap_y_inside.row(k))
     expect columns_of(hidden) == columns_of(plain.flap.on_page(fold.sheet, -one / 2, columns))

@@ -1,9 +1,9 @@
 // Works out which pixels can differ from one frame to the next.
 
 import masks
-import ./band { Band, Spans }
+import ./band { Band, Spans, bounds }
 import ./fold { Fold }
-import ./lanes { lanes, words }
+import ./lanes { lanes }
 import ./sheet { Sheet }
 
 // A rectangle of the frame, in pixels.
@@ -24,13 +24,13 @@ pub inline fn columns(before: Before, sheet: Sheet, band: Band, top: Int) -> Spa
 
   now = busy(sheet, band)
   Spans {
-    starts: words(k => min(now.starts[k], earlier.starts[k])),
-    ends: words(k => max(now.ends[k], earlier.ends[k])),
+    starts: bounds(k => min(now.starts[k], earlier.starts[k])),
+    ends: bounds(k => max(now.ends[k], earlier.ends[k])),
   }
 }
 
 inline fn reaching(a: Int, b: Int) -> Spans {
-  Spans { starts: words(_ => u32(min(a, b))), ends: words(_ => u32(max(a, b))) }
+  Spans { starts: bounds(_ => u32(min(a, b))), ends: bounds(_ => u32(max(a, b))) }
 }
 
 // The area in which a fold differs from the book at rest.
@@ -78,7 +78,7 @@ pub fn join(first: Area?, second: Area?) -> Area? {
 // On one side of this span the row is a plain copy of the book before the turn, and on the other
 // it's a plain copy of the next page. So even when it's empty, it matters where it is.
 inline fn busy(sheet: Sheet, band: Band) -> Spans {
-  axis = words(k => if sheet.corner.is_right { band.flat.ends[k] } else { band.flat.starts[k] })
+  axis = bounds(k => if sheet.corner.is_right { band.flat.ends[k] } else { band.flat.starts[k] })
   grown(
     grown(grown(Spans { starts: axis, ends: axis }, band.flap_shadow), band.curled),
     band.roll_shadow,
@@ -87,12 +87,12 @@ inline fn busy(sheet: Sheet, band: Band) -> Spans {
 
 inline fn grown(spans: Spans, by: Spans) -> Spans {
   Spans {
-    starts: words(k => if by.starts[k] < by.ends[k] {
+    starts: bounds(k => if by.starts[k] < by.ends[k] {
       min(spans.starts[k], by.starts[k])
     } else {
       spans.starts[k]
     }),
-    ends: words(k => if by.starts[k] < by.ends[k] {
+    ends: bounds(k => if by.starts[k] < by.ends[k] {
       max(spans.ends[k], by.ends[k])
     } else {
       spans.ends[k]

@@ -16,6 +16,9 @@ pub type Roundness = F64 where 0.0 <= it <= 0.25
 pub type Direction = Int where -one <= it <= one
 pub type Radius = Int where one / 64 <= it <= 4096 * one
 
+// No point of the frame is farther from the axis than this.
+pub type Depth = Int where -(1 << 33) <= it <= 1 << 33
+
 pub type Fold {
   pub readonly sheet: Sheet,
   // The unit vector along which depth grows.
@@ -39,6 +42,7 @@ pub fn Fold.depth(self, x: Int, y: Int) -> Int {
   require 0 <= x <= 2 * @sheet.width, 0 <= y <= @sheet.height
 
   claim never panics
+  claim -(3 << 31) <= result <= 1 << 31
 
   @normal_x * (x - @sheet.width) + @normal_y * y - @offset
 }

@@ -1,6 +1,10 @@
 // Runs of columns, and the quantities that change by a fixed step along a row.
 
-pub data Span { start: Int, end: Int } where start <= end
+// A frame is at most half this wide, which leaves room for a tile to stick out.
+pub const max_column = 65_536
+
+pub type Column = Int where -max_column <= it <= max_column
+pub data Span { start: Column, end: Column } where start <= end
 
 pub fn Span.has(self, x: Int) -> Bool { @start <= x < @end }
 pub fn Span.is_empty(self) -> Bool { @start == @end }
@@ -33,12 +37,19 @@ pub fn Span.around(self, hole: Span) -> [Span; 2] {
   ]
 }
 
-pub data Ramp { start: Int, step: Int }
+// These are fixed-point lengths: up to a million pixels, and up to two.
+pub type Length = Int where -(1 << 36) <= it <= 1 << 36
+pub type Step = Int where -(1 << 17) <= it <= 1 << 17
 
-pub fn Ramp.at(self, x: Int) -> Int { @start + @step * x }
+// What a ramp is compared with, which may be far beyond all of its values.
+pub type Limit = Int where -(1 << 41) < it <= 1 << 41
+
+pub data Ramp { start: Length, step: Step }
+
+pub fn Ramp.at(self, x: Column) -> Int { @start + @step * x }
 
 // The columns of `span` at which the ramp is under `limit`.
-pub fn Ramp.below(self, limit: Int, span: Span) -> Span {
+pub fn Ramp.below(self, limit: Limit, span: Span) -> Span {
   claim span.start <= result.start and result.end <= span.end
   claim every x in span.start..span.end { result.has(x) == (@start + @step * x < limit) }
 
@@ -52,13 +63,17 @@ pub fn Ramp.below(self, limit: Int, span: Span) -> Span {
 }
 
 // The columns of `span` at which the ramp is `limit` or more.
-pub fn Ramp.at_least(self, limit: Int, span: Span) -> Span {
+pub fn Ramp.at_least(self, limit: Limit, span: Span) -> Span {
   claim span.start <= result.start and result.end <= span.end
   claim every x in span.start..span.end { result.has(x) == (@start + @step * x >= limit) }
 
   Ramp { start: -@start, step: -@step }.below(1 - limit, span)
 }
 
-pub fn Ramp.between(self, low: Int, high: Int, span: Span) -> Span {
+pub fn Ramp.between(self, low: Limit, high: Limit, span: Span) -> Span {
+  claim every x: Int {
+    result.has(x) == (span.has(x) and low <= @start + @step * x < high)
+  }
+
   @below(high, @at_least(low, span))
 }

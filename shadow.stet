@@ -5,7 +5,7 @@ import ./fold { Fold, one }
 
 // A shadow takes `strength` of the light at the paper's edge, and none at `reach` from it, which is
 // a fixed-point length.
-pub data Shadow { reach: Int, strength: F32 }
+pub data Shadow { reach: Int where one <= it <= 6145 * one, strength: F32 }
 
 // Turns the square of a distance in pixels into a step of the falloff table.
 pub inline fn Shadow.steps_per_square(self) -> F32 {
