@@ -1,7 +1,9 @@
 // Divides sixteen rows into spans at once, with a row in each lane. row.stet is the plain version.
 
+part proofs/band
+
 import math { pi }
-import ./fold { Depth, Fold, one }
+import ./fold { Depth, Direction, Fold, one }
 import ./lanes { Lane, lanes }
 import ./picture { Side }
 import ./ramp { Length, Limit, Ramp, Span, Step, max_column }
@@ -70,6 +72,8 @@ pub inline fn Band.of(fold: Fold, top: Int) -> Band {
     every x: Int { result.row(k).sorts_by_rim(fold, x) }
   }
 
+  claim result.is_of(fold, top)
+
   var ys: Ys = [0; lanes]
   for k in 0..lanes { ys[k] = min(top + k, fold.sheet.height - 1) }
   depth = depths(fold, ys)
@@ -98,6 +102,22 @@ pub inline fn Band.of(fold: Fold, top: Int) -> Band {
     within_outline: by_depth(fold, depth, 0, fold.radius - one, columns),
     rim_inside: rim.on_page(fold, 0, columns),
   }
+}
+
+// Whether it has the ramps and the spans of the rows from `top` down.
+pub spec fn Band.is_of(self, fold: Fold, top: Int) -> Bool {
+  opaque
+
+  (every k in 0..lanes { @row(k).follows(fold, min(top + k, fold.sheet.height - 1)) })
+    and (every k in 0..lanes {
+      every x: Int { @row(k).sorts_by_depth(fold, x) }
+    })
+    and (every k in 0..lanes {
+      every x: Int { @row(k).sorts_by_flap(fold, x) }
+    })
+    and (every k in 0..lanes {
+      every x: Int { @row(k).sorts_by_rim(fold, x) }
+    })
 }
 
 // Each of a band's rows is the plain one.

@@ -25,8 +25,11 @@ const one_step = 1 << 32
 
 // Fills `entries` for the first tiles of `tiles`.
 pub inline fn look_up(edit entries: [Words], depth: Ramps, tiles: Span, fold: Fold) {
+  proved require depth.can_step(tiles), not tiles.is_empty()
+  proved require entries.size * tile.side <= tiles.end - tiles.start
+
   scale = F32(table_steps) / (F32(fold.radius) / F32(one)) / F32(one)
-  var depths = Stepper.new(depth, tiles)
+  var depths = Stepper.new(depth, tiles.start)
 
   // No lane's step is before `first`, or as many as `spread` after it. A window starts up to a row
   // earlier still.
@@ -36,6 +39,8 @@ pub inline fn look_up(edit entries: [Words], depth: Ramps, tiles: Span, fold: Fo
   stride = tile.side * depth.step * per_unit
 
   for t in 0..entries.size {
+    invariant depths.is_at(depth, tiles.start + t * tile.side)
+
     steps = words(k => u32(table_index(F32(depths.values[k]) * scale)))
     row = (first >> 36).clamp(0, last_row)
     near = words(k => steps[k] -% u32(row * lanes))

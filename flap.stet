@@ -23,9 +23,11 @@ const lead = 48
 
 // Paints tiles that the flap covers completely.
 pub simd fn paint(edit rows: [u32], tiles: Span, track: Tracks, sheet: Sheet, back: Picture) {
+  proved require track.can_step(tiles)
+
   simd.enable_gathers()
   if tiles.is_empty() { return }
-  var x = Stepper.new(track.x, tiles), y = Stepper.new(track.y, tiles)
+  var x = Stepper.new(track.x, tiles.start), y = Stepper.new(track.y, tiles.start)
   (width, pixels) = (back.width, back.pixels[..])
   patch_size = (patch.side - 1) * width + patch.side
 
@@ -35,6 +37,8 @@ pub simd fn paint(edit rows: [u32], tiles: Span, track: Tracks, sheet: Sheet, ba
   ahead = ((lead * track.y.step) >> 16) * width - ((lead * track.x.step) >> 16) + patch.side / 2
 
   for column in tiles.start..tiles.end by tile.side {
+    invariant x.is_at(track.x, column) and y.is_at(track.y, column)
+
     start = (top >> 16) * width + (left >> 16)
     if 0 <= start <= pixels.size - patch_size {
       for row in 0..patch.side { pixels.prefetch(start + ahead + row * width) }
@@ -61,10 +65,14 @@ inline fn within(start: Int, place: F32) -> u32 {
 
 // Blends the flap's edge into what's already there.
 pub simd fn paint_edge(edit rows: [u32], tiles: Span, track: Tracks, sheet: Sheet, back: Picture) {
+  proved require track.can_step(tiles)
+
   simd.enable_gathers()
   if tiles.is_empty() { return }
-  var x = Stepper.new(track.x, tiles), y = Stepper.new(track.y, tiles)
+  var x = Stepper.new(track.x, tiles.start), y = Stepper.new(track.y, tiles.start)
   for column in tiles.start..tiles.end by tile.side {
+    invariant x.is_at(track.x, column) and y.is_at(track.y, column)
+
     places = Places { x: x.lengths(), y: y.lengths() }
     under = tile.load(rows, 2 * back.width, column)
     painted = mix(under, patch.sample(back, places.behind(sheet)), places.cover(sheet))

@@ -9,6 +9,11 @@ pub data Span { start: Column, end: Column } where start <= end
 pub fn Span.has(self, x: Int) -> Bool { @start <= x < @end }
 pub fn Span.is_empty(self) -> Bool { @start == @end }
 
+// Whether it has every column of `part`.
+pub spec fn Span.holds(self, part: Span) -> Bool {
+  part.start == part.end or (@start <= part.start and part.end <= @end)
+}
+
 pub fn Span.within(self, other: Span) -> Span {
   Span { start: @start.clamp(other.start, other.end), end: @end.clamp(other.start, other.end) }
 }
@@ -29,6 +34,7 @@ pub fn Span.around(self, hole: Span) -> [Span; 2] {
     (result[0].has(x) or result[1].has(x)) == (@has(x) and not hole.has(x))
   }
 
+  claim @holds(result[0]) and @holds(result[1])
   claim result[0].end <= result[1].start
 
   [
@@ -76,4 +82,11 @@ pub fn Ramp.between(self, low: Limit, high: Limit, span: Span) -> Span {
   }
 
   @below(high, @at_least(low, span))
+}
+
+// Whether the ramps of four rows start in order, each within three pixels of the one above.
+pub spec fn are_gradual(a: Int, b: Int, c: Int, d: Int) -> Bool {
+  limit = 3 << 16
+  (0 <= b - a <= limit and 0 <= c - b <= limit and 0 <= d - c <= limit)
+    or (0 <= a - b <= limit and 0 <= b - c <= limit and 0 <= c - d <= limit)
 }

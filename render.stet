@@ -1,7 +1,7 @@
 // Paints the open book into a frame, which is two pages wide.
 
 import parallel
-import ./band { Band, Spans }
+import ./band { Band, Spans, can_be_tiled }
 import ./change { Area, Before }
 import ./flap
 import ./fold { Fold }
@@ -100,8 +100,11 @@ fn paint_strip(
   band_top: Int,
   first: First,
 ) {
+  proved require band.is_of(fold, band_top)
+
   (sheet, width) = (fold.sheet, 2 * fold.sheet.width)
   (top, count) = (band_top + first, min(tile.side, sheet.height - band_top - first))
+  proof can_be_tiled(band, fold, band_top, first)
   strip = Strip.of(band, first)
   stale = in_any(changed, first).join(strip.flap_shadow)
   (left, right) = if sheet.corner.is_right {

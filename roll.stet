@@ -60,6 +60,8 @@ pub simd fn paint(
   simd.enable_gathers()
   var work = Batch {}, start = strip.curled.start
   while start < strip.curled.end {
+    invariant start >= strip.curled.start
+
     tiles = Span { start, end: min(start + batch_size * tile.side, strip.curled.end) }
     cylinder.look_up(edit work.entries[..count(tiles)], strip.depth, tiles, fold)
     work.locate(tiles, strip, fold, back)
@@ -90,9 +92,14 @@ inline fn count(tiles: Span) -> Int {
 }
 
 inline fn Batch.locate(edit self, tiles: Span, strip: Strip, fold: Fold, back: Picture) {
+  proved require strip.curled.holds(tiles), not tiles.is_empty()
+
   (sheet, shape) = (fold.sheet, Shape.of(fold))
-  var x = Stepper.new(strip.axis.x, tiles), y = Stepper.new(strip.axis.y, tiles)
+  var x = Stepper.new(strip.axis.x, tiles.start), y = Stepper.new(strip.axis.y, tiles.start)
   for t in 0..count(tiles) {
+    invariant x.is_at(strip.axis.x, tiles.start + t * tile.side)
+    invariant y.is_at(strip.axis.y, tiles.start + t * tile.side)
+
     axis = Places { x: x.lengths(), y: y.lengths() }
     Layers { lower, upper } = shape.layers(axis, @entries[t])
     (on_back, on_front) = (upper.inset(sheet), lower.inset(sheet))
@@ -136,10 +143,12 @@ inline fn Batch.finish(
   front: Picture,
   next: [u32],
 ) {
+  proved require strip.curled.holds(tiles), not tiles.is_empty()
+
   (sheet, shape) = (fold.sheet, Shape.of(fold))
   (flap_shadow, roll_shadow) = (shadow.of_flap(fold), shadow.of_roll(fold))
-  (x, y) = (Stepper.new(strip.axis.x, tiles), Stepper.new(strip.axis.y, tiles))
-  depths = Stepper.new(strip.depth, tiles)
+  (x, y) = (Stepper.new(strip.axis.x, tiles.start), Stepper.new(strip.axis.y, tiles.start))
+  depths = Stepper.new(strip.depth, tiles.start)
   for t in 0..count(tiles) {
     if @shows_only_back[t] { continue }
 

@@ -30,6 +30,8 @@ pub data Spread { left: [u32], right: [u32] }
 // Paints tiles of the open book in the flap's shadow. That's straight wherever just one of the
 // flap's x and y is off the page.
 pub fn under_flap(edit rows: [u32], tiles: Span, strip: Strip, fold: Fold, under: Spread) {
+  proved require strip.flap_shadow.holds(tiles)
+
   (sheet, cast) = (fold.sheet, shadow.of_flap(fold))
   side = Edge.nearest(strip.flap.x, sheet.width, strip.flap_y_inside.within(tiles))
   for rest in tiles.around(beside_flap(edit rows, side, cast, sheet.width, under)) {
@@ -43,6 +45,8 @@ pub fn under_flap(edit rows: [u32], tiles: Span, strip: Strip, fold: Fold, under
 
 // Paints what it can of a straight shadow, on the page that has more of it. Returns those tiles.
 fn beside_flap(edit rows: [u32], edge: Edge, cast: Shadow, width: Side, under: Spread) -> Span {
+  proved require edge.can_step()
+
   is_left = edge.tiles.start + edge.tiles.end < 2 * width
   (page, left_edge) = if is_left { (under.left, 0) } else { (under.right, width) }
   straight.paint(edit rows, edge, cast, fade.of_flap, page, left_edge, width)
@@ -56,10 +60,14 @@ simd fn around_flap(
   sheet: Sheet,
   under: Spread,
 ) {
+  proved require strip.flap_shadow.holds(tiles), not tiles.is_empty()
+
   simd.enable_gathers()
   width = sheet.width
-  var x = Stepper.new(strip.flap.x, tiles), y = Stepper.new(strip.flap.y, tiles)
+  var x = Stepper.new(strip.flap.x, tiles.start), y = Stepper.new(strip.flap.y, tiles.start)
   for column in tiles.start..tiles.end by tile.side {
+    invariant x.is_at(strip.flap.x, column) and y.is_at(strip.flap.y, column)
+
     squared = Places { x: x.lengths(), y: y.lengths() }.squared_distance(sheet)
     tile.prefetch_below(rows, 2 * width, column)
     tile.store(edit rows, 2 * width, column, darkened(under.load(width, column), cast, squared))
@@ -84,7 +92,7 @@ inline fn Spread.load(self, width: Side, column: Int) -> Pixels {
 // Paints the next page in the roll's shadow. That's straight, except near the roll's ends.
 pub fn past_roll(edit rows: [u32], strip: Strip, fold: Fold, next: [u32]) {
   (sheet, cast, tiles) = (fold.sheet, shadow.of_roll(fold), strip.roll_shadow)
-  rim = Edge { along: strip.depth.plus(-fold.radius), at: 0, tiles: strip.rim_inside.within(tiles) }
+  rim = Edge { along: strip.past_rim(fold), at: 0, tiles: strip.rim_inside.within(tiles) }
   beside = straight.paint(edit rows, rim, cast, fade.of_roll, next, sheet.left_edge(), sheet.width)
   for end in tiles.around(beside) {
     if not end.is_empty() { around_roll(edit rows, end, strip, fold, cast, next) }
@@ -100,11 +108,17 @@ simd fn around_roll(
   cast: Shadow,
   next: [u32],
 ) {
+  proved require strip.roll_shadow.holds(tiles), not tiles.is_empty()
+
   simd.enable_gathers()
   (width, left_edge) = (fold.sheet.width, fold.sheet.left_edge())
-  var x = Stepper.new(strip.rim.x, tiles), y = Stepper.new(strip.rim.y, tiles)
-  var past_rim = Stepper.new(strip.depth.plus(-fold.radius), tiles)
+  var x = Stepper.new(strip.rim.x, tiles.start), y = Stepper.new(strip.rim.y, tiles.start)
+  beyond = strip.past_rim(fold)
+  var past_rim = Stepper.new(beyond, tiles.start)
   for column in tiles.start..tiles.end by tile.side {
+    invariant x.is_at(strip.rim.x, column) and y.is_at(strip.rim.y, column)
+    invariant past_rim.is_at(beyond, column)
+
     beside = Places { x: x.lengths(), y: y.lengths() }.squared_distance(fold.sheet)
     apart = past_rim.lengths()
     squared = floats(k => beside[k] + apart[k] * apart[k])

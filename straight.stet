@@ -13,9 +13,13 @@ import ./tile { Ramps, Stepper, side }
 // In `tiles`, a pixel's distance from the paper is how far `along` is past `at`.
 pub data Edge { along: Ramps, at: Int, tiles: Span }
 
+pub spec fn Edge.can_step(self) -> Bool { @along.can_step(@tiles) }
+
 // The edge that `tiles` are beside, if `along` crosses a page of that length. It has no tiles if
 // they're on both sides of the page's middle.
 pub fn Edge.nearest(along: Ramps, length: Side, tiles: Span) -> Edge {
+  claim if along.can_step(tiles) { result.can_step() }
+
   (least, greatest) = along.range(tiles)
   if 2 * least >= length * one { return Edge { along, at: length * one, tiles } }
   Edge {
@@ -41,6 +45,8 @@ pub fn paint(
   left_edge: Int,
   width: Side,
 ) -> Span {
+  proved require edge.can_step()
+
   tiles = edge.tiles.within(tile.inside(Span { start: left_edge, end: left_edge + width }))
   if tiles.is_empty() or page.size != side * width or cast.strength != table.strength {
     return no_tiles
@@ -72,9 +78,10 @@ simd fn paint_tiles(
   require 0 <= left_edge <= width,
     left_edge <= edge.tiles.start,
     edge.tiles.end <= left_edge + width
+  proved require edge.can_step(), not edge.tiles.is_empty()
 
   tiles = edge.tiles
-  var places = Stepper.new(edge.along, tiles)
+  var places = Stepper.new(edge.along, tiles.start)
   (at, scale) = (F32(edge.at), cast.steps_per_square() / F32(one * one))
 
   // Each tile's window starts at the cell of its nearest lane. The lanes keep their distances from
@@ -88,6 +95,8 @@ simd fn paint_tiles(
 
   var column = tiles.start
   while column + side <= tiles.end {
+    invariant places.is_at(edge.along, column) and column >= tiles.start
+
     first = cell >> 40
     (near_changes, near_lights) =
       (table.changes[first..][..window], table.lights[first..][..window])

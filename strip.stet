@@ -1,36 +1,56 @@
 // Joins the spans of four rows into spans of tiles.
 
-import ./band { Band, Slopes, Spans }
+import ./band { Band, Slopes, Spans, max_stray }
+import ./fold { Fold, one }
 import ./lanes { lanes }
-import ./ramp { Span }
+import ./ramp { Length, Span }
 import ./tile { Ramps, side }
 
 pub data Tracks { x: Ramps, y: Ramps }
 
-pub data Strip {
-  depth: Ramps,
-  flap: Tracks,
-  axis: Tracks,
-  rim: Tracks,
+pub spec fn Tracks.can_step(self, tiles: Span) -> Bool { @x.can_step(tiles) and @y.can_step(tiles) }
+
+pub type Strip {
+  pub readonly depth: Ramps,
+  pub readonly flap: Tracks,
+  pub readonly axis: Tracks,
+  pub readonly rim: Tracks,
   // The tiles that the flap touches, and those that it covers completely.
-  reversed: Span,
-  hidden: Span,
+  pub readonly reversed: Span,
+  pub readonly hidden: Span,
   // The tiles that the cylinder touches, and those that are wholly within its soft outline.
-  curled: Span,
-  within_outline: Span,
+  pub readonly curled: Span,
+  pub readonly within_outline: Span,
   // The tiles that a shadow can reach.
-  flap_shadow: Span,
-  roll_shadow: Span,
+  pub readonly flap_shadow: Span,
+  pub readonly roll_shadow: Span,
   // The tiles in which the flap's x is on the page, its y is, and both of the rim's are.
-  flap_x_inside: Span,
-  flap_y_inside: Span,
-  rim_inside: Span,
+  pub readonly flap_x_inside: Span,
+  pub readonly flap_y_inside: Span,
+  pub readonly rim_inside: Span,
 }
+  claim @flap.can_step(@flap_shadow)
+  claim @axis.can_step(@curled) and @depth.can_step(@curled)
+  claim @rim.can_step(@roll_shadow) and stays_near(@depth, @roll_shadow)
+  claim @flap_shadow.holds(@reversed) and @reversed.holds(@hidden)
 
 // A strip's first row, in its band.
 pub type First = Int where 0 <= it <= lanes - side
 
 pub inline fn Strip.of(band: Band, first: First) -> Strip {
+  proved require band.is_gradual(first), band.stays_near()
+  proved require every k in 0..lanes { band.flap_shadow.row(k).holds(band.reversed.row(k)) }
+
+  proof tiles_stay_near(band.flap.x, band.flap_shadow, first)
+  proof tiles_stay_near(band.flap.y, band.flap_shadow, first)
+  proof tiles_stay_near(band.axis.x, band.curled, first)
+  proof tiles_stay_near(band.axis.y, band.curled, first)
+  proof tiles_stay_near(band.depth, band.curled, first)
+  proof tiles_stay_near(band.rim.x, band.roll_shadow, first)
+  proof tiles_stay_near(band.rim.y, band.roll_shadow, first)
+  proof tiles_stay_near(band.depth, band.roll_shadow, first)
+  proof in_any_holds(band.flap_shadow, band.reversed, first)
+
   reversed = tile.over(in_any(band.reversed, first))
   flap_x_inside = tile.inside(in_all(band.flap_x_inside, first))
   flap_y_inside = tile.inside(in_all(band.flap_y_inside, first))
@@ -51,11 +71,20 @@ pub inline fn Strip.of(band: Band, first: First) -> Strip {
   }
 }
 
+// How far each pixel is past the cylinder's outline.
+pub inline fn Strip.past_rim(self, fold: Fold) -> Ramps {
+  claim result.can_step(@roll_shadow)
+
+  @depth.plus(-fold.radius)
+}
+
 // The shortest span that has every column of a strip's rows.
 pub inline fn in_any(spans: Spans, first: First) -> Span {
-  var span = spans.row(first)
-  for i in 1..side { span = span.join(spans.row(first + i)) }
-  span
+  claim every k in first..first + side { result.holds(spans.row(k)) }
+  claim result.is_empty() or any k in first..first + side { spans.row(k).has(result.start) }
+  claim result.is_empty() or any k in first..first + side { spans.row(k).has(result.end - 1) }
+
+  spans.row(first).join(spans.row(first + 1)).join(spans.row(first + 2)).join(spans.row(first + 3))
 }
 
 inline fn in_all(spans: Spans, first: First) -> Span {
@@ -65,7 +94,73 @@ inline fn in_all(spans: Spans, first: First) -> Span {
 }
 
 inline fn ramps(slopes: Slopes, first: First) -> Ramps {
-  var starts = [0; side]
+  proved require slopes.is_gradual(first)
+
+  claim result.starts[0] == slopes.starts[first] and result.step == slopes.step
+
+  var starts: [Length; side] = [0; side]
   for i in 0..side { starts[i] = slopes.starts[first + i] }
-  Ramps { starts, step: slopes.step }
+  Ramps.new(starts, slopes.step)
+}
+
+// A tile reaches a little beyond its rows' spans.
+const max_tile_stray = max_stray + 20
+
+spec fn stays_near(followed: Ramps, tiles: Span) -> Bool {
+  every column in tiles.start..tiles.end { followed.is_within(max_tile_stray, column) }
+}
+
+// Each end of the tiles is near a column of some row's span, and the rest are in between.
+proof fn tiles_stay_near(slopes: Slopes, spans: Spans, first: First) {
+  require slopes.is_gradual(first), slopes.stays_near(spans)
+
+  spec span = in_any(spans, first)
+  spec tiles = tile.over(span)
+  spec start = slopes.starts[first]
+
+  claim every column in tiles.start..tiles.end {
+    -max_tile_stray * one <= start + slopes.step * column <= max_tile_stray * one
+  }
+
+  if not span.is_empty() {
+    column_stays_near(slopes, spans, first, span.start)
+    column_stays_near(slopes, spans, first, span.end - 1)
+    prove (start + slopes.step * span.start).abs() <= (max_stray + 9) * one
+    prove (start + slopes.step * (span.end - 1)).abs() <= (max_stray + 9) * one
+    stays_between(start, slopes.step, span.start - 3, span.end + 2)
+  }
+}
+
+proof fn column_stays_near(slopes: Slopes, spans: Spans, first: First, x: Int) {
+  require slopes.is_gradual(first), slopes.stays_near(spans), 0 <= x <= ramp.max_column
+  require any k in first..first + side { spans.row(k).has(x) }
+
+  claim (slopes.starts[first] + slopes.step * x).abs() <= (max_stray + 9) * one
+
+  prove every k in first..first + side {
+    if spans.row(k).has(x) {
+      (slopes.starts[first] + slopes.step * x).abs() <= (max_stray + 9) * one
+    }
+  } by {
+    prove (slopes.starts[k] - slopes.starts[first]).abs() <= 9 * one
+    prove (slopes.starts[k] + slopes.step * x).abs() <= max_stray * one
+  }
+}
+
+proof fn stays_between(start: Int, step: Int, from: Int, to: Int) {
+  spec limit = max_tile_stray * one
+
+  require (start + step * from).abs() <= limit, (start + step * to).abs() <= limit
+
+  claim every column in from..=to { -limit <= start + step * column <= limit } by {
+    cases step >= 0
+  }
+}
+
+proof fn in_any_holds(outer: Spans, inner: Spans, first: First) {
+  require every k in 0..lanes { outer.row(k).holds(inner.row(k)) }
+
+  claim tile.over(in_any(outer, first)).holds(tile.over(in_any(inner, first)))
+
+  prove in_any(outer, first).holds(in_any(inner, first))
 }

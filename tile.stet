@@ -3,8 +3,8 @@
 
 import ./color { Pixels }
 import ./fold { one }
-import ./lanes { Floats, all, floats, lanes, words }
-import ./ramp { Span }
+import ./lanes { Floats, Lane, all, floats, lanes, words }
+import ./ramp { Column, Length, Span, Step }
 
 pub const side = 4
 
@@ -116,15 +116,37 @@ fn store_part(edit rows: [u32], width: Size, column: Int, pixels: Pixels) {
   }
 }
 
-// Four rows' ramps. Each starts within a pixel or so of the one above.
-pub data Ramps { starts: [Int; side], step: Int where -2 * one <= it <= 2 * one }
+// Four rows' ramps.
+pub type Ramps { pub readonly starts: [Length; side], pub readonly step: Step }
+  claim ramp.are_gradual(@starts[0], @starts[1], @starts[2], @starts[3])
+
+pub inline fn Ramps.new(starts: [Length; side], step: Step) -> Ramps {
+  proved require ramp.are_gradual(starts[0], starts[1], starts[2], starts[3])
+
+  Ramps { starts, step }
+}
+
+// The exact value in a lane of the tile at `column`.
+pub spec fn Ramps.lane(self, column: Int, k: Lane) -> Int {
+  @starts[k / side] + @step * column + @step * (k % side)
+}
+
+// Whether the first row's value at `column` is at most so many pixels from 0.
+pub spec fn Ramps.is_within(self, pixels: Int, column: Int) -> Bool {
+  -pixels * one <= @starts[0] + @step * column <= pixels * one
+}
+
+// Whether a `Stepper` can go over all of `tiles`.
+pub spec fn Ramps.can_step(self, tiles: Span) -> Bool {
+  every column in tiles.start..tiles.end { @is_within(max_pixels, column) }
+}
 
 // The least and the greatest of the values on the tile at `column`.
-pub inline fn Ramps.least(self, column: Int) -> Int {
+pub inline fn Ramps.least(self, column: Column) -> Int {
   min(@starts[0], @starts[side - 1]) + @step * column + min(0, @step * (side - 1))
 }
 
-pub inline fn Ramps.greatest(self, column: Int) -> Int {
+pub inline fn Ramps.greatest(self, column: Column) -> Int {
   max(@starts[0], @starts[side - 1]) + @step * column + max(0, @step * (side - 1))
 }
 
@@ -134,49 +156,111 @@ pub inline fn Ramps.range(self, tiles: Span) -> (Int, Int) {
   (min(@least(first), @least(last)), max(@greatest(first), @greatest(last)))
 }
 
-pub inline fn Ramps.plus(self, amount: Int) -> Ramps {
-  var starts = [0; side]
+pub inline fn Ramps.plus(self, amount: Length) -> Ramps {
+  var starts: [Length; side] = [0; side]
   for row in 0..side { starts[row] = @starts[row] + amount }
   Ramps { starts, step: @step }
 }
 
 pub inline fn Ramps.negated(self) -> Ramps {
-  var starts = [0; side]
+  var starts: [Length; side] = [0; side]
   for row in 0..side { starts[row] = -@starts[row] }
   Ramps { starts, step: -@step }
 }
 
-// This leaves room for a tile's other lanes in 32 bits. A span never strays that far from the page.
-type Position = Int where -32_750 * one <= it <= 32_750 * one
+// Ramps that stay within this many pixels of 0 leave room in 32 bits for a tile's other lanes.
+pub const max_pixels = 32_000
 
 // The values of some ramps on one tile after another.
-pub type Stepper { pub readonly values: [i32; lanes], stride: i32 }
+pub type Stepper {
+  pub readonly values: [i32; lanes],
+  stride: i32,
+  ramps: ProofOnly<Ramps>,
+  column: ProofOnly<Int>,
+}
+  // Nothing has wrapped, in any lane.
+  claim every k in 0..lanes { Int(@values[k]) == @ramps.lane(@column, k) }
+  claim Int(@stride) == side * @ramps.step
 
-// Starts at the first of `tiles`. Both ends are checked here, so nothing on the way wraps.
-pub inline fn Stepper.new(ramps: Ramps, tiles: Span) -> Stepper {
-  for column in [tiles.start, tiles.end] { _: Position = ramps.starts[0] + ramps.step * column }
+pub spec fn Stepper.is_at(self, ramps: Ramps, column: Int) -> Bool {
+  identical(@ramps, ramps) and @column == column
+}
 
-  (step, moved) = (i32(ramps.step), i32.wrap(ramps.step * tiles.start))
+// Starts at the tile at `column`.
+pub inline fn Stepper.new(ramps: Ramps, column: Column) -> Stepper {
+  proved require ramps.is_within(max_pixels, column)
+
+  claim result.is_at(ramps, column)
+
+  (step, moved) = (i32(ramps.step), i32.wrap(ramps.step * column))
   var starts = [i32(0); side], values = [i32(0); lanes]
   for row in 0..side { starts[row] = i32.wrap(ramps.starts[row]) }
   for k in 0..lanes {
+    invariant every done in 0..k { Int(values[done]) == ramps.lane(column, done) }
+
+    proof lane_fits(ramps, column, k)
+    proof wrapped_sum(ramps.starts[k / side], ramps.step * column, step * i32(k % side))
     values[k] = starts[k / side] +% moved +% step * i32(k % side)
   }
 
-  Stepper { values, stride: step * side }
+  Stepper { values, stride: step * side, ramps: proof_only(ramps), column: proof_only(column) }
 }
 
 pub inline fn Stepper.advance(edit self) {
-  for k in 0..lanes { @values[k] = @values[k] +% @stride }
+  proved require @ramps.is_within(max_pixels, @column), @column <= ramp.max_column
+
+  claim @is_at(old @ramps, old @column + side)
+
+  for k in 0..lanes {
+    invariant every done in 0..k { Int(@values[done]) == @ramps.lane(@column + side, done) }
+    invariant every left in k..lanes { Int(@values[left]) == @ramps.lane(@column, left) }
+
+    proof lane_fits(@ramps, @column, k)
+    @values[k] = @values[k] +% @stride
+  }
+
+  @column = proof_only(@column + side)
 }
 
 // The stepper as it will be after `count` more tiles.
-pub inline fn Stepper.after(self, count: Int) -> Stepper {
-  moved = @stride *% i32.wrap(count)
+pub inline fn Stepper.after(self, count: Count) -> Stepper {
+  proved require @ramps.is_within(max_pixels, @column + count * side), @column <= ramp.max_column
+
+  claim result.is_at(@ramps, @column + count * side)
+
+  moved = @stride *% i32(count)
+  prove Int(moved) == @ramps.step * (count * side)
   var values = [i32(0); lanes]
-  for k in 0..lanes { values[k] = @values[k] +% moved }
-  Stepper { values, stride: @stride }
+  for k in 0..lanes {
+    invariant every done in 0..k {
+      Int(values[done]) == @ramps.lane(@column + count * side, done)
+    }
+
+    proof lane_fits(@ramps, @column + count * side, k)
+    values[k] = @values[k] +% moved
+  }
+
+  Stepper { ..self, values, column: proof_only(@column + count * side) }
 }
+
+// So many strides fit in 32 bits.
+pub type Count = Int where 0 <= it < 4096
 
 // The values, in pixels.
 pub inline fn Stepper.lengths(self) -> Floats { floats(k => F32(@values[k]) * (1.0 / F32(one))) }
+
+proof fn lane_fits(ramps: Ramps, column: Int, k: Lane) {
+  require ramps.is_within(max_pixels, column)
+
+  claim ramps.lane(column, k).abs() <= (max_pixels + 16) * one
+
+  prove (ramps.step * (k % side)).abs() <= 6 * one
+  prove (ramps.starts[k / side] - ramps.starts[0]).abs() <= 9 * one
+}
+
+// A sum that fits is right, even if its parts have wrapped.
+proof fn wrapped_sum(a: Length, b: Length, c: i32) {
+  require (a + b + Int(c)).abs() < 1 << 31
+
+  claim Int(i32.wrap(a) +% i32.wrap(b) +% c) == a + b + Int(c)
+}

@@ -1,0 +1,207 @@
+// Why a band's ramps can be stepped over its spans in 32 bits.
+
+part of band
+
+// No ramp is more than this many pixels from 0, on a span that's painted by it.
+pub const max_stray = 24_000
+
+pub spec fn Slopes.stays_near(self, spans: Spans) -> Bool {
+  every k in 0..lanes {
+    every x: Int {
+      if spans.row(k).has(x) {
+        -max_stray * one <= @starts[k] + @step * x <= max_stray * one
+      }
+    }
+  }
+}
+
+spec fn is_near(followed: Ramp, x: Int) -> Bool {
+  -max_stray * one <= followed.start + followed.step * x <= max_stray * one
+}
+
+spec fn Tracks.stays_near(self, spans: Spans) -> Bool {
+  @x.stays_near(spans) and @y.stays_near(spans)
+}
+
+pub spec fn Band.stays_near(self) -> Bool {
+  @flap.stays_near(@flap_shadow)
+    and @axis.stays_near(@curled)
+    and @depth.stays_near(@curled)
+    and @rim.stays_near(@roll_shadow)
+    and @depth.stays_near(@roll_shadow)
+}
+
+pub spec fn Slopes.is_gradual(self, first: Int) -> Bool {
+  0 <= first < lanes - 3
+    and ramp.are_gradual(@starts[first], @starts[first + 1], @starts[first + 2], @starts[first + 3])
+}
+
+spec fn Tracks.is_gradual(self, first: Int) -> Bool {
+  @x.is_gradual(first) and @y.is_gradual(first)
+}
+
+pub spec fn Band.is_gradual(self, first: Int) -> Bool {
+  @depth.is_gradual(first)
+    and @flap.is_gradual(first)
+    and @axis.is_gradual(first)
+    and @rim.is_gradual(first)
+}
+
+pub proof fn can_be_tiled(found: Band, fold: Fold, top: Int, first: Int) {
+  require found.is_of(fold, top), 0 <= first < lanes - 3
+
+  claim found.is_gradual(first)
+  claim found.stays_near()
+  claim every k in 0..lanes { found.flap_shadow.row(k).holds(found.reversed.row(k)) } by {
+    shadow_holds_flap(found.row(k), fold)
+  }
+
+  band_is_gradual(found, fold, top, first)
+  prove every k in 0..lanes {
+    every x: Int { row_is_near(found.row(k), x) }
+  } by {
+    row_stays_near(found.row(k), fold, min(top + k, fold.sheet.height - 1), x)
+  }
+}
+
+proof fn shadow_holds_flap(found: Row, fold: Fold) {
+  require every x: Int { found.sorts_by_flap(fold, x) }
+
+  claim found.flap_shadow.holds(found.reversed)
+
+  prove found.sorts_by_flap(fold, found.reversed.start)
+  prove found.sorts_by_flap(fold, found.reversed.end - 1)
+}
+
+spec fn row_is_near(found: Row, x: Int) -> Bool {
+  (if found.flap_shadow.has(x) { is_near(found.flap.x, x) and is_near(found.flap.y, x) })
+    and (if found.curled.has(x) { is_near(found.axis.x, x) and is_near(found.axis.y, x) })
+    and (if found.roll_shadow.has(x) { is_near(found.rim.x, x) and is_near(found.rim.y, x) })
+    and (if found.curled.has(x) or found.roll_shadow.has(x) { is_near(found.depth, x) })
+}
+
+proof fn row_stays_near(found: Row, fold: Fold, y: Int, x: Int) {
+  require found.follows(fold, y)
+  require found.sorts_by_depth(fold, x), found.sorts_by_flap(fold, x), found.sorts_by_rim(fold, x)
+
+  claim row_is_near(found, x)
+
+  if found.curled.has(x) { axis_stays_near(fold, y, x) }
+}
+
+// A pixel of the roll is over the turning page, and within a radius of the axis.
+proof fn axis_stays_near(fold: Fold, y: Int, x: Int) {
+  require 0 <= y < fold.sheet.height, 0 <= x < 2 * fold.sheet.width
+  require 0 <= row.depth_along(fold, y).start + fold.normal_x * x <= 4097 * one
+
+  claim is_near(row.track(fold, y, 0, 1).x, x) and is_near(row.track(fold, y, 0, 1).y, x)
+
+  prove Row.of(fold, y).sorts_by_depth(fold, x)
+  prove 0 <= x - fold.sheet.left_edge() < fold.sheet.width
+
+  product_stays_near(fold.normal_x, -row.depth_along(fold, y).start, -fold.normal_x, x)
+  product_stays_near(fold.normal_y, -row.depth_along(fold, y).start, -fold.normal_x, x)
+}
+
+proof fn product_stays_near(normal: Direction, start: Depth, step: Direction, x: Int) {
+  require 0 <= x < 32_768, (start + step * x).abs() <= 4097 * one
+
+  claim (row.times(normal, start) + row.times(normal, step) * x).abs() <= 4098 * one
+
+  (value, error) = (start + step * x, row.times(normal, step) * one - normal * step)
+  prove -one / 2 <= error <= one / 2
+  prove (error * x).abs() <= 16_384 * one
+  prove (normal * value).abs() <= 4097 * one * one
+}
+
+proof fn band_is_gradual(found: Band, fold: Fold, top: Int, first: Int) {
+  require 0 <= first < lanes - 3
+  require every k in 0..lanes {
+    found.row(k).follows(fold, min(top + k, fold.sheet.height - 1))
+  }
+
+  claim found.is_gradual(first)
+
+  last = fold.sheet.height - 1
+  prove found.row(first).follows(fold, min(top + first, last))
+  prove found.row(first + 1).follows(fold, min(top + first + 1, last))
+  prove found.row(first + 2).follows(fold, min(top + first + 2, last))
+  prove found.row(first + 3).follows(fold, min(top + first + 3, last))
+  depths_are_gradual(found.depth, fold, top, first)
+  tracks_are_gradual(found.flap, fold, top, first, arc(fold, pi), 2)
+  tracks_are_gradual(found.axis, fold, top, first, 0, 1)
+  tracks_are_gradual(found.rim, fold, top, first, arc(fold, pi / 2.0), 1)
+}
+
+proof fn depths_are_gradual(found: Slopes, fold: Fold, top: Int, first: Int) {
+  require 0 <= top + first, 0 <= first < lanes - 3
+  require every k in first..first + 4 {
+    found.row(k) == row.depth_along(fold, min(top + k, fold.sheet.height - 1))
+  }
+
+  claim found.is_gradual(first)
+
+  prove every k in first..first + 3 {
+    moves_by(found.starts[k], found.starts[k + 1], fold.normal_y)
+  } by {
+    prove found.row(k) == row.depth_along(fold, min(top + k, fold.sheet.height - 1))
+    prove found.row(k + 1) == row.depth_along(fold, min(top + k + 1, fold.sheet.height - 1))
+    cases top + k + 1 < fold.sheet.height
+  }
+}
+
+proof fn tracks_are_gradual(
+  found: Tracks,
+  fold: Fold,
+  top: Int,
+  first: Int,
+  ahead: Arc,
+  mirrors: Mirrors,
+) {
+  require 0 <= top + first, 0 <= first < lanes - 3
+  require every k in first..first + 4 {
+    found.row(k) == row.track(fold, min(top + k, fold.sheet.height - 1), ahead, mirrors)
+  }
+
+  claim found.is_gradual(first)
+
+  across = (fold.normal_x * (-mirrors * fold.normal_y)) >> 16
+  down = one + ((fold.normal_y * (-mirrors * fold.normal_y)) >> 16)
+  prove -2 * one <= across <= 2 * one and -one <= down <= one by { cases mirrors }
+  prove every k in first..first + 3 {
+    moves_by(found.x.starts[k], found.x.starts[k + 1], across)
+      and moves_by(found.y.starts[k], found.y.starts[k + 1], down)
+  } by {
+    prove found.row(k) == row.track(fold, min(top + k, fold.sheet.height - 1), ahead, mirrors)
+    prove found.row(k + 1)
+      == row.track(fold, min(top + k + 1, fold.sheet.height - 1), ahead, mirrors)
+    if top + k + 1 < fold.sheet.height { next_track(fold, top + k, ahead, mirrors) }
+  }
+}
+
+// A row is the one above it again, or has moved by that amount, give or take the rounding.
+spec fn moves_by(above: Int, below: Int, amount: Int) -> Bool {
+  below == above or amount <= below - above <= amount + 1
+}
+
+proof fn next_track(fold: Fold, y: Int, ahead: Arc, mirrors: Mirrors) {
+  require 0 <= y < fold.sheet.height - 1
+
+  spec above = row.track(fold, y, ahead, mirrors)
+  spec below = row.track(fold, y + 1, ahead, mirrors)
+  spec moved = -mirrors * fold.normal_y
+
+  claim moves_by(above.x.start, below.x.start, (fold.normal_x * moved) >> 16)
+  claim moves_by(above.y.start, below.y.start, one + ((fold.normal_y * moved) >> 16))
+
+  from = ahead - mirrors * row.depth_along(fold, y).start
+  prove ahead - mirrors * row.depth_along(fold, y + 1).start == from + moved
+  next_product(fold.normal_x, from, from + moved, moved)
+  next_product(fold.normal_y, from, from + moved, moved)
+}
+
+proof fn next_product(normal: Direction, from: Length, to: Length, moved: Int) {
+  require to == from + moved
+
+  claim 0 <= row.times(normal, to) - row.times(normal, from) - ((normal * moved) >> 16) <= 1
+}
