@@ -72,7 +72,9 @@ pub inline fn Band.of(fold: Fold, top: Int) -> Band {
     every x: Int { result.row(k).sorts_by_rim(fold, x) }
   }
 
+  claim result.is_in(2 * fold.sheet.width)
   claim result.is_of(fold, top)
+  claim never panics
 
   var ys: Ys = [0; lanes]
   for k in 0..lanes { ys[k] = min(top + k, fold.sheet.height - 1) }
@@ -108,7 +110,8 @@ pub inline fn Band.of(fold: Fold, top: Int) -> Band {
 pub spec fn Band.is_of(self, fold: Fold, top: Int) -> Bool {
   opaque
 
-  (every k in 0..lanes { @row(k).follows(fold, min(top + k, fold.sheet.height - 1)) })
+  @is_in(2 * fold.sheet.width)
+    and (every k in 0..lanes { @row(k).follows(fold, min(top + k, fold.sheet.height - 1)) })
     and (every k in 0..lanes {
       every x: Int { @row(k).sorts_by_depth(fold, x) }
     })
@@ -118,6 +121,15 @@ pub spec fn Band.is_of(self, fold: Fold, top: Int) -> Bool {
     and (every k in 0..lanes {
       every x: Int { @row(k).sorts_by_rim(fold, x) }
     })
+}
+
+pub spec fn Band.is_in(self, width: Int) -> Bool {
+  @flat.are_in(width)
+    and @reversed.are_in(width)
+    and @curled.are_in(width)
+    and @revealed.are_in(width)
+    and @flap_shadow.are_in(width)
+    and @roll_shadow.are_in(width)
 }
 
 // Each of a band's rows is the plain one.
@@ -221,6 +233,8 @@ inline fn Slopes.between(
       result.row(k).has(x) == (spans.row(k).has(x) and low <= @starts[k] + @step * x < high)
     }
   }
+
+  claim every k in 0..lanes { max(result.starts[k], result.ends[k]) <= spans.ends[k] }
 
   starts = @crossings(if is_rising { low } else { high }, is_rising)
   ends = @crossings(if is_rising { high } else { low }, is_rising)

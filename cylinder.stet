@@ -4,7 +4,7 @@
 // faster than a gather.
 
 import ./curves { table_index, table_steps }
-import ./fold { Fold, one }
+import ./fold { Fold, Radius, one }
 import ./lanes { Words, lanes, pick_128, words }
 import ./ramp { Span }
 import ./tile { Ramps, Stepper }
@@ -27,6 +27,9 @@ const one_step = 1 << 32
 pub inline fn look_up(edit entries: [Words], depth: Ramps, tiles: Span, fold: Fold) {
   proved require depth.can_step(tiles), not tiles.is_empty()
   proved require entries.size * tile.side <= tiles.end - tiles.start
+  proved require depth.stay_within(fold.radius / one + 22, tiles)
+
+  claim never panics
 
   scale = F32(table_steps) / (F32(fold.radius) / F32(one)) / F32(one)
   var depths = Stepper.new(depth, tiles.start)
@@ -35,11 +38,13 @@ pub inline fn look_up(edit entries: [Words], depth: Ramps, tiles: Span, fold: Fo
   // earlier still.
   per_unit = table_steps * one_step / fold.radius
   spread = (depth.greatest(0) - depth.least(0)) * per_unit / one_step + 4
+  proof estimate_fits(depth.least(tiles.start), fold.radius)
   var first = depth.least(tiles.start) * per_unit - one_step
   stride = tile.side * depth.step * per_unit
 
   for t in 0..entries.size {
     invariant depths.is_at(depth, tiles.start + t * tile.side)
+    invariant first == depth.least(tiles.start + t * tile.side) * per_unit - one_step
 
     steps = words(k => u32(table_index(F32(depths.values[k]) * scale)))
     row = (first >> 36).clamp(0, last_row)
@@ -54,6 +59,8 @@ pub inline fn look_up(edit entries: [Words], depth: Ramps, tiles: Span, fold: Fo
     }
 
     depths.advance()
+    prove depth.is_within(fold.radius / one + 22, tiles.start + t * tile.side)
+    proof estimate_fits(depth.least(tiles.start + t * tile.side), fold.radius)
     first += stride
   }
 }
@@ -65,4 +72,14 @@ inline fn window(first_row: Int, indexes: Words) -> Words {
   }
 
   pick_128(loaded, indexes)
+}
+
+proof fn estimate_fits(depth: Int, radius: Radius) {
+  require depth.abs() <= radius + 64 * one
+
+  spec per_unit = table_steps * one_step / radius
+
+  claim (depth * per_unit).abs() <= 1 << 57
+
+  prove 0 <= per_unit <= 1 << 34 and radius * per_unit <= table_steps * one_step
 }

@@ -17,12 +17,13 @@ pub const margin = 96
 // A cell is still right this far beyond its ends, in cells, so finding one needn't be exact.
 const overlap = 1.0 / 32.0
 
-const size = 640 + 2 * margin + window
+const max_cells = 640
+const size = max_cells + 2 * margin + window
 
 pub data Fade {
   strength: F32,
   // How many there are from the paper's edge to the end of the shadow's reach.
-  cells: Int,
+  cells: Int where 1 <= it <= max_cells,
   // The step of the falloff table at which each cell's shade changes.
   changes: [F32; size],
   // The light that's left before that step, and in the high half the light from there on.

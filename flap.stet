@@ -24,6 +24,9 @@ const lead = 48
 // Paints tiles that the flap covers completely.
 pub simd fn paint(edit rows: [u32], tiles: Span, track: Tracks, sheet: Sheet, back: Picture) {
   proved require track.can_step(tiles)
+  proved require tile.are_in(tiles, 2 * back.width), rows.size <= tile.side * 2 * back.width
+
+  claim never panics
 
   simd.enable_gathers()
   if tiles.is_empty() { return }
@@ -37,7 +40,10 @@ pub simd fn paint(edit rows: [u32], tiles: Span, track: Tracks, sheet: Sheet, ba
   ahead = ((lead * track.y.step) >> 16) * width - ((lead * track.x.step) >> 16) + patch.side / 2
 
   for column in tiles.start..tiles.end by tile.side {
+    invariant column % tile.side == 0
     invariant x.is_at(track.x, column) and y.is_at(track.y, column)
+    invariant left == width * one - track.x.greatest(column) - to_position - slack
+    invariant top == track.y.least(column) - to_position - slack
 
     start = (top >> 16) * width + (left >> 16)
     if 0 <= start <= pixels.size - patch_size {
@@ -66,11 +72,15 @@ inline fn within(start: Int, place: F32) -> u32 {
 // Blends the flap's edge into what's already there.
 pub simd fn paint_edge(edit rows: [u32], tiles: Span, track: Tracks, sheet: Sheet, back: Picture) {
   proved require track.can_step(tiles)
+  proved require tile.are_in(tiles, 2 * back.width), rows.size <= tile.side * 2 * back.width
+
+  claim never panics
 
   simd.enable_gathers()
   if tiles.is_empty() { return }
   var x = Stepper.new(track.x, tiles.start), y = Stepper.new(track.y, tiles.start)
   for column in tiles.start..tiles.end by tile.side {
+    invariant column % tile.side == 0
     invariant x.is_at(track.x, column) and y.is_at(track.y, column)
 
     places = Places { x: x.lengths(), y: y.lengths() }

@@ -59,6 +59,8 @@ spec fn Fold.corner_depth(self) -> Int {
 pub fn Fold.find(sheet: Sheet, held: Point, roundness: Roundness) -> Fold? {
   proved require sheet.is_in_bounds(held), not sheet.is_past_edge(held)
 
+  claim if result is some(fold) { fold.sheet == sheet }
+
   home = sheet.home()
   pulled = home.distance_to(held)
   if pulled < 1.0 / 16.0 { return none }

@@ -88,6 +88,9 @@ pub type Book {
     2 * scene.spread + 1 < @pages.size
       and render.shows(@pixels, @pages[2 * scene.spread], @pages[2 * scene.spread + 1])
   }
+  claim if @drawn?.fold is some(folded) {
+    folded.sheet.width == @page_width and folded.sheet.height == @page_height
+  }
   claim every pub method {
     identical(@pages, old @pages) and identical(@options, old @options)
   }
@@ -103,6 +106,8 @@ pub fn Book.new(take pages: List<Picture>, options: Options = Options {}) -> Boo
 
   claim if succeeds { identical(result.pages, given) and result.spread == 0 }
   claim if succeeds { identical(result.options, options) and result.is_at_rest() }
+
+  claim never panics
 
   if pages.is_empty() { fail BadBook.no_pages }
   if pages.size % 2 != 0 { fail BadBook.odd_page_count }
@@ -141,6 +146,8 @@ pub fn Book.progress(self) -> F64 {
   } else {
     result == 0.0
   }
+
+  claim never panics
 
   lift = @lift else return 0.0
   width = F64(2 * @page_width)
@@ -199,6 +206,8 @@ pub fn Book.drag(edit self, corner: Corner, finger: Point) fails Refusal {
 
   claim if succeeds and not @is_past_spine(corner, finger.x) { @progress() <= 0.5 }
 
+  claim never panics
+
   if not (finger.x.is_finite() and finger.y.is_finite()) { fail :not_finite }
   if @lift is some(lift) and lift.corner != corner { fail :another_corner_is_lifted }
   if not @can_turn(corner) { fail :no_page_to_turn }
@@ -234,6 +243,8 @@ pub fn Book.release(edit self, velocity: F64 = 0.0) -> Outcome? fails Refusal {
   claim @lift?.corner == before.lift?.corner
   claim if fails or before.held_corner() is none { identical(self, before) }
   claim @spread == before.spread
+
+  claim never panics
 
   if not velocity.is_finite() { fail :not_finite }
   lift = try @lift
@@ -273,6 +284,8 @@ pub fn Book.advance(edit self, elapsed: Duration) {
     @spread == before.spread
   }
 
+  claim never panics
+
   lift = @lift else return
   going = lift.glide else return
   if going.after(elapsed) is some(later) {
@@ -303,6 +316,8 @@ pub fn Book.draw(edit self) -> Area? {
   }
 
   claim @spread == old @spread and identical(@lift, old @lift)
+  claim change.is_in(result, @sheet(:top_left))
+  claim never panics
 
   scene = Scene { spread: @spread, fold: @fold() }
   if @drawn == scene { return none }

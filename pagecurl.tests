@@ -373,3 +373,17 @@ test "a finger that's right over the spine doesn't turn the page, even from out 
   expect book.release() == :falls_back
   expect book.progress() == 0.5
 }
+
+test "the slightest moves of a corner keep a screen right, on pages of awkward sizes" {
+  (width, height) = each((1, 1), (1, 17), (2, 3), (5, 33), (19, 1))
+  options = Options { roundness: each(0.0, 0.25) }
+  var book = Book { ..Book.new(noisy_pages(width, height, 6), options), spread: 1 }
+  var screen = List.filled(2 * width * height, u32(0))
+  corner = each(Corner.all)
+  for end in [book.sheet(corner).home(), book.sheet(corner).landing()] {
+    for (x, y) in [(0.0, 0.0), (0.07, 0.0), (0.0, 0.07), (0.05, 0.05), (0.3, 0.2), (0.0, 0.0)] {
+      book.drag(corner, Point { x: (end.x - x).abs(), y: (end.y - y).abs() })
+      expect_screen_to_follow(edit book, edit screen)
+    }
+  }
+}

@@ -17,6 +17,20 @@ pub const side = 8
 // Where a tile is in a picture. Its positions count from the pixel at `patch` if it fits in one.
 pub data Spot { across: Words, down: Words, patch: Int? }
 
+// Whether all that's read for it is inside the picture.
+pub spec fn Spot.is_in(self, picture: Picture) -> Bool {
+  if @patch is some(start) {
+    0 <= start <= picture.pixels.size - (side - 1) * picture.width - 2 * side
+      and every k in 0..lanes {
+        @across[k] <= (2 * side - 1) * 256 and @down[k] <= (side - 1) * 256
+      }
+  } else {
+    every k in 0..lanes {
+      @across[k] <= (picture.width - 1) * 256 and @down[k] <= (picture.height - 1) * 256
+    }
+  }
+}
+
 // Reads at places that are given in pixels. Past an edge, it gets the pixel that's on the edge.
 pub inline fn sample(picture: Picture, places: Places) -> Pixels {
   fetch(picture, locate(picture, places))
@@ -24,6 +38,9 @@ pub inline fn sample(picture: Picture, places: Places) -> Pixels {
 
 // The first half of `sample`, which doesn't wait for the picture's memory.
 pub inline fn locate(picture: Picture, places: Places) -> Spot {
+  claim result.is_in(picture)
+  claim never panics
+
   (width, height) = (picture.width, picture.height)
   across = words(k => min(position(places.x[k]), u32(width - 1) * 256))
   down = words(k => min(position(places.y[k]), u32(height - 1) * 256))
@@ -42,6 +59,8 @@ pub inline fn locate(picture: Picture, places: Places) -> Spot {
 }
 
 pub inline fn prefetch(picture: Picture, spot: Spot) {
+  proved require spot.is_in(picture)
+
   start = spot.patch else return
   for row in 0..side {
     picture.pixels.prefetch(start + row * picture.width + 2 * side - 1)
@@ -49,6 +68,10 @@ pub inline fn prefetch(picture: Picture, spot: Spot) {
 }
 
 pub inline fn fetch(picture: Picture, spot: Spot) -> Pixels {
+  proved require spot.is_in(picture)
+
+  claim never panics
+
   start = spot.patch else return gather(picture, spot.across, spot.down)
   patch = picture.pixels[start..start + (side - 1) * picture.width + 2 * side]
   from_wide(patch, picture.width, spot.across, spot.down)
@@ -108,12 +131,19 @@ inline fn from_wide(patch: [u32], stride: Side, across: Words, down: Words) -> P
 }
 
 inline fn gather(picture: Picture, across: Words, down: Words) -> Pixels {
+  proved require Spot { across, down, patch: none }.is_in(picture)
+
+  claim never panics
+
   (last_x, last_y, stride) = (u32(picture.width - 1), u32(picture.height - 1), u32(picture.width))
   pixels = picture.pixels[..]
   left = words(k => across[k] >> 8)
   right = words(k => min(left[k] + 1, last_x))
   even = words(k => min(((down[k] >> 8) + 1) & ~1, last_y) * stride)
   odd = words(k => min((down[k] >> 8) | 1, last_y) * stride)
+  prove every k in 0..lanes { left[k] < picture.width and right[k] < picture.width }
+  prove every k in 0..lanes { even[k] <= pixels.size - picture.width }
+  prove every k in 0..lanes { odd[k] <= pixels.size - picture.width }
   blend(
     [words(k => pixels[even[k] + left[k]]), words(k => pixels[even[k] + right[k]])],
     [words(k => pixels[odd[k] + left[k]]), words(k => pixels[odd[k] + right[k]])],

@@ -31,6 +31,8 @@ pub fn Picture.new(width: Int, height: Int, take pixels: List<u32>) -> Picture f
     result.width == width and result.height == height and result.pixels == old pixels
   }
 
+  claim never panics
+
   columns = Side.of(width) else fail BadPicture.bad_side(width)
   rows = Side.of(height) else fail BadPicture.bad_side(height)
   if pixels.size != columns * rows { fail BadPicture.wrong_pixel_count(pixels.size) }
@@ -39,6 +41,8 @@ pub fn Picture.new(width: Int, height: Int, take pixels: List<u32>) -> Picture f
 
 internal fn Picture.row(self, y: Int) -> [u32] {
   require 0 <= y < @height
+
+  claim result.size == @width
 
   @pixels[y * @width..y * @width + @width]
 }

@@ -57,10 +57,16 @@ pub simd fn paint(
   back: Picture,
   next: [u32],
 ) {
+  proved require strip.suits(fold)
+  proved require rows.size == 2 * next.size, next.size <= tile.side * fold.sheet.width
+  proved require back.width == fold.sheet.width
+
+  claim never panics
+
   simd.enable_gathers()
   var work = Batch {}, start = strip.curled.start
   while start < strip.curled.end {
-    invariant start >= strip.curled.start
+    invariant start >= strip.curled.start and start % tile.side == 0
 
     tiles = Span { start, end: min(start + batch_size * tile.side, strip.curled.end) }
     cylinder.look_up(edit work.entries[..count(tiles)], strip.depth, tiles, fold)
@@ -85,6 +91,18 @@ type Batch {
   shows_no_back: [Bool; batch_size] = [false; batch_size],
 }
 
+inline fn Batch.spot(self, t: Int) -> Spot {
+  require 0 <= t < batch_size
+
+  Spot { across: @across[t], down: @down[t], patch: @patches[t] }
+}
+
+// Whether the first tiles that show any of the back have their spots on it.
+spec fn Batch.is_located(self, tile_count: Int, back: Picture) -> Bool {
+  tile_count <= batch_size
+    and every t in 0..tile_count { @shows_no_back[t] or @spot(t).is_in(back) }
+}
+
 inline fn count(tiles: Span) -> Int {
   require tiles.end - tiles.start <= batch_size * tile.side
 
@@ -93,10 +111,15 @@ inline fn count(tiles: Span) -> Int {
 
 inline fn Batch.locate(edit self, tiles: Span, strip: Strip, fold: Fold, back: Picture) {
   proved require strip.curled.holds(tiles), not tiles.is_empty()
+  proved require tiles.end - tiles.start <= batch_size * tile.side
+
+  claim @is_located(count(tiles), back)
+  claim never panics
 
   (sheet, shape) = (fold.sheet, Shape.of(fold))
   var x = Stepper.new(strip.axis.x, tiles.start), y = Stepper.new(strip.axis.y, tiles.start)
   for t in 0..count(tiles) {
+    invariant @is_located(t, back)
     invariant x.is_at(strip.axis.x, tiles.start + t * tile.side)
     invariant y.is_at(strip.axis.y, tiles.start + t * tile.side)
 
@@ -118,12 +141,17 @@ inline fn Batch.locate(edit self, tiles: Span, strip: Strip, fold: Fold, back: P
 }
 
 inline fn Batch.paint_back(edit self, edit rows: [u32], tiles: Span, back: Picture) {
+  proved require tiles.end - tiles.start <= batch_size * tile.side, @is_located(count(tiles), back)
+  proved require tile.are_in(tiles, 2 * back.width), rows.size <= tile.side * 2 * back.width
+
+  claim never panics
+
   for t in 0..count(tiles) {
     column = tiles.start + t * tile.side
     tile.prefetch_below(rows, 2 * back.width, column)
     if @shows_no_back[t] { continue }
 
-    spot = Spot { across: @across[t], down: @down[t], patch: @patches[t] }
+    spot = @spot(t)
     lit = darken(patch.fetch(back, spot), weights(k => curves.outside_shade(@entries[t][k])))
     if @shows_only_back[t] {
       tile.store(edit rows, 2 * back.width, column, lit)
@@ -144,6 +172,11 @@ inline fn Batch.finish(
   next: [u32],
 ) {
   proved require strip.curled.holds(tiles), not tiles.is_empty()
+  proved require tiles.end - tiles.start <= batch_size * tile.side, tile.are_whole(tiles)
+  proved require strip.suits(fold)
+  proved require rows.size == 2 * next.size, next.size <= tile.side * fold.sheet.width
+
+  claim never panics
 
   (sheet, shape) = (fold.sheet, Shape.of(fold))
   (flap_shadow, roll_shadow) = (shadow.of_flap(fold), shadow.of_roll(fold))

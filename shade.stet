@@ -27,10 +27,17 @@ pub inline fn darkened(pixels: Pixels, cast: Shadow, squared: Floats) -> Pixels 
 // A strip's rows of the two open pages.
 pub data Spread { left: [u32], right: [u32] }
 
+pub spec fn Spread.is_under(self, rows: [u32], width: Int) -> Bool {
+  @left.size == @right.size and rows.size == 2 * @left.size and @left.size <= tile.side * width
+}
+
 // Paints tiles of the open book in the flap's shadow. That's straight wherever just one of the
 // flap's x and y is off the page.
 pub fn under_flap(edit rows: [u32], tiles: Span, strip: Strip, fold: Fold, under: Spread) {
-  proved require strip.flap_shadow.holds(tiles)
+  proved require strip.flap_shadow.holds(tiles), tile.are_in(tiles, 2 * fold.sheet.width)
+  proved require under.is_under(rows, fold.sheet.width)
+
+  claim never panics
 
   (sheet, cast) = (fold.sheet, shadow.of_flap(fold))
   side = Edge.nearest(strip.flap.x, sheet.width, strip.flap_y_inside.within(tiles))
@@ -45,7 +52,7 @@ pub fn under_flap(edit rows: [u32], tiles: Span, strip: Strip, fold: Fold, under
 
 // Paints what it can of a straight shadow, on the page that has more of it. Returns those tiles.
 fn beside_flap(edit rows: [u32], edge: Edge, cast: Shadow, width: Side, under: Spread) -> Span {
-  proved require edge.can_step()
+  proved require edge.can_step(), tile.are_whole(edge.tiles), under.is_under(rows, width)
 
   is_left = edge.tiles.start + edge.tiles.end < 2 * width
   (page, left_edge) = if is_left { (under.left, 0) } else { (under.right, width) }
@@ -61,11 +68,15 @@ simd fn around_flap(
   under: Spread,
 ) {
   proved require strip.flap_shadow.holds(tiles), not tiles.is_empty()
+  proved require tile.are_in(tiles, 2 * sheet.width), under.is_under(rows, sheet.width)
+
+  claim never panics
 
   simd.enable_gathers()
   width = sheet.width
   var x = Stepper.new(strip.flap.x, tiles.start), y = Stepper.new(strip.flap.y, tiles.start)
   for column in tiles.start..tiles.end by tile.side {
+    invariant column % tile.side == 0
     invariant x.is_at(strip.flap.x, column) and y.is_at(strip.flap.y, column)
 
     squared = Places { x: x.lengths(), y: y.lengths() }.squared_distance(sheet)
@@ -77,6 +88,8 @@ simd fn around_flap(
 }
 
 inline fn Spread.load(self, width: Side, column: Int) -> Pixels {
+  proved require 0 <= column < 2 * width, max(@left.size, @right.size) <= tile.side * width
+
   if column >= width {
     tile.prefetch_below(@right, width, column - width)
     tile.load(@right, width, column - width)
@@ -91,6 +104,11 @@ inline fn Spread.load(self, width: Side, column: Int) -> Pixels {
 
 // Paints the next page in the roll's shadow. That's straight, except near the roll's ends.
 pub fn past_roll(edit rows: [u32], strip: Strip, fold: Fold, next: [u32]) {
+  proved require strip.suits(fold)
+  proved require rows.size == 2 * next.size, next.size <= tile.side * fold.sheet.width
+
+  claim never panics
+
   (sheet, cast, tiles) = (fold.sheet, shadow.of_roll(fold), strip.roll_shadow)
   rim = Edge { along: strip.past_rim(fold), at: 0, tiles: strip.rim_inside.within(tiles) }
   beside = straight.paint(edit rows, rim, cast, fade.of_roll, next, sheet.left_edge(), sheet.width)
@@ -108,7 +126,11 @@ simd fn around_roll(
   cast: Shadow,
   next: [u32],
 ) {
-  proved require strip.roll_shadow.holds(tiles), not tiles.is_empty()
+  proved require strip.roll_shadow.holds(tiles), not tiles.is_empty(), tile.are_whole(tiles)
+  proved require strip.suits(fold)
+  proved require rows.size == 2 * next.size, next.size <= tile.side * fold.sheet.width
+
+  claim never panics
 
   simd.enable_gathers()
   (width, left_edge) = (fold.sheet.width, fold.sheet.left_edge())
@@ -116,6 +138,7 @@ simd fn around_roll(
   beyond = strip.past_rim(fold)
   var past_rim = Stepper.new(beyond, tiles.start)
   for column in tiles.start..tiles.end by tile.side {
+    invariant column % tile.side == 0
     invariant x.is_at(strip.rim.x, column) and y.is_at(strip.rim.y, column)
     invariant past_rim.is_at(beyond, column)
 

@@ -1,6 +1,6 @@
 // The sheet that's being turned, and where its corner can go.
 
-import ./picture { Side, max_side }
+import ./picture { Picture, Side, max_side }
 
 // A place in the frame, in pixels. (0, 0) is the top left corner of the left page.
 pub data Point { x: F64, y: F64 }
@@ -20,6 +20,10 @@ pub table Corner | is_right: Bool | is_bottom: Bool {
 
 // A page of the given size, picked up by one corner. The spine is at x == width.
 pub data Sheet { width: Side, height: Side, corner: Corner }
+
+internal spec fn Sheet.fits(self, page: Picture) -> Bool {
+  page.width == @width and page.height == @height
+}
 
 // The left edge of the turning page, before it's lifted.
 internal fn Sheet.left_edge(self) -> Int {

@@ -11,13 +11,15 @@ import ./shadow { Shadow }
 import ./tile { Ramps, Stepper, side }
 
 // In `tiles`, a pixel's distance from the paper is how far `along` is past `at`.
-pub data Edge { along: Ramps, at: Int, tiles: Span }
+pub data Edge { along: Ramps, at: Int where 0 <= it <= picture.max_side * one, tiles: Span }
 
 pub spec fn Edge.can_step(self) -> Bool { @along.can_step(@tiles) }
 
 // The edge that `tiles` are beside, if `along` crosses a page of that length. It has no tiles if
 // they're on both sides of the page's middle.
 pub fn Edge.nearest(along: Ramps, length: Side, tiles: Span) -> Edge {
+  proved require tiles.start >= 0
+
   claim if along.can_step(tiles) { result.can_step() }
 
   (least, greatest) = along.range(tiles)
@@ -45,7 +47,11 @@ pub fn paint(
   left_edge: Int,
   width: Side,
 ) -> Span {
-  proved require edge.can_step()
+  proved require edge.can_step(), tile.are_whole(edge.tiles)
+  proved require 0 <= left_edge <= width, rows.size == 2 * page.size
+
+  claim tile.are_whole(result)
+  claim never panics
 
   tiles = edge.tiles.within(tile.inside(Span { start: left_edge, end: left_edge + width }))
   if tiles.is_empty() or page.size != side * width or cast.strength != table.strength {
@@ -53,15 +59,21 @@ pub fn paint(
   }
 
   per_unit = table.cells * one_cell / cast.reach
-  (least, greatest) = edge.along.range(tiles)
-  if (edge.along.greatest(0) - edge.along.least(0)) * per_unit > (window - 2) * one_cell
-      or (least - edge.at) * per_unit < -margin * one_cell
-      or (greatest - edge.at) * per_unit > (table.cells + margin) * one_cell {
-    return no_tiles
-  }
+  on_page = Edge { ..edge, tiles }
+  if not fits_table(on_page, table, per_unit) { return no_tiles }
 
-  paint_tiles(edit rows, Edge { ..edge, tiles }, cast, table, per_unit, page, left_edge, width)
+  paint_tiles(edit rows, on_page, cast, table, per_unit, page, left_edge, width)
   tiles
+}
+
+// Whether each tile is within one window, and each window within the table.
+fn fits_table(edge: Edge, table: Fade, per_unit: Int) -> Bool {
+  proved require edge.tiles.start >= 0
+
+  (least, greatest) = edge.along.range(edge.tiles)
+  i128(edge.along.greatest(0) - edge.along.least(0)) * per_unit <= (window - 2) * one_cell
+    and i128(least - edge.at) * per_unit >= -margin * one_cell
+    and i128(greatest - edge.at) * per_unit <= (table.cells + margin) * one_cell
 }
 
 simd fn paint_tiles(
@@ -78,7 +90,10 @@ simd fn paint_tiles(
   require 0 <= left_edge <= width,
     left_edge <= edge.tiles.start,
     edge.tiles.end <= left_edge + width
-  proved require edge.can_step(), not edge.tiles.is_empty()
+  proved require edge.can_step(), not edge.tiles.is_empty(), tile.are_whole(edge.tiles)
+  proved require 0 <= per_unit <= 1 << 34, fits_table(edge, table, per_unit)
+
+  claim never panics
 
   tiles = edge.tiles
   var places = Stepper.new(edge.along, tiles.start)
@@ -95,8 +110,10 @@ simd fn paint_tiles(
 
   var column = tiles.start
   while column + side <= tiles.end {
-    invariant places.is_at(edge.along, column) and column >= tiles.start
+    invariant places.is_at(edge.along, column) and column >= tiles.start and column % side == 0
+    invariant cell == (edge.along.least(column) - edge.at) * per_unit + margin * one_cell
 
+    proof cell_is_in_table(edge, table, per_unit, column)
     first = cell >> 40
     (near_changes, near_lights) =
       (table.changes[first..][..window], table.lights[first..][..window])
@@ -121,4 +138,16 @@ simd fn paint_tiles(
     cell += stride
     column += side
   }
+}
+
+proof fn cell_is_in_table(edge: Edge, table: Fade, per_unit: Int, column: Int) {
+  require 0 <= edge.tiles.start <= column <= edge.tiles.end - side
+  require per_unit >= 0, fits_table(edge, table, per_unit)
+
+  spec cell = (edge.along.least(column) - edge.at) * per_unit
+
+  claim -margin * one_cell <= cell <= (table.cells + margin) * one_cell
+
+  (least, greatest) = edge.along.range(edge.tiles)
+  prove least <= edge.along.least(column) <= greatest by { cases edge.along.step >= 0 }
 }

@@ -31,24 +31,47 @@ pub type Strip {
 }
   claim @flap.can_step(@flap_shadow)
   claim @axis.can_step(@curled) and @depth.can_step(@curled)
-  claim @rim.can_step(@roll_shadow) and stays_near(@depth, @roll_shadow)
+  claim @rim.can_step(@roll_shadow) and @depth.stay_within(max_stray + 20, @roll_shadow)
   claim @flap_shadow.holds(@reversed) and @reversed.holds(@hidden)
+  claim @depth.starts[0].abs() <= 1 << 33
+  claim tile.are_whole(@flap_x_inside)
+    and tile.are_whole(@flap_y_inside)
+    and tile.are_whole(@rim_inside)
+
+// Whether all that it paints is in the fold's frame, and its curled tiles are near the cylinder.
+pub spec fn Strip.suits(self, fold: Fold) -> Bool {
+  width = 2 * fold.sheet.width
+  @depth.stay_within(fold.radius / one + 22, @curled)
+    and tile.are_in(@flap_shadow, width)
+    and tile.are_in(@reversed, width)
+    and tile.are_in(@hidden, width)
+    and tile.are_in(@curled, width)
+    and tile.are_in(@roll_shadow, width)
+}
 
 // A strip's first row, in its band.
 pub type First = Int where 0 <= it <= lanes - side
 
 pub inline fn Strip.of(band: Band, first: First) -> Strip {
-  proved require band.is_gradual(first), band.stays_near()
-  proved require every k in 0..lanes { band.flap_shadow.row(k).holds(band.reversed.row(k)) }
+  proved require band.is_ready(first)
 
-  proof tiles_stay_near(band.flap.x, band.flap_shadow, first)
-  proof tiles_stay_near(band.flap.y, band.flap_shadow, first)
-  proof tiles_stay_near(band.axis.x, band.curled, first)
-  proof tiles_stay_near(band.axis.y, band.curled, first)
-  proof tiles_stay_near(band.depth, band.curled, first)
-  proof tiles_stay_near(band.rim.x, band.roll_shadow, first)
-  proof tiles_stay_near(band.rim.y, band.roll_shadow, first)
-  proof tiles_stay_near(band.depth, band.roll_shadow, first)
+  claim never panics
+  claim result.flap_shadow == tile.over(in_any(band.flap_shadow, first))
+  claim result.reversed == tile.over(in_any(band.reversed, first))
+  claim result.curled == tile.over(in_any(band.curled, first))
+  claim result.roll_shadow == tile.over(in_any(band.roll_shadow, first))
+  claim result.depth.starts[0] == band.depth.starts[first] and result.depth.step == band.depth.step
+  claim tile.are_whole(result.hidden)
+  claim result.reversed.start <= result.hidden.start and result.hidden.end <= result.reversed.end
+
+  proof tiles_stay_near(band.flap.x, band.flap_shadow, first, max_stray)
+  proof tiles_stay_near(band.flap.y, band.flap_shadow, first, max_stray)
+  proof tiles_stay_near(band.axis.x, band.curled, first, max_stray)
+  proof tiles_stay_near(band.axis.y, band.curled, first, max_stray)
+  proof tiles_stay_near(band.depth, band.curled, first, max_stray)
+  proof tiles_stay_near(band.rim.x, band.roll_shadow, first, max_stray)
+  proof tiles_stay_near(band.rim.y, band.roll_shadow, first, max_stray)
+  proof tiles_stay_near(band.depth, band.roll_shadow, first, max_stray)
   proof in_any_holds(band.flap_shadow, band.reversed, first)
 
   reversed = tile.over(in_any(band.reversed, first))
@@ -103,53 +126,44 @@ inline fn ramps(slopes: Slopes, first: First) -> Ramps {
   Ramps.new(starts, slopes.step)
 }
 
-// A tile reaches a little beyond its rows' spans.
-const max_tile_stray = max_stray + 20
-
-spec fn stays_near(followed: Ramps, tiles: Span) -> Bool {
-  every column in tiles.start..tiles.end { followed.is_within(max_tile_stray, column) }
-}
-
 // Each end of the tiles is near a column of some row's span, and the rest are in between.
-proof fn tiles_stay_near(slopes: Slopes, spans: Spans, first: First) {
-  require slopes.is_gradual(first), slopes.stays_near(spans)
+proof fn tiles_stay_near(slopes: Slopes, spans: Spans, first: First, pixels: Int) {
+  require slopes.is_gradual(first), slopes.stays_within(pixels, spans)
 
   spec span = in_any(spans, first)
   spec tiles = tile.over(span)
   spec start = slopes.starts[first]
 
   claim every column in tiles.start..tiles.end {
-    -max_tile_stray * one <= start + slopes.step * column <= max_tile_stray * one
+    -(pixels + 20) * one <= start + slopes.step * column <= (pixels + 20) * one
   }
 
   if not span.is_empty() {
-    column_stays_near(slopes, spans, first, span.start)
-    column_stays_near(slopes, spans, first, span.end - 1)
-    prove (start + slopes.step * span.start).abs() <= (max_stray + 9) * one
-    prove (start + slopes.step * (span.end - 1)).abs() <= (max_stray + 9) * one
-    stays_between(start, slopes.step, span.start - 3, span.end + 2)
+    column_stays_near(slopes, spans, first, pixels, span.start)
+    column_stays_near(slopes, spans, first, pixels, span.end - 1)
+    prove (start + slopes.step * span.start).abs() <= (pixels + 9) * one
+    prove (start + slopes.step * (span.end - 1)).abs() <= (pixels + 9) * one
+    stays_between(start, slopes.step, span.start - 3, span.end + 2, (pixels + 20) * one)
   }
 }
 
-proof fn column_stays_near(slopes: Slopes, spans: Spans, first: First, x: Int) {
-  require slopes.is_gradual(first), slopes.stays_near(spans), 0 <= x <= ramp.max_column
+proof fn column_stays_near(slopes: Slopes, spans: Spans, first: First, pixels: Int, x: Int) {
+  require slopes.is_gradual(first), slopes.stays_within(pixels, spans), 0 <= x <= ramp.max_column
   require any k in first..first + side { spans.row(k).has(x) }
 
-  claim (slopes.starts[first] + slopes.step * x).abs() <= (max_stray + 9) * one
+  claim (slopes.starts[first] + slopes.step * x).abs() <= (pixels + 9) * one
 
   prove every k in first..first + side {
     if spans.row(k).has(x) {
-      (slopes.starts[first] + slopes.step * x).abs() <= (max_stray + 9) * one
+      (slopes.starts[first] + slopes.step * x).abs() <= (pixels + 9) * one
     }
   } by {
     prove (slopes.starts[k] - slopes.starts[first]).abs() <= 9 * one
-    prove (slopes.starts[k] + slopes.step * x).abs() <= max_stray * one
+    prove (slopes.starts[k] + slopes.step * x).abs() <= pixels * one
   }
 }
 
-proof fn stays_between(start: Int, step: Int, from: Int, to: Int) {
-  spec limit = max_tile_stray * one
-
+proof fn stays_between(start: Int, step: Int, from: Int, to: Int, limit: Int) {
   require (start + step * from).abs() <= limit, (start + step * to).abs() <= limit
 
   claim every column in from..=to { -limit <= start + step * column <= limit } by {
@@ -163,4 +177,34 @@ proof fn in_any_holds(outer: Spans, inner: Spans, first: First) {
   claim tile.over(in_any(outer, first)).holds(tile.over(in_any(inner, first)))
 
   prove in_any(outer, first).holds(in_any(inner, first))
+}
+
+proof fn stays_in(spans: Spans, first: First, width: Int) {
+  require width > 0, spans.are_in(width)
+
+  claim tile.are_in(tile.over(in_any(spans, first)), width)
+}
+
+pub proof fn suits_its_fold(band: Band, fold: Fold, top: Int, first: First) {
+  require band.is_of(fold, top), band.is_ready(first)
+
+  claim Strip.of(band, first).suits(fold)
+
+  width = 2 * fold.sheet.width
+  prove band.is_in(width)
+  stays_in(band.flap_shadow, first, width)
+  stays_in(band.reversed, first, width)
+  stays_in(band.curled, first, width)
+  stays_in(band.roll_shadow, first, width)
+  prove every k in 0..lanes {
+    every x: Int {
+      if band.curled.row(k).has(x) {
+        0 <= band.depth.starts[k] + band.depth.step * x <= fold.radius + one
+      }
+    }
+  } by {
+    prove band.row(k).sorts_by_depth(fold, x)
+  }
+
+  tiles_stay_near(band.depth, band.curled, first, fold.radius / one + 2)
 }

@@ -4,9 +4,23 @@
 import ./color { Pixels }
 import ./fold { one }
 import ./lanes { Floats, Lane, all, floats, lanes, words }
+import ./picture
 import ./ramp { Column, Length, Span, Step }
 
 pub const side = 4
+
+// The width of a page or of a frame.
+pub type Width = Int where 1 <= it <= 2 * picture.max_side
+
+// A tile's first column, which may be off the page that it's read from.
+pub type Start = Int where -2 * picture.max_side <= it <= 2 * picture.max_side
+
+// Whether a span is whole tiles, each of which starts inside rows of that width.
+pub spec fn are_in(tiles: Span, width: Int) -> Bool {
+  are_whole(tiles) and 0 <= tiles.start and tiles.end < width + side
+}
+
+pub spec fn are_whole(tiles: Span) -> Bool { tiles.start % side == 0 and tiles.end % side == 0 }
 
 // The fewest tiles that cover a span. Tiles start at multiples of their side.
 pub fn over(span: Span) -> Span {
@@ -22,12 +36,14 @@ pub fn inside(span: Span) -> Span {
 
 // Asks for a line of the cache from the next four rows, which may not exist. A line is four tiles
 // wide, so each tile asks for a different row's.
-pub inline fn prefetch_below(rows: [u32], width: Size, column: Int) {
+pub inline fn prefetch_below(rows: [u32], width: Width, column: Start) {
   rows.prefetch((side + ((column >> 2) & 3)) * width + column)
 }
 
 // Reads the tile at `column` from up to four rows. What's outside them is 0.
-pub inline fn load(rows: [u32], width: Size, column: Int) -> Pixels {
+pub inline fn load(rows: [u32], width: Width, column: Start) -> Pixels {
+  proved require rows.size <= side * width
+
   if is_whole(rows, width, column) { return load_whole(rows, width, column) }
 
   part = load_part(rows, width, column)
@@ -35,7 +51,9 @@ pub inline fn load(rows: [u32], width: Size, column: Int) -> Pixels {
 }
 
 // Writes as much of a tile as is inside the rows.
-pub inline fn store(edit rows: [u32], width: Size, column: Int, pixels: Pixels) {
+pub inline fn store(edit rows: [u32], width: Width, column: Start, pixels: Pixels) {
+  proved require rows.size <= side * width, 0 <= column < width
+
   if is_whole(rows, width, column) {
     store_whole(edit rows, width, column, pixels)
   } else {
@@ -46,13 +64,15 @@ pub inline fn store(edit rows: [u32], width: Size, column: Int, pixels: Pixels) 
 // Writes only the lanes whose `depth` is at least `low` and under `high`.
 pub inline fn store_between(
   edit rows: [u32],
-  width: Size,
-  column: Int,
+  width: Width,
+  column: Start,
   pixels: Pixels,
   depth: Stepper,
   low: Int,
   high: Int,
 ) {
+  proved require rows.size <= side * width, 0 <= column < width
+
   (from, to) = (i32(low), i32(high))
   if all(k => (from <= depth.values[k]) & (depth.values[k] < to)) {
     store(edit rows, width, column, pixels)
@@ -71,7 +91,7 @@ pub inline fn store_between(
   }
 }
 
-pub inline fn load_whole(rows: [u32], width: Size, column: Int) -> Pixels {
+pub inline fn load_whole(rows: [u32], width: Width, column: Start) -> Pixels {
   require is_whole(rows, width, column)
 
   var pixels = [u32(0); lanes]
@@ -82,7 +102,7 @@ pub inline fn load_whole(rows: [u32], width: Size, column: Int) -> Pixels {
   pixels
 }
 
-pub inline fn store_whole(edit rows: [u32], width: Size, column: Int, pixels: Pixels) {
+pub inline fn store_whole(edit rows: [u32], width: Width, column: Start, pixels: Pixels) {
   require is_whole(rows, width, column)
 
   for row in 0..side {
@@ -90,13 +110,15 @@ pub inline fn store_whole(edit rows: [u32], width: Size, column: Int, pixels: Pi
   }
 }
 
-inline fn is_whole(rows: [u32], width: Size, column: Int) -> Bool {
+inline fn is_whole(rows: [u32], width: Width, column: Start) -> Bool {
   0 <= column <= width - side and rows.size == side * width
 }
 
 // These two copy whole slices. With a loop over single pixels, the functions that call them would
 // lose their versions for AVX-512, which `stet build -v` lists.
-fn load_part(rows: [u32], width: Size, column: Int) -> Pixels {
+fn load_part(rows: [u32], width: Width, column: Start) -> Pixels {
+  require rows.size <= side * width
+
   Span { start, end } =
     Span { start: 0, end: width }.within(Span { start: column, end: column + side })
   var pixels = [u32(0); lanes]
@@ -109,7 +131,9 @@ fn load_part(rows: [u32], width: Size, column: Int) -> Pixels {
   pixels
 }
 
-fn store_part(edit rows: [u32], width: Size, column: Int, pixels: Pixels) {
+fn store_part(edit rows: [u32], width: Width, column: Start, pixels: Pixels) {
+  require rows.size <= side * width, 0 <= column < width
+
   end = min(column + side, width)
   for row in 0..rows.size / width {
     rows.chunk(row, width)[column..end].copy_from(pixels.chunk(row, side)[..end - column])
@@ -136,10 +160,12 @@ pub spec fn Ramps.is_within(self, pixels: Int, column: Int) -> Bool {
   -pixels * one <= @starts[0] + @step * column <= pixels * one
 }
 
-// Whether a `Stepper` can go over all of `tiles`.
-pub spec fn Ramps.can_step(self, tiles: Span) -> Bool {
-  every column in tiles.start..tiles.end { @is_within(max_pixels, column) }
+pub spec fn Ramps.stay_within(self, pixels: Int, tiles: Span) -> Bool {
+  every column in tiles.start..tiles.end { @is_within(pixels, column) }
 }
+
+// Whether a `Stepper` can go over all of `tiles`.
+pub spec fn Ramps.can_step(self, tiles: Span) -> Bool { @stay_within(max_pixels, tiles) }
 
 // The least and the greatest of the values on the tile at `column`.
 pub inline fn Ramps.least(self, column: Column) -> Int {
@@ -152,11 +178,15 @@ pub inline fn Ramps.greatest(self, column: Column) -> Int {
 
 // Both of those, over all of `tiles`.
 pub inline fn Ramps.range(self, tiles: Span) -> (Int, Int) {
+  proved require tiles.start >= 0
+
   (first, last) = (tiles.start, tiles.end - side)
   (min(@least(first), @least(last)), max(@greatest(first), @greatest(last)))
 }
 
 pub inline fn Ramps.plus(self, amount: Length) -> Ramps {
+  proved require (@starts[0] + amount).abs() <= 1 << 35
+
   var starts: [Length; side] = [0; side]
   for row in 0..side { starts[row] = @starts[row] + amount }
   Ramps { starts, step: @step }

@@ -5,15 +5,15 @@ part of band
 // No ramp is more than this many pixels from 0, on a span that's painted by it.
 pub const max_stray = 24_000
 
-pub spec fn Slopes.stays_near(self, spans: Spans) -> Bool {
+pub spec fn Slopes.stays_within(self, pixels: Int, spans: Spans) -> Bool {
   every k in 0..lanes {
     every x: Int {
-      if spans.row(k).has(x) {
-        -max_stray * one <= @starts[k] + @step * x <= max_stray * one
-      }
+      if spans.row(k).has(x) { -pixels * one <= @starts[k] + @step * x <= pixels * one }
     }
   }
 }
+
+spec fn Slopes.stays_near(self, spans: Spans) -> Bool { @stays_within(max_stray, spans) }
 
 spec fn is_near(followed: Ramp, x: Int) -> Bool {
   -max_stray * one <= followed.start + followed.step * x <= max_stray * one
@@ -47,11 +47,27 @@ pub spec fn Band.is_gradual(self, first: Int) -> Bool {
     and @rim.is_gradual(first)
 }
 
+pub spec fn Spans.are_in(self, width: Int) -> Bool {
+  every k in 0..lanes { @starts[k] <= width and @ends[k] <= width }
+}
+
+// Whether a strip can be made of four of its rows.
+pub spec fn Band.is_ready(self, first: Int) -> Bool {
+  @is_gradual(first)
+    and @stays_near()
+    and @depth.starts[first].abs() <= 1 << 33
+    and every k in 0..lanes { @flap_shadow.row(k).holds(@reversed.row(k)) }
+}
+
 pub proof fn can_be_tiled(found: Band, fold: Fold, top: Int, first: Int) {
   require found.is_of(fold, top), 0 <= first < lanes - 3
 
   claim found.is_gradual(first)
   claim found.stays_near()
+  claim found.depth.starts[first].abs() <= 1 << 33 by {
+    prove found.row(first).follows(fold, min(top + first, fold.sheet.height - 1))
+  }
+
   claim every k in 0..lanes { found.flap_shadow.row(k).holds(found.reversed.row(k)) } by {
     shadow_holds_flap(found.row(k), fold)
   }
