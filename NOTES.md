@@ -16,7 +16,8 @@ None.
 ## Other rules
 - A position or a speed that's exactly at its threshold doesn't turn the page, and a speed toward home that's exactly at it doesn't cancel a turn. Only speed across the book counts.
 - The position that counts is the nearest point to the finger that the paper can reach. When the paper is taut against the spine, the drawn corner trails that point by up to half a turn of the roll, so that the roll keeps its shape.
+- A finger that's right over the spine puts the corner exactly halfway across, even from out of the paper's reach.
 - The first and last pages are fixed to the covers, so the book never closes.
 - A corner that's caught in mid-glide jumps to the finger, and its turn is decided again at the next release.
 - Shading changes a pixel's three low bytes, and never its alpha. Pages don't show through each other, whatever their alpha.
-- The changed area may hold pixels that didn't change. It's the whole frame on the first draw, and after a page has turned.
+- The changed area may hold pixels that didn't change. Its edges are on multiples of four pixels, or on the frame's. It's the whole frame on the first draw, and after a page has turned.

@@ -81,18 +81,27 @@ render.stet gives each core some bands, copies the flat and revealed spans, and 
 | Any of them | patch.stet to read a page between its pixels, paper.stet for its edges, and color.stet to mix |
 
 ## What's proved
-These hold for every call that returns.
+- `Picture.new`, `Book.new`, `drag`, `release`, `advance`, `progress` and `draw` never panic, at any page size and for any finger. That leaves out running out of memory, and the caller's two mistakes that are checked at run time, below.
+- `Book.new` accepts exactly the lists of two or more pages that are even in number and all of one size. The book is then at rest at its first two pages.
 - However far a corner is dragged, the fold lifts no point of the spine.
 - A bottom corner is never taken below the book, nor a top corner above it, whether it's held or gliding. The page peels from that corner: no point of it is farther past the fold.
 - When the book is at rest, `draw` leaves the frame equal to the two open pages, pixel for pixel, whatever came before.
+- The area that `draw` returns is inside the frame, and holds every pixel that changed. If it returns none, no pixel changed, and no other call changes one. That the area is small is only tested.
 - `release` decides to turn exactly when `progress()` or the speed toward the far side is over its threshold, and the speed toward home isn't. The book moves by one sheet when such a page lands, and at no other time.
+- `progress()` is the corner's share of the way across the book, from 0 to 1, to a billionth of a pixel. After a drag it's the finger's share if the paper reaches that far with a hair to spare, and it's at most 0.5 unless the finger is past the spine. Just where the corner stops for a finger that's out of reach is only tested.
 - A page that's let go, and isn't caught, is at rest once it's been advanced by `turn_time`.
-- In the plain version of a row, each pixel is in exactly one of the flat, curled and revealed spans, and every pixel on the far side of the spine is in the flat one. That `draw` finds the same spans, and keeps to them, is only tested.
+- The spans that `draw` finds, sixteen rows at a time, are those of the plain version. Each pixel is in exactly one of the flat, curled and revealed spans, and every pixel on the far side of the spine is in the flat one. That each is painted as its span says is only tested.
+- The positions and depths that are stepped from tile to tile never wrap, in any of a tile's sixteen lanes.
+
+The longer proofs are in proofs/.
+
+## What's checked at run time
+A negative time for `advance` panics, and so does an option that's outside its range.
+
+`stet add` still counts guards in the package, since it doesn't read the claims. The first line above proves that those calls fail none of them. The two calls of `panic` are in code that builds the curve tables, which runs when your program is compiled.
 
 ## What's only tested
-- That the spans which are found sixteen rows at a time are the plain ones. It's a `tested` claim on `Band.of`.
-- The pixels of a curl, and the changed areas. They're compared exactly with a slow renderer that has no spans or tiles, and on large pages with hashes from before the package was tuned. The pixels' places are compared with a model that rolls paper around the cylinder.
-- That copying only the changed areas keeps a screen right, through generated drags, releases and waits.
-- That the corner follows the finger without stretching the paper, that `progress()` measures it rightly, and that a glide is smooth.
+- The pixels of a curl, and that a frame which is painted over another is the one that would be painted afresh. Frames and areas are compared exactly with a slow renderer that has no tiles, through generated drags, releases and waits, and on large pages with hashes from before the package was tuned. The pixels' places are compared with a model that rolls paper around the cylinder.
+- That the optimized painting gives those hashes both with AVX-512, if the machine has it, and without (test/without_avx512.sh). Other kinds of processor are only tested if the tests are run on one.
+- That the paper's corner is drawn under the finger without stretching the paper, and that a glide is smooth.
 - That a finger past the edge counts as level with it, that a corner which has barely moved barely shows the next page, and that a page which falls back is all but shut in its last frame. The last two are measured in the frame, at every corner and on pages of many shapes.
-- That nothing panics. Indexes and sums that aren't proved are checked at run time.

@@ -1,11 +1,15 @@
 // Works out which pixels can differ from one frame to the next.
 
+part proofs/change
+
 import masks
-import ./band { Band, Spans, bounds }
+import ./band { Band, Spans, bounds, can_be_tiled, rows_are_whole }
 import ./fold { Fold }
-import ./lanes { lanes }
-import ./ramp { max_column }
+import ./lanes { Lane, lanes }
+import ./ramp { Span, max_column }
 import ./sheet { Sheet }
+import ./strip { First, Strip, in_any, in_any_holds }
+import ./tile
 
 // A rectangle of the frame, in pixels.
 pub data Area { x: Int, y: Int, width: Int, height: Int }
@@ -33,6 +37,12 @@ pub inline fn columns(before: Before, sheet: Sheet, band: Band, top: Int) -> Spa
   proved require before.suits(sheet), 0 <= top < sheet.height, band.is_in(2 * sheet.width)
 
   claim result.are_in(2 * sheet.width)
+  claim every k in 0..lanes {
+    (start, end) = ends_before(before, sheet, top, k)
+    result.starts[k] == min(Int(busy(sheet, band).starts[k]), start)
+      and result.ends[k] == max(Int(busy(sheet, band).ends[k]), end)
+  }
+
   claim never panics
 
   (near, far) = if sheet.corner.is_right { (2 * sheet.width, 0) } else { (0, 2 * sheet.width) }
@@ -53,15 +63,50 @@ inline fn reaching(a: Int, b: Int) -> Spans {
   Spans { starts: bounds(_ => u32(min(a, b))), ends: bounds(_ => u32(max(a, b))) }
 }
 
+// Whether a pixel is in the tiles that are painted again, when `fold` follows `before`.
+pub spec fn is_stale(fold: Fold, before: Before, x: Int, y: Int) -> Bool {
+  opaque
+
+  0 <= x < 2 * fold.sheet.width
+    and 0 <= y < fold.sheet.height
+    and before.suits(fold.sheet)
+    and tiles_of(band_columns(fold, before, y - y % lanes), y % lanes - y % tile.side).has(x)
+}
+
+pub spec fn band_columns(fold: Fold, before: Before, top: Int) -> Spans {
+  require before.suits(fold.sheet), 0 <= top < fold.sheet.height
+
+  columns(before, fold.sheet, Band.of(fold, top), top)
+}
+
+// The tiles of a strip that have any of those columns, and those between them.
+pub inline fn tiles_of(spans: Spans, first: First) -> Span { tile.over(in_any(spans, first)) }
+
+pub spec fn has_pixel(area: Area?, x: Int, y: Int) -> Bool {
+  area is some(a) and a.x <= x < a.x + a.width and a.y <= y < a.y + a.height
+}
+
+// Whether an area has every stale pixel of the rows from `top` up to `bottom`.
+pub spec fn covers(area: Area?, fold: Fold, before: Before, top: Int, bottom: Int) -> Bool {
+  every y in top..bottom {
+    every x in 0..2 * fold.sheet.width {
+      if is_stale(fold, before, x, y) { has_pixel(area, x, y) }
+    }
+  }
+}
+
 // The area in which a fold differs from the book at rest.
 pub simd fn area_of(fold: Fold) -> Area? {
   claim is_in(result, fold.sheet)
+  claim covers(result, fold, :at_rest, 0, fold.sheet.height)
   claim never panics
 
   var area: Area? = none
   for top in 0..fold.sheet.height by lanes {
+    invariant top % lanes == 0 and covers(area, fold, :at_rest, 0, top)
     invariant is_in(area, fold.sheet)
 
+    proof band_is_covered(fold, :at_rest, top)
     stale = columns(:at_rest, fold.sheet, Band.of(fold, top), top)
     area = join(area, in_band(stale, fold.sheet, top))
   }
@@ -69,16 +114,30 @@ pub simd fn area_of(fold: Fold) -> Area? {
   area
 }
 
+// The area of the tiles that have any of the spans, since a tile is painted whole.
 pub inline fn in_band(spans: Spans, sheet: Sheet, top: Int) -> Area? {
   proved require spans.are_in(2 * sheet.width), 0 <= top < sheet.height
 
   claim is_in(result, sheet)
+  claim every k in 0..lanes {
+    if spans.starts[k] < spans.ends[k] {
+      has_tiles(result, sheet, spans.starts[k], spans.ends[k], top + k - k % tile.side)
+    }
+  }
+
   claim never panics
 
   (first, end) = try rows_of(spans)
   (left, right) = columns_of(spans)
-  (y, bottom) = (min(top + first, sheet.height), min(top + end, sheet.height))
-  Area { x: left, y, width: right - left, height: bottom - y }
+  across =
+    tile.over(Span { start: left, end: right }).within(Span { start: 0, end: 2 * sheet.width })
+  down = tile.over(Span { start: first, end }).within(Span { start: 0, end: sheet.height - top })
+  Area {
+    x: across.start,
+    y: top + down.start,
+    width: across.end - across.start,
+    height: down.end - down.start,
+  }
 }
 
 // The lanes from the first whose span isn't empty to the last.
@@ -141,6 +200,12 @@ inline fn columns_of(spans: Spans) -> (Int, Int) {
 pub fn join(first: Area?, second: Area?) -> Area? {
   proved require is_within(first, max_column, max_column), is_within(second, max_column, max_column)
 
+  claim every x: Int {
+    every y: Int {
+      if has_pixel(first, x, y) or has_pixel(second, x, y) { has_pixel(result, x, y) }
+    }
+  }
+
   a = first else return second
   b = second else return first
   (x, y) = (min(a.x, b.x), min(a.y, b.y))
@@ -156,6 +221,10 @@ pub fn join(first: Area?, second: Area?) -> Area? {
 // it's a plain copy of the next page. So even when it's empty, it matters where it is.
 inline fn busy(sheet: Sheet, band: Band) -> Spans {
   claim if band.is_in(2 * sheet.width) { result.are_in(2 * sheet.width) }
+  claim every k in 0..lanes {
+    crossing = if sheet.corner.is_right { band.flat.ends[k] } else { band.flat.starts[k] }
+    result.starts[k] <= crossing <= result.ends[k] and holds_paper(result, band, k)
+  }
 
   axis = bounds(k => if sheet.corner.is_right { band.flat.ends[k] } else { band.flat.starts[k] })
   grown(

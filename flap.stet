@@ -26,6 +26,7 @@ pub simd fn paint(edit rows: [u32], tiles: Span, track: Tracks, sheet: Sheet, ba
   proved require track.can_step(tiles)
   proved require tile.are_in(tiles, 2 * back.width), rows.size <= tile.side * 2 * back.width
 
+  claim tile.keeps(rows, old rows, 2 * back.width, tiles.start, tiles.end)
   claim never panics
 
   simd.enable_gathers()
@@ -40,6 +41,7 @@ pub simd fn paint(edit rows: [u32], tiles: Span, track: Tracks, sheet: Sheet, ba
   ahead = ((lead * track.y.step) >> 16) * width - ((lead * track.x.step) >> 16) + patch.side / 2
 
   for column in tiles.start..tiles.end by tile.side {
+    invariant tile.keeps(rows, old rows, 2 * back.width, tiles.start, tiles.end)
     invariant column % tile.side == 0
     invariant x.is_at(track.x, column) and y.is_at(track.y, column)
     invariant left == width * one - track.x.greatest(column) - to_position - slack
@@ -74,12 +76,14 @@ pub simd fn paint_edge(edit rows: [u32], tiles: Span, track: Tracks, sheet: Shee
   proved require track.can_step(tiles)
   proved require tile.are_in(tiles, 2 * back.width), rows.size <= tile.side * 2 * back.width
 
+  claim tile.keeps(rows, old rows, 2 * back.width, tiles.start, tiles.end)
   claim never panics
 
   simd.enable_gathers()
   if tiles.is_empty() { return }
   var x = Stepper.new(track.x, tiles.start), y = Stepper.new(track.y, tiles.start)
   for column in tiles.start..tiles.end by tile.side {
+    invariant tile.keeps(rows, old rows, 2 * back.width, tiles.start, tiles.end)
     invariant column % tile.side == 0
     invariant x.is_at(track.x, column) and y.is_at(track.y, column)
 

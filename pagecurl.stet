@@ -91,9 +91,20 @@ pub type Book {
   claim if @drawn?.fold is some(folded) {
     folded.sheet.width == @page_width and folded.sheet.height == @page_height
   }
+  claim if @drawn is some(scene) and scene.fold is some(folded) {
+    2 * scene.spread + 1 < @pages.size
+      and render.shows_around(
+        @pixels,
+        @pages[2 * scene.spread],
+        @pages[2 * scene.spread + 1],
+        folded,
+      )
+  }
   claim every pub method {
     identical(@pages, old @pages) and identical(@options, old @options)
   }
+  // Only `draw` changes the frame.
+  claim every pub method except [draw] { @pixels == old @pixels }
 
 // Opens a book at its first two pages. They go left, right, left, right, and so on.
 pub fn Book.new(take pages: List<Picture>, options: Options = Options {}) -> Book fails BadBook {
@@ -316,6 +327,7 @@ pub fn Book.draw(edit self) -> Area? {
   }
 
   claim @spread == old @spread and identical(@lift, old @lift)
+  claim render.differ_only_in(@frame().pixels, (old self).frame().pixels, @frame().width, result)
   claim change.is_in(result, @sheet(:top_left))
   claim never panics
 
@@ -323,15 +335,32 @@ pub fn Book.draw(edit self) -> Area? {
   if @drawn == scene { return none }
 
   before = relate(@drawn, scene)
+  spec left = @pages[2 * @spread]
+  spec right = @pages[2 * @spread + 1]
   if scene.fold is some(folded) {
     @drawn = scene
     pages = turning_pages(@pages, @spread, folded.sheet.corner)
-    return render.paint_folded(edit @pixels, pages, folded, before)
+    changed = render.paint_folded(edit @pixels, pages, folded, before)
+    proof render.folding_changes_its_area(
+      @pixels,
+      old @pixels,
+      left,
+      right,
+      pages,
+      folded,
+      before,
+      changed,
+    )
+    return changed
   }
 
   render.paint_at_rest(edit @pixels, @pages[2 * @spread], @pages[2 * @spread + 1])
   @drawn = scene
-  if before is :folded(earlier) { return change.area_of(earlier) }
+  if before is :folded(earlier) {
+    proof render.shutting_changes_its_area(@pixels, old @pixels, left, right, earlier)
+    return change.area_of(earlier)
+  }
+
   Area { x: 0, y: 0, width: 2 * @page_width, height: @page_height }
 }
 

@@ -36,7 +36,15 @@ pub fn changed_area(fold: Fold, before: Before) -> Area? {
   }
 
   if bottom == 0 { return none }
-  Area { x: left, y: top, width: right - left, height: bottom - top }
+
+  // It's grown to whole tiles, as far as the frame goes.
+  (x, y) = (left.round_down(4), top.round_down(4))
+  Area {
+    x,
+    y,
+    width: min(right.round_up(4), 2 * fold.sheet.width) - x,
+    height: min(bottom.round_up(4), fold.sheet.height) - y,
+  }
 }
 
 // Where a row crosses the axis, and where its flap, roll and shadows start and end.

@@ -1,5 +1,7 @@
 // Paints the open book into a frame, which is two pages wide.
 
+part proofs/render
+
 import parallel
 import ./band { Band, Spans, can_be_tiled }
 import ./change { Area, Before }
@@ -34,6 +36,22 @@ spec fn row_shows(frame: [u32], left: Picture, right: Picture, y: Int) -> Bool {
   }
 }
 
+// Whether `frame` is the two pictures, outside the tiles that a fold has lifted or shaded.
+pub spec fn shows_around(frame: [u32], left: Picture, right: Picture, fold: Fold) -> Bool {
+  width = 2 * fold.sheet.width
+  every at in 0..frame.size {
+    change.is_stale(fold, :at_rest, at % width, at / width)
+      or frame[at] == pixel_at_rest(left, right, at % width, at / width)
+  }
+}
+
+// Whether two frames are the same outside an area.
+pub spec fn differ_only_in(now: [u32], was: [u32], width: tile.Width, area: Area?) -> Bool {
+  now.size == was.size and every at in 0..now.size {
+    now[at] == was[at] or change.has_pixel(area, at % width, at / width)
+  }
+}
+
 pub fn paint_at_rest(edit frame: [u32], left: Picture, right: Picture) {
   require right.width == left.width, right.height == left.height
   require frame.size == 2 * left.pixels.size
@@ -57,6 +75,8 @@ pub fn paint_folded(edit frame: [u32], pages: Pages, fold: Fold, before: Before)
   proved require pages.fit(fold.sheet), before.suits(fold.sheet)
 
   claim change.is_in(result, fold.sheet)
+  claim is_updated(frame, old frame, pages, fold, before, 0, frame.size)
+  claim change.covers(result, fold, before, 0, fold.sheet.height)
   claim never panics
 
   (first, end) = stale_bands(fold, before)
@@ -66,14 +86,51 @@ pub fn paint_folded(edit frame: [u32], pages: Pages, fold: Fold, before: Before)
   edit stale = frame[first * band_size..]
   var areas = List<Area?>.filled(end - first, none)
   parallel.each_index(areas.size, i => {
+    invariant is_updated(
+      stale,
+      (old frame)[first * band_size..],
+      pages,
+      fold,
+      before,
+      first * band_size,
+      i * band_size,
+    )
+    invariant every done in 0..i {
+      change.covers(
+        areas[done],
+        fold,
+        before,
+        (first + done) * lanes,
+        (first + done) * lanes + lanes,
+      )
+    }
+
     invariant every area in areas { change.is_in(area, fold.sheet) }
 
     areas[i] =
       paint_band(edit stale.chunk_up_to(i, band_size), pages, fold, before, (first + i) * lanes)
   })
 
+  prove every at in 0..frame.size {
+    is_update(frame[at], (old frame)[at], pages, fold, before, at)
+  } by {
+    if first * band_size <= at < end * band_size {
+      prove is_update(
+        frame[first * band_size..][at - first * band_size],
+        (old frame)[first * band_size..][at - first * band_size],
+        pages,
+        fold,
+        before,
+        at,
+      )
+    } else {
+      other_bands_are_fresh(frame[at], pages, fold, before, first * lanes, end * lanes, at)
+    }
+  }
+
   var changed: Area? = none
-  for area in areas {
+  for i, area in areas {
+    invariant change.covers(changed, fold, before, 0, (first + i) * lanes)
     invariant change.is_in(changed, fold.sheet)
 
     changed = change.join(changed, area)
@@ -88,12 +145,18 @@ simd fn stale_bands(fold: Fold, before: Before) -> (Int, Int) {
   proved require before.suits(fold.sheet)
 
   claim 0 <= result.0 <= result.1 <= fold.sheet.height.ceil_div(lanes)
+  claim change.covers(none, fold, before, 0, result.0 * lanes)
+  claim change.covers(none, fold, before, result.1 * lanes, fold.sheet.height)
   claim never panics
 
   var first = 0, end = fold.sheet.height.ceil_div(lanes)
   while first < end {
+    invariant change.covers(none, fold, before, 0, first * lanes)
+    invariant change.covers(none, fold, before, end * lanes, fold.sheet.height)
+
     top = (if fold.sheet.corner.is_bottom { first } else { end - 1 }) * lanes
     stale = change.columns(before, fold.sheet, Band.of(fold, top), top)
+    proof change.band_is_covered(fold, before, top)
     if not all(k => stale.starts[k] >= stale.ends[k]) { break }
     if fold.sheet.corner.is_bottom { first += 1 } else { end -= 1 }
   }
@@ -103,24 +166,45 @@ simd fn stale_bands(fold: Fold, before: Before) -> (Int, Int) {
 
 simd fn paint_band(edit out: [u32], pages: Pages, fold: Fold, before: Before, top: Int) -> Area? {
   proved require pages.fit(fold.sheet), before.suits(fold.sheet)
-  proved require 0 <= top < fold.sheet.height
+  proved require change.is_band(fold, top)
   proved require out.size == min(lanes, fold.sheet.height - top) * (2 * fold.sheet.width)
 
   claim change.is_in(result, fold.sheet)
+  claim is_updated(out, old out, pages, fold, before, top * (2 * fold.sheet.width), out.size)
+  claim change.covers(result, fold, before, top, top + lanes)
   claim never panics
 
   band = Band.of(fold, top)
   stale = change.columns(before, fold.sheet, band, top)
   strip_size = tile.side * 2 * fold.sheet.width
   for i in 0..min(lanes, fold.sheet.height - top).ceil_div(tile.side) {
-    paint_strip(edit out.chunk_up_to(i, strip_size), pages, fold, band, stale, top, i * tile.side)
+    invariant is_updated(
+      out,
+      old out,
+      pages,
+      fold,
+      before,
+      top * (2 * fold.sheet.width),
+      i * strip_size,
+    )
+
+    paint_strip(
+      edit out.chunk_up_to(i, strip_size),
+      pages,
+      fold,
+      band,
+      stale,
+      top,
+      i * tile.side,
+      proof_only(before),
+    )
   }
 
+  proof change.band_is_covered(fold, before, top)
   change.in_band(stale, fold.sheet, top)
 }
 
-// Paints up to four rows, from the bottom layer up, and skips what the flap is sure to hide. The
-// flap's tiles can spill over the axis, so what's beyond that is painted after them.
+// Paints up to four rows.
 fn paint_strip(
   edit out: [u32],
   pages: Pages,
@@ -129,35 +213,122 @@ fn paint_strip(
   changed: Spans,
   band_top: Int,
   first: First,
+  before: ProofOnly<Before>,
 ) {
-  proved require band.is_of(fold, band_top), pages.fit(fold.sheet)
-  proved require 0 <= band_top < fold.sheet.height - first
-  proved require out.size
-    == min(tile.side, fold.sheet.height - band_top - first) * (2 * fold.sheet.width)
+  proved require pages.fit(fold.sheet), before.suits(fold.sheet), change.is_band(fold, band_top)
+  proved require identical(band, Band.of(fold, band_top))
+  proved require identical(changed, change.band_columns(fold, before, band_top))
+  proved require first % tile.side == 0, is_strip(out, fold.sheet, band_top + first)
 
+  claim is_updated(
+    out,
+    old out,
+    pages,
+    fold,
+    before,
+    (band_top + first) * (2 * fold.sheet.width),
+    out.size,
+  )
   claim never panics
 
-  (sheet, width) = (fold.sheet, 2 * fold.sheet.width)
-  (top, count) = (band_top + first, min(tile.side, sheet.height - band_top - first))
   proof can_be_tiled(band, fold, band_top, first)
   proof suits_its_fold(band, fold, band_top, first)
-  strip = Strip.of(band, first)
-  stale = in_any(changed, first).join(strip.flap_shadow)
+  (strip, stale, top) = (Strip.of(band, first), change.tiles_of(changed, first), band_top + first)
+  flat = in_any(band.flat, first).within(stale).around(strip.flap_shadow)
+  revealed = in_any(band.revealed, first).within(stale)
+  copy_open(edit out, flat[0], pages, fold.sheet, top)
+  copy_open(edit out, flat[1], pages, fold.sheet, top)
+  paint_lifted(edit out, pages, fold, strip, band.revealed, revealed, top, first)
+
+  spec width = 2 * fold.sheet.width
+  prove every i in 0..out.size {
+    is_drawn(
+      out[i],
+      (old out)[i],
+      pages.at_rest(fold.sheet, i % width, top + i / width),
+      band,
+      changed,
+      first,
+      i % width,
+    )
+  }
+
+  prove every i in 0..out.size {
+    is_update(out[i], (old out)[i], pages, fold, before, top * width + i)
+  } by {
+    strip_is_updated(out[i], (old out)[i], pages, fold, before, band_top, first, i)
+  }
+}
+
+// Whether `out` is the size of the strip that starts at row `top`.
+spec fn is_strip(out: [u32], sheet: Sheet, top: Int) -> Bool {
+  0 <= top < sheet.height and out.size == min(tile.side, sheet.height - top) * (2 * sheet.width)
+}
+
+// Copies some columns of the book as it was before the turn.
+inline fn copy_open(edit out: [u32], span: Span, pages: Pages, sheet: Sheet, top: Int) {
+  proved require pages.fit(sheet), is_strip(out, sheet, top)
+
+  claim has_copy(out, old out, span, pages, sheet, top, out.size)
+  claim never panics
+
+  if span.is_empty() { return }
   (left, right) = if sheet.corner.is_right {
     (pages.facing, pages.front)
   } else {
     (pages.front, pages.facing)
   }
 
-  for span in in_any(band.flat, first).within(stale).around(strip.flap_shadow) {
-    if span.is_empty() { continue }
-    for i in 0..count {
-      copy_page(edit out.chunk(i, width), span, left.row(top + i), 0)
-      copy_page(edit out.chunk(i, width), span, right.row(top + i), sheet.width)
+  width = 2 * sheet.width
+  for i in 0..min(tile.side, sheet.height - top) {
+    invariant has_copy(out, old out, span, pages, sheet, top, i * width)
+
+    spec was = out
+    proof tile.indexes_of_row(i, width)
+    copy_page(edit out.chunk(i, width), span, left.row(top + i), 0)
+    copy_page(edit out.chunk(i, width), span, right.row(top + i), sheet.width)
+    prove every at in i * width..i * width + width {
+      out[at]
+        == (if span.has(at - i * width) {
+          pages.at_rest(sheet, at - i * width, top + i)
+        } else {
+          was[at]
+        })
+    } by {
+      cases at - i * width < sheet.width
     }
+  }
+}
+
+// Paints the rest of a strip, from the bottom layer up, and skips what the flap is sure to hide.
+// The flap's tiles can spill over the axis, so what's beyond that is painted after them. The next
+// page is copied only within `stale`.
+inline fn paint_lifted(
+  edit out: [u32],
+  pages: Pages,
+  fold: Fold,
+  strip: Strip,
+  revealed: Spans,
+  stale: Span,
+  top: Int,
+  first: First,
+) {
+  proved require pages.fit(fold.sheet), is_strip(out, fold.sheet, top), strip.suits(fold)
+
+  claim keeps_flat(out, old out, fold.sheet, strip, stale)
+  claim never panics
+
+  (sheet, width, count) =
+    (fold.sheet, 2 * fold.sheet.width, min(tile.side, fold.sheet.height - top))
+  (left, right) = if sheet.corner.is_right {
+    (pages.facing, pages.front)
+  } else {
+    (pages.front, pages.facing)
   }
 
   for tiles in strip.flap_shadow.around(strip.hidden) {
+    invariant keeps_flat(out, old out, sheet, strip, stale)
+
     if tiles.is_empty() { continue }
     shade.under_flap(edit out, tiles, strip, fold, Spread {
       left: left.rows(top, count),
@@ -167,14 +338,21 @@ fn paint_strip(
 
   flap.paint(edit out, strip.hidden, strip.flap, sheet, pages.back)
   for tiles in strip.reversed.around(strip.hidden) {
+    invariant keeps_flat(out, old out, sheet, strip, stale)
+
     flap.paint_edge(edit out, tiles, strip.flap, sheet, pages.back)
   }
 
-  for span in in_any(band.revealed, first).within(stale).around(strip.roll_shadow) {
+  for span in stale.around(strip.roll_shadow) {
+    invariant keeps_flat(out, old out, sheet, strip, stale)
+
     if span.is_empty() { continue }
     for i in 0..count {
-      revealed = span.within(band.revealed.row(first + i))
-      copy_page(edit out.chunk(i, width), revealed, pages.next.row(top + i), sheet.left_edge())
+      invariant keeps_flat(out, old out, sheet, strip, stale)
+
+      proof tile.indexes_of_row(i, width)
+      in_row = span.within(revealed.row(first + i))
+      copy_page(edit out.chunk(i, width), in_row, pages.next.row(top + i), sheet.left_edge())
     }
   }
 
@@ -188,6 +366,15 @@ fn paint_strip(
 // Copies the part of `span` that's on a page, given a row of that page and the column of its edge.
 fn copy_page(edit out: [u32], span: Span, page_row: [u32], left_edge: Int) {
   proved require 0 <= left_edge, left_edge + page_row.size <= out.size <= ramp.max_column
+
+  claim every x in 0..out.size {
+    out[x]
+      == (if span.has(x) and left_edge <= x < left_edge + page_row.size {
+        page_row[x - left_edge]
+      } else {
+        (old out)[x]
+      })
+  }
 
   claim never panics
 

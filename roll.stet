@@ -61,11 +61,13 @@ pub simd fn paint(
   proved require rows.size == 2 * next.size, next.size <= tile.side * fold.sheet.width
   proved require back.width == fold.sheet.width
 
+  claim tile.keeps(rows, old rows, 2 * fold.sheet.width, strip.curled.start, strip.curled.end)
   claim never panics
 
   simd.enable_gathers()
   var work = Batch {}, start = strip.curled.start
   while start < strip.curled.end {
+    invariant tile.keeps(rows, old rows, 2 * fold.sheet.width, strip.curled.start, strip.curled.end)
     invariant start >= strip.curled.start and start % tile.side == 0
 
     tiles = Span { start, end: min(start + batch_size * tile.side, strip.curled.end) }
@@ -144,9 +146,12 @@ inline fn Batch.paint_back(edit self, edit rows: [u32], tiles: Span, back: Pictu
   proved require tiles.end - tiles.start <= batch_size * tile.side, @is_located(count(tiles), back)
   proved require tile.are_in(tiles, 2 * back.width), rows.size <= tile.side * 2 * back.width
 
+  claim tile.keeps(rows, old rows, 2 * back.width, tiles.start, tiles.end)
   claim never panics
 
   for t in 0..count(tiles) {
+    invariant tile.keeps(rows, old rows, 2 * back.width, tiles.start, tiles.end)
+
     column = tiles.start + t * tile.side
     tile.prefetch_below(rows, 2 * back.width, column)
     if @shows_no_back[t] { continue }
@@ -176,6 +181,7 @@ inline fn Batch.finish(
   proved require strip.suits(fold)
   proved require rows.size == 2 * next.size, next.size <= tile.side * fold.sheet.width
 
+  claim tile.keeps(rows, old rows, 2 * fold.sheet.width, tiles.start, tiles.end)
   claim never panics
 
   (sheet, shape) = (fold.sheet, Shape.of(fold))
@@ -183,6 +189,8 @@ inline fn Batch.finish(
   (x, y) = (Stepper.new(strip.axis.x, tiles.start), Stepper.new(strip.axis.y, tiles.start))
   depths = Stepper.new(strip.depth, tiles.start)
   for t in 0..count(tiles) {
+    invariant tile.keeps(rows, old rows, 2 * fold.sheet.width, tiles.start, tiles.end)
+
     if @shows_only_back[t] { continue }
 
     (column, depth) = (tiles.start + t * tile.side, depths.after(t))

@@ -37,14 +37,19 @@ pub fn under_flap(edit rows: [u32], tiles: Span, strip: Strip, fold: Fold, under
   proved require strip.flap_shadow.holds(tiles), tile.are_in(tiles, 2 * fold.sheet.width)
   proved require under.is_under(rows, fold.sheet.width)
 
+  claim tile.keeps(rows, old rows, 2 * fold.sheet.width, tiles.start, tiles.end)
   claim never panics
 
   (sheet, cast) = (fold.sheet, shadow.of_flap(fold))
   side = Edge.nearest(strip.flap.x, sheet.width, strip.flap_y_inside.within(tiles))
   for rest in tiles.around(beside_flap(edit rows, side, cast, sheet.width, under)) {
+    invariant tile.keeps(rows, old rows, 2 * fold.sheet.width, tiles.start, tiles.end)
+
     if rest.is_empty() { continue }
     end = Edge.nearest(strip.flap.y, sheet.height, strip.flap_x_inside.within(rest))
     for corner in rest.around(beside_flap(edit rows, end, cast, sheet.width, under)) {
+      invariant tile.keeps(rows, old rows, 2 * fold.sheet.width, tiles.start, tiles.end)
+
       if not corner.is_empty() { around_flap(edit rows, corner, strip, cast, sheet, under) }
     }
   }
@@ -70,12 +75,14 @@ simd fn around_flap(
   proved require strip.flap_shadow.holds(tiles), not tiles.is_empty()
   proved require tile.are_in(tiles, 2 * sheet.width), under.is_under(rows, sheet.width)
 
+  claim tile.keeps(rows, old rows, 2 * sheet.width, tiles.start, tiles.end)
   claim never panics
 
   simd.enable_gathers()
   width = sheet.width
   var x = Stepper.new(strip.flap.x, tiles.start), y = Stepper.new(strip.flap.y, tiles.start)
   for column in tiles.start..tiles.end by tile.side {
+    invariant tile.keeps(rows, old rows, 2 * sheet.width, tiles.start, tiles.end)
     invariant column % tile.side == 0
     invariant x.is_at(strip.flap.x, column) and y.is_at(strip.flap.y, column)
 
@@ -107,12 +114,27 @@ pub fn past_roll(edit rows: [u32], strip: Strip, fold: Fold, next: [u32]) {
   proved require strip.suits(fold)
   proved require rows.size == 2 * next.size, next.size <= tile.side * fold.sheet.width
 
+  claim tile.keeps(
+    rows,
+    old rows,
+    2 * fold.sheet.width,
+    strip.roll_shadow.start,
+    strip.roll_shadow.end,
+  )
   claim never panics
 
   (sheet, cast, tiles) = (fold.sheet, shadow.of_roll(fold), strip.roll_shadow)
   rim = Edge { along: strip.past_rim(fold), at: 0, tiles: strip.rim_inside.within(tiles) }
   beside = straight.paint(edit rows, rim, cast, fade.of_roll, next, sheet.left_edge(), sheet.width)
   for end in tiles.around(beside) {
+    invariant tile.keeps(
+      rows,
+      old rows,
+      2 * fold.sheet.width,
+      strip.roll_shadow.start,
+      strip.roll_shadow.end,
+    )
+
     if not end.is_empty() { around_roll(edit rows, end, strip, fold, cast, next) }
   }
 }
@@ -130,6 +152,7 @@ simd fn around_roll(
   proved require strip.suits(fold)
   proved require rows.size == 2 * next.size, next.size <= tile.side * fold.sheet.width
 
+  claim tile.keeps(rows, old rows, 2 * fold.sheet.width, tiles.start, tiles.end)
   claim never panics
 
   simd.enable_gathers()
@@ -138,6 +161,7 @@ simd fn around_roll(
   beyond = strip.past_rim(fold)
   var past_rim = Stepper.new(beyond, tiles.start)
   for column in tiles.start..tiles.end by tile.side {
+    invariant tile.keeps(rows, old rows, 2 * fold.sheet.width, tiles.start, tiles.end)
     invariant column % tile.side == 0
     invariant x.is_at(strip.rim.x, column) and y.is_at(strip.rim.y, column)
     invariant past_rim.is_at(beyond, column)

@@ -51,6 +51,7 @@ pub fn paint(
   proved require 0 <= left_edge <= width, rows.size == 2 * page.size
 
   claim tile.are_whole(result)
+  claim tile.keeps(rows, old rows, 2 * width, edge.tiles.start, edge.tiles.end)
   claim never panics
 
   tiles = edge.tiles.within(tile.inside(Span { start: left_edge, end: left_edge + width }))
@@ -93,6 +94,7 @@ simd fn paint_tiles(
   proved require edge.can_step(), not edge.tiles.is_empty(), tile.are_whole(edge.tiles)
   proved require 0 <= per_unit <= 1 << 34, fits_table(edge, table, per_unit)
 
+  claim tile.keeps(rows, old rows, 2 * width, edge.tiles.start, edge.tiles.end)
   claim never panics
 
   tiles = edge.tiles
@@ -110,6 +112,7 @@ simd fn paint_tiles(
 
   var column = tiles.start
   while column + side <= tiles.end {
+    invariant tile.keeps(rows, old rows, 2 * width, edge.tiles.start, edge.tiles.end)
     invariant places.is_at(edge.along, column) and column >= tiles.start and column % side == 0
     invariant cell == (edge.along.least(column) - edge.at) * per_unit + margin * one_cell
 

@@ -49,6 +49,10 @@ pub spec fn Strip.suits(self, fold: Fold) -> Bool {
     and tile.are_in(@roll_shadow, width)
 }
 
+pub spec fn Strip.paints(self, x: Int) -> Bool {
+  @flap_shadow.has(x) or @curled.has(x) or @roll_shadow.has(x)
+}
+
 // A strip's first row, in its band.
 pub type First = Int where 0 <= it <= lanes - side
 
@@ -171,7 +175,7 @@ proof fn stays_between(start: Int, step: Int, from: Int, to: Int, limit: Int) {
   }
 }
 
-proof fn in_any_holds(outer: Spans, inner: Spans, first: First) {
+pub proof fn in_any_holds(outer: Spans, inner: Spans, first: First) {
   require every k in 0..lanes { outer.row(k).holds(inner.row(k)) }
 
   claim tile.over(in_any(outer, first)).holds(tile.over(in_any(inner, first)))

@@ -50,9 +50,25 @@ pub inline fn load(rows: [u32], width: Width, column: Start) -> Pixels {
   words(k => part[k])
 }
 
+// Whether rows are as they were, outside the columns from `start` up to `end`.
+pub spec fn keeps(now: [u32], was: [u32], width: Width, start: Int, end: Int) -> Bool {
+  now.size == was.size and every i in 0..now.size { start <= i % width < end or now[i] == was[i] }
+}
+
+// An index that's in a row is that far along it.
+pub proof fn indexes_of_row(row: Int, width: Width) {
+  require row >= 0
+
+  claim every i in row * width..row * width + width {
+    i / width == row and i % width == i - row * width
+  }
+}
+
 // Writes as much of a tile as is inside the rows.
 pub inline fn store(edit rows: [u32], width: Width, column: Start, pixels: Pixels) {
   proved require rows.size <= side * width, 0 <= column < width
+
+  claim keeps(rows, old rows, width, column, column + side)
 
   if is_whole(rows, width, column) {
     store_whole(edit rows, width, column, pixels)
@@ -72,6 +88,8 @@ pub inline fn store_between(
   high: Int,
 ) {
   proved require rows.size <= side * width, 0 <= column < width
+
+  claim keeps(rows, old rows, width, column, column + side)
 
   (from, to) = (i32(low), i32(high))
   if all(k => (from <= depth.values[k]) & (depth.values[k] < to)) {
@@ -105,8 +123,17 @@ pub inline fn load_whole(rows: [u32], width: Width, column: Start) -> Pixels {
 pub inline fn store_whole(edit rows: [u32], width: Width, column: Start, pixels: Pixels) {
   require is_whole(rows, width, column)
 
+  claim keeps(rows, old rows, width, column, column + side)
+
   for row in 0..side {
-    for k in 0..side { rows[row * width + column + k] = pixels[row * side + k] }
+    invariant keeps(rows, old rows, width, column, column + side)
+
+    proof indexes_of_row(row, width)
+    for k in 0..side {
+      invariant keeps(rows, old rows, width, column, column + side)
+
+      rows[row * width + column + k] = pixels[row * side + k]
+    }
   }
 }
 
@@ -134,8 +161,13 @@ fn load_part(rows: [u32], width: Width, column: Start) -> Pixels {
 fn store_part(edit rows: [u32], width: Width, column: Start, pixels: Pixels) {
   require rows.size <= side * width, 0 <= column < width
 
+  claim keeps(rows, old rows, width, column, column + side)
+
   end = min(column + side, width)
   for row in 0..rows.size / width {
+    invariant keeps(rows, old rows, width, column, column + side)
+
+    proof indexes_of_row(row, width)
     rows.chunk(row, width)[column..end].copy_from(pixels.chunk(row, side)[..end - column])
   }
 }

@@ -1,18 +1,19 @@
 // Drags pages that are too large for the tests' plain renderer, and checks a hash of every frame
-// and area. The hashes came from the renderer as it was before it was tuned.
+// and area. The hashes came from the renderer as it was before it was tuned, with each of its areas
+// grown to whole tiles.
 
 import pagecurl { Book, Corner, Options, Picture, Point }
 import random
 
 const cases: List<(Int, Int, F64, u32)> = [
-  (960, 1080, 0.1, 3_743_185_369),
-  (1920, 2160, 0.1, 571_467_967),
-  (1001, 703, 0.25, 3_871_438_272),
-  (777, 501, 0.0, 2_187_099_758),
-  (16_384, 41, 0.25, 4_081_427_670),
-  (41, 16_384, 0.25, 3_897_858_943),
-  (16_384, 1, 0.01, 1_396_844_821),
-  (1, 16_384, 0.1, 916_555_728),
+  (960, 1080, 0.1, 3_290_685_506),
+  (1920, 2160, 0.1, 520_613_147),
+  (1001, 703, 0.25, 3_601_191_185),
+  (777, 501, 0.0, 1_076_508_622),
+  (16_384, 41, 0.25, 3_516_984_618),
+  (41, 16_384, 0.25, 267_124_161),
+  (16_384, 1, 0.01, 3_983_030_259),
+  (1, 16_384, 0.1, 976_969_265),
 ]
 
 fn main() -> u8 {
