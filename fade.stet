@@ -4,7 +4,7 @@
 // It's cut into cells of equal distance, so that the cells under one tile are close together.
 // They're small enough that the shade changes once at most in each.
 
-import ./color { Light, light, weight }
+import ./color { Light, Lights, light, weight }
 import ./curves { table_index, table_steps }
 import ./shadow
 
@@ -27,14 +27,14 @@ pub data Fade {
   // The step of the falloff table at which each cell's shade changes.
   changes: [F32; size],
   // The light that's left before that step, and in the high half the light from there on.
-  lights: [u32; size],
+  lights: [Lights; size],
 }
 
 pub const of_flap: Fade = fade(shadow.flap_strength, 400)
 pub const of_roll: Fade = fade(shadow.roll_strength, 600)
 
 fn fade(strength: F32, cells: Int) -> Fade {
-  var changes = [F32(0); size], lights = [u32(0); size]
+  var changes = [F32(0); size], lights: [Lights; size] = [0; size]
   for i in 0..size {
     first = step_at((F64(i - margin) - overlap) / F64(cells))
     last = step_at((F64(i - margin + 1) + overlap) / F64(cells))

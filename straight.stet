@@ -1,10 +1,10 @@
 // Paints the shadow beside a straight edge, which is most of any large shadow. It gives just what
 // the falloff table would, in half the time.
 
-import ./color { dim }
+import ./color { are_lights, dim }
 import ./fade { Fade, margin, window }
 import ./fold { one }
-import ./lanes { floats, pick_32, words }
+import ./lanes { floats, lanes, pick_32, words }
 import ./picture { Side }
 import ./ramp { Span }
 import ./shadow { Shadow }
@@ -127,6 +127,8 @@ simd fn paint_tiles(
     cells = words(k => (offsets[k] +% u32((cell >> 24) & 0xffff)) >> 16)
     change = floats(k => changes[Int(cells[k] & 31)])
     both = pick_32(lights, cells)
+    prove every k in 0..window { are_lights(lights[k]) }
+    prove every k in 0..lanes { are_lights(both[k]) }
 
     // This has to round just as it would on the way to the falloff table.
     distance = floats(k => F32(places.values[k]) - at)
