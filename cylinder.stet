@@ -5,8 +5,8 @@
 
 import ./curves { table_index, table_steps }
 import ./fold { Fold, Radius, one }
-import ./lanes { Words, lanes, pick_128, words }
-import ./ramp { Span }
+import ./lanes { Lane, Words, lanes, less, pick_128, words }
+import ./ramp { Column, Span }
 import ./tile { Ramps, Stepper }
 
 const last_row = table_steps / lanes
@@ -31,7 +31,7 @@ pub inline fn look_up(edit entries: [Words], depth: Ramps, tiles: Span, fold: Fo
 
   claim never panics
 
-  scale = F32(table_steps) / (F32(fold.radius) / F32(one)) / F32(one)
+  scale = steps_per_unit(fold.radius)
   var depths = Stepper.new(depth, tiles.start)
 
   // No lane's step is before `first`, or as many as `spread` after it. A window starts up to a row
@@ -48,7 +48,13 @@ pub inline fn look_up(edit entries: [Words], depth: Ramps, tiles: Span, fold: Fo
 
     steps = words(k => u32(table_index(F32(depths.values[k]) * scale)))
     row = (first >> 36).clamp(0, last_row)
-    near = words(k => steps[k] -% u32(row * lanes))
+
+    // Every lane is in the window that's loaded for it.
+    prove every k in 0..lanes { 0 <= Int(steps[k]) - row * lanes < spread + lanes } by {
+      step_is_in_window(depth, tiles.start + t * tile.side, k, depths.values[k], fold.radius)
+    }
+
+    near = words(k => less(steps[k], u32(row * lanes)))
     entries[t] = if spread <= 128 - lanes {
       window(row, near)
     } else if spread <= 256 - lanes {
@@ -63,6 +69,10 @@ pub inline fn look_up(edit entries: [Words], depth: Ramps, tiles: Span, fold: Fo
     proof estimate_fits(depth.least(tiles.start + t * tile.side), fold.radius)
     first += stride
   }
+}
+
+inline fn steps_per_unit(radius: Radius) -> F32 {
+  F32(table_steps) / (F32(radius) / F32(one)) / F32(one)
 }
 
 inline fn window(first_row: Int, indexes: Words) -> Words {
@@ -82,4 +92,49 @@ proof fn estimate_fits(depth: Int, radius: Radius) {
   claim (depth * per_unit).abs() <= 1 << 57
 
   prove 0 <= per_unit <= 1 << 34 and radius * per_unit <= table_steps * one_step
+}
+
+proof fn step_is_in_window(depth: Ramps, column: Column, k: Lane, value: i32, radius: Radius) {
+  require Int(value) == depth.lane(column, k)
+
+  spec per_unit = table_steps * one_step / radius
+  spec spread = (depth.greatest(0) - depth.least(0)) * per_unit / one_step + 4
+  spec row = max(0, min((depth.least(column) * per_unit - one_step) >> 36, last_row))
+
+  claim 0 <= table_index(F32(value) * steps_per_unit(radius)) - row * lanes < spread + lanes
+
+  tile.lane_is_between(depth, column, k)
+  estimate_is_close(value, radius)
+  prove depth.least(column) * per_unit <= Int(value) * per_unit <= depth.greatest(column) * per_unit
+  prove (depth.greatest(0) - depth.least(0)) * per_unit
+    == depth.greatest(column) * per_unit - depth.least(column) * per_unit
+}
+
+// The estimate in fixed point is within a step of what the floats give, inside the table.
+proof fn estimate_is_close(depth: i32, radius: Radius) {
+  spec step = table_index(F32(depth) * steps_per_unit(radius))
+  spec per_unit = table_steps * one_step / radius
+
+  claim step == table_steps or Int(depth) * per_unit < (step + 1) * one_step
+  claim step == 0 or Int(depth) * per_unit > (step - 1) * one_step
+
+  step_is_close(depth, radius)
+  lost = table_steps * one_step - per_unit * radius
+  prove 0 <= lost < radius and per_unit > 0
+  if depth >= radius {
+    prove Int(depth) * per_unit >= radius * per_unit
+    prove step == table_steps
+  } else if depth >= 0 {
+    prove 0 <= Int(depth) * lost <= (1 << 28) * radius
+    prove Int(depth) * per_unit * radius == Int(depth) * table_steps * one_step - Int(depth) * lost
+    prove step == table_steps or Int(depth) * per_unit * radius < (step + 1) * one_step * radius
+    prove step == 0 or Int(depth) * per_unit * radius > (step - 1) * one_step * radius
+  }
+}
+
+proof fn step_is_close(depth: i32, radius: Radius) {
+  spec step = table_index(F32(depth) * steps_per_unit(radius))
+
+  claim step == table_steps or 4 * table_steps * Int(depth) <= (4 * step + 3) * radius
+  claim step == 0 or 4 * table_steps * Int(depth) >= (4 * step - 3) * radius
 }

@@ -23,6 +23,19 @@ pub inline fn floats(of: fn(Lane) -> F32) -> Floats {
 
 pub inline fn all(holds: fn(Lane) -> Bool) -> Bool { masks.bitmask_x16(holds) == 0xffff }
 
+// A sum and a difference that each caller has to prove in range, so that they cost no guard.
+pub inline fn plus(a: u32, b: u32) -> u32 {
+  proved require Int(a) + Int(b) <= u32.max_value()
+
+  a +% b
+}
+
+pub inline fn less(a: u32, b: u32) -> u32 {
+  proved require a >= b
+
+  a -% b
+}
+
 // The least of a tile's four corners, in every lane.
 pub inline fn least_corner(tile: Words) -> Words {
   opposite = words(k => tile[lanes - 1 - k])

@@ -4,7 +4,7 @@
 import ./color { are_lights, dim }
 import ./fade { Fade, margin, window }
 import ./fold { one }
-import ./lanes { floats, lanes, pick_32, words }
+import ./lanes { floats, lanes, pick_32, plus, words }
 import ./picture { Side }
 import ./ramp { Span }
 import ./shadow { Shadow }
@@ -124,7 +124,7 @@ simd fn paint_tiles(
     for k in 0..window { changes[k] = near_changes[k] }
     for k in 0..window { lights[k] = near_lights[k] }
 
-    cells = words(k => (offsets[k] +% u32((cell >> 24) & 0xffff)) >> 16)
+    cells = words(k => plus(offsets[k], u32((cell >> 24) & 0xffff)) >> 16)
     change = floats(k => changes[Int(cells[k] & 31)])
     both = pick_32(lights, cells)
     prove every k in 0..window { are_lights(lights[k]) }

@@ -208,6 +208,21 @@ pub inline fn Ramps.greatest(self, column: Column) -> Int {
   max(@starts[0], @starts[side - 1]) + @step * column + max(0, @step * (side - 1))
 }
 
+pub proof fn lane_is_between(ramps: Ramps, column: Column, k: Lane) {
+  claim ramps.least(column) <= ramps.lane(column, k) <= ramps.greatest(column)
+  claim ramps.greatest(column) - ramps.least(column) == ramps.greatest(0) - ramps.least(0)
+
+  prove min(0, ramps.step * 3) <= ramps.step * (k % side) <= max(0, ramps.step * 3) by {
+    cases k % side
+  }
+
+  prove min(ramps.starts[0], ramps.starts[3])
+      <= ramps.starts[k / side]
+      <= max(ramps.starts[0], ramps.starts[3]) by {
+    cases k / side
+  }
+}
+
 // Both of those, over all of `tiles`.
 pub inline fn Ramps.range(self, tiles: Span) -> (Int, Int) {
   proved require tiles.start >= 0
