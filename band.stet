@@ -73,6 +73,8 @@ pub inline fn Band.of(fold: Fold, top: Int) -> Band {
   }
 
   claim result.is_in(2 * fold.sheet.width)
+  claim result.flap.x.is_on_side(fold.sheet.width, result.flap_x_inside)
+  claim result.flap.y.is_on_side(fold.sheet.height, result.flap_y_inside)
   claim result.is_of(fold, top)
   claim never panics
 
@@ -111,6 +113,8 @@ pub spec fn Band.is_of(self, fold: Fold, top: Int) -> Bool {
   opaque
 
   @is_in(2 * fold.sheet.width)
+    and @flap.x.is_on_side(fold.sheet.width, @flap_x_inside)
+    and @flap.y.is_on_side(fold.sheet.height, @flap_y_inside)
     and (every k in 0..lanes { @row(k).follows(fold, min(top + k, fold.sheet.height - 1)) })
     and (every k in 0..lanes {
       every x: Int { @row(k).sorts_by_depth(fold, x) }

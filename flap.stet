@@ -3,14 +3,14 @@
 import cpu/simd
 import ./color { mix }
 import ./fold { one }
-import ./lanes { words }
+import ./lanes { Lane, lanes, words }
 import ./paper { Places }
 import ./patch
-import ./picture { Picture }
-import ./ramp { Span }
+import ./picture { Picture, Side }
+import ./ramp { Column, Span }
 import ./sheet { Sheet }
 import ./strip { Tracks }
-import ./tile { Stepper }
+import ./tile { Ramps, Stepper }
 
 // A fixed-point place, less this, rounds down to the nearest 256th from the first pixel's center.
 const to_position = one / 2 - one / 512
@@ -23,7 +23,7 @@ const lead = 48
 
 // Paints tiles that the flap covers completely.
 pub simd fn paint(edit rows: [u32], tiles: Span, track: Tracks, sheet: Sheet, back: Picture) {
-  proved require track.can_step(tiles)
+  proved require track.can_step(tiles), track.lie_flat(sheet, tiles), sheet.fits(back)
   proved require tile.are_in(tiles, 2 * back.width), rows.size <= tile.side * 2 * back.width
 
   claim tile.keeps(rows, old rows, 2 * back.width, tiles.start, tiles.end)
@@ -50,6 +50,14 @@ pub simd fn paint(edit rows: [u32], tiles: Span, track: Tracks, sheet: Sheet, ba
     start = (top >> 16) * width + (left >> 16)
     if 0 <= start <= pixels.size - patch_size {
       for row in 0..patch.side { pixels.prefetch(start + ahead + row * width) }
+      prove every k in 0..lanes { is_in_patch(left, F32(width * one) - F32(x.values[k])) } by {
+        lane_is_in_patch(track.x, width, tiles, column, k, x.values[k])
+      }
+
+      prove every k in 0..lanes { is_in_patch(top, F32(y.values[k])) } by {
+        lane_is_in_patch(track.y, sheet.height, tiles, column, k, y.values[k])
+      }
+
       across = words(k => within(left, F32(width * one) - F32(x.values[k])))
       down = words(k => within(top, F32(y.values[k])))
       painted = patch.from_square(pixels[start..start + patch_size], width, across, down)
@@ -68,7 +76,47 @@ pub simd fn paint(edit rows: [u32], tiles: Span, track: Tracks, sheet: Sheet, ba
 
 // The position of a fixed-point place, in a patch that starts at the pixel that holds `start`.
 inline fn within(start: Int, place: F32) -> u32 {
+  proved require is_in_patch(start, place)
+
+  // A patch may start before the page, so its origin may wrap, but the difference is exact.
+  claim Int(result) == (place.to_int_clamped(0, 1 << 30) - (start >> 16) * one - to_position) / 256
+  claim result <= (patch.side - 1) * 256
+
+  prove start & -one == (start >> 16) * one
   (u32(place.to_int_clamped(0, 1 << 30)) -% u32.wrap((start & -one) + to_position)) >> 8
+}
+
+spec fn is_in_patch(start: Int, place: F32) -> Bool {
+  0 <= place.to_int_clamped(0, 1 << 30) - start - to_position <= 5 * one + 2 * slack
+}
+
+proof fn lane_is_in_patch(
+  along: Ramps,
+  length: Side,
+  tiles: Span,
+  column: Column,
+  k: Lane,
+  value: i32,
+) {
+  require along.lie_flat(length, tiles), tiles.start <= column <= tiles.end - tile.side
+  require Int(value) == along.lane(column, k)
+
+  claim is_in_patch(along.least(column) - to_position - slack, F32(value))
+  claim is_in_patch(
+    length * one - along.greatest(column) - to_position - slack,
+    F32(length * one) - F32(value),
+  )
+
+  tile.lane_is_between(along, column, k)
+  prove along.is_on_side(length, k / tile.side, column + k % tile.side)
+  rounds_within_slack(value, length * one)
+}
+
+proof fn rounds_within_slack(value: i32, end: Int) {
+  require 0 <= value <= end <= 1 << 30
+
+  claim (F32(value).to_int_clamped(0, 1 << 30) - value).abs() <= slack
+  claim ((F32(end) - F32(value)).to_int_clamped(0, 1 << 30) - (end - value)).abs() <= slack
 }
 
 // Blends the flap's edge into what's already there.

@@ -32,6 +32,7 @@ pub type Fold {
   claim every y in 0..=@sheet.height { @normal_y * y <= @offset }
   claim if @sheet.corner.is_right { @normal_x >= 0 } else { @normal_x <= 0 }
   claim @normal_x != 0 or @normal_y != 0
+  claim @normal_x * @normal_x + @normal_y * @normal_y <= (one + 64) * (one + 64)
   // The page peels from the corner that's held, so no point of it is deeper than that corner.
   claim every x in @sheet.left_edge()..=@sheet.left_edge() + @sheet.width {
     every y in 0..=@sheet.height { @depth(x, y) <= @corner_depth() }
@@ -68,9 +69,8 @@ pub fn Fold.find(sheet: Sheet, held: Point, roundness: Roundness) -> Fold? {
   outward = fixed((home.x - held.x).abs() / pulled).to_int_clamped(0, one)
   normal_x = if sheet.corner.is_right { outward } else { -outward }
   edgeward = fixed((home.y - held.y).abs() / pulled).to_int_clamped(0, one)
+  proof is_a_unit(home.x - held.x, home.y - held.y)
   normal_y = if sheet.corner.is_bottom { edgeward } else { -edgeward }
-  prove (home.x - held.x).abs() <= 32_768.0 and (home.y - held.y).abs() <= 32_768.0
-  prove (home.x - held.x).abs() / pulled >= 0.5 or (home.y - held.y).abs() / pulled >= 0.5
 
   // The roll grows as the page lifts and shrinks as it lands, so that neither end of a turn jumps.
   // Dividing by more than pi leaves enough paper to get the corner over the top.
@@ -89,3 +89,50 @@ pub fn Fold.find(sheet: Sheet, held: Point, roundness: Roundness) -> Fold? {
 }
 
 fn fixed(number: F64) -> F64 { (number * F64(one)).round() }
+
+proof fn is_a_unit(x: F64, y: F64) {
+  spec length = (x * x + y * y).sqrt()
+
+  require x.abs() <= 32_768.0, y.abs() <= 32_768.0, length >= 1.0 / 16.0
+
+  spec across = fixed(x.abs() / length).to_int_clamped(0, one)
+  spec down = fixed(y.abs() / length).to_int_clamped(0, one)
+
+  claim across * across + down * down <= (one + 64) * (one + 64)
+  claim across > 0 or down > 0
+
+  (u, v) = (x.abs() / length, y.abs() / length)
+  prove u * u + v * v <= 1.000001
+  prove 0.0 <= u <= 1.01 and 0.0 <= v <= 1.01
+  prove u * u + v * v >= 0.9
+  rounds_to_a_unit(u, v)
+}
+
+proof fn rounds_to_a_unit(u: F64, v: F64) {
+  require 0.0 <= u <= 1.01, 0.0 <= v <= 1.01, 0.9 <= u * u + v * v <= 1.000001
+
+  spec across = fixed(u).to_int_clamped(0, one)
+  spec down = fixed(v).to_int_clamped(0, one)
+
+  claim across * across + down * down <= (one + 64) * (one + 64)
+  claim across > 0 or down > 0
+
+  prove u >= 0.5 or v >= 0.5
+  prove F64(across) <= u * F64(one) + 1.0 and F64(down) <= v * F64(one) + 1.0
+  prove F64(across) * F64(across) <= u * u * F64(one * one) + 200_000.0
+  prove F64(down) * F64(down) <= v * v * F64(one * one) + 200_000.0
+  prove F64(across) * F64(across) + F64(down) * F64(down) <= 4.296e9
+  squares_as_floats(across, down)
+}
+
+proof fn squares_as_floats(a: Direction, b: Direction) {
+  require F64(a) * F64(a) + F64(b) * F64(b) <= 4.296e9
+
+  claim a * a + b * b <= (one + 64) * (one + 64)
+
+  prove 0 <= a * a <= one * one and 0 <= b * b <= one * one
+  prove F64(a * a) <= F64(a) * F64(a) + 1.0
+  prove F64(b * b) <= F64(b) * F64(b) + 1.0
+  prove F64(a * a + b * b) <= F64(a * a) + F64(b * b) + 1.0
+  prove F64(a * a + b * b) <= 4.297e9
+}

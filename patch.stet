@@ -6,7 +6,7 @@
 // Positions here are in 256ths of a pixel, from the center of the first.
 
 import ./color { Pixels, blend }
-import ./lanes { Words, all, lanes, least_corner, pick_32, pick_64, words }
+import ./lanes { Words, all, lanes, least_corner, pick_32, pick_64, plus, words }
 import ./paper { Places }
 import ./picture { Picture, Side, max_side }
 
@@ -93,6 +93,9 @@ inline fn first_pixel(positions: Words, last_start: Int) -> Words {
 // the neighbor that's picked is the wrong pixel, but it gets no share.
 pub inline fn from_square(patch: [u32], stride: Side, across: Words, down: Words) -> Pixels {
   require patch.size == (side - 1) * stride + side
+  proved require every k in 0..lanes {
+    across[k] <= (side - 1) * 256 and down[k] <= (side - 1) * 256
+  }
 
   var even = [u32(0); 4 * side], odd = [u32(0); 4 * side]
   for pair in 0..4 {
@@ -100,11 +103,11 @@ pub inline fn from_square(patch: [u32], stride: Side, across: Words, down: Words
     for k in 0..side { odd[pair * side + k] = patch[(2 * pair + 1) * stride + k] }
   }
 
-  at_even = words(k => ((across[k] >> 8) & 7) | (((down[k] +% 256) >> 6) & ~7))
+  at_even = words(k => ((across[k] >> 8) & 7) | ((plus(down[k], 256) >> 6) & ~7))
   at_odd = words(k => ((across[k] >> 8) & 7) | ((down[k] >> 6) & ~7))
   blend(
-    [pick_32(even, at_even), pick_32(even, words(k => at_even[k] +% 1))],
-    [pick_32(odd, at_odd), pick_32(odd, words(k => at_odd[k] +% 1))],
+    [pick_32(even, at_even), pick_32(even, words(k => plus(at_even[k], 1)))],
+    [pick_32(odd, at_odd), pick_32(odd, words(k => plus(at_odd[k], 1)))],
     across,
     down,
   )
@@ -113,6 +116,9 @@ pub inline fn from_square(patch: [u32], stride: Side, across: Words, down: Words
 // The same for positions of up to 15 pixels across.
 inline fn from_wide(patch: [u32], stride: Side, across: Words, down: Words) -> Pixels {
   require patch.size == (side - 1) * stride + 2 * side
+  proved require every k in 0..lanes {
+    across[k] <= (2 * side - 1) * 256 and down[k] <= (side - 1) * 256
+  }
 
   var even = [[u32(0); lanes]; 4], odd = [[u32(0); lanes]; 4]
   for pair in 0..4 {
@@ -120,11 +126,11 @@ inline fn from_wide(patch: [u32], stride: Side, across: Words, down: Words) -> P
     for k in 0..lanes { odd[pair][k] = patch[(2 * pair + 1) * stride + k] }
   }
 
-  at_even = words(k => ((across[k] >> 8) & 15) | (((down[k] +% 256) >> 5) & ~15))
+  at_even = words(k => ((across[k] >> 8) & 15) | ((plus(down[k], 256) >> 5) & ~15))
   at_odd = words(k => ((across[k] >> 8) & 15) | ((down[k] >> 5) & ~15))
   blend(
-    [pick_64(even, at_even), pick_64(even, words(k => at_even[k] +% 1))],
-    [pick_64(odd, at_odd), pick_64(odd, words(k => at_odd[k] +% 1))],
+    [pick_64(even, at_even), pick_64(even, words(k => plus(at_even[k], 1)))],
+    [pick_64(odd, at_odd), pick_64(odd, words(k => plus(at_odd[k], 1)))],
     across,
     down,
   )

@@ -1,14 +1,19 @@
 // Joins the spans of four rows into spans of tiles.
 
-import ./band { Band, Slopes, Spans, max_stray }
+import ./band { Band, Slopes, Spans, flap_is_compact, max_stray }
 import ./fold { Fold, one }
 import ./lanes { lanes }
 import ./ramp { Length, Span }
+import ./sheet { Sheet }
 import ./tile { Ramps, side }
 
 pub data Tracks { x: Ramps, y: Ramps }
 
 pub spec fn Tracks.can_step(self, tiles: Span) -> Bool { @x.can_step(tiles) and @y.can_step(tiles) }
+
+pub spec fn Tracks.lie_flat(self, sheet: Sheet, tiles: Span) -> Bool {
+  @x.lie_flat(sheet.width, tiles) and @y.lie_flat(sheet.height, tiles)
+}
 
 pub type Strip {
   pub readonly depth: Ramps,
@@ -38,10 +43,12 @@ pub type Strip {
     and tile.are_whole(@flap_y_inside)
     and tile.are_whole(@rim_inside)
 
-// Whether all that it paints is in the fold's frame, and its curled tiles are near the cylinder.
+// Whether all that it paints is in the fold's frame, its curled tiles are near the cylinder, and
+// its hidden ones are under the flap.
 pub spec fn Strip.suits(self, fold: Fold) -> Bool {
   width = 2 * fold.sheet.width
   @depth.stay_within(fold.radius / one + 22, @curled)
+    and @flap.lie_flat(fold.sheet, @hidden)
     and tile.are_in(@flap_shadow, width)
     and tile.are_in(@reversed, width)
     and tile.are_in(@hidden, width)
@@ -64,7 +71,11 @@ pub inline fn Strip.of(band: Band, first: First) -> Strip {
   claim result.reversed == tile.over(in_any(band.reversed, first))
   claim result.curled == tile.over(in_any(band.curled, first))
   claim result.roll_shadow == tile.over(in_any(band.roll_shadow, first))
-  claim result.depth.starts[0] == band.depth.starts[first] and result.depth.step == band.depth.step
+  claim are_rows_of(result.depth, band.depth, first)
+  claim are_rows_of(result.flap.x, band.flap.x, first)
+    and are_rows_of(result.flap.y, band.flap.y, first)
+  claim in_all(band.flap_x_inside, first).holds(result.hidden)
+  claim in_all(band.flap_y_inside, first).holds(result.hidden)
   claim tile.are_whole(result.hidden)
   claim result.reversed.start <= result.hidden.start and result.hidden.end <= result.reversed.end
 
@@ -115,15 +126,22 @@ pub inline fn in_any(spans: Spans, first: First) -> Span {
 }
 
 inline fn in_all(spans: Spans, first: First) -> Span {
+  claim every k in first..first + side { spans.row(k).holds(result) }
+
   var span = spans.row(first)
-  for i in 1..side { span = span.within(spans.row(first + i)) }
+  for i in 1..side {
+    invariant every k in first..first + i { spans.row(k).holds(span) }
+
+    span = span.within(spans.row(first + i))
+  }
+
   span
 }
 
 inline fn ramps(slopes: Slopes, first: First) -> Ramps {
   proved require slopes.is_gradual(first)
 
-  claim result.starts[0] == slopes.starts[first] and result.step == slopes.step
+  claim are_rows_of(result, slopes, first)
 
   var starts: [Length; side] = [0; side]
   for i in 0..side { starts[i] = slopes.starts[first + i] }
@@ -196,6 +214,14 @@ pub proof fn suits_its_fold(band: Band, fold: Fold, top: Int, first: First) {
 
   width = 2 * fold.sheet.width
   prove band.is_in(width)
+  strip = Strip.of(band, first)
+  flap_is_compact(band, fold, top, first)
+  rows_lie_flat(
+    strip.flap.x, band.flap.x, band.flap_x_inside, first, fold.sheet.width, strip.hidden,
+  )
+  rows_lie_flat(
+    strip.flap.y, band.flap.y, band.flap_y_inside, first, fold.sheet.height, strip.hidden,
+  )
   stays_in(band.flap_shadow, first, width)
   stays_in(band.reversed, first, width)
   stays_in(band.curled, first, width)
@@ -211,4 +237,29 @@ pub proof fn suits_its_fold(band: Band, fold: Fold, top: Int, first: First) {
   }
 
   tiles_stay_near(band.depth, band.curled, first, fold.radius / one + 2)
+}
+
+spec fn are_rows_of(rows: Ramps, slopes: Slopes, first: First) -> Bool {
+  rows.step == slopes.step and every i in 0..side { rows.starts[i] == slopes.starts[first + i] }
+}
+
+proof fn rows_lie_flat(
+  rows: Ramps,
+  slopes: Slopes,
+  inside: Spans,
+  first: First,
+  length: Int,
+  tiles: Span,
+) {
+  require are_rows_of(rows, slopes, first), in_all(inside, first).holds(tiles)
+  require slopes.is_compact(first), slopes.is_on_side(length, inside)
+
+  claim rows.lie_flat(length, tiles)
+
+  prove every i in 0..side {
+    every x in tiles.start..tiles.end { rows.is_on_side(length, i, x) }
+  } by {
+    prove inside.row(first + i).holds(in_all(inside, first))
+    prove inside.row(first + i).has(x)
+  }
 }

@@ -196,6 +196,17 @@ pub spec fn Ramps.stay_within(self, pixels: Int, tiles: Span) -> Bool {
   every column in tiles.start..tiles.end { @is_within(pixels, column) }
 }
 
+// Whether all of `tiles` are on a side of that length, and each spreads over five pixels at most.
+pub spec fn Ramps.lie_flat(self, length: Int, tiles: Span) -> Bool {
+  @greatest(0) - @least(0) <= 5 * one and every row in 0..side {
+    every x in tiles.start..tiles.end { @is_on_side(length, row, x) }
+  }
+}
+
+pub spec fn Ramps.is_on_side(self, length: Int, row: Int, x: Int) -> Bool {
+  0 <= row < side and 0 <= @starts[row] + @step * x <= length * one
+}
+
 // Whether a `Stepper` can go over all of `tiles`.
 pub spec fn Ramps.can_step(self, tiles: Span) -> Bool { @stay_within(max_pixels, tiles) }
 

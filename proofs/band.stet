@@ -221,3 +221,68 @@ proof fn next_product(normal: Direction, from: Length, to: Length, moved: Int) {
 
   claim 0 <= row.times(normal, to) - row.times(normal, from) - ((normal * moved) >> 16) <= 1
 }
+
+pub spec fn Slopes.is_on_side(self, length: Int, spans: Spans) -> Bool {
+  every k in 0..lanes {
+    every x: Int {
+      if spans.row(k).has(x) { 0 <= @starts[k] + @step * x <= length * one }
+    }
+  }
+}
+
+// Whether the values on any one tile of a strip are within five pixels of each other.
+pub spec fn Slopes.is_compact(self, first: Int) -> Bool {
+  0 <= first < lanes - 3
+    and (@starts[first + 3] - @starts[first]).abs() + 3 * @step.abs() <= 5 * one
+}
+
+// The flap is a reflection of the page, so it's turned but not squeezed.
+pub proof fn flap_is_compact(found: Band, fold: Fold, top: Int, first: Int) {
+  require found.is_of(fold, top), 0 <= first < lanes - 3
+
+  claim found.flap.x.is_compact(first) and found.flap.y.is_compact(first)
+
+  across = (fold.normal_x * (-2 * fold.normal_y)) >> 16
+  down = one + ((fold.normal_y * (-2 * fold.normal_y)) >> 16)
+  prove every k in first..first + 3 {
+    moves_by(found.flap.x.starts[k], found.flap.x.starts[k + 1], across)
+      and moves_by(found.flap.y.starts[k], found.flap.y.starts[k + 1], down)
+  } by {
+    prove found.row(k).follows(fold, min(top + k, fold.sheet.height - 1))
+    prove found.row(k + 1).follows(fold, min(top + k + 1, fold.sheet.height - 1))
+    if top + k + 1 < fold.sheet.height { next_track(fold, top + k, arc(fold, pi), 2) }
+  }
+
+  prove across.abs() + found.flap.x.step.abs() <= 3 * one / 2 + 4
+      and down.abs() + found.flap.y.step.abs() <= 3 * one / 2 + 4 by {
+    prove found.row(first).follows(fold, min(top + first, fold.sheet.height - 1))
+    prove found.flap.x.step == one + row.times(fold.normal_x, -2 * fold.normal_x)
+    prove found.flap.y.step == row.times(fold.normal_y, -2 * fold.normal_x)
+    double_angle(fold.normal_x, fold.normal_y)
+    double_angle(fold.normal_y, fold.normal_x)
+  }
+
+  three_moves(found.flap.x, first, across)
+  three_moves(found.flap.y, first, down)
+}
+
+proof fn three_moves(found: Slopes, first: Int, amount: Int) {
+  require 0 <= first < lanes - 3, amount.abs() + found.step.abs() <= 3 * one / 2 + 4
+  require every k in first..first + 3 { moves_by(found.starts[k], found.starts[k + 1], amount) }
+
+  claim found.is_compact(first)
+}
+
+// The cosine and the sine of twice a normal's angle add up to at most one and a half.
+proof fn double_angle(a: Direction, b: Direction) {
+  require a * a + b * b <= (one + 64) * (one + 64)
+
+  claim (one * one - 2 * a * a).abs() + (2 * a * b).abs() <= 3 * one * one / 2
+
+  square_is_positive(2 * a + 5 * b)
+  square_is_positive(2 * a - 5 * b)
+  square_is_positive(5 * a + 2 * b)
+  square_is_positive(5 * a - 2 * b)
+}
+
+proof fn square_is_positive(n: Int) { claim n * n >= 0 }
