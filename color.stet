@@ -1,5 +1,7 @@
 // Mixes sixteen pixels at once. Each loop here is one vector instruction, or none.
 
+part proofs/color
+
 import ./lanes { Lane, Words, lanes, words }
 
 pub type Pixels = Words
@@ -206,23 +208,4 @@ spec fn part_of(amount: i16, factor: i16) -> Int {
   claim if factor == 0 { result == 0 }
 
   (Int(amount) * Int(factor) + 0x4000) >> 15
-}
-
-proof fn doubled_share(share: Weight) {
-  spec both = u32(minus(share) * 0x1_0001)
-
-  claim Int(half(both, false)) == -128 * Int(share) and half(both, true) == half(both, false)
-}
-
-proof fn doubled_fraction(position: u32) {
-  spec both = u32((position & 255) * 0x80_0080)
-
-  claim half(both, false) >= 0 and half(both, true) >= 0
-}
-
-proof fn lights_are_positive(word: u32) {
-  require are_lights(word)
-
-  claim half(word, false) >= 0 and half(word, true) >= 0
-  claim half(word | 0x7fff_0000, false) >= 0 and half(word | 0x7fff_0000, true) >= 0
 }

@@ -5,6 +5,8 @@
 // radius of it goes around the cylinder, and the rest lies face down on top, heading back the other
 // way.
 
+part proofs/fold
+
 import math { pi }
 import ./sheet { Point, Sheet }
 
@@ -15,9 +17,6 @@ pub const one = 1 << 16
 pub type Roundness = F64 where 0.0 <= it <= 0.25
 pub type Direction = Int where -one <= it <= one
 pub type Radius = Int where one / 64 <= it <= 4096 * one
-
-// No point of the frame is farther from the axis than this.
-pub type Depth = Int where -(1 << 33) <= it <= 1 << 33
 
 pub type Fold {
   pub readonly sheet: Sheet,
@@ -89,50 +88,3 @@ pub fn Fold.find(sheet: Sheet, held: Point, roundness: Roundness) -> Fold? {
 }
 
 fn fixed(number: F64) -> F64 { (number * F64(one)).round() }
-
-proof fn is_a_unit(x: F64, y: F64) {
-  spec length = (x * x + y * y).sqrt()
-
-  require x.abs() <= 32_768.0, y.abs() <= 32_768.0, length >= 1.0 / 16.0
-
-  spec across = fixed(x.abs() / length).to_int_clamped(0, one)
-  spec down = fixed(y.abs() / length).to_int_clamped(0, one)
-
-  claim across * across + down * down <= (one + 64) * (one + 64)
-  claim across > 0 or down > 0
-
-  (u, v) = (x.abs() / length, y.abs() / length)
-  prove u * u + v * v <= 1.000001
-  prove 0.0 <= u <= 1.01 and 0.0 <= v <= 1.01
-  prove u * u + v * v >= 0.9
-  rounds_to_a_unit(u, v)
-}
-
-proof fn rounds_to_a_unit(u: F64, v: F64) {
-  require 0.0 <= u <= 1.01, 0.0 <= v <= 1.01, 0.9 <= u * u + v * v <= 1.000001
-
-  spec across = fixed(u).to_int_clamped(0, one)
-  spec down = fixed(v).to_int_clamped(0, one)
-
-  claim across * across + down * down <= (one + 64) * (one + 64)
-  claim across > 0 or down > 0
-
-  prove u >= 0.5 or v >= 0.5
-  prove F64(across) <= u * F64(one) + 1.0 and F64(down) <= v * F64(one) + 1.0
-  prove F64(across) * F64(across) <= u * u * F64(one * one) + 200_000.0
-  prove F64(down) * F64(down) <= v * v * F64(one * one) + 200_000.0
-  prove F64(across) * F64(across) + F64(down) * F64(down) <= 4.296e9
-  squares_as_floats(across, down)
-}
-
-proof fn squares_as_floats(a: Direction, b: Direction) {
-  require F64(a) * F64(a) + F64(b) * F64(b) <= 4.296e9
-
-  claim a * a + b * b <= (one + 64) * (one + 64)
-
-  prove 0 <= a * a <= one * one and 0 <= b * b <= one * one
-  prove F64(a * a) <= F64(a) * F64(a) + 1.0
-  prove F64(b * b) <= F64(b) * F64(b) + 1.0
-  prove F64(a * a + b * b) <= F64(a * a) + F64(b * b) + 1.0
-  prove F64(a * a + b * b) <= 4.297e9
-}

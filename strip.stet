@@ -1,5 +1,7 @@
 // Joins the spans of four rows into spans of tiles.
 
+part proofs/strip
+
 import ./band { Band, Slopes, Spans, flap_is_compact, max_stray }
 import ./fold { Fold, one }
 import ./lanes { lanes }
@@ -148,118 +150,6 @@ inline fn ramps(slopes: Slopes, first: First) -> Ramps {
   Ramps.new(starts, slopes.step)
 }
 
-// Each end of the tiles is near a column of some row's span, and the rest are in between.
-proof fn tiles_stay_near(slopes: Slopes, spans: Spans, first: First, pixels: Int) {
-  require slopes.is_gradual(first), slopes.stays_within(pixels, spans)
-
-  spec span = in_any(spans, first)
-  spec tiles = tile.over(span)
-  spec start = slopes.starts[first]
-
-  claim every column in tiles.start..tiles.end {
-    -(pixels + 20) * one <= start + slopes.step * column <= (pixels + 20) * one
-  }
-
-  if not span.is_empty() {
-    column_stays_near(slopes, spans, first, pixels, span.start)
-    column_stays_near(slopes, spans, first, pixels, span.end - 1)
-    prove (start + slopes.step * span.start).abs() <= (pixels + 9) * one
-    prove (start + slopes.step * (span.end - 1)).abs() <= (pixels + 9) * one
-    stays_between(start, slopes.step, span.start - 3, span.end + 2, (pixels + 20) * one)
-  }
-}
-
-proof fn column_stays_near(slopes: Slopes, spans: Spans, first: First, pixels: Int, x: Int) {
-  require slopes.is_gradual(first), slopes.stays_within(pixels, spans), 0 <= x <= ramp.max_column
-  require any k in first..first + side { spans.row(k).has(x) }
-
-  claim (slopes.starts[first] + slopes.step * x).abs() <= (pixels + 9) * one
-
-  prove every k in first..first + side {
-    if spans.row(k).has(x) {
-      (slopes.starts[first] + slopes.step * x).abs() <= (pixels + 9) * one
-    }
-  } by {
-    prove (slopes.starts[k] - slopes.starts[first]).abs() <= 9 * one
-    prove (slopes.starts[k] + slopes.step * x).abs() <= pixels * one
-  }
-}
-
-proof fn stays_between(start: Int, step: Int, from: Int, to: Int, limit: Int) {
-  require (start + step * from).abs() <= limit, (start + step * to).abs() <= limit
-
-  claim every column in from..=to { -limit <= start + step * column <= limit } by {
-    cases step >= 0
-  }
-}
-
-pub proof fn in_any_holds(outer: Spans, inner: Spans, first: First) {
-  require every k in 0..lanes { outer.row(k).holds(inner.row(k)) }
-
-  claim tile.over(in_any(outer, first)).holds(tile.over(in_any(inner, first)))
-
-  prove in_any(outer, first).holds(in_any(inner, first))
-}
-
-proof fn stays_in(spans: Spans, first: First, width: Int) {
-  require width > 0, spans.are_in(width)
-
-  claim tile.are_in(tile.over(in_any(spans, first)), width)
-}
-
-pub proof fn suits_its_fold(band: Band, fold: Fold, top: Int, first: First) {
-  require band.is_of(fold, top), band.is_ready(first)
-
-  claim Strip.of(band, first).suits(fold)
-
-  width = 2 * fold.sheet.width
-  prove band.is_in(width)
-  strip = Strip.of(band, first)
-  flap_is_compact(band, fold, top, first)
-  rows_lie_flat(
-    strip.flap.x, band.flap.x, band.flap_x_inside, first, fold.sheet.width, strip.hidden,
-  )
-  rows_lie_flat(
-    strip.flap.y, band.flap.y, band.flap_y_inside, first, fold.sheet.height, strip.hidden,
-  )
-  stays_in(band.flap_shadow, first, width)
-  stays_in(band.reversed, first, width)
-  stays_in(band.curled, first, width)
-  stays_in(band.roll_shadow, first, width)
-  prove every k in 0..lanes {
-    every x: Int {
-      if band.curled.row(k).has(x) {
-        0 <= band.depth.starts[k] + band.depth.step * x <= fold.radius + one
-      }
-    }
-  } by {
-    prove band.row(k).sorts_by_depth(fold, x)
-  }
-
-  tiles_stay_near(band.depth, band.curled, first, fold.radius / one + 2)
-}
-
 spec fn are_rows_of(rows: Ramps, slopes: Slopes, first: First) -> Bool {
   rows.step == slopes.step and every i in 0..side { rows.starts[i] == slopes.starts[first + i] }
-}
-
-proof fn rows_lie_flat(
-  rows: Ramps,
-  slopes: Slopes,
-  inside: Spans,
-  first: First,
-  length: Int,
-  tiles: Span,
-) {
-  require are_rows_of(rows, slopes, first), in_all(inside, first).holds(tiles)
-  require slopes.is_compact(first), slopes.is_on_side(length, inside)
-
-  claim rows.lie_flat(length, tiles)
-
-  prove every i in 0..side {
-    every x in tiles.start..tiles.end { rows.is_on_side(length, i, x) }
-  } by {
-    prove inside.row(first + i).holds(in_all(inside, first))
-    prove inside.row(first + i).has(x)
-  }
 }

@@ -1,6 +1,8 @@
 // Reads, writes and steps over tiles, which are squares of four pixels by four. A vector holds one,
 // row after row.
 
+part proofs/tile
+
 import ./color { Pixels }
 import ./fold { one }
 import ./lanes { Floats, Lane, all, floats, lanes, words }
@@ -219,21 +221,6 @@ pub inline fn Ramps.greatest(self, column: Column) -> Int {
   max(@starts[0], @starts[side - 1]) + @step * column + max(0, @step * (side - 1))
 }
 
-pub proof fn lane_is_between(ramps: Ramps, column: Column, k: Lane) {
-  claim ramps.least(column) <= ramps.lane(column, k) <= ramps.greatest(column)
-  claim ramps.greatest(column) - ramps.least(column) == ramps.greatest(0) - ramps.least(0)
-
-  prove min(0, ramps.step * 3) <= ramps.step * (k % side) <= max(0, ramps.step * 3) by {
-    cases k % side
-  }
-
-  prove min(ramps.starts[0], ramps.starts[3])
-      <= ramps.starts[k / side]
-      <= max(ramps.starts[0], ramps.starts[3]) by {
-    cases k / side
-  }
-}
-
 // Both of those, over all of `tiles`.
 pub inline fn Ramps.range(self, tiles: Span) -> (Int, Int) {
   proved require tiles.start >= 0
@@ -336,19 +323,3 @@ pub type Count = Int where 0 <= it < 4096
 
 // The values, in pixels.
 pub inline fn Stepper.lengths(self) -> Floats { floats(k => F32(@values[k]) * (1.0 / F32(one))) }
-
-proof fn lane_fits(ramps: Ramps, column: Int, k: Lane) {
-  require ramps.is_within(max_pixels, column)
-
-  claim ramps.lane(column, k).abs() <= (max_pixels + 16) * one
-
-  prove (ramps.step * (k % side)).abs() <= 6 * one
-  prove (ramps.starts[k / side] - ramps.starts[0]).abs() <= 9 * one
-}
-
-// A sum that fits is right, even if its parts have wrapped.
-proof fn wrapped_sum(a: Length, b: Length, c: i32) {
-  require (a + b + Int(c)).abs() < 1 << 31
-
-  claim Int(i32.wrap(a) +% i32.wrap(b) +% c) == a + b + Int(c)
-}

@@ -119,6 +119,9 @@ proof fn axis_stays_near(fold: Fold, y: Int, x: Int) {
   product_stays_near(fold.normal_y, -row.depth_along(fold, y).start, -fold.normal_x, x)
 }
 
+// No point of the frame is farther from the axis than this.
+type Depth = Int where -(1 << 33) <= it <= 1 << 33
+
 proof fn product_stays_near(normal: Direction, start: Depth, step: Direction, x: Int) {
   require 0 <= x < 32_768, (start + step * x).abs() <= 4097 * one
 
