@@ -92,13 +92,14 @@ render.stet gives each core some bands, copies the flat and revealed spans, and 
 - A page that's let go, and isn't caught, is at rest once it's been advanced by `turn_time`.
 - The spans that `draw` finds, sixteen rows at a time, are those of the plain version. Each pixel is in exactly one of the flat, curled and revealed spans, and every pixel on the far side of the spine is in the flat one. That each is painted as its span says is only tested.
 - The positions and depths that are stepped from tile to tile never wrap, in any of a tile's sixteen lanes.
+- Mixing colors never wraps, and leaves each channel a byte. A tile's positions always fit the patch of the page that's loaded for it, and its steps the window of the cylinder's table. That the right pixel or entry is then picked, and the right cell of a straight shadow's table, is only tested. So is the one test that counts on a wrap, in `patch.locate`.
 
 The longer proofs are in proofs/.
 
 ## What's checked at run time
 A negative time for `advance` panics, and so does an option that's outside its range.
 
-`stet add` still counts guards in the package, since it doesn't read the claims. The first line above proves that those calls fail none of them. The two calls of `panic` are in code that builds the curve tables, which runs when your program is compiled.
+`stet add` still counts guards in the package, since it doesn't prove the claims. The first line above proves that those calls fail none of them. The two calls of `panic` are in code that builds the curve tables, which runs when your program is compiled.
 
 ## What's only tested
 - The pixels of a curl, and that a frame which is painted over another is the one that would be painted afresh. Frames and areas are compared exactly with a slow renderer that has no tiles, through generated drags, releases and waits, and on large pages with hashes from before the package was tuned. The pixels' places are compared with a model that rolls paper around the cylinder.

@@ -54,6 +54,6 @@ fn cylinder_table() -> [u32; table_steps + 1] {
   entries
 }
 
-fn scaled(share: F64, whole: Int) -> u32 {
+fn scaled(share: F64, whole: u16) -> u32 {
   u32((share * F64(whole)).round().to_int(0, whole) else panic("a share is from 0 to 1"))
 }

@@ -20,10 +20,12 @@ const overlap = 1.0 / 32.0
 const max_cells = 640
 const size = max_cells + 2 * margin + window
 
+pub type Cells = Int where 1 <= it <= max_cells
+
 pub data Fade {
   strength: F32,
   // How many there are from the paper's edge to the end of the shadow's reach.
-  cells: Int where 1 <= it <= max_cells,
+  cells: Cells,
   // The step of the falloff table at which each cell's shade changes.
   changes: [F32; size],
   // The light that's left before that step, and in the high half the light from there on.
@@ -33,7 +35,7 @@ pub data Fade {
 pub const of_flap: Fade = fade(shadow.flap_strength, 400)
 pub const of_roll: Fade = fade(shadow.roll_strength, 600)
 
-fn fade(strength: F32, cells: Int) -> Fade {
+fn fade(strength: F32, cells: Cells) -> Fade {
   var changes = [F32(0); size], lights: [Lights; size] = [0; size]
   for i in 0..size {
     first = step_at((F64(i - margin) - overlap) / F64(cells))

@@ -2,6 +2,8 @@
 
 pub module
 
+must be proved
+
 import ./change { Before }
 import ./fold { Fold }
 import ./glide { Glide }

@@ -232,9 +232,8 @@ pub inline fn Ramps.range(self, tiles: Span) -> (Int, Int) {
 pub inline fn Ramps.plus(self, amount: Length) -> Ramps {
   proved require (@starts[0] + amount).abs() <= 1 << 35
 
-  var starts: [Length; side] = [0; side]
-  for row in 0..side { starts[row] = @starts[row] + amount }
-  Ramps { starts, step: @step }
+  [a, b, c, d] = @starts
+  Ramps { starts: [a + amount, b + amount, c + amount, d + amount], step: @step }
 }
 
 pub inline fn Ramps.negated(self) -> Ramps {
