@@ -168,9 +168,6 @@ proof fn same_columns(a: Span, b: Span) {
   require every x: Int { a.has(x) == b.has(x) }
 
   claim is_same(a, b)
-
-  prove a.has(a.start) == b.has(a.start) and a.has(a.end - 1) == b.has(a.end - 1)
-  prove a.has(b.start) == b.has(b.start) and a.has(b.end - 1) == b.has(b.end - 1)
 }
 
 pub spec fn Band.row(self, k: Lane) -> Row {
@@ -256,10 +253,6 @@ inline fn Slopes.crossings(self, limit: Limit, is_rising: Bool) -> Bounds {
   per_step = inverse(@step, is_rising)
   var columns: Bounds = [0; lanes]
   for k in 0..lanes {
-    invariant every done in 0..k {
-      is_crossing(columns[done], @starts[done], @step, limit, is_rising)
-    }
-
     proof crossing_is_exact(@starts[k], @step, limit, is_rising)
     columns[k] = crossing(@starts[k], limit, per_step)
   }
@@ -326,11 +319,6 @@ inline fn tracks(fold: Fold, ys: Ys, depth: Slopes, ahead: Arc, mirrors: Mirrors
   var xs: [Length; lanes] = [0; lanes], downs: [Length; lanes] = [0; lanes]
   left = one / 2 - fold.sheet.left_edge() * one
   for k in 0..lanes {
-    invariant every done in 0..k {
-      plain = row.track(fold, ys[done], ahead, mirrors)
-      xs[done] == plain.x.start and downs[done] == plain.y.start
-    }
-
     moved = ahead - mirrors * depth.starts[k]
     xs[k] = left + row.times(fold.normal_x, moved)
     downs[k] = one / 2 + ys[k] * one + row.times(fold.normal_y, moved)

@@ -151,19 +151,8 @@ inline fn rows_of(spans: Spans) -> (Int, Int)? {
   }
 
   rows = masks.bitmask_x16(k => spans.starts[k] < spans.ends[k])
-  proof set_bits_are_between(rows)
   if rows == 0 { return none }
   (rows.trailing_zeros(), rows.bit_width())
-}
-
-proof fn set_bits_are_between(mask: u16) {
-  claim every k in 0..16 {
-    if (u64(mask) >> k) & 1 == 1 { mask != 0 and mask.trailing_zeros() <= k < mask.bit_width() }
-  }
-
-  claim if mask != 0 {
-    mask.trailing_zeros() < mask.bit_width() <= 16 and (u64(mask) >> mask.trailing_zeros()) & 1 == 1
-  }
 }
 
 // Where the first of the spans starts and the last ends, leaving out those that are empty.
@@ -175,21 +164,11 @@ inline fn columns_of(spans: Spans) -> (Int, Int) {
 
   var left = u32.max_value(), right: u32 = 0
   for k in 0..lanes {
-    invariant every done in 0..k {
-      spans.starts[done] >= spans.ends[done] or left <= spans.starts[done]
-    }
-
     left =
       min(left, if spans.starts[k] < spans.ends[k] { spans.starts[k] } else { u32.max_value() })
   }
 
   for k in 0..lanes {
-    invariant every done in 0..k {
-      spans.starts[done] >= spans.ends[done] or spans.ends[done] <= right
-    }
-
-    invariant right == 0 or any done in 0..k { right == spans.ends[done] }
-
     right = max(right, if spans.starts[k] < spans.ends[k] { spans.ends[k] } else { 0 })
   }
 

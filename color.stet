@@ -35,10 +35,6 @@ pub inline fn mix(a: Pixels, b: Pixels, shares: Weights) -> Pixels {
   claim never panics
 
   factors = halves(words(k => minus(shares[k]) * 0x1_0001))
-  prove every k in 0..2 * lanes { Int(factors[k]) == -128 * Int(shares[k / 2]) } by {
-    doubled_share(shares[k / 2])
-  }
-
   join(toward(split(a), split(b), factors))
 }
 
@@ -187,8 +183,6 @@ inline fn halves(wholes: Words) -> Halves {
 
   var pairs = [i16(0); 2 * lanes]
   for k in 0..lanes {
-    invariant every done in 0..2 * k { pairs[done] == half(wholes[done / 2], done % 2 == 1) }
-
     pairs[2 * k] = i16.wrap(wholes[k])
     pairs[2 * k + 1] = i16.wrap(wholes[k] >> 16)
   }

@@ -43,7 +43,6 @@ pub simd fn paint(edit rows: [u32], tiles: Span, track: Tracks, sheet: Sheet, ba
   ahead = ((lead * track.y.step) >> 16) * width - ((lead * track.x.step) >> 16) + patch.side / 2
 
   for column in tiles.start..tiles.end by tile.side {
-    invariant tile.keeps(rows, old rows, 2 * back.width, tiles.start, tiles.end)
     invariant column % tile.side == 0
     invariant x.is_at(track.x, column) and y.is_at(track.y, column)
     invariant left == width * one - track.x.greatest(column) - to_position - slack
@@ -84,7 +83,6 @@ inline fn within(start: Int, place: F32) -> u32 {
   claim Int(result) == (place.to_int_clamped(0, 1 << 30) - (start >> 16) * one - to_position) / 256
   claim result <= (patch.side - 1) * 256
 
-  prove start & -one == (start >> 16) * one
   (u32(place.to_int_clamped(0, 1 << 30)) -% u32.wrap((start & -one) + to_position)) >> 8
 }
 
@@ -104,7 +102,6 @@ pub simd fn paint_edge(edit rows: [u32], tiles: Span, track: Tracks, sheet: Shee
   if tiles.is_empty() { return }
   var x = Stepper.new(track.x, tiles.start), y = Stepper.new(track.y, tiles.start)
   for column in tiles.start..tiles.end by tile.side {
-    invariant tile.keeps(rows, old rows, 2 * back.width, tiles.start, tiles.end)
     invariant column % tile.side == 0
     invariant x.is_at(track.x, column) and y.is_at(track.y, column)
 

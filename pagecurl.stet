@@ -165,9 +165,7 @@ pub fn Book.progress(self) -> F64 {
   lift = @lift else return 0.0
   width = F64(2 * @page_width)
   across = if lift.corner.is_right { width - lift.at.x } else { lift.at.x }
-  prove width - F64(@page_width) == F64(@page_width)
   prove if lift.at.x >= F64(@page_width) { width - lift.at.x <= width - F64(@page_width) }
-  prove across <= F64(@page_width) or @is_past_spine(lift.corner, lift.at.x)
   share_of_book(across, @page_width)
 }
 

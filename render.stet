@@ -151,9 +151,6 @@ simd fn stale_bands(fold: Fold, before: Before) -> (Int, Int) {
 
   var first = 0, end = fold.sheet.height.ceil_div(lanes)
   while first < end {
-    invariant change.covers(none, fold, before, 0, first * lanes)
-    invariant change.covers(none, fold, before, end * lanes, fold.sheet.height)
-
     top = (if fold.sheet.corner.is_bottom { first } else { end - 1 }) * lanes
     stale = change.columns(before, fold.sheet, Band.of(fold, top), top)
     proof change.band_is_covered(fold, before, top)
@@ -178,16 +175,6 @@ simd fn paint_band(edit out: [u32], pages: Pages, fold: Fold, before: Before, to
   stale = change.columns(before, fold.sheet, band, top)
   strip_size = tile.side * 2 * fold.sheet.width
   for i in 0..min(lanes, fold.sheet.height - top).ceil_div(tile.side) {
-    invariant is_updated(
-      out,
-      old out,
-      pages,
-      fold,
-      before,
-      top * (2 * fold.sheet.width),
-      i * strip_size,
-    )
-
     paint_strip(
       edit out.chunk_up_to(i, strip_size),
       pages,
@@ -281,22 +268,9 @@ inline fn copy_open(edit out: [u32], span: Span, pages: Pages, sheet: Sheet, top
 
   width = 2 * sheet.width
   for i in 0..min(tile.side, sheet.height - top) {
-    invariant has_copy(out, old out, span, pages, sheet, top, i * width)
-
-    spec was = out
     proof tile.indexes_of_row(i, width)
     copy_page(edit out.chunk(i, width), span, left.row(top + i), 0)
     copy_page(edit out.chunk(i, width), span, right.row(top + i), sheet.width)
-    prove every at in i * width..i * width + width {
-      out[at]
-        == (if span.has(at - i * width) {
-          pages.at_rest(sheet, at - i * width, top + i)
-        } else {
-          was[at]
-        })
-    } by {
-      cases at - i * width < sheet.width
-    }
   }
 }
 
@@ -327,8 +301,6 @@ inline fn paint_lifted(
   }
 
   for tiles in strip.flap_shadow.around(strip.hidden) {
-    invariant keeps_flat(out, old out, sheet, strip, stale)
-
     if tiles.is_empty() { continue }
     shade.under_flap(edit out, tiles, strip, fold, Spread {
       left: left.rows(top, count),
@@ -338,8 +310,6 @@ inline fn paint_lifted(
 
   flap.paint(edit out, strip.hidden, strip.flap, sheet, pages.back)
   for tiles in strip.reversed.around(strip.hidden) {
-    invariant keeps_flat(out, old out, sheet, strip, stale)
-
     flap.paint_edge(edit out, tiles, strip.flap, sheet, pages.back)
   }
 
@@ -348,8 +318,6 @@ inline fn paint_lifted(
 
     if span.is_empty() { continue }
     for i in 0..count {
-      invariant keeps_flat(out, old out, sheet, strip, stale)
-
       proof tile.indexes_of_row(i, width)
       in_row = span.within(revealed.row(first + i))
       copy_page(edit out.chunk(i, width), in_row, pages.next.row(top + i), sheet.left_edge())

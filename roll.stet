@@ -121,7 +121,6 @@ inline fn Batch.locate(edit self, tiles: Span, strip: Strip, fold: Fold, back: P
   (sheet, shape) = (fold.sheet, Shape.of(fold))
   var x = Stepper.new(strip.axis.x, tiles.start), y = Stepper.new(strip.axis.y, tiles.start)
   for t in 0..count(tiles) {
-    invariant @is_located(t, back)
     invariant x.is_at(strip.axis.x, tiles.start + t * tile.side)
     invariant y.is_at(strip.axis.y, tiles.start + t * tile.side)
 
@@ -150,8 +149,6 @@ inline fn Batch.paint_back(edit self, edit rows: [u32], tiles: Span, back: Pictu
   claim never panics
 
   for t in 0..count(tiles) {
-    invariant tile.keeps(rows, old rows, 2 * back.width, tiles.start, tiles.end)
-
     column = tiles.start + t * tile.side
     tile.prefetch_below(rows, 2 * back.width, column)
     if @shows_no_back[t] { continue }
@@ -189,8 +186,6 @@ inline fn Batch.finish(
   (x, y) = (Stepper.new(strip.axis.x, tiles.start), Stepper.new(strip.axis.y, tiles.start))
   depths = Stepper.new(strip.depth, tiles.start)
   for t in 0..count(tiles) {
-    invariant tile.keeps(rows, old rows, 2 * fold.sheet.width, tiles.start, tiles.end)
-
     if @shows_only_back[t] { continue }
 
     (column, depth) = (tiles.start + t * tile.side, depths.after(t))

@@ -48,8 +48,6 @@ pub fn under_flap(edit rows: [u32], tiles: Span, strip: Strip, fold: Fold, under
     if rest.is_empty() { continue }
     end = Edge.nearest(strip.flap.y, sheet.height, strip.flap_x_inside.within(rest))
     for corner in rest.around(beside_flap(edit rows, end, cast, sheet.width, under)) {
-      invariant tile.keeps(rows, old rows, 2 * fold.sheet.width, tiles.start, tiles.end)
-
       if not corner.is_empty() { around_flap(edit rows, corner, strip, cast, sheet, under) }
     }
   }
@@ -82,7 +80,6 @@ simd fn around_flap(
   width = sheet.width
   var x = Stepper.new(strip.flap.x, tiles.start), y = Stepper.new(strip.flap.y, tiles.start)
   for column in tiles.start..tiles.end by tile.side {
-    invariant tile.keeps(rows, old rows, 2 * sheet.width, tiles.start, tiles.end)
     invariant column % tile.side == 0
     invariant x.is_at(strip.flap.x, column) and y.is_at(strip.flap.y, column)
 
@@ -127,14 +124,6 @@ pub fn past_roll(edit rows: [u32], strip: Strip, fold: Fold, next: [u32]) {
   rim = Edge { along: strip.past_rim(fold), at: 0, tiles: strip.rim_inside.within(tiles) }
   beside = straight.paint(edit rows, rim, cast, fade.of_roll, next, sheet.left_edge(), sheet.width)
   for end in tiles.around(beside) {
-    invariant tile.keeps(
-      rows,
-      old rows,
-      2 * fold.sheet.width,
-      strip.roll_shadow.start,
-      strip.roll_shadow.end,
-    )
-
     if not end.is_empty() { around_roll(edit rows, end, strip, fold, cast, next) }
   }
 }
@@ -161,7 +150,6 @@ simd fn around_roll(
   beyond = strip.past_rim(fold)
   var past_rim = Stepper.new(beyond, tiles.start)
   for column in tiles.start..tiles.end by tile.side {
-    invariant tile.keeps(rows, old rows, 2 * fold.sheet.width, tiles.start, tiles.end)
     invariant column % tile.side == 0
     invariant x.is_at(strip.rim.x, column) and y.is_at(strip.rim.y, column)
     invariant past_rim.is_at(beyond, column)

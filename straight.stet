@@ -152,7 +152,4 @@ proof fn cell_is_in_table(edge: Edge, table: Fade, per_unit: Int, column: Int) {
   spec cell = (edge.along.least(column) - edge.at) * per_unit
 
   claim -margin * one_cell <= cell <= (table.cells + margin) * one_cell
-
-  (least, greatest) = edge.along.range(edge.tiles)
-  prove least <= edge.along.least(column) <= greatest by { cases edge.along.step >= 0 }
 }

@@ -131,11 +131,7 @@ inline fn in_all(spans: Spans, first: First) -> Span {
   claim every k in first..first + side { spans.row(k).holds(result) }
 
   var span = spans.row(first)
-  for i in 1..side {
-    invariant every k in first..first + i { spans.row(k).holds(span) }
-
-    span = span.within(spans.row(first + i))
-  }
+  for i in 1..side { span = span.within(spans.row(first + i)) }
 
   span
 }

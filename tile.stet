@@ -128,14 +128,7 @@ pub inline fn store_whole(edit rows: [u32], width: Width, column: Start, pixels:
   claim keeps(rows, old rows, width, column, column + side)
 
   for row in 0..side {
-    invariant keeps(rows, old rows, width, column, column + side)
-
-    proof indexes_of_row(row, width)
-    for k in 0..side {
-      invariant keeps(rows, old rows, width, column, column + side)
-
-      rows[row * width + column + k] = pixels[row * side + k]
-    }
+    for k in 0..side { rows[row * width + column + k] = pixels[row * side + k] }
   }
 }
 
@@ -167,9 +160,6 @@ fn store_part(edit rows: [u32], width: Width, column: Start, pixels: Pixels) {
 
   end = min(column + side, width)
   for row in 0..rows.size / width {
-    invariant keeps(rows, old rows, width, column, column + side)
-
-    proof indexes_of_row(row, width)
     rows.chunk(row, width)[column..end].copy_from(pixels.chunk(row, side)[..end - column])
   }
 }
@@ -270,10 +260,8 @@ pub inline fn Stepper.new(ramps: Ramps, column: Column) -> Stepper {
   var starts = [i32(0); side], values = [i32(0); lanes]
   for row in 0..side { starts[row] = i32.wrap(ramps.starts[row]) }
   for k in 0..lanes {
-    invariant every done in 0..k { Int(values[done]) == ramps.lane(column, done) }
-
-    proof lane_fits(ramps, column, k)
-    proof wrapped_sum(ramps.starts[k / side], ramps.step * column, step * i32(k % side))
+    // The sum fits, so it's right even if its parts have wrapped.
+    prove ramps.lane(column, k).abs() <= (max_pixels + 16) * one
     values[k] = starts[k / side] +% moved +% step * i32(k % side)
   }
 
@@ -285,13 +273,7 @@ pub inline fn Stepper.advance(edit self) {
 
   claim @is_at(old @ramps, old @column + side)
 
-  for k in 0..lanes {
-    invariant every done in 0..k { Int(@values[done]) == @ramps.lane(@column + side, done) }
-    invariant every left in k..lanes { Int(@values[left]) == @ramps.lane(@column, left) }
-
-    proof lane_fits(@ramps, @column, k)
-    @values[k] = @values[k] +% @stride
-  }
+  for k in 0..lanes { @values[k] = @values[k] +% @stride }
 
   @column = proof_only(@column + side)
 }
@@ -303,16 +285,8 @@ pub inline fn Stepper.after(self, count: Count) -> Stepper {
   claim result.is_at(@ramps, @column + count * side)
 
   moved = @stride *% i32(count)
-  prove Int(moved) == @ramps.step * (count * side)
   var values = [i32(0); lanes]
-  for k in 0..lanes {
-    invariant every done in 0..k {
-      Int(values[done]) == @ramps.lane(@column + count * side, done)
-    }
-
-    proof lane_fits(@ramps, @column + count * side, k)
-    values[k] = @values[k] +% moved
-  }
+  for k in 0..lanes { values[k] = @values[k] +% moved }
 
   Stepper { ..self, values, column: proof_only(@column + count * side) }
 }

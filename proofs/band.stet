@@ -129,8 +129,6 @@ proof fn product_stays_near(normal: Direction, start: Depth, step: Direction, x:
 
   (value, error) = (start + step * x, row.times(normal, step) * one - normal * step)
   prove -one / 2 <= error <= one / 2
-  prove (error * x).abs() <= 16_384 * one
-  prove (normal * value).abs() <= 4097 * one * one
 }
 
 proof fn band_is_gradual(found: Band, fold: Fold, top: Int, first: Int) {
@@ -159,14 +157,6 @@ proof fn depths_are_gradual(found: Slopes, fold: Fold, top: Int, first: Int) {
   }
 
   claim found.is_gradual(first)
-
-  prove every k in first..first + 3 {
-    moves_by(found.starts[k], found.starts[k + 1], fold.normal_y)
-  } by {
-    prove found.row(k) == row.depth_along(fold, min(top + k, fold.sheet.height - 1))
-    prove found.row(k + 1) == row.depth_along(fold, min(top + k + 1, fold.sheet.height - 1))
-    cases top + k + 1 < fold.sheet.height
-  }
 }
 
 proof fn tracks_are_gradual(
@@ -186,14 +176,10 @@ proof fn tracks_are_gradual(
 
   across = (fold.normal_x * (-mirrors * fold.normal_y)) >> 16
   down = one + ((fold.normal_y * (-mirrors * fold.normal_y)) >> 16)
-  prove -2 * one <= across <= 2 * one and -one <= down <= one by { cases mirrors }
   prove every k in first..first + 3 {
     moves_by(found.x.starts[k], found.x.starts[k + 1], across)
       and moves_by(found.y.starts[k], found.y.starts[k + 1], down)
   } by {
-    prove found.row(k) == row.track(fold, min(top + k, fold.sheet.height - 1), ahead, mirrors)
-    prove found.row(k + 1)
-      == row.track(fold, min(top + k + 1, fold.sheet.height - 1), ahead, mirrors)
     if top + k + 1 < fold.sheet.height { next_track(fold, top + k, ahead, mirrors) }
   }
 }
@@ -212,17 +198,6 @@ proof fn next_track(fold: Fold, y: Int, ahead: Arc, mirrors: Mirrors) {
 
   claim moves_by(above.x.start, below.x.start, (fold.normal_x * moved) >> 16)
   claim moves_by(above.y.start, below.y.start, one + ((fold.normal_y * moved) >> 16))
-
-  from = ahead - mirrors * row.depth_along(fold, y).start
-  prove ahead - mirrors * row.depth_along(fold, y + 1).start == from + moved
-  next_product(fold.normal_x, from, from + moved, moved)
-  next_product(fold.normal_y, from, from + moved, moved)
-}
-
-proof fn next_product(normal: Direction, from: Length, to: Length, moved: Int) {
-  require to == from + moved
-
-  claim 0 <= row.times(normal, to) - row.times(normal, from) - ((normal * moved) >> 16) <= 1
 }
 
 pub spec fn Slopes.is_on_side(self, length: Int, spans: Spans) -> Bool {
@@ -259,21 +234,9 @@ pub proof fn flap_is_compact(found: Band, fold: Fold, top: Int, first: Int) {
   prove across.abs() + found.flap.x.step.abs() <= 3 * one / 2 + 4
       and down.abs() + found.flap.y.step.abs() <= 3 * one / 2 + 4 by {
     prove found.row(first).follows(fold, min(top + first, fold.sheet.height - 1))
-    prove found.flap.x.step == one + row.times(fold.normal_x, -2 * fold.normal_x)
-    prove found.flap.y.step == row.times(fold.normal_y, -2 * fold.normal_x)
     double_angle(fold.normal_x, fold.normal_y)
     double_angle(fold.normal_y, fold.normal_x)
   }
-
-  three_moves(found.flap.x, first, across)
-  three_moves(found.flap.y, first, down)
-}
-
-proof fn three_moves(found: Slopes, first: Int, amount: Int) {
-  require 0 <= first < lanes - 3, amount.abs() + found.step.abs() <= 3 * one / 2 + 4
-  require every k in first..first + 3 { moves_by(found.starts[k], found.starts[k + 1], amount) }
-
-  claim found.is_compact(first)
 }
 
 // The cosine and the sine of twice a normal's angle add up to at most one and a half.
@@ -284,8 +247,6 @@ proof fn double_angle(a: Direction, b: Direction) {
 
   square_is_positive(2 * a + 5 * b)
   square_is_positive(2 * a - 5 * b)
-  square_is_positive(5 * a + 2 * b)
-  square_is_positive(5 * a - 2 * b)
 }
 
 proof fn square_is_positive(n: Int) { claim n * n >= 0 }

@@ -63,29 +63,7 @@ pub proof fn band_is_covered(fold: Fold, before: Before, top: Int) {
     }
   } by {
     stale_in_strip(fold, before, top, y - top - y % tile.side, x, y)
-    strip_is_covered(area, spans, fold.sheet, top, y - top - y % tile.side, x, y)
   }
-}
-
-proof fn strip_is_covered(
-  area: Area?,
-  spans: Spans,
-  sheet: Sheet,
-  top: Int,
-  first: First,
-  x: Int,
-  y: Int,
-) {
-  require first % tile.side == 0, tiles_of(spans, first).has(x)
-  require x < 2 * sheet.width, top + first <= y < min(top + first + tile.side, sheet.height)
-  require every k in 0..lanes {
-    if spans.starts[k] < spans.ends[k] {
-      has_tiles(area, sheet, spans.starts[k], spans.ends[k], top + k - k % tile.side)
-    }
-  }
-
-  claim has_pixel(area, x, y)
-  claim any k in 0..lanes { spans.starts[k] < spans.ends[k] }
 }
 
 // Whatever came before, the lifted paper and its shadows are stale.
@@ -99,13 +77,9 @@ pub proof fn paper_is_stale(fold: Fold, before: Before, top: Int, first: First) 
   claim tiles_of(spans, first).holds(tiles_of(band.curled, first))
   claim tiles_of(spans, first).holds(tiles_of(band.roll_shadow, first))
 
-  prove every k in 0..lanes { holds_paper(spans, band, k) } by {
-    prove holds_paper(busy(fold.sheet, band), band, k)
-  }
+  prove every k in 0..lanes { holds_paper(spans, band, k) }
 
   in_any_holds(spans, band.flap_shadow, first)
-  in_any_holds(spans, band.curled, first)
-  in_any_holds(spans, band.roll_shadow, first)
 }
 
 // What a fold leaves alone of a book at rest is flat.
@@ -125,8 +99,6 @@ pub proof fn the_rest_is_flat(fold: Fold, top: Int, first: First, x: Int) {
   }
 
   in_any_holds(lifted, band.revealed, first)
-  prove in_any(lifted, first).holds(lifted.row(first))
-    and in_any(band.flat, first).holds(band.flat.row(first))
 }
 
 proof fn flat_or_lifted(fold: Fold, top: Int, k: Lane, x: Int) {
@@ -140,10 +112,8 @@ proof fn flat_or_lifted(fold: Fold, top: Int, k: Lane, x: Int) {
 
   if fold.sheet.corner.is_right {
     rows_are_whole(fold, top, k, 0)
-    prove lifted.starts[k] <= band.flat.ends[k] and lifted.ends[k] >= 2 * fold.sheet.width
   } else {
     rows_are_whole(fold, top, k, 2 * fold.sheet.width - 1)
-    prove lifted.starts[k] == 0 and lifted.ends[k] >= band.flat.starts[k]
   }
 
   prove band.row(k).sorts_by_depth(fold, x)
@@ -197,25 +167,5 @@ proof fn tiles_are_bridged(
 
   claim if tiles_of(was, first).has(x) {
     tiles_of(stale, first).has(x) or tiles_of(now, first).has(x)
-  }
-
-  span = in_any(was, first)
-  if tiles_of(was, first).has(x) {
-    near = max(span.start, min(x, span.end - 1))
-    prove near / tile.side == x / tile.side
-    prove any k in first..first + tile.side { was.row(k).has(near) } by {
-      cases sheet.corner.is_right
-    }
-
-    prove every k in first..first + tile.side {
-      if was.row(k).has(near) {
-        in_any(stale, first).has(near) or in_any(now, first).has(near)
-      }
-    } by {
-      prove stale.row(k).has(near) or now.row(k).has(near)
-      prove in_any(stale, first).holds(stale.row(k)) and in_any(now, first).holds(now.row(k))
-    }
-
-    prove in_any(stale, first).has(near) or in_any(now, first).has(near)
   }
 }

@@ -2,12 +2,6 @@
 
 part of color
 
-proof fn doubled_share(share: Weight) {
-  spec both = u32(minus(share) * 0x1_0001)
-
-  claim Int(half(both, false)) == -128 * Int(share) and half(both, true) == half(both, false)
-}
-
 proof fn doubled_fraction(position: u32) {
   spec both = u32((position & 255) * 0x80_0080)
 

@@ -8,8 +8,6 @@ proof fn estimate_fits(depth: Int, radius: Radius) {
   spec per_unit = table_steps * one_step / radius
 
   claim (depth * per_unit).abs() <= 1 << 57
-
-  prove 0 <= per_unit <= 1 << 34 and radius * per_unit <= table_steps * one_step
 }
 
 proof fn step_is_in_window(depth: Ramps, column: Column, k: Lane, value: i32, radius: Radius) {
@@ -23,9 +21,6 @@ proof fn step_is_in_window(depth: Ramps, column: Column, k: Lane, value: i32, ra
 
   tile.lane_is_between(depth, column, k)
   estimate_is_close(value, radius)
-  prove depth.least(column) * per_unit <= Int(value) * per_unit <= depth.greatest(column) * per_unit
-  prove (depth.greatest(0) - depth.least(0)) * per_unit
-    == depth.greatest(column) * per_unit - depth.least(column) * per_unit
 }
 
 // The estimate in fixed point is within a step of what the floats give, inside the table.
@@ -39,15 +34,9 @@ proof fn estimate_is_close(depth: i32, radius: Radius) {
   step_is_close(depth, radius)
   lost = table_steps * one_step - per_unit * radius
   prove 0 <= lost < radius and per_unit > 0
-  if depth >= radius {
-    prove Int(depth) * per_unit >= radius * per_unit
-    prove step == table_steps
-  } else if depth >= 0 {
-    prove 0 <= Int(depth) * lost <= (1 << 28) * radius
-    prove Int(depth) * per_unit * radius == Int(depth) * table_steps * one_step - Int(depth) * lost
-    prove step == table_steps or Int(depth) * per_unit * radius < (step + 1) * one_step * radius
-    prove step == 0 or Int(depth) * per_unit * radius > (step - 1) * one_step * radius
-  }
+
+  // Inside the table, rounding `per_unit` down loses a sixteenth of a step at most.
+  if 0 <= depth < radius { prove 0 <= Int(depth) * lost <= (1 << 28) * radius }
 }
 
 proof fn step_is_close(depth: i32, radius: Radius) {

@@ -19,8 +19,6 @@ proof fn lane_is_in_patch(
     F32(length * one) - F32(value),
   )
 
-  tile.lane_is_between(along, column, k)
-  prove along.is_on_side(length, k / tile.side, column + k % tile.side)
   rounds_within_slack(value, length * one)
 }
 

@@ -14,9 +14,6 @@ proof fn is_a_unit(x: F64, y: F64) {
   claim across > 0 or down > 0
 
   (u, v) = (x.abs() / length, y.abs() / length)
-  prove u * u + v * v <= 1.000001
-  prove 0.0 <= u <= 1.01 and 0.0 <= v <= 1.01
-  prove u * u + v * v >= 0.9
   rounds_to_a_unit(u, v)
 }
 
@@ -42,9 +39,5 @@ proof fn squares_as_floats(a: Direction, b: Direction) {
 
   claim a * a + b * b <= (one + 64) * (one + 64)
 
-  prove 0 <= a * a <= one * one and 0 <= b * b <= one * one
-  prove F64(a * a) <= F64(a) * F64(a) + 1.0
-  prove F64(b * b) <= F64(b) * F64(b) + 1.0
-  prove F64(a * a + b * b) <= F64(a * a) + F64(b * b) + 1.0
   prove F64(a * a + b * b) <= 4.297e9
 }

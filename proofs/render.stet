@@ -123,19 +123,12 @@ proof fn strip_is_updated(
 
   claim is_update(now, was, pages, fold, before, (top + first) * width + i)
 
-  row_of_index(i, width, min(tile.side, fold.sheet.height - top - first))
   index_below(i, width, top + first)
   change.stale_in_strip(fold, before, top, first, x, y)
   change.stale_in_strip(fold, :at_rest, top, first, x, y)
   change.paper_is_stale(fold, before, top, first)
   change.paper_is_stale(fold, :at_rest, top, first)
   change.the_rest_is_flat(fold, top, first, x)
-}
-
-proof fn row_of_index(at: Int, width: tile.Width, row: Int) {
-  require at >= 0
-
-  claim 0 <= at % width < width and at / width >= 0 and (at / width < row) == (at < row * width)
 }
 
 proof fn index_below(at: Int, width: tile.Width, rows: Int) {
@@ -161,11 +154,6 @@ proof fn other_bands_are_fresh(
   require 0 <= at < fold.sheet.height * width, at < top * width or at >= bottom * width
 
   claim is_update(pixel, pixel, pages, fold, before, at)
-
-  row_of_index(at, width, top)
-  row_of_index(at, width, bottom)
-  row_of_index(at, width, fold.sheet.height)
-  prove not change.is_stale(fold, before, at % width, at / width)
 }
 
 proof fn shows_each_pixel(frame: [u32], left: Picture, right: Picture, at: Int) {
@@ -178,15 +166,7 @@ proof fn shows_each_pixel(frame: [u32], left: Picture, right: Picture, at: Int) 
   claim frame[at] == pixel_at_rest(left, right, at % width, at / width)
 
   (x, y) = (at % width, at / width)
-  row_of_index(at, width, left.height)
   prove row_shows(frame, left, right, y) and at == 2 * (y * left.width) + x
-  if x < left.width {
-    prove frame.get(2 * (y * left.width) + x) == left.pixels.get(y * left.width + x)
-  } else {
-    across = x - left.width
-    prove frame.get(2 * (y * left.width) + left.width + across)
-      == right.pixels.get(y * left.width + across)
-  }
 }
 
 pub proof fn folding_changes_its_area(
@@ -222,8 +202,6 @@ pub proof fn folding_changes_its_area(
       and (change.is_stale(fold, :at_rest, at % width, at / width)
         or now[at] == pixel_at_rest(left, right, at % width, at / width))
   } by {
-    row_of_index(at, width, fold.sheet.height)
-    prove is_update(now[at], was[at], pages, fold, before, at)
     change.nothing_is_left_over(fold, before, at % width, at / width)
     if before is :at_rest { shows_each_pixel(was, left, right, at) }
   }
@@ -246,7 +224,6 @@ pub proof fn shutting_changes_its_area(
   prove every at in 0..now.size {
     now[at] == was[at] or change.has_pixel(change.area_of(fold), at % width, at / width)
   } by {
-    row_of_index(at, width, fold.sheet.height)
     shows_each_pixel(now, left, right, at)
   }
 }

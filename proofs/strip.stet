@@ -17,9 +17,6 @@ proof fn tiles_stay_near(slopes: Slopes, spans: Spans, first: First, pixels: Int
   if not span.is_empty() {
     column_stays_near(slopes, spans, first, pixels, span.start)
     column_stays_near(slopes, spans, first, pixels, span.end - 1)
-    prove (start + slopes.step * span.start).abs() <= (pixels + 9) * one
-    prove (start + slopes.step * (span.end - 1)).abs() <= (pixels + 9) * one
-    stays_between(start, slopes.step, span.start - 3, span.end + 2, (pixels + 20) * one)
   }
 }
 
@@ -28,37 +25,12 @@ proof fn column_stays_near(slopes: Slopes, spans: Spans, first: First, pixels: I
   require any k in first..first + side { spans.row(k).has(x) }
 
   claim (slopes.starts[first] + slopes.step * x).abs() <= (pixels + 9) * one
-
-  prove every k in first..first + side {
-    if spans.row(k).has(x) {
-      (slopes.starts[first] + slopes.step * x).abs() <= (pixels + 9) * one
-    }
-  } by {
-    prove (slopes.starts[k] - slopes.starts[first]).abs() <= 9 * one
-    prove (slopes.starts[k] + slopes.step * x).abs() <= pixels * one
-  }
-}
-
-proof fn stays_between(start: Int, step: Int, from: Int, to: Int, limit: Int) {
-  require (start + step * from).abs() <= limit, (start + step * to).abs() <= limit
-
-  claim every column in from..=to { -limit <= start + step * column <= limit } by {
-    cases step >= 0
-  }
 }
 
 pub proof fn in_any_holds(outer: Spans, inner: Spans, first: First) {
   require every k in 0..lanes { outer.row(k).holds(inner.row(k)) }
 
   claim tile.over(in_any(outer, first)).holds(tile.over(in_any(inner, first)))
-
-  prove in_any(outer, first).holds(in_any(inner, first))
-}
-
-proof fn stays_in(spans: Spans, first: First, width: Int) {
-  require width > 0, spans.are_in(width)
-
-  claim tile.are_in(tile.over(in_any(spans, first)), width)
 }
 
 pub proof fn suits_its_fold(band: Band, fold: Fold, top: Int, first: First) {
@@ -76,10 +48,6 @@ pub proof fn suits_its_fold(band: Band, fold: Fold, top: Int, first: First) {
   rows_lie_flat(
     strip.flap.y, band.flap.y, band.flap_y_inside, first, fold.sheet.height, strip.hidden,
   )
-  stays_in(band.flap_shadow, first, width)
-  stays_in(band.reversed, first, width)
-  stays_in(band.curled, first, width)
-  stays_in(band.roll_shadow, first, width)
   prove every k in 0..lanes {
     every x: Int {
       if band.curled.row(k).has(x) {
@@ -105,11 +73,4 @@ proof fn rows_lie_flat(
   require slopes.is_compact(first), slopes.is_on_side(length, inside)
 
   claim rows.lie_flat(length, tiles)
-
-  prove every i in 0..side {
-    every x in tiles.start..tiles.end { rows.is_on_side(length, i, x) }
-  } by {
-    prove inside.row(first + i).holds(in_all(inside, first))
-    prove inside.row(first + i).has(x)
-  }
 }
