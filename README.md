@@ -88,11 +88,11 @@ render.stet gives each core some bands, copies the flat and revealed spans, and 
 - When the book is at rest, `draw` leaves the frame equal to the two open pages, pixel for pixel, whatever came before.
 - The area that `draw` returns is inside the frame, and holds every pixel that changed. If it returns none, no pixel changed, and no other call changes one. That the area is small is only tested.
 - `release` decides to turn exactly when `progress()` or the speed toward the far side is over its threshold, and the speed toward home isn't. The book moves by one sheet when such a page lands, and at no other time.
-- `progress()` is the corner's share of the way across the book, from 0 to 1, to a billionth of a pixel. After a drag it's the finger's share if the paper reaches that far with a hair to spare, and it's at most 0.5 unless the finger is past the spine. Just where the corner stops for a finger that's out of reach is only tested.
+- `progress()` is the share of the way across the book that the corner has been taken, from 0 to 1, to a billionth of a pixel. After a drag it's the finger's share if the paper reaches that far with a hair to spare, and it's at most 0.5 unless the finger is past the spine. Just where the corner stops for a finger that's out of reach, and where it's drawn, are only tested.
 - A page that's let go, and isn't caught, is at rest once it's been advanced by `turn_time`.
 - The spans that `draw` finds, sixteen rows at a time, are those of the plain version. Each pixel is in exactly one of the flat, curled and revealed spans, and every pixel on the far side of the spine is in the flat one. That each is painted as its span says is only tested.
 - The positions and depths that are stepped from tile to tile never wrap, in any of a tile's sixteen lanes.
-- Mixing colors never wraps, and leaves each channel a byte. A tile's positions always fit the patch of the page that's loaded for it, and its steps the window of the cylinder's table. That the right pixel or entry is then picked, and the right cell of a straight shadow's table, is only tested. So is the one test that counts on a wrap, in `patch.locate`.
+- Mixing colors never overflows a channel. A tile's positions always fit the patch of the page that's loaded for it, and its steps the window of the cylinder's table. That colors are mixed in the right shares, and that the right pixel, entry or cell of a straight shadow's table is picked, is only tested. So is the one test that counts on a wrap, in `patch.locate`.
 
 The longer proofs are in proofs/.
 
