@@ -76,7 +76,9 @@ pub proof fn can_be_tiled(found: Band, fold: Fold, top: Int, first: Int) {
   prove every k in 0..lanes {
     every x: Int { row_is_near(found.row(k), x) }
   } by {
-    row_stays_near(found.row(k), fold, min(top + k, fold.sheet.height - 1), x)
+    if 0 <= x <= max_column {
+      row_stays_near(found.row(k), fold, min(top + k, fold.sheet.height - 1), x)
+    }
   }
 }
 
@@ -96,7 +98,7 @@ spec fn row_is_near(found: Row, x: Int) -> Bool {
     and (if found.curled.has(x) or found.roll_shadow.has(x) { is_near(found.depth, x) })
 }
 
-proof fn row_stays_near(found: Row, fold: Fold, y: Int, x: Int) {
+proof fn row_stays_near(found: Row, fold: Fold, y: Int, x: ramp.Column) {
   require found.follows(fold, y)
   require found.sorts_by_depth(fold, x), found.sorts_by_flap(fold, x), found.sorts_by_rim(fold, x)
 

@@ -101,7 +101,7 @@ pub proof fn the_rest_is_flat(fold: Fold, top: Int, first: First, x: Int) {
   in_any_holds(lifted, band.revealed, first)
 }
 
-proof fn flat_or_lifted(fold: Fold, top: Int, k: Lane, x: Int) {
+proof fn flat_or_lifted(fold: Fold, top: Int, k: Lane, x: ramp.Column) {
   require is_band(fold, top)
 
   spec band = Band.of(fold, top)
