@@ -287,6 +287,21 @@ test "a page that's let go below the book settles as it does from the edge" {
   expect frames_agree and level.is_at_rest() and below.spread == 0
 }
 
+test "a peek up the page's side opens no farther once it's let go" {
+  var book = projected_book()
+  book.drag(:bottom_right, Point { x: 1920.0, y: 700.0 })
+  peeked = given_away(edit book)
+  expect book.release() == :falls_back
+
+  var most = 0.0
+  while not book.is_at_rest() {
+    most = max(most, given_away(edit book))
+    book.advance(48ms)
+  }
+
+  expect most == peeked
+}
+
 test "far below the book, only the way across counts" {
   (x, progress, outcome) = each((900.0, 0.53125, Outcome.turns), (960.0, 0.5, Outcome.falls_back))
   var book = projected_book()
