@@ -355,6 +355,41 @@ test "wherever a page is let go, it's all but shut in the last frame of falling 
   expect given_away(edit book) <= margin(book, 0.5)
 }
 
+test "wherever a page is let go, no frame of falling back shows more than the one before" (
+  width: Modest,
+  height: Modest,
+  corner: Corner,
+  across: u8,
+  inward: u8,
+  velocity: i16,
+  roundness: Roundness,
+) {
+  locked = Options { position_threshold: 1.0, speed_threshold: F64.infinity(), roundness }
+  var book = Book { ..book_to_peek_at(corner, width, height), options: locked }
+
+  // The finger ranges over all that the paper can reach, and a little more.
+  home = book.sheet(corner).home()
+  (x, y) = (F64(across * width) / 120.0, F64(inward * width) / 240.0)
+  book.drag(corner, Point {
+    x: home.x + (if corner.is_right { -x } else { x }),
+    y: home.y + (if corner.is_bottom { -y } else { y }),
+  })
+
+  var shown = given_away(edit book)
+  expect book.release(F64(velocity)) == :falls_back
+
+  // It sets off from just where it's drawn.
+  expect book.draw() is none
+  while not book.is_at_rest() {
+    book.advance(32ms)
+    earlier = shown
+    shown = given_away(edit book)
+
+    // The paper's edges are soft, so their pixels measure it only to a twentieth of one.
+    expect shown <= earlier + margin(book, 0.05)
+  }
+}
+
 test "no finger within 20 pixels of the corner shows 2% of the next page" {
   var book = projected_book()
   for distance in [1.0, 10.0, 20.0] {
