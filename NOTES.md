@@ -6,7 +6,7 @@ None.
 ## Rules that must always hold
 1. The page never tears away from the spine, however far I drag its corner.
 2. A page at rest is exactly my picture, pixel for pixel, whatever was done to it before.
-3. When I let go, the page turns only if it's far enough over or moving fast enough, and never when I flick it back. Otherwise it falls back, and the surprise is kept.
+3. When I let go, the page turns only if it's far enough over or moving fast enough, and never when I flick it back. Otherwise it falls back, and the surprise is kept: it opens no farther on the way.
 4. A page that I let go always comes to rest, and the book moves by one sheet at most.
 5. If I copy only the changed area to the screen, the screen shows the whole frame, with nothing left over from the one before.
 6. The picture bends like paper: every pixel is drawn, from the part of the page that is really there.
@@ -15,7 +15,7 @@ None.
 
 ## Other rules
 - A position or a speed that's exactly at its threshold doesn't turn the page, and a speed toward home that's exactly at it doesn't cancel a turn. Only speed across the book counts.
-- The position that counts is the nearest point to the finger that the paper can reach. When the paper is taut against the spine, the drawn corner trails that point by up to half a turn of the roll, so that the roll keeps its shape.
+- The position that counts is the nearest point to the finger that the paper can reach. When the paper is taut against the spine, the drawn corner trails that point by up to half a turn of the roll, so that the roll keeps its shape. A page that falls back goes home from where it's drawn.
 - A finger that's right over the spine puts the corner exactly halfway across, even from out of the paper's reach.
 - The first and last pages are fixed to the covers, so the book never closes.
 - A corner that's caught in mid-glide jumps to the finger, and its turn is decided again at the next release.

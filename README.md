@@ -105,5 +105,5 @@ A negative time for `advance` panics, and so does an option that's outside its r
 - The pixels of a curl, and that a frame which is painted over another is the one that would be painted afresh. Frames and areas are compared exactly with a slow renderer that has no tiles, through generated drags, releases and waits, and on large pages with hashes from before the package was tuned. The pixels' places are compared with a model that rolls paper around the cylinder.
 - That the optimized painting gives those hashes both with AVX-512, if the machine has it, and without (test/without_avx512.sh). Other kinds of processor are only tested if the tests are run on one.
 - That the paper's corner is drawn under the finger without stretching the paper, and that a glide is smooth.
-- That a finger past the edge counts as level with it, that a corner which has barely moved barely shows the next page, and that a page which falls back is all but shut in its last frame. The last two are measured in the frame, at every corner and on pages of many shapes.
+- That a finger past the edge counts as level with it, that a corner which has barely moved barely shows the next page, and that a page which falls back never opens farther and is all but shut in its last frame. All but the first are measured in the frame, at every corner and on pages of many shapes.
 - That the example at the top of this page proves and runs in a project that has added the package (test/as_a_package.sh).

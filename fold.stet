@@ -55,8 +55,9 @@ spec fn Fold.corner_depth(self) -> Int {
 }
 
 // Returns the fold that brings the corner to `held`, which is within its reach. Returns none if the
-// corner has moved too little to see, or to have a direction.
-pub fn Fold.find(sheet: Sheet, held: Point, roundness: Roundness) -> Fold? {
+// corner has moved too little to see, or to have a direction. `setback` moves the axis toward the
+// corner's home, by that share of the distance from there to `held`.
+pub fn Fold.find(sheet: Sheet, held: Point, roundness: Roundness, setback: F64 = 0.0) -> Fold? {
   proved require sheet.is_in_bounds(held), not sheet.is_past_edge(held)
 
   claim if result is some(fold) { fold.sheet == sheet }
@@ -76,15 +77,32 @@ pub fn Fold.find(sheet: Sheet, held: Point, roundness: Roundness) -> Fold? {
   room = min(pulled, held.distance_to(sheet.landing())) / 4.0
   radius = fixed(min(room, roundness * F64(sheet.width))).to_int_clamped(one / 64, 4096 * one)
 
-  // A sharp crease would be halfway between the corner and its home. The roll uses up paper, so its
-  // axis is nearer the spine.
-  crease = F64(normal_x) * ((home.x + held.x) / 2.0 - F64(sheet.width))
-    + F64(normal_y) * (home.y + held.y) / 2.0
-  wanted = (crease - F64(radius) * pi / 2.0).round()
-
   // The axis stops at the spine. When the paper is that taut, the corner trails the finger.
+  wanted = slack_offset(sheet, held, normal_x, normal_y, radius) + fixed(setback * pulled)
   offset = wanted.to_int_clamped(max(0, normal_y * sheet.height), 1 << 32)
   Fold { sheet, normal_x, normal_y, offset, radius }
+}
+
+// How far the spine has set the axis back, as `find` takes it, if this is the fold for `held`. It's
+// 0 unless the paper is taut.
+pub fn Fold.setback(self, held: Point) -> F64 {
+  stopped_by = F64(@offset) - slack_offset(@sheet, held, @normal_x, @normal_y, @radius)
+  stopped_by / F64(one) / @sheet.home().distance_to(held)
+}
+
+// The offset that puts the corner right at `held`. A sharp crease would be halfway between there
+// and its home. The roll uses up paper, so its axis is nearer the spine.
+fn slack_offset(
+  sheet: Sheet,
+  held: Point,
+  normal_x: Direction,
+  normal_y: Direction,
+  radius: Radius,
+) -> F64 {
+  home = sheet.home()
+  crease = F64(normal_x) * ((home.x + held.x) / 2.0 - F64(sheet.width))
+    + F64(normal_y) * (home.y + held.y) / 2.0
+  (crease - F64(radius) * pi / 2.0).round()
 }
 
 fn fixed(number: F64) -> F64 { (number * F64(one)).round() }
