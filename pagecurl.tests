@@ -25,6 +25,23 @@ test "a drag shows the facing page, the front, the back and the next page, in th
   expect seen == [10, 20, 30, 40]
 }
 
+test "so does every corner of a book that's open in the middle, going from the facing page" {
+  corner = each(Corner.all)
+  pages = [10, 20, 30, 40, 50, 60].map(alpha => tinted(100, 50, u32(alpha)))
+  var book = Book { ..Book.new(pages), spread: 1 }
+  home = book.sheet(corner).home()
+  book.drag(corner, Point { ..home, x: (home.x - 60.0).abs() })
+  _ = book.draw()
+  var seen = book.frame().pixels[..200].map(pixel => pixel >> 24)
+  seen.retain(alpha => alpha % 10 == 0)
+  seen.dedup()
+  if corner.is_right {
+    expect seen == [30, 40, 50, 60]
+  } else {
+    expect seen.reversed() == [40, 30, 20, 10]
+  }
+}
+
 // Lighting leaves alpha alone, so it tells which page a pixel came from.
 fn tinted(width: Int, height: Int, alpha: u32) -> Picture {
   Picture.new(width, height, List.filled(width * height, (alpha << 24) | 0xff_ffff))
