@@ -1,7 +1,12 @@
 # Notes
 
 ## Open questions
-None.
+The figures are for pages of 960 x 1080, with the default options.
+
+1. Should taking a corner while a page is landing pick up the next page? Today it catches the landing one, even in its last tenth of a second, when it's 97% over and looks down. That page jumps back across the book to the finger, and if it was only a peek, the turn is undone. The other three corners are refused until it lands. Instead, a page that's nearly down could land at once. A caller can do that now, with `advance(turn_time)` before the `drag`.
+2. Should a taut page's corner stay under the finger? Today it trails by up to 300 pixels, so that the roll keeps its shape. A finger at (1920, 700) lifts it only 98 pixels, and bringing that finger back toward the corner first uncovers more of the next page. One at (959, 0) turns the page, though its corner is drawn only 39% of the way across. Instead, the roll could tighten to a crease as the paper is pulled taut.
+3. Should a negative time for `advance` count as none? Today it panics, which would stop a story if the caller used a wall clock and that was set back.
+4. Should a page with little or no roundness still cast shadows? Today they fade as the roll's radius goes under 0.02 page widths, so that none pops in or out, and a roundness of 0 casts none. Instead, they could fade by how far the corner is from lying flat.
 
 ## Rules that must always hold
 1. The page never tears away from the spine, however far I drag its corner.
@@ -20,4 +25,5 @@ None.
 - The first and last pages are fixed to the covers, so the book never closes.
 - A corner that's caught in mid-glide jumps to the finger, and its turn is decided again at the next release.
 - Shading changes a pixel's three low bytes, and never its alpha. Pages don't show through each other, whatever their alpha.
+- Until the first draw, every pixel of the frame is 0.
 - The changed area may hold pixels that didn't change. Its edges are on multiples of four pixels, or on the frame's. It's the whole frame on the first draw, and after a page has turned.

@@ -40,7 +40,7 @@ fn show(edit book: Book) {
 | `Book.new(pages, options)` | Opens a book at its first two pages. It needs an even number, all of one size. |
 | `drag(corner, finger)` | Picks up, moves or catches a corner. A right corner turns forward, and a left one back. A finger below the book counts as level with its bottom edge while a bottom corner is held, and one above it as level with its top edge while a top corner is. It fails if there's no page to turn, if another corner is in the air, or if the point isn't finite. |
 | `release(velocity)` | Lets go, and returns `:turns` or `:falls_back`, or none if nothing was held. The velocity is in pixels a second to the right, and must be finite. |
-| `advance(elapsed)` | Moves a page that was let go. A negative time panics. |
+| `advance(elapsed)` | Moves a page that was let go. A negative time panics, so measure it with a monotonic clock. |
 | `draw()` | Updates the frame. Returns a rectangle that holds every changed pixel, or none if there was nothing to paint. |
 | `frame()` | Lends the frame's pixels, which are two pages wide. Paper that swings above or below them is cut off. |
 | `spread`, `can_turn(corner)`, `is_at_rest()`, `held_corner()`, `outcome()`, `progress()` | Say where the book is and what it's doing. |
@@ -50,7 +50,7 @@ fn show(edit book: Book) {
 | `position_threshold` | 0.5 | The page turns if its corner was taken more than this share of the way across the book, from 0 to 1. The spine is at 0.5. |
 | `speed_threshold` | 2.0 | It also turns if it's crossing faster than this, in page widths a second. If it's heading home faster than this, it falls back, however far over it is. Infinity turns both kinds of flick off. |
 | `turn_time` | 900ms | How long a glide across the whole book takes. |
-| `roundness` | 0.1 | The roll's largest radius, from 0 to 0.25 page widths. |
+| `roundness` | 0.1 | The roll's largest radius, from 0 to 0.25 page widths. Under 0.02 the shadows are fainter, and at 0 there are none. |
 
 ## The demo and the benchmarks
 The demo turns one page, and saves twelve moments of it in turn.bmp. One benchmark reads a book of 32 pages aloud, with peeks, slow drags and glides, and the other times a single turn.
@@ -104,6 +104,7 @@ A negative time for `advance` panics, and so does an option that's outside its r
 ## What's only tested
 - The pixels of a curl, and that a frame which is painted over another is the one that would be painted afresh. Frames and areas are compared exactly with a slow renderer that has no tiles, through generated drags, releases and waits, and on large pages with hashes from before the package was tuned. The pixels' places are compared with a model that rolls paper around the cylinder.
 - That the optimized painting gives those hashes both with AVX-512, if the machine has it, and without (test/without_avx512.sh). Other kinds of processor are only tested if the tests are run on one.
-- That the paper's corner is drawn under the finger without stretching the paper, and that a glide is smooth.
+- Which corners have a page to turn, and which pictures a curl shows.
+- That the paper's corner is drawn under the finger unless the paper is taut, that the paper doesn't stretch, and that a glide is smooth.
 - That a finger past the edge counts as level with it, that a corner which has barely moved barely shows the next page, and that a page which falls back never opens farther and is all but shut in its last frame. All but the first are measured in the frame, at every corner and on pages of many shapes.
 - That the example at the top of this page proves and runs in a project that has added the package (test/as_a_package.sh).
