@@ -454,3 +454,106 @@ test "the slightest moves of a corner keep a screen right, on pages of awkward s
     }
   }
 }
+
+// A projected book whose bottom right corner has just been let go at `x`, on its bottom edge.
+fn let_go_at(x: F64, velocity: F64 = 0.0) -> Book {
+  var book = projected_book()
+  book.drag(:bottom_right, Point { x, y: 1080.0 })
+  _ = book.release(velocity)
+  book
+}
+
+// A projected book in the last tenth of a second of its first turn.
+fn all_but_turned() -> Book {
+  var book = projected_book()
+  book.drag(:bottom_right, Point { x: 900.0, y: 1000.0 })
+  _ = book.release()
+  book.advance(580ms)
+  book
+}
+
+const peek = Point { x: 1860.0, y: 1040.0 }
+
+test "a peek at the next page leaves a landing one turned" {
+  var book = all_but_turned(), screen = List.filled(1920 * 1080, u32(0))
+  present(edit book, edit screen)
+  expect book.spread == 0 and book.can_turn(:top_right) and not book.can_turn(:top_left)
+
+  book.drag(:bottom_right, peek)
+  expect (book.spread, book.progress()) == (1, 0.03125)
+  present(edit book, edit screen)
+  var rested = projected_book(spread: 1)
+  expect screen == book.frame().pixels and screen == frame_for(edit rested, :bottom_right, peek)
+
+  expect book.release() == :falls_back
+  book.advance(900ms)
+  expect book.is_at_rest() and book.spread == 1
+}
+
+test "the other three corners can be taken while a page is landing" {
+  (corner, x, y) = each(
+    (Corner.top_right, 1860.0, 40.0),
+    (Corner.bottom_left, 60.0, 1040.0),
+    (Corner.top_left, 60.0, 40.0),
+  )
+  var book = all_but_turned()
+  book.drag(corner, Point { x, y })
+  expect book.held_corner() == corner
+  expect (book.spread, book.progress()) == (1, 0.03125)
+}
+
+test "a landing page is caught only from past the spine" {
+  (x, spread, progress) = each((120.0, 0, 0.9375), (959.0, 0, 961.0 / 1920.0), (960.0, 1, 0.5))
+  var book = let_go_at(96.0)
+  expect book.progress() == 0.95
+  book.drag(:bottom_right, Point { x, y: 1080.0 })
+  expect book.held_corner() == :bottom_right
+  expect (book.spread, book.progress()) == (spread, progress)
+}
+
+test "a page isn't landing at exactly 0.9, or if it's held or falling back" {
+  var held = projected_book()
+  held.drag(:bottom_right, Point { x: 96.0, y: 1080.0 })
+  var book = each(let_go_at(192.0), held, let_go_at(96.0, velocity: 1921.0))
+  expect book.progress() == (if book.outcome() == :turns { 0.9 } else { 0.95 })
+  expect book.drag(:top_right, Point { x: 1860.0, y: 40.0 }) fails :another_corner_is_lifted
+  book.drag(:bottom_right, peek)
+  expect book.held_corner() == :bottom_right and book.spread == 0
+}
+
+test "a pixel past 0.9, it is" {
+  (corner, y) = each((Corner.top_right, 40.0), (Corner.bottom_right, 1040.0))
+  var book = let_go_at(191.0)
+  book.drag(corner, Point { x: 1860.0, y })
+  expect book.held_corner() == corner and book.spread == 1
+}
+
+test "a drag that's refused leaves a landing page to glide on" {
+  (page_count, y, refusal) = each(
+    (4, 1040.0, Refusal.no_page_to_turn),
+    (6, F64.infinity(), Refusal.not_finite),
+    (4, F64.infinity(), Refusal.not_finite),
+  )
+  var book = let_go_at(96.0)
+  book.pages.truncate(page_count)
+  expect refusal_of(edit book, :bottom_right, Point { x: 1860.0, y }) == refusal
+  expect (book.spread, book.progress()) == (0, 0.95)
+  book.advance(900ms)
+  expect book.is_at_rest() and book.spread == 1
+}
+
+// Drags, and returns why that was refused, if it was.
+fn refusal_of(edit book: Book, corner: Corner, finger: Point) -> Refusal? {
+  book.drag(corner, finger) catch refusal { return refusal }
+  none
+}
+
+test "a page that's turning backward lands, or is caught, in the same way" {
+  (x, y, spread, progress) = each((60.0, 1040.0, 1, 0.03125), (1800.0, 1080.0, 2, 0.9375))
+  var book = projected_book(spread: 2)
+  book.drag(:bottom_left, Point { x: 1824.0, y: 1080.0 })
+  expect book.release() == :turns
+  book.drag(:bottom_left, Point { x, y })
+  expect book.held_corner() == :bottom_left
+  expect (book.spread, book.progress()) == (spread, progress)
+}
