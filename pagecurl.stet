@@ -202,15 +202,23 @@ fn has_sheet(page_count: Size, spread: Size, corner: Corner) -> Bool {
 // held yet.
 pub fn Book.drag(edit self, corner: Corner, finger: Point) fails Refusal {
   spec before = old self
+  spec is_all_but_down = before.outcome() == :turns and before.progress() > 0.9
+  spec lifted = before.lift?.corner else corner
+  spec lands = is_all_but_down and not (corner == lifted and before.is_past_spine(corner, finger.x))
+  spec spread_then = before.spread + (if not lands { 0 } else if lifted.is_right { 1 } else { -1 })
 
   claim succeeds
     == (finger.x.is_finite()
       and finger.y.is_finite()
-      and before.can_turn(corner)
-      and (before.lift?.corner else corner) == corner)
+      and has_sheet(@pages.size, spread_then, corner)
+      and (lands or corner == lifted))
   claim if fails { identical(self, before) }
-  claim if succeeds { @held_corner() == corner }
-  claim @spread == before.spread
+  claim if succeeds { @held_corner() == corner and @spread == spread_then }
+
+  // A page that's all but down never jumps back across the spine.
+  claim if is_all_but_down and @spread == before.spread {
+    @lift?.corner == lifted and @progress() >= 0.5
+  }
 
   // The corner is under any finger that it can reach, and never crosses the spine by itself.
   claim if succeeds and @sheet(corner).can_reach(finger) {

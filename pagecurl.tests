@@ -557,3 +557,50 @@ test "a page that's turning backward lands, or is caught, in the same way" {
   expect book.held_corner() == :bottom_left
   expect (book.spread, book.progress()) == (spread, progress)
 }
+
+// A finger is in tenths of a page from the top left, so it's often right on a threshold.
+type Tenths = Int where -2 <= it <= 22
+type Move { corner: Corner, x: Tenths, y: Tenths, velocity: i8?, wait_ms: u8 }
+
+test "the book moves by a sheet for each turn that isn't caught, and at no other time" (
+  moves: [Move],
+) {
+  var book = Book { ..Book.new(noisy_pages(10, 10, 8), Options { turn_time: 500ms }), spread: 1 }
+
+  // The corner that was let go to turn and isn't down yet, and the spread until it is.
+  var turning: Corner? = none, spread = 1
+  for Move { corner, x, y, velocity, wait_ms } in moves {
+    finger = Point { x: F64(x), y: F64(y) }
+    before = copy book
+    refusal = refusal_of(edit book, corner, finger)
+    if refusal is not none { expect book == before }
+
+    if turning is some(own) and before.progress() > 0.9 {
+      if corner == own and (if own.is_right { x < 10 } else { x > 10 }) {
+        expect refusal is none
+      } else {
+        // The drag does what it would have done, had she waited for the page to land.
+        var patient = copy before
+        patient.advance(500ms)
+        expect refusal == refusal_of(edit patient, corner, finger)
+        if refusal is none {
+          expect book == patient
+          spread += if own.is_right { 1 } else { -1 }
+        }
+      }
+    }
+
+    if refusal is none { turning = none }
+    expect book.spread == spread
+
+    held = book.held_corner()
+    if velocity is some(speed) and book.release(F64(speed)) == :turns { turning = held }
+    book.advance(Duration.from_ms(wait_ms))
+    if turning is some(own) and book.is_at_rest() {
+      spread += if own.is_right { 1 } else { -1 }
+      turning = none
+    }
+
+    expect book.spread == spread
+  }
+}
