@@ -38,12 +38,14 @@ fn show(edit book: Book) {
 |-|-|
 | `Picture.new(width, height, pixels)` | Makes a page, of 1 to 16,384 pixels a side. The limit comes from stepping in 32 bits. |
 | `Book.new(pages, options)` | Opens a book at its first two pages. It needs an even number, all of one size. |
-| `drag(corner, finger)` | Picks up, moves or catches a corner. A right corner turns forward, and a left one back. A finger below the book counts as level with its bottom edge while a bottom corner is held, and one above it as level with its top edge while a top corner is. It fails if there's no page to turn, if another corner is in the air, or if the point isn't finite. |
+| `drag(corner, finger)` | Picks up, moves or catches a corner. A right corner turns forward, and a left one back. A finger below the book counts as level with its bottom edge while a bottom corner is held, and one above it as level with its top edge while a top corner is. It fails if there's no page to turn, if another corner is in the air and isn't landing, or if the point isn't finite, and then changes nothing. |
 | `release(velocity)` | Lets go, and returns `:turns` or `:falls_back`, or none if nothing was held. The velocity is in pixels a second to the right, and must be finite. |
 | `advance(elapsed)` | Moves a page that was let go. A negative time panics, so measure it with a monotonic clock. |
 | `draw()` | Updates the frame. Returns a rectangle that holds every changed pixel, or none if there was nothing to paint. |
 | `frame()` | Lends the frame's pixels, which are two pages wide. Paper that swings above or below them is cut off. |
 | `spread`, `can_turn(corner)`, `is_at_rest()`, `held_corner()`, `outcome()`, `progress()` | Say where the book is and what it's doing. |
+
+A page is *landing* while it has been let go to turn, forward or back, and its `progress()` is over 0.9. A drag of its own corner catches it only if the finger is past the spine, on the side where it's landing, and not right over it. Any other drag lands it at once, and then does what it would to a book at rest at the new spread. If that book would refuse the drag, it's refused for that reason, and the page glides on. Until the page has landed, `spread` and `can_turn` are those of the old spread, so try the `drag` rather than asking `can_turn` first.
 
 | Option | Default | Meaning |
 |-|-|-|
@@ -87,7 +89,8 @@ render.stet gives each core some bands, copies the flat and revealed spans, and 
 - A bottom corner is never taken below the book, nor a top corner above it, whether it's held or gliding. The page peels from that corner: no point of it is farther past the fold.
 - When the book is at rest, `draw` leaves the frame equal to the two open pages, pixel for pixel, whatever came before.
 - The area that `draw` returns is inside the frame, and holds every pixel that changed. If it returns none, no pixel changed, and no other call changes one. That the area is small is only tested.
-- `release` decides to turn exactly when `progress()` or the speed toward the far side is over its threshold, and the speed toward home isn't. The book moves by one sheet when such a page lands, and at no other time.
+- `release` decides to turn exactly when `progress()` or the speed toward the far side is over its threshold, and the speed toward home isn't. The book moves by one sheet when such a page lands, by `advance` or by `drag`, and at no other time.
+- A drag lands a page exactly when that page is landing, the drag doesn't catch it, and the point is finite and the corner has a page to turn at the new spread. A landing page that a drag doesn't turn is still at least halfway across. A drag that's refused changes nothing. Which reason it gives, and that a drag which lands a page leaves the same book as waiting for it first, are only tested.
 - `progress()` is the share of the way across the book that the corner has been taken, from 0 to 1, to a billionth of a pixel. After a drag it's the finger's share if the paper reaches that far with a hair to spare, and it's at most 0.5 unless the finger is past the spine. Just where the corner stops for a finger that's out of reach, and where it's drawn, are only tested.
 - A page that's let go, and isn't caught, is at rest once it's been advanced by `turn_time`.
 - The spans that `draw` finds, sixteen rows at a time, are those of the plain version. Each pixel is in exactly one of the flat, curled and revealed spans, and every pixel on the far side of the spine is in the flat one. That each is painted as its span says is only tested.

@@ -158,6 +158,7 @@ pub fn Book.progress(self) -> F64 {
   claim if @lift is some(lift) {
     @is_share_across(result, lift.corner, lift.at.x)
       and (result <= 0.5 or @is_past_spine(lift.corner, lift.at.x))
+      and (result >= 0.5 or @is_short_of_spine(lift.corner, lift.at.x))
   } else {
     result == 0.0
   }
@@ -168,6 +169,7 @@ pub fn Book.progress(self) -> F64 {
   width = F64(2 * @page_width)
   across = if lift.corner.is_right { width - lift.at.x } else { lift.at.x }
   prove if lift.at.x >= F64(@page_width) { width - lift.at.x <= width - F64(@page_width) }
+  prove if lift.at.x <= F64(@page_width) { width - lift.at.x >= width - F64(@page_width) }
   share_of_book(across, @page_width)
 }
 
@@ -177,6 +179,7 @@ fn share_of_book(across: F64, page_width: Side) -> F64 {
   claim 0.0 <= result <= 1.0
   claim (result * F64(2 * page_width) - across).abs() <= 1e-9
   claim if across <= F64(page_width) { result <= 0.5 }
+  claim if across >= F64(page_width) { result >= 0.5 }
 
   min(across / F64(page_width) / 2.0, 1.0)
 }
@@ -191,7 +194,12 @@ spec fn Book.is_past_spine(self, corner: Corner, x: F64) -> Bool {
   if corner.is_right { x < F64(@page_width) } else { x > F64(@page_width) }
 }
 
-// Whether there's a page to turn by that corner. The first and last pages are fixed to the covers.
+spec fn Book.is_short_of_spine(self, corner: Corner, x: F64) -> Bool {
+  if corner.is_right { x > F64(@page_width) } else { x < F64(@page_width) }
+}
+
+// Whether there's a page to turn by that corner at `spread`, which stays as it is until a turning
+// page has landed. The first and last pages are fixed to the covers.
 pub fn Book.can_turn(self, corner: Corner) -> Bool { has_sheet(@pages.size, @spread, corner) }
 
 fn has_sheet(page_count: Size, spread: Size, corner: Corner) -> Bool {
@@ -199,7 +207,8 @@ fn has_sheet(page_count: Size, spread: Size, corner: Corner) -> Bool {
 }
 
 // Brings a corner as near to `finger` as the spine allows, picking it up or catching it if it isn't
-// held yet.
+// held yet. A landing page is caught only by its own corner, from past the spine. Any other drag
+// lands it, and then goes on as it would with the book at rest.
 pub fn Book.drag(edit self, corner: Corner, finger: Point) fails Refusal {
   spec before = old self
   spec is_all_but_down = before.outcome() == :turns and before.progress() > 0.9
@@ -230,10 +239,26 @@ pub fn Book.drag(edit self, corner: Corner, finger: Point) fails Refusal {
   claim never panics
 
   if not (finger.x.is_finite() and finger.y.is_finite()) { fail :not_finite }
-  if @lift is some(lift) and lift.corner != corner { fail :another_corner_is_lifted }
-  if not @can_turn(corner) { fail :no_page_to_turn }
+
+  // The book moves only once the drag can't be refused.
+  var spread = @spread
+  if @lift is some(lift) {
+    spine = F64(@page_width)
+    is_across = if corner.is_right { finger.x < spine } else { finger.x > spine }
+    if @is_landing() and not (corner == lift.corner and is_across) {
+      spread += if lift.corner.is_right { 1 } else { -1 }
+    } else if lift.corner != corner {
+      fail :another_corner_is_lifted
+    }
+  }
+
+  if not has_sheet(@pages.size, spread, corner) { fail :no_page_to_turn }
   @lift = Lift { corner, at: @sheet(corner).within_reach(finger) }
+  @spread = spread
 }
+
+// Whether a page that was let go to turn is so nearly over that it looks down.
+fn Book.is_landing(self) -> Bool { @outcome() == :turns and @progress() > 0.9 }
 
 // Lets go of the held corner, which was moving at `velocity` pixels a second to the right. Returns
 // what the page will do as it's advanced, or none if no corner was held.

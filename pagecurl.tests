@@ -119,8 +119,8 @@ test "whatever the librarian does, the changed areas keep a screen right" (steps
     match step {
       :drag(corner, x, y) => {
         book.drag(corner, Point { x: F64(x) / 4.0 - 10.0, y: F64(y) / 4.0 - 10.0 }) catch refusal {
-          expect refusal
-            == (if book.is_at_rest() { :no_page_to_turn } else { :another_corner_is_lifted })
+          is_down = book.is_at_rest() or (book.outcome() == :turns and book.progress() > 0.9)
+          expect refusal == (if is_down { :no_page_to_turn } else { :another_corner_is_lifted })
         }
       }
       :release(velocity) => _ = book.release(F64(velocity))
