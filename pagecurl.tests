@@ -604,3 +604,33 @@ test "the book moves by a sheet for each turn that isn't caught, and at no other
     expect book.spread == spread
   }
 }
+
+test "a clock that's set back leaves a gliding page where it is, and costs it no time" {
+  var book = projected_book()
+  book.drag(:bottom_right, Point { x: 900.0, y: 1000.0 })
+  _ = book.release()
+  book.advance(100ms)
+  _ = book.draw()
+  progress = book.progress()
+  book.advance(-1h)
+  expect book.progress() == progress and book.draw() is none
+  book.advance(900ms)
+  expect book.is_at_rest() and book.spread == 1
+}
+
+test "nor does it change a book that's at rest, or whose corner is held" {
+  var book = projected_book()
+  if each(false, true) { book.drag(:bottom_right, peek) }
+  before = copy book
+  book.advance(-5ms)
+  expect book == before
+}
+
+test "with no time gone, a taut page that was just let go doesn't stir" {
+  var book = projected_book()
+  book.drag(:bottom_right, Point { x: 1860.0, y: 580.0 })
+  _ = book.release()
+  progress = book.progress()
+  book.advance(each(0s, -5ms))
+  expect book.progress() == progress
+}
