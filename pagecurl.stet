@@ -319,15 +319,18 @@ fn Options.decide(self, progress: F64, speed: F64) -> Outcome {
 
 // Moves a page that was let go, by the time since the last call. Otherwise it does nothing.
 pub fn Book.advance(edit self, elapsed: Duration) {
-  require elapsed >= 0s
-
   spec before = old self
 
   claim if before.outcome() is none { identical(self, before) }
   claim @is_at_rest() or @outcome() == before.outcome()
   claim if before.outcome() is not none and elapsed >= @options.turn_time { @is_at_rest() }
   claim if @lift?.glide is some(later) and before.lift?.glide is some(earlier) {
-    later.time_left == earlier.time_left - elapsed
+    later.time_left == earlier.time_left - max(elapsed, 0s)
+  }
+
+  // Unless time has passed, nothing moves, but for a page that needs none to come to rest.
+  claim if elapsed <= 0s and before.lift?.glide is some(earlier) {
+    if earlier.time_left == 0s { @is_at_rest() } else { identical(self, before) }
   }
 
   claim @is_at_rest() or @lift?.corner == before.lift?.corner

@@ -634,3 +634,35 @@ test "with no time gone, a taut page that was just let go doesn't stir" {
   book.advance(each(0s, -5ms))
   expect book.progress() == progress
 }
+
+test "whatever times the clock gives, a page never moves backward" (
+  width: Modest,
+  corner: Corner,
+  across: u8,
+  inward: u8,
+  velocity: i16,
+  turn_time: TurnTime,
+  ticks: [i8],
+  jump: Duration,
+) {
+  options = Options { turn_time: each(900ms, turn_time) }
+  var book = Book { ..Book.new(noisy_pages(width, 1, 6), options), spread: 1 }
+  y = F64(inward * width) / 240.0
+  book.drag(corner, Point {
+    x: F64(across * width) / 120.0,
+    y: if corner.is_bottom { -y } else { y },
+  })
+
+  onward = if book.release(F64(velocity)) == :turns { 1.0 } else { -1.0 }
+
+  for elapsed in ticks.map(ms => Duration.from_ms(ms)) + [jump] {
+    var steady = copy book
+    progress = book.progress()
+    book.advance(elapsed)
+    steady.advance(if elapsed < 0s { 0s } else { elapsed })
+    expect book == steady
+
+    // Each place on the way is worked out afresh, so its last bits are rounding.
+    if not book.is_at_rest() { expect onward * (book.progress() - progress) >= -1e-14 }
+  }
+}
