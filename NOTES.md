@@ -4,8 +4,7 @@
 The figures are for pages of 960 x 1080, with the default options.
 
 1. Should a taut page's corner stay under the finger? Today it trails by up to 300 pixels, so that the roll keeps its shape. A finger at (1920, 700) lifts it only 98 pixels, and bringing that finger back toward the corner first uncovers more of the next page. One at (959, 0) turns the page, though its corner is drawn only 39% of the way across. Instead, the roll could tighten to a crease as the paper is pulled taut.
-2. Should a negative time for `advance` count as none? Today it panics, which would stop a story if the caller used a wall clock and that was set back.
-3. Should a page with little or no roundness still cast shadows? Today they fade as the roll's radius goes under 0.02 page widths, so that none pops in or out, and a roundness of 0 casts none. Instead, they could fade by how far the corner is from lying flat.
+2. Should a page with little or no roundness still cast shadows? Today they fade as the roll's radius goes under 0.02 page widths, so that none pops in or out, and a roundness of 0 casts none. Instead, they could fade by how far the corner is from lying flat.
 
 ## Rules that must always hold
 1. The page never tears away from the spine, however far I drag its corner.
@@ -18,6 +17,7 @@ The figures are for pages of 960 x 1080, with the default options.
 8. A page that falls back settles, with no snap at the end.
 9. A page that's all but down stays turned when I reach for the next one.
 10. The book moves by one sheet for each page that I let go to turn and don't catch, and at no other time. A drag that's refused changes nothing.
+11. No time that my clock gives stops the story, or moves a page backward.
 
 ## Other rules
 - A position or a speed that's exactly at its threshold doesn't turn the page, and a speed toward home that's exactly at it doesn't cancel a turn. Only speed across the book counts.

@@ -40,7 +40,7 @@ fn show(edit book: Book) {
 | `Book.new(pages, options)` | Opens a book at its first two pages. It needs an even number, all of one size. |
 | `drag(corner, finger)` | Picks up, moves or catches a corner. A right corner turns forward, and a left one back. A finger below the book counts as level with its bottom edge while a bottom corner is held, and one above it as level with its top edge while a top corner is. It fails if there's no page to turn, if another corner is in the air and isn't landing, or if the point isn't finite, and then changes nothing. |
 | `release(velocity)` | Lets go, and returns `:turns` or `:falls_back`, or none if nothing was held. The velocity is in pixels a second to the right, and must be finite. |
-| `advance(elapsed)` | Moves a page that was let go. A negative time panics, so measure it with a monotonic clock. |
+| `advance(elapsed)` | Moves a page that was let go. A negative time, as from a clock that was set back, does just what 0 does, and isn't taken off later times. |
 | `draw()` | Updates the frame. Returns a rectangle that holds every changed pixel, or none if there was nothing to paint. |
 | `frame()` | Lends the frame's pixels, which are two pages wide. Paper that swings above or below them is cut off. |
 | `spread`, `can_turn(corner)`, `is_at_rest()`, `held_corner()`, `outcome()`, `progress()` | Say where the book is and what it's doing. |
@@ -83,7 +83,7 @@ render.stet gives each core some bands, copies the flat and revealed spans, and 
 | Any of them | patch.stet to read a page between its pixels, paper.stet for its edges, and color.stet to mix |
 
 ## What's proved
-- `Picture.new`, `Book.new`, `drag`, `release`, `advance`, `progress` and `draw` never panic, at any page size and for any finger. That leaves out running out of memory, and the caller's two mistakes that are checked at run time, below.
+- `Picture.new`, `Book.new`, `drag`, `release`, `advance`, `progress` and `draw` never panic, at any page size and for any finger or time. That leaves out running out of memory, and an option that's outside its range.
 - `Book.new` accepts exactly the lists of two or more pages that are even in number and all of one size. The book is then at rest at its first two pages.
 - However far a corner is dragged, the fold lifts no point of the spine.
 - A bottom corner is never taken below the book, nor a top corner above it, whether it's held or gliding. The page peels from that corner: no point of it is farther past the fold.
@@ -93,6 +93,7 @@ render.stet gives each core some bands, copies the flat and revealed spans, and 
 - A drag lands a page exactly when that page is landing, the drag doesn't catch it, and the point is finite and the corner has a page to turn at the new spread. A landing page that a drag doesn't turn is still at least halfway across. A drag that's refused changes nothing. Which reason it gives, and that a drag which lands a page leaves the same book as waiting for it first, are only tested.
 - `progress()` is the share of the way across the book that the corner has been taken, from 0 to 1, to a billionth of a pixel. After a drag it's the finger's share if the paper reaches that far with a hair to spare, and it's at most 0.5 unless the finger is past the spine. Just where the corner stops for a finger that's out of reach, and where it's drawn, are only tested.
 - A page that's let go, and isn't caught, is at rest once it's been advanced by `turn_time`.
+- A time of 0 or less changes nothing, except that a page whose glide takes no time comes to rest. That a longer time never moves a page backward, but for rounding, is only tested.
 - The spans that `draw` finds, sixteen rows at a time, are those of the plain version. Each pixel is in exactly one of the flat, curled and revealed spans, and every pixel on the far side of the spine is in the flat one. That each is painted as its span says is only tested.
 - The positions and depths that are stepped from tile to tile never wrap, in any of a tile's sixteen lanes.
 - Mixing colors never overflows a channel. A tile's positions always fit the patch of the page that's loaded for it, and its steps the window of the cylinder's table. That colors are mixed in the right shares, and that the right pixel, entry or cell of a straight shadow's table is picked, is only tested. So is the one test that counts on a wrap, in `patch.locate`.
@@ -100,7 +101,7 @@ render.stet gives each core some bands, copies the flat and revealed spans, and 
 The longer proofs are in proofs/.
 
 ## What's checked at run time
-A negative time for `advance` panics, and so does an option that's outside its range.
+An option that's outside its range panics.
 
 `stet add` still counts guards in the package, since it doesn't prove the claims. The first line above proves that those calls fail none of them. The two calls of `panic` are in code that builds the curve tables, which runs when your program is compiled.
 

@@ -317,7 +317,8 @@ fn Options.decide(self, progress: F64, speed: F64) -> Outcome {
   if progress > @position_threshold or speed > @speed_threshold { :turns } else { :falls_back }
 }
 
-// Moves a page that was let go, by the time since the last call. Otherwise it does nothing.
+// Moves a page that was let go, by the time since the last call. Otherwise it does nothing. A
+// negative time, as from a clock that was set back, counts as 0.
 pub fn Book.advance(edit self, elapsed: Duration) {
   spec before = old self
 
@@ -346,7 +347,9 @@ pub fn Book.advance(edit self, elapsed: Duration) {
 
   lift = @lift else return
   going = lift.glide else return
-  if going.after(elapsed) is some(later) {
+  if going.after(max(elapsed, 0s)) is some(later) {
+    // Working out the same place again could move the corner by a rounding error.
+    if elapsed <= 0s { return }
     @lift = Lift { ..lift, at: later.corner_at(@sheet(lift.corner)), glide: later }
     return
   }
