@@ -1,10 +1,7 @@
 # Notes
 
 ## Open questions
-The figures are for pages of 960 x 1080, with the default options.
-
-1. Should a taut page's corner stay under the finger? Today it trails by up to 300 pixels, so that the roll keeps its shape. A finger at (1920, 700) lifts it only 98 pixels, and bringing that finger back toward the corner first uncovers more of the next page. One at (959, 0) turns the page, though its corner is drawn only 39% of the way across. Instead, the roll could tighten to a crease as the paper is pulled taut.
-2. Should a page with little or no roundness still cast shadows? Today they fade as the roll's radius goes under 0.02 page widths, so that none pops in or out, and a roundness of 0 casts none. Instead, they could fade by how far the corner is from lying flat.
+None.
 
 ## Rules that must always hold
 1. The page never tears away from the spine, however far I drag its corner.
@@ -21,10 +18,11 @@ The figures are for pages of 960 x 1080, with the default options.
 
 ## Other rules
 - A position or a speed that's exactly at its threshold doesn't turn the page, and a speed toward home that's exactly at it doesn't cancel a turn. Only speed across the book counts.
-- The position that counts is the nearest point to the finger that the paper can reach. When the paper is taut against the spine, the drawn corner trails that point by up to half a turn of the roll, so that the roll keeps its shape. A page that falls back goes home from where it's drawn.
+- The position that counts is the nearest point to the finger that the paper can reach. When the paper is taut against the spine, the drawn corner trails that point by up to half a turn of the roll, so that the roll keeps its shape. So a page can turn while its corner is drawn short of the threshold. A page that falls back goes home from where it's drawn.
 - A finger that's right over the spine puts the corner exactly halfway across, even from out of the paper's reach.
 - The first and last pages are fixed to the covers, so the book never closes.
 - A corner that's caught in mid-glide jumps to the finger, and its turn is decided again at the next release.
+- Shadows fade as the roll's radius goes under 0.02 page widths, so that none pops in or out. So they're always faint with a roundness under 0.02, and there are none at 0.
 - Shading changes a pixel's three low bytes, and never its alpha. Pages don't show through each other, whatever their alpha.
 - Until the first draw, every pixel of the frame is 0.
 - The changed area may hold pixels that didn't change. Its edges are on multiples of four pixels, or on the frame's. It's the whole frame on the first draw, and after a page has turned.
