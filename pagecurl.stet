@@ -219,8 +219,12 @@ pub fn Book.drag(edit self, corner: Corner, finger: Point) fails Refusal {
   claim succeeds
     == (finger.x.is_finite()
       and finger.y.is_finite()
-      and has_sheet(@pages.size, spread_then, corner)
-      and (lands or corner == lifted))
+      and if lands {
+        has_sheet(@pages.size, spread_then, corner)
+      } else {
+        corner == lifted and before.can_turn(corner)
+      })
+
   claim if fails { identical(self, before) }
   claim if succeeds { @held_corner() == corner and @spread == spread_then }
 
