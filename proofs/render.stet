@@ -124,7 +124,6 @@ proof fn strip_is_updated(
   claim is_update(now, was, pages, fold, before, (top + first) * width + i)
 
   index_below(i, width, top + first)
-  change.stale_in_strip(fold, before, top, first, x, y)
   change.stale_in_strip(fold, :at_rest, top, first, x, y)
   change.paper_is_stale(fold, before, top, first)
   change.paper_is_stale(fold, :at_rest, top, first)
