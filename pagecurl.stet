@@ -45,6 +45,19 @@ Refusal is Shown {
   }
 }
 
+// Why a call that needs no pointer was refused. A program that matches on every `Refusal` of a drag
+// needn't know of these.
+pub type ClickRefusal = no_such_spread | corner_is_held
+
+ClickRefusal is Shown {
+  fn text(self) -> Text {
+    match self {
+      :no_such_spread => "the book has no such spread"
+      :corner_is_held => "a corner is being held"
+    }
+  }
+}
+
 pub data Options {
   // A page that's let go turns if its `progress` is over this. At 0.5 the corner is at the spine.
   position_threshold: F64 where 0.0 <= it <= 1.0 = 0.5,
@@ -319,6 +332,28 @@ pub fn Book.release(edit self, velocity: F64 = 0.0) -> Outcome? fails Refusal {
 fn Options.decide(self, progress: F64, speed: F64) -> Outcome {
   if -speed > @speed_threshold { return :falls_back }
   if progress > @position_threshold or speed > @speed_threshold { :turns } else { :falls_back }
+}
+
+// Puts the book at rest at `spread`, which counts from 0, and forgets any page in the air.
+pub fn Book.open_at(edit self, spread: Int) fails ClickRefusal {
+  spec before = old self
+
+  claim if spread < 0 or 2 * spread + 1 >= @pages.size {
+    fails :no_such_spread
+  } else if before.held_corner() is not none {
+    fails :corner_is_held
+  } else {
+    succeeds and @is_at_rest() and @spread == spread
+  }
+
+  claim if fails { identical(self, before) }
+
+  claim never panics
+
+  if not (0 <= spread < @pages.size / 2) { fail :no_such_spread }
+  if @held_corner() is not none { fail :corner_is_held }
+  @lift = none
+  @spread = spread
 }
 
 // Moves a page that was let go, by the time since the last call. Otherwise it does nothing. A

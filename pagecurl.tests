@@ -666,3 +666,40 @@ test "whatever times the clock gives, a page never moves backward" (
     if not book.is_at_rest() { expect onward * (book.progress() - progress) >= -1e-14 }
   }
 }
+
+// Draws, and says whether the book is at rest and shows that spread, pixel for pixel.
+fn rests_at(edit book: Book, spread: Int) -> Bool {
+  _ = book.draw()
+  book.is_at_rest()
+    and book.spread == spread
+    and book.pixels == side_by_side(book.pages[2 * spread], book.pages[2 * spread + 1])
+}
+
+test "a book can be opened at a spread before it's drawn, and opening it there again is nothing" {
+  var book = projected_book()
+  book.open_at(2)
+  expect rests_at(edit book, 2)
+  book.open_at(2)
+  expect book.draw() is none
+}
+
+test "opening at a spread forgets the page in the air, even one that's landing" {
+  var book = let_go_at(each(96.0, 1500.0)), screen = List.filled(1920 * 1080, u32(0))
+  present(edit book, edit screen)
+  spread = each(0, 2)
+  book.open_at(spread)
+  expect_screen_to_follow(edit book, edit screen)
+  book.advance(1h)
+  expect book.draw() is none and rests_at(edit book, spread)
+}
+
+test "a book won't open at a spread that it lacks, or while a corner is held" {
+  var book = Book.new(noisy_pages(8, 8, 6))
+  missing = each(-1, 3, Int.min_value(), Int.max_value())
+  expect book.open_at(missing) fails :no_such_spread
+  book.drag(:top_right, Point { x: 12.0, y: 1.0 })
+  before = copy book
+  expect book.open_at(missing) fails :no_such_spread
+  expect book.open_at(1) fails :corner_is_held
+  expect book == before
+}
