@@ -11,10 +11,12 @@ pub type Glide {
   pub readonly time_left: Duration,
   duration: Duration,
   start: Point,
+  start_setback: F64,
   // The speed at the start, as a multiple of the average.
   launch: F64,
 }
   claim 0s <= @time_left <= @duration
+  claim @start_setback == 0.0 or @outcome == :falls_back
 
 // `velocity` is in pixels a second to the right, and `turn_time` is for crossing the whole book.
 pub fn Glide.new(
@@ -23,6 +25,7 @@ pub fn Glide.new(
   velocity: F64,
   outcome: Outcome,
   turn_time: TurnTime,
+  setback: F64 = 0.0,
 ) -> Glide {
   claim result.outcome == outcome and result.time_left <= turn_time
 
@@ -36,7 +39,11 @@ pub fn Glide.new(
   // The page keeps the hand's speed, up to 3 times the average. Any faster, and it would overshoot.
   toward_end = if end.x > start.x { velocity } else { -velocity }
   launch = (toward_end * duration.float_seconds() / max(distance, 1.0)).clamp(0.0, 3.0)
-  Glide { outcome, time_left: duration, duration, start, launch }
+
+  // A taut page's corner trails the finger. If it caught up on the way home, the page would open
+  // farther, so it keeps its setback.
+  start_setback = if outcome is :falls_back { setback } else { 0.0 }
+  Glide { outcome, time_left: duration, duration, start, start_setback, launch }
 }
 
 // Returns the glide as it is `elapsed` later, or none if it's over by then.
@@ -64,6 +71,9 @@ pub fn Glide.corner_at(self, sheet: Sheet) -> Point {
     y: @start.y + (end.y - @start.y) * way + (if sheet.corner.is_bottom { -swing } else { swing }),
   })
 }
+
+// How far the paper trails the corner, as `Fold.find` takes it.
+pub fn Glide.setback(self) -> F64 { @start_setback }
 
 fn goal(sheet: Sheet, outcome: Outcome) -> Point {
   match outcome {

@@ -70,8 +70,11 @@ pub data Options {
   roundness: Roundness = 0.1,
 }
 
-// A corner that's off the book. It has a glide once it's let go, and `setback` is for `Fold.find`.
-type Lift { corner: Corner, at: Point, glide: Glide? = none, setback: F64 = 0.0 }
+// A corner that's off the book. It has a glide once it's let go.
+type Lift { corner: Corner, at: Point, glide: Glide? = none }
+
+// Only a glide has a setback, so a page that's caught is drawn as if picked up.
+fn Lift.setback(self) -> F64 { @glide?.setback() else 0.0 }
 
 // All that decides what a frame looks like.
 type Scene { spread: Size, fold: Fold? }
@@ -97,8 +100,6 @@ pub type Book {
   claim if @lift is some(lift) and lift.glide is some(going) {
     going.time_left <= @options.turn_time
   }
-  // Only a page that's falling back has a setback, so one that's caught is drawn as if picked up.
-  claim if @lift is some(lift) { lift.setback == 0.0 or @outcome() == :falls_back }
   claim every page in @pages { page.width == @page_width and page.height == @page_height }
   claim @pixels.size == 2 * (@page_width * @page_height)
   claim if @drawn is some(scene) and scene.fold is none {
@@ -315,17 +316,9 @@ pub fn Book.release(edit self, velocity: F64 = 0.0) -> Outcome? fails Refusal {
 
   speed = (if lift.corner.is_right { -velocity } else { velocity }) / F64(@page_width)
   decided = @options.decide(@progress(), speed)
-  going = Glide.new(@sheet(lift.corner), lift.at, velocity, decided, @options.turn_time)
-
-  // A taut page's corner trails the finger. If it caught up on the way home, the page would open
-  // farther, so it keeps its setback.
-  setback = if decided is :falls_back and @fold() is some(taut) {
-    taut.setback(lift.at)
-  } else {
-    0.0
-  }
-
-  @lift = Lift { ..lift, glide: going, setback }
+  setback = @fold()?.setback(lift.at) else 0.0
+  going = Glide.new(@sheet(lift.corner), lift.at, velocity, decided, @options.turn_time, setback)
+  @lift = Lift { ..lift, glide: going }
   decided
 }
 
@@ -405,7 +398,7 @@ fn Book.sheet(self, corner: Corner) -> Sheet {
 
 fn Book.fold(self) -> Fold? {
   lift = try @lift
-  Fold.find(@sheet(lift.corner), lift.at, @options.roundness, lift.setback)
+  Fold.find(@sheet(lift.corner), lift.at, @options.roundness, lift.setback())
 }
 
 // Brings the frame up to date. Returns an area that holds every pixel that changed, or none if
