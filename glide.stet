@@ -1,4 +1,4 @@
-// Carries a corner that was let go to where it comes to rest.
+// Carries a corner that was let go, or sent by a click, to where it comes to rest.
 
 import math { pi }
 import ./sheet { Point, Sheet }
@@ -6,8 +6,11 @@ import ./sheet { Point, Sheet }
 pub type Outcome = turns | falls_back
 pub type TurnTime = Duration where it >= 0s
 
+// What set a corner gliding.
+pub type Cause = let_go(Outcome) | turn
+
 pub type Glide {
-  pub readonly outcome: Outcome,
+  pub readonly cause: Cause,
   pub readonly time_left: Duration,
   duration: Duration,
   start: Point,
@@ -16,7 +19,7 @@ pub type Glide {
   launch: F64,
 }
   claim 0s <= @time_left <= @duration
-  claim @start_setback == 0.0 or @outcome == :falls_back
+  claim if @cause is :let_go(:turns) { @start_setback == 0.0 }
 
 // `velocity` is in pixels a second to the right, and `turn_time` is for crossing the whole book.
 pub fn Glide.new(
@@ -27,7 +30,7 @@ pub fn Glide.new(
   turn_time: TurnTime,
   setback: F64 = 0.0,
 ) -> Glide {
-  claim result.outcome == outcome and result.time_left <= turn_time
+  claim result.cause == :let_go(outcome) and result.time_left <= turn_time
 
   end = goal(sheet, outcome)
   distance = start.distance_to(end)
@@ -43,7 +46,20 @@ pub fn Glide.new(
   // A taut page's corner trails the finger. If it caught up on the way home, the page would open
   // farther, so it keeps its setback.
   start_setback = if outcome is :falls_back { setback } else { 0.0 }
-  Glide { outcome, time_left: duration, duration, start, start_setback, launch }
+  Glide { cause: :let_go(outcome), time_left: duration, duration, start, start_setback, launch }
+}
+
+// A glide that sets off from a standstill and takes `time`, however far it has to go.
+pub fn Glide.timed(cause: Cause, start: Point, setback: F64, time: Duration) -> Glide {
+  duration = max(time, 0s)
+  Glide { cause, time_left: duration, duration, start, start_setback: setback, launch: 0.0 }
+}
+
+pub fn Glide.outcome(self) -> Outcome {
+  match @cause {
+    :let_go(decided) => decided
+    :turn => :turns
+  }
 }
 
 // Returns the glide as it is `elapsed` later, or none if it's over by then.
@@ -57,12 +73,8 @@ pub fn Glide.after(self, elapsed: Duration) -> Glide? {
 pub fn Glide.corner_at(self, sheet: Sheet) -> Point {
   require @time_left > 0s
 
-  end = goal(sheet, @outcome)
-  left = @time_left.float_seconds() / @duration.float_seconds()
-  done = 1.0 - left
-
-  // This cubic sets off at the launch speed, and comes to a stop.
-  way = @launch * done * left * left + done * done * (3.0 - 2.0 * done)
+  end = goal(sheet, @outcome())
+  way = @share_of_way()
 
   // The corner swings toward the middle of the page on its way, as it does in a hand.
   swing = 0.1 * (end.x - @start.x).abs() * (pi * way).sin()
@@ -72,8 +84,20 @@ pub fn Glide.corner_at(self, sheet: Sheet) -> Point {
   })
 }
 
-// How far the paper trails the corner, as `Fold.find` takes it.
-pub fn Glide.setback(self) -> F64 { @start_setback }
+// How far the paper trails the corner, as `Fold.find` takes it. After a click it catches up on the
+// way, so that it jumps at neither end.
+pub fn Glide.setback(self) -> F64 {
+  if @cause is :let_go(_) or @time_left == @duration { return @start_setback }
+  @start_setback * (1.0 - @share_of_way())
+}
+
+fn Glide.share_of_way(self) -> F64 {
+  left = @time_left.float_seconds() / @duration.float_seconds()
+  done = 1.0 - left
+
+  // This cubic sets off at the launch speed, and comes to a stop.
+  @launch * done * left * left + done * done * (3.0 - 2.0 * done)
+}
 
 fn goal(sheet: Sheet, outcome: Outcome) -> Point {
   match outcome {

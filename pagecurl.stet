@@ -6,7 +6,7 @@ must be proved
 
 import ./change { Before }
 import ./fold { Fold }
-import ./glide { Glide }
+import ./glide { Cause, Glide }
 import ./render { Pages }
 import ./sheet { Sheet }
 import ./picture
@@ -21,6 +21,7 @@ pub type Corner = sheet.Corner
 pub type Roundness = fold.Roundness
 pub type Outcome = glide.Outcome
 pub type TurnTime = glide.TurnTime
+pub type Direction = forward | back
 pub type BadBook = no_pages | odd_page_count | page_differs_in_size(Int)
 
 BadBook is Shown {
@@ -47,13 +48,15 @@ Refusal is Shown {
 
 // Why a call that needs no pointer was refused. A program that matches on every `Refusal` of a drag
 // needn't know of these.
-pub type ClickRefusal = no_such_spread | corner_is_held
+pub type ClickRefusal = no_such_spread | corner_is_held | another_corner_is_lifted | no_page_to_turn
 
 ClickRefusal is Shown {
   fn text(self) -> Text {
     match self {
       :no_such_spread => "the book has no such spread"
       :corner_is_held => "a corner is being held"
+      :another_corner_is_lifted => Refusal.another_corner_is_lifted.text()
+      :no_page_to_turn => Refusal.no_page_to_turn.text()
     }
   }
 }
@@ -70,7 +73,7 @@ pub data Options {
   roundness: Roundness = 0.1,
 }
 
-// A corner that's off the book. It has a glide once it's let go.
+// A corner that's off the book. It has a glide unless it's held.
 type Lift { corner: Corner, at: Point, glide: Glide? = none }
 
 // Only a glide has a setback, so a page that's caught is drawn as if picked up.
@@ -97,7 +100,7 @@ pub type Book {
   claim if @lift is some(lift) { has_sheet(@pages.size, @spread, lift.corner) }
   claim if @lift is some(lift) { not @sheet(lift.corner).is_past_edge(lift.at) }
   claim if @lift is some(lift) { @sheet(lift.corner).is_in_bounds(lift.at) }
-  claim if @lift is some(lift) and lift.glide is some(going) {
+  claim if @lift?.glide is some(going) and going.cause is :let_go(_) {
     going.time_left <= @options.turn_time
   }
   claim every page in @pages { page.width == @page_width and page.height == @page_height }
@@ -163,8 +166,11 @@ pub fn Book.held_corner(self) -> Corner? {
   if lift.glide is none { lift.corner } else { none }
 }
 
-// What a page that was let go is doing, until it comes to rest.
-pub fn Book.outcome(self) -> Outcome? { (try (try @lift).glide).outcome }
+// What a page that was let go or turned is doing, until it comes to rest.
+pub fn Book.outcome(self) -> Outcome? { @lift?.glide?.outcome() }
+
+// Whether a page is still on its way. If not, `advance` does nothing, and the caller can sleep.
+pub fn Book.is_under_way(self) -> Bool { @lift?.glide is not none }
 
 // How far across the book the lifted corner has been taken, from 0 at home to 1 at the far edge.
 pub fn Book.progress(self) -> F64 {
@@ -327,6 +333,38 @@ fn Options.decide(self, progress: F64, speed: F64) -> Outcome {
   if progress > @position_threshold or speed > @speed_threshold { :turns } else { :falls_back }
 }
 
+// Sends a page over in `time`, whatever the thresholds.
+pub fn Book.turn(edit self, direction: Direction, time: Duration) fails ClickRefusal {
+  claim never panics
+
+  @click(direction, :turn, time)
+}
+
+// Sets that side's page gliding from where it's drawn, or by its bottom corner if it's down. A
+// landing page is landed first.
+fn Book.click(edit self, direction: Direction, cause: Cause, time: Duration) fails ClickRefusal {
+  proved require cause is not :let_go(_)
+
+  if @held_corner() is not none { fail :corner_is_held }
+
+  // The book moves only once the click can't be refused.
+  bottom: Corner = if direction is :forward { :bottom_right } else { :bottom_left }
+  var spread = @spread, taken = Lift { corner: bottom, at: @sheet(bottom).home() }
+  if @lift is some(lift) {
+    if @is_landing() {
+      spread += if lift.corner.is_right { 1 } else { -1 }
+    } else if lift.corner.is_right == bottom.is_right {
+      taken = lift
+    } else {
+      fail :another_corner_is_lifted
+    }
+  }
+
+  if not has_sheet(@pages.size, spread, taken.corner) { fail :no_page_to_turn }
+  @lift = Lift { ..taken, glide: Glide.timed(cause, taken.at, taken.setback(), time) }
+  @spread = spread
+}
+
 // Puts the book at rest at `spread`, which counts from 0, and forgets any page in the air.
 pub fn Book.open_at(edit self, spread: Int) fails ClickRefusal {
   spec before = old self
@@ -349,14 +387,17 @@ pub fn Book.open_at(edit self, spread: Int) fails ClickRefusal {
   @spread = spread
 }
 
-// Moves a page that was let go, by the time since the last call. Otherwise it does nothing. A
+// Moves a page that's under way, by the time since the last call. Otherwise it does nothing. A
 // negative time, as from a clock that was set back, counts as 0.
 pub fn Book.advance(edit self, elapsed: Duration) {
   spec before = old self
 
   claim if before.outcome() is none { identical(self, before) }
   claim @is_at_rest() or @outcome() == before.outcome()
-  claim if before.outcome() is not none and elapsed >= @options.turn_time { @is_at_rest() }
+  claim if before.lift?.glide?.cause is some(:let_go(_)) and elapsed >= @options.turn_time {
+    @is_at_rest()
+  }
+
   claim if @lift?.glide is some(later) and before.lift?.glide is some(earlier) {
     later.time_left == earlier.time_left - max(elapsed, 0s)
   }
@@ -387,7 +428,7 @@ pub fn Book.advance(edit self, elapsed: Duration) {
   }
 
   @lift = none
-  if going.outcome is :turns {
+  if going.outcome() == :turns {
     @spread += if lift.corner.is_right { 1 } else { -1 }
   }
 }

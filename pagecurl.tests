@@ -703,3 +703,109 @@ test "a book won't open at a spread that it lacks, or while a corner is held" {
   expect book.open_at(1) fails :corner_is_held
   expect book == before
 }
+
+// A progress is right to a billionth.
+fn is_at(book: Book, progress: F64) -> Bool { (book.progress() - progress).abs() <= 1e-9 }
+
+test "a turn sets off and stops gently, and takes just its time, whatever the thresholds" {
+  locked = Options { position_threshold: 1.0, speed_threshold: F64.infinity() }
+  var book = Book { ..projected_book(), options: each(Options {}, locked) }
+  book.turn(:forward, 4000ms)
+  expect book.outcome() == :turns and book.progress() == 0.0
+  _ = book.draw()
+  expect book.pixels == side_by_side(book.pages[0], book.pages[1])
+
+  book.advance(400ms)
+  expect 0.0 < book.progress() < 0.05
+  book.advance(1600ms)
+  expect is_at(book, 0.5)
+  book.advance(1600ms)
+  expect book.progress() > 0.95
+  book.advance(399ms)
+  expect book.spread == 0 and book.is_under_way()
+  book.advance(1ms)
+  expect rests_at(edit book, 1) and not book.is_under_way()
+}
+
+test "a turn that takes no time lands at the next advance" {
+  var book = projected_book()
+  book.turn(:forward, each(-5ms, 0s))
+  expect book.spread == 0 and book.is_under_way()
+  book.advance(0s)
+  expect rests_at(edit book, 1)
+}
+
+// A projected book that's halfway through a slow turn.
+fn half_turned() -> Book {
+  var book = projected_book()
+  book.turn(:forward, 4000ms)
+  book.advance(2000ms)
+  book
+}
+
+test "a second click hurries a slow turn, and doesn't turn a second page" {
+  var book = half_turned()
+  _ = book.draw()
+  expect book.turn(:back, 500ms) fails :another_corner_is_lifted
+  book.turn(:forward, 500ms)
+  expect book.draw() is none
+  book.advance(500ms)
+  expect rests_at(edit book, 1)
+}
+
+test "a turn either way lands a landing page first" {
+  (direction, spread) = each((Direction.forward, 2), (Direction.back, 0))
+  var book = let_go_at(96.0)
+  book.turn(direction, 1000ms)
+  expect (book.spread, book.progress()) == (1, 0.0)
+  book.advance(1000ms)
+  expect rests_at(edit book, spread)
+}
+
+test "a turn that's refused leaves a landing page to glide on" {
+  var book = let_go_at(96.0)
+  book.pages.truncate(4)
+  expect book.turn(:forward, 1000ms) fails :no_page_to_turn
+  expect (book.spread, book.progress()) == (0, 0.95)
+  book.advance(900ms)
+  expect rests_at(edit book, 1)
+}
+
+// A projected book whose top right corner is falling back from where the paper was taut.
+fn falling_from_taut() -> Book {
+  var book = projected_book()
+  book.drag(:top_right, Point { x: 1000.0, y: 1000.0 })
+  _ = book.release()
+  book.advance(100ms)
+  _ = book.draw()
+  book
+}
+
+test "a turn takes over a falling page from where it's drawn" {
+  var book = falling_from_taut()
+  book.turn(:forward, 1000ms)
+  expect book.draw() is none
+  book.advance(1000ms)
+  expect rests_at(edit book, 1)
+}
+
+test "a turn goes on if opening the book is refused, and is forgotten if not" {
+  var book = projected_book(), screen = List.filled(1920 * 1080, u32(0))
+  book.open_at(2)
+  expect_screen_to_follow(edit book, edit screen)
+  expect book.turn(:forward, 1000ms) fails :no_page_to_turn
+  book.turn(:back, 1000ms)
+  book.advance(500ms)
+  expect_screen_to_follow(edit book, edit screen)
+
+  for missing in [3, -1] { expect book.open_at(missing) fails :no_such_spread }
+  book.advance(100ms)
+  expect book.outcome() == :turns and book.progress() > 0.6
+  expect_screen_to_follow(edit book, edit screen)
+
+  book.open_at(2)
+  expect book.is_at_rest()
+  expect_screen_to_follow(edit book, edit screen)
+  book.advance(1h)
+  expect book.draw() is none and rests_at(edit book, 2)
+}
