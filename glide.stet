@@ -6,8 +6,11 @@ import ./sheet { Point, Sheet }
 pub type Outcome = turns | falls_back
 pub type TurnTime = Duration where it >= 0s
 
+// How far across the book a peek takes its corner.
+pub type PeekShare = F64 where 0.0 < it <= 0.5
+
 // What set a corner gliding.
-pub type Cause = let_go(Outcome) | turn
+pub type Cause = let_go(Outcome) | turn | peek(PeekShare)
 
 pub type Glide {
   pub readonly cause: Cause,
@@ -55,10 +58,20 @@ pub fn Glide.timed(cause: Cause, start: Point, setback: F64, time: Duration) -> 
   Glide { cause, time_left: duration, duration, start, start_setback: setback, launch: 0.0 }
 }
 
-pub fn Glide.outcome(self) -> Outcome {
+pub fn Glide.outcome(self) -> Outcome? {
   match @cause {
     :let_go(decided) => decided
     :turn => :turns
+    :peek(_) => none
+  }
+}
+
+// Where the corner stops.
+pub fn Glide.end(self, sheet: Sheet) -> Point {
+  match @cause {
+    :let_go(decided) => goal(sheet, decided)
+    :turn => sheet.landing()
+    :peek(share) => peek_goal(sheet, share)
   }
 }
 
@@ -73,11 +86,12 @@ pub fn Glide.after(self, elapsed: Duration) -> Glide? {
 pub fn Glide.corner_at(self, sheet: Sheet) -> Point {
   require @time_left > 0s
 
-  end = goal(sheet, @outcome())
+  end = @end(sheet)
   way = @share_of_way()
 
-  // The corner swings toward the middle of the page on its way, as it does in a hand.
-  swing = 0.1 * (end.x - @start.x).abs() * (pi * way).sin()
+  // The corner swings toward the middle of the page on its way, as it does in a hand. A peek
+  // goes straight, since its goal is in from the edge already.
+  swing = if @cause is :peek(_) { 0.0 } else { 0.1 * (end.x - @start.x).abs() * (pi * way).sin() }
   sheet.within_reach(Point {
     x: @start.x + (end.x - @start.x) * way,
     y: @start.y + (end.y - @start.y) * way + (if sheet.corner.is_bottom { -swing } else { swing }),
@@ -103,5 +117,15 @@ fn goal(sheet: Sheet, outcome: Outcome) -> Point {
   match outcome {
     :turns => sheet.landing()
     :falls_back => sheet.home()
+  }
+}
+
+fn peek_goal(sheet: Sheet, share: PeekShare) -> Point {
+  across = share * F64(2 * sheet.width)
+  inward = across / 4.0
+  home = sheet.home()
+  Point {
+    x: if sheet.corner.is_right { home.x - across } else { across },
+    y: if sheet.corner.is_bottom { home.y - inward } else { inward },
   }
 }

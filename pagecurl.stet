@@ -6,7 +6,7 @@ must be proved
 
 import ./change { Before }
 import ./fold { Fold }
-import ./glide { Cause, Glide }
+import ./glide { Cause, Glide, PeekShare }
 import ./render { Pages }
 import ./sheet { Sheet }
 import ./picture
@@ -48,11 +48,17 @@ Refusal is Shown {
 
 // Why a call that needs no pointer was refused. A program that matches on every `Refusal` of a drag
 // needn't know of these.
-pub type ClickRefusal = no_such_spread | corner_is_held | another_corner_is_lifted | no_page_to_turn
+pub type ClickRefusal =
+  | bad_share
+  | no_such_spread
+  | corner_is_held
+  | another_corner_is_lifted
+  | no_page_to_turn
 
 ClickRefusal is Shown {
   fn text(self) -> Text {
     match self {
+      :bad_share => "a peek's share must be over 0 and at most 0.5"
       :no_such_spread => "the book has no such spread"
       :corner_is_held => "a corner is being held"
       :another_corner_is_lifted => Refusal.another_corner_is_lifted.text()
@@ -73,11 +79,16 @@ pub data Options {
   roundness: Roundness = 0.1,
 }
 
-// A corner that's off the book. It has a glide unless it's held.
-type Lift { corner: Corner, at: Point, glide: Glide? = none }
+// A corner that's off the book.
+type Lift { corner: Corner, at: Point, motion: Motion = :held }
 
-// Only a glide has a setback, so a page that's caught is drawn as if picked up.
-fn Lift.setback(self) -> F64 { @glide?.setback() else 0.0 }
+// Only a peek stops in the air. Any other glide ends with the book at rest.
+type Motion = held | gliding(Glide) | stopped
+
+// Only a glide has a setback, so a page that's caught or has stopped is drawn as if picked up.
+fn Lift.setback(self) -> F64 {
+  if @motion is :gliding(going) { going.setback() } else { 0.0 }
+}
 
 // All that decides what a frame looks like.
 type Scene { spread: Size, fold: Fold? }
@@ -100,7 +111,7 @@ pub type Book {
   claim if @lift is some(lift) { has_sheet(@pages.size, @spread, lift.corner) }
   claim if @lift is some(lift) { not @sheet(lift.corner).is_past_edge(lift.at) }
   claim if @lift is some(lift) { @sheet(lift.corner).is_in_bounds(lift.at) }
-  claim if @lift?.glide is some(going) and going.cause is :let_go(_) {
+  claim if @glide() is some(going) and going.cause is :let_go(_) {
     going.time_left <= @options.turn_time
   }
   claim every page in @pages { page.width == @page_width and page.height == @page_height }
@@ -163,14 +174,28 @@ pub fn Book.is_at_rest(self) -> Bool { @lift is none }
 // The corner that's being dragged, until it's let go.
 pub fn Book.held_corner(self) -> Corner? {
   lift = try @lift
-  if lift.glide is none { lift.corner } else { none }
+  if lift.motion is :held { lift.corner } else { none }
 }
 
 // What a page that was let go or turned is doing, until it comes to rest.
-pub fn Book.outcome(self) -> Outcome? { @lift?.glide?.outcome() }
+pub fn Book.outcome(self) -> Outcome? { @glide()?.outcome() }
 
 // Whether a page is still on its way. If not, `advance` does nothing, and the caller can sleep.
-pub fn Book.is_under_way(self) -> Bool { @lift?.glide is not none }
+pub fn Book.is_under_way(self) -> Bool { @glide() is not none }
+
+// Whether a peek has the page, on its way or stopped, until another call takes it.
+pub fn Book.is_peeking(self) -> Bool {
+  lift = @lift else return false
+  match lift.motion {
+    :held => false
+    :gliding(going) => going.cause is :peek(_)
+    :stopped => true
+  }
+}
+
+fn Book.glide(self) -> Glide? {
+  if (try @lift).motion is :gliding(going) { going } else { none }
+}
 
 // How far across the book the lifted corner has been taken, from 0 at home to 1 at the far edge.
 pub fn Book.progress(self) -> F64 {
@@ -318,13 +343,13 @@ pub fn Book.release(edit self, velocity: F64 = 0.0) -> Outcome? fails Refusal {
 
   if not velocity.is_finite() { fail :not_finite }
   lift = try @lift
-  if lift.glide is not none { return none }
+  if lift.motion is not :held { return none }
 
   speed = (if lift.corner.is_right { -velocity } else { velocity }) / F64(@page_width)
   decided = @options.decide(@progress(), speed)
   setback = @fold()?.setback(lift.at) else 0.0
   going = Glide.new(@sheet(lift.corner), lift.at, velocity, decided, @options.turn_time, setback)
-  @lift = Lift { ..lift, glide: going }
+  @lift = Lift { ..lift, motion: :gliding(going) }
   decided
 }
 
@@ -338,6 +363,14 @@ pub fn Book.turn(edit self, direction: Direction, time: Duration) fails ClickRef
   claim never panics
 
   @click(direction, :turn, time)
+}
+
+// Takes a corner `share` of the way across the book in `time`, and leaves it there.
+pub fn Book.peek(edit self, direction: Direction, share: F64, time: Duration) fails ClickRefusal {
+  claim never panics
+
+  checked = PeekShare.of(share) else fail :bad_share
+  @click(direction, :peek(checked), time)
 }
 
 // Sets that side's page gliding from where it's drawn, or by its bottom corner if it's down. A
@@ -361,7 +394,7 @@ fn Book.click(edit self, direction: Direction, cause: Cause, time: Duration) fai
   }
 
   if not has_sheet(@pages.size, spread, taken.corner) { fail :no_page_to_turn }
-  @lift = Lift { ..taken, glide: Glide.timed(cause, taken.at, taken.setback(), time) }
+  @lift = Lift { ..taken, motion: :gliding(Glide.timed(cause, taken.at, taken.setback(), time)) }
   @spread = spread
 }
 
@@ -392,19 +425,25 @@ pub fn Book.open_at(edit self, spread: Int) fails ClickRefusal {
 pub fn Book.advance(edit self, elapsed: Duration) {
   spec before = old self
 
-  claim if before.outcome() is none { identical(self, before) }
+  claim if not before.is_under_way() { identical(self, before) }
   claim @is_at_rest() or @outcome() == before.outcome()
-  claim if before.lift?.glide?.cause is some(:let_go(_)) and elapsed >= @options.turn_time {
+  claim if before.glide()?.cause is some(:let_go(_)) and elapsed >= @options.turn_time {
     @is_at_rest()
   }
 
-  claim if @lift?.glide is some(later) and before.lift?.glide is some(earlier) {
+  claim if @glide() is some(later) and before.glide() is some(earlier) {
     later.time_left == earlier.time_left - max(elapsed, 0s)
   }
 
-  // Unless time has passed, nothing moves, but for a page that needs none to come to rest.
-  claim if elapsed <= 0s and before.lift?.glide is some(earlier) {
-    if earlier.time_left == 0s { @is_at_rest() } else { identical(self, before) }
+  // Unless time has passed, nothing moves, but for a page that needs none to get there.
+  claim if elapsed <= 0s and before.glide() is some(earlier) {
+    if earlier.time_left > 0s {
+      identical(self, before)
+    } else if before.is_peeking() {
+      not @is_under_way()
+    } else {
+      @is_at_rest()
+    }
   }
 
   claim @is_at_rest() or @lift?.corner == before.lift?.corner
@@ -419,11 +458,17 @@ pub fn Book.advance(edit self, elapsed: Duration) {
   claim never panics
 
   lift = @lift else return
-  going = lift.glide else return
+  :gliding(going) = lift.motion else return
   if going.after(max(elapsed, 0s)) is some(later) {
     // Working out the same place again could move the corner by a rounding error.
     if elapsed <= 0s { return }
-    @lift = Lift { ..lift, at: later.corner_at(@sheet(lift.corner)), glide: later }
+    @lift = Lift { ..lift, at: later.corner_at(@sheet(lift.corner)), motion: :gliding(later) }
+    return
+  }
+
+  if going.cause is :peek(_) {
+    page = @sheet(lift.corner)
+    @lift = Lift { ..lift, at: page.within_reach(going.end(page)), motion: :stopped }
     return
   }
 

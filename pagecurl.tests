@@ -368,7 +368,7 @@ test "wherever a page is let go, it's all but shut in the last frame of falling 
   finger = Point { x: (F64(x) / 85.0 - 0.5) * F64(width), y: (F64(y) / 128.0 - 0.5) * F64(height) }
   book.drag(corner, finger)
   expect book.release(F64(velocity)) == :falls_back
-  while (try book.lift?.glide).time_left > 16ms { book.advance(16ms) }
+  while (try book.glide()).time_left > 16ms { book.advance(16ms) }
   expect given_away(edit book) <= margin(book, 0.5)
 }
 
@@ -808,4 +808,93 @@ test "a turn goes on if opening the book is refused, and is forgotten if not" {
   expect_screen_to_follow(edit book, edit screen)
   book.advance(1h)
   expect book.draw() is none and rests_at(edit book, 2)
+}
+
+// Draws, and says whether the frame is that of a corner dragged to a point, at the same spread.
+fn looks_dragged(edit book: Book, corner: Corner, x: F64, y: F64) -> Bool {
+  var by_hand = Book { ..Book.new(book.pages, book.options), spread: book.spread }
+  _ = book.draw()
+  book.pixels == frame_for(edit by_hand, corner, Point { x, y })
+}
+
+test "a peek goes to its share and waits there, until a turn takes it on" {
+  var book = projected_book()
+  book.peek(:forward, 0.25, 1000ms)
+  book.advance(500ms)
+  expect is_at(book, 0.125) and book.is_peeking() and book.is_under_way()
+  book.advance(500ms)
+  expect is_at(book, 0.25) and book.is_peeking() and not book.is_under_way()
+  expect not book.is_at_rest() and book.held_corner() is none and book.outcome() is none
+  expect looks_dragged(edit book, :bottom_right, 1440.0, 960.0)
+
+  expect book.release() is none
+  book.advance(1h)
+  expect book.draw() is none
+  book.turn(:forward, 2000ms)
+  expect book.draw() is none and not book.is_peeking()
+  book.advance(2000ms)
+  expect rests_at(edit book, 1)
+
+  book.peek(:back, 0.25, 1000ms)
+  book.advance(1000ms)
+  expect book.spread == 1 and looks_dragged(edit book, :bottom_left, 480.0, 960.0)
+}
+
+test "a peek that takes no time gets there at the next advance" {
+  var book = projected_book()
+  book.peek(:forward, 0.25, each(-5ms, 0s))
+  expect book.progress() == 0.0 and book.is_peeking() and book.is_under_way()
+  book.advance(each(-5ms, 0s))
+  expect is_at(book, 0.25) and book.is_peeking() and not book.is_under_way()
+}
+
+test "a peek brings a turning page back to its share" {
+  var book = half_turned()
+  book.peek(:forward, 0.25, 500ms)
+  book.advance(500ms)
+  expect book.spread == 0 and looks_dragged(edit book, :bottom_right, 1440.0, 960.0)
+}
+
+test "a peek takes over a falling page by its lifted corner, with no jump at either end" {
+  var book = falling_from_taut()
+  at_the_click = given_away(edit book)
+  book.peek(:forward, 0.25, 1000ms)
+  expect book.draw() is none
+  book.advance(1ms)
+  expect given_away(edit book).is_near(at_the_click, 1e-4)
+  book.advance(998ms)
+  all_but_there = given_away(edit book)
+  book.advance(1ms)
+  expect given_away(edit book).is_near(all_but_there, 1e-4)
+  expect looks_dragged(edit book, :top_right, 1440.0, 120.0)
+}
+
+test "a hand catches a peek by its own corner, and then every click is refused" {
+  var book = projected_book()
+  book.peek(:forward, 0.25, 1000ms)
+  book.advance(each(500ms, 1000ms))
+  expect book.drag(:top_right, Point { x: 1860.0, y: 40.0 }) fails :another_corner_is_lifted
+  book.drag(:bottom_right, Point { x: 1500.0, y: 1000.0 })
+  expect book.held_corner() == :bottom_right and not book.is_peeking() and is_at(book, 0.21875)
+
+  for direction in Direction.all {
+    expect book.turn(direction, 1s) fails :corner_is_held
+    expect book.peek(direction, 0.25, 1s) fails :corner_is_held
+  }
+
+  expect book.open_at(1) fails :corner_is_held
+}
+
+test "a peek's share is refused before anything else" {
+  var book = Book.new(noisy_pages(8, 8, 6))
+  if each(false, true) { book.drag(:bottom_right, Point { x: 12.0, y: 7.0 }) }
+  share = each(0.0, -0.25, 0.51, F64.nan(), F64.infinity())
+  expect book.peek(each(Direction.all), share, 1s) fails :bad_share
+}
+
+test "there's no peeking under a cover" {
+  var book = projected_book()
+  expect book.peek(:back, 0.25, 1s) fails :no_page_to_turn
+  book.open_at(2)
+  expect book.peek(:forward, 0.25, 1s) fails :no_page_to_turn
 }
