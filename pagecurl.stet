@@ -347,10 +347,15 @@ pub fn Book.release(edit self, velocity: F64 = 0.0) -> Outcome? fails Refusal {
 
   speed = (if lift.corner.is_right { -velocity } else { velocity }) / F64(@page_width)
   decided = @options.decide(@progress(), speed)
+  @lift = @let_go(lift, velocity, decided)
+  decided
+}
+
+// Returns the lifted corner as it is once it's let go. It sets off from where it's drawn.
+fn Book.let_go(self, lift: Lift, velocity: F64, decided: Outcome) -> Lift {
   setback = @fold()?.setback(lift.at) else 0.0
   going = Glide.new(@sheet(lift.corner), lift.at, velocity, decided, @options.turn_time, setback)
-  @lift = Lift { ..lift, motion: :gliding(going) }
-  decided
+  Lift { ..lift, motion: :gliding(going) }
 }
 
 fn Options.decide(self, progress: F64, speed: F64) -> Outcome {
@@ -396,6 +401,16 @@ fn Book.click(edit self, direction: Direction, cause: Cause, time: Duration) fai
   if not has_sheet(@pages.size, spread, taken.corner) { fail :no_page_to_turn }
   @lift = Lift { ..taken, motion: :gliding(Glide.timed(cause, taken.at, taken.setback(), time)) }
   @spread = spread
+}
+
+// Lets a page that's peeking, or turning and not yet landing, fall back, whatever the thresholds.
+pub fn Book.put_back(edit self) fails ClickRefusal {
+  claim never panics
+
+  if @held_corner() is not none { fail :corner_is_held }
+  lift = @lift else return
+  if @is_landing() or @outcome() == :falls_back { return }
+  @lift = @let_go(lift, 0.0, :falls_back)
 }
 
 // Puts the book at rest at `spread`, which counts from 0, and forgets any page in the air.

@@ -392,11 +392,16 @@ test "wherever a page is let go, no frame of falling back shows more than the on
     y: home.y + (if corner.is_bottom { -y } else { y }),
   })
 
-  var shown = given_away(edit book)
+  _ = book.draw()
   expect book.release(F64(velocity)) == :falls_back
+  expect_only_to_close(edit book)
+}
 
+// Follows a page home, which was drawn just before it began to fall.
+fn expect_only_to_close(edit book: Book) {
   // It sets off from just where it's drawn.
   expect book.draw() is none
+  var shown = given_away(edit book)
   while not book.is_at_rest() {
     book.advance(32ms)
     earlier = shown
@@ -882,6 +887,7 @@ test "a hand catches a peek by its own corner, and then every click is refused" 
     expect book.peek(direction, 0.25, 1s) fails :corner_is_held
   }
 
+  expect book.put_back() fails :corner_is_held
   expect book.open_at(1) fails :corner_is_held
 }
 
@@ -897,4 +903,88 @@ test "there's no peeking under a cover" {
   expect book.peek(:back, 0.25, 1s) fails :no_page_to_turn
   book.open_at(2)
   expect book.peek(:forward, 0.25, 1s) fails :no_page_to_turn
+}
+
+test "a peek past the threshold doesn't turn the page, and nor does putting it back" {
+  var book = Book { ..projected_book(), options: Options { position_threshold: 0.1 } }
+  book.peek(:forward, 0.5, 1000ms)
+  book.advance(1h)
+  expect looks_dragged(edit book, :bottom_right, 960.0, 840.0)
+  book.put_back()
+  expect book.outcome() == :falls_back and not book.is_peeking()
+
+  var watched = copy book
+  expect_only_to_close(edit watched)
+  book.advance(900ms)
+  expect rests_at(edit book, 0)
+}
+
+test "a turn that's put back falls as a page that's let go there does" {
+  var book = half_turned(), by_hand = projected_book()
+  by_hand.drag(:bottom_right, (try book.lift).at)
+  expect by_hand.release() == :falls_back
+  book.put_back()
+  expect book == by_hand
+  book.advance(900ms)
+  expect rests_at(edit book, 0)
+}
+
+test "putting back does nothing to a page that's landing or falling back, or at rest" {
+  var book = each(let_go_at(96.0), falling_from_taut(), projected_book())
+  before = copy book
+  book.put_back()
+  expect book == before
+  book.advance(900ms)
+  expect rests_at(edit book, if before.outcome() == :turns { 1 } else { 0 })
+}
+
+// In hundredths, so that it's seldom too small to see.
+type Percent = Int where 1 <= it <= 50
+
+// A corner that's let go anywhere in its reach, and is taken over by a click as it falls back.
+type Takeover {
+  width: Modest,
+  height: Modest,
+  roundness: Roundness,
+  corner: Corner,
+  across: u8,
+  inward: u8,
+  fallen_ms: u8,
+  // A turn has none.
+  peek_to: Percent?,
+}
+
+// Returns the book just after the click, which takes a second. It was drawn just before.
+fn Takeover.start(self) -> Book {
+  options = Options { position_threshold: 1.0, roundness: @roundness }
+  var book = Book { ..book_to_peek_at(@corner, @width, @height), options }
+  home = book.sheet(@corner).home()
+  (x, y) = (F64(@across * @width) / 120.0, F64(@inward * @width) / 240.0)
+  book.drag(@corner, Point {
+    x: home.x + (if @corner.is_right { -x } else { x }),
+    y: home.y + (if @corner.is_bottom { -y } else { y }),
+  })
+
+  _ = book.release()
+  book.advance(Duration.from_ms(@fallen_ms))
+  _ = book.draw()
+  direction: Direction = if @corner.is_right { :forward } else { :back }
+  if @peek_to is some(percent) {
+    book.peek(direction, F64(percent) / 100.0, 1s)
+  } else {
+    book.turn(direction, 1s)
+  }
+
+  book
+}
+
+test "wherever a click has got a page to, it opens no farther once it's put back" (
+  takeover: Takeover,
+  moved: u8,
+) {
+  var book = takeover.start()
+  book.advance(4ms * Int(moved))
+  _ = book.draw()
+  book.put_back()
+  if book.outcome() == :falls_back { expect_only_to_close(edit book) }
 }
