@@ -1,4 +1,4 @@
-import ./samples { noise, noisy_pages, side_by_side }
+import ./samples { noise, noisy_pages, roll, side_by_side }
 
 test "a book needs pairs of pages, all of one size" {
   expect Book.new([]) fails :no_pages
@@ -954,8 +954,8 @@ type Takeover {
   peek_to: Percent?,
 }
 
-// Returns the book just after the click, which takes a second. It was drawn just before.
-fn Takeover.start(self) -> Book {
+// Returns the book as it's drawn just before the click.
+fn Takeover.book(self) -> Book {
   options = Options { position_threshold: 1.0, roundness: @roundness }
   var book = Book { ..book_to_peek_at(@corner, @width, @height), options }
   home = book.sheet(@corner).home()
@@ -968,23 +968,215 @@ fn Takeover.start(self) -> Book {
   _ = book.release()
   book.advance(Duration.from_ms(@fallen_ms))
   _ = book.draw()
+  book
+}
+
+fn Takeover.click(self, edit book: Book) {
   direction: Direction = if @corner.is_right { :forward } else { :back }
   if @peek_to is some(percent) {
     book.peek(direction, F64(percent) / 100.0, 1s)
   } else {
     book.turn(direction, 1s)
   }
-
-  book
 }
 
 test "wherever a click has got a page to, it opens no farther once it's put back" (
   takeover: Takeover,
   moved: u8,
 ) {
-  var book = takeover.start()
+  var book = takeover.book()
+  takeover.click(edit book)
   book.advance(4ms * Int(moved))
   _ = book.draw()
   book.put_back()
   if book.outcome() == :falls_back { expect_only_to_close(edit book) }
+}
+
+// Where the paper's corner is drawn.
+fn drawn_corner(book: Book, corner: Corner) -> Point {
+  home = book.sheet(corner).home()
+  if book.fold() is some(folded) { roll(folded, home).seen_at } else { home }
+}
+
+test "from wherever a click takes a page, it goes smoothly to its goal, and just in time" (
+  takeover: Takeover,
+) {
+  var book = takeover.book()
+
+  // A page that had hardly any way to fall is down already.
+  bottom: Corner = if takeover.corner.is_right { :bottom_right } else { :bottom_left }
+  corner = if book.is_at_rest() { bottom } else { takeover.corner }
+  takeover.click(edit book)
+  expect book.draw() is none
+
+  width = takeover.width
+  (from, to) = (book.progress(), F64(takeover.peek_to else 100) / 100.0)
+  for ms in 1..=1000 {
+    expect book.is_under_way()
+    (progress, seen) = (book.progress(), drawn_corner(book, corner))
+    book.advance(1ms)
+    next = if book.is_at_rest() { book.sheet(corner).landing() } else { drawn_corner(book, corner) }
+
+    // A corner isn't drawn until it's a sixteenth of a pixel from home.
+    stride = if ms is 1 | 1000 { 0.0001 } else { 0.005 }
+    expect next.distance_to(seen) <= stride * F64(width) + 0.07
+    if ms < 1000 {
+      expect (to - book.progress()).abs() <= (to - progress).abs() + 1e-14
+    }
+
+    if ms == 500 { expect is_at(book, (from + to) / 2.0) }
+  }
+
+  expect not book.is_under_way()
+  if takeover.peek_to is none {
+    expect rests_at(edit book, if corner.is_right { 2 } else { 0 })
+  } else {
+    across = to * F64(2 * width)
+    x = if corner.is_right { F64(2 * width) - across } else { across }
+    y = if corner.is_bottom { F64(takeover.height) - across / 4.0 } else { across / 4.0 }
+    expect book.spread == 1 and is_at(book, to) and looks_dragged(edit book, corner, x, y)
+  }
+}
+
+type Doing = resting | held | peeking | turning | falling_back
+
+// A book of eight pages, as the rules for clicks tell it. It reads the progress from the real one.
+type Model {
+  spread: Int = 1,
+  doing: Doing = :resting,
+  corner: Corner = :bottom_right,
+  // Of a turn or a peek that's on its way.
+  time_left: Duration? = none,
+}
+
+fn Model.is_landing(self, progress: F64) -> Bool { @doing is :turning and progress > 0.9 }
+
+fn Model.landed(self) -> Model {
+  Model { spread: @spread + (if @corner.is_right { 1 } else { -1 }) }
+}
+
+fn Model.click(self, direction: Direction, doing: Doing, time: Duration, progress: F64) -> Model {
+  if @doing is :held { fail ClickRefusal.corner_is_held }
+  if @is_landing(progress) { return @landed().click(direction, doing, time, 0.0) }
+
+  is_forward = direction is :forward
+  if @doing is not :resting {
+    if @corner.is_right != is_forward { fail ClickRefusal.another_corner_is_lifted }
+    return Model { ..self, doing, time_left: time }
+  }
+
+  if @spread == (if is_forward { 3 } else { 0 }) { fail ClickRefusal.no_page_to_turn }
+  corner: Corner = if is_forward { :bottom_right } else { :bottom_left }
+  Model { ..self, doing, corner, time_left: time }
+}
+
+fn Model.put_back(self, progress: F64) -> Model {
+  if @doing is :held { fail ClickRefusal.corner_is_held }
+  if @doing is :resting or @is_landing(progress) { return self }
+  Model { ..self, doing: :falling_back, time_left: none }
+}
+
+fn Model.open_at(self, spread: Int) -> Model {
+  if spread is not 0..=3 { fail ClickRefusal.no_such_spread }
+  if @doing is :held { fail ClickRefusal.corner_is_held }
+  Model { spread }
+}
+
+// Only the real book knows how long a page that was let go takes.
+fn Model.advance(self, elapsed: Duration, is_down: Bool) -> Model {
+  passed = max(elapsed, 0s)
+  if @time_left is some(left) and passed < left {
+    return Model { ..self, time_left: left - passed }
+  }
+
+  if @time_left is none and not is_down { return self }
+  match @doing {
+    :turning => @landed()
+    :falling_back => Model { spread: @spread }
+    :resting | :held | :peeking => Model { ..self, time_left: none }
+  }
+}
+
+// A time is in tenths of a second, so that a wait often ends just as a move does.
+type Beats = Int where -1 <= it <= 9
+
+type Call =
+  | turn(Direction, Beats)
+  | peek(Direction, Percent, Beats)
+  | put_back
+  | open_at(Beats)
+  | drag(Corner, Tenths, Tenths)
+  | release
+  | wait(Beats)
+
+fn Call.make(self, edit book: Book) {
+  match self {
+    :turn(direction, beats) => book.turn(direction, 100ms * beats)
+    :peek(direction, percent, beats) => book.peek(direction, F64(percent) / 100.0, 100ms * beats)
+    :put_back => book.put_back()
+    :open_at(spread) => book.open_at(spread)
+    :drag(corner, x, y) => book.drag(corner, Point { x: F64(x), y: F64(y) })
+    :release => _ = book.release()
+    :wait(beats) => book.advance(100ms * beats)
+  }
+}
+
+fn Model.drag(self, corner: Corner, x: Tenths, progress: F64) -> Model {
+  catches = corner == @corner and (if corner.is_right { x < 10 } else { x > 10 })
+  if @is_landing(progress) and not catches { return @landed().drag(corner, x, 0.0) }
+  if @doing is not :resting and corner != @corner { fail Refusal.another_corner_is_lifted }
+  if @spread == (if corner.is_right { 3 } else { 0 }) { fail Refusal.no_page_to_turn }
+  Model { spread: @spread, doing: :held, corner }
+}
+
+fn Model.after(self, call: Call, progress: F64, is_down: Bool) -> Model {
+  match call {
+    :turn(direction, beats) => @click(direction, :turning, 100ms * beats, progress)
+    :peek(direction, _, beats) => @click(direction, :peeking, 100ms * beats, progress)
+    :put_back => @put_back(progress)
+    :open_at(spread) => @open_at(spread)
+    :drag(corner, x, _) => @drag(corner, x, progress)
+    :release if @doing is :held => {
+      Model { ..self, doing: if progress > 0.5 { :turning } else { :falling_back } }
+    }
+    :release => self
+    :wait(beats) => @advance(100ms * beats, is_down)
+  }
+}
+
+test "with a clicker and a hand, the book does as the model does, and the screen follows" (
+  calls: [(Call, Beats?, Bool)],
+) {
+  var book = Book { ..Book.new(noisy_pages(10, 10, 8)), spread: 1 }, model = Model {}
+  var screen = List.filled(20 * 10, u32(0))
+  for (call, pause, draws) in calls {
+    expect_to_agree(edit book, edit model, call)
+    if pause is some(beats) { expect_to_agree(edit book, edit model, :wait(beats)) }
+    if draws { expect_screen_to_follow(edit book, edit screen) }
+  }
+}
+
+fn expect_to_agree(edit book: Book, edit model: Model, call: Call) {
+  before = copy book
+  var refusal = "", expected = ""
+  call.make(edit book) catch reason { refusal = "{reason}" }
+  model = model.after(call, before.progress(), book.is_at_rest()) catch reason {
+    expected = "{reason}"
+    expect book == before
+    model
+  }
+
+  expect refusal == expected
+  expect book.spread == model.spread
+  expect book.lift?.corner == if model.doing is :resting { none } else { model.corner }
+  expect (book.held_corner() is not none) == (model.doing is :held)
+  expect book.is_peeking() == (model.doing is :peeking)
+  expect (book.outcome() == :turns) == (model.doing is :turning)
+  expect (book.outcome() == :falls_back) == (model.doing is :falling_back)
+  expect book.is_under_way()
+    == (model.doing is :turning | :falling_back or model.time_left is not none)
+
+  if call is :turn(_, _) | :peek(_, _, _) | :put_back and book.spread == before.spread {
+    expect book.fold() == before.fold()
+  }
 }
