@@ -61,6 +61,7 @@ pub fn Fold.find(sheet: Sheet, held: Point, roundness: Roundness, setback: F64 =
   proved require sheet.is_in_bounds(held), not sheet.is_past_edge(held)
 
   claim if result is some(fold) { fold.sheet == sheet }
+  claim if identical(held, sheet.home()) { result is none }
 
   home = sheet.home()
   pulled = home.distance_to(held)

@@ -54,6 +54,8 @@ pub fn Glide.new(
 
 // A glide that sets off from a standstill and takes `time`, however far it has to go.
 pub fn Glide.timed(cause: Cause, start: Point, setback: F64, time: Duration) -> Glide {
+  proved require cause is not :let_go(_)
+
   duration = max(time, 0s)
   Glide { cause, time_left: duration, duration, start, start_setback: setback, launch: 0.0 }
 }
@@ -121,7 +123,17 @@ fn goal(sheet: Sheet, outcome: Outcome) -> Point {
 }
 
 fn peek_goal(sheet: Sheet, share: PeekShare) -> Point {
-  across = share * F64(2 * sheet.width)
+  claim if sheet.corner.is_right {
+    result.x >= F64(sheet.width)
+  } else {
+    result.x <= F64(sheet.width)
+  }
+
+  prove 0.0 <= share <= 0.5
+  prove 0.0 <= 2.0 * share <= 1.0
+  across = 2.0 * share * F64(sheet.width)
+  prove 0.0 <= across <= F64(sheet.width)
+  prove F64(2 * sheet.width) - across >= F64(2 * sheet.width) - F64(sheet.width)
   inward = across / 4.0
   home = sheet.home()
   Point {

@@ -185,6 +185,8 @@ pub fn Book.is_under_way(self) -> Bool { @glide() is not none }
 
 // Whether a peek has the page, on its way or stopped, until another call takes it.
 pub fn Book.is_peeking(self) -> Bool {
+  claim result == (not @is_at_rest() and @held_corner() is none and @outcome() is none)
+
   lift = @lift else return false
   match lift.motion {
     :held => false
@@ -335,6 +337,7 @@ pub fn Book.release(edit self, velocity: F64 = 0.0) -> Outcome? fails Refusal {
     }
   }
 
+  claim if succeeds and result is some(decided) { @glide()?.cause == :let_go(decided) }
   claim @lift?.corner == before.lift?.corner
   claim if fails or before.held_corner() is none { identical(self, before) }
   claim @spread == before.spread
@@ -365,6 +368,15 @@ fn Options.decide(self, progress: F64, speed: F64) -> Outcome {
 
 // Sends a page over in `time`, whatever the thresholds.
 pub fn Book.turn(edit self, direction: Direction, time: Duration) fails ClickRefusal {
+  spec before = old self
+
+  claim if before.click_refusal(direction) is some(reason) { fails reason } else { succeeds }
+  claim if fails { identical(self, before) }
+  claim if succeeds { @outcome() == :turns and @sets_off(before, direction, time) }
+
+  // The paper never jumps, except to finish a landing.
+  claim before.is_all_but_down() or @looks_like(before)
+
   claim never panics
 
   @click(direction, :turn, time)
@@ -372,6 +384,22 @@ pub fn Book.turn(edit self, direction: Direction, time: Duration) fails ClickRef
 
 // Takes a corner `share` of the way across the book in `time`, and leaves it there.
 pub fn Book.peek(edit self, direction: Direction, share: F64, time: Duration) fails ClickRefusal {
+  spec before = old self
+
+  claim if not (0.0 < share <= 0.5) {
+    fails :bad_share
+  } else if before.click_refusal(direction) is some(reason) {
+    fails reason
+  } else {
+    succeeds
+  }
+
+  claim if fails { identical(self, before) }
+  claim if succeeds { @is_peeking() and @sets_off(before, direction, time) }
+
+  // The paper never jumps, except to finish a landing.
+  claim before.is_all_but_down() or @looks_like(before)
+
   claim never panics
 
   checked = PeekShare.of(share) else fail :bad_share
@@ -382,6 +410,8 @@ pub fn Book.peek(edit self, direction: Direction, share: F64, time: Duration) fa
 // landing page is landed first.
 fn Book.click(edit self, direction: Direction, cause: Cause, time: Duration) fails ClickRefusal {
   proved require cause is not :let_go(_)
+
+  claim (old self).is_all_but_down() or @looks_like(old self)
 
   if @held_corner() is not none { fail :corner_is_held }
 
@@ -403,8 +433,62 @@ fn Book.click(edit self, direction: Direction, cause: Cause, time: Duration) fai
   @spread = spread
 }
 
+// Why a turn, or a peek to a good share, would be refused.
+spec fn Book.click_refusal(self, direction: Direction) -> ClickRefusal? {
+  is_forward = direction is :forward
+  if @held_corner() is not none {
+    :corner_is_held
+  } else if @lift is some(lift) and lift.corner.is_right != is_forward and not @is_all_but_down() {
+    :another_corner_is_lifted
+  } else if @spread_once_landed() == (if is_forward { @pages.size / 2 - 1 } else { 0 }) {
+    :no_page_to_turn
+  } else {
+    none
+  }
+}
+
+// Whether that side's page is setting off for `time`, by the corner that was lifted or else from
+// its bottom corner's home.
+spec fn Book.sets_off(self, before: Book, direction: Direction, time: Duration) -> Bool {
+  lift = @lift else return false
+  @spread == before.spread_once_landed()
+    and @glide()?.time_left == max(time, 0s)
+    and lift.corner.is_right == (direction is :forward)
+    and if before.is_at_rest() or before.is_all_but_down() {
+      lift.corner.is_bottom and lift.at == @sheet(lift.corner).home()
+    } else {
+      before.lift?.corner == lift.corner
+    }
+}
+
+spec fn Book.is_all_but_down(self) -> Bool { @outcome() == :turns and @progress() > 0.9 }
+
+spec fn Book.spread_once_landed(self) -> Int {
+  if @is_all_but_down() and @lift is some(lift) {
+    @spread + (if lift.corner.is_right { 1 } else { -1 })
+  } else {
+    @spread
+  }
+}
+
+// Whether `draw` would paint the same scene for both.
+spec fn Book.looks_like(self, other: Book) -> Bool {
+  @spread == other.spread and @fold() == other.fold()
+}
+
 // Lets a page that's peeking, or turning and not yet landing, fall back, whatever the thresholds.
 pub fn Book.put_back(edit self) fails ClickRefusal {
+  spec before = old self
+
+  claim if before.held_corner() is not none { fails :corner_is_held } else { succeeds }
+  claim if before.is_peeking() or (before.outcome() == :turns and not before.is_all_but_down()) {
+    @glide()?.cause == :let_go(:falls_back) and identical(@lift?.at, before.lift?.at)
+  } else {
+    identical(self, before)
+  }
+
+  claim @spread == before.spread and @lift?.corner == before.lift?.corner
+
   claim never panics
 
   if @held_corner() is not none { fail :corner_is_held }
@@ -449,6 +533,18 @@ pub fn Book.advance(edit self, elapsed: Duration) {
   claim if @glide() is some(later) and before.glide() is some(earlier) {
     later.time_left == earlier.time_left - max(elapsed, 0s)
   }
+
+  // A glide ends exactly when its time is up.
+  claim if before.glide() is some(earlier) {
+    @is_under_way() == (max(elapsed, 0s) < earlier.time_left)
+  }
+
+  // No wait turns a peeking page, or lets it down.
+  claim @is_peeking() == before.is_peeking()
+  claim if before.is_peeking() { @spread == before.spread }
+
+  // A peek never stops past the spine.
+  claim if before.is_under_way() and not @is_under_way() { @progress() <= 0.5 }
 
   // Unless time has passed, nothing moves, but for a page that needs none to get there.
   claim if elapsed <= 0s and before.glide() is some(earlier) {
