@@ -1,5 +1,5 @@
 # pagecurl
-A Stet package that turns the pages of a picture book. Give it the pages and the point to which a corner has been dragged, and it draws the page rolling around a cylinder, with its back, its shadows and the next page. Let go, and the page glides over or falls back. It works on pixels in memory, so you bring the window, the pointer and the clock.
+A Stet package that turns the pages of a picture book. Give it the pages and the point to which a corner has been dragged, and it draws the page rolling around a cylinder, with its back, its shadows and the next page. Let go, and the page glides over or falls back. A click can turn it too, or peek under its corner. It works on pixels in memory, so you bring the window, the pointer or clicker, and the clock.
 
 Add it to your program with `stet add PATH/TO/THIS/FOLDER books/pagecurl`.
 
@@ -40,19 +40,85 @@ fn show(edit book: Book) {
 | `Book.new(pages, options)` | Opens a book at its first two pages. It needs an even number, all of one size. |
 | `drag(corner, finger)` | Picks up, moves or catches a corner. A right corner turns forward, and a left one back. A finger below the book counts as level with its bottom edge while a bottom corner is held, and one above it as level with its top edge while a top corner is. It fails if there's no page to turn, if another corner is in the air and isn't landing, or if the point isn't finite, and then changes nothing. |
 | `release(velocity)` | Lets go, and returns `:turns` or `:falls_back`, or none if nothing was held. The velocity is in pixels a second to the right, and must be finite. |
-| `advance(elapsed)` | Moves a page that was let go. A negative time, as from a clock that was set back, does just what 0 does, and isn't taken off later times. |
+| `advance(elapsed)` | Moves a page that was let go, or sent by a click. A negative time, as from a clock that was set back, does just what 0 does, and isn't taken off later times. |
 | `draw()` | Updates the frame. Returns a rectangle that holds every changed pixel, or none if there was nothing to paint. |
 | `frame()` | Lends the frame's pixels, which are two pages wide. Paper that swings above or below them is cut off. |
-| `spread`, `can_turn(corner)`, `is_at_rest()`, `held_corner()`, `outcome()`, `progress()` | Say where the book is and what it's doing. |
+| `spread`, `can_turn(corner)`, `is_at_rest()`, `is_peeking()`, `is_under_way()`, `held_corner()`, `outcome()`, `progress()` | Say where the book is and what it's doing. |
 
-A page is *landing* while it has been let go to turn, forward or back, and its `progress()` is over 0.9. A drag of its own corner catches it only if the finger is past the spine, on the side where it's landing, and not right over it. Any other drag lands it at once, and then does what it would to a book at rest at the new spread. If that book would refuse the drag, it's refused for that reason, and the page glides on. Until the page has landed, `spread` and `can_turn` are those of the old spread, so try the `drag` rather than asking `can_turn` first.
+A page is *landing* while it has been let go to turn or sent by `turn`, forward or back, and its `progress()` is over 0.9. A drag of its own corner catches it only if the finger is past the spine, on the side where it's landing, and not right over it. Any other drag lands it at once, and then does what it would to a book at rest at the new spread. If that book would refuse the drag, it's refused for that reason, and the page glides on. Until the page has landed, `spread` and `can_turn` are those of the old spread, so try the `drag` rather than asking `can_turn` first.
 
 | Option | Default | Meaning |
 |-|-|-|
 | `position_threshold` | 0.5 | The page turns if its corner was taken more than this share of the way across the book, from 0 to 1. The spine is at 0.5. |
 | `speed_threshold` | 2.0 | It also turns if it's crossing faster than this, in page widths a second. If it's heading home faster than this, it falls back, however far over it is. Infinity turns both kinds of flick off. |
-| `turn_time` | 900ms | How long a glide across the whole book takes. |
+| `turn_time` | 900ms | How long a page that's let go or put back takes to glide across the whole book. |
 | `roundness` | 0.1 | The roll's largest radius, from 0 to 0.25 page widths. Under 0.02 the shadows are fainter, and at 0 there are none. |
+
+## Reading with a clicker
+Here one click lifts a corner for the children to guess, and the next turns the page.
+
+```stet
+import books/pagecurl { Book, Picture }
+
+type Button = next | previous | start_over
+
+fn main() {
+  colors: List<u32> = [0xffbfe6f7, 0xffffd23f, 0xfff0567a, 0xff7cc26b, 0xff8e7cc3, 0xffff9f45]
+  var book = Book.new(colors.map(color => Picture.new(300, 400, List.filled(300 * 400, color))))
+  show(edit book)
+
+  // These stand in for your clicker.
+  clicks: List<Button> = [:next, :next, :start_over, :next, :previous, :next, :next]
+  for button in clicks {
+    press(edit book, button) catch refusal { Console.print("Not now: {refusal}.") }
+
+    // You can also take clicks in this loop, as to hurry a slow turn.
+    while book.is_under_way() {
+      book.advance(16ms)
+      show(edit book)
+    }
+
+    // Nothing moves now, so sleep until the next click. Leave that sleep out of the next `advance`.
+  }
+
+  Console.print("The book is open at spread {book.spread}.")
+}
+
+fn press(edit book: Book, button: Button) {
+  match button {
+    :next if book.is_peeking() => book.turn(:forward, 3s)
+    :next if book.outcome() == :turns and book.progress() <= 0.9 => book.turn(:forward, 400ms)
+    :next => book.peek(:forward, 0.25, 1s)
+    :previous if book.is_at_rest() => book.turn(:back, 1s)
+    :previous => book.put_back()
+    :start_over => book.open_at(0)
+  }
+}
+
+fn show(edit book: Book) {
+  changed = book.draw() else return
+  Console.print("{changed.width} x {changed.height} changed")
+}
+```
+
+| Call | What it does |
+|-|-|
+| `turn(direction, time)` | Sends a page `:forward` or `:back` in that time, whatever the thresholds. Its outcome is `:turns`, so it's landing once its progress is over 0.9. |
+| `peek(direction, share, time)` | Takes a corner to that progress, which is over 0 and at most 0.5, and in from its own top or bottom edge by a quarter of its distance across. It stays there, drawn as a drag to that point is. |
+| `put_back()` | Lets a page that's peeking, or turning and not yet landing, fall back as if let go at speed 0, whatever the thresholds. It does nothing to one that's landing or falling back, or to a book at rest. |
+| `open_at(spread)` | Puts the book at rest at that spread at once, counting from 0, and forgets any page in the air. |
+
+From rest, a turn or a peek takes the bottom corner. It sets off and stops gently, and is halfway there at half the time. If that side's page is in the air, the call takes it over by its lifted corner, from where it's drawn, so a second click hurries a turn and doesn't turn a second page. But a landing page is landed first, and the call then does what it would at rest at the new spread. If it would be refused there, it's refused, and the page glides on.
+
+The move ends exactly when the book has been advanced by `time`, which may be longer than `turn_time`. A time of 0 or less ends it at the next `advance`. `is_under_way()` says whether a move or a glide has yet to end.
+
+A page `is_peeking()` from the call until something else takes it. It isn't at rest, held or landing, it has no outcome, and `release` does nothing to it. A drag of its corner catches it, and a drag of another is refused.
+
+A call that's refused changes nothing, and fails with the first `ClickRefusal` that applies:
+1. `:bad_share` or `:no_such_spread`.
+2. `:corner_is_held`, for all four calls.
+3. `:another_corner_is_lifted`, for a turn or a peek, if the other side's page is in the air and isn't landing.
+4. `:no_page_to_turn`, for a turn or a peek.
 
 ## The demo and the benchmarks
 The demo turns one page, and saves twelve moments of it in turn.bmp. One benchmark reads a book of 32 pages aloud, with peeks, slow drags and glides, and the other times a single turn.
@@ -71,7 +137,7 @@ These are the mean times for `draw` in that reading, on a shared AMD EPYC with A
 After a change to the painting, see that `stet build -v` still lists each `simd fn` as having a version for AVX-512. A scalar loop in one can silently cost it that.
 
 ## How it works
-sheet.stet keeps the corner within the paper's reach, fold.stet finds the cylinder, and glide.stet moves a page that was let go. band.stet divides each row into flat, reversed, curled and revealed spans, sixteen rows at a time, and row.stet is its plain version. change.stet finds what has to be painted again.
+sheet.stet keeps the corner within the paper's reach, fold.stet finds the cylinder, and glide.stet moves a page that was let go or sent by a click. band.stet divides each row into flat, reversed, curled and revealed spans, sixteen rows at a time, and row.stet is its plain version. change.stet finds what has to be painted again.
 
 render.stet gives each core some bands, copies the flat and revealed spans, and has the rest painted in tiles of four pixels by four (strip.stet, tile.stet). A tile's pixels are close together on the paper and in the curve tables (curves.stet), so it can usually load a few vectors and shuffle them, where a run along a row would have to gather.
 
@@ -83,17 +149,22 @@ render.stet gives each core some bands, copies the flat and revealed spans, and 
 | Any of them | patch.stet to read a page between its pixels, paper.stet for its edges, and color.stet to mix |
 
 ## What's proved
-- `Picture.new`, `Book.new`, `drag`, `release`, `advance`, `progress` and `draw` never panic, at any page size and for any finger or time. That leaves out running out of memory, and an option that's outside its range.
+- `Picture.new`, `Book.new`, `drag`, `release`, `turn`, `peek`, `put_back`, `open_at`, `advance`, `progress` and `draw` never panic, at any page size and for any finger, share, spread or time. That leaves out running out of memory, and an option that's outside its range.
 - `Book.new` accepts exactly the lists of two or more pages that are even in number and all of one size. The book is then at rest at its first two pages.
 - However far a corner is dragged, the fold lifts no point of the spine.
-- A bottom corner is never taken below the book, nor a top corner above it, whether it's held or gliding. The page peels from that corner: no point of it is farther past the fold.
+- A bottom corner is never taken below the book, nor a top corner above it, whether it's held, gliding or peeking. The page peels from that corner: no point of it is farther past the fold.
 - When the book is at rest, `draw` leaves the frame equal to the two open pages, pixel for pixel, whatever came before.
 - The area that `draw` returns is inside the frame, and holds every pixel that changed. If it returns none, no pixel changed, and no other call changes one. That the area is small is only tested.
-- `release` decides to turn exactly when `progress()` or the speed toward the far side is over its threshold, and the speed toward home isn't. The book moves by one sheet when such a page lands, by `advance` or by `drag`, and at no other time.
+- `release` decides to turn exactly when `progress()` or the speed toward the far side is over its threshold, and the speed toward home isn't.
+- The book moves by one sheet when a turning page lands, by `advance`, `drag`, `turn` or `peek`, or to the spread that `open_at` is given, and at no other time.
 - A drag lands a page exactly when that page is landing, the drag doesn't catch it, and the point is finite and the corner has a page to turn at the new spread. A landing page that a drag doesn't turn is still at least halfway across. A drag that's refused changes nothing. Which reason it gives, and that a drag which lands a page leaves the same book as waiting for it first, are only tested.
 - `progress()` is the share of the way across the book that the corner has been taken, from 0 to 1, to a billionth of a pixel. After a drag it's the finger's share if the paper reaches that far with a hair to spare, and it's at most 0.5 unless the finger is past the spine. Just where the corner stops for a finger that's out of reach, and where it's drawn, are only tested.
-- A page that's let go, and isn't caught, is at rest once it's been advanced by `turn_time`.
-- A time of 0 or less changes nothing, except that a page whose glide takes no time comes to rest. That a longer time never moves a page backward, but for rounding, is only tested.
+- `turn`, `peek`, `put_back` and `open_at` are refused exactly as listed above, for the first reason, and then change nothing.
+- A turn or a peek takes the corner that's lifted, or else the bottom one from its home. Unless it lands a page, it leaves the spread and the fold just as they were, so the paper doesn't jump at the click. That it doesn't jump later on the way is only tested.
+- `put_back` makes exactly the pages named above fall back, and leaves the corner at the same place. That the paper is drawn the same too is only tested.
+- A turn or a peek ends exactly when its time is up. No `advance` or `release` turns a peeking page or lets it down, and once it has stopped they change nothing at all. It never stops past the spine. That it stops at its share is only tested.
+- A page that's let go or put back, and isn't caught or taken over, is at rest once it's been advanced by `turn_time`.
+- Advancing by 0 or less changes nothing, except that a glide or a move which takes no time ends. That a longer time never moves a page away from its goal, but for rounding, is only tested.
 - The spans that `draw` finds, sixteen rows at a time, are those of the plain version. Each pixel is in exactly one of the flat, curled and revealed spans, and every pixel on the far side of the spine is in the flat one. That each is painted as its span says is only tested.
 - The positions and depths that are stepped from tile to tile never wrap, in any of a tile's sixteen lanes.
 - Mixing colors never overflows a channel. A tile's positions always fit the patch of the page that's loaded for it, and its steps the window of the cylinder's table. That colors are mixed in the right shares, and that the right pixel, entry or cell of a straight shadow's table is picked, is only tested. So is the one test that counts on a wrap, in `patch.locate`.
@@ -111,4 +182,5 @@ An option that's outside its range panics.
 - Which corners have a page to turn, and which pictures a curl shows.
 - That the paper's corner is drawn under the finger unless the paper is taut, that the paper doesn't stretch, and that a glide is smooth.
 - That a finger past the edge counts as level with it, that a corner which has barely moved barely shows the next page, and that a page which falls back never opens farther and is all but shut in its last frame. All but the first are measured in the frame, at every corner and on pages of many shapes.
-- That the example at the top of this page proves and runs in a project that has added the package (test/as_a_package.sh).
+- That a turn or a peek sets off and stops gently, is halfway at half its time and never jumps on the way, that a peek ends with the frame of a drag, and that a page that's put back opens no farther. These are tried from anywhere in a corner's reach, on pages of many shapes. Generated runs of clicks, drags and waits are also compared with a model of the rules.
+- That both examples on this page prove and run in a project that has added the package (test/as_a_package.sh).

@@ -1,6 +1,6 @@
 #!/bin/sh
 # A program that adds this package has to prove some of its claims again, and the prover may go
-# about them differently there. This proves and runs the README's example in a project of its own.
+# about them differently there. This proves and runs the README's examples in a project of its own.
 set -eu
 
 package=$PWD
@@ -12,8 +12,15 @@ stet new reader tool empty
 cd reader
 rm -f src/*.tests
 stet add "$package" books/pagecurl
-sed -n '/^```stet/,/^```$/p' "$package/README.md" | grep -v '^```' > src/main.stet
 
-stet prove
-stet run > printed
-grep -qx 'The book is open at spread 1\.' printed
+# The first reads by pointer, and the second by clicker.
+for example in 1 2; do
+  awk -v wanted="$example" '
+    /^```/ { is_wanted = ($0 == "```stet" && ++seen == wanted); next }
+    is_wanted
+  ' "$package/README.md" > src/main.stet
+
+  stet prove
+  stet run > printed
+  grep -qx 'The book is open at spread 1\.' printed
+done

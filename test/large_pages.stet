@@ -13,6 +13,14 @@ fn main() {
     if not shows(book, pages[2], pages[3]) { panic("{width} x {height} didn't land exactly") }
     turn(edit book, :top_left)
     if not shows(book, pages[0], pages[1]) { panic("{width} x {height} didn't come back exactly") }
+    click_through(edit book)
+    if not shows(book, pages[2], pages[3]) {
+      panic("{width} x {height} wasn't clicked over exactly")
+    }
+
+    book.open_at(0)
+    _ = book.draw()
+    if not shows(book, pages[0], pages[1]) { panic("{width} x {height} didn't open exactly") }
   }
 }
 
@@ -32,7 +40,20 @@ fn turn(edit book: Book, corner: Corner) {
   }
 
   _ = book.release()
-  while not book.is_at_rest() {
+  watch(edit book)
+}
+
+fn click_through(edit book: Book) {
+  book.peek(:forward, 0.5, 1s)
+  watch(edit book)
+  book.put_back()
+  book.advance(200ms)
+  book.turn(:forward, 1s)
+  watch(edit book)
+}
+
+fn watch(edit book: Book) {
+  while book.is_under_way() {
     book.advance(200ms)
     _ = book.draw()
   }
