@@ -129,7 +129,6 @@ fn peek_goal(sheet: Sheet, share: PeekShare) -> Point {
     result.x <= F64(sheet.width)
   }
 
-  prove 0.0 <= share <= 0.5
   prove 0.0 <= 2.0 * share <= 1.0
   across = 2.0 * share * F64(sheet.width)
   prove 0.0 <= across <= F64(sheet.width)
