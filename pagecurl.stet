@@ -67,6 +67,17 @@ ClickRefusal is Shown {
   }
 }
 
+pub type PictureRefusal = no_such_page | wrong_size
+
+PictureRefusal is Shown {
+  fn text(self) -> Text {
+    match self {
+      :no_such_page => "the book has no such page"
+      :wrong_size => "the picture isn't the size of the book's pages"
+    }
+  }
+}
+
 pub data Options {
   // A page that's let go turns if its `progress` is over this. At 0.5 the corner is at the spine.
   position_threshold: F64 where 0.0 <= it <= 1.0 = 0.5,
@@ -132,9 +143,8 @@ pub type Book {
         folded,
       )
   }
-  claim every pub method {
-    identical(@pages, old @pages) and identical(@options, old @options)
-  }
+  claim every pub method { identical(@options, old @options) }
+  claim every pub method except [set_picture] { identical(@pages, old @pages) }
   // Only `draw` changes the frame.
   claim every pub method except [draw] { @pixels == old @pixels }
 
@@ -517,6 +527,37 @@ pub fn Book.open_at(edit self, spread: Int) fails ClickRefusal {
   if @held_corner() is not none { fail :corner_is_held }
   @lift = none
   @spread = spread
+}
+
+// Gives the page at `index`, which counts from 0, a new picture. The next `draw` shows it.
+pub fn Book.set_picture(edit self, index: Int, take picture: Picture) fails PictureRefusal {
+  spec before = old self
+  spec given = old picture
+
+  claim if index < 0 or index >= before.pages.size {
+    fails :no_such_page
+  } else if given.width != before.pages[0].width or given.height != before.pages[0].height {
+    fails :wrong_size
+  } else {
+    succeeds and identical(@pages[index], given)
+  }
+
+  claim if fails { identical(self, before) }
+
+  // No other page changes.
+  claim @pages.size == before.pages.size and every other in 0..@pages.size {
+    other == index or identical(@pages[other], before.pages[other])
+  }
+
+  // The paper doesn't move, and the place isn't lost.
+  claim @spread == before.spread and identical(@lift, before.lift) and @looks_like(before)
+
+  claim never panics
+
+  if not (0 <= index < @pages.size) { fail :no_such_page }
+  if picture.width != @page_width or picture.height != @page_height { fail :wrong_size }
+  @pages[index] = picture
+  @drawn = none
 }
 
 // Moves a page that's under way, by the time since the last call. Otherwise it does nothing. A

@@ -1180,3 +1180,67 @@ fn expect_to_agree(edit book: Book, edit model: Model, call: Call) {
     expect book.fold() == before.fold()
   }
 }
+
+// A book of six different pages, drawn once.
+fn drawn_book(width: Int = 960, height: Int = 1080) -> Book {
+  var book = Book.new(noisy_pages(width, height, 6))
+  _ = book.draw()
+  book
+}
+
+// A picture that's unlike any of that book's pages.
+fn door(book: Book, number: Int = 0) -> Picture {
+  noise(book.page_width, book.page_height, 100 + number)
+}
+
+test "a new picture shows from the next draw, on its own page alone" {
+  var book = drawn_book(21, 35), pages = noisy_pages(21, 35, 6)
+  index = each(0..6)
+  book.set_picture(index, door(book))
+  expect book.frame().pixels == side_by_side(pages[0], pages[1])
+
+  pages[index] = door(book)
+  for spread in [0, 1, 2, 0] {
+    book.open_at(spread)
+    _ = book.draw()
+    expect book.frame().pixels == side_by_side(pages[2 * spread], pages[2 * spread + 1])
+  }
+}
+
+test "a picture is refused for a page that the book lacks, and then for its size" {
+  var book = drawn_book()
+  before = copy book
+  for (index, width, height, refusal) in [
+    (6, 960, 1080, PictureRefusal.no_such_page),
+    (-1, 960, 1080, :no_such_page),
+    (Int.min_value(), 960, 1080, PictureRefusal.no_such_page),
+    (Int.max_value(), 960, 1080, PictureRefusal.no_such_page),
+    (6, 960, 1079, :no_such_page),
+    (1, 960, 1079, :wrong_size),
+    (1, 961, 1080, :wrong_size),
+    (1, 1080, 960, :wrong_size),
+  ] {
+    expect book.set_picture(index, tinted(width, height, 0)) fails refusal
+    expect book == before and book.draw() is none
+  }
+}
+
+test "a new picture leaves a turn just the time that it had" {
+  var book = drawn_book()
+  book.turn(:forward, 4000ms)
+  book.advance(2000ms)
+  _ = book.draw()
+  book.set_picture(5, door(book))
+  expect is_at(book, 0.5) and book.outcome() == :turns
+  book.advance(1999ms)
+  expect book.spread == 0
+  book.advance(1ms)
+  expect rests_at(edit book, 1)
+}
+
+test "a new picture leaves a corner held" {
+  var book = drawn_book()
+  book.drag(:bottom_right, Point { x: 1500.0, y: 1000.0 })
+  book.set_picture(5, door(book))
+  expect book.held_corner() == :bottom_right and book.progress() == 0.21875
+}
