@@ -6,6 +6,7 @@ import masks
 import ./band { Band, Spans, bounds, can_be_tiled, rows_are_whole }
 import ./fold { Fold }
 import ./lanes { Lane, lanes }
+import ./picture { Side }
 import ./ramp { Span, max_column }
 import ./sheet { Sheet }
 import ./strip { First, Strip, in_any, in_any_holds }
@@ -95,24 +96,44 @@ pub spec fn covers(area: Area?, fold: Fold, before: Before, top: Int, bottom: In
   }
 }
 
-// The area in which a fold differs from the book at rest.
-pub simd fn area_of(fold: Fold) -> Area? {
+// The area in which a fold differs from `before`. It always holds the lifted paper and its shadows.
+pub simd fn area_of(fold: Fold, before: Before) -> Area? {
+  proved require before.suits(fold.sheet)
+
   claim is_in(result, fold.sheet)
-  claim covers(result, fold, :at_rest, 0, fold.sheet.height)
+  claim covers(result, fold, before, 0, fold.sheet.height)
   claim never panics
 
   var area: Area? = none
   for top in 0..fold.sheet.height by lanes {
-    invariant top % lanes == 0 and covers(area, fold, :at_rest, 0, top)
+    invariant top % lanes == 0 and covers(area, fold, before, 0, top)
     invariant is_in(area, fold.sheet)
 
-    proof band_is_covered(fold, :at_rest, top)
-    stale = columns(:at_rest, fold.sheet, Band.of(fold, top), top)
+    proof band_is_covered(fold, before, top)
+    stale = columns(before, fold.sheet, Band.of(fold, top), top)
     area = join(area, in_band(stale, fold.sheet, top))
   }
 
   area
 }
+
+// The tiles of the frame that an open page of that size lies on.
+pub fn half(width: Side, height: Side, is_right: Bool) -> Area {
+  left_edge = if is_right { width } else { 0 }
+  across = tile.over(Span { start: left_edge, end: left_edge + width })
+  Area { x: across.start, y: 0, width: min(across.end, 2 * width) - across.start, height }
+}
+
+// The area in which a fold may show the page under the turning one.
+pub fn uncovered_by(fold: Fold) -> Area? {
+  lifted = try area_of(fold, :at_rest)
+  page = half(fold.sheet.width, fold.sheet.height, fold.sheet.corner.is_right)
+  across = lifted.across().within(page.across())
+  if across.is_empty() { return none }
+  Area { ..lifted, x: across.start, width: across.end - across.start }
+}
+
+internal fn Area.across(self) -> Span { Span { start: @x, end: @x + @width } }
 
 // The area of the tiles that have any of the spans, since a tile is painted whole.
 pub inline fn in_band(spans: Spans, sheet: Sheet, top: Int) -> Area? {

@@ -101,7 +101,7 @@ fn Lift.setback(self) -> F64 {
   if @motion is :gliding(going) { going.setback() } else { 0.0 }
 }
 
-// All that decides what a frame looks like.
+// All that decides what a frame looks like, but for the pictures.
 type Scene { spread: Size, fold: Fold? }
 
 // The open book, as rows of pixels from the top. The spine is in the middle.
@@ -117,6 +117,8 @@ pub type Book {
   lift: Lift? = none,
   pixels: List<u32>,
   drawn: Scene? = none,
+  // Where the frame may still show a picture that has been replaced.
+  outdated: Area? = none,
 }
   claim 2 * @spread + 1 < @pages.size
   claim if @lift is some(lift) { has_sheet(@pages.size, @spread, lift.corner) }
@@ -557,7 +559,23 @@ pub fn Book.set_picture(edit self, index: Int, take picture: Picture) fails Pict
   if not (0 <= index < @pages.size) { fail :no_such_page }
   if picture.width != @page_width or picture.height != @page_height { fail :wrong_size }
   @pages[index] = picture
-  @drawn = none
+  @outdated = change.join(@outdated, @area_showing(index))
+}
+
+// Where a page may be seen in the frame. That goes by what was last drawn, since the next `draw`
+// reads the new picture for whatever has moved since.
+fn Book.area_showing(self, index: Size) -> Area? {
+  scene = try @drawn
+  if index / 2 == scene.spread {
+    return change.half(@page_width, @page_height, index % 2 == 1)
+  }
+
+  // A curl also shows the two pages that it's turning to.
+  folded = try scene.fold
+  is_forward = folded.sheet.corner.is_right
+  if index / 2 != scene.spread + (if is_forward { 1 } else { -1 }) { return none }
+  is_underneath = (index % 2 == 1) == is_forward
+  if is_underneath { change.uncovered_by(folded) } else { change.area_of(folded, :folded(folded)) }
 }
 
 // Moves a page that's under way, by the time since the last call. Otherwise it does nothing. A
@@ -651,6 +669,27 @@ pub fn Book.draw(edit self) -> Area? {
   claim change.is_in(result, @sheet(:top_left))
   claim never panics
 
+  replaced = @draw_new_pictures()
+  change.join(replaced, @draw_moves())
+}
+
+// Puts the new pictures in the scene that was last drawn.
+fn Book.draw_new_pictures(edit self) -> Area? {
+  area = try @outdated
+  scene = try @drawn
+  if scene.fold is some(folded) {
+    pages = turning_pages(@pages, scene.spread, folded.sheet.corner)
+    render.repaint_folded(edit @pixels, pages, folded, area)
+  } else {
+    render.paint_at_rest(edit @pixels, @pages[2 * scene.spread], @pages[2 * scene.spread + 1])
+  }
+
+  @outdated = none
+  area
+}
+
+// Takes the frame from the scene that was last drawn to the present one.
+fn Book.draw_moves(edit self) -> Area? {
   scene = Scene { spread: @spread, fold: @fold() }
   if @drawn == scene { return none }
 
@@ -678,7 +717,7 @@ pub fn Book.draw(edit self) -> Area? {
   @drawn = scene
   if before is :folded(earlier) {
     proof render.shutting_changes_its_area(@pixels, old @pixels, left, right, earlier)
-    return change.area_of(earlier)
+    return change.area_of(earlier, :at_rest)
   }
 
   Area { x: 0, y: 0, width: 2 * @page_width, height: @page_height }

@@ -1,3 +1,4 @@
+import ./plain
 import ./samples { noise, noisy_pages, roll, side_by_side }
 
 test "a book needs pairs of pages, all of one size" {
@@ -104,7 +105,7 @@ fn present(edit book: Book, edit screen: [u32]) {
 }
 
 fn drawn_afresh(book: Book) -> List<u32> {
-  var fresh = Book { ..book, pixels: List.filled(book.pixels.size, 0), drawn: none }
+  var fresh = Book { ..book, pixels: List.filled(book.pixels.size, 0), drawn: none, outdated: none }
   _ = fresh.draw()
   fresh.pixels
 }
@@ -1231,7 +1232,7 @@ test "a new picture leaves a turn just the time that it had" {
   book.advance(2000ms)
   _ = book.draw()
   book.set_picture(5, door(book))
-  expect is_at(book, 0.5) and book.outcome() == :turns
+  expect is_at(book, 0.5) and book.outcome() == :turns and book.draw() is none
   book.advance(1999ms)
   expect book.spread == 0
   book.advance(1ms)
@@ -1243,4 +1244,77 @@ test "a new picture leaves a corner held" {
   book.drag(:bottom_right, Point { x: 1500.0, y: 1000.0 })
   book.set_picture(5, door(book))
   expect book.held_corner() == :bottom_right and book.progress() == 0.21875
+}
+
+test "an open page's new picture costs its half of the frame" {
+  var book = drawn_book()
+  pages = copy book.pages
+  book.set_picture(1, door(book))
+  expect book.frame().pixels == side_by_side(pages[0], pages[1])
+  expect book.draw() == Area { x: 960, y: 0, width: 960, height: 1080 }
+  expect book.frame().pixels == side_by_side(pages[0], door(book))
+  expect book.draw() is none
+  book.set_picture(0, door(book, 1))
+  expect book.draw() == Area { x: 0, y: 0, width: 960, height: 1080 }
+}
+
+test "that half is grown to multiples of four pixels" {
+  var book = drawn_book(683, 768)
+  book.set_picture(1, door(book))
+  expect book.draw() == Area { x: 680, y: 0, width: 686, height: 768 }
+  book.set_picture(0, door(book))
+  expect book.draw() == Area { x: 0, y: 0, width: 684, height: 768 }
+}
+
+test "a shut page's new picture costs nothing, and is there when the book is opened at it" {
+  var book = drawn_book()
+  pages = copy book.pages
+  book.set_picture(4, door(book))
+  expect book.draw() is none
+  book.open_at(2)
+  _ = book.draw()
+  expect book.frame().pixels == side_by_side(door(book), pages[5])
+  book.open_at(0)
+  _ = book.draw()
+  expect book.frame().pixels == side_by_side(pages[0], pages[1])
+}
+
+test "a turn shows a page's latest picture, as if the book had been made with it" {
+  var book = drawn_book(), pages = copy book.pages
+  book.set_picture(2, door(book, 1))
+  book.set_picture(2, door(book, 2))
+  expect book.draw() is none
+
+  pages[2] = door(book, 2)
+  var made = Book.new(pages)
+  book.turn(:forward, 1000ms)
+  made.turn(:forward, 1000ms)
+  for _ in 0..2 {
+    book.advance(500ms)
+    made.advance(500ms)
+    _ = book.draw()
+    _ = made.draw()
+    expect book.frame().pixels == made.frame().pixels
+  }
+}
+
+test "while a peek waits, each page that's in sight changes, and costs only where it shows" {
+  var book = drawn_book(), screen = copy book.pixels
+  book.peek(:forward, 0.25, 1s)
+  book.advance(1s)
+  curl = try (copy book).draw()
+  present(edit book, edit screen)
+
+  index = each(0..6)
+  book.set_picture(index, door(book))
+  expect (copy book).draw() == match index {
+    0 | 1 => Area { x: 960 * index, y: 0, width: 960, height: 1080 }
+    2 => plain.changed_area(try book.fold(), :folded(try book.fold()))
+    3 => curl
+    else => none
+  }
+
+  expect (screen == drawn_afresh(book)) == (index > 3)
+  expect_screen_to_follow(edit book, edit screen)
+  expect book.is_peeking() and is_at(book, 0.25) and book.draw() is none
 }

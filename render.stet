@@ -139,6 +139,37 @@ pub fn paint_folded(edit frame: [u32], pages: Pages, fold: Fold, before: Before)
   changed
 }
 
+// Paints an area of a fold afresh, and writes nothing outside it. Painting can't be cut off at a
+// column, so each band is painted aside and then copied in.
+pub fn repaint_folded(edit frame: [u32], pages: Pages, fold: Fold, area: Area) {
+  require frame.size == 2 * (fold.sheet.width * fold.sheet.height)
+  proved require pages.fit(fold.sheet), change.is_in(area, fold.sheet)
+
+  claim never panics
+
+  band_size = lanes * 2 * fold.sheet.width
+  parallel.each_index(fold.sheet.height.ceil_div(lanes), i => {
+    repaint_band(edit frame.chunk_up_to(i, band_size), pages, fold, area, i * lanes)
+  })
+}
+
+fn repaint_band(edit out: [u32], pages: Pages, fold: Fold, area: Area, top: Int) {
+  proved require pages.fit(fold.sheet), change.is_in(area, fold.sheet), change.is_band(fold, top)
+  proved require out.size == min(lanes, fold.sheet.height - top) * (2 * fold.sheet.width)
+
+  claim never panics
+
+  (first, end) = (max(area.y - top, 0), min(area.y + area.height - top, lanes))
+  if first >= end { return }
+
+  var fresh = List.filled(out.size, u32(0))
+  _ = paint_band(edit fresh, pages, fold, :unrelated, top)
+  width = 2 * fold.sheet.width
+  for i in first..end {
+    copy_page(edit out.chunk(i, width), area.across(), fresh.chunk(i, width), 0)
+  }
+}
+
 // The bands from the first that has changed to the last. The cores share the work out by count, so
 // bands with nothing to paint would leave some of them idle.
 simd fn stale_bands(fold: Fold, before: Before) -> (Int, Int) {

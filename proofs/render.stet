@@ -218,10 +218,10 @@ pub proof fn shutting_changes_its_area(
   require fold.sheet.fits(left), was.size == 2 * (left.width * left.height), now.size == was.size
   require shows_around(was, left, right, fold), shows(now, left, right)
 
-  claim differ_only_in(now, was, width, change.area_of(fold))
+  claim differ_only_in(now, was, width, change.area_of(fold, :at_rest))
 
   prove every at in 0..now.size {
-    now[at] == was[at] or change.has_pixel(change.area_of(fold), at % width, at / width)
+    now[at] == was[at] or change.has_pixel(change.area_of(fold, :at_rest), at % width, at / width)
   } by {
     shows_each_pixel(now, left, right, at)
   }
