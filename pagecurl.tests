@@ -1318,3 +1318,114 @@ test "while a peek waits, each page that's in sight changes, and costs only wher
   expect_screen_to_follow(edit book, edit screen)
   expect book.is_peeking() and is_at(book, 0.25) and book.draw() is none
 }
+
+// A book's half, as the ticket gives it.
+fn half_of(book: Book, is_right: Bool) -> Area {
+  (width, height) = (book.page_width, book.page_height)
+  x = if is_right { width - width % 4 } else { 0 }
+  end = if is_right { 2 * width } else { min(width.round_up(4), 2 * width) }
+  Area { x, y: 0, width: end - x, height }
+}
+
+test "wherever a corner is held, a new picture keeps the screen right, at its page's cost" (
+  width: Modest,
+  height: Modest,
+  roundness: Roundness,
+  corner: Corner,
+  across: u8,
+  inward: u8,
+) {
+  var book = Book { ..Book.new(noisy_pages(width, height, 6), Options { roundness }), spread: 1 }
+  var screen = List.filled(2 * width * height, u32(0))
+
+  // The finger ranges over all that the paper can reach, and a little more.
+  (x, y) = (F64(across * width) / 120.0, F64(inward * width) / 240.0)
+  book.drag(corner, Point { x, y: if corner.is_bottom { F64(height) - y } else { y } })
+  present(edit book, edit screen)
+
+  (back, under) = if corner.is_right { (4, 5) } else { (1, 0) }
+  for index in 0..6 {
+    book.set_picture(index, door(book, index))
+    changed = (copy book).draw()
+    if index is 2 | 3 {
+      expect changed == half_of(book, index == 3)
+    } else if book.fold() is none or (index != back and index != under) {
+      expect changed is none
+    } else if index == under and changed is some(area) {
+      own = half_of(book, corner.is_right)
+      expect own.x <= area.x and area.x + area.width <= own.x + own.width
+    }
+
+    expect_screen_to_follow(edit book, edit screen)
+  }
+}
+
+// The first and the last are of no page.
+type PageIndex = Int where -1 <= it <= 8
+
+test "among any other calls, new pictures leave the book as if it had been made with them" (
+  steps: [(Call, Beats?, PageIndex?, Bool)],
+) {
+  var pages = noisy_pages(10, 21, 8), screen = List.filled(20 * 21, u32(0))
+  var book = Book { ..Book.new(pages), spread: 1 }
+
+  // This one is read in the same way, but is given no pictures.
+  var untouched = copy book
+  for i, (call, pause, replaced, draws) in steps {
+    call.make_on_both(edit book, edit untouched)
+    if pause is some(beats) { Call.wait(beats).make_on_both(edit book, edit untouched) }
+
+    if replaced is some(index) {
+      if index is 0..=7 {
+        book.set_picture(index, door(book, i))
+        pages[index] = door(book, i)
+      } else {
+        expect book.set_picture(index, door(book, i)) fails :no_such_page
+      }
+    }
+
+    expect (book.spread, book.lift, book.pages) == (untouched.spread, untouched.lift, pages)
+    if draws {
+      present(edit book, edit screen)
+      expect screen == book.frame().pixels and screen == drawn_afresh(Book { ..untouched, pages })
+    }
+  }
+}
+
+fn Call.make_on_both(self, edit book: Book, edit other: Book) {
+  var refusal = "", expected = ""
+  @make(edit book) catch reason { refusal = "{reason}" }
+  @make(edit other) catch reason { expected = "{reason}" }
+  expect refusal == expected
+}
+
+test "a picture that's changed as the paper moves, lands or is put down leaves nothing behind" {
+  var book = Book { ..Book.new(noisy_pages(42, 35, 6)), spread: 1 }
+  var screen = List.filled(84 * 35, u32(0))
+  book.turn(each(Direction.all), 1s)
+  book.advance(each(300ms, 700ms))
+  present(edit book, edit screen)
+
+  book.set_picture(each(0..6), door(book))
+  if each(false, true) { book.put_back() }
+  book.advance(each(50ms, 1s))
+  expect_screen_to_follow(edit book, edit screen)
+}
+
+test "what's changed between two draws is returned as one area" {
+  var book = drawn_book()
+  book.set_picture(0, door(book))
+  book.set_picture(1, door(book))
+  expect book.draw() == Area { x: 0, y: 0, width: 1920, height: 1080 }
+
+  // The book is away from the page when it's changed, and back before the draw.
+  book.open_at(2)
+  book.set_picture(1, door(book, 1))
+  book.set_picture(4, door(book, 2))
+  book.open_at(0)
+  expect book.draw() == Area { x: 960, y: 0, width: 960, height: 1080 }
+
+  book.set_picture(1, door(book, 3))
+  book.drag(:bottom_right, peek)
+  expect book.draw() == Area { x: 960, y: 0, width: 960, height: 1080 }
+}
