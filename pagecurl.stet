@@ -129,20 +129,25 @@ pub type Book {
   }
   claim every page in @pages { page.width == @page_width and page.height == @page_height }
   claim @pixels.size == 2 * (@page_width * @page_height)
-  claim if @drawn is some(scene) and scene.fold is none {
+  claim change.is_in(@outdated, @sheet(:top_left))
+  claim if @drawn is none { @outdated is none }
+  claim if @drawn is some(scene) and scene.fold is none and @outdated is none {
     2 * scene.spread + 1 < @pages.size
       and render.shows(@pixels, @pages[2 * scene.spread], @pages[2 * scene.spread + 1])
   }
-  claim if @drawn?.fold is some(folded) {
-    folded.sheet.width == @page_width and folded.sheet.height == @page_height
-  }
   claim if @drawn is some(scene) and scene.fold is some(folded) {
+    folded.sheet.width == @page_width
+      and folded.sheet.height == @page_height
+      and has_sheet(@pages.size, scene.spread, folded.sheet.corner)
+  }
+  claim if @drawn is some(scene) {
     2 * scene.spread + 1 < @pages.size
       and render.shows_around(
         @pixels,
         @pages[2 * scene.spread],
         @pages[2 * scene.spread + 1],
-        folded,
+        scene.fold,
+        @outdated,
       )
   }
   claim every pub method { identical(@options, old @options) }
@@ -554,12 +559,41 @@ pub fn Book.set_picture(edit self, index: Int, take picture: Picture) fails Pict
   // The paper doesn't move, and the place isn't lost.
   claim @spread == before.spread and identical(@lift, before.lift) and @looks_like(before)
 
+  // An open page costs its half of the frame, and one that no curl shows costs nothing.
+  claim @drawn == before.drawn
+  claim if succeeds and before.is_drawn() {
+    if index == 2 * @spread {
+      @outdated is some(area) and @is_columns(area, 0, @page_width.round_up(4))
+    } else if index == 2 * @spread + 1 {
+      @outdated is some(area) and @is_columns(area, @page_width.round_down(4), 2 * @page_width)
+    } else if not @is_turning_to(index) {
+      @outdated is none
+    }
+  }
+
   claim never panics
 
   if not (0 <= index < @pages.size) { fail :no_such_page }
   if picture.width != @page_width or picture.height != @page_height { fail :wrong_size }
-  @pages[index] = picture
   @outdated = change.join(@outdated, @area_showing(index))
+  @pages[index] = picture
+}
+
+// Whether `draw` has nothing to paint.
+spec fn Book.is_drawn(self) -> Bool { @drawn == @scene() and @outdated is none }
+
+// Whether an area is all that the frame has of the columns from `start` up to `end`.
+spec fn Book.is_columns(self, area: Area, start: Int, end: Int) -> Bool {
+  area.x == start
+    and area.x + area.width == min(end, 2 * @page_width)
+    and area.y == 0
+    and area.height == @page_height
+}
+
+// Whether a page is the back of the lifted one, or is under it.
+spec fn Book.is_turning_to(self, index: Int) -> Bool {
+  lift = @lift else return false
+  if lift.corner.is_right { index - 2 * @spread is 2 | 3 } else { 2 * @spread - index is 1 | 2 }
 }
 
 // Where a page may be seen in the frame. That goes by what was last drawn, since the next `draw`
@@ -657,6 +691,8 @@ fn Book.fold(self) -> Fold? {
   Fold.find(@sheet(lift.corner), lift.at, @options.roundness, lift.setback())
 }
 
+fn Book.scene(self) -> Scene { Scene { spread: @spread, fold: @fold() } }
+
 // Brings the frame up to date. Returns an area that holds every pixel that changed, or none if
 // there was nothing to paint. The first call returns the whole frame.
 pub fn Book.draw(edit self) -> Area? {
@@ -667,6 +703,11 @@ pub fn Book.draw(edit self) -> Area? {
   claim @spread == old @spread and identical(@lift, old @lift)
   claim render.differ_only_in(@frame().pixels, (old self).frame().pixels, @frame().width, result)
   claim change.is_in(result, @sheet(:top_left))
+
+  // If the paper hasn't moved, only new pictures are painted, and only once.
+  claim if (old self).drawn == @scene() { result == old @outdated }
+  claim @is_drawn()
+
   claim never panics
 
   replaced = @draw_new_pictures()
@@ -675,13 +716,22 @@ pub fn Book.draw(edit self) -> Area? {
 
 // Puts the new pictures in the scene that was last drawn.
 fn Book.draw_new_pictures(edit self) -> Area? {
+  claim identical(self, Book { ..old self, pixels: @pixels, outdated: none })
+  claim result == old @outdated
+  claim render.differ_only_in(@pixels, old @pixels, 2 * @page_width, result)
+  claim never panics
+
   area = try @outdated
   scene = try @drawn
+  spec left = @pages[2 * scene.spread]
+  spec right = @pages[2 * scene.spread + 1]
   if scene.fold is some(folded) {
     pages = turning_pages(@pages, scene.spread, folded.sheet.corner)
     render.repaint_folded(edit @pixels, pages, folded, area)
+    proof render.repainting_changes_its_area(@pixels, old @pixels, left, right, pages, folded, area)
   } else {
     render.paint_at_rest(edit @pixels, @pages[2 * scene.spread], @pages[2 * scene.spread + 1])
+    proof render.resting_changes_its_area(@pixels, old @pixels, left, right, area)
   }
 
   @outdated = none
@@ -690,7 +740,15 @@ fn Book.draw_new_pictures(edit self) -> Area? {
 
 // Takes the frame from the scene that was last drawn to the present one.
 fn Book.draw_moves(edit self) -> Area? {
-  scene = Scene { spread: @spread, fold: @fold() }
+  proved require @outdated is none
+
+  claim identical(self, Book { ..old self, pixels: @pixels, drawn: @scene() })
+  claim if (old self).drawn == @scene() { result is none }
+  claim render.differ_only_in(@pixels, old @pixels, 2 * @page_width, result)
+  claim change.is_in(result, @sheet(:top_left))
+  claim never panics
+
+  scene = @scene()
   if @drawn == scene { return none }
 
   before = relate(@drawn, scene)
@@ -714,6 +772,7 @@ fn Book.draw_moves(edit self) -> Area? {
   }
 
   render.paint_at_rest(edit @pixels, @pages[2 * @spread], @pages[2 * @spread + 1])
+  proof render.resting_changes_its_area(@pixels, old @pixels, left, right, none)
   @drawn = scene
   if before is :folded(earlier) {
     proof render.shutting_changes_its_area(@pixels, old @pixels, left, right, earlier)

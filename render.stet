@@ -36,11 +36,19 @@ spec fn row_shows(frame: [u32], left: Picture, right: Picture, y: Int) -> Bool {
   }
 }
 
-// Whether `frame` is the two pictures, outside the tiles that a fold has lifted or shaded.
-pub spec fn shows_around(frame: [u32], left: Picture, right: Picture, fold: Fold) -> Bool {
-  width = 2 * fold.sheet.width
+// Whether `frame` is the two pictures, outside an outdated area and the tiles that a fold has
+// lifted or shaded.
+pub spec fn shows_around(
+  frame: [u32],
+  left: Picture,
+  right: Picture,
+  fold: Fold?,
+  outdated: Area?,
+) -> Bool {
+  width = 2 * left.width
   every at in 0..frame.size {
-    change.is_stale(fold, :at_rest, at % width, at / width)
+    change.has_pixel(outdated, at % width, at / width)
+      or (fold is some(folded) and change.is_stale(folded, :at_rest, at % width, at / width))
       or frame[at] == pixel_at_rest(left, right, at % width, at / width)
   }
 }
@@ -145,10 +153,13 @@ pub fn repaint_folded(edit frame: [u32], pages: Pages, fold: Fold, area: Area) {
   require frame.size == 2 * (fold.sheet.width * fold.sheet.height)
   proved require pages.fit(fold.sheet), change.is_in(area, fold.sheet)
 
+  claim is_repainted(frame, old frame, pages, fold, area, 0, frame.size)
   claim never panics
 
   band_size = lanes * 2 * fold.sheet.width
   parallel.each_index(fold.sheet.height.ceil_div(lanes), i => {
+    invariant is_repainted(frame, old frame, pages, fold, area, 0, i * band_size)
+
     repaint_band(edit frame.chunk_up_to(i, band_size), pages, fold, area, i * lanes)
   })
 }
@@ -157,17 +168,27 @@ fn repaint_band(edit out: [u32], pages: Pages, fold: Fold, area: Area, top: Int)
   proved require pages.fit(fold.sheet), change.is_in(area, fold.sheet), change.is_band(fold, top)
   proved require out.size == min(lanes, fold.sheet.height - top) * (2 * fold.sheet.width)
 
+  claim is_repainted(out, old out, pages, fold, area, top * (2 * fold.sheet.width), out.size)
   claim never panics
 
+  width = 2 * fold.sheet.width
   (first, end) = (max(area.y - top, 0), min(area.y + area.height - top, lanes))
-  if first >= end { return }
+  if first >= end {
+    proof band_is_left_alone(out, pages, fold, area, top)
+    return
+  }
 
   var fresh = List.filled(out.size, u32(0))
+  spec blank = fresh
   _ = paint_band(edit fresh, pages, fold, :unrelated, top)
-  width = 2 * fold.sheet.width
   for i in first..end {
+    invariant has_rows(out, old out, fresh, width, area.across(), first, i)
+
+    proof tile.indexes_of_row(i, width)
     copy_page(edit out.chunk(i, width), area.across(), fresh.chunk(i, width), 0)
   }
+
+  proof band_is_repainted(out, old out, fresh, blank, pages, fold, area, top)
 }
 
 // The bands from the first that has changed to the last. The cores share the work out by count, so

@@ -168,6 +168,14 @@ proof fn shows_each_pixel(frame: [u32], left: Picture, right: Picture, at: Int) 
   prove row_shows(frame, left, right, y) and at == 2 * (y * left.width) + x
 }
 
+spec fn Pages.are_open_at(self, left: Picture, right: Picture, sheet: Sheet) -> Bool {
+  if sheet.corner.is_right {
+    identical(left, @facing) and identical(right, @front)
+  } else {
+    identical(left, @front) and identical(right, @facing)
+  }
+}
+
 pub proof fn folding_changes_its_area(
   now: [u32],
   was: [u32],
@@ -183,18 +191,13 @@ pub proof fn folding_changes_its_area(
   require fold.sheet.fits(left),
     was.size == 2 * (left.width * left.height),
     before.suits(fold.sheet)
-  require if fold.sheet.corner.is_right {
-    identical(left, pages.facing) and identical(right, pages.front)
-  } else {
-    identical(left, pages.front) and identical(right, pages.facing)
-  }
-
+  require pages.are_open_at(left, right, fold.sheet)
   require if before is :at_rest { shows(was, left, right) }
-  require if before is :folded(earlier) { shows_around(was, left, right, earlier) }
+  require if before is :folded(earlier) { shows_around(was, left, right, earlier, none) }
   require is_updated(now, was, pages, fold, before, 0, now.size)
   require change.covers(area, fold, before, 0, fold.sheet.height)
 
-  claim differ_only_in(now, was, width, area) and shows_around(now, left, right, fold)
+  claim differ_only_in(now, was, width, area) and shows_around(now, left, right, fold, none)
 
   prove every at in 0..now.size {
     (now[at] == was[at] or change.has_pixel(area, at % width, at / width))
@@ -216,12 +219,151 @@ pub proof fn shutting_changes_its_area(
   spec width = 2 * fold.sheet.width
 
   require fold.sheet.fits(left), was.size == 2 * (left.width * left.height), now.size == was.size
-  require shows_around(was, left, right, fold), shows(now, left, right)
+  require shows_around(was, left, right, fold, none), shows(now, left, right)
 
   claim differ_only_in(now, was, width, change.area_of(fold, :at_rest))
 
   prove every at in 0..now.size {
     now[at] == was[at] or change.has_pixel(change.area_of(fold, :at_rest), at % width, at / width)
+  } by {
+    shows_each_pixel(now, left, right, at)
+  }
+}
+
+// What painting an area afresh does to the frame's pixel at index `at`.
+spec fn is_repaint(now: u32, was: u32, pages: Pages, fold: Fold, area: Area, at: Int) -> Bool {
+  opaque
+
+  (x, y) = (at % (2 * fold.sheet.width), at / (2 * fold.sheet.width))
+  if change.has_pixel(area, x, y) {
+    change.is_stale(fold, :at_rest, x, y) or now == pages.at_rest(fold.sheet, x, y)
+  } else {
+    now == was
+  }
+}
+
+// Whether just the first `done` are painted afresh, of the frame's pixels from index `start` on.
+pub spec fn is_repainted(
+  now: [u32],
+  was: [u32],
+  pages: Pages,
+  fold: Fold,
+  area: Area,
+  start: Int,
+  done: Int,
+) -> Bool {
+  now.size == was.size and every i in 0..now.size {
+    if i < done {
+      is_repaint(now[i], was[i], pages, fold, area, start + i)
+    } else {
+      now[i] == was[i]
+    }
+  }
+}
+
+// Whether `span` has been copied from `fresh`, in the rows from `first` up to `end`.
+spec fn has_rows(
+  now: [u32],
+  was: [u32],
+  fresh: [u32],
+  width: tile.Width,
+  span: Span,
+  first: Int,
+  end: Int,
+) -> Bool {
+  now.size == was.size and fresh.size == was.size and every i in 0..now.size {
+    now[i]
+      == (if first * width <= i < end * width and span.has(i % width) { fresh[i] } else { was[i] })
+  }
+}
+
+proof fn band_is_left_alone(out: [u32], pages: Pages, fold: Fold, area: Area, top: Int) {
+  spec width = 2 * fold.sheet.width
+
+  require top >= 0, out.size <= lanes * width
+  require max(area.y - top, 0) >= min(area.y + area.height - top, lanes)
+
+  claim is_repainted(out, out, pages, fold, area, top * width, out.size)
+
+  prove every i in 0..out.size {
+    is_repaint(out[i], out[i], pages, fold, area, top * width + i)
+  } by {
+    index_below(i, width, top)
+  }
+}
+
+proof fn band_is_repainted(
+  now: [u32],
+  was: [u32],
+  fresh: [u32],
+  blank: [u32],
+  pages: Pages,
+  fold: Fold,
+  area: Area,
+  top: Int,
+) {
+  spec width = 2 * fold.sheet.width
+
+  require change.is_in(area, fold.sheet), top >= 0, now.size <= lanes * width
+  require is_updated(fresh, blank, pages, fold, :unrelated, top * width, fresh.size)
+  require has_rows(
+    now,
+    was,
+    fresh,
+    width,
+    area.across(),
+    max(area.y - top, 0),
+    min(area.y + area.height - top, lanes),
+  )
+
+  claim is_repainted(now, was, pages, fold, area, top * width, now.size)
+
+  prove every i in 0..now.size {
+    is_repaint(now[i], was[i], pages, fold, area, top * width + i)
+  } by {
+    index_below(i, width, top)
+    if change.has_pixel(area, i % width, top + i / width) {
+      change.nothing_is_left_over(fold, :unrelated, i % width, top + i / width)
+      prove is_update(fresh[i], blank[i], pages, fold, :unrelated, top * width + i)
+    }
+  }
+}
+
+pub proof fn repainting_changes_its_area(
+  now: [u32],
+  was: [u32],
+  left: Picture,
+  right: Picture,
+  pages: Pages,
+  fold: Fold,
+  area: Area,
+) {
+  require fold.sheet.fits(left), pages.are_open_at(left, right, fold.sheet)
+  require shows_around(was, left, right, fold, area)
+  require is_repainted(now, was, pages, fold, area, 0, now.size)
+
+  claim differ_only_in(now, was, 2 * left.width, area)
+    and shows_around(now, left, right, fold, none)
+}
+
+// The frame of a book at rest is right everywhere, so only what was outdated changes.
+pub proof fn resting_changes_its_area(
+  now: [u32],
+  was: [u32],
+  left: Picture,
+  right: Picture,
+  outdated: Area?,
+) {
+  require shows(now, left, right), now.size == 2 * (left.width * left.height)
+
+  claim shows_around(now, left, right, none, none)
+  claim if was.size == now.size and shows_around(was, left, right, none, outdated) {
+    differ_only_in(now, was, 2 * left.width, outdated)
+  }
+
+  spec width = 2 * left.width
+  prove every at in 0..now.size {
+    now[at] == pixel_at_rest(left, right, at % width, at / width)
   } by {
     shows_each_pixel(now, left, right, at)
   }
