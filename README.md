@@ -1,5 +1,5 @@
 # pagecurl
-A Stet package that turns the pages of a picture book. Give it the pages and the point to which a corner has been dragged, and it draws the page rolling around a cylinder, with its back, its shadows and the next page. Let go, and the page glides over or falls back. A click can turn it too, or peek under its corner. It works on pixels in memory, so you bring the window, the pointer or clicker, and the clock.
+A Stet package that turns the pages of a picture book. Give it the pages and the point to which a corner has been dragged, and it draws the page rolling around a cylinder, with its back, its shadows and the next page. Let go, and the page glides over or falls back. A click can turn it too, or peek under its corner, and any page can be given a new picture as you read. It works on pixels in memory, so you bring the window, the pointer or clicker, and the clock.
 
 Add it to your program with `stet add PATH/TO/THIS/FOLDER books/pagecurl`.
 
@@ -41,6 +41,7 @@ fn show(edit book: Book) {
 | `drag(corner, finger)` | Picks up, moves or catches a corner. A right corner turns forward, and a left one back. A finger below the book counts as level with its bottom edge while a bottom corner is held, and one above it as level with its top edge while a top corner is. It fails if there's no page to turn, if another corner is in the air and isn't landing, or if the point isn't finite, and then changes nothing. |
 | `release(velocity)` | Lets go, and returns `:turns` or `:falls_back`, or none if nothing was held. The velocity is in pixels a second to the right, and must be finite. |
 | `advance(elapsed)` | Moves a page that was let go, or sent by a click. A negative time, as from a clock that was set back, does just what 0 does, and isn't taken off later times. |
+| `set_picture(index, picture)` | Gives one page a new picture, at any time. See [Changing a picture](#changing-a-picture). |
 | `draw()` | Updates the frame. Returns a rectangle that holds every changed pixel, or none if there was nothing to paint. |
 | `frame()` | Lends the frame's pixels, which are two pages wide. Paper that swings above or below them is cut off. |
 | `spread`, `can_turn(corner)`, `is_at_rest()`, `is_peeking()`, `is_under_way()`, `held_corner()`, `outcome()`, `progress()` | Say where the book is and what it's doing. |
@@ -60,7 +61,7 @@ Here one click lifts a corner for the children to guess, and the next turns the 
 ```stet
 import books/pagecurl { Book, Picture }
 
-type Button = next | previous | start_over
+type Button = next | previous | start_over | open_the_door
 
 fn main() {
   colors: List<u32> = [0xffbfe6f7, 0xffffd23f, 0xfff0567a, 0xff7cc26b, 0xff8e7cc3, 0xffff9f45]
@@ -68,7 +69,7 @@ fn main() {
   show(edit book)
 
   // These stand in for your clicker.
-  clicks: List<Button> = [:next, :next, :start_over, :next, :previous, :next, :next]
+  clicks: List<Button> = [:next, :next, :start_over, :next, :previous, :next, :next, :open_the_door]
   for button in clicks {
     press(edit book, button) catch refusal { Console.print("Not now: {refusal}.") }
 
@@ -92,6 +93,7 @@ fn press(edit book: Book, button: Button) {
     :previous if book.is_at_rest() => book.turn(:back, 1s)
     :previous => book.put_back()
     :start_over => book.open_at(0)
+    :open_the_door => book.set_picture(3, Picture.new(300, 400, List.filled(300 * 400, 0xff5a3825)))
   }
 }
 
@@ -119,6 +121,22 @@ A call that's refused changes nothing, and fails with the first `ClickRefusal` t
 2. `:corner_is_held`, for all four calls.
 3. `:another_corner_is_lifted`, for a turn or a peek, if the other side's page is in the air and isn't landing.
 4. `:no_page_to_turn`, for a turn or a peek.
+
+## Changing a picture
+`set_picture(index, picture)` gives a new picture to the page at that index, counting from 0 as the pages were given. The example above opens a door with it. The spread, the progress, the outcome, a held corner and the time that a move has left all stay as they were, and the frame changes at the next `draw`.
+
+| The page is | That draw returns |
+|-|-|
+| One of the two open pages, even under a curl | Its half of the frame, grown to multiples of four pixels |
+| The back of a curled page | The area of the lifted paper and its shadows |
+| Under a curled page | The part of its half that the curl has reached |
+| Any other | None |
+
+If more has changed since the last draw, it returns one rectangle around it all.
+
+A call that's refused changes nothing, and fails with the first `PictureRefusal` that applies:
+1. `:no_such_page`.
+2. `:wrong_size`, if the picture's width or height isn't that of the book's pages.
 
 ## The demo and the benchmarks
 The demo turns one page, and saves twelve moments of it in turn.bmp. One benchmark reads a book of 32 pages aloud, with peeks, slow drags and glides, and the other times a single turn.
@@ -149,12 +167,12 @@ render.stet gives each core some bands, copies the flat and revealed spans, and 
 | Any of them | patch.stet to read a page between its pixels, paper.stet for its edges, and color.stet to mix |
 
 ## What's proved
-- `Picture.new`, `Book.new`, `drag`, `release`, `turn`, `peek`, `put_back`, `open_at`, `advance`, `progress` and `draw` never panic, at any page size and for any finger, share, spread or time. That leaves out running out of memory, and an option that's outside its range.
+- `Picture.new`, `Book.new`, `drag`, `release`, `turn`, `peek`, `put_back`, `open_at`, `set_picture`, `advance`, `progress` and `draw` never panic, at any page size and for any finger, share, spread, index or time. That leaves out running out of memory, and an option that's outside its range.
 - `Book.new` accepts exactly the lists of two or more pages that are even in number and all of one size. The book is then at rest at its first two pages.
 - However far a corner is dragged, the fold lifts no point of the spine.
 - A bottom corner is never taken below the book, nor a top corner above it, whether it's held, gliding or peeking. The page peels from that corner: no point of it is farther past the fold.
 - When the book is at rest, `draw` leaves the frame equal to the two open pages, pixel for pixel, whatever came before.
-- The area that `draw` returns is inside the frame, and holds every pixel that changed. If it returns none, no pixel changed, and no other call changes one. That the area is small is only tested.
+- The area that `draw` returns is inside the frame, and holds every pixel that changed. If it returns none, no pixel changed, and no other call changes one. That a curl's area is small is only tested.
 - `release` decides to turn exactly when `progress()` or the speed toward the far side is over its threshold, and the speed toward home isn't.
 - The book moves by one sheet when a turning page lands, by `advance`, `drag`, `turn` or `peek`, or to the spread that `open_at` is given, and at no other time.
 - A drag lands a page exactly when that page is landing, the drag doesn't catch it, and the point is finite and the corner has a page to turn at the new spread. A landing page that a drag doesn't turn is still at least halfway across. A drag that's refused changes nothing. Which reason it gives, and that a drag which lands a page leaves the same book as waiting for it first, are only tested.
@@ -165,6 +183,8 @@ render.stet gives each core some bands, copies the flat and revealed spans, and 
 - A turn or a peek ends exactly when its time is up. No `advance` or `release` turns a peeking page or lets it down, and once it has stopped they change nothing at all. It never stops past the spine. That it stops at its share is only tested.
 - A page that's let go or put back, and isn't caught or taken over, is at rest once it's been advanced by `turn_time`.
 - Advancing by 0 or less changes nothing, except that a glide or a move which takes no time ends. That a longer time never moves a page away from its goal, but for rounding, is only tested.
+- `set_picture` is refused exactly as listed above, for the first reason, and then changes nothing. Otherwise that page has the new picture, and no other page changes. It leaves the spread, the lifted corner and its move just as they were. No other call changes a page.
+- If one new picture is all that has changed since the last draw, `draw` returns exactly that page's half for an open page. It returns none for any other, unless that's the back of a lifted page or is under it. What those two cost, and that the curl itself shows a new picture, are only tested.
 - The spans that `draw` finds, sixteen rows at a time, are those of the plain version. Each pixel is in exactly one of the flat, curled and revealed spans, and every pixel on the far side of the spine is in the flat one. That each is painted as its span says is only tested.
 - The positions and depths that are stepped from tile to tile never wrap, in any of a tile's sixteen lanes.
 - Mixing colors never overflows a channel. A tile's positions always fit the patch of the page that's loaded for it, and its steps the window of the cylinder's table. That colors are mixed in the right shares, and that the right pixel, entry or cell of a straight shadow's table is picked, is only tested. So is the one test that counts on a wrap, in `patch.locate`.
@@ -183,4 +203,5 @@ An option that's outside its range panics.
 - That the paper's corner is drawn under the finger unless the paper is taut, that the paper doesn't stretch, and that a glide is smooth.
 - That a finger past the edge counts as level with it, that a corner which has barely moved barely shows the next page, and that a page which falls back never opens farther and is all but shut in its last frame. All but the first are measured in the frame, at every corner and on pages of many shapes.
 - That a turn or a peek sets off and stops gently, is halfway at half its time and never jumps on the way, that a peek ends with the frame of a drag, and that a page that's put back opens no farther. These are tried from anywhere in a corner's reach, on pages of many shapes. Generated runs of clicks, drags and waits are also compared with a model of the rules.
+- That after a new picture a curl's frame is that of a book which was made with it. This is tried for every page, from anywhere in a corner's reach, and in generated runs of clicks, drags and waits.
 - That both examples on this page prove and run in a project that has added the package (test/as_a_package.sh).

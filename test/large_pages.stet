@@ -1,4 +1,5 @@
-// Turns pages of a projector's size and of the longest sides allowed, on every core.
+// Turns pages of a projector's size and of the longest sides allowed, on every core, and changes
+// their pictures.
 
 import pagecurl { Book, Corner, Options, Picture, Point }
 
@@ -21,6 +22,7 @@ fn main() {
     book.open_at(0)
     _ = book.draw()
     if not shows(book, pages[0], pages[1]) { panic("{width} x {height} didn't open exactly") }
+    if not changes_pictures(edit book) { panic("{width} x {height} kept some of an old picture") }
   }
 }
 
@@ -50,6 +52,23 @@ fn click_through(edit book: Book) {
   book.advance(200ms)
   book.turn(:forward, 1s)
   watch(edit book)
+}
+
+// Gives each page a new picture while a peek waits, and compares with a book that's made of them.
+fn changes_pictures(edit book: Book) -> Bool {
+  book.peek(:forward, 0.5, 1s)
+  watch(edit book)
+  for index in 0..book.pages.size {
+    book.set_picture(index, noise(book.page_width, book.page_height, 100 + index))
+    _ = book.draw()
+
+    var made = Book.new(book.pages, book.options)
+    made.peek(:forward, 0.5, 0s)
+    watch(edit made)
+    if book.frame().pixels != made.frame().pixels { return false }
+  }
+
+  true
 }
 
 fn watch(edit book: Book) {
