@@ -62,7 +62,7 @@ fn changes_pictures(edit book: Book) -> Bool {
     book.set_picture(index, noise(book.page_width, book.page_height, 100 + index))
     _ = book.draw()
 
-    var made = Book.new(book.pages, book.options)
+    var made = Book.new(copy book.pages, book.options)
     made.peek(:forward, 0.5, 0s)
     watch(edit made)
     if book.frame().pixels != made.frame().pixels { return false }
