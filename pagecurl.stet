@@ -775,6 +775,7 @@ fn Book.draw_moves(edit self) -> Area? {
   proof render.resting_changes_its_area(@pixels, old @pixels, left, right, none)
   @drawn = scene
   if before is :folded(earlier) {
+    // Outside the old fold, the frame showed these two pages already.
     proof render.shutting_changes_its_area(@pixels, old @pixels, left, right, earlier)
     return change.area_of(earlier, :at_rest)
   }

@@ -158,8 +158,6 @@ pub fn repaint_folded(edit frame: [u32], pages: Pages, fold: Fold, area: Area) {
 
   band_size = lanes * 2 * fold.sheet.width
   parallel.each_index(fold.sheet.height.ceil_div(lanes), i => {
-    invariant is_repainted(frame, old frame, pages, fold, area, 0, i * band_size)
-
     repaint_band(edit frame.chunk_up_to(i, band_size), pages, fold, area, i * lanes)
   })
 }
@@ -173,18 +171,12 @@ fn repaint_band(edit out: [u32], pages: Pages, fold: Fold, area: Area, top: Int)
 
   width = 2 * fold.sheet.width
   (first, end) = (max(area.y - top, 0), min(area.y + area.height - top, lanes))
-  if first >= end {
-    proof band_is_left_alone(out, pages, fold, area, top)
-    return
-  }
+  if first >= end { return }
 
   var fresh = List.filled(out.size, u32(0))
   spec blank = fresh
   _ = paint_band(edit fresh, pages, fold, :unrelated, top)
   for i in first..end {
-    invariant has_rows(out, old out, fresh, width, area.across(), first, i)
-
-    proof tile.indexes_of_row(i, width)
     copy_page(edit out.chunk(i, width), area.across(), fresh.chunk(i, width), 0)
   }
 

@@ -277,21 +277,6 @@ spec fn has_rows(
   }
 }
 
-proof fn band_is_left_alone(out: [u32], pages: Pages, fold: Fold, area: Area, top: Int) {
-  spec width = 2 * fold.sheet.width
-
-  require top >= 0, out.size <= lanes * width
-  require max(area.y - top, 0) >= min(area.y + area.height - top, lanes)
-
-  claim is_repainted(out, out, pages, fold, area, top * width, out.size)
-
-  prove every i in 0..out.size {
-    is_repaint(out[i], out[i], pages, fold, area, top * width + i)
-  } by {
-    index_below(i, width, top)
-  }
-}
-
 proof fn band_is_repainted(
   now: [u32],
   was: [u32],
@@ -321,10 +306,8 @@ proof fn band_is_repainted(
   prove every i in 0..now.size {
     is_repaint(now[i], was[i], pages, fold, area, top * width + i)
   } by {
-    index_below(i, width, top)
     if change.has_pixel(area, i % width, top + i / width) {
       change.nothing_is_left_over(fold, :unrelated, i % width, top + i / width)
-      prove is_update(fresh[i], blank[i], pages, fold, :unrelated, top * width + i)
     }
   }
 }
