@@ -167,34 +167,46 @@ render.stet gives each core some bands, copies the flat and revealed spans, and 
 | Any of them | patch.stet to read a page between its pixels, paper.stet for its edges, and color.stet to mix |
 
 ## What's proved
+The proofs cover where the book is, what each call may change, and the frame of a book at rest. What a curl looks like is only tested: where its corner is drawn, which pictures it shows, and the color of each pixel.
+
+**Any call**
 - `Picture.new`, `Book.new`, `drag`, `release`, `turn`, `peek`, `put_back`, `open_at`, `set_picture`, `advance`, `progress` and `draw` never panic, at any page size and for any finger, share, spread, index or time. That leaves out running out of memory, and an option that's outside its range.
 - `Book.new` accepts exactly the lists of two or more pages that are even in number and all of one size. The book is then at rest at its first two pages.
-- However far a corner is dragged, the fold lifts no point of the spine.
+- A call that's refused changes nothing. `turn`, `peek`, `put_back`, `open_at` and `set_picture` are refused exactly as listed above, for the first reason. Which reason a drag gives, and which corners have a page for it to turn, are only tested.
+- The book moves by one sheet when a turning page lands, by `advance`, `drag`, `turn` or `peek`. It moves to the spread that `open_at` is given. It moves at no other time.
+
+**Dragging and letting go**
+- However far a corner is dragged, the paper is never lifted at the spine.
 - A bottom corner is never taken below the book, nor a top corner above it, whether it's held, gliding or peeking. The page peels from that corner: no point of it is farther past the fold.
+- `progress()` is the share of the way across the book that the corner has been taken, from 0 to 1. A drag takes it as far as the finger, if the corner can reach the finger with a hair to spare. It never takes it past the spine unless the finger is past it too. Just where the corner stops for a finger that's out of reach is only tested.
+- `release` turns the page exactly when `progress()` or the speed toward the far side is over its threshold, and the speed toward home isn't.
+- A drag lands a page exactly when that page is landing, the drag doesn't catch it, the point is finite, and the corner has a page to turn at the new spread. A landing page that's caught is still at least halfway across. That landing a page by a drag leaves the same book as waiting for it first is only tested.
+
+**Clicks and time**
+- A turn or a peek leaves the spread and the paper just as they were at the click, unless it lands a page first. It takes the corner that's still lifted, or else the bottom one from its home. That the paper doesn't jump later on the way is only tested.
+- A turn or a peek ends exactly when its time is up.
+- No `advance` or `release` turns a peeking page or ends its peek. Once the page has stopped, they change nothing at all. It never stops past the spine, but that it stops at its share is only tested.
+- `put_back` makes a page fall back exactly when it's peeking, or turning and not yet landing. The call itself doesn't change `progress()`.
+- A page that's let go or put back is at rest once it's been advanced by `turn_time`, unless it's caught or taken over.
+- Advancing by 0 or less changes nothing, except to end a glide or a move that takes no time. That a longer time never moves a page away from its goal, but for rounding, is only tested.
+
+**Pictures and the frame**
 - When the book is at rest, `draw` leaves the frame equal to the two open pages, pixel for pixel, whatever came before.
-- The area that `draw` returns is inside the frame, and holds every pixel that changed. If it returns none, no pixel changed, and no other call changes one. That a curl's area is small is only tested.
-- `release` decides to turn exactly when `progress()` or the speed toward the far side is over its threshold, and the speed toward home isn't.
-- The book moves by one sheet when a turning page lands, by `advance`, `drag`, `turn` or `peek`, or to the spread that `open_at` is given, and at no other time.
-- A drag lands a page exactly when that page is landing, the drag doesn't catch it, and the point is finite and the corner has a page to turn at the new spread. A landing page that a drag doesn't turn is still at least halfway across. A drag that's refused changes nothing. Which reason it gives, and that a drag which lands a page leaves the same book as waiting for it first, are only tested.
-- `progress()` is the share of the way across the book that the corner has been taken, from 0 to 1, to a billionth of a pixel. After a drag it's the finger's share if the paper reaches that far with a hair to spare, and it's at most 0.5 unless the finger is past the spine. Just where the corner stops for a finger that's out of reach, and where it's drawn, are only tested.
-- `turn`, `peek`, `put_back` and `open_at` are refused exactly as listed above, for the first reason, and then change nothing.
-- A turn or a peek takes the corner that's lifted, or else the bottom one from its home. Unless it lands a page, it leaves the spread and the fold just as they were, so the paper doesn't jump at the click. That it doesn't jump later on the way is only tested.
-- `put_back` makes exactly the pages named above fall back, and leaves the corner at the same place. That the paper is drawn the same too is only tested.
-- A turn or a peek ends exactly when its time is up. No `advance` or `release` turns a peeking page or lets it down, and once it has stopped they change nothing at all. It never stops past the spine. That it stops at its share is only tested.
-- A page that's let go or put back, and isn't caught or taken over, is at rest once it's been advanced by `turn_time`.
-- Advancing by 0 or less changes nothing, except that a glide or a move which takes no time ends. That a longer time never moves a page away from its goal, but for rounding, is only tested.
-- `set_picture` is refused exactly as listed above, for the first reason, and then changes nothing. Otherwise that page has the new picture, and no other page changes. It leaves the spread, the lifted corner and its move just as they were. No other call changes a page.
-- If one new picture is all that has changed since the last draw, `draw` returns exactly that page's half for an open page. It returns none for any other, unless that's the back of a lifted page or is under it. What those two cost, and that the curl itself shows a new picture, are only tested.
-- The spans that `draw` finds, sixteen rows at a time, are those of the plain version. Each pixel is in exactly one of the flat, curled and revealed spans, and every pixel on the far side of the spine is in the flat one. That each is painted as its span says is only tested.
-- The positions and depths that are stepped from tile to tile never wrap, in any of a tile's sixteen lanes.
-- Mixing colors never overflows a channel. A tile's positions always fit the patch of the page that's loaded for it, and its steps the window of the cylinder's table. That colors are mixed in the right shares, and that the right pixel, entry or cell of a straight shadow's table is picked, is only tested. So is the one test that counts on a wrap, in `patch.locate`.
+- The area that `draw` returns is inside the frame, and holds every pixel that changed. If it returns none, no pixel changed, and no other call changes one. That the first draw returns the whole frame, and that a curl's area is small, are only tested.
+- `set_picture` gives that page the new picture, and changes no other page. It leaves the spread, the lifted corner and its move just as they were. No other call changes a page.
+- If a new picture for an open page is all that has changed since the last draw, `draw` returns that page's half, grown to multiples of four pixels. For any other page it returns none, unless that's the back of a lifted page or is under it. What those two cost is only tested.
+
+**Inside the painting** (see [How it works](#how-it-works))
+- The fast code divides each row into the same spans as the plain version does. Each pixel is in exactly one of the flat, curled and revealed spans, and the whole facing page is in the flat one.
+- The positions that are stepped from tile to tile never overflow, and nor does a channel when colors are mixed.
+- The part of a page or of the cylinder's table that's loaded for a tile reaches all of that tile's positions. That the right pixel or table entry is then picked is only tested.
 
 The longer proofs are in proofs/.
 
 ## What's checked at run time
 An option that's outside its range panics.
 
-`stet add` still counts guards in the package, since it doesn't prove the claims. The first line above proves that those calls fail none of them. The two calls of `panic` are in code that builds the curve tables, which runs when your program is compiled.
+`stet add` still counts guards in the package, since it doesn't prove the claims. The first rule above proves that those calls fail none of them. The two calls of `panic` are in code that builds the curve tables, which runs when your program is compiled.
 
 ## What's only tested
 - The pixels of a curl, and that a frame which is painted over another is the one that would be painted afresh. Frames and areas are compared exactly with a slow renderer that has no tiles, through generated drags, releases and waits, and on large pages with hashes from before the package was tuned. The pixels' places are compared with a model that rolls paper around the cylinder.
