@@ -1,8 +1,5 @@
 # Notes
 
-## Open questions
-- Should a new picture show at once on the back of a lifted page, or on the page under it? You asked that a draw paint nothing for any page but the two open ones, but a curl shows those two as well. Painting nothing would leave the old picture in the frame, and a patchwork of old and new once the paper moved, against rules 5 and 6. So for now they're painted, just while a curl shows them.
-
 ## Rules that must always hold
 1. The page never tears away from the spine, however far I drag its corner.
 2. A page at rest is exactly my picture, pixel for pixel, whatever was done to it before.
@@ -33,5 +30,6 @@
 - Shading changes a pixel's three low bytes, and never its alpha. Pages don't show through each other, whatever their alpha.
 - Until the first draw, every pixel of the frame is 0.
 - The changed area may hold pixels that didn't change. Its edges are on multiples of four pixels, or on the frame's. It's the whole frame on the first draw, and when the book is at another spread than at the last draw.
+- A new picture shows at once on the back of a lifted page, and on the page under it.
 - A new picture for an open page costs that page's half of the frame, even under a curl, and even if it's the same as the old one. One for the back of a lifted page costs the area of the lifted paper and its shadows. One for the page under it costs the part of its half that the curl has reached.
 - If the paper has moved too since the last draw, or several pictures are new, the changed area is one rectangle around all that they cost.
