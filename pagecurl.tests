@@ -1429,3 +1429,35 @@ test "what's changed between two draws is returned as one area" {
   book.drag(:bottom_right, peek)
   expect book.draw() == Area { x: 960, y: 0, width: 960, height: 1080 }
 }
+
+// A projected book whose bottom right corner is held at `x`, a little above its bottom edge.
+fn held_at(x: F64, options: Options = Options {}) -> Book {
+  var book = Book { ..projected_book(), options }
+  book.drag(:bottom_right, Point { x, y: 1000.0 })
+  book
+}
+
+// Advances both books by each of the times, and expects the same frames of them.
+fn expect_same_frames(edit book: Book, edit other: Book, times: [Duration]) {
+  for elapsed in times {
+    book.advance(elapsed)
+    other.advance(elapsed)
+    expect book.draw() == other.draw() and book.pixels == other.pixels
+  }
+}
+
+test "a speed that isn't finite counts as 0" {
+  (x, outcome, spread) = each((500.0, Outcome.turns, 1), (1500.0, Outcome.falls_back, 0))
+  var book = held_at(x), still = held_at(x)
+  expect book.release(each(-F64.infinity(), F64.infinity(), F64.nan())) == outcome
+  expect still.release(0.0) == outcome
+  expect_same_frames(edit book, edit still, [0ms, 100ms, 200ms, 600ms])
+  expect rests_at(edit book, spread)
+}
+
+test "with no corner held, such a release changes nothing" {
+  var book = each(projected_book(), half_turned())
+  before = copy book
+  expect book.release(each(-F64.infinity(), F64.infinity(), F64.nan())) is none
+  expect book == before
+}
