@@ -332,10 +332,16 @@ fn Book.is_landing(self) -> Bool { @outcome() == :turns and @progress() > 0.9 }
 // what the page will do as it's advanced, or none if no corner was held.
 pub fn Book.release(edit self, velocity: F64 = 0.0) -> Outcome? fails Refusal {
   spec before = old self
-  spec leftward = -velocity / F64(before.page_width)
-  spec rightward = velocity / F64(before.page_width)
+  spec known = if velocity.is_finite() { velocity } else { 0.0 }
+  spec leftward = -known / F64(before.page_width)
+  spec rightward = known / F64(before.page_width)
 
-  claim succeeds == velocity.is_finite()
+  // Whatever the pointer reports, a page that was held is now on its way to rest.
+  claim succeeds and @held_corner() is none
+  claim if before.held_corner() is not none {
+    @glide() is some(going) and going.cause is :let_go(_) and going.time_left <= @options.turn_time
+  }
+
   claim if succeeds and before.held_corner() is some(corner) {
     onward = if corner.is_right { leftward } else { rightward }
     result is some(decided)
@@ -348,9 +354,9 @@ pub fn Book.release(edit self, velocity: F64 = 0.0) -> Outcome? fails Refusal {
   // A page never turns against a fast hand.
   claim if succeeds and result == :turns and before.held_corner() is some(corner) {
     if corner.is_right {
-      velocity < 0.0 or leftward.abs() <= @options.speed_threshold
+      known < 0.0 or leftward.abs() <= @options.speed_threshold
     } else {
-      velocity > 0.0 or rightward.abs() <= @options.speed_threshold
+      known > 0.0 or rightward.abs() <= @options.speed_threshold
     }
   }
 

@@ -1461,3 +1461,19 @@ test "with no corner held, such a release changes nothing" {
   expect book.release(each(-F64.infinity(), F64.infinity(), F64.nan())) is none
   expect book == before
 }
+
+test "a page that's let go comes to rest, whatever speed the pointer reports" (
+  corner: Corner,
+  x: Tenths,
+  y: Tenths,
+  velocity: F64,
+) {
+  var book = Book { ..Book.new(noisy_pages(10, 10, 6)), spread: 1 }
+  book.drag(corner, Point { x: F64(x), y: F64(y) })
+
+  // A caller divides a distance by a time, which may be 0.
+  outcome = try book.release(velocity / each(1.0, 0.0))
+  book.advance(900ms)
+  onward = if corner.is_right { 1 } else { -1 }
+  expect rests_at(edit book, if outcome is :turns { 1 + onward } else { 1 })
+}
