@@ -4,7 +4,7 @@
 1. The page never tears away from the spine, however far I drag its corner.
 2. A page at rest is exactly my picture, pixel for pixel, whatever was done to it before.
 3. When I let go, the page turns only if it's far enough over or moving fast enough, and never when I flick it back. Otherwise it falls back, and the surprise is kept: it opens no farther on the way. Nor does a page that I put back.
-4. A page that I let go always comes to rest, and the book moves by one sheet at most.
+4. A page that I let go always comes to rest, whatever speed my pointer reports, and the book moves by one sheet at most.
 5. If I copy only the changed area to the screen, the screen shows the whole frame, with nothing left over from the one before.
 6. The picture bends like paper: every pixel is drawn, from the part of the page that is really there.
 7. A corner that has barely moved barely shows the next page, whichever way my finger strays.

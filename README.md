@@ -39,7 +39,7 @@ fn show(edit book: Book) {
 | `Picture.new(width, height, pixels)` | Makes a page, of 1 to 16,384 pixels a side. The limit comes from stepping in 32 bits. |
 | `Book.new(pages, options)` | Opens a book at its first two pages. It needs an even number, all of one size. |
 | `drag(corner, finger)` | Picks up, moves or catches a corner. A right corner turns forward, and a left one back. A finger below the book counts as level with its bottom edge while a bottom corner is held, and one above it as level with its top edge while a top corner is. It fails if there's no page to turn, if another corner is in the air and isn't landing, or if the point isn't finite, and then changes nothing. |
-| `release(velocity)` | Lets go, and returns `:turns` or `:falls_back`, or none if nothing was held. The velocity is in pixels a second to the right, and must be finite. |
+| `release(velocity)` | Lets go, and returns `:turns` or `:falls_back`, or none if nothing was held. The velocity is in pixels a second to the right, and one that's infinite or not a number counts as 0. It's never refused. |
 | `advance(elapsed)` | Moves a page that was let go, or sent by a click. A negative time, as from a clock that was set back, does just what 0 does, and isn't taken off later times. |
 | `set_picture(index, picture)` | Gives one page a new picture, at any time. See [Changing a picture](#changing-a-picture). |
 | `draw()` | Updates the frame. Returns a rectangle that holds every changed pixel, or none if there was nothing to paint. |
@@ -179,7 +179,7 @@ The proofs cover where the book is, what each call may change, and the frame of 
 - However far a corner is dragged, the paper is never lifted at the spine.
 - A bottom corner is never taken below the book, nor a top corner above it, whether it's held, gliding or peeking. The page peels from that corner: no point of it is farther past the fold.
 - `progress()` is the share of the way across the book that the corner has been taken, from 0 to 1. A drag takes it as far as the finger, if the corner can reach the finger with a hair to spare. It never takes it past the spine unless the finger is past it too. Just where the corner stops for a finger that's out of reach is only tested.
-- `release` turns the page exactly when `progress()` or the speed toward the far side is over its threshold, and the speed toward home isn't.
+- `release` is never refused and always lets go, whatever the speed. It turns the page exactly when `progress()` or the speed toward the far side is over its threshold, and the speed toward home isn't. A speed that isn't finite counts as 0 there. That it also gives the frames of a release at 0 is only tested.
 - A drag lands a page exactly when that page is landing, the drag doesn't catch it, the point is finite, and the corner has a page to turn at the new spread. A landing page that's caught is still at least halfway across. That landing a page by a drag leaves the same book as waiting for it first is only tested.
 
 **Clicks and time**

@@ -39,7 +39,7 @@ pub type Refusal = not_finite | no_page_to_turn | another_corner_is_lifted
 Refusal is Shown {
   fn text(self) -> Text {
     match self {
-      :not_finite => "a position or a speed must be a finite number"
+      :not_finite => "a position must be a finite number"
       :no_page_to_turn => "there's no page to turn on that side"
       :another_corner_is_lifted => "another corner is still in the air"
     }
@@ -328,8 +328,9 @@ pub fn Book.drag(edit self, corner: Corner, finger: Point) fails Refusal {
 // Whether a page that was let go to turn is so nearly over that it looks down.
 fn Book.is_landing(self) -> Bool { @outcome() == :turns and @progress() > 0.9 }
 
-// Lets go of the held corner, which was moving at `velocity` pixels a second to the right. Returns
-// what the page will do as it's advanced, or none if no corner was held.
+// Lets go of the held corner, which was moving at `velocity` pixels a second to the right. One that
+// isn't finite counts as 0. Returns what the page will do as it's advanced, or none if no corner
+// was held. It never fails, but without `fails`, a caller that has a `catch` wouldn't compile.
 pub fn Book.release(edit self, velocity: F64 = 0.0) -> Outcome? fails Refusal {
   spec before = old self
   spec known = if velocity.is_finite() { velocity } else { 0.0 }
@@ -362,18 +363,18 @@ pub fn Book.release(edit self, velocity: F64 = 0.0) -> Outcome? fails Refusal {
 
   claim if succeeds and result is some(decided) { @glide()?.cause == :let_go(decided) }
   claim @lift?.corner == before.lift?.corner
-  claim if fails or before.held_corner() is none { identical(self, before) }
+  claim if before.held_corner() is none { succeeds and result is none and identical(self, before) }
   claim @spread == before.spread
 
   claim never panics
 
-  if not velocity.is_finite() { fail :not_finite }
   lift = try @lift
   if lift.motion is not :held { return none }
 
-  speed = (if lift.corner.is_right { -velocity } else { velocity }) / F64(@page_width)
+  counted = if velocity.is_finite() { velocity } else { 0.0 }
+  speed = (if lift.corner.is_right { -counted } else { counted }) / F64(@page_width)
   decided = @options.decide(@progress(), speed)
-  @lift = @let_go(lift, velocity, decided)
+  @lift = @let_go(lift, counted, decided)
   decided
 }
 

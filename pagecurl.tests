@@ -210,7 +210,6 @@ test "a book can be read to its end and back, a frame at a time" {
 test "a page can be caught as it glides, and brought back" {
   var book = Book.new(noisy_pages(20, 12, 4))
   book.drag(:top_right, Point { x: 15.0, y: 3.0 })
-  expect book.release(F64.nan()) fails :not_finite
   expect book.release() == :turns
   book.advance(100ms)
   book.drag(:top_right, Point { x: 35.0, y: 3.0 })
