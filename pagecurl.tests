@@ -1476,3 +1476,85 @@ test "a page that's let go comes to rest, whatever speed the pointer reports" (
   onward = if corner.is_right { 1 } else { -1 }
   expect rests_at(edit book, if outcome is :turns { 1 + onward } else { 1 })
 }
+
+// A projected book that's halfway through a turn of 3 seconds.
+fn turning_slowly() -> Book {
+  var book = projected_book()
+  book.turn(:forward, 3000ms)
+  book.advance(1500ms)
+  book
+}
+
+test "a second turn that would end no sooner changes nothing" {
+  var book = turning_slowly(), left_alone = turning_slowly()
+  book.turn(:forward, each(3000ms, 1500ms))
+  expect_same_frames(edit book, edit left_alone, [0ms, 16ms, 700ms, 783ms])
+  expect book.spread == 0
+  book.advance(1ms)
+  expect rests_at(edit book, 1)
+}
+
+test "one that's a millisecond quicker takes the page over" {
+  var book = turning_slowly()
+  book.turn(:forward, 1499ms)
+  book.advance(1499ms)
+  expect rests_at(edit book, 1)
+}
+
+test "a button that's held down doesn't hold a turn up" {
+  var book = projected_book()
+  for _ in 0..74 {
+    book.turn(:forward, 3000ms)
+    book.advance(33ms)
+  }
+
+  expect book.spread == 0 and is_at(book, 0.909081712)
+  book.turn(:forward, 3000ms)
+  expect (book.spread, book.progress()) == (1, 0.0)
+}
+
+test "a slow turn leaves alone a page that a hand has sent over" {
+  var book = held_at(900.0)
+  expect book.release() == :turns
+  book.advance(100ms)
+  before = copy book
+  book.turn(:forward, 3000ms)
+  expect book == before
+  book.advance(800ms)
+  expect rests_at(edit book, 1)
+}
+
+test "but it takes over one that's falling back" {
+  var book = held_at(1500.0)
+  expect book.release() == :falls_back
+  book.advance(100ms)
+  book.turn(:forward, 3000ms)
+  book.advance(2999ms)
+  expect book.spread == 0
+  book.advance(1ms)
+  expect rests_at(edit book, 1)
+}
+
+// A projected book that's halfway through a peek of 1 second, to 0.25.
+fn half_peeked() -> Book {
+  var book = projected_book()
+  book.peek(:forward, 0.25, 1000ms)
+  book.advance(500ms)
+  book
+}
+
+test "asking again for a peek that's on its way doesn't hold it up" {
+  var book = half_peeked()
+  book.peek(:forward, 0.25, 1000ms)
+  book.advance(500ms)
+  expect is_at(book, 0.25) and book.is_peeking() and not book.is_under_way()
+}
+
+test "a peek to another share takes it over" {
+  var book = half_peeked()
+  book.peek(:forward, 0.5, 1000ms)
+  book.advance(500ms)
+  expect is_at(book, 0.3125) and book.is_under_way()
+  book.advance(500ms)
+  expect is_at(book, 0.5) and not book.is_under_way()
+}
