@@ -396,7 +396,19 @@ pub fn Book.turn(edit self, direction: Direction, time: Duration) fails ClickRef
 
   claim if before.click_refusal(direction) is some(reason) { fails reason } else { succeeds }
   claim if fails { identical(self, before) }
-  claim if succeeds { @outcome() == :turns and @sets_off(before, direction, time) }
+  claim if succeeds { @outcome() == :turns }
+  claim if before.outcome() == :turns
+      and not before.is_all_but_down()
+      and before.ends_within(time) {
+    identical(self, before)
+  } else if succeeds {
+    @sets_off(before, direction, time)
+  }
+
+  // A page that was turning has landed, or will land no later than it would have.
+  claim if before.glide() is some(earlier) and earlier.outcome() == :turns {
+    @spread != before.spread or (@outcome() == :turns and @ends_within(earlier.time_left))
+  }
 
   // The paper never jumps, except to finish a landing.
   claim before.is_all_but_down() or @looks_like(before)
@@ -419,7 +431,17 @@ pub fn Book.peek(edit self, direction: Direction, share: F64, time: Duration) fa
   }
 
   claim if fails { identical(self, before) }
-  claim if succeeds { @is_peeking() and @sets_off(before, direction, time) }
+  claim if succeeds { @is_peeking() }
+  claim if before.is_on_its_way_to(share) and before.ends_within(time) {
+    identical(self, before)
+  } else if succeeds {
+    @sets_off(before, direction, time)
+  }
+
+  // A peek that was on its way there gets there no later than it would have.
+  claim if before.glide() is some(earlier) and before.is_on_its_way_to(share) {
+    @is_on_its_way_to(share) and @ends_within(earlier.time_left)
+  }
 
   // The paper never jumps, except to finish a landing.
   claim before.is_all_but_down() or @looks_like(before)
@@ -483,6 +505,15 @@ spec fn Book.sets_off(self, before: Book, direction: Direction, time: Duration) 
     } else {
       before.lift?.corner == lift.corner
     }
+}
+
+spec fn Book.ends_within(self, time: Duration) -> Bool {
+  @glide() is some(going) and going.time_left <= time
+}
+
+// Whether a peek has yet to get to that share.
+spec fn Book.is_on_its_way_to(self, share: F64) -> Bool {
+  @glide()?.cause is some(:peek(goal)) and goal == share
 }
 
 spec fn Book.is_all_but_down(self) -> Bool { @outcome() == :turns and @progress() > 0.9 }

@@ -1038,14 +1038,14 @@ test "from wherever a click takes a page, it goes smoothly to its goal, and just
   }
 }
 
-type Doing = resting | held | peeking | turning | falling_back
+type Doing = resting | held | peeking(Percent) | turning | falling_back
 
 // A book of eight pages, as the rules for clicks tell it. It reads the progress from the real one.
 type Model {
   spread: Int = 1,
   doing: Doing = :resting,
   corner: Corner = :bottom_right,
-  // Of a turn or a peek that's on its way.
+  // Of a page that's turning, or a peek that's on its way.
   time_left: Duration? = none,
 }
 
@@ -1062,6 +1062,7 @@ fn Model.click(self, direction: Direction, doing: Doing, time: Duration, progres
   is_forward = direction is :forward
   if @doing is not :resting {
     if @corner.is_right != is_forward { fail ClickRefusal.another_corner_is_lifted }
+    if @doing == doing and @time_left is some(left) and time >= left { return self }
     return Model { ..self, doing, time_left: time }
   }
 
@@ -1082,7 +1083,7 @@ fn Model.open_at(self, spread: Int) -> Model {
   Model { spread }
 }
 
-// Only the real book knows how long a page that was let go takes.
+// Only the real book knows how long a page takes to fall back.
 fn Model.advance(self, elapsed: Duration, is_down: Bool) -> Model {
   passed = max(elapsed, 0s)
   if @time_left is some(left) and passed < left {
@@ -1093,7 +1094,7 @@ fn Model.advance(self, elapsed: Duration, is_down: Bool) -> Model {
   match @doing {
     :turning => @landed()
     :falling_back => Model { spread: @spread }
-    :resting | :held | :peeking => Model { ..self, time_left: none }
+    :resting | :held | :peeking(_) => Model { ..self, time_left: none }
   }
 }
 
@@ -1129,18 +1130,21 @@ fn Model.drag(self, corner: Corner, x: Tenths, progress: F64) -> Model {
   Model { spread: @spread, doing: :held, corner }
 }
 
-fn Model.after(self, call: Call, progress: F64, is_down: Bool) -> Model {
+// `gliding_for` is the time that the real book's page has left, after the call.
+fn Model.after(self, call: Call, progress: F64, gliding_for: Duration?) -> Model {
   match call {
     :turn(direction, beats) => @click(direction, :turning, 100ms * beats, progress)
-    :peek(direction, _, beats) => @click(direction, :peeking, 100ms * beats, progress)
+    :peek(direction, percent, beats) =>
+      @click(direction, :peeking(percent), 100ms * beats, progress)
     :put_back => @put_back(progress)
     :open_at(spread) => @open_at(spread)
     :drag(corner, x, _) => @drag(corner, x, progress)
-    :release if @doing is :held => {
-      Model { ..self, doing: if progress > 0.5 { :turning } else { :falling_back } }
+    :release if @doing is :held and progress > 0.5 => {
+      Model { ..self, doing: :turning, time_left: gliding_for }
     }
+    :release if @doing is :held => Model { ..self, doing: :falling_back }
     :release => self
-    :wait(beats) => @advance(100ms * beats, is_down)
+    :wait(beats) => @advance(100ms * beats, gliding_for is none)
   }
 }
 
@@ -1156,11 +1160,23 @@ test "with a clicker and a hand, the book does as the model does, and the screen
   }
 }
 
+test "so it does when each call is made over and over, as by a button that's held down" (
+  calls: [(Call, [Beats; 3])],
+) {
+  var book = Book { ..Book.new(noisy_pages(10, 10, 8)), spread: 1 }, model = Model {}
+  for (call, pauses) in calls {
+    for beats in pauses {
+      expect_to_agree(edit book, edit model, call)
+      expect_to_agree(edit book, edit model, :wait(beats))
+    }
+  }
+}
+
 fn expect_to_agree(edit book: Book, edit model: Model, call: Call) {
   before = copy book
   var refusal = "", expected = ""
   call.make(edit book) catch reason { refusal = "{reason}" }
-  model = model.after(call, before.progress(), book.is_at_rest()) catch reason {
+  model = model.after(call, before.progress(), book.glide()?.time_left) catch reason {
     expected = "{reason}"
     expect book == before
     model
@@ -1170,7 +1186,7 @@ fn expect_to_agree(edit book: Book, edit model: Model, call: Call) {
   expect book.spread == model.spread
   expect book.lift?.corner == if model.doing is :resting { none } else { model.corner }
   expect (book.held_corner() is not none) == (model.doing is :held)
-  expect book.is_peeking() == (model.doing is :peeking)
+  expect book.is_peeking() == (model.doing is :peeking(_))
   expect (book.outcome() == :turns) == (model.doing is :turning)
   expect (book.outcome() == :falls_back) == (model.doing is :falling_back)
   expect book.is_under_way()
