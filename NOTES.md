@@ -16,6 +16,7 @@
 13. A click never makes the paper jump, except to finish a landing or to open at a spread.
 14. Changing a picture never moves the paper or loses my place.
 15. Changing a picture changes that one page and no other, and if it's refused it changes nothing.
+16. Asking again for the turn or the peek that's under way never makes it end later.
 
 ## Other rules
 - A position or a speed that's exactly at its threshold doesn't turn the page, and a speed toward home that's exactly at it doesn't cancel a turn. Only speed across the book counts.
@@ -25,7 +26,7 @@
 - A corner that's caught in mid-glide jumps to the finger, and its turn is decided again at the next release.
 - A turn or a peek that takes a page over sets off from a standstill, whatever speed the page had. If the drawn corner was trailing, it catches up little by little on the way.
 - A peek's corner goes in a straight line. A turn's swings in from its edge, as that of a page that's let go does.
-- A peek to where the corner already is moves nothing, but is under way for its whole time.
+- A peek to where the corner has already stopped moves nothing, but is under way for its whole time.
 - Shadows fade as the roll's radius goes under 0.02 page widths, so that none pops in or out. So they're always faint with a roundness under 0.02, and there are none at 0.
 - Shading changes a pixel's three low bytes, and never its alpha. Pages don't show through each other, whatever their alpha.
 - Until the first draw, every pixel of the frame is 0.

@@ -110,9 +110,11 @@ fn show(edit book: Book) {
 | `put_back()` | Lets a page that's peeking, or turning and not yet landing, fall back as if let go at speed 0, whatever the thresholds. It does nothing to one that's landing or falling back, or to a book at rest. |
 | `open_at(spread)` | Puts the book at rest at that spread at once, counting from 0, and forgets any page in the air. |
 
-From rest, a turn or a peek takes the bottom corner. It sets off and stops gently, and is halfway there at half the time. If that side's page is in the air, the call takes it over by its lifted corner, from where it's drawn, so a second click hurries a turn and doesn't turn a second page. But a landing page is landed first, and the call then does what it would at rest at the new spread. If it would be refused there, it's refused, and the page glides on.
+From rest, a turn or a peek takes the bottom corner. It sets off and stops gently, and is halfway there at half the time. If that side's page is in the air, the call takes it over by its lifted corner, from where it's drawn, so a second click can hurry a turn and doesn't turn a second page. But a landing page is landed first, and the call then does what it would at rest at the new spread. If it would be refused there, it's refused, and the page glides on.
 
-The move ends exactly when the book has been advanced by `time`, which may be longer than `turn_time`. A time of 0 or less ends it at the next `advance`. `is_under_way()` says whether a move or a glide has yet to end.
+Asking again never holds a page up. If it's turning already, from a click or a hand, and isn't landing, a turn takes it over only if `time` is less than the time that it has left. Otherwise the turn is accepted and changes nothing. The same goes for a peek to the very share that a peek is still on its way to.
+
+A move ends exactly when the book has been advanced by `time`, which may be longer than `turn_time`. A time of 0 or less ends it at the next `advance`. `is_under_way()` says whether a move or a glide has yet to end.
 
 A page `is_peeking()` from the call until something else takes it. It isn't at rest, held or landing, it has no outcome, and `release` does nothing to it. A drag of its corner catches it, and a drag of another is refused.
 
@@ -184,7 +186,8 @@ The proofs cover where the book is, what each call may change, and the frame of 
 
 **Clicks and time**
 - A turn or a peek leaves the spread and the paper just as they were at the click, unless it lands a page first. It takes the corner that's still lifted, or else the bottom one from its home. That the paper doesn't jump later on the way is only tested.
-- A turn or a peek ends exactly when its time is up.
+- A turn or a peek that sets off ends exactly when its time is up.
+- Asking again for the turn or the peek that's under way never makes it end later. Unless the page is landing, the call changes nothing if its time is no less than the time that's left. Any other turn or peek that's accepted sets off.
 - No `advance` or `release` turns a peeking page or ends its peek. Once the page has stopped, they change nothing at all. It never stops past the spine, but that it stops at its share is only tested.
 - `put_back` makes a page fall back exactly when it's peeking, or turning and not yet landing. The call itself doesn't change `progress()`.
 - A page that's let go or put back is at rest once it's been advanced by `turn_time`, unless it's caught or taken over.

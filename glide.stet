@@ -68,6 +68,12 @@ pub fn Glide.outcome(self) -> Outcome? {
   }
 }
 
+// Whether it takes the page where `wanted` would, in `time` or less.
+pub fn Glide.arrives_within(self, wanted: Cause, time: Duration) -> Bool {
+  has_that_goal = if wanted is :turn { @outcome() == :turns } else { @cause == wanted }
+  has_that_goal and @time_left <= time
+}
+
 // Where the corner stops.
 pub fn Glide.end(self, sheet: Sheet) -> Point {
   match @cause {

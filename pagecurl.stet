@@ -390,7 +390,7 @@ fn Options.decide(self, progress: F64, speed: F64) -> Outcome {
   if progress > @position_threshold or speed > @speed_threshold { :turns } else { :falls_back }
 }
 
-// Sends a page over in `time`, whatever the thresholds.
+// Sends a page over in `time`, whatever the thresholds, unless it's turning sooner already.
 pub fn Book.turn(edit self, direction: Direction, time: Duration) fails ClickRefusal {
   spec before = old self
 
@@ -418,7 +418,8 @@ pub fn Book.turn(edit self, direction: Direction, time: Duration) fails ClickRef
   @click(direction, :turn, time)
 }
 
-// Takes a corner `share` of the way across the book in `time`, and leaves it there.
+// Takes a corner `share` of the way across the book in `time`, and leaves it there. A peek that
+// will get there sooner is left to go on.
 pub fn Book.peek(edit self, direction: Direction, share: F64, time: Duration) fails ClickRefusal {
   spec before = old self
 
@@ -453,7 +454,7 @@ pub fn Book.peek(edit self, direction: Direction, share: F64, time: Duration) fa
 }
 
 // Sets that side's page gliding from where it's drawn, or by its bottom corner if it's down. A
-// landing page is landed first.
+// landing page is landed first, and one that would get there as soon anyway is left alone.
 fn Book.click(edit self, direction: Direction, cause: Cause, time: Duration) fails ClickRefusal {
   proved require cause is not :let_go(_)
 
@@ -468,6 +469,7 @@ fn Book.click(edit self, direction: Direction, cause: Cause, time: Duration) fai
     if @is_landing() {
       spread += if lift.corner.is_right { 1 } else { -1 }
     } else if lift.corner.is_right == bottom.is_right {
+      if lift.motion is :gliding(going) and going.arrives_within(cause, time) { return }
       taken = lift
     } else {
       fail :another_corner_is_lifted
