@@ -1574,3 +1574,40 @@ test "a peek to another share takes it over" {
   book.advance(500ms)
   expect is_at(book, 0.5) and not book.is_under_way()
 }
+
+test "two instant turns turn two pages" {
+  var book = projected_book()
+  for _ in 0..2 { book.turn(:forward, 0ms) }
+  expect book.turn(:forward, 0ms) fails :no_page_to_turn
+  book.advance(0ms)
+  expect rests_at(edit book, 2)
+}
+
+test "an instant turn can be turned back before the next advance" {
+  var book = projected_book()
+  book.turn(:forward, 0ms)
+  book.turn(:back, 0ms)
+  book.advance(0ms)
+  expect rests_at(edit book, 0)
+}
+
+test "but it can't be put back" {
+  var book = projected_book()
+  book.turn(:forward, 0ms)
+  before = copy book
+  book.put_back()
+  expect book == before
+  book.advance(0ms)
+  expect rests_at(edit book, 1)
+}
+
+test "with a turn time of 0, a page that's let go to turn is landing at once" {
+  (corner, finger, spread, progress) = each(
+    (Corner.top_right, Point { x: 1860.0, y: 40.0 }, 1, 0.03125),
+    (Corner.bottom_right, Point { x: 900.0, y: 1000.0 }, 0, 0.53125),
+  )
+  var book = held_at(900.0, Options { turn_time: 0s })
+  expect book.release() == :turns
+  book.drag(corner, finger)
+  expect book.held_corner() == corner and book.spread == spread and is_at(book, progress)
+}
