@@ -275,7 +275,7 @@ fn has_sheet(page_count: Size, spread: Size, corner: Corner) -> Bool {
 // lands it, and then goes on as it would with the book at rest.
 pub fn Book.drag(edit self, corner: Corner, finger: Point) fails Refusal {
   spec before = old self
-  spec is_all_but_down = before.outcome() == :turns and before.progress() > 0.9
+  spec is_all_but_down = before.is_all_but_down()
   spec lifted = before.lift?.corner else corner
   spec lands = is_all_but_down and not (corner == lifted and before.is_past_spine(corner, finger.x))
   spec spread_then = before.spread + (if not lands { 0 } else if lifted.is_right { 1 } else { -1 })
@@ -293,7 +293,7 @@ pub fn Book.drag(edit self, corner: Corner, finger: Point) fails Refusal {
   claim if succeeds { @held_corner() == corner and @spread == spread_then }
 
   // A page that's all but down never jumps back across the spine.
-  claim if is_all_but_down and @spread == before.spread {
+  claim if succeeds and is_all_but_down and @spread == before.spread {
     @lift?.corner == lifted and @progress() >= 0.5
   }
 
@@ -403,6 +403,12 @@ pub fn Book.turn(edit self, direction: Direction, time: Duration) fails ClickRef
     identical(self, before)
   } else if succeeds {
     @sets_off(before, direction, time)
+  }
+
+  // No click is lost. Each turns one more page, unless a turning page still has time to go.
+  claim if succeeds and (before.outcome() != :turns or before.ends_within(0s)) {
+    @spread_in_the_end()
+      == before.spread_in_the_end() + (if direction is :forward { 1 } else { -1 })
   }
 
   // A page that was turning has landed, or will land no later than it would have.
@@ -518,7 +524,18 @@ spec fn Book.is_on_its_way_to(self, share: F64) -> Bool {
   @glide()?.cause is some(:peek(goal)) and goal == share
 }
 
-spec fn Book.is_all_but_down(self) -> Bool { @outcome() == :turns and @progress() > 0.9 }
+spec fn Book.is_all_but_down(self) -> Bool {
+  @outcome() == :turns and (@progress() > 0.9 or @ends_within(0s))
+}
+
+// Where the book will come to rest if it's left alone.
+spec fn Book.spread_in_the_end(self) -> Int {
+  if @outcome() == :turns and @lift is some(lift) {
+    @spread + (if lift.corner.is_right { 1 } else { -1 })
+  } else {
+    @spread
+  }
+}
 
 spec fn Book.spread_once_landed(self) -> Int {
   if @is_all_but_down() and @lift is some(lift) {

@@ -1049,7 +1049,9 @@ type Model {
   time_left: Duration? = none,
 }
 
-fn Model.is_landing(self, progress: F64) -> Bool { @doing is :turning and progress > 0.9 }
+fn Model.is_landing(self, progress: F64) -> Bool {
+  @doing is :turning and (progress > 0.9 or (@time_left is some(left) and left <= 0s))
+}
 
 fn Model.landed(self) -> Model {
   Model { spread: @spread + (if @corner.is_right { 1 } else { -1 }) }
@@ -1610,4 +1612,39 @@ test "with a turn time of 0, a page that's let go to turn is landing at once" {
   expect book.release() == :turns
   book.drag(corner, finger)
   expect book.held_corner() == corner and book.spread == spread and is_at(book, progress)
+}
+
+// What a reader can do with animation off. A flick takes a corner a little way, and throws it over.
+type Instant = turn(Direction) | flick(Corner) | peek(Direction) | put_back | wait
+
+// Returns how many pages the call turns forward, if it's accepted.
+fn Instant.make(self, edit book: Book, time: Duration) -> Int {
+  match self {
+    :turn(direction) => {
+      book.turn(direction, time)
+      return if direction is :forward { 1 } else { -1 }
+    }
+    :flick(corner) => {
+      book.drag(corner, Point { x: if corner.is_right { 18.0 } else { 2.0 }, y: 5.0 })
+      expect book.release(if corner.is_right { -100.0 } else { 100.0 }) == :turns
+      return if corner.is_right { 1 } else { -1 }
+    }
+    :peek(direction) => book.peek(direction, 0.25, time)
+    :put_back => book.put_back()
+    :wait => book.advance(time)
+  }
+
+  0
+}
+
+test "with animation off, every turn that's accepted turns one page" (calls: [Instant]) {
+  var book = Book { ..Book.new(noisy_pages(10, 10, 10), Options { turn_time: 0s }), spread: 2 }
+  var spread = 2
+  time = each(0s, -5ms)
+  for call in calls {
+    spread += call.make(edit book, time) catch _ { 0 }
+    var later = copy book
+    later.advance(0s)
+    expect later.spread == spread
+  }
 }
