@@ -46,7 +46,7 @@ fn show(edit book: Book) {
 | `frame()` | Lends the frame's pixels, which are two pages wide. Paper that swings above or below them is cut off. |
 | `spread`, `can_turn(corner)`, `is_at_rest()`, `is_peeking()`, `is_under_way()`, `held_corner()`, `outcome()`, `progress()` | Say where the book is and what it's doing. |
 
-A page is *landing* while it has been let go to turn or sent by `turn`, forward or back, and its `progress()` is over 0.9. A drag of its own corner catches it only if the finger is past the spine, on the side where it's landing, and not right over it. Any other drag lands it at once, and then does what it would to a book at rest at the new spread. If that book would refuse the drag, it's refused for that reason, and the page glides on. Until the page has landed, `spread` and `can_turn` are those of the old spread, so try the `drag` rather than asking `can_turn` first.
+A page is *landing* while it has been let go to turn or sent by `turn`, forward or back, and either its `progress()` is over 0.9 or it has no time left. A drag of its own corner catches it only if the finger is past the spine, on the side where it's landing, and not right over it. Any other drag lands it at once, and then does what it would to a book at rest at the new spread. If that book would refuse the drag, it's refused for that reason, and the page glides on. Until the page has landed, `spread` and `can_turn` are those of the old spread, so try the `drag` rather than asking `can_turn` first.
 
 | Option | Default | Meaning |
 |-|-|-|
@@ -105,7 +105,7 @@ fn show(edit book: Book) {
 
 | Call | What it does |
 |-|-|
-| `turn(direction, time)` | Sends a page `:forward` or `:back` in that time, whatever the thresholds. Its outcome is `:turns`, so it's landing once its progress is over 0.9. |
+| `turn(direction, time)` | Sends a page `:forward` or `:back` in that time, whatever the thresholds. Its outcome is `:turns`, so it's landing once its progress is over 0.9, or at once if the time is 0 or less. |
 | `peek(direction, share, time)` | Takes a corner to that progress, which is over 0 and at most 0.5, and in from its own top or bottom edge by a quarter of its distance across. It stays there, drawn as a drag to that point is. |
 | `put_back()` | Lets a page that's peeking, or turning and not yet landing, fall back as if let go at speed 0, whatever the thresholds. It does nothing to one that's landing or falling back, or to a book at rest. |
 | `open_at(spread)` | Puts the book at rest at that spread at once, counting from 0, and forgets any page in the air. |
@@ -188,6 +188,7 @@ The proofs cover where the book is, what each call may change, and the frame of 
 - A turn or a peek leaves the spread and the paper just as they were at the click, unless it lands a page first. It takes the corner that's still lifted, or else the bottom one from its home. That the paper doesn't jump later on the way is only tested.
 - A turn or a peek that sets off ends exactly when its time is up.
 - Asking again for the turn or the peek that's under way never makes it end later. Unless the page is landing, the call changes nothing if its time is no less than the time that's left. Any other turn or peek that's accepted sets off.
+- With animation off, every turn that's accepted turns one page: it moves the spread where the book will come to rest by one. A later `open_at`, or a hand that catches the page, can still undo it.
 - No `advance` or `release` turns a peeking page or ends its peek. Once the page has stopped, they change nothing at all. It never stops past the spine, but that it stops at its share is only tested.
 - `put_back` makes a page fall back exactly when it's peeking, or turning and not yet landing. The call itself doesn't change `progress()`.
 - A page that's let go or put back is at rest once it's been advanced by `turn_time`, unless it's caught or taken over.

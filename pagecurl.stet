@@ -325,8 +325,10 @@ pub fn Book.drag(edit self, corner: Corner, finger: Point) fails Refusal {
   @spread = spread
 }
 
-// Whether a page that was let go to turn is so nearly over that it looks down.
-fn Book.is_landing(self) -> Bool { @outcome() == :turns and @progress() > 0.9 }
+// Whether a turning page is so nearly over that it looks down, or has no time left to go.
+fn Book.is_landing(self) -> Bool {
+  @outcome() == :turns and (@progress() > 0.9 or @glide()?.time_left == 0s)
+}
 
 // Lets go of the held corner, which was moving at `velocity` pixels a second to the right. One that
 // isn't finite counts as 0. Returns what the page will do as it's advanced, or none if no corner
