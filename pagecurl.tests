@@ -1648,3 +1648,25 @@ test "with animation off, every turn that's accepted turns one page" (calls: [In
     expect later.spread == spread
   }
 }
+
+// Drags the bottom right corner of square white pages, and returns the left half's other pixels.
+fn grays_on_the_left(side: Int, finger: Point, roundness: Roundness) -> List<u32> {
+  var book = Book.new(List.filled(6, tinted(side, side, 255)), Options { roundness })
+  frame = frame_for(edit book, :bottom_right, finger)
+  var grays = List<u32>()
+  for y in 0..side {
+    grays.extend(frame.chunk(2 * y, side).filter(pixel => pixel != 0xffff_ffff))
+  }
+
+  grays
+}
+
+test "small pages have no shadow at a roundness of 0" {
+  expect grays_on_the_left(16, Point { x: 8.0, y: 12.0 }, 0.0) == []
+  expect grays_on_the_left(160, Point { x: 80.0, y: 140.0 }, 0.0) == []
+}
+
+test "at the least roundness over 0, they have a faint one" {
+  grays = grays_on_the_left(16, Point { x: 8.0, y: 12.0 }, F64.from_bits(1))
+  expect grays.size == 25 and grays.min() == 0xfffc_fcfc
+}
