@@ -1,6 +1,7 @@
 import math { pi }
 import ./fold { Roundness }
 import ./plain
+import ./row { Row }
 import ./samples { noisy_pages, roll, side_by_side }
 import ./sheet { Corner, Point, Sheet }
 
@@ -158,4 +159,39 @@ test "shadows fall on both sides of the lifted paper, and fade with distance" {
   expect light[130] == 255 and light[152] < 200
   expect light[155] < 140 and light[175] == 255 and light[155..].is_sorted()
   expect frame.all(pixel => pixel >> 24 == 255)
+}
+
+// Lighting leaves alpha alone, so here a pixel that has lost no light is as bright as it is opaque.
+// A clear black sheet has no light to lose, so it shows whether a shadow falls under the crease.
+test "at a roundness of 0, no shadow darkens any pixel, and only the crease is shaded" (
+  width: Medium,
+  height: Small,
+  corner: Corner,
+  x: u8,
+  y: u8,
+) {
+  sheet = Sheet { width, height, corner }
+  finger = Point { x: (F64(x) / 85.0 - 0.5) * F64(width), y: (F64(y) / 128.0 - 0.5) * F64(height) }
+  fold = Fold.find(sheet, sheet.within_reach(finger), 0.0) else return
+  white = Picture.new(width, height, List.filled(width * height, 0xffff_ffff))
+  is_clear = each(false, true)
+  paper = if is_clear { Picture.new(width, height, List.filled(width * height, 0)) } else { white }
+  var frame = List.filled(2 * width * height, u32(0))
+  pages = Pages { facing: white, front: paper, back: paper, next: white }
+  _ = paint_folded(edit frame, pages, fold, :unrelated)
+
+  for i, pixel in frame {
+    is_in_crease = Row.of(fold, i / (2 * width)).curled.has(i % (2 * width))
+    if is_clear or not is_in_crease { expect pixel == (pixel >> 24) * 0x0101_0101 }
+  }
+}
+
+test "the crease keeps its shading" {
+  white = Picture.new(16, 16, List.filled(256, 0xffff_ffff))
+  sheet = Sheet { width: 16, height: 16, corner: :bottom_right }
+  fold = try Fold.find(sheet, Point { x: 8.0, y: 12.0 }, 0.0)
+  var frame = List.filled(512, u32(0))
+  pages = Pages { facing: white, front: white, back: white, next: white }
+  _ = paint_folded(edit frame, pages, fold, :unrelated)
+  expect frame.any(pixel => pixel & 255 < 220)
 }

@@ -2,6 +2,7 @@
 
 import ./curves { table_steps }
 import ./fold { Fold, one }
+import ./sheet { Point, Sheet }
 
 // A shadow takes `strength` of the light at the paper's edge, and none at `reach` from it, which is
 // a fixed-point length.
@@ -30,4 +31,13 @@ pub fn of_roll(fold: Fold) -> Shadow {
 // Shadows fade as the roll shrinks below a fiftieth of the page, so none pops in or out.
 fn lift(fold: Fold) -> F32 {
   min(1.0, F32(fold.radius) * 50.0 / F32(fold.sheet.width * one))
+}
+
+// At a roundness of 0, neither shadow takes any light, whatever the page's size.
+pub proof fn a_crease_casts_none(sheet: Sheet, held: Point, setback: F64) {
+  require sheet.is_in_bounds(held), not sheet.is_past_edge(held)
+
+  claim if Fold.find(sheet, held, 0.0, setback) is some(fold) {
+    of_flap(fold).strength == 0.0 and of_roll(fold).strength == 0.0
+  }
 }
