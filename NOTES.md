@@ -29,7 +29,7 @@
 - A turn or a peek that takes a page over sets off from a standstill, whatever speed the page had. If the drawn corner was trailing, it catches up little by little on the way.
 - A peek's corner goes in a straight line. A turn's swings in from its edge, as that of a page that's let go does.
 - A peek to where the corner has already stopped moves nothing, but is under way for its whole time.
-- Shadows fade as the roll's radius goes under 0.02 page widths, so that none pops in or out. So they're always faint with a roundness under 0.02, and there are none at 0.
+- Shadows fade as the roll's radius goes under 0.02 page widths, so that none pops in or out. So they're always faint with a roundness under 0.02, and there are none at 0, at any size of page. The crease itself keeps its shading.
 - Shading changes a pixel's three low bytes, and never its alpha. Pages don't show through each other, whatever their alpha.
 - Until the first draw, every pixel of the frame is 0.
 - The changed area may hold pixels that didn't change. Its edges are on multiples of four pixels, or on the frame's. It's the whole frame on the first draw, and when the book is at another spread than at the last draw.

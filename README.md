@@ -202,6 +202,7 @@ The proofs cover where the book is, what each call may change, and the frame of 
 
 **Inside the painting** (see [How it works](#how-it-works))
 - The fast code divides each row into the same spans as the plain version does. Each pixel is in exactly one of the flat, curled and revealed spans, and the whole facing page is in the flat one.
+- At a roundness of 0, both shadows have a strength of 0, at any size of page. That no pixel is then darkened, but in the crease, is only tested.
 - The positions that are stepped from tile to tile never overflow, and nor does a channel when colors are mixed.
 - The part of a page or of the cylinder's table that's loaded for a tile reaches all of that tile's positions. That the right pixel or table entry is then picked is only tested.
 

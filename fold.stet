@@ -26,6 +26,8 @@ pub type Fold {
   // How far the axis is from the top of the spine.
   pub readonly offset: Int where 0 <= it <= 1 << 32,
   pub readonly radius: Radius,
+  // False at a roundness of 0. The radius can't tell, since it's never quite 0.
+  pub readonly casts_shadows: Bool,
 }
   // No point of the spine is lifted, and the fold leans away from the facing page.
   claim every y in 0..=@sheet.height { @normal_y * y <= @offset }
@@ -81,7 +83,7 @@ pub fn Fold.find(sheet: Sheet, held: Point, roundness: Roundness, setback: F64 =
   // The axis stops at the spine. When the paper is that taut, the corner trails the finger.
   wanted = slack_offset(sheet, held, normal_x, normal_y, radius) + fixed(setback * pulled)
   offset = wanted.to_int_clamped(max(0, normal_y * sheet.height), 1 << 32)
-  Fold { sheet, normal_x, normal_y, offset, radius }
+  Fold { sheet, normal_x, normal_y, offset, radius, casts_shadows: roundness > 0.0 }
 }
 
 // How far the spine has set the axis back, as `find` takes it, if this is the fold for `held`. It's

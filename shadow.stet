@@ -30,6 +30,7 @@ pub fn of_roll(fold: Fold) -> Shadow {
 
 // Shadows fade as the roll shrinks below a fiftieth of the page, so none pops in or out.
 fn lift(fold: Fold) -> F32 {
+  if not fold.casts_shadows { return 0.0 }
   min(1.0, F32(fold.radius) * 50.0 / F32(fold.sheet.width * one))
 }
 
