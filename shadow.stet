@@ -1,7 +1,7 @@
 // How wide and how dark the shadows of a fold are.
 
 import ./curves { table_steps }
-import ./fold { Fold, one }
+import ./fold { Fold, Roundness, one }
 import ./sheet { Point, Sheet }
 
 // A shadow takes `strength` of the light at the paper's edge, and none at `reach` from it, which is
@@ -35,10 +35,10 @@ fn lift(fold: Fold) -> F32 {
 }
 
 // At a roundness of 0, neither shadow takes any light, whatever the page's size.
-pub proof fn a_crease_casts_none(sheet: Sheet, held: Point, setback: F64) {
-  require sheet.is_in_bounds(held), not sheet.is_past_edge(held)
+pub proof fn a_crease_casts_none(sheet: Sheet, held: Point, roundness: Roundness, setback: F64) {
+  require roundness == 0.0, sheet.is_in_bounds(held), not sheet.is_past_edge(held)
 
-  claim if Fold.find(sheet, held, 0.0, setback) is some(fold) {
+  claim if Fold.find(sheet, held, roundness, setback) is some(fold) {
     of_flap(fold).strength == 0.0 and of_roll(fold).strength == 0.0
   }
 }
