@@ -1,7 +1,7 @@
 // Turns pages of a projector's size and of the longest sides allowed, on every core, and changes
 // their pictures.
 
-import pagecurl { Book, Corner, Options, Picture, Point }
+import pagecurl { Book, Corner, Direction, Options, Picture, Point }
 
 // In page widths and heights. The last is past the spine, so the page turns.
 const fingers = [(1.9, 0.9), (1.0, -9.0), (1.0, 9.0), (0.3, 0.5), (1.6, 0.1), (0.7, 0.8)]
@@ -18,6 +18,9 @@ fn main() {
     if not shows(book, pages[2], pages[3]) {
       panic("{width} x {height} wasn't clicked over exactly")
     }
+
+    hurry_back_and_forth(edit book)
+    if not shows(book, pages[2], pages[3]) { panic("{width} x {height} lost a hurried turn") }
 
     book.open_at(0)
     _ = book.draw()
@@ -51,6 +54,17 @@ fn click_through(edit book: Book) {
   book.put_back()
   book.advance(200ms)
   book.turn(:forward, 1s)
+  watch(edit book)
+}
+
+// Lets go at no known speed, clicks too slowly to matter, and then turns three times in no time.
+fn hurry_back_and_forth(edit book: Book) {
+  book.drag(:bottom_left, Point { x: 1.5 * F64(book.page_width), y: F64(book.page_height) })
+  _ = book.release(F64.nan())
+  book.turn(:back, 1h)
+  _ = book.draw()
+  book.advance(book.options.turn_time)
+  for direction in [Direction.forward, :back, :forward] { book.turn(direction, 0s) }
   watch(edit book)
 }
 
