@@ -25,7 +25,7 @@
 - A finger that's right over the spine puts the corner exactly halfway across, even from out of the paper's reach.
 - The first and last pages are fixed to the covers, so the book never closes.
 - A corner that's caught in mid-glide jumps to the finger, and its turn is decided again at the next release.
-- A page with no time left is landing like any other, so a hand can still catch it from past the spine, and opening at a spread forgets it.
+- A turning page with no time left is landing like any other, so a hand can still catch it from past the spine, and opening at a spread forgets it.
 - A turn or a peek that takes a page over sets off from a standstill, whatever speed the page had. If the drawn corner was trailing, it catches up little by little on the way.
 - A peek's corner goes in a straight line. A turn's swings in from its edge, as that of a page that's let go does.
 - A peek to where the corner has already stopped moves nothing, but is under way for its whole time.

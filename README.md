@@ -188,7 +188,7 @@ The proofs cover where the book is, what each call may change, and the frame of 
 - A turn or a peek leaves the spread and the paper just as they were at the click, unless it lands a page first. It takes the corner that's still lifted, or else the bottom one from its home. That the paper doesn't jump later on the way is only tested.
 - A turn or a peek that sets off ends exactly when its time is up.
 - Asking again for the turn or the peek that's under way never makes it end later. Unless the page is landing, the call changes nothing if its time is no less than the time that's left. Any other turn or peek that's accepted sets off.
-- With animation off, every turn that's accepted turns one page: it moves the spread where the book will come to rest by one. A later `open_at`, or a hand that catches the page, can still undo it.
+- With animation off, so that `turn_time` and each turn's time are 0, every turn that's accepted turns one page: it moves the spread where the book will come to rest by one. A later `open_at`, or a hand that catches the page, can still undo it.
 - No `advance` or `release` turns a peeking page or ends its peek. Once the page has stopped, they change nothing at all. It never stops past the spine, but that it stops at its share is only tested.
 - `put_back` makes a page fall back exactly when it's peeking, or turning and not yet landing. The call itself doesn't change `progress()`.
 - A page that's let go or put back is at rest once it's been advanced by `turn_time`, unless it's caught or taken over.

@@ -1,4 +1,5 @@
 # Reviews
+The owner has settled all eight questions below. Numbers 4, 5 and 6 and the slight bug are mended, and the rest stay as they are.
 
 ## 2027-01-09, at dbbd232
 No bug was found.
