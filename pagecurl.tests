@@ -7,6 +7,23 @@ test "a book needs pairs of pages, all of one size" {
   expect Book.new([noise(3, 2, 0), noise(each(2, 3), 3, 1)]) fails :page_differs_in_size(1)
 }
 
+test "a book of two pages has no page to turn, and no other spread to open at" {
+  var book = Book.new(noisy_pages(960, 1080, 2))
+  for corner in Corner.all {
+    expect book.drag(corner, Point { x: 960.0, y: 540.0 }) fails :no_page_to_turn
+  }
+
+  for direction in Direction.all {
+    expect book.turn(direction, 1s) fails :no_page_to_turn
+    expect book.peek(direction, 0.25, 1s) fails :no_page_to_turn
+  }
+
+  expect book.open_at(1) fails :no_such_spread
+  book.open_at(0)
+  book.put_back()
+  expect rests_at(edit book, 0)
+}
+
 test "a new book shows its first two pages, pixel for pixel" {
   pages = noisy_pages(each(1, 5, 33), each(1, 4), 4)
   var book = Book.new(pages)
@@ -77,6 +94,17 @@ test "the first draw changes everything, and a second changes nothing" {
   var book = Book.new(noisy_pages(20, 10, 4))
   if each(false, true) { book.drag(:top_right, Point { x: 30.0, y: 3.0 }) }
   expect book.draw() == Area { x: 0, y: 0, width: 40, height: 10 }
+  expect book.draw() is none
+}
+
+test "the draw after a turn has landed returns the whole frame" {
+  var book = projected_book()
+  _ = book.draw()
+  book.turn(:forward, 1000ms)
+  book.advance(999ms)
+  _ = book.draw()
+  book.advance(1ms)
+  expect book.draw() == Area { x: 0, y: 0, width: 1920, height: 1080 }
   expect book.draw() is none
 }
 
@@ -776,6 +804,22 @@ test "a turn that's refused leaves a landing page to glide on" {
   expect rests_at(edit book, 1)
 }
 
+test "a peek lands a landing page first" {
+  var book = let_go_at(96.0)
+  book.peek(:forward, 0.25, 1000ms)
+  expect (book.spread, book.progress()) == (1, 0.0)
+  book.advance(1000ms)
+  expect book.spread == 1 and looks_dragged(edit book, :bottom_right, 1440.0, 960.0)
+}
+
+test "a peek that's refused leaves a landing page to glide on" {
+  var book = let_go_at(96.0)
+  book.pages.truncate(4)
+  expect book.peek(:forward, 0.25, 1000ms) fails :no_page_to_turn
+  book.advance(900ms)
+  expect rests_at(edit book, 1)
+}
+
 // A projected book whose top right corner is falling back from where the paper was taut.
 fn falling_from_taut() -> Book {
   var book = projected_book()
@@ -1225,6 +1269,15 @@ test "a new picture shows from the next draw, on its own page alone" {
   }
 }
 
+test "a new picture that's given before any draw leaves the frame blank until the first" {
+  var book = projected_book()
+  book.set_picture(1, door(book))
+  expect book.frame().pixels == List.filled(1920 * 1080, u32(0))
+  expect book.draw() == Area { x: 0, y: 0, width: 1920, height: 1080 }
+  expect book.frame().pixels == side_by_side(book.pages[0], door(book))
+  expect book.draw() is none
+}
+
 test "a picture is refused for a page that the book lacks, and then for its size" {
   var book = drawn_book()
   before = copy book
@@ -1281,6 +1334,14 @@ test "that half is grown to multiples of four pixels" {
   expect book.draw() == Area { x: 680, y: 0, width: 686, height: 768 }
   book.set_picture(0, door(book))
   expect book.draw() == Area { x: 0, y: 0, width: 684, height: 768 }
+}
+
+test "giving an open page the picture that it has still costs its half, and changes no pixel" {
+  var book = drawn_book()
+  before = copy book.pixels
+  book.set_picture(1, copy book.pages[1])
+  expect book.draw() == Area { x: 960, y: 0, width: 960, height: 1080 }
+  expect book.frame().pixels == before
 }
 
 test "a shut page's new picture costs nothing, and is there when the book is opened at it" {
@@ -1577,6 +1638,31 @@ test "a peek to another share takes it over" {
   expect is_at(book, 0.5) and not book.is_under_way()
 }
 
+test "a quicker peek to the same share takes over one that's on its way" {
+  var book = half_peeked()
+  book.peek(:forward, 0.25, 200ms)
+  book.advance(100ms)
+  expect is_at(book, 0.1875) and book.is_under_way()
+  book.advance(100ms)
+  expect is_at(book, 0.25) and book.is_peeking() and not book.is_under_way()
+}
+
+test "a peek to where the corner has stopped moves nothing, but is under way for its whole time" {
+  var book = projected_book()
+  book.peek(:forward, 0.25, 1000ms)
+  book.advance(1000ms)
+  _ = book.draw()
+  book.peek(:forward, 0.25, 2000ms)
+  for elapsed in [1000ms, 999ms] {
+    book.advance(elapsed)
+    expect book.is_peeking() and book.is_under_way() and book.draw() is none
+  }
+
+  book.advance(1ms)
+  expect book.is_peeking() and not book.is_under_way()
+  expect is_at(book, 0.25) and book.draw() is none
+}
+
 test "two instant turns turn two pages" {
   var book = projected_book()
   for _ in 0..2 { book.turn(:forward, 0ms) }
@@ -1601,6 +1687,22 @@ test "but it can't be put back" {
   expect book == before
   book.advance(0ms)
   expect rests_at(edit book, 1)
+}
+
+test "opening at a spread forgets an instant turn" {
+  var book = projected_book()
+  book.turn(:forward, 0ms)
+  book.open_at(0)
+  book.advance(0ms)
+  expect rests_at(edit book, 0)
+}
+
+test "a hand catches an instant turn from past the spine, and lands it from short of the spine" {
+  (x, spread, progress) = each((900.0, 0, 0.53125), (1500.0, 1, 0.21875))
+  var book = projected_book()
+  book.turn(:forward, 0ms)
+  book.drag(:bottom_right, Point { x, y: 1000.0 })
+  expect book.held_corner() == :bottom_right and book.spread == spread and is_at(book, progress)
 }
 
 test "with a turn time of 0, a page that's let go to turn is landing at once" {
