@@ -4,6 +4,8 @@ pub module
 
 must be proved
 
+part book/refusals, proofs/pagecurl
+
 import ./change { Before }
 import ./fold { Fold }
 import ./glide { Cause, Glide, PeekShare }
@@ -22,61 +24,6 @@ pub type Roundness = fold.Roundness
 pub type Outcome = glide.Outcome
 pub type TurnTime = glide.TurnTime
 pub type Direction = forward | back
-pub type BadBook = no_pages | odd_page_count | page_differs_in_size(Int)
-
-BadBook is Shown {
-  fn text(self) -> Text {
-    match self {
-      :no_pages => "a book needs pages"
-      :odd_page_count => "a book needs an even number of pages, since each is shown beside another"
-      :page_differs_in_size(index) => "the page at index {index} isn't the size of the first"
-    }
-  }
-}
-
-pub type Refusal = not_finite | no_page_to_turn | another_corner_is_lifted
-
-Refusal is Shown {
-  fn text(self) -> Text {
-    match self {
-      :not_finite => "a position must be a finite number"
-      :no_page_to_turn => "there's no page to turn on that side"
-      :another_corner_is_lifted => "another corner is still in the air"
-    }
-  }
-}
-
-// Why a call that needs no pointer was refused. A program that matches on every `Refusal` of a drag
-// needn't know of these.
-pub type ClickRefusal =
-  | bad_share
-  | no_such_spread
-  | corner_is_held
-  | another_corner_is_lifted
-  | no_page_to_turn
-
-ClickRefusal is Shown {
-  fn text(self) -> Text {
-    match self {
-      :bad_share => "a peek's share must be over 0 and at most 0.5"
-      :no_such_spread => "the book has no such spread"
-      :corner_is_held => "a corner is being held"
-      :another_corner_is_lifted => Refusal.another_corner_is_lifted.text()
-      :no_page_to_turn => Refusal.no_page_to_turn.text()
-    }
-  }
-}
-
-pub type PictureRefusal = no_such_page | wrong_size
-
-PictureRefusal is Shown {
-  fn text(self) -> Text {
-    match self {
-      :no_such_page => "the book has no such page"
-      :wrong_size => "the picture isn't the size of the book's pages"
-    }
-  }
-}
 
 pub data Options {
   // A page that's let go turns if its `progress` is over this. At 0.5 the corner is at the spine.
@@ -246,20 +193,6 @@ fn share_of_book(across: F64, page_width: Side) -> F64 {
   claim if across >= F64(page_width) { result >= 0.5 }
 
   min(across / F64(page_width) / 2.0, 1.0)
-}
-
-// Whether that share of the book's width is between a corner's home and `x`, but for rounding.
-spec fn Book.is_share_across(self, share: F64, corner: Corner, x: F64) -> Bool {
-  width = F64(2 * @page_width)
-  (share * width - (if corner.is_right { width - x } else { x })).abs() <= 1e-9
-}
-
-spec fn Book.is_past_spine(self, corner: Corner, x: F64) -> Bool {
-  if corner.is_right { x < F64(@page_width) } else { x > F64(@page_width) }
-}
-
-spec fn Book.is_short_of_spine(self, corner: Corner, x: F64) -> Bool {
-  if corner.is_right { x > F64(@page_width) } else { x < F64(@page_width) }
 }
 
 // Whether there's a page to turn by that corner at `spread`, which stays as it is until a turning
@@ -489,69 +422,6 @@ fn Book.click(edit self, direction: Direction, cause: Cause, time: Duration) fai
   @spread = spread
 }
 
-// Why a turn, or a peek to a good share, would be refused.
-spec fn Book.click_refusal(self, direction: Direction) -> ClickRefusal? {
-  is_forward = direction is :forward
-  if @held_corner() is not none {
-    :corner_is_held
-  } else if @lift is some(lift) and lift.corner.is_right != is_forward and not @is_all_but_down() {
-    :another_corner_is_lifted
-  } else if @spread_once_landed() == (if is_forward { @pages.size / 2 - 1 } else { 0 }) {
-    :no_page_to_turn
-  } else {
-    none
-  }
-}
-
-// Whether that side's page is setting off for `time`, by the corner that was lifted or else from
-// its bottom corner's home.
-spec fn Book.sets_off(self, before: Book, direction: Direction, time: Duration) -> Bool {
-  lift = @lift else return false
-  @spread == before.spread_once_landed()
-    and @glide()?.time_left == max(time, 0s)
-    and lift.corner.is_right == (direction is :forward)
-    and if before.is_at_rest() or before.is_all_but_down() {
-      lift.corner.is_bottom and lift.at == @sheet(lift.corner).home()
-    } else {
-      before.lift?.corner == lift.corner
-    }
-}
-
-spec fn Book.ends_within(self, time: Duration) -> Bool {
-  @glide() is some(going) and going.time_left <= time
-}
-
-// Whether a peek has yet to get to that share.
-spec fn Book.is_on_its_way_to(self, share: F64) -> Bool {
-  @glide()?.cause is some(:peek(goal)) and goal == share
-}
-
-spec fn Book.is_all_but_down(self) -> Bool {
-  @outcome() == :turns and (@progress() > 0.9 or @ends_within(0s))
-}
-
-// Where the book will come to rest if it's left alone.
-spec fn Book.spread_in_the_end(self) -> Int {
-  if @outcome() == :turns and @lift is some(lift) {
-    @spread + (if lift.corner.is_right { 1 } else { -1 })
-  } else {
-    @spread
-  }
-}
-
-spec fn Book.spread_once_landed(self) -> Int {
-  if @is_all_but_down() and @lift is some(lift) {
-    @spread + (if lift.corner.is_right { 1 } else { -1 })
-  } else {
-    @spread
-  }
-}
-
-// Whether `draw` would paint the same scene for both.
-spec fn Book.looks_like(self, other: Book) -> Bool {
-  @spread == other.spread and @fold() == other.fold()
-}
-
 // Lets a page that's peeking, or turning and not yet landing, fall back, whatever the thresholds.
 pub fn Book.put_back(edit self) fails ClickRefusal {
   spec before = old self
@@ -636,23 +506,6 @@ pub fn Book.set_picture(edit self, index: Int, take picture: Picture) fails Pict
   if picture.width != @page_width or picture.height != @page_height { fail :wrong_size }
   @outdated = change.join(@outdated, @area_showing(index))
   @pages[index] = picture
-}
-
-// Whether `draw` has nothing to paint.
-spec fn Book.is_drawn(self) -> Bool { @drawn == @scene() and @outdated is none }
-
-// Whether an area is all that the frame has of the columns from `start` up to `end`.
-spec fn Book.is_columns(self, area: Area, start: Int, end: Int) -> Bool {
-  area.x == start
-    and area.x + area.width == min(end, 2 * @page_width)
-    and area.y == 0
-    and area.height == @page_height
-}
-
-// Whether a page is the back of the lifted one, or is under it.
-spec fn Book.is_turning_to(self, index: Int) -> Bool {
-  lift = @lift else return false
-  if lift.corner.is_right { index - 2 * @spread is 2 | 3 } else { 2 * @spread - index is 1 | 2 }
 }
 
 // Where a page may be seen in the frame. That goes by what was last drawn, since the next `draw`
