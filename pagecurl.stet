@@ -4,7 +4,7 @@ pub module
 
 must be proved
 
-part book/refusals, proofs/pagecurl
+part book/drawing, book/pictures, book/refusals, proofs/pagecurl
 
 import ./change { Before }
 import ./fold { Fold }
@@ -47,12 +47,6 @@ type Motion = held | gliding(Glide) | stopped
 fn Lift.setback(self) -> F64 {
   if @motion is :gliding(going) { going.setback() } else { 0.0 }
 }
-
-// All that decides what a frame looks like, but for the pictures.
-type Scene { spread: Size, fold: Fold? }
-
-// The open book, as rows of pixels from the top. The spine is in the middle.
-pub data Frame { width: Int, height: Int, pixels: [u32] }
 
 pub type Book {
   pub readonly page_width: Side,
@@ -465,65 +459,6 @@ pub fn Book.open_at(edit self, spread: Int) fails ClickRefusal {
   @spread = spread
 }
 
-// Gives the page at `index`, which counts from 0, a new picture. The next `draw` shows it.
-pub fn Book.set_picture(edit self, index: Int, take picture: Picture) fails PictureRefusal {
-  spec before = old self
-  spec given = old picture
-
-  claim if index < 0 or index >= before.pages.size {
-    fails :no_such_page
-  } else if given.width != before.pages[0].width or given.height != before.pages[0].height {
-    fails :wrong_size
-  } else {
-    succeeds and identical(@pages[index], given)
-  }
-
-  claim if fails { identical(self, before) }
-
-  // No other page changes.
-  claim @pages.size == before.pages.size and every other in 0..@pages.size {
-    other == index or identical(@pages[other], before.pages[other])
-  }
-
-  // The paper doesn't move, and the place isn't lost.
-  claim @spread == before.spread and identical(@lift, before.lift) and @looks_like(before)
-
-  // An open page costs its half of the frame, and one that no curl shows costs nothing.
-  claim @drawn == before.drawn
-  claim if succeeds and before.is_drawn() {
-    if index == 2 * @spread {
-      @outdated is some(area) and @is_columns(area, 0, @page_width.round_up(4))
-    } else if index == 2 * @spread + 1 {
-      @outdated is some(area) and @is_columns(area, @page_width.round_down(4), 2 * @page_width)
-    } else if not @is_turning_to(index) {
-      @outdated is none
-    }
-  }
-
-  claim never panics
-
-  if not (0 <= index < @pages.size) { fail :no_such_page }
-  if picture.width != @page_width or picture.height != @page_height { fail :wrong_size }
-  @outdated = change.join(@outdated, @area_showing(index))
-  @pages[index] = picture
-}
-
-// Where a page may be seen in the frame. That goes by what was last drawn, since the next `draw`
-// reads the new picture for whatever has moved since.
-fn Book.area_showing(self, index: Size) -> Area? {
-  scene = try @drawn
-  if index / 2 == scene.spread {
-    return change.half(@page_width, @page_height, index % 2 == 1)
-  }
-
-  // A curl also shows the two pages that it's turning to.
-  folded = try scene.fold
-  is_forward = folded.sheet.corner.is_right
-  if index / 2 != scene.spread + (if is_forward { 1 } else { -1 }) { return none }
-  is_underneath = (index % 2 == 1) == is_forward
-  if is_underneath { change.uncovered_by(folded) } else { change.area_of(folded, :folded(folded)) }
-}
-
 // Moves a page that's under way, by the time since the last call. Otherwise it does nothing. A
 // negative time, as from a clock that was set back, counts as 0.
 pub fn Book.advance(edit self, elapsed: Duration) {
@@ -601,118 +536,4 @@ fn Book.sheet(self, corner: Corner) -> Sheet {
 fn Book.fold(self) -> Fold? {
   lift = try @lift
   Fold.find(@sheet(lift.corner), lift.at, @options.roundness, lift.setback())
-}
-
-fn Book.scene(self) -> Scene { Scene { spread: @spread, fold: @fold() } }
-
-// Brings the frame up to date. Returns an area that holds every pixel that changed, or none if
-// there was nothing to paint. The first call returns the whole frame.
-pub fn Book.draw(edit self) -> Area? {
-  claim if @is_at_rest() {
-    render.shows(@frame().pixels, @pages[2 * @spread], @pages[2 * @spread + 1])
-  }
-
-  claim @spread == old @spread and identical(@lift, old @lift)
-  claim render.differ_only_in(@frame().pixels, (old self).frame().pixels, @frame().width, result)
-  claim change.is_in(result, @sheet(:top_left))
-
-  // If the paper hasn't moved, only new pictures are painted, and only once.
-  claim if (old self).drawn == @scene() { result == old @outdated }
-  claim @is_drawn()
-
-  claim never panics
-
-  replaced = @draw_new_pictures()
-  change.join(replaced, @draw_moves())
-}
-
-// Puts the new pictures in the scene that was last drawn.
-fn Book.draw_new_pictures(edit self) -> Area? {
-  claim identical(self, Book { ..old self, pixels: @pixels, outdated: none })
-  claim result == old @outdated
-  claim render.differ_only_in(@pixels, old @pixels, 2 * @page_width, result)
-  claim never panics
-
-  area = try @outdated
-  scene = try @drawn
-  spec left = @pages[2 * scene.spread]
-  spec right = @pages[2 * scene.spread + 1]
-  if scene.fold is some(folded) {
-    pages = turning_pages(@pages, scene.spread, folded.sheet.corner)
-    render.repaint_folded(edit @pixels, pages, folded, area)
-    proof render.repainting_changes_its_area(@pixels, old @pixels, left, right, pages, folded, area)
-  } else {
-    render.paint_at_rest(edit @pixels, @pages[2 * scene.spread], @pages[2 * scene.spread + 1])
-    proof render.resting_changes_its_area(@pixels, old @pixels, left, right, area)
-  }
-
-  @outdated = none
-  area
-}
-
-// Takes the frame from the scene that was last drawn to the present one.
-fn Book.draw_moves(edit self) -> Area? {
-  proved require @outdated is none
-
-  claim identical(self, Book { ..old self, pixels: @pixels, drawn: @scene() })
-  claim if (old self).drawn == @scene() { result is none }
-  claim render.differ_only_in(@pixels, old @pixels, 2 * @page_width, result)
-  claim change.is_in(result, @sheet(:top_left))
-  claim never panics
-
-  scene = @scene()
-  if @drawn == scene { return none }
-
-  before = relate(@drawn, scene)
-  spec left = @pages[2 * @spread]
-  spec right = @pages[2 * @spread + 1]
-  if scene.fold is some(folded) {
-    @drawn = scene
-    pages = turning_pages(@pages, @spread, folded.sheet.corner)
-    changed = render.paint_folded(edit @pixels, pages, folded, before)
-    proof render.folding_changes_its_area(
-      @pixels,
-      old @pixels,
-      left,
-      right,
-      pages,
-      folded,
-      before,
-      changed,
-    )
-    return changed
-  }
-
-  render.paint_at_rest(edit @pixels, @pages[2 * @spread], @pages[2 * @spread + 1])
-  proof render.resting_changes_its_area(@pixels, old @pixels, left, right, none)
-  @drawn = scene
-  if before is :folded(earlier) {
-    // Outside the old fold, the frame showed these two pages already.
-    proof render.shutting_changes_its_area(@pixels, old @pixels, left, right, earlier)
-    return change.area_of(earlier, :at_rest)
-  }
-
-  Area { x: 0, y: 0, width: 2 * @page_width, height: @page_height }
-}
-
-fn relate(drawn: Scene?, scene: Scene) -> Before {
-  earlier = drawn else return :unrelated
-  if earlier.spread != scene.spread { return :unrelated }
-  folded = earlier.fold else return :at_rest
-  if scene.fold is some(next) and next.sheet != folded.sheet { :unrelated } else { :folded(folded) }
-}
-
-fn turning_pages(pages: [Picture], spread: Size, corner: Corner) -> Pages {
-  (front, onward) = if corner.is_right { (2 * spread + 1, 1) } else { (2 * spread, -1) }
-  Pages {
-    facing: pages[front - onward],
-    front: pages[front],
-    back: pages[front + onward],
-    next: pages[front + 2 * onward],
-  }
-}
-
-// Lends the frame, as the last `draw` left it.
-pub fn Book.frame(self) -> Frame {
-  Frame { width: 2 * @page_width, height: @page_height, pixels: @pixels }
 }
