@@ -1,0 +1,58 @@
+// Moves a corner by hand.
+
+part of pagecurl
+
+// Brings a corner as near to `finger` as the spine allows, picking it up or catching it if it isn't
+// held yet. A landing page is caught only by its own corner, from past the spine. Any other drag
+// lands it, and then goes on as it would with the book at rest.
+pub fn Book.drag(edit self, corner: Corner, finger: Point) fails Refusal {
+  spec before = old self
+  spec is_all_but_down = before.is_all_but_down()
+  spec lifted = before.lift?.corner else corner
+  spec lands = is_all_but_down and not (corner == lifted and before.is_past_spine(corner, finger.x))
+  spec spread_then = before.spread + (if not lands { 0 } else if lifted.is_right { 1 } else { -1 })
+
+  claim succeeds
+    == (finger.x.is_finite()
+      and finger.y.is_finite()
+      and if lands {
+        has_sheet(@pages.size, spread_then, corner)
+      } else {
+        corner == lifted and before.can_turn(corner)
+      })
+
+  claim if fails { identical(self, before) }
+  claim if succeeds { @held_corner() == corner and @spread == spread_then }
+
+  // A page that's all but down never jumps back across the spine.
+  claim if succeeds and is_all_but_down and @spread == before.spread {
+    @lift?.corner == lifted and @progress() >= 0.5
+  }
+
+  // The corner is under any finger that it can reach, and never crosses the spine by itself.
+  claim if succeeds and @sheet(corner).can_reach(finger) {
+    @is_share_across(@progress(), corner, finger.x)
+  }
+
+  claim if succeeds and not @is_past_spine(corner, finger.x) { @progress() <= 0.5 }
+
+  claim never panics
+
+  if not (finger.x.is_finite() and finger.y.is_finite()) { fail :not_finite }
+
+  // The book moves only once the drag can't be refused.
+  var spread = @spread
+  if @lift is some(lift) {
+    spine = F64(@page_width)
+    is_across = if corner.is_right { finger.x < spine } else { finger.x > spine }
+    if @is_landing() and not (corner == lift.corner and is_across) {
+      spread += if lift.corner.is_right { 1 } else { -1 }
+    } else if lift.corner != corner {
+      fail :another_corner_is_lifted
+    }
+  }
+
+  if not has_sheet(@pages.size, spread, corner) { fail :no_page_to_turn }
+  @lift = Lift { corner, at: @sheet(corner).within_reach(finger) }
+  @spread = spread
+}
