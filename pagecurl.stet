@@ -8,12 +8,14 @@
 //   advancing.stet   advance
 //   drawing.stet     draw, frame
 //   pictures.stet    set_picture
+//
+// They share landing.stet, for the end of a turn, and refusals.stet, for why a call can fail.
 
 pub module
 
 must be proved
 
-part book/dragging, book/releasing, book/clicking, book/advancing
+part book/dragging, book/releasing, book/clicking, book/advancing, book/landing
 part book/drawing, book/pictures, book/refusals, proofs/pagecurl
 
 import ./change { Before }
@@ -214,9 +216,4 @@ fn share_of_book(across: F64, page_width: Side) -> F64 {
   claim if across >= F64(page_width) { result >= 0.5 }
 
   min(across / F64(page_width) / 2.0, 1.0)
-}
-
-// Whether a turning page is so nearly over that it looks down, or has no time left to go.
-fn Book.is_landing(self) -> Bool {
-  @outcome() == :turns and (@progress() > 0.9 or @glide()?.time_left == 0s)
 }

@@ -67,7 +67,5 @@ pub fn Book.advance(edit self, elapsed: Duration) {
   }
 
   @lift = none
-  if going.outcome() == :turns {
-    @spread += if lift.corner.is_right { 1 } else { -1 }
-  }
+  if going.outcome() == :turns { @spread = next_spread(@spread, lift.corner) }
 }

@@ -80,23 +80,17 @@ fn Book.click(edit self, direction: Direction, cause: Cause, time: Duration) fai
 
   if @held_corner() is not none { fail :corner_is_held }
 
-  // The book moves only once the click can't be refused.
   bottom: Corner = if direction is :forward { :bottom_right } else { :bottom_left }
-  var spread = @spread, taken = Lift { corner: bottom, at: @sheet(bottom).home() }
-  if @lift is some(lift) {
-    if @is_landing() {
-      spread += if lift.corner.is_right { 1 } else { -1 }
-    } else if lift.corner.is_right == bottom.is_right {
-      if lift.motion is :gliding(going) and going.arrives_within(cause, time) { return }
-      taken = lift
-    } else {
-      fail :another_corner_is_lifted
-    }
+  var taken = Lift { corner: bottom, at: @sheet(bottom).home() }
+  landing = @landing_corner()
+  if landing is none and @lift is some(lift) {
+    if lift.corner.is_right != bottom.is_right { fail :another_corner_is_lifted }
+    if lift.motion is :gliding(going) and going.arrives_within(cause, time) { return }
+    taken = lift
   }
 
-  if not has_sheet(@pages.size, spread, taken.corner) { fail :no_page_to_turn }
-  @lift = Lift { ..taken, motion: :gliding(Glide.timed(cause, taken.at, taken.setback(), time)) }
-  @spread = spread
+  sent = Lift { ..taken, motion: :gliding(Glide.timed(cause, taken.at, taken.setback(), time)) }
+  if not @land_and_lift(landing, sent) { fail :no_page_to_turn }
 }
 
 // Lets a page that's peeking, or turning and not yet landing, fall back, whatever the thresholds.
@@ -116,7 +110,7 @@ pub fn Book.put_back(edit self) fails ClickRefusal {
 
   if @held_corner() is not none { fail :corner_is_held }
   lift = @lift else return
-  if @is_landing() or @outcome() == :falls_back { return }
+  if @landing_corner() is not none or @outcome() == :falls_back { return }
   @lift = @let_go(lift, 0.0, :falls_back)
 }
 

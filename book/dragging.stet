@@ -40,19 +40,14 @@ pub fn Book.drag(edit self, corner: Corner, finger: Point) fails Refusal {
 
   if not (finger.x.is_finite() and finger.y.is_finite()) { fail :not_finite }
 
-  // The book moves only once the drag can't be refused.
-  var spread = @spread
-  if @lift is some(lift) {
-    spine = F64(@page_width)
-    is_across = if corner.is_right { finger.x < spine } else { finger.x > spine }
-    if @is_landing() and not (corner == lift.corner and is_across) {
-      spread += if lift.corner.is_right { 1 } else { -1 }
-    } else if lift.corner != corner {
-      fail :another_corner_is_lifted
-    }
+  spine = F64(@page_width)
+  is_across = if corner.is_right { finger.x < spine } else { finger.x > spine }
+  var landing = @landing_corner()
+  if landing == corner and is_across { landing = none }  // It's caught.
+  if landing is none and @lift is some(lift) and lift.corner != corner {
+    fail :another_corner_is_lifted
   }
 
-  if not has_sheet(@pages.size, spread, corner) { fail :no_page_to_turn }
-  @lift = Lift { corner, at: @sheet(corner).within_reach(finger) }
-  @spread = spread
+  held = Lift { corner, at: @sheet(corner).within_reach(finger) }
+  if not @land_and_lift(landing, held) { fail :no_page_to_turn }
 }
