@@ -112,12 +112,21 @@ fn relate(drawn: Scene?, scene: Scene) -> Before {
   if scene.fold is some(next) and next.sheet != folded.sheet { :unrelated } else { :folded(folded) }
 }
 
-fn turning_pages(pages: [Picture], spread: Size, corner: Corner) -> Pages {
-  (front, onward) = if corner.is_right { (2 * spread + 1, 1) } else { (2 * spread, -1) }
-  Pages {
-    facing: pages[front - onward],
-    front: pages[front],
-    back: pages[front + onward],
-    next: pages[front + 2 * onward],
+// The indexes of the four pictures that a curl shows, named as in `Pages`.
+type Curl { facing: Int, front: Int, back: Int, next: Int }
+
+fn Curl.of(spread: Size, corner: Corner) -> Curl {
+  (own_side, other_side) = if corner.is_right { (1, 0) } else { (0, 1) }
+  onward = next_spread(spread, corner)
+  Curl {
+    facing: 2 * spread + other_side,
+    front: 2 * spread + own_side,
+    back: 2 * onward + other_side,
+    next: 2 * onward + own_side,
   }
+}
+
+fn turning_pages(pages: [Picture], spread: Size, corner: Corner) -> Pages {
+  Curl { facing, front, back, next } = Curl.of(spread, corner)
+  Pages { facing: pages[facing], front: pages[front], back: pages[back], next: pages[next] }
 }

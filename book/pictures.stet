@@ -55,8 +55,7 @@ fn Book.area_showing(self, index: Size) -> Area? {
 
   // A curl also shows the two pages that it's turning to.
   folded = try scene.fold
-  is_forward = folded.sheet.corner.is_right
-  if index / 2 != scene.spread + (if is_forward { 1 } else { -1 }) { return none }
-  is_underneath = (index % 2 == 1) == is_forward
-  if is_underneath { change.uncovered_by(folded) } else { change.area_of(folded, :folded(folded)) }
+  curl = Curl.of(scene.spread, folded.sheet.corner)
+  if index == curl.back { return change.area_of(folded, :folded(folded)) }
+  if index == curl.next { change.uncovered_by(folded) } else { none }
 }
