@@ -43,11 +43,7 @@ pub fn Book.advance(edit self, elapsed: Duration) {
   claim @is_at_rest() or @lift?.corner == before.lift?.corner
 
   // The book moves on by one sheet as a turning page lands, and at no other time.
-  claim if before.outcome() == :turns and @is_at_rest() and before.lift is some(lift) {
-    @spread == before.spread + (if lift.corner.is_right { 1 } else { -1 })
-  } else {
-    @spread == before.spread
-  }
+  claim @spread == before.spread_if(lands: before.outcome() == :turns and @is_at_rest())
 
   claim never panics
 

@@ -9,9 +9,7 @@ pub fn Book.turn(edit self, direction: Direction, time: Duration) fails ClickRef
   claim if before.click_refusal(direction) is some(reason) { fails reason } else { succeeds }
   claim if fails { identical(self, before) }
   claim if succeeds { @outcome() == :turns }
-  claim if before.outcome() == :turns
-      and not before.is_all_but_down()
-      and before.ends_within(time) {
+  claim if before.outcome() == :turns and not before.is_landing() and before.ends_within(time) {
     identical(self, before)
   } else if succeeds {
     @sets_off(before, direction, time)
@@ -29,7 +27,7 @@ pub fn Book.turn(edit self, direction: Direction, time: Duration) fails ClickRef
   }
 
   // The paper never jumps, except to finish a landing.
-  claim before.is_all_but_down() or @looks_like(before)
+  claim before.is_landing() or @looks_like(before)
 
   claim never panics
 
@@ -63,7 +61,7 @@ pub fn Book.peek(edit self, direction: Direction, share: F64, time: Duration) fa
   }
 
   // The paper never jumps, except to finish a landing.
-  claim before.is_all_but_down() or @looks_like(before)
+  claim before.is_landing() or @looks_like(before)
 
   claim never panics
 
@@ -76,7 +74,7 @@ pub fn Book.peek(edit self, direction: Direction, share: F64, time: Duration) fa
 fn Book.click(edit self, direction: Direction, cause: Cause, time: Duration) fails ClickRefusal {
   proved require cause is not :let_go(_)
 
-  claim (old self).is_all_but_down() or @looks_like(old self)
+  claim (old self).is_landing() or @looks_like(old self)
 
   if @held_corner() is not none { fail :corner_is_held }
 
@@ -98,7 +96,7 @@ pub fn Book.put_back(edit self) fails ClickRefusal {
   spec before = old self
 
   claim if before.held_corner() is not none { fails :corner_is_held } else { succeeds }
-  claim if before.is_peeking() or (before.outcome() == :turns and not before.is_all_but_down()) {
+  claim if before.is_peeking() or (before.outcome() == :turns and not before.is_landing()) {
     @glide()?.cause == :let_go(:falls_back) and identical(@lift?.at, before.lift?.at)
   } else {
     identical(self, before)

@@ -7,25 +7,26 @@ part of pagecurl
 // lands it, and then goes on as it would with the book at rest.
 pub fn Book.drag(edit self, corner: Corner, finger: Point) fails Refusal {
   spec before = old self
-  spec is_all_but_down = before.is_all_but_down()
   spec lifted = before.lift?.corner else corner
-  spec lands = is_all_but_down and not (corner == lifted and before.is_past_spine(corner, finger.x))
-  spec spread_then = before.spread + (if not lands { 0 } else if lifted.is_right { 1 } else { -1 })
+  spec lands =
+    before.is_landing() and not (corner == lifted and before.is_past_spine(corner, finger.x))
 
   claim succeeds
     == (finger.x.is_finite()
       and finger.y.is_finite()
       and if lands {
-        has_sheet(@pages.size, spread_then, corner)
+        has_sheet(@pages.size, before.spread_if(lands), corner)
       } else {
         corner == lifted and before.can_turn(corner)
       })
 
   claim if fails { identical(self, before) }
-  claim if succeeds { @held_corner() == corner and @spread == spread_then }
+  claim if succeeds {
+    @held_corner() == corner and @spread == before.spread_if(lands)
+  }
 
-  // A page that's all but down never jumps back across the spine.
-  claim if succeeds and is_all_but_down and @spread == before.spread {
+  // A landing page never jumps back across the spine.
+  claim if succeeds and before.is_landing() and @spread == before.spread {
     @lift?.corner == lifted and @progress() >= 0.5
   }
 

@@ -11,23 +11,25 @@ pub fn Book.release(edit self, velocity: F64 = 0.0) -> Outcome? fails Refusal {
   spec leftward = -known / F64(before.page_width)
   spec rightward = known / F64(before.page_width)
 
+  claim succeeds and result == (if before.held_corner() is none { none } else { @outcome() })
+
   // Whatever the pointer reports, a page that was held is now on its way to rest.
-  claim succeeds and @held_corner() is none
+  claim @held_corner() is none
   claim if before.held_corner() is not none {
     @glide() is some(going) and going.cause is :let_go(_) and going.time_left <= @options.turn_time
   }
 
-  claim if succeeds and before.held_corner() is some(corner) {
+  claim if before.held_corner() is some(corner) {
     onward = if corner.is_right { leftward } else { rightward }
-    result is some(decided)
-      and @outcome() == decided
+    @outcome() is some(decided)
+      and @glide()?.cause == :let_go(decided)
       and (decided is :turns)
         == ((before.progress() > @options.position_threshold or onward > @options.speed_threshold)
           and not (-onward > @options.speed_threshold))
   }
 
   // A page never turns against a fast hand.
-  claim if succeeds and result == :turns and before.held_corner() is some(corner) {
+  claim if before.held_corner() is some(corner) and @outcome() == :turns {
     if corner.is_right {
       known < 0.0 or leftward.abs() <= @options.speed_threshold
     } else {
@@ -35,9 +37,8 @@ pub fn Book.release(edit self, velocity: F64 = 0.0) -> Outcome? fails Refusal {
     }
   }
 
-  claim if succeeds and result is some(decided) { @glide()?.cause == :let_go(decided) }
   claim @lift?.corner == before.lift?.corner
-  claim if before.held_corner() is none { succeeds and result is none and identical(self, before) }
+  claim if before.held_corner() is none { identical(self, before) }
   claim @spread == before.spread
 
   claim never panics

@@ -17,26 +17,21 @@ spec fn Book.is_short_of_spine(self, corner: Corner, x: F64) -> Bool {
   if corner.is_right { x > F64(@page_width) } else { x < F64(@page_width) }
 }
 
-spec fn Book.is_all_but_down(self) -> Bool {
+spec fn Book.is_landing(self) -> Bool {
   @outcome() == :turns and (@progress() > 0.9 or @ends_within(0s))
 }
 
-// Where the book will come to rest if it's left alone.
-spec fn Book.spread_in_the_end(self) -> Int {
-  if @outcome() == :turns and @lift is some(lift) {
+// The spread once the lifted page is down on the far side, if it `lands`, and else the present one.
+spec fn Book.spread_if(self, lands: Bool) -> Int {
+  if lands and @lift is some(lift) {
     @spread + (if lift.corner.is_right { 1 } else { -1 })
   } else {
     @spread
   }
 }
 
-spec fn Book.spread_once_landed(self) -> Int {
-  if @is_all_but_down() and @lift is some(lift) {
-    @spread + (if lift.corner.is_right { 1 } else { -1 })
-  } else {
-    @spread
-  }
-}
+// Where the book will come to rest if it's left alone.
+spec fn Book.spread_in_the_end(self) -> Int { @spread_if(lands: @outcome() == :turns) }
 
 spec fn Book.ends_within(self, time: Duration) -> Bool {
   @glide() is some(going) and going.time_left <= time
@@ -52,9 +47,9 @@ spec fn Book.click_refusal(self, direction: Direction) -> ClickRefusal? {
   is_forward = direction is :forward
   if @held_corner() is not none {
     :corner_is_held
-  } else if @lift is some(lift) and lift.corner.is_right != is_forward and not @is_all_but_down() {
+  } else if @lift is some(lift) and lift.corner.is_right != is_forward and not @is_landing() {
     :another_corner_is_lifted
-  } else if @spread_once_landed() == (if is_forward { @pages.size / 2 - 1 } else { 0 }) {
+  } else if @spread_if(lands: @is_landing()) == (if is_forward { @pages.size / 2 - 1 } else { 0 }) {
     :no_page_to_turn
   } else {
     none
@@ -65,10 +60,10 @@ spec fn Book.click_refusal(self, direction: Direction) -> ClickRefusal? {
 // its bottom corner's home.
 spec fn Book.sets_off(self, before: Book, direction: Direction, time: Duration) -> Bool {
   lift = @lift else return false
-  @spread == before.spread_once_landed()
+  @spread == before.spread_if(lands: before.is_landing())
     and @glide()?.time_left == max(time, 0s)
     and lift.corner.is_right == (direction is :forward)
-    and if before.is_at_rest() or before.is_all_but_down() {
+    and if before.is_at_rest() or before.is_landing() {
       lift.corner.is_bottom and lift.at == @sheet(lift.corner).home()
     } else {
       before.lift?.corner == lift.corner
