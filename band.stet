@@ -3,7 +3,7 @@
 part proofs/band
 
 import math { pi }
-import ./fold { Direction, Fold, one }
+import ./fold { Component, Fold, one }
 import ./lanes { Lane, lanes }
 import ./picture { Side }
 import ./ramp { Length, Limit, Ramp, Span, Step, max_column }

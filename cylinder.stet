@@ -36,10 +36,10 @@ pub inline fn look_up(edit entries: [Words], depth: Ramps, tiles: Span, fold: Fo
   scale = steps_per_unit(fold.radius)
   var depths = Stepper.new(depth, tiles.start)
 
-  // No lane's step is before `first`, or as many as `spread` after it. A window starts up to a row
-  // earlier still.
+  // No lane's step is before `first`, or as many as `step_count` after it. A window starts up to a
+  // row earlier still.
   per_unit = table_steps * one_step / fold.radius
-  spread = (depth.greatest(0) - depth.least(0)) * per_unit / one_step + 4
+  step_count = (depth.greatest(0) - depth.least(0)) * per_unit / one_step + 4
   proof estimate_fits(depth.least(tiles.start), fold.radius)
   var first = depth.least(tiles.start) * per_unit - one_step
   stride = tile.side * depth.step * per_unit
@@ -52,14 +52,14 @@ pub inline fn look_up(edit entries: [Words], depth: Ramps, tiles: Span, fold: Fo
     row = (first >> 36).clamp(0, last_row)
 
     // Every lane is in the window that's loaded for it.
-    prove every k in 0..lanes { 0 <= Int(steps[k]) - row * lanes < spread + lanes } by {
+    prove every k in 0..lanes { 0 <= Int(steps[k]) - row * lanes < step_count + lanes } by {
       step_is_in_window(depth, tiles.start + t * tile.side, k, depths.values[k], fold.radius)
     }
 
     near = words(k => less(steps[k], u32(row * lanes)))
-    entries[t] = if spread <= 128 - lanes {
+    entries[t] = if step_count <= 128 - lanes {
       window(row, near)
-    } else if spread <= 256 - lanes {
+    } else if step_count <= 256 - lanes {
       (low, high) = (window(row, near), window(row + 8, near))
       words(k => if near[k] & 128 == 0 { low[k] } else { high[k] })
     } else {

@@ -15,14 +15,17 @@ pub const one = 1 << 16
 
 // The cylinder's largest radius, in page widths.
 pub type Roundness = F64 where 0.0 <= it <= 0.25
-pub type Direction = Int where -one <= it <= one
+
+// The x or the y of a unit vector.
+pub type Component = Int where -one <= it <= one
+
 pub type Radius = Int where one / 64 <= it <= 4096 * one
 
 pub type Fold {
   pub readonly sheet: Sheet,
   // The unit vector along which depth grows.
-  pub readonly normal_x: Direction,
-  pub readonly normal_y: Direction,
+  pub readonly normal_x: Component,
+  pub readonly normal_y: Component,
   // How far the axis is from the top of the spine.
   pub readonly offset: Int where 0 <= it <= 1 << 32,
   pub readonly radius: Radius,
@@ -98,8 +101,8 @@ pub fn Fold.setback(self, held: Point) -> F64 {
 fn slack_offset(
   sheet: Sheet,
   held: Point,
-  normal_x: Direction,
-  normal_y: Direction,
+  normal_x: Component,
+  normal_y: Component,
   radius: Radius,
 ) -> F64 {
   home = sheet.home()

@@ -24,8 +24,9 @@ pub type Glide {
   claim 0s <= @time_left <= @duration
   claim if @cause is :let_go(:turns) { @start_setback == 0.0 }
 
-// `velocity` is in pixels a second to the right, and `turn_time` is for crossing the whole book.
-pub fn Glide.new(
+// The glide of a page that's let go or put back. `velocity` is in pixels a second to the right, and
+// `turn_time` is for crossing the whole book.
+pub fn Glide.let_go(
   sheet: Sheet,
   start: Point,
   velocity: F64,

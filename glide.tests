@@ -4,7 +4,7 @@ test "a glide sets off from the hand, never turns around, and ends at its goal" 
   sheet = Sheet { width: 300, height: 400, corner: each(Corner.all) }
   outcome: Outcome = each(:turns, :falls_back)
   var at = sheet.within_reach(Point { x: each(100.0, 450.0), y: 200.0 })
-  var glide = Glide.new(sheet, at, each(0.0, 500.0, -500.0, F64.max_value()), outcome, 1s)
+  var glide = Glide.let_go(sheet, at, each(0.0, 500.0, -500.0, F64.max_value()), outcome, 1s)
   end = goal(sheet, outcome)
   while glide.after(5ms) is some(later) {
     glide = later
@@ -18,6 +18,6 @@ test "a glide sets off from the hand, never turns around, and ends at its goal" 
 
 test "a flicked page keeps the hand's speed" {
   sheet = Sheet { width: 300, height: 400, corner: :bottom_right }
-  glide = Glide.new(sheet, Point { x: 500.0, y: 380.0 }, -1000.0, :turns, 1s)
+  glide = Glide.let_go(sheet, Point { x: 500.0, y: 380.0 }, -1000.0, :turns, 1s)
   expect (try glide.after(1ms)).corner_at(sheet).x.is_near(499.0, 0.01)
 }

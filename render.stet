@@ -11,7 +11,7 @@ import ./lanes { all, lanes }
 import ./picture { Picture }
 import ./ramp { Span }
 import ./roll
-import ./shade { Spread }
+import ./shade { OpenRows }
 import ./sheet { Sheet }
 import ./strip { First, Strip, in_any, suits_its_fold }
 import ./tile
@@ -177,7 +177,7 @@ fn repaint_band(edit out: [u32], pages: Pages, fold: Fold, area: Area, top: Int)
   spec blank = fresh
   _ = paint_band(edit fresh, pages, fold, :unrelated, top)
   for i in first..end {
-    copy_page(edit out.chunk(i, width), area.across(), fresh.chunk(i, width), 0)
+    copy_span(edit out.chunk(i, width), area.across(), fresh.chunk(i, width), 0)
   }
 
   proof band_is_repainted(out, old out, fresh, blank, pages, fold, area, top)
@@ -313,8 +313,8 @@ inline fn copy_open(edit out: [u32], span: Span, pages: Pages, sheet: Sheet, top
   width = 2 * sheet.width
   for i in 0..min(tile.side, sheet.height - top) {
     proof tile.indexes_of_row(i, width)
-    copy_page(edit out.chunk(i, width), span, left.row(top + i), 0)
-    copy_page(edit out.chunk(i, width), span, right.row(top + i), sheet.width)
+    copy_span(edit out.chunk(i, width), span, left.row(top + i), 0)
+    copy_span(edit out.chunk(i, width), span, right.row(top + i), sheet.width)
   }
 }
 
@@ -346,7 +346,7 @@ inline fn paint_lifted(
 
   for tiles in strip.flap_shadow.around(strip.hidden) {
     if tiles.is_empty() { continue }
-    shade.under_flap(edit out, tiles, strip, fold, Spread {
+    shade.under_flap(edit out, tiles, strip, fold, OpenRows {
       left: left.rows(top, count),
       right: right.rows(top, count),
     })
@@ -364,7 +364,7 @@ inline fn paint_lifted(
     for i in 0..count {
       proof tile.indexes_of_row(i, width)
       in_row = span.within(revealed.row(first + i))
-      copy_page(edit out.chunk(i, width), in_row, pages.next.row(top + i), sheet.left_edge())
+      copy_span(edit out.chunk(i, width), in_row, pages.next.row(top + i), sheet.left_edge())
     }
   }
 
@@ -375,14 +375,14 @@ inline fn paint_lifted(
   }
 }
 
-// Copies the part of `span` that's on a page, given a row of that page and the column of its edge.
-fn copy_page(edit out: [u32], span: Span, page_row: [u32], left_edge: Int) {
-  proved require 0 <= left_edge, left_edge + page_row.size <= out.size <= ramp.max_column
+// Copies the part of `span` that `source` has, which is a row of pixels from column `left_edge` on.
+fn copy_span(edit out: [u32], span: Span, source: [u32], left_edge: Int) {
+  proved require 0 <= left_edge, left_edge + source.size <= out.size <= ramp.max_column
 
   claim every x in 0..out.size {
     out[x]
-      == (if span.has(x) and left_edge <= x < left_edge + page_row.size {
-        page_row[x - left_edge]
+      == (if span.has(x) and left_edge <= x < left_edge + source.size {
+        source[x - left_edge]
       } else {
         (old out)[x]
       })
@@ -390,6 +390,6 @@ fn copy_page(edit out: [u32], span: Span, page_row: [u32], left_edge: Int) {
 
   claim never panics
 
-  Span { start, end } = span.within(Span { start: left_edge, end: left_edge + page_row.size })
-  out[start..end].copy_from(page_row[start - left_edge..end - left_edge])
+  Span { start, end } = span.within(Span { start: left_edge, end: left_edge + source.size })
+  out[start..end].copy_from(source[start - left_edge..end - left_edge])
 }

@@ -3,7 +3,7 @@
 // This is the plain version. The renderer uses band.stet, which is proved to agree with it.
 
 import math { pi }
-import ./fold { Direction, Fold, one }
+import ./fold { Component, Fold, one }
 import ./ramp { Length, Ramp, Span }
 import ./shadow
 import ./sheet { Sheet }
@@ -167,4 +167,4 @@ pub fn track(fold: Fold, y: Int, ahead: Arc, mirrors: Mirrors) -> Track {
   }
 }
 
-pub inline fn times(a: Direction, b: Length) -> Int { (a * b + one / 2) >> 16 }
+pub inline fn times(a: Component, b: Length) -> Int { (a * b + one / 2) >> 16 }

@@ -25,15 +25,15 @@ pub inline fn darkened(pixels: Pixels, cast: Shadow, squared: Floats) -> Pixels 
 }
 
 // A strip's rows of the two open pages.
-pub data Spread { left: [u32], right: [u32] }
+pub data OpenRows { left: [u32], right: [u32] }
 
-pub spec fn Spread.is_under(self, rows: [u32], width: Int) -> Bool {
+pub spec fn OpenRows.is_under(self, rows: [u32], width: Int) -> Bool {
   @left.size == @right.size and rows.size == 2 * @left.size and @left.size <= tile.side * width
 }
 
 // Paints tiles of the open book in the flap's shadow. That's straight wherever just one of the
 // flap's x and y is off the page.
-pub fn under_flap(edit rows: [u32], tiles: Span, strip: Strip, fold: Fold, under: Spread) {
+pub fn under_flap(edit rows: [u32], tiles: Span, strip: Strip, fold: Fold, under: OpenRows) {
   proved require strip.flap_shadow.holds(tiles), tile.are_in(tiles, 2 * fold.sheet.width)
   proved require under.is_under(rows, fold.sheet.width)
 
@@ -54,7 +54,7 @@ pub fn under_flap(edit rows: [u32], tiles: Span, strip: Strip, fold: Fold, under
 }
 
 // Paints what it can of a straight shadow, on the page that has more of it. Returns those tiles.
-fn beside_flap(edit rows: [u32], edge: Edge, cast: Shadow, width: Side, under: Spread) -> Span {
+fn beside_flap(edit rows: [u32], edge: Edge, cast: Shadow, width: Side, under: OpenRows) -> Span {
   proved require edge.can_step(), tile.are_whole(edge.tiles), under.is_under(rows, width)
 
   is_left = edge.tiles.start + edge.tiles.end < 2 * width
@@ -68,7 +68,7 @@ simd fn around_flap(
   strip: Strip,
   cast: Shadow,
   sheet: Sheet,
-  under: Spread,
+  under: OpenRows,
 ) {
   proved require strip.flap_shadow.holds(tiles), not tiles.is_empty()
   proved require tile.are_in(tiles, 2 * sheet.width), under.is_under(rows, sheet.width)
@@ -91,7 +91,7 @@ simd fn around_flap(
   }
 }
 
-inline fn Spread.load(self, width: Side, column: Int) -> Pixels {
+inline fn OpenRows.load(self, width: Side, column: Int) -> Pixels {
   proved require 0 <= column < 2 * width, max(@left.size, @right.size) <= tile.side * width
 
   if column >= width {

@@ -106,8 +106,8 @@ simd fn paint_tiles(
   nearest = edge.along.least(tiles.start)
   var cell = (nearest - edge.at) * per_unit + margin * one_cell
   stride = side * edge.along.step * per_unit
-  (from, spread) = (i32(nearest), F32(per_unit) / F32(one_cell / one))
-  apart = floats(k => F32(places.values[k] - from) * spread)
+  (from, offset_per_unit) = (i32(nearest), F32(per_unit) / F32(one_cell / one))
+  apart = floats(k => F32(places.values[k] - from) * offset_per_unit)
   offsets = words(k => u32(apart[k].to_int_clamped(0, window * one)))
 
   var column = tiles.start

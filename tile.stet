@@ -188,7 +188,7 @@ pub spec fn Ramps.stay_within(self, pixels: Int, tiles: Span) -> Bool {
   every column in tiles.start..tiles.end { @is_within(pixels, column) }
 }
 
-// Whether all of `tiles` are on a side of that length, and each spreads over five pixels at most.
+// Whether all of `tiles` are on a side of that length, and each covers five pixels at most.
 pub spec fn Ramps.lie_flat(self, length: Int, tiles: Span) -> Bool {
   @greatest(0) - @least(0) <= 5 * one and every row in 0..side {
     every x in tiles.start..tiles.end { @is_on_side(length, row, x) }

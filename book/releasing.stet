@@ -56,7 +56,7 @@ pub fn Book.release(edit self, velocity: F64 = 0.0) -> Outcome? fails Refusal {
 // Returns the lifted corner as it is once it's let go. It sets off from where it's drawn.
 fn Book.let_go(self, lift: Lift, velocity: F64, decided: Outcome) -> Lift {
   setback = @fold()?.setback(lift.at) else 0.0
-  going = Glide.new(@sheet(lift.corner), lift.at, velocity, decided, @options.turn_time, setback)
+  going = Glide.let_go(@sheet(lift.corner), lift.at, velocity, decided, @options.turn_time, setback)
   Lift { ..lift, motion: :gliding(going) }
 }
 

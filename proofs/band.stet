@@ -124,7 +124,7 @@ proof fn axis_stays_near(fold: Fold, y: Int, x: Int) {
 // No point of the frame is farther from the axis than this.
 type Depth = Int where -(1 << 33) <= it <= 1 << 33
 
-proof fn product_stays_near(normal: Direction, start: Depth, step: Direction, x: Int) {
+proof fn product_stays_near(normal: Component, start: Depth, step: Component, x: Int) {
   require 0 <= x < 32_768, (start + step * x).abs() <= 4097 * one
 
   claim (row.times(normal, start) + row.times(normal, step) * x).abs() <= 4098 * one
@@ -242,7 +242,7 @@ pub proof fn flap_is_compact(found: Band, fold: Fold, top: Int, first: Int) {
 }
 
 // The cosine and the sine of twice a normal's angle add up to at most one and a half.
-proof fn double_angle(a: Direction, b: Direction) {
+proof fn double_angle(a: Component, b: Component) {
   require a * a + b * b <= (one + 64) * (one + 64)
 
   claim (one * one - 2 * a * a).abs() + (2 * a * b).abs() <= 3 * one * one / 2

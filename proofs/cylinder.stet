@@ -14,10 +14,10 @@ proof fn step_is_in_window(depth: Ramps, column: Column, k: Lane, value: i32, ra
   require Int(value) == depth.lane(column, k)
 
   spec per_unit = table_steps * one_step / radius
-  spec spread = (depth.greatest(0) - depth.least(0)) * per_unit / one_step + 4
+  spec step_count = (depth.greatest(0) - depth.least(0)) * per_unit / one_step + 4
   spec row = max(0, min((depth.least(column) * per_unit - one_step) >> 36, last_row))
 
-  claim 0 <= table_index(F32(value) * steps_per_unit(radius)) - row * lanes < spread + lanes
+  claim 0 <= table_index(F32(value) * steps_per_unit(radius)) - row * lanes < step_count + lanes
 
   tile.lane_is_between(depth, column, k)
   estimate_is_close(value, radius)

@@ -34,7 +34,7 @@ proof fn rounds_to_a_unit(u: F64, v: F64) {
   squares_as_floats(across, down)
 }
 
-proof fn squares_as_floats(a: Direction, b: Direction) {
+proof fn squares_as_floats(a: Component, b: Component) {
   require F64(a) * F64(a) + F64(b) * F64(b) <= 4.296e9
 
   claim a * a + b * b <= (one + 64) * (one + 64)
