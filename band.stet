@@ -28,16 +28,16 @@ pub inline fn Spans.row(self, k: Lane) -> Span {
   Span { start: @starts[k], end: max(@starts[k], @ends[k]) }
 }
 
-// A ramp for each row.
-pub data Slopes { starts: [Length; lanes], step: Step }
-pub data Tracks { x: Slopes, y: Slopes }
+// A `Ramp` for each row, and a `Track` for each.
+pub data BandRamps { starts: [Length; lanes], step: Step }
+pub data BandTracks { x: BandRamps, y: BandRamps }
 
 // These are as in a `Row`. Lanes that would be below the frame repeat its last row.
 pub data Band {
-  depth: Slopes,
-  flap: Tracks,
-  axis: Tracks,
-  rim: Tracks,
+  depth: BandRamps,
+  flap: BandTracks,
+  axis: BandTracks,
+  rim: BandTracks,
   flat: Spans,
   reversed: Spans,
   curled: Spans,
@@ -199,28 +199,28 @@ spec fn Band.has_row(self, k: Lane, plain: Row) -> Bool {
 }
 
 spec fn is_same(a: Span, b: Span) -> Bool { a == b or (a.is_empty() and b.is_empty()) }
-spec fn Slopes.row(self, k: Lane) -> Ramp { Ramp { start: @starts[k], step: @step } }
-spec fn Tracks.row(self, k: Lane) -> Track { Track { x: @x.row(k), y: @y.row(k) } }
+spec fn BandRamps.row(self, k: Lane) -> Ramp { Ramp { start: @starts[k], step: @step } }
+spec fn BandTracks.row(self, k: Lane) -> Track { Track { x: @x.row(k), y: @y.row(k) } }
 
 // No pixel is this deep, either way.
 const far = 1 << 40
 
-inline fn by_depth(fold: Fold, depth: Slopes, low: Limit, high: Limit, spans: Spans) -> Spans {
+inline fn by_depth(fold: Fold, depth: BandRamps, low: Limit, high: Limit, spans: Spans) -> Spans {
   proved require depth.step == fold.normal_x
 
   depth.between(low, high, spans, is_rising: fold.sheet.corner.is_right)
 }
 
-inline fn Tracks.on_page(self, fold: Fold, margin: Length, spans: Spans) -> Spans {
+inline fn BandTracks.on_page(self, fold: Fold, margin: Length, spans: Spans) -> Spans {
   @y.on_side(fold.sheet.height, margin, @x.on_side(fold.sheet.width, margin, spans))
 }
 
-inline fn Slopes.on_side(self, length: Side, margin: Length, spans: Spans) -> Spans {
+inline fn BandRamps.on_side(self, length: Side, margin: Length, spans: Spans) -> Spans {
   @between(-margin, length * one + margin, spans, is_rising: @step >= 0)
 }
 
 // A level ramp is taken as barely rising or falling, which decides where an empty span is.
-inline fn Slopes.between(
+inline fn BandRamps.between(
   self,
   low: Limit,
   high: Limit,
@@ -245,7 +245,7 @@ inline fn Slopes.between(
   }
 }
 
-inline fn Slopes.crossings(self, limit: Limit, is_rising: Bool) -> Bounds {
+inline fn BandRamps.crossings(self, limit: Limit, is_rising: Bool) -> Bounds {
   proved require if is_rising { @step >= 0 } else { @step <= 0 }
 
   claim every k in 0..lanes { is_crossing(result[k], @starts[k], @step, limit, is_rising) }
@@ -297,7 +297,7 @@ proof fn crossing_is_exact(start: Length, step: Step, limit: Limit, is_rising: B
 type Y = Int where 0 <= it < picture.max_side
 type Ys = [Y; lanes]
 
-inline fn depths(fold: Fold, ys: Ys) -> Slopes {
+inline fn depths(fold: Fold, ys: Ys) -> BandRamps {
   proved require every k in 0..lanes { ys[k] < fold.sheet.height }
 
   claim result.step == fold.normal_x
@@ -306,10 +306,10 @@ inline fn depths(fold: Fold, ys: Ys) -> Slopes {
   var starts: [Length; lanes] = [0; lanes]
   first = fold.depth(0, 0) + ((fold.normal_x + fold.normal_y) >> 1)
   for k in 0..lanes { starts[k] = first + fold.normal_y * ys[k] }
-  Slopes { starts, step: fold.normal_x }
+  BandRamps { starts, step: fold.normal_x }
 }
 
-inline fn tracks(fold: Fold, ys: Ys, depth: Slopes, ahead: Arc, mirrors: Mirrors) -> Tracks {
+inline fn tracks(fold: Fold, ys: Ys, depth: BandRamps, ahead: Arc, mirrors: Mirrors) -> BandTracks {
   proved require every k in 0..lanes {
     ys[k] < fold.sheet.height and depth.starts[k] == row.depth_along(fold, ys[k]).start
   }
@@ -325,8 +325,8 @@ inline fn tracks(fold: Fold, ys: Ys, depth: Slopes, ahead: Arc, mirrors: Mirrors
   }
 
   step = -mirrors * fold.normal_x
-  Tracks {
-    x: Slopes { starts: xs, step: one + row.times(fold.normal_x, step) },
-    y: Slopes { starts: downs, step: row.times(fold.normal_y, step) },
+  BandTracks {
+    x: BandRamps { starts: xs, step: one + row.times(fold.normal_x, step) },
+    y: BandRamps { starts: downs, step: row.times(fold.normal_y, step) },
   }
 }

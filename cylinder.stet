@@ -9,7 +9,7 @@ import ./curves { table_index, table_steps }
 import ./fold { Fold, Radius, one }
 import ./lanes { Lane, Words, lanes, less, pick_128, words }
 import ./ramp { Column, Span }
-import ./tile { Ramps, Stepper }
+import ./tile { StripRamps, Stepper }
 
 const last_row = table_steps / lanes
 
@@ -26,7 +26,7 @@ fn in_rows() -> [Words; last_row + 16] {
 const one_step = 1 << 32
 
 // Fills `entries` for the first tiles of `tiles`.
-pub inline fn look_up(edit entries: [Words], depth: Ramps, tiles: Span, fold: Fold) {
+pub inline fn look_up(edit entries: [Words], depth: StripRamps, tiles: Span, fold: Fold) {
   proved require depth.can_step(tiles), not tiles.is_empty()
   proved require entries.size * tile.side <= tiles.end - tiles.start
   proved require depth.stay_within(fold.radius / one + 22, tiles)

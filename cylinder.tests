@@ -13,7 +13,7 @@ test "a tile gets its own entries, on a roll of any size and at any angle" (
 
   // The first tile is anywhere from before the axis to beyond the outline.
   (start, down) = (fold.radius * (Int(share) - 3) / 250, fold.normal_y)
-  depth = Ramps.new([start, start + down, start + 2 * down, start + 3 * down], fold.normal_x)
+  depth = StripRamps.new([start, start + down, start + 2 * down, start + 3 * down], fold.normal_x)
 
   var entries = [[u32(0); lanes]; 3]
   look_up(edit entries, depth, Span { start: 0, end: 12 }, fold)

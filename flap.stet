@@ -11,8 +11,8 @@ import ./patch
 import ./picture { Picture, Side }
 import ./ramp { Column, Span }
 import ./sheet { Sheet }
-import ./strip { Tracks }
-import ./tile { Ramps, Stepper }
+import ./strip { StripTracks }
+import ./tile { StripRamps, Stepper }
 
 // A fixed-point place, less this, rounds down to the nearest 256th from the first pixel's center.
 const to_position = one / 2 - one / 512
@@ -24,7 +24,7 @@ const slack = 256
 const lead = 48
 
 // Paints tiles that the flap covers completely.
-pub simd fn paint(edit rows: [u32], tiles: Span, track: Tracks, sheet: Sheet, back: Picture) {
+pub simd fn paint(edit rows: [u32], tiles: Span, track: StripTracks, sheet: Sheet, back: Picture) {
   proved require track.can_step(tiles), track.lie_flat(sheet, tiles), sheet.fits(back)
   proved require tile.are_in(tiles, 2 * back.width), rows.size <= tile.side * 2 * back.width
 
@@ -91,7 +91,13 @@ spec fn is_in_patch(start: Int, place: F32) -> Bool {
 }
 
 // Blends the flap's edge into what's already there.
-pub simd fn paint_edge(edit rows: [u32], tiles: Span, track: Tracks, sheet: Sheet, back: Picture) {
+pub simd fn paint_edge(
+  edit rows: [u32],
+  tiles: Span,
+  track: StripTracks,
+  sheet: Sheet,
+  back: Picture,
+) {
   proved require track.can_step(tiles)
   proved require tile.are_in(tiles, 2 * back.width), rows.size <= tile.side * 2 * back.width
 

@@ -8,16 +8,16 @@ import ./lanes { floats, lanes, pick_32, plus, words }
 import ./picture { Side }
 import ./ramp { Span }
 import ./shadow { Shadow }
-import ./tile { Ramps, Stepper, side }
+import ./tile { StripRamps, Stepper, side }
 
 // In `tiles`, a pixel's distance from the paper is how far `along` is past `at`.
-pub data Edge { along: Ramps, at: Int where 0 <= it <= picture.max_side * one, tiles: Span }
+pub data Edge { along: StripRamps, at: Int where 0 <= it <= picture.max_side * one, tiles: Span }
 
 pub spec fn Edge.can_step(self) -> Bool { @along.can_step(@tiles) }
 
 // The edge that `tiles` are beside, if `along` crosses a page of that length. It has no tiles if
 // they're on both sides of the page's middle.
-pub fn Edge.nearest(along: Ramps, length: Side, tiles: Span) -> Edge {
+pub fn Edge.nearest(along: StripRamps, length: Side, tiles: Span) -> Edge {
   proved require tiles.start >= 0
 
   claim if along.can_step(tiles) { result.can_step() }

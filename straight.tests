@@ -23,7 +23,7 @@ test "a straight shadow is just what the falloff table gives, at any width, angl
 
   // The first tile is anywhere from the paper's edge to the end of the shadow.
   start = length * one + reach * depth / 65_535
-  along = Ramps.new([start, start + down, start + 2 * down, start + 3 * down], across)
+  along = StripRamps.new([start, start + down, start + 2 * down, start + 3 * down], across)
   edge = Edge.nearest(along, length, Span { start: 0, end: 2 * side })
   page = noise(width, side, 0).pixels
   var rows = List.filled(side * 2 * width, u32(0))
@@ -49,7 +49,7 @@ test "a straight shadow is just what the falloff table gives, at any width, angl
 
 test "a shadow that's faint or narrow is left for the falloff table" {
   (reach, strength) = each((200 * one, F32(0.39)), (20 * one, fade.of_flap.strength))
-  along = Ramps.new([0; side], one)
+  along = StripRamps.new([0; side], one)
   edge = Edge { along, at: 0, tiles: Span { start: 0, end: side } }
   var rows = List.filled(side * 2 * width, u32(0))
   page = noise(width, side, 0).pixels
@@ -58,6 +58,6 @@ test "a shadow that's faint or narrow is left for the falloff table" {
 }
 
 test "tiles that reach right across a page of one pixel aren't beside just one edge" {
-  along = Ramps.new([one, 2 * one, 3 * one, 4 * one], -19_161)
+  along = StripRamps.new([one, 2 * one, 3 * one, 4 * one], -19_161)
   expect Edge.nearest(along, 1, Span { start: 0, end: 2 * side }).tiles.is_empty()
 }

@@ -2,26 +2,29 @@
 
 part proofs/strip
 
-import ./band { Band, Slopes, Spans, flap_is_compact, max_stray }
+import ./band { Band, BandRamps, Spans, flap_is_compact, max_stray }
 import ./fold { Fold, one }
 import ./lanes { lanes }
 import ./ramp { Length, Span }
 import ./sheet { Sheet }
-import ./tile { Ramps, side }
+import ./tile { StripRamps, side }
 
-pub data Tracks { x: Ramps, y: Ramps }
+// A `Track` for each of a strip's rows.
+pub data StripTracks { x: StripRamps, y: StripRamps }
 
-pub spec fn Tracks.can_step(self, tiles: Span) -> Bool { @x.can_step(tiles) and @y.can_step(tiles) }
+pub spec fn StripTracks.can_step(self, tiles: Span) -> Bool {
+  @x.can_step(tiles) and @y.can_step(tiles)
+}
 
-pub spec fn Tracks.lie_flat(self, sheet: Sheet, tiles: Span) -> Bool {
+pub spec fn StripTracks.lie_flat(self, sheet: Sheet, tiles: Span) -> Bool {
   @x.lie_flat(sheet.width, tiles) and @y.lie_flat(sheet.height, tiles)
 }
 
 pub type Strip {
-  pub readonly depth: Ramps,
-  pub readonly flap: Tracks,
-  pub readonly axis: Tracks,
-  pub readonly rim: Tracks,
+  pub readonly depth: StripRamps,
+  pub readonly flap: StripTracks,
+  pub readonly axis: StripTracks,
+  pub readonly rim: StripTracks,
   // The tiles that the flap touches, and those that it covers completely.
   pub readonly reversed: Span,
   pub readonly hidden: Span,
@@ -95,10 +98,10 @@ pub inline fn Strip.of(band: Band, first: First) -> Strip {
   flap_x_inside = tile.inside(in_all(band.flap_x_inside, first))
   flap_y_inside = tile.inside(in_all(band.flap_y_inside, first))
   Strip {
-    depth: ramps(band.depth, first),
-    flap: Tracks { x: ramps(band.flap.x, first), y: ramps(band.flap.y, first) },
-    axis: Tracks { x: ramps(band.axis.x, first), y: ramps(band.axis.y, first) },
-    rim: Tracks { x: ramps(band.rim.x, first), y: ramps(band.rim.y, first) },
+    depth: rows_of(band.depth, first),
+    flap: StripTracks { x: rows_of(band.flap.x, first), y: rows_of(band.flap.y, first) },
+    axis: StripTracks { x: rows_of(band.axis.x, first), y: rows_of(band.axis.y, first) },
+    rim: StripTracks { x: rows_of(band.rim.x, first), y: rows_of(band.rim.y, first) },
     reversed,
     hidden: flap_x_inside.within(flap_y_inside).within(reversed),
     curled: tile.over(in_any(band.curled, first)),
@@ -112,7 +115,7 @@ pub inline fn Strip.of(band: Band, first: First) -> Strip {
 }
 
 // How far each pixel is past the cylinder's outline.
-pub inline fn Strip.past_rim(self, fold: Fold) -> Ramps {
+pub inline fn Strip.past_rim(self, fold: Fold) -> StripRamps {
   claim result.can_step(@roll_shadow)
 
   @depth.plus(-fold.radius)
@@ -136,16 +139,16 @@ inline fn in_all(spans: Spans, first: First) -> Span {
   span
 }
 
-inline fn ramps(slopes: Slopes, first: First) -> Ramps {
-  proved require slopes.is_gradual(first)
+inline fn rows_of(ramps: BandRamps, first: First) -> StripRamps {
+  proved require ramps.is_gradual(first)
 
-  claim are_rows_of(result, slopes, first)
+  claim are_rows_of(result, ramps, first)
 
   var starts: [Length; side] = [0; side]
-  for i in 0..side { starts[i] = slopes.starts[first + i] }
-  Ramps.new(starts, slopes.step)
+  for i in 0..side { starts[i] = ramps.starts[first + i] }
+  StripRamps.new(starts, ramps.step)
 }
 
-spec fn are_rows_of(rows: Ramps, slopes: Slopes, first: First) -> Bool {
-  rows.step == slopes.step and every i in 0..side { rows.starts[i] == slopes.starts[first + i] }
+spec fn are_rows_of(rows: StripRamps, ramps: BandRamps, first: First) -> Bool {
+  rows.step == ramps.step and every i in 0..side { rows.starts[i] == ramps.starts[first + i] }
 }

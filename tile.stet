@@ -164,72 +164,72 @@ fn store_part(edit rows: [u32], width: Width, column: Start, pixels: Pixels) {
   }
 }
 
-// Four rows' ramps.
-pub type Ramps { pub readonly starts: [Length; side], pub readonly step: Step }
+// A `Ramp` for each of a strip's four rows. `BandRamps` is the same for sixteen.
+pub type StripRamps { pub readonly starts: [Length; side], pub readonly step: Step }
   claim ramp.are_gradual(@starts[0], @starts[1], @starts[2], @starts[3])
 
-pub inline fn Ramps.new(starts: [Length; side], step: Step) -> Ramps {
+pub inline fn StripRamps.new(starts: [Length; side], step: Step) -> StripRamps {
   proved require ramp.are_gradual(starts[0], starts[1], starts[2], starts[3])
 
-  Ramps { starts, step }
+  StripRamps { starts, step }
 }
 
 // The exact value in a lane of the tile at `column`.
-pub spec fn Ramps.lane(self, column: Int, k: Lane) -> Int {
+pub spec fn StripRamps.lane(self, column: Int, k: Lane) -> Int {
   @starts[k / side] + @step * column + @step * (k % side)
 }
 
 // Whether the first row's value at `column` is at most so many pixels from 0.
-pub spec fn Ramps.is_within(self, pixels: Int, column: Int) -> Bool {
+pub spec fn StripRamps.is_within(self, pixels: Int, column: Int) -> Bool {
   -pixels * one <= @starts[0] + @step * column <= pixels * one
 }
 
-pub spec fn Ramps.stay_within(self, pixels: Int, tiles: Span) -> Bool {
+pub spec fn StripRamps.stay_within(self, pixels: Int, tiles: Span) -> Bool {
   every column in tiles.start..tiles.end { @is_within(pixels, column) }
 }
 
 // Whether all of `tiles` are on a side of that length, and each covers five pixels at most.
-pub spec fn Ramps.lie_flat(self, length: Int, tiles: Span) -> Bool {
+pub spec fn StripRamps.lie_flat(self, length: Int, tiles: Span) -> Bool {
   @greatest(0) - @least(0) <= 5 * one and every row in 0..side {
     every x in tiles.start..tiles.end { @is_on_side(length, row, x) }
   }
 }
 
-pub spec fn Ramps.is_on_side(self, length: Int, row: Int, x: Int) -> Bool {
+pub spec fn StripRamps.is_on_side(self, length: Int, row: Int, x: Int) -> Bool {
   0 <= row < side and 0 <= @starts[row] + @step * x <= length * one
 }
 
 // Whether a `Stepper` can go over all of `tiles`.
-pub spec fn Ramps.can_step(self, tiles: Span) -> Bool { @stay_within(max_pixels, tiles) }
+pub spec fn StripRamps.can_step(self, tiles: Span) -> Bool { @stay_within(max_pixels, tiles) }
 
 // The least and the greatest of the values on the tile at `column`.
-pub inline fn Ramps.least(self, column: Column) -> Int {
+pub inline fn StripRamps.least(self, column: Column) -> Int {
   min(@starts[0], @starts[side - 1]) + @step * column + min(0, @step * (side - 1))
 }
 
-pub inline fn Ramps.greatest(self, column: Column) -> Int {
+pub inline fn StripRamps.greatest(self, column: Column) -> Int {
   max(@starts[0], @starts[side - 1]) + @step * column + max(0, @step * (side - 1))
 }
 
 // Both of those, over all of `tiles`.
-pub inline fn Ramps.range(self, tiles: Span) -> (Int, Int) {
+pub inline fn StripRamps.range(self, tiles: Span) -> (Int, Int) {
   proved require tiles.start >= 0
 
   (first, last) = (tiles.start, tiles.end - side)
   (min(@least(first), @least(last)), max(@greatest(first), @greatest(last)))
 }
 
-pub inline fn Ramps.plus(self, amount: Length) -> Ramps {
+pub inline fn StripRamps.plus(self, amount: Length) -> StripRamps {
   proved require (@starts[0] + amount).abs() <= 1 << 35
 
   [a, b, c, d] = @starts
-  Ramps { starts: [a + amount, b + amount, c + amount, d + amount], step: @step }
+  StripRamps { starts: [a + amount, b + amount, c + amount, d + amount], step: @step }
 }
 
-pub inline fn Ramps.negated(self) -> Ramps {
+pub inline fn StripRamps.negated(self) -> StripRamps {
   var starts: [Length; side] = [0; side]
   for row in 0..side { starts[row] = -@starts[row] }
-  Ramps { starts, step: -@step }
+  StripRamps { starts, step: -@step }
 }
 
 // Ramps that stay within this many pixels of 0 leave room in 32 bits for a tile's other lanes.
@@ -239,19 +239,19 @@ pub const max_pixels = 32_000
 pub type Stepper {
   pub readonly values: [i32; lanes],
   stride: i32,
-  ramps: ProofOnly<Ramps>,
+  ramps: ProofOnly<StripRamps>,
   column: ProofOnly<Int>,
 }
   // Nothing has wrapped, in any lane.
   claim every k in 0..lanes { Int(@values[k]) == @ramps.lane(@column, k) }
   claim Int(@stride) == side * @ramps.step
 
-pub spec fn Stepper.is_at(self, ramps: Ramps, column: Int) -> Bool {
+pub spec fn Stepper.is_at(self, ramps: StripRamps, column: Int) -> Bool {
   identical(@ramps, ramps) and @column == column
 }
 
 // Starts at the tile at `column`.
-pub inline fn Stepper.new(ramps: Ramps, column: Column) -> Stepper {
+pub inline fn Stepper.new(ramps: StripRamps, column: Column) -> Stepper {
   proved require ramps.is_within(max_pixels, column)
 
   claim result.is_at(ramps, column)

@@ -5,7 +5,7 @@ part of band
 // No ramp is more than this many pixels from 0, on a span that's painted by it.
 pub const max_stray = 24_000
 
-pub spec fn Slopes.stays_within(self, pixels: Int, spans: Spans) -> Bool {
+pub spec fn BandRamps.stays_within(self, pixels: Int, spans: Spans) -> Bool {
   every k in 0..lanes {
     every x: Int {
       if spans.row(k).has(x) { -pixels * one <= @starts[k] + @step * x <= pixels * one }
@@ -13,13 +13,13 @@ pub spec fn Slopes.stays_within(self, pixels: Int, spans: Spans) -> Bool {
   }
 }
 
-spec fn Slopes.stays_near(self, spans: Spans) -> Bool { @stays_within(max_stray, spans) }
+spec fn BandRamps.stays_near(self, spans: Spans) -> Bool { @stays_within(max_stray, spans) }
 
 spec fn is_near(followed: Ramp, x: Int) -> Bool {
   -max_stray * one <= followed.start + followed.step * x <= max_stray * one
 }
 
-spec fn Tracks.stays_near(self, spans: Spans) -> Bool {
+spec fn BandTracks.stays_near(self, spans: Spans) -> Bool {
   @x.stays_near(spans) and @y.stays_near(spans)
 }
 
@@ -31,12 +31,12 @@ pub spec fn Band.stays_near(self) -> Bool {
     and @depth.stays_near(@roll_shadow)
 }
 
-pub spec fn Slopes.is_gradual(self, first: Int) -> Bool {
+pub spec fn BandRamps.is_gradual(self, first: Int) -> Bool {
   0 <= first < lanes - 3
     and ramp.are_gradual(@starts[first], @starts[first + 1], @starts[first + 2], @starts[first + 3])
 }
 
-spec fn Tracks.is_gradual(self, first: Int) -> Bool {
+spec fn BandTracks.is_gradual(self, first: Int) -> Bool {
   @x.is_gradual(first) and @y.is_gradual(first)
 }
 
@@ -152,7 +152,7 @@ proof fn band_is_gradual(found: Band, fold: Fold, top: Int, first: Int) {
   tracks_are_gradual(found.rim, fold, top, first, arc(fold, pi / 2.0), 1)
 }
 
-proof fn depths_are_gradual(found: Slopes, fold: Fold, top: Int, first: Int) {
+proof fn depths_are_gradual(found: BandRamps, fold: Fold, top: Int, first: Int) {
   require 0 <= top + first, 0 <= first < lanes - 3
   require every k in first..first + 4 {
     found.row(k) == row.depth_along(fold, min(top + k, fold.sheet.height - 1))
@@ -162,7 +162,7 @@ proof fn depths_are_gradual(found: Slopes, fold: Fold, top: Int, first: Int) {
 }
 
 proof fn tracks_are_gradual(
-  found: Tracks,
+  found: BandTracks,
   fold: Fold,
   top: Int,
   first: Int,
@@ -202,7 +202,7 @@ proof fn next_track(fold: Fold, y: Int, ahead: Arc, mirrors: Mirrors) {
   claim moves_by(above.y.start, below.y.start, one + ((fold.normal_y * moved) >> 16))
 }
 
-pub spec fn Slopes.is_on_side(self, length: Int, spans: Spans) -> Bool {
+pub spec fn BandRamps.is_on_side(self, length: Int, spans: Spans) -> Bool {
   every k in 0..lanes {
     every x: Int {
       if spans.row(k).has(x) { 0 <= @starts[k] + @step * x <= length * one }
@@ -211,7 +211,7 @@ pub spec fn Slopes.is_on_side(self, length: Int, spans: Spans) -> Bool {
 }
 
 // Whether the values on any one tile of a strip are within five pixels of each other.
-pub spec fn Slopes.is_compact(self, first: Int) -> Bool {
+pub spec fn BandRamps.is_compact(self, first: Int) -> Bool {
   0 <= first < lanes - 3
     and (@starts[first + 3] - @starts[first]).abs() + 3 * @step.abs() <= 5 * one
 }

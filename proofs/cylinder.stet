@@ -10,7 +10,7 @@ proof fn estimate_fits(depth: Int, radius: Radius) {
   claim (depth * per_unit).abs() <= 1 << 57
 }
 
-proof fn step_is_in_window(depth: Ramps, column: Column, k: Lane, value: i32, radius: Radius) {
+proof fn step_is_in_window(depth: StripRamps, column: Column, k: Lane, value: i32, radius: Radius) {
   require Int(value) == depth.lane(column, k)
 
   spec per_unit = table_steps * one_step / radius

@@ -3,7 +3,7 @@
 part of flap
 
 proof fn lane_is_in_patch(
-  along: Ramps,
+  along: StripRamps,
   length: Side,
   tiles: Span,
   column: Column,

@@ -3,28 +3,28 @@
 part of strip
 
 // Each end of the tiles is near a column of some row's span, and the rest are in between.
-proof fn tiles_stay_near(slopes: Slopes, spans: Spans, first: First, pixels: Int) {
-  require slopes.is_gradual(first), slopes.stays_within(pixels, spans)
+proof fn tiles_stay_near(ramps: BandRamps, spans: Spans, first: First, pixels: Int) {
+  require ramps.is_gradual(first), ramps.stays_within(pixels, spans)
 
   spec span = in_any(spans, first)
   spec tiles = tile.over(span)
-  spec start = slopes.starts[first]
+  spec start = ramps.starts[first]
 
   claim every column in tiles.start..tiles.end {
-    -(pixels + 20) * one <= start + slopes.step * column <= (pixels + 20) * one
+    -(pixels + 20) * one <= start + ramps.step * column <= (pixels + 20) * one
   }
 
   if not span.is_empty() {
-    column_stays_near(slopes, spans, first, pixels, span.start)
-    column_stays_near(slopes, spans, first, pixels, span.end - 1)
+    column_stays_near(ramps, spans, first, pixels, span.start)
+    column_stays_near(ramps, spans, first, pixels, span.end - 1)
   }
 }
 
-proof fn column_stays_near(slopes: Slopes, spans: Spans, first: First, pixels: Int, x: Int) {
-  require slopes.is_gradual(first), slopes.stays_within(pixels, spans), 0 <= x <= ramp.max_column
+proof fn column_stays_near(ramps: BandRamps, spans: Spans, first: First, pixels: Int, x: Int) {
+  require ramps.is_gradual(first), ramps.stays_within(pixels, spans), 0 <= x <= ramp.max_column
   require any k in first..first + side { spans.row(k).has(x) }
 
-  claim (slopes.starts[first] + slopes.step * x).abs() <= (pixels + 9) * one
+  claim (ramps.starts[first] + ramps.step * x).abs() <= (pixels + 9) * one
 }
 
 pub proof fn in_any_holds(outer: Spans, inner: Spans, first: First) {
@@ -62,15 +62,15 @@ pub proof fn suits_its_fold(band: Band, fold: Fold, top: Int, first: First) {
 }
 
 proof fn rows_lie_flat(
-  rows: Ramps,
-  slopes: Slopes,
+  rows: StripRamps,
+  ramps: BandRamps,
   inside: Spans,
   first: First,
   length: Int,
   tiles: Span,
 ) {
-  require are_rows_of(rows, slopes, first), in_all(inside, first).holds(tiles)
-  require slopes.is_compact(first), slopes.is_on_side(length, inside)
+  require are_rows_of(rows, ramps, first), in_all(inside, first).holds(tiles)
+  require ramps.is_compact(first), ramps.is_on_side(length, inside)
 
   claim rows.lie_flat(length, tiles)
 }

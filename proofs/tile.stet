@@ -2,7 +2,7 @@
 
 part of tile
 
-pub proof fn lane_is_between(ramps: Ramps, column: Column, k: Lane) {
+pub proof fn lane_is_between(ramps: StripRamps, column: Column, k: Lane) {
   claim ramps.least(column) <= ramps.lane(column, k) <= ramps.greatest(column)
   claim ramps.greatest(column) - ramps.least(column) == ramps.greatest(0) - ramps.least(0)
 }
