@@ -91,11 +91,11 @@ pub fn paint_folded(edit frame: [u32], pages: Pages, fold: Fold, before: Before)
   if first == end { return none }
 
   band_size = lanes * 2 * fold.sheet.width
-  edit stale = frame[first * band_size..]
+  edit bands = frame[first * band_size..]
   var areas = List<Area?>.filled(end - first, none)
   parallel.each_index(areas.size, i => {
     invariant is_updated(
-      stale,
+      bands,
       (old frame)[first * band_size..],
       pages,
       fold,
@@ -116,7 +116,7 @@ pub fn paint_folded(edit frame: [u32], pages: Pages, fold: Fold, before: Before)
     invariant every area in areas { change.is_in(area, fold.sheet) }
 
     areas[i] =
-      paint_band(edit stale.chunk_up_to(i, band_size), pages, fold, before, (first + i) * lanes)
+      paint_band(edit bands.chunk_up_to(i, band_size), pages, fold, before, (first + i) * lanes)
   })
 
   prove every at in 0..frame.size {
@@ -235,20 +235,20 @@ simd fn paint_band(edit out: [u32], pages: Pages, fold: Fold, before: Before, to
   change.in_band(stale, fold.sheet, top)
 }
 
-// Paints up to four rows.
+// Paints up to four rows of a band. `stale` has the columns to paint in each of the band's rows.
 fn paint_strip(
   edit out: [u32],
   pages: Pages,
   fold: Fold,
   band: Band,
-  changed: Spans,
+  stale: Spans,
   band_top: Int,
   first: First,
   before: ProofOnly<Before>,
 ) {
   proved require pages.fit(fold.sheet), before.suits(fold.sheet), change.is_band(fold, band_top)
   proved require identical(band, Band.of(fold, band_top))
-  proved require identical(changed, change.band_columns(fold, before, band_top))
+  proved require identical(stale, change.band_columns(fold, before, band_top))
   proved require first % tile.side == 0, is_strip(out, fold.sheet, band_top + first)
 
   claim is_updated(
@@ -264,12 +264,13 @@ fn paint_strip(
 
   proof can_be_tiled(band, fold, band_top, first)
   proof suits_its_fold(band, fold, band_top, first)
-  (strip, stale, top) = (Strip.of(band, first), change.tiles_of(changed, first), band_top + first)
-  flat = in_any(band.flat, first).within(stale).around(strip.flap_shadow)
-  revealed = in_any(band.revealed, first).within(stale)
+  (strip, stale_tiles, top) =
+    (Strip.of(band, first), change.tiles_of(stale, first), band_top + first)
+  flat = in_any(band.flat, first).within(stale_tiles).around(strip.flap_shadow)
+  to_reveal = in_any(band.revealed, first).within(stale_tiles)
   copy_open(edit out, flat[0], pages, fold.sheet, top)
   copy_open(edit out, flat[1], pages, fold.sheet, top)
-  paint_lifted(edit out, pages, fold, strip, band.revealed, revealed, top, first)
+  paint_lifted(edit out, pages, fold, strip, band.revealed, to_reveal, top, first)
 
   spec width = 2 * fold.sheet.width
   prove every i in 0..out.size {
@@ -278,7 +279,7 @@ fn paint_strip(
       (old out)[i],
       pages.at_rest(fold.sheet, i % width, top + i / width),
       band,
-      changed,
+      stale,
       first,
       i % width,
     )
@@ -320,20 +321,20 @@ inline fn copy_open(edit out: [u32], span: Span, pages: Pages, sheet: Sheet, top
 
 // Paints the rest of a strip, from the bottom layer up, and skips what the flap is sure to hide.
 // The flap's tiles can spill over the axis, so what's beyond that is painted after them. The next
-// page is copied only within `stale`.
+// page is copied only within `to_reveal`, and there only to each row's span of `revealed`.
 inline fn paint_lifted(
   edit out: [u32],
   pages: Pages,
   fold: Fold,
   strip: Strip,
   revealed: Spans,
-  stale: Span,
+  to_reveal: Span,
   top: Int,
   first: First,
 ) {
   proved require pages.fit(fold.sheet), is_strip(out, fold.sheet, top), strip.suits(fold)
 
-  claim keeps_flat(out, old out, fold.sheet, strip, stale)
+  claim keeps_flat(out, old out, fold.sheet, strip, to_reveal)
   claim never panics
 
   (sheet, width, count) =
@@ -357,8 +358,8 @@ inline fn paint_lifted(
     flap.paint_edge(edit out, tiles, strip.flap, sheet, pages.back)
   }
 
-  for span in stale.around(strip.roll_shadow) {
-    invariant keeps_flat(out, old out, sheet, strip, stale)
+  for span in to_reveal.around(strip.roll_shadow) {
+    invariant keeps_flat(out, old out, sheet, strip, to_reveal)
 
     if span.is_empty() { continue }
     for i in 0..count {

@@ -68,10 +68,10 @@ spec fn has_copy(
   }
 }
 
-spec fn keeps_flat(now: [u32], was: [u32], sheet: Sheet, strip: Strip, revealed: Span) -> Bool {
+spec fn keeps_flat(now: [u32], was: [u32], sheet: Sheet, strip: Strip, to_reveal: Span) -> Bool {
   width = 2 * sheet.width
   now.size == was.size and every i in 0..now.size {
-    strip.paints(i % width) or revealed.has(i % width) or now[i] == was[i]
+    strip.paints(i % width) or to_reveal.has(i % width) or now[i] == was[i]
   }
 }
 
@@ -81,13 +81,13 @@ spec fn is_drawn(
   was: u32,
   at_rest: u32,
   band: Band,
-  changed: Spans,
+  stale: Spans,
   first: First,
   x: Int,
 ) -> Bool {
   require 0 <= x <= ramp.max_column
 
-  is_stale = change.tiles_of(changed, first).has(x)
+  is_stale = change.tiles_of(stale, first).has(x)
   change.tiles_of(band.flap_shadow, first).has(x)
     or change.tiles_of(band.curled, first).has(x)
     or change.tiles_of(band.roll_shadow, first).has(x)
