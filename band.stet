@@ -265,8 +265,12 @@ spec fn is_crossing(column: Int, start: Int, step: Int, limit: Int, is_rising: B
   every x in 0..max_column { (x >= column) == ((start + step * x >= limit) == is_rising) }
 }
 
+// Stands in for 1 / 0. `crossing` multiplies it by at least a half, and has to come out before the
+// first column or past the last. So anything well over twice `max_column` will do.
+const level_inverse = 1e6
+
 inline fn inverse(step: Step, is_rising: Bool) -> F64 {
-  if step != 0 { 1.0 / F64(step) } else if is_rising { 1e6 } else { -1e6 }
+  if step != 0 { 1.0 / F64(step) } else if is_rising { level_inverse } else { -level_inverse }
 }
 
 inline fn crossing(start: Length, limit: Limit, per_step: F64) -> Bound {

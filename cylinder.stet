@@ -9,6 +9,7 @@ import ./curves { table_index, table_steps }
 import ./fold { Fold, Radius, one }
 import ./lanes { Lane, Words, lanes, less, pick_128, words }
 import ./ramp { Column, Span }
+import ./strip { curl_slack }
 import ./tile { StripRamps, Stepper }
 
 const last_row = table_steps / lanes
@@ -22,14 +23,19 @@ fn in_rows() -> [Words; last_row + 16] {
   table
 }
 
-// Steps are estimated in fixed point, in which this is 1.
-const one_step = 1 << 32
+// Steps are estimated in fixed point, with this many bits of fraction. That keeps the error to a
+// sixteenth of a step on the largest roll, and the estimate within 64 bits on the smallest.
+const step_bits = 32
+const one_step = 1 << step_bits
+
+// A row has `lanes` steps, which is 1 << 4, so shifting an estimate by this gives its row.
+const row_bits = step_bits + 4
 
 // Fills `entries` for the first tiles of `tiles`.
 pub inline fn look_up(edit entries: [Words], depth: StripRamps, tiles: Span, fold: Fold) {
   proved require depth.can_step(tiles), not tiles.is_empty()
   proved require entries.size * tile.side <= tiles.end - tiles.start
-  proved require depth.stay_within(fold.radius / one + 22, tiles)
+  proved require depth.stay_within(fold.radius / one + curl_slack, tiles)
 
   claim never panics
 
@@ -49,7 +55,7 @@ pub inline fn look_up(edit entries: [Words], depth: StripRamps, tiles: Span, fol
     invariant first == depth.least(tiles.start + t * tile.side) * per_unit - one_step
 
     steps = words(k => u32(table_index(F32(depths.values[k]) * scale)))
-    row = (first >> 36).clamp(0, last_row)
+    row = (first >> row_bits).clamp(0, last_row)
 
     // Every lane is in the window that's loaded for it.
     prove every k in 0..lanes { 0 <= Int(steps[k]) - row * lanes < step_count + lanes } by {
@@ -67,7 +73,7 @@ pub inline fn look_up(edit entries: [Words], depth: StripRamps, tiles: Span, fol
     }
 
     depths.advance()
-    prove depth.is_within(fold.radius / one + 22, tiles.start + t * tile.side)
+    prove depth.is_within(fold.radius / one + curl_slack, tiles.start + t * tile.side)
     proof estimate_fits(depth.least(tiles.start + t * tile.side), fold.radius)
     first += stride
   }

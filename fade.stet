@@ -17,6 +17,7 @@ pub const margin = 96
 // A cell is still right this far beyond its ends, in cells, so finding one needn't be exact.
 const overlap = 1.0 / 32.0
 
+// Room for the larger of the two tables below.
 const max_cells = 640
 const size = max_cells + 2 * margin + window
 
@@ -32,8 +33,14 @@ pub data Fade {
   lights: [Lights; size],
 }
 
-pub const of_flap: Fade = fade(shadow.flap_strength, 400)
-pub const of_roll: Fade = fade(shadow.roll_strength, 600)
+// A stronger shadow goes through more shades, so each has a thousand cells for a strength of 1.
+// With too few, one would hold three shades, and `fade` would stop the build. With more, a tile
+// would cover more of them, so only wider shadows would fit in a `window`.
+const flap_cells = 400
+const roll_cells = 600
+
+pub const of_flap: Fade = fade(shadow.flap_strength, flap_cells)
+pub const of_roll: Fade = fade(shadow.roll_strength, roll_cells)
 
 fn fade(strength: F32, cells: Cells) -> Fade {
   var changes = [F32(0); size], lights: [Lights; size] = [0; size]

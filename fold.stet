@@ -8,6 +8,7 @@
 part proofs/fold
 
 import math { pi }
+import ./picture
 import ./sheet { Point, Sheet }
 
 // Lengths and directions are fixed-point numbers, in which this is 1.
@@ -19,7 +20,10 @@ pub type Roundness = F64 where 0.0 <= it <= 0.25
 // The x or the y of a unit vector.
 pub type Component = Int where -one <= it <= one
 
-pub type Radius = Int where one / 64 <= it <= 4096 * one
+// The roll of the widest page, at the greatest `Roundness`.
+pub const max_radius = picture.max_side / 4 * one
+
+pub type Radius = Int where one / 64 <= it <= max_radius
 
 pub type Fold {
   pub readonly sheet: Sheet,
@@ -81,7 +85,7 @@ pub fn Fold.find(sheet: Sheet, held: Point, roundness: Roundness, setback: F64 =
   // The roll grows as the page lifts and shrinks as it lands, so that neither end of a turn jumps.
   // Dividing by more than pi leaves enough paper to get the corner over the top.
   room = min(pulled, held.distance_to(sheet.landing())) / 4.0
-  radius = fixed(min(room, roundness * F64(sheet.width))).to_int_clamped(one / 64, 4096 * one)
+  radius = fixed(min(room, roundness * F64(sheet.width))).to_int_clamped(one / 64, max_radius)
 
   // The axis stops at the spine. When the paper is that taut, the corner trails the finger.
   wanted = slack_offset(sheet, held, normal_x, normal_y, radius) + fixed(setback * pulled)

@@ -1,12 +1,16 @@
 // How wide and how dark the shadows of a fold are.
 
 import ./curves { table_steps }
-import ./fold { Fold, Roundness, one }
+import ./fold { Fold, Roundness, max_radius, one }
 import ./sheet { Point, Sheet }
+
+// The wider shadow is `of_roll`'s, and this is its reach on the largest roll. A page's side and
+// this together have to be within `band.max_stray`.
+pub const max_reach = one + max_radius * 3 / 2
 
 // A shadow takes `strength` of the light at the paper's edge, and none at `reach` from it, which is
 // a fixed-point length.
-pub data Shadow { reach: Int where one <= it <= 6145 * one, strength: F32 }
+pub data Shadow { reach: Int where one <= it <= max_reach, strength: F32 }
 
 // Turns the square of a distance in pixels into a step of the falloff table.
 pub inline fn Shadow.steps_per_square(self) -> F32 {
@@ -14,7 +18,8 @@ pub inline fn Shadow.steps_per_square(self) -> F32 {
   F32(table_steps) / (reach * reach)
 }
 
-// The strengths when the paper is well clear of the book.
+// The strengths when the paper is well clear of the book. A stronger shadow needs more cells in
+// fade.stet.
 pub const flap_strength: F32 = 0.4
 pub const roll_strength: F32 = 0.6
 

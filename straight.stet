@@ -33,8 +33,18 @@ pub fn Edge.nearest(along: StripRamps, length: Side, tiles: Span) -> Edge {
 
 const no_tiles = Span { start: 0, end: 0 }
 
-// Cells are counted in fixed point, in which this is 1.
-const one_cell = 1 << 40
+// Cells are counted in fixed point, with this many bits of fraction. Across `shadow.max_reach`,
+// rounding then loses under a thousandth of a cell, which has to be well within fade.stet's
+// `overlap`.
+const cell_bits = 40
+const one_cell = 1 << cell_bits
+
+// A lane's offset in its window keeps only this many of those bits, so that it fits in a word.
+const offset_bits = 16
+const offsets_per_cell = 1 << offset_bits
+
+// A table has under 1,024 cells, and a shadow reaches a pixel at least.
+const max_per_unit = 1024 * one_cell / one
 
 // Paints the edge's tiles that are wholly on `page`, which is a strip's rows of one, and returns
 // them. It paints none if the shadow is too faint or too narrow for its table.
@@ -92,7 +102,7 @@ simd fn paint_tiles(
     left_edge <= edge.tiles.start,
     edge.tiles.end <= left_edge + width
   proved require edge.can_step(), not edge.tiles.is_empty(), tile.are_whole(edge.tiles)
-  proved require 0 <= per_unit <= 1 << 34, fits_table(edge, table, per_unit)
+  proved require 0 <= per_unit <= max_per_unit, fits_table(edge, table, per_unit)
 
   claim tile.keeps(rows, old rows, 2 * width, edge.tiles.start, edge.tiles.end)
   claim never panics
@@ -101,14 +111,13 @@ simd fn paint_tiles(
   var places = Stepper.new(edge.along, tiles.start)
   (at, scale) = (F32(edge.at), cast.steps_per_square() / F32(one * one))
 
-  // Each tile's window starts at the cell of its nearest lane. The lanes keep their distances from
-  // that, in 65,536ths of a cell.
+  // Each tile's window starts at the cell of its nearest lane. The others are offset from that.
   nearest = edge.along.least(tiles.start)
   var cell = (nearest - edge.at) * per_unit + margin * one_cell
   stride = side * edge.along.step * per_unit
-  (from, offset_per_unit) = (i32(nearest), F32(per_unit) / F32(one_cell / one))
+  (from, offset_per_unit) = (i32(nearest), F32(per_unit) / F32(one_cell / offsets_per_cell))
   apart = floats(k => F32(places.values[k] - from) * offset_per_unit)
-  offsets = words(k => u32(apart[k].to_int_clamped(0, window * one)))
+  offsets = words(k => u32(apart[k].to_int_clamped(0, window * offsets_per_cell)))
 
   var column = tiles.start
   while column + side <= tiles.end {
@@ -117,14 +126,15 @@ simd fn paint_tiles(
     invariant cell == (edge.along.least(column) - edge.at) * per_unit + margin * one_cell
 
     proof cell_is_in_table(edge, table, per_unit, column)
-    first = cell >> 40
+    first = cell >> cell_bits
     (near_changes, near_lights) =
       (table.changes[first..][..window], table.lights[first..][..window])
     var changes = [F32(0); window], lights = [u32(0); window]
     for k in 0..window { changes[k] = near_changes[k] }
     for k in 0..window { lights[k] = near_lights[k] }
 
-    cells = words(k => plus(offsets[k], u32((cell >> 24) & 0xffff)) >> 16)
+    fraction = u32((cell >> (cell_bits - offset_bits)) & (offsets_per_cell - 1))
+    cells = words(k => plus(offsets[k], fraction) >> offset_bits)
     change = floats(k => changes[Int(cells[k] & 31)])
     both = pick_32(lights, cells)
     prove every k in 0..window { are_lights(lights[k]) }

@@ -7,7 +7,7 @@ import ./sheet { Sheet }
 const width = 64
 
 // The narrowest that's always wide enough for its table, and the widest that a fold can make.
-type Reach = Int where 90 * one <= it <= 6145 * one
+type Reach = Int where 90 * one <= it <= shadow.max_reach
 
 test "a straight shadow is just what the falloff table gives, at any width, angle and distance" (
   reach: Reach,

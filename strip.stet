@@ -9,6 +9,16 @@ import ./ramp { Length, Span }
 import ./sheet { Sheet }
 import ./tile { StripRamps, side }
 
+// How many pixels farther from 0 a ramp can be on a strip's tiles than on its rows' own spans. The
+// three rows below the first add up to 3 pixels each (`ramp.are_gradual`), and a tile sticks out by
+// three columns of up to 2 each (`ramp.Step`). That's 15, and the rest is to spare. With
+// `max_stray` it has to be within `tile.max_pixels`.
+const tile_slack = 20
+
+// How many pixels deeper than the radius a curled tile can be. That's one more for the roll's soft
+// outline, and one for rounding the radius down. `cylinder.estimate_fits` has to allow for it.
+pub const curl_slack = tile_slack + 2
+
 // A `Track` for each of a strip's rows.
 pub data StripTracks { x: StripRamps, y: StripRamps }
 
@@ -41,7 +51,7 @@ pub type Strip {
 }
   claim @flap.can_step(@flap_shadow)
   claim @axis.can_step(@curled) and @depth.can_step(@curled)
-  claim @rim.can_step(@roll_shadow) and @depth.stay_within(max_stray + 20, @roll_shadow)
+  claim @rim.can_step(@roll_shadow) and @depth.stay_within(max_stray + tile_slack, @roll_shadow)
   claim @flap_shadow.holds(@reversed) and @reversed.holds(@hidden)
   claim @depth.starts[0].abs() <= 1 << 33
   claim tile.are_whole(@flap_x_inside)
@@ -52,7 +62,7 @@ pub type Strip {
 // its hidden ones are under the flap.
 pub spec fn Strip.suits(self, fold: Fold) -> Bool {
   width = 2 * fold.sheet.width
-  @depth.stay_within(fold.radius / one + 22, @curled)
+  @depth.stay_within(fold.radius / one + curl_slack, @curled)
     and @flap.lie_flat(fold.sheet, @hidden)
     and tile.are_in(@flap_shadow, width)
     and tile.are_in(@reversed, width)

@@ -15,7 +15,7 @@ proof fn step_is_in_window(depth: StripRamps, column: Column, k: Lane, value: i3
 
   spec per_unit = table_steps * one_step / radius
   spec step_count = (depth.greatest(0) - depth.least(0)) * per_unit / one_step + 4
-  spec row = max(0, min((depth.least(column) * per_unit - one_step) >> 36, last_row))
+  spec row = max(0, min((depth.least(column) * per_unit - one_step) >> row_bits, last_row))
 
   claim 0 <= table_index(F32(value) * steps_per_unit(radius)) - row * lanes < step_count + lanes
 

@@ -11,7 +11,7 @@ proof fn tiles_stay_near(ramps: BandRamps, spans: Spans, first: First, pixels: I
   spec start = ramps.starts[first]
 
   claim every column in tiles.start..tiles.end {
-    -(pixels + 20) * one <= start + ramps.step * column <= (pixels + 20) * one
+    -(pixels + tile_slack) * one <= start + ramps.step * column <= (pixels + tile_slack) * one
   }
 
   if not span.is_empty() {
