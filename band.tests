@@ -48,7 +48,7 @@ test "a band's rows are the plain ones, on a page of any size" (
 }
 
 // These give ramps that don't change along a row, and limits that fall on a pixel's center.
-test "so are they when the fold is level, upright or diagonal" {
+test "a band's rows are the plain ones when the fold is level, upright or diagonal" {
   sheet = Sheet { width: each(64, 16_384), height: 40, corner: each(Corner.all) }
   (across, inward) = each((0.0, 0.1), (1.0, 0.0), (31.0, 0.0), (20.0, 20.0), (128.0, 0.0))
   home = sheet.home()

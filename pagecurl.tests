@@ -43,7 +43,7 @@ test "a drag shows the facing page, the front, the back and the next page, in th
   expect seen == [10, 20, 30, 40]
 }
 
-test "so does every corner of a book that's open in the middle, going from the facing page" {
+test "a drag of any corner shows the facing page, the front, the back and the next, in order" {
   corner = each(Corner.all)
   pages = [10, 20, 30, 40, 50, 60].map(alpha => tinted(100, 50, u32(alpha)))
   var book = Book { ..Book.new(pages), spread: 1 }
@@ -108,7 +108,7 @@ test "the draw after a turn has landed returns the whole frame" {
   expect book.draw() is none
 }
 
-test "a peek under a corner changes only that corner" {
+test "a short drag of a corner changes only that corner" {
   var book = Book.new(noisy_pages(100, 100, 4))
   _ = book.draw()
   for finger in [
@@ -302,7 +302,7 @@ test "a finger that's off the book, beyond the corner, lifts nothing" {
   expect book.held_corner() == :bottom_right and book.progress() == 0.0 and book.draw() is none
 }
 
-test "at the other corners too, a finger past the edge draws what one on the edge does" {
+test "at a top or a left corner, a finger past the edge draws what one on the edge does" {
   (corner, x, past, edge) = each(
     (Corner.top_right, 1900.0, -20.0, 0.0),
     (Corner.bottom_left, 20.0, 1100.0, 1080.0),
@@ -332,10 +332,10 @@ test "a page that's let go below the book settles as it does from the edge" {
   expect frames_agree and level.is_at_rest() and below.spread == 0
 }
 
-test "a peek up the page's side opens no farther once it's let go" {
+test "a corner that's dragged up the page's side opens no farther once it's let go" {
   var book = projected_book()
   book.drag(:bottom_right, Point { x: 1920.0, y: 700.0 })
-  peeked = given_away(edit book)
+  at_release = given_away(edit book)
   expect book.release() == :falls_back
 
   var most = 0.0
@@ -344,7 +344,7 @@ test "a peek up the page's side opens no farther once it's let go" {
     book.advance(48ms)
   }
 
-  expect most == peeked
+  expect most == at_release
 }
 
 test "far below the book, only the way across counts" {
@@ -358,7 +358,7 @@ test "far below the book, only the way across counts" {
 type Modest = Int where 1 <= it <= 150
 
 // A book in which `corner` hides the page that `given_away` measures.
-fn book_to_peek_at(corner: Corner, width: Int, height: Int) -> Book {
+fn book_hiding_under(corner: Corner, width: Int, height: Int) -> Book {
   book_hiding(if corner.is_right { 5 } else { 0 }, width, height, spread: 1)
 }
 
@@ -374,7 +374,7 @@ test "whichever way a finger strays, no more of the next page shows than a margi
   across: i8,
   down: i8,
 ) {
-  var book = book_to_peek_at(corner, width, height)
+  var book = book_hiding_under(corner, width, height)
   home = book.sheet(corner).home()
   finger = Point { x: home.x + F64(across) / 16.0, y: home.y + F64(down) / 16.0 }
   book.drag(corner, finger)
@@ -390,7 +390,7 @@ test "wherever a page is let go, it's all but shut in the last frame of falling 
   velocity: i16,
 ) {
   locked = Options { position_threshold: 1.0, speed_threshold: F64.infinity() }
-  var book = Book { ..book_to_peek_at(corner, width, height), options: locked }
+  var book = Book { ..book_hiding_under(corner, width, height), options: locked }
 
   // The finger ranges over the book, and half a page beyond it.
   finger = Point { x: (F64(x) / 85.0 - 0.5) * F64(width), y: (F64(y) / 128.0 - 0.5) * F64(height) }
@@ -410,7 +410,7 @@ test "wherever a page is let go, no frame of falling back shows more than the on
   roundness: Roundness,
 ) {
   locked = Options { position_threshold: 1.0, speed_threshold: F64.infinity(), roundness }
-  var book = Book { ..book_to_peek_at(corner, width, height), options: locked }
+  var book = Book { ..book_hiding_under(corner, width, height), options: locked }
 
   // The finger ranges over all that the paper can reach, and a little more.
   home = book.sheet(corner).home()
@@ -505,25 +505,27 @@ fn all_but_turned() -> Book {
   book
 }
 
-const peek = Point { x: 1860.0, y: 1040.0 }
+// A finger that barely lifts a projected book's bottom right corner.
+const short_drag = Point { x: 1860.0, y: 1040.0 }
 
-test "a peek at the next page leaves a landing one turned" {
+test "a short drag of the next page leaves a landing one turned" {
   var book = all_but_turned(), screen = List.filled(1920 * 1080, u32(0))
   present(edit book, edit screen)
   expect book.spread == 0 and book.can_turn(:top_right) and not book.can_turn(:top_left)
 
-  book.drag(:bottom_right, peek)
+  book.drag(:bottom_right, short_drag)
   expect (book.spread, book.progress()) == (1, 0.03125)
   present(edit book, edit screen)
   var rested = projected_book(spread: 1)
-  expect screen == book.frame().pixels and screen == frame_for(edit rested, :bottom_right, peek)
+  expect screen == book.frame().pixels
+    and screen == frame_for(edit rested, :bottom_right, short_drag)
 
   expect book.release() == :falls_back
   book.advance(900ms)
   expect book.is_at_rest() and book.spread == 1
 }
 
-test "the other three corners can be taken while a page is landing" {
+test "a drag of any corner but its own lands a landing page" {
   (corner, x, y) = each(
     (Corner.top_right, 1860.0, 40.0),
     (Corner.bottom_left, 60.0, 1040.0),
@@ -550,11 +552,11 @@ test "a page isn't landing at exactly 0.9, or if it's held or falling back" {
   var book = each(let_go_at(192.0), held, let_go_at(96.0, velocity: 1921.0))
   expect book.progress() == (if book.outcome() == :turns { 0.9 } else { 0.95 })
   expect book.drag(:top_right, Point { x: 1860.0, y: 40.0 }) fails :another_corner_is_lifted
-  book.drag(:bottom_right, peek)
+  book.drag(:bottom_right, short_drag)
   expect book.held_corner() == :bottom_right and book.spread == 0
 }
 
-test "a pixel past 0.9, it is" {
+test "a turning page is landing once it's a pixel past 0.9" {
   (corner, y) = each((Corner.top_right, 40.0), (Corner.bottom_right, 1040.0))
   var book = let_go_at(191.0)
   book.drag(corner, Point { x: 1860.0, y })
@@ -581,7 +583,7 @@ fn refusal_of(edit book: Book, corner: Corner, finger: Point) -> Refusal? {
   none
 }
 
-test "a page that's turning backward lands, or is caught, in the same way" {
+test "a page that's landing backward is caught from past the spine, and is otherwise landed" {
   (x, y, spread, progress) = each((60.0, 1040.0, 1, 0.03125), (1800.0, 1080.0, 2, 0.9375))
   var book = projected_book(spread: 2)
   book.drag(:bottom_left, Point { x: 1824.0, y: 1080.0 })
@@ -651,9 +653,9 @@ test "a clock that's set back leaves a gliding page where it is, and costs it no
   expect book.is_at_rest() and book.spread == 1
 }
 
-test "nor does it change a book that's at rest, or whose corner is held" {
+test "a clock that's set back doesn't change a book that's at rest, or whose corner is held" {
   var book = projected_book()
-  if each(false, true) { book.drag(:bottom_right, peek) }
+  if each(false, true) { book.drag(:bottom_right, short_drag) }
   before = copy book
   book.advance(-5ms)
   expect book == before
@@ -1001,7 +1003,7 @@ type Takeover {
 // Returns the book as it's drawn just before the click.
 fn Takeover.book(self) -> Book {
   options = Options { position_threshold: 1.0, roundness: @roundness }
-  var book = Book { ..book_to_peek_at(@corner, @width, @height), options }
+  var book = Book { ..book_hiding_under(@corner, @width, @height), options }
   home = book.sheet(@corner).home()
   (x, y) = (F64(@across * @width) / 120.0, F64(@inward * @width) / 240.0)
   book.drag(@corner, Point {
@@ -1206,7 +1208,7 @@ test "with a clicker and a hand, the book does as the model does, and the screen
   }
 }
 
-test "so it does when each call is made over and over, as by a button that's held down" (
+test "the book does as the model does when each call is repeated, as by a button held down" (
   calls: [(Call, [Beats; 3])],
 ) {
   var book = Book { ..Book.new(noisy_pages(10, 10, 8)), spread: 1 }, model = Model {}
@@ -1328,7 +1330,7 @@ test "an open page's new picture costs its half of the frame" {
   expect book.draw() == Area { x: 0, y: 0, width: 960, height: 1080 }
 }
 
-test "that half is grown to multiples of four pixels" {
+test "the half that an open page's new picture costs is grown to multiples of four pixels" {
   var book = drawn_book(683, 768)
   book.set_picture(1, door(book))
   expect book.draw() == Area { x: 680, y: 0, width: 686, height: 768 }
@@ -1397,7 +1399,7 @@ test "while a peek waits, each page that's in sight changes, and costs only wher
   expect book.is_peeking() and is_at(book, 0.25) and book.draw() is none
 }
 
-// A book's half, as the ticket gives it.
+// The left or the right half of a book's frame, grown to multiples of four pixels.
 fn half_of(book: Book, is_right: Bool) -> Area {
   (width, height) = (book.page_width, book.page_height)
   x = if is_right { width - width % 4 } else { 0 }
@@ -1504,7 +1506,7 @@ test "what's changed between two draws is returned as one area" {
   expect book.draw() == Area { x: 960, y: 0, width: 960, height: 1080 }
 
   book.set_picture(1, door(book, 3))
-  book.drag(:bottom_right, peek)
+  book.drag(:bottom_right, short_drag)
   expect book.draw() == Area { x: 960, y: 0, width: 960, height: 1080 }
 }
 
@@ -1533,7 +1535,7 @@ test "a speed that isn't finite counts as 0" {
   expect rests_at(edit book, spread)
 }
 
-test "with no corner held, such a release changes nothing" {
+test "with no corner held, a release whose speed isn't finite changes nothing" {
   var book = each(projected_book(), half_turned())
   before = copy book
   expect book.release(each(-F64.infinity(), F64.infinity(), F64.nan())) is none
@@ -1573,7 +1575,7 @@ test "a second turn that would end no sooner changes nothing" {
   expect rests_at(edit book, 1)
 }
 
-test "one that's a millisecond quicker takes the page over" {
+test "a second turn that would end a millisecond sooner takes the page over" {
   var book = turning_slowly()
   book.turn(:forward, 1499ms)
   book.advance(1499ms)
@@ -1603,7 +1605,7 @@ test "a slow turn leaves alone a page that a hand has sent over" {
   expect rests_at(edit book, 1)
 }
 
-test "but it takes over one that's falling back" {
+test "a slow turn takes over a page that's falling back, and takes its whole time" {
   var book = held_at(1500.0)
   expect book.release() == :falls_back
   book.advance(100ms)
@@ -1629,7 +1631,7 @@ test "asking again for a peek that's on its way doesn't hold it up" {
   expect is_at(book, 0.25) and book.is_peeking() and not book.is_under_way()
 }
 
-test "a peek to another share takes it over" {
+test "a peek to another share takes over one that's on its way" {
   var book = half_peeked()
   book.peek(:forward, 0.5, 1000ms)
   book.advance(500ms)
@@ -1679,7 +1681,7 @@ test "an instant turn can be turned back before the next advance" {
   expect rests_at(edit book, 0)
 }
 
-test "but it can't be put back" {
+test "an instant turn can't be put back" {
   var book = projected_book()
   book.turn(:forward, 0ms)
   before = copy book
@@ -1768,7 +1770,7 @@ test "small pages have no shadow at a roundness of 0" {
   expect grays_on_the_left(160, Point { x: 80.0, y: 140.0 }, 0.0) == []
 }
 
-test "at the least roundness over 0, they have a faint one" {
+test "small pages have a faint shadow at the least roundness over 0" {
   grays = grays_on_the_left(16, Point { x: 8.0, y: 12.0 }, F64.from_bits(1))
   expect grays.size == 25 and grays.min() == 0xfffc_fcfc
 }

@@ -29,7 +29,7 @@ test "any fold is painted as the plain renderer paints it" (
   expect agrees_with_plain(Sheet { width, height, corner }, finger, roundness)
 }
 
-test "so are folds of a page that's several tiles wide, and more than one band high" {
+test "a page of several tiles and bands is painted as the plain renderer paints it" {
   sheet = Sheet { width: 70, height: 45, corner: each(Corner.all) }
   finger = Point { x: each(0.0, 31.3, 70.0, 101.7, 139.99, 140.0), y: each(0.0, 17.4, 44.0, 90.0) }
   expect agrees_with_plain(sheet, finger, 0.25)
@@ -76,7 +76,7 @@ test "any drag is painted, and its areas found, as the plain renderer does it" (
 }
 
 // Past 256 pixels, a position has more bits than an F32, so how it's rounded shows.
-test "so is a peek and a turn of a page that's hundreds of pixels wide" {
+test "a drag across a page hundreds of pixels wide is painted as the plain renderer paints it" {
   sheet = Sheet { width: 331, height: 290, corner: each(Corner.all) }
   home = sheet.home()
   fingers = [(9.3, 14.1), (61.7, 60.2), (250.4, 90.9), (470.1, 33.3), (655.5, 0.0)].map(
@@ -86,7 +86,7 @@ test "so is a peek and a turn of a page that's hundreds of pixels wide" {
   expect drag_agrees_with_plain(sheet, fingers, 0.2)
 }
 
-test "so is a page that's far lower than its shadows are wide" {
+test "a page far lower than its shadows are wide is painted as the plain renderer paints it" {
   sheet = Sheet { width: 400, height: each(1, 4, 9), corner: each(Corner.all) }
   home = sheet.home()
   fingers = [(390.0, 0.0), (420.3, 2.2), (500.0, 160.7)].map(((x, y)) => {
@@ -186,7 +186,7 @@ test "at a roundness of 0, no shadow darkens any pixel, and only the crease is s
   }
 }
 
-test "the crease keeps its shading" {
+test "the crease is shaded even at a roundness of 0" {
   white = Picture.new(16, 16, List.filled(256, 0xffff_ffff))
   sheet = Sheet { width: 16, height: 16, corner: :bottom_right }
   fold = try Fold.find(sheet, Point { x: 8.0, y: 12.0 }, 0.0)
