@@ -1,5 +1,5 @@
 import ./plain
-import ./samples { noise, noisy_pages, roll, side_by_side }
+import ./samples { finger_anywhere, finger_in_reach, noise, noisy_pages, roll, side_by_side, solid }
 
 test "a book needs pairs of pages, all of one size" {
   expect Book.new([]) fails :no_pages
@@ -62,7 +62,7 @@ test "a drag of any corner shows the facing page, the front, the back and the ne
 
 // Lighting leaves alpha alone, so it tells which page a pixel came from.
 fn tinted(width: Int, height: Int, alpha: u32) -> Picture {
-  Picture.new(width, height, List.filled(width * height, (alpha << 24) | 0xff_ffff))
+  solid(width, height, (alpha << 24) | 0xff_ffff)
 }
 
 test "a drag that makes no sense is refused" {
@@ -138,6 +138,12 @@ fn drawn_afresh(book: Book) -> List<u32> {
   fresh.pixels
 }
 
+// A finger over or around a frame of 42 by 35. It's in quarters of a pixel, so it can be right on
+// an edge, the spine or a pixel's center.
+fn finger_on_grid(x: u8, y: u8) -> Point {
+  Point { x: F64(x) / 4.0 - 10.0, y: F64(y) / 4.0 - 10.0 }
+}
+
 type Step = drag(Corner, u8, u8) | release(i16) | wait(u8) | draw
 
 test "whatever the librarian does, the changed areas keep a screen right" (steps: [Step]) {
@@ -147,7 +153,7 @@ test "whatever the librarian does, the changed areas keep a screen right" (steps
   for step in steps {
     match step {
       :drag(corner, x, y) => {
-        book.drag(corner, Point { x: F64(x) / 4.0 - 10.0, y: F64(y) / 4.0 - 10.0 }) catch refusal {
+        book.drag(corner, finger_on_grid(x, y)) catch refusal {
           is_down = book.is_at_rest() or (book.outcome() == :turns and book.progress() > 0.9)
           expect refusal == (if is_down { :no_page_to_turn } else { :another_corner_is_lifted })
         }
@@ -168,7 +174,7 @@ test "copying only the changed areas keeps a screen right" (corner: Corner, fing
   var book = Book { ..Book.new(noisy_pages(21, 35, 6), Options { roundness: 0.2 }), spread: 1 }
   var screen = List.filled(42 * 35, u32(0))
   for (x, y) in fingers {
-    book.drag(corner, Point { x: F64(x) / 4.0 - 10.0, y: F64(y) / 4.0 - 10.0 })
+    book.drag(corner, finger_on_grid(x, y))
     expect_screen_to_follow(edit book, edit screen)
   }
 }
@@ -261,7 +267,7 @@ test "the frame rate doesn't change a glide" {
 fn book_hiding(hidden: Int, width: Int, height: Int, spread: Size = 0) -> Book {
   pages = List.filled_by(6, index => {
     alpha: u32 = if index == hidden { 0xff00_0000 } else { 0 }
-    Picture.new(width, height, List.filled(width * height, alpha | u32(0x20_2020 * (index + 1))))
+    solid(width, height, alpha | u32(0x20_2020 * (index + 1)))
   })
 
   Book { ..Book.new(pages), spread }
@@ -391,10 +397,7 @@ test "wherever a page is let go, it's all but shut in the last frame of falling 
 ) {
   locked = Options { position_threshold: 1.0, speed_threshold: F64.infinity() }
   var book = Book { ..book_hiding_under(corner, width, height), options: locked }
-
-  // The finger ranges over the book, and half a page beyond it.
-  finger = Point { x: (F64(x) / 85.0 - 0.5) * F64(width), y: (F64(y) / 128.0 - 0.5) * F64(height) }
-  book.drag(corner, finger)
+  book.drag(corner, finger_anywhere(book.sheet(corner), x, y))
   expect book.release(F64(velocity)) == :falls_back
   while (try book.glide()).time_left > 16ms { book.advance(16ms) }
   expect given_away(edit book) <= margin(book, 0.5)
@@ -411,15 +414,7 @@ test "wherever a page is let go, no frame of falling back shows more than the on
 ) {
   locked = Options { position_threshold: 1.0, speed_threshold: F64.infinity(), roundness }
   var book = Book { ..book_hiding_under(corner, width, height), options: locked }
-
-  // The finger ranges over all that the paper can reach, and a little more.
-  home = book.sheet(corner).home()
-  (x, y) = (F64(across * width) / 120.0, F64(inward * width) / 240.0)
-  book.drag(corner, Point {
-    x: home.x + (if corner.is_right { -x } else { x }),
-    y: home.y + (if corner.is_bottom { -y } else { y }),
-  })
-
+  book.drag(corner, finger_in_reach(book.sheet(corner), across, inward))
   _ = book.draw()
   expect book.release(F64(velocity)) == :falls_back
   expect_only_to_close(edit book)
@@ -682,12 +677,8 @@ test "whatever times the clock gives, a page never moves backward" (
 ) {
   options = Options { turn_time: each(900ms, turn_time) }
   var book = Book { ..Book.new(noisy_pages(width, 1, 6), options), spread: 1 }
-  y = F64(inward * width) / 240.0
-  book.drag(corner, Point {
-    x: F64(across * width) / 120.0,
-    y: if corner.is_bottom { -y } else { y },
-  })
-
+  finger = finger_in_reach(book.sheet(corner), across, inward, from_landing: each(false, true))
+  book.drag(corner, finger)
   onward = if book.release(F64(velocity)) == :turns { 1.0 } else { -1.0 }
 
   for elapsed in ticks.map(ms => Duration.from_ms(ms)) + [jump] {
@@ -1004,13 +995,7 @@ type Takeover {
 fn Takeover.book(self) -> Book {
   options = Options { position_threshold: 1.0, roundness: @roundness }
   var book = Book { ..book_hiding_under(@corner, @width, @height), options }
-  home = book.sheet(@corner).home()
-  (x, y) = (F64(@across * @width) / 120.0, F64(@inward * @width) / 240.0)
-  book.drag(@corner, Point {
-    x: home.x + (if @corner.is_right { -x } else { x }),
-    y: home.y + (if @corner.is_bottom { -y } else { y }),
-  })
-
+  book.drag(@corner, finger_in_reach(book.sheet(@corner), @across, @inward))
   _ = book.release()
   book.advance(Duration.from_ms(@fallen_ms))
   _ = book.draw()
@@ -1417,10 +1402,8 @@ test "wherever a corner is held, a new picture keeps the screen right, at its pa
 ) {
   var book = Book { ..Book.new(noisy_pages(width, height, 6), Options { roundness }), spread: 1 }
   var screen = List.filled(2 * width * height, u32(0))
-
-  // The finger ranges over all that the paper can reach, and a little more.
-  (x, y) = (F64(across * width) / 120.0, F64(inward * width) / 240.0)
-  book.drag(corner, Point { x, y: if corner.is_bottom { F64(height) - y } else { y } })
+  finger = finger_in_reach(book.sheet(corner), across, inward, from_landing: each(false, true))
+  book.drag(corner, finger)
   present(edit book, edit screen)
 
   (back, under) = if corner.is_right { (4, 5) } else { (1, 0) }

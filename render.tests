@@ -2,18 +2,27 @@ import math { pi }
 import ./fold { Roundness }
 import ./plain
 import ./row { Row }
-import ./samples { noisy_pages, roll, side_by_side }
+import ./samples { finger_anywhere, noisy_pages, roll, side_by_side, solid }
 import ./sheet { Corner, Point, Sheet }
 
 type Small = Int where 1 <= it <= 40
 
+// The pictures go facing, front, back and next.
+fn pages_of(pictures: [Picture]) -> Pages {
+  Pages { facing: pictures[0], front: pictures[1], back: pictures[2], next: pictures[3] }
+}
+
+// Paints a fold of those four pictures on a blank frame.
+fn painted(pictures: [Picture], fold: Fold) -> List<u32> {
+  var frame = List.filled(2 * fold.sheet.width * fold.sheet.height, u32(0))
+  _ = paint_folded(edit frame, pages_of(pictures), fold, :unrelated)
+  frame
+}
+
 fn agrees_with_plain(sheet: Sheet, finger: Point, roundness: Roundness) -> Bool {
   pictures = noisy_pages(sheet.width, sheet.height, 4)
-  pages = Pages { facing: pictures[0], front: pictures[1], back: pictures[2], next: pictures[3] }
   fold = Fold.find(sheet, sheet.within_reach(finger), roundness) else return true
-  var frame = List.filled(2 * sheet.width * sheet.height, u32(0))
-  _ = paint_folded(edit frame, pages, fold, :unrelated)
-  frame == plain.frame(pages, fold)
+  painted(pictures, fold) == plain.frame(pages_of(pictures), fold)
 }
 
 test "any fold is painted as the plain renderer paints it" (
@@ -24,9 +33,8 @@ test "any fold is painted as the plain renderer paints it" (
   y: u8,
   roundness: Roundness,
 ) {
-  // The finger ranges over the book, and half a page beyond it.
-  finger = Point { x: (F64(x) / 85.0 - 0.5) * F64(width), y: (F64(y) / 128.0 - 0.5) * F64(height) }
-  expect agrees_with_plain(Sheet { width, height, corner }, finger, roundness)
+  sheet = Sheet { width, height, corner }
+  expect agrees_with_plain(sheet, finger_anywhere(sheet, x, y), roundness)
 }
 
 test "a page of several tiles and bands is painted as the plain renderer paints it" {
@@ -38,7 +46,7 @@ test "a page of several tiles and bands is painted as the plain renderer paints 
 // Paints each fold over the last, starting from a book at rest, and compares pixels and areas.
 fn drag_agrees_with_plain(sheet: Sheet, fingers: [Point], roundness: Roundness) -> Bool {
   pictures = noisy_pages(sheet.width, sheet.height, 4)
-  pages = Pages { facing: pictures[0], front: pictures[1], back: pictures[2], next: pictures[3] }
+  pages = pages_of(pictures)
   var before: Before = :at_rest
   var frame = if sheet.corner.is_right {
     side_by_side(pages.facing, pages.front)
@@ -68,11 +76,9 @@ test "any drag is painted, and its areas found, as the plain renderer does it" (
   moves: [(u8, u8); 3],
   roundness: Roundness,
 ) {
-  fingers = moves.map(((x, y)) => {
-    Point { x: (F64(x) / 85.0 - 0.5) * F64(width), y: (F64(y) / 128.0 - 0.5) * F64(height) }
-  })
-
-  expect drag_agrees_with_plain(Sheet { width, height, corner }, fingers, roundness)
+  sheet = Sheet { width, height, corner }
+  fingers = moves.map(((x, y)) => finger_anywhere(sheet, x, y))
+  expect drag_agrees_with_plain(sheet, fingers, roundness)
 }
 
 // Past 256 pixels, a position has more bits than an F32, so how it's rounded shows.
@@ -106,11 +112,10 @@ test "each point of the paper is painted where rolling it around the cylinder ta
   sheet = Sheet { width: 60, height: 60, corner: each(Corner.all) }
   runs_down = each(false, true)
   (front, back) = (sloped(10, runs_down), sloped(130, runs_down))
-  other = Picture.new(60, 60, List.filled(3600, 0))
+  other = solid(60, 60, 0)
   finger = Point { x: each(50.0, 70.0), y: sheet.home().y + each(-25.0, 0.0, 25.0) }
   fold = try Fold.find(sheet, sheet.within_reach(finger), 0.15)
-  var frame = List.filled(7200, u32(0))
-  _ = paint_folded(edit frame, Pages { facing: other, front, back, next: other }, fold, :unrelated)
+  frame = painted([other, front, back, other], fold)
 
   var backs = 0
   for y in 2..58 {
@@ -142,16 +147,9 @@ fn is_under_back(fold: Fold, point: Point, angle: F64) -> Bool {
 }
 
 test "shadows fall on both sides of the lifted paper, and fade with distance" {
-  white = Picture.new(100, 10, List.filled(1000, 0xffff_ffff))
   sheet = Sheet { width: 100, height: 10, corner: :bottom_right }
   fold = try Fold.find(sheet, Point { x: 120.0, y: 10.0 }, 0.1)
-  var frame = List.filled(2000, u32(0))
-  _ = paint_folded(
-    edit frame,
-    Pages { facing: white, front: white, back: white, next: white },
-    fold,
-    :unrelated,
-  )
+  frame = painted(List.filled(4, solid(100, 10, 0xffff_ffff)), fold)
 
   // The flap starts at 120, and the roll ends near 154.
   light = frame[1000..1200].map(pixel => pixel & 255)
@@ -171,27 +169,19 @@ test "at a roundness of 0, no shadow darkens any pixel, and only the crease is s
   y: u8,
 ) {
   sheet = Sheet { width, height, corner }
-  finger = Point { x: (F64(x) / 85.0 - 0.5) * F64(width), y: (F64(y) / 128.0 - 0.5) * F64(height) }
-  fold = Fold.find(sheet, sheet.within_reach(finger), 0.0) else return
-  white = Picture.new(width, height, List.filled(width * height, 0xffff_ffff))
+  fold = Fold.find(sheet, sheet.within_reach(finger_anywhere(sheet, x, y)), 0.0) else return
+  white = solid(width, height, 0xffff_ffff)
   is_clear = each(false, true)
-  paper = if is_clear { Picture.new(width, height, List.filled(width * height, 0)) } else { white }
-  var frame = List.filled(2 * width * height, u32(0))
-  pages = Pages { facing: white, front: paper, back: paper, next: white }
-  _ = paint_folded(edit frame, pages, fold, :unrelated)
-
-  for i, pixel in frame {
+  paper = if is_clear { solid(width, height, 0) } else { white }
+  for i, pixel in painted([white, paper, paper, white], fold) {
     is_in_crease = Row.of(fold, i / (2 * width)).curled.has(i % (2 * width))
     if is_clear or not is_in_crease { expect pixel == (pixel >> 24) * 0x0101_0101 }
   }
 }
 
 test "the crease is shaded even at a roundness of 0" {
-  white = Picture.new(16, 16, List.filled(256, 0xffff_ffff))
   sheet = Sheet { width: 16, height: 16, corner: :bottom_right }
   fold = try Fold.find(sheet, Point { x: 8.0, y: 12.0 }, 0.0)
-  var frame = List.filled(512, u32(0))
-  pages = Pages { facing: white, front: white, back: white, next: white }
-  _ = paint_folded(edit frame, pages, fold, :unrelated)
+  frame = painted(List.filled(4, solid(16, 16, 0xffff_ffff)), fold)
   expect frame.any(pixel => pixel & 255 < 220)
 }
