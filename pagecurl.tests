@@ -1,6 +1,93 @@
 import ./plain
 import ./samples { finger_anywhere, finger_in_reach, noise, noisy_pages, roll, side_by_side, solid }
 
+// With these, no release turns a page.
+const locked = Options { position_threshold: 1.0, speed_threshold: F64.infinity() }
+
+fn opened_at(spread: Int, take pages: List<Picture>, options: Options = Options {}) -> Book {
+  var book = Book.new(pages, options)
+  book.open_at(spread)
+  book
+}
+
+// Six noisy pages, open in the middle, so that every corner has a page to turn.
+fn noisy_book(width: Int, height: Int, options: Options = Options {}) -> Book {
+  opened_at(1, noisy_pages(width, height, 6), options)
+}
+
+// Six pages. Each is one color, and only the one at `hidden` has any alpha.
+fn pages_hiding(hidden: Int, width: Int, height: Int) -> List<Picture> {
+  List.filled_by(6, index => {
+    alpha: u32 = if index == hidden { 0xff00_0000 } else { 0 }
+    solid(width, height, alpha | u32(0x20_2020 * (index + 1)))
+  })
+}
+
+// A book that's open in the middle, with the hidden page under `corner`.
+fn book_hiding_under(
+  corner: Corner,
+  width: Int,
+  height: Int,
+  options: Options = Options {},
+) -> Book {
+  opened_at(1, pages_hiding(if corner.is_right { 5 } else { 0 }, width, height), options)
+}
+
+// A book of a projector's size, with the hidden page under the first one that turns.
+fn projected_book(spread: Int = 0, options: Options = Options {}) -> Book {
+  opened_at(spread, pages_hiding(3, 960, 1080), options)
+}
+
+// Each of these returns the book after one call, so that a test can set its scene in a line.
+fn Book.held_at(take self, x: F64, y: F64, corner: Corner = :bottom_right) -> Book {
+  @drag(corner, Point { x, y })
+  self
+}
+
+fn Book.released(take self, velocity: F64 = 0.0) -> Book {
+  _ = @release(velocity)
+  self
+}
+
+fn Book.after(take self, elapsed: Duration) -> Book {
+  @advance(elapsed)
+  self
+}
+
+fn Book.after_a_draw(take self) -> Book {
+  _ = @draw()
+  self
+}
+
+// A projected book whose first page has just been let go at a progress of 0.95.
+fn landing_book() -> Book { projected_book().held_at(96.0, 1080.0).released() }
+
+// A projected book that's halfway through a turn that takes `time`.
+fn half_turned(time: Duration) -> Book {
+  var book = projected_book()
+  book.turn(:forward, time)
+  book.after(time / 2)
+}
+
+// A projected book that's halfway through a peek of 1 second, to 0.25.
+fn half_peeked() -> Book {
+  var book = projected_book()
+  book.peek(:forward, 0.25, 1000ms)
+  book.after(500ms)
+}
+
+// A projected book whose top right corner is falling back from where the paper was taut.
+fn falling_from_taut() -> Book {
+  projected_book().held_at(1000.0, 1000.0, :top_right).released().after(100ms).after_a_draw()
+}
+
+// Six noisy pages, open at the first two and drawn once.
+fn drawn_book(width: Int = 960, height: Int = 1080) -> Book {
+  Book.new(noisy_pages(width, height, 6)).after_a_draw()
+}
+
+fn blank_screen(book: Book) -> List<u32> { List.filled(2 * book.page_width * book.page_height, 0) }
+
 test "a book needs pairs of pages, all of one size" {
   expect Book.new([]) fails :no_pages
   expect Book.new(noisy_pages(3, 2, 3)) fails :odd_page_count
@@ -36,28 +123,31 @@ test "a new book shows its first two pages, pixel for pixel" {
 test "a drag shows the facing page, the front, the back and the next page, in that order" {
   var book = Book.new([10, 20, 30, 40].map(alpha => tinted(100, 50, u32(alpha))))
   book.drag(:bottom_right, Point { x: 140.0, y: 50.0 })
-  _ = book.draw()
-  var seen = book.frame().pixels[..200].map(pixel => pixel >> 24)
-  seen.retain(alpha => alpha % 10 == 0)
-  seen.dedup()
+  seen = pages_along_the_top(edit book)
   expect seen == [10, 20, 30, 40]
 }
 
 test "a drag of any corner shows the facing page, the front, the back and the next, in order" {
   corner = each(Corner.all)
   pages = [10, 20, 30, 40, 50, 60].map(alpha => tinted(100, 50, u32(alpha)))
-  var book = Book { ..Book.new(pages), spread: 1 }
+  var book = opened_at(1, pages)
   home = book.sheet(corner).home()
   book.drag(corner, Point { ..home, x: (home.x - 60.0).abs() })
-  _ = book.draw()
-  var seen = book.frame().pixels[..200].map(pixel => pixel >> 24)
-  seen.retain(alpha => alpha % 10 == 0)
-  seen.dedup()
+  seen = pages_along_the_top(edit book)
   if corner.is_right {
     expect seen == [30, 40, 50, 60]
   } else {
     expect seen.reversed() == [40, 30, 20, 10]
   }
+}
+
+// Draws a book of `tinted` pages, and returns the alphas of those that its top row shows, in order.
+fn pages_along_the_top(edit book: Book) -> List<u32> {
+  _ = book.draw()
+  var seen = book.frame().pixels[..2 * book.page_width].map(pixel => pixel >> 24)
+  seen.retain(alpha => alpha % 10 == 0)
+  seen.dedup()
+  seen
 }
 
 // Lighting leaves alpha alone, so it tells which page a pixel came from.
@@ -133,7 +223,7 @@ fn present(edit book: Book, edit screen: [u32]) {
 }
 
 fn drawn_afresh(book: Book) -> List<u32> {
-  var fresh = Book { ..book, pixels: List.filled(book.pixels.size, 0), drawn: none, outdated: none }
+  var fresh = Book { ..book, pixels: blank_screen(book), drawn: none, outdated: none }
   _ = fresh.draw()
   fresh.pixels
 }
@@ -148,8 +238,8 @@ type Step = drag(Corner, u8, u8) | release(i16) | wait(u8) | draw
 
 test "whatever the librarian does, the changed areas keep a screen right" (steps: [Step]) {
   pages = noisy_pages(21, 35, 6)
-  var book = Book { ..Book.new(pages, Options { roundness: 0.2, turn_time: 200ms }), spread: 1 }
-  var screen = List.filled(42 * 35, u32(0))
+  var book = opened_at(1, pages, Options { roundness: 0.2, turn_time: 200ms })
+  var screen = blank_screen(book)
   for step in steps {
     match step {
       :drag(corner, x, y) => {
@@ -171,8 +261,7 @@ test "whatever the librarian does, the changed areas keep a screen right" (steps
 }
 
 test "copying only the changed areas keeps a screen right" (corner: Corner, fingers: [(u8, u8)]) {
-  var book = Book { ..Book.new(noisy_pages(21, 35, 6), Options { roundness: 0.2 }), spread: 1 }
-  var screen = List.filled(42 * 35, u32(0))
+  var book = noisy_book(21, 35, Options { roundness: 0.2 }), screen = blank_screen(book)
   for (x, y) in fingers {
     book.drag(corner, finger_on_grid(x, y))
     expect_screen_to_follow(edit book, edit screen)
@@ -185,44 +274,44 @@ fn expect_screen_to_follow(edit book: Book, edit screen: [u32]) {
 }
 
 // Lets go of a page that's 100 wide, `across` pixels from home and crossing at `speed`.
-fn let_go(corner: Corner, across: F64, speed: F64, options: Options = Options {}) -> Outcome? {
-  var book = Book { ..Book.new(noisy_pages(100, 2, 6), options), spread: 1 }
+fn outcome_at(corner: Corner, across: F64, speed: F64, options: Options = Options {}) -> Outcome? {
+  var book = noisy_book(100, 2, options)
   book.drag(corner, Point { x: if corner.is_right { 200.0 - across } else { across }, y: 1.0 })
   book.release(if corner.is_right { -speed } else { speed })
 }
 
 test "a page turns only once it's past a threshold" {
   corner = each(Corner.all)
-  expect let_go(corner, 100.0, 200.0) == :falls_back
-  expect let_go(corner, 100.01, 0.0) == :turns
-  expect let_go(corner, 10.0, 200.01) == :turns
-  expect let_go(corner, 10.0, -9000.0) == :falls_back
-  expect let_go(corner, -9000.0, 0.0) == :falls_back
+  expect outcome_at(corner, 100.0, 200.0) == :falls_back
+  expect outcome_at(corner, 100.01, 0.0) == :turns
+  expect outcome_at(corner, 10.0, 200.01) == :turns
+  expect outcome_at(corner, 10.0, -9000.0) == :falls_back
+  expect outcome_at(corner, -9000.0, 0.0) == :falls_back
 }
 
 test "a flick back cancels a turn, however far over the page is" {
   (corner, across) = (each(Corner.all), each(100.01, 150.0, 9000.0))
-  expect let_go(corner, across, each(-200.01, -9000.0, -F64.max_value())) == :falls_back
-  expect let_go(corner, across, -200.0) == :turns
+  expect outcome_at(corner, across, each(-200.01, -9000.0, -F64.max_value())) == :falls_back
+  expect outcome_at(corner, across, -200.0) == :turns
 
   touchy = Options { speed_threshold: 0.0 }
-  expect let_go(corner, across, -0.01, touchy) == :falls_back
-  expect let_go(corner, across, 0.0, touchy) == :turns
+  expect outcome_at(corner, across, -0.01, touchy) == :falls_back
+  expect outcome_at(corner, across, 0.0, touchy) == :turns
 }
 
 test "the thresholds can be chosen" {
   corner = each(Corner.all)
   eager = Options { position_threshold: 0.25, speed_threshold: 0.5 }
-  expect let_go(corner, 50.0, 50.0, eager) == :falls_back
-  expect let_go(corner, 51.0, 0.0, eager) == :turns and let_go(corner, 5.0, 51.0, eager) == :turns
+  expect outcome_at(corner, 50.0, 50.0, eager) == :falls_back
+  expect outcome_at(corner, 51.0, 0.0, eager) == :turns
+    and outcome_at(corner, 5.0, 51.0, eager) == :turns
 
-  locked = Options { position_threshold: 1.0, speed_threshold: F64.infinity() }
-  expect let_go(corner, 9000.0, 1e300, locked) == :falls_back
+  expect outcome_at(corner, 9000.0, 1e300, locked) == :falls_back
 }
 
 test "a book can be read to its end and back, a frame at a time" {
   pages = noisy_pages(20, 12, 6)
-  var book = Book.new(pages), screen = List.filled(40 * 12, u32(0))
+  var book = Book.new(pages), screen = blank_screen(book)
   for (corner, spread) in [
     (Corner.top_right, 1),
     (:bottom_right, 2),
@@ -262,18 +351,6 @@ test "the frame rate doesn't change a glide" {
   jerky.advance(300ms)
   expect not jerky.is_at_rest() and smooth.lift == jerky.lift
 }
-
-// Six pages, open at `spread`. Each is one color, and only the one at `hidden` has any alpha.
-fn book_hiding(hidden: Int, width: Int, height: Int, spread: Size = 0) -> Book {
-  pages = List.filled_by(6, index => {
-    alpha: u32 = if index == hidden { 0xff00_0000 } else { 0 }
-    solid(width, height, alpha | u32(0x20_2020 * (index + 1)))
-  })
-
-  Book { ..Book.new(pages), spread }
-}
-
-fn projected_book(spread: Size = 0) -> Book { book_hiding(3, 960, 1080, spread) }
 
 // Draws, and returns the share of the hidden page that's in sight.
 fn given_away(edit book: Book) -> F64 {
@@ -363,11 +440,6 @@ test "far below the book, only the way across counts" {
 
 type Modest = Int where 1 <= it <= 150
 
-// A book in which `corner` hides the page that `given_away` measures.
-fn book_hiding_under(corner: Corner, width: Int, height: Int) -> Book {
-  book_hiding(if corner.is_right { 5 } else { 0 }, width, height, spread: 1)
-}
-
 // The share of a page that's in a strip along its side and another along its foot.
 fn margin(book: Book, thickness: F64) -> F64 {
   thickness / F64(book.page_width) + thickness / F64(book.page_height)
@@ -395,8 +467,7 @@ test "wherever a page is let go, it's all but shut in the last frame of falling 
   y: u8,
   velocity: i16,
 ) {
-  locked = Options { position_threshold: 1.0, speed_threshold: F64.infinity() }
-  var book = Book { ..book_hiding_under(corner, width, height), options: locked }
+  var book = book_hiding_under(corner, width, height, locked)
   book.drag(corner, finger_anywhere(book.sheet(corner), x, y))
   expect book.release(F64(velocity)) == :falls_back
   while (try book.glide()).time_left > 16ms { book.advance(16ms) }
@@ -412,8 +483,7 @@ test "wherever a page is let go, no frame of falling back shows more than the on
   velocity: i16,
   roundness: Roundness,
 ) {
-  locked = Options { position_threshold: 1.0, speed_threshold: F64.infinity(), roundness }
-  var book = Book { ..book_hiding_under(corner, width, height), options: locked }
+  var book = book_hiding_under(corner, width, height, Options { ..locked, roundness })
   book.drag(corner, finger_in_reach(book.sheet(corner), across, inward))
   _ = book.draw()
   expect book.release(F64(velocity)) == :falls_back
@@ -453,7 +523,7 @@ test "a projected page that's flicked back leaves the book where it was" {
     (1920.0, Options {}, Outcome.turns, 1),
     (1921.0, Options { speed_threshold: F64.infinity() }, Outcome.turns, 1),
   )
-  var book = Book { ..projected_book(), options }
+  var book = projected_book(options: options)
   book.drag(:bottom_right, Point { x: 600.0, y: 1000.0 })
   expect book.progress() == 0.6875
   expect book.release(velocity) == outcome
@@ -463,7 +533,7 @@ test "a projected page that's flicked back leaves the book where it was" {
 
 test "a finger that's right over the spine doesn't turn the page, even from out of reach" {
   corner = each(Corner.all)
-  var book = Book { ..Book.new(noisy_pages(each(100, 960, 1023), 1, 6)), spread: 1 }
+  var book = noisy_book(each(100, 960, 1023), 1)
   book.drag(corner, Point { x: F64(book.page_width), y: each(-5000.0, 5000.0) })
   expect book.release() == :falls_back
   expect book.progress() == 0.5
@@ -472,8 +542,7 @@ test "a finger that's right over the spine doesn't turn the page, even from out 
 test "the slightest moves of a corner keep a screen right, on pages of awkward sizes" {
   (width, height) = each((1, 1), (1, 17), (2, 3), (5, 33), (19, 1))
   options = Options { roundness: each(0.0, 0.25) }
-  var book = Book { ..Book.new(noisy_pages(width, height, 6), options), spread: 1 }
-  var screen = List.filled(2 * width * height, u32(0))
+  var book = noisy_book(width, height, options), screen = blank_screen(book)
   corner = each(Corner.all)
   for end in [book.sheet(corner).home(), book.sheet(corner).landing()] {
     for (x, y) in [(0.0, 0.0), (0.07, 0.0), (0.0, 0.07), (0.05, 0.05), (0.3, 0.2), (0.0, 0.0)] {
@@ -483,28 +552,13 @@ test "the slightest moves of a corner keep a screen right, on pages of awkward s
   }
 }
 
-// A projected book whose bottom right corner has just been let go at `x`, on its bottom edge.
-fn let_go_at(x: F64, velocity: F64 = 0.0) -> Book {
-  var book = projected_book()
-  book.drag(:bottom_right, Point { x, y: 1080.0 })
-  _ = book.release(velocity)
-  book
-}
-
-// A projected book in the last tenth of a second of its first turn.
-fn all_but_turned() -> Book {
-  var book = projected_book()
-  book.drag(:bottom_right, Point { x: 900.0, y: 1000.0 })
-  _ = book.release()
-  book.advance(580ms)
-  book
-}
-
 // A finger that barely lifts a projected book's bottom right corner.
 const short_drag = Point { x: 1860.0, y: 1040.0 }
 
 test "a short drag of the next page leaves a landing one turned" {
-  var book = all_but_turned(), screen = List.filled(1920 * 1080, u32(0))
+  // It's in the last tenth of a second of its turn.
+  var book = projected_book().held_at(900.0, 1000.0).released().after(580ms)
+  var screen = blank_screen(book)
   present(edit book, edit screen)
   expect book.spread == 0 and book.can_turn(:top_right) and not book.can_turn(:top_left)
 
@@ -526,7 +580,7 @@ test "a drag of any corner but its own lands a landing page" {
     (Corner.bottom_left, 60.0, 1040.0),
     (Corner.top_left, 60.0, 40.0),
   )
-  var book = all_but_turned()
+  var book = projected_book().held_at(900.0, 1000.0).released().after(580ms)
   book.drag(corner, Point { x, y })
   expect book.held_corner() == corner
   expect (book.spread, book.progress()) == (1, 0.03125)
@@ -534,7 +588,7 @@ test "a drag of any corner but its own lands a landing page" {
 
 test "a landing page is caught only from past the spine" {
   (x, spread, progress) = each((120.0, 0, 0.9375), (959.0, 0, 961.0 / 1920.0), (960.0, 1, 0.5))
-  var book = let_go_at(96.0)
+  var book = landing_book()
   expect book.progress() == 0.95
   book.drag(:bottom_right, Point { x, y: 1080.0 })
   expect book.held_corner() == :bottom_right
@@ -542,9 +596,8 @@ test "a landing page is caught only from past the spine" {
 }
 
 test "a page isn't landing at exactly 0.9, or if it's held or falling back" {
-  var held = projected_book()
-  held.drag(:bottom_right, Point { x: 96.0, y: 1080.0 })
-  var book = each(let_go_at(192.0), held, let_go_at(96.0, velocity: 1921.0))
+  held = projected_book().held_at(96.0, 1080.0)
+  var book = each(projected_book().held_at(192.0, 1080.0).released(), held, held.released(1921.0))
   expect book.progress() == (if book.outcome() == :turns { 0.9 } else { 0.95 })
   expect book.drag(:top_right, Point { x: 1860.0, y: 40.0 }) fails :another_corner_is_lifted
   book.drag(:bottom_right, short_drag)
@@ -553,7 +606,7 @@ test "a page isn't landing at exactly 0.9, or if it's held or falling back" {
 
 test "a turning page is landing once it's a pixel past 0.9" {
   (corner, y) = each((Corner.top_right, 40.0), (Corner.bottom_right, 1040.0))
-  var book = let_go_at(191.0)
+  var book = projected_book().held_at(191.0, 1080.0).released()
   book.drag(corner, Point { x: 1860.0, y })
   expect book.held_corner() == corner and book.spread == 1
 }
@@ -564,7 +617,7 @@ test "a drag that's refused leaves a landing page to glide on" {
     (6, F64.infinity(), Refusal.not_finite),
     (4, F64.infinity(), Refusal.not_finite),
   )
-  var book = let_go_at(96.0)
+  var book = landing_book()
   book.pages.truncate(page_count)
   expect refusal_of(edit book, :bottom_right, Point { x: 1860.0, y }) == refusal
   expect (book.spread, book.progress()) == (0, 0.95)
@@ -595,7 +648,7 @@ type Move { corner: Corner, x: Tenths, y: Tenths, velocity: i8?, wait_ms: u8 }
 test "the book moves by a sheet for each turn that isn't caught, and at no other time" (
   moves: [Move],
 ) {
-  var book = Book { ..Book.new(noisy_pages(10, 10, 8), Options { turn_time: 500ms }), spread: 1 }
+  var book = opened_at(1, noisy_pages(10, 10, 8), Options { turn_time: 500ms })
 
   // The corner that was let go to turn and isn't down yet, and the spread until it is.
   var turning: Corner? = none, spread = 1
@@ -636,11 +689,7 @@ test "the book moves by a sheet for each turn that isn't caught, and at no other
 }
 
 test "a clock that's set back leaves a gliding page where it is, and costs it no time" {
-  var book = projected_book()
-  book.drag(:bottom_right, Point { x: 900.0, y: 1000.0 })
-  _ = book.release()
-  book.advance(100ms)
-  _ = book.draw()
+  var book = projected_book().held_at(900.0, 1000.0).released().after(100ms).after_a_draw()
   progress = book.progress()
   book.advance(-1h)
   expect book.progress() == progress and book.draw() is none
@@ -657,9 +706,7 @@ test "a clock that's set back doesn't change a book that's at rest, or whose cor
 }
 
 test "with no time gone, a taut page that was just let go doesn't stir" {
-  var book = projected_book()
-  book.drag(:bottom_right, Point { x: 1860.0, y: 580.0 })
-  _ = book.release()
+  var book = projected_book().held_at(1860.0, 580.0).released()
   progress = book.progress()
   book.advance(each(0s, -5ms))
   expect book.progress() == progress
@@ -676,7 +723,7 @@ test "whatever times the clock gives, a page never moves backward" (
   jump: Duration,
 ) {
   options = Options { turn_time: each(900ms, turn_time) }
-  var book = Book { ..Book.new(noisy_pages(width, 1, 6), options), spread: 1 }
+  var book = noisy_book(width, 1, options)
   finger = finger_in_reach(book.sheet(corner), across, inward, from_landing: each(false, true))
   book.drag(corner, finger)
   onward = if book.release(F64(velocity)) == :turns { 1.0 } else { -1.0 }
@@ -710,7 +757,8 @@ test "a book can be opened at a spread before it's drawn, and opening it there a
 }
 
 test "opening at a spread forgets the page in the air, even one that's landing" {
-  var book = let_go_at(each(96.0, 1500.0)), screen = List.filled(1920 * 1080, u32(0))
+  var book = projected_book().held_at(each(96.0, 1500.0), 1080.0).released()
+  var screen = blank_screen(book)
   present(edit book, edit screen)
   spread = each(0, 2)
   book.open_at(spread)
@@ -734,8 +782,7 @@ test "a book won't open at a spread that it lacks, or while a corner is held" {
 fn is_at(book: Book, progress: F64) -> Bool { (book.progress() - progress).abs() <= 1e-9 }
 
 test "a turn sets off and stops gently, and takes just its time, whatever the thresholds" {
-  locked = Options { position_threshold: 1.0, speed_threshold: F64.infinity() }
-  var book = Book { ..projected_book(), options: each(Options {}, locked) }
+  var book = projected_book(options: each(Options {}, locked))
   book.turn(:forward, 4000ms)
   expect book.outcome() == :turns and book.progress() == 0.0
   _ = book.draw()
@@ -761,16 +808,8 @@ test "a turn that takes no time lands at the next advance" {
   expect rests_at(edit book, 1)
 }
 
-// A projected book that's halfway through a slow turn.
-fn half_turned() -> Book {
-  var book = projected_book()
-  book.turn(:forward, 4000ms)
-  book.advance(2000ms)
-  book
-}
-
 test "a second click hurries a slow turn, and doesn't turn a second page" {
-  var book = half_turned()
+  var book = half_turned(4000ms)
   _ = book.draw()
   expect book.turn(:back, 500ms) fails :another_corner_is_lifted
   book.turn(:forward, 500ms)
@@ -781,7 +820,7 @@ test "a second click hurries a slow turn, and doesn't turn a second page" {
 
 test "a turn either way lands a landing page first" {
   (direction, spread) = each((Direction.forward, 2), (Direction.back, 0))
-  var book = let_go_at(96.0)
+  var book = landing_book()
   book.turn(direction, 1000ms)
   expect (book.spread, book.progress()) == (1, 0.0)
   book.advance(1000ms)
@@ -789,7 +828,7 @@ test "a turn either way lands a landing page first" {
 }
 
 test "a turn that's refused leaves a landing page to glide on" {
-  var book = let_go_at(96.0)
+  var book = landing_book()
   book.pages.truncate(4)
   expect book.turn(:forward, 1000ms) fails :no_page_to_turn
   expect (book.spread, book.progress()) == (0, 0.95)
@@ -798,7 +837,7 @@ test "a turn that's refused leaves a landing page to glide on" {
 }
 
 test "a peek lands a landing page first" {
-  var book = let_go_at(96.0)
+  var book = landing_book()
   book.peek(:forward, 0.25, 1000ms)
   expect (book.spread, book.progress()) == (1, 0.0)
   book.advance(1000ms)
@@ -806,21 +845,11 @@ test "a peek lands a landing page first" {
 }
 
 test "a peek that's refused leaves a landing page to glide on" {
-  var book = let_go_at(96.0)
+  var book = landing_book()
   book.pages.truncate(4)
   expect book.peek(:forward, 0.25, 1000ms) fails :no_page_to_turn
   book.advance(900ms)
   expect rests_at(edit book, 1)
-}
-
-// A projected book whose top right corner is falling back from where the paper was taut.
-fn falling_from_taut() -> Book {
-  var book = projected_book()
-  book.drag(:top_right, Point { x: 1000.0, y: 1000.0 })
-  _ = book.release()
-  book.advance(100ms)
-  _ = book.draw()
-  book
 }
 
 test "a turn takes over a falling page from where it's drawn" {
@@ -832,7 +861,7 @@ test "a turn takes over a falling page from where it's drawn" {
 }
 
 test "a turn goes on if opening the book is refused, and is forgotten if not" {
-  var book = projected_book(), screen = List.filled(1920 * 1080, u32(0))
+  var book = projected_book(), screen = blank_screen(book)
   book.open_at(2)
   expect_screen_to_follow(edit book, edit screen)
   expect book.turn(:forward, 1000ms) fails :no_page_to_turn
@@ -854,7 +883,7 @@ test "a turn goes on if opening the book is refused, and is forgotten if not" {
 
 // Draws, and says whether the frame is that of a corner dragged to a point, at the same spread.
 fn looks_dragged(edit book: Book, corner: Corner, x: F64, y: F64) -> Bool {
-  var by_hand = Book { ..Book.new(book.pages, book.options), spread: book.spread }
+  var by_hand = opened_at(book.spread, book.pages, book.options)
   _ = book.draw()
   book.pixels == frame_for(edit by_hand, corner, Point { x, y })
 }
@@ -891,7 +920,7 @@ test "a peek that takes no time gets there at the next advance" {
 }
 
 test "a peek brings a turning page back to its share" {
-  var book = half_turned()
+  var book = half_turned(4000ms)
   book.peek(:forward, 0.25, 500ms)
   book.advance(500ms)
   expect book.spread == 0 and looks_dragged(edit book, :bottom_right, 1440.0, 960.0)
@@ -943,7 +972,7 @@ test "there's no peeking under a cover" {
 }
 
 test "a peek past the threshold doesn't turn the page, and nor does putting it back" {
-  var book = Book { ..projected_book(), options: Options { position_threshold: 0.1 } }
+  var book = projected_book(options: Options { position_threshold: 0.1 })
   book.peek(:forward, 0.5, 1000ms)
   book.advance(1h)
   expect looks_dragged(edit book, :bottom_right, 960.0, 840.0)
@@ -957,7 +986,7 @@ test "a peek past the threshold doesn't turn the page, and nor does putting it b
 }
 
 test "a turn that's put back falls as a page that's let go there does" {
-  var book = half_turned(), by_hand = projected_book()
+  var book = half_turned(4000ms), by_hand = projected_book()
   by_hand.drag(:bottom_right, (try book.lift).at)
   expect by_hand.release() == :falls_back
   book.put_back()
@@ -967,7 +996,7 @@ test "a turn that's put back falls as a page that's let go there does" {
 }
 
 test "putting back does nothing to a page that's landing or falling back, or at rest" {
-  var book = each(let_go_at(96.0), falling_from_taut(), projected_book())
+  var book = each(landing_book(), falling_from_taut(), projected_book())
   before = copy book
   book.put_back()
   expect book == before
@@ -994,12 +1023,9 @@ type Takeover {
 // Returns the book as it's drawn just before the click.
 fn Takeover.book(self) -> Book {
   options = Options { position_threshold: 1.0, roundness: @roundness }
-  var book = Book { ..book_hiding_under(@corner, @width, @height), options }
+  var book = book_hiding_under(@corner, @width, @height, options)
   book.drag(@corner, finger_in_reach(book.sheet(@corner), @across, @inward))
-  _ = book.release()
-  book.advance(Duration.from_ms(@fallen_ms))
-  _ = book.draw()
-  book
+  book.released().after(Duration.from_ms(@fallen_ms)).after_a_draw()
 }
 
 fn Takeover.click(self, edit book: Book) {
@@ -1184,8 +1210,7 @@ fn Model.after(self, call: Call, progress: F64, gliding_for: Duration?) -> Model
 test "with a clicker and a hand, the book does as the model does, and the screen follows" (
   calls: [(Call, Beats?, Bool)],
 ) {
-  var book = Book { ..Book.new(noisy_pages(10, 10, 8)), spread: 1 }, model = Model {}
-  var screen = List.filled(20 * 10, u32(0))
+  var book = opened_at(1, noisy_pages(10, 10, 8)), model = Model {}, screen = blank_screen(book)
   for (call, pause, draws) in calls {
     expect_to_agree(edit book, edit model, call)
     if pause is some(beats) { expect_to_agree(edit book, edit model, :wait(beats)) }
@@ -1196,7 +1221,7 @@ test "with a clicker and a hand, the book does as the model does, and the screen
 test "the book does as the model does when each call is repeated, as by a button held down" (
   calls: [(Call, [Beats; 3])],
 ) {
-  var book = Book { ..Book.new(noisy_pages(10, 10, 8)), spread: 1 }, model = Model {}
+  var book = opened_at(1, noisy_pages(10, 10, 8)), model = Model {}
   for (call, pauses) in calls {
     for beats in pauses {
       expect_to_agree(edit book, edit model, call)
@@ -1230,13 +1255,6 @@ fn expect_to_agree(edit book: Book, edit model: Model, call: Call) {
   }
 }
 
-// A book of six different pages, drawn once.
-fn drawn_book(width: Int = 960, height: Int = 1080) -> Book {
-  var book = Book.new(noisy_pages(width, height, 6))
-  _ = book.draw()
-  book
-}
-
 // A picture that's unlike any of that book's pages.
 fn door(book: Book, number: Int = 0) -> Picture {
   noise(book.page_width, book.page_height, 100 + number)
@@ -1259,7 +1277,7 @@ test "a new picture shows from the next draw, on its own page alone" {
 test "a new picture that's given before any draw leaves the frame blank until the first" {
   var book = projected_book()
   book.set_picture(1, door(book))
-  expect book.frame().pixels == List.filled(1920 * 1080, u32(0))
+  expect book.frame().pixels == blank_screen(book)
   expect book.draw() == Area { x: 0, y: 0, width: 1920, height: 1080 }
   expect book.frame().pixels == side_by_side(book.pages[0], door(book))
   expect book.draw() is none
@@ -1400,8 +1418,7 @@ test "wherever a corner is held, a new picture keeps the screen right, at its pa
   across: u8,
   inward: u8,
 ) {
-  var book = Book { ..Book.new(noisy_pages(width, height, 6), Options { roundness }), spread: 1 }
-  var screen = List.filled(2 * width * height, u32(0))
+  var book = noisy_book(width, height, Options { roundness }), screen = blank_screen(book)
   finger = finger_in_reach(book.sheet(corner), across, inward, from_landing: each(false, true))
   book.drag(corner, finger)
   present(edit book, edit screen)
@@ -1429,8 +1446,8 @@ type PageIndex = Int where -1 <= it <= 8
 test "among any other calls, new pictures leave the book as if it had been made with them" (
   steps: [(Call, Beats?, PageIndex?, Bool)],
 ) {
-  var pages = noisy_pages(10, 21, 8), screen = List.filled(20 * 21, u32(0))
-  var book = Book { ..Book.new(pages), spread: 1 }
+  var pages = noisy_pages(10, 21, 8)
+  var book = opened_at(1, pages), screen = blank_screen(book)
 
   // This one is read in the same way, but is given no pictures.
   var untouched = copy book
@@ -1463,8 +1480,7 @@ fn Call.make_on_both(self, edit book: Book, edit other: Book) {
 }
 
 test "a picture that's changed as the paper moves, lands or is put down leaves nothing behind" {
-  var book = Book { ..Book.new(noisy_pages(42, 35, 6)), spread: 1 }
-  var screen = List.filled(84 * 35, u32(0))
+  var book = noisy_book(42, 35), screen = blank_screen(book)
   book.turn(each(Direction.all), 1s)
   book.advance(each(300ms, 700ms))
   present(edit book, edit screen)
@@ -1493,13 +1509,6 @@ test "what's changed between two draws is returned as one area" {
   expect book.draw() == Area { x: 960, y: 0, width: 960, height: 1080 }
 }
 
-// A projected book whose bottom right corner is held at `x`, a little above its bottom edge.
-fn held_at(x: F64, options: Options = Options {}) -> Book {
-  var book = Book { ..projected_book(), options }
-  book.drag(:bottom_right, Point { x, y: 1000.0 })
-  book
-}
-
 // Advances both books by each of the times, and expects the same frames of them.
 fn expect_same_frames(edit book: Book, edit other: Book, times: [Duration]) {
   for elapsed in times {
@@ -1511,7 +1520,7 @@ fn expect_same_frames(edit book: Book, edit other: Book, times: [Duration]) {
 
 test "a speed that isn't finite counts as 0" {
   (x, outcome, spread) = each((500.0, Outcome.turns, 1), (1500.0, Outcome.falls_back, 0))
-  var book = held_at(x), still = held_at(x)
+  var book = projected_book().held_at(x, 1000.0), still = copy book
   expect book.release(each(-F64.infinity(), F64.infinity(), F64.nan())) == outcome
   expect still.release(0.0) == outcome
   expect_same_frames(edit book, edit still, [0ms, 100ms, 200ms, 600ms])
@@ -1519,7 +1528,7 @@ test "a speed that isn't finite counts as 0" {
 }
 
 test "with no corner held, a release whose speed isn't finite changes nothing" {
-  var book = each(projected_book(), half_turned())
+  var book = each(projected_book(), half_turned(4000ms))
   before = copy book
   expect book.release(each(-F64.infinity(), F64.infinity(), F64.nan())) is none
   expect book == before
@@ -1531,7 +1540,7 @@ test "a page that's let go comes to rest, whatever speed the pointer reports" (
   y: Tenths,
   velocity: F64,
 ) {
-  var book = Book { ..Book.new(noisy_pages(10, 10, 6)), spread: 1 }
+  var book = noisy_book(10, 10)
   book.drag(corner, Point { x: F64(x), y: F64(y) })
 
   // A caller divides a distance by a time, which may be 0.
@@ -1541,16 +1550,8 @@ test "a page that's let go comes to rest, whatever speed the pointer reports" (
   expect rests_at(edit book, if outcome is :turns { 1 + onward } else { 1 })
 }
 
-// A projected book that's halfway through a turn of 3 seconds.
-fn turning_slowly() -> Book {
-  var book = projected_book()
-  book.turn(:forward, 3000ms)
-  book.advance(1500ms)
-  book
-}
-
 test "a second turn that would end no sooner changes nothing" {
-  var book = turning_slowly(), left_alone = turning_slowly()
+  var book = half_turned(3000ms), left_alone = half_turned(3000ms)
   book.turn(:forward, each(3000ms, 1500ms))
   expect_same_frames(edit book, edit left_alone, [0ms, 16ms, 700ms, 783ms])
   expect book.spread == 0
@@ -1559,7 +1560,7 @@ test "a second turn that would end no sooner changes nothing" {
 }
 
 test "a second turn that would end a millisecond sooner takes the page over" {
-  var book = turning_slowly()
+  var book = half_turned(3000ms)
   book.turn(:forward, 1499ms)
   book.advance(1499ms)
   expect rests_at(edit book, 1)
@@ -1578,7 +1579,7 @@ test "a button that's held down doesn't hold a turn up" {
 }
 
 test "a slow turn leaves alone a page that a hand has sent over" {
-  var book = held_at(900.0)
+  var book = projected_book().held_at(900.0, 1000.0)
   expect book.release() == :turns
   book.advance(100ms)
   before = copy book
@@ -1589,7 +1590,7 @@ test "a slow turn leaves alone a page that a hand has sent over" {
 }
 
 test "a slow turn takes over a page that's falling back, and takes its whole time" {
-  var book = held_at(1500.0)
+  var book = projected_book().held_at(1500.0, 1000.0)
   expect book.release() == :falls_back
   book.advance(100ms)
   book.turn(:forward, 3000ms)
@@ -1597,14 +1598,6 @@ test "a slow turn takes over a page that's falling back, and takes its whole tim
   expect book.spread == 0
   book.advance(1ms)
   expect rests_at(edit book, 1)
-}
-
-// A projected book that's halfway through a peek of 1 second, to 0.25.
-fn half_peeked() -> Book {
-  var book = projected_book()
-  book.peek(:forward, 0.25, 1000ms)
-  book.advance(500ms)
-  book
 }
 
 test "asking again for a peek that's on its way doesn't hold it up" {
@@ -1695,7 +1688,7 @@ test "with a turn time of 0, a page that's let go to turn is landing at once" {
     (Corner.top_right, Point { x: 1860.0, y: 40.0 }, 1, 0.03125),
     (Corner.bottom_right, Point { x: 900.0, y: 1000.0 }, 0, 0.53125),
   )
-  var book = held_at(900.0, Options { turn_time: 0s })
+  var book = projected_book(options: Options { turn_time: 0s }).held_at(900.0, 1000.0)
   expect book.release() == :turns
   book.drag(corner, finger)
   expect book.held_corner() == corner and book.spread == spread and is_at(book, progress)
@@ -1725,7 +1718,7 @@ fn Instant.make(self, edit book: Book, time: Duration) -> Int {
 }
 
 test "with animation off, every turn that's accepted turns one page" (calls: [Instant]) {
-  var book = Book { ..Book.new(noisy_pages(10, 10, 10), Options { turn_time: 0s }), spread: 2 }
+  var book = opened_at(2, noisy_pages(10, 10, 10), Options { turn_time: 0s })
   var spread = 2
   time = each(0s, -5ms)
   for call in calls {
