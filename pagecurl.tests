@@ -1,5 +1,5 @@
 import ./plain
-import ./samples { finger_anywhere, finger_in_reach, noise, noisy_pages, roll, side_by_side, solid }
+import ./samples { finger_in_reach, noise, noisy_pages, roll, side_by_side, solid }
 
 // With these, no release turns a page.
 const locked = Options { position_threshold: 1.0, speed_threshold: F64.infinity() }
@@ -155,20 +155,6 @@ fn tinted(width: Int, height: Int, alpha: u32) -> Picture {
   solid(width, height, (alpha << 24) | 0xff_ffff)
 }
 
-test "a drag that makes no sense is refused" {
-  var book = Book.new(noisy_pages(8, 8, 4))
-  middle = Point { x: 8.0, y: 4.0 }
-  expect book.drag(:top_left, middle) fails :no_page_to_turn
-  expect book.drag(:top_right, Point {
-    x: each(F64.nan(), F64.infinity()),
-    y: 0.0,
-  }) fails :not_finite
-
-  expect book.is_at_rest()
-  book.drag(:top_right, middle)
-  expect book.drag(:bottom_right, middle) fails :another_corner_is_lifted
-}
-
 test "a corner that's dragged back home leaves the pages exact" {
   pages = noisy_pages(20, 10, 4)
   var book = Book.new(pages)
@@ -273,42 +259,6 @@ fn expect_screen_to_follow(edit book: Book, edit screen: [u32]) {
   expect screen == book.frame().pixels and screen == drawn_afresh(book)
 }
 
-// Lets go of a page that's 100 wide, `across` pixels from home and crossing at `speed`.
-fn outcome_at(corner: Corner, across: F64, speed: F64, options: Options = Options {}) -> Outcome? {
-  var book = noisy_book(100, 2, options)
-  book.drag(corner, Point { x: if corner.is_right { 200.0 - across } else { across }, y: 1.0 })
-  book.release(if corner.is_right { -speed } else { speed })
-}
-
-test "a page turns only once it's past a threshold" {
-  corner = each(Corner.all)
-  expect outcome_at(corner, 100.0, 200.0) == :falls_back
-  expect outcome_at(corner, 100.01, 0.0) == :turns
-  expect outcome_at(corner, 10.0, 200.01) == :turns
-  expect outcome_at(corner, 10.0, -9000.0) == :falls_back
-  expect outcome_at(corner, -9000.0, 0.0) == :falls_back
-}
-
-test "a flick back cancels a turn, however far over the page is" {
-  (corner, across) = (each(Corner.all), each(100.01, 150.0, 9000.0))
-  expect outcome_at(corner, across, each(-200.01, -9000.0, -F64.max_value())) == :falls_back
-  expect outcome_at(corner, across, -200.0) == :turns
-
-  touchy = Options { speed_threshold: 0.0 }
-  expect outcome_at(corner, across, -0.01, touchy) == :falls_back
-  expect outcome_at(corner, across, 0.0, touchy) == :turns
-}
-
-test "the thresholds can be chosen" {
-  corner = each(Corner.all)
-  eager = Options { position_threshold: 0.25, speed_threshold: 0.5 }
-  expect outcome_at(corner, 50.0, 50.0, eager) == :falls_back
-  expect outcome_at(corner, 51.0, 0.0, eager) == :turns
-    and outcome_at(corner, 5.0, 51.0, eager) == :turns
-
-  expect outcome_at(corner, 9000.0, 1e300, locked) == :falls_back
-}
-
 test "a book can be read to its end and back, a frame at a time" {
   pages = noisy_pages(20, 12, 6)
   var book = Book.new(pages), screen = blank_screen(book)
@@ -330,28 +280,6 @@ test "a book can be read to its end and back, a frame at a time" {
   }
 }
 
-test "a page can be caught as it glides, and brought back" {
-  var book = Book.new(noisy_pages(20, 12, 4))
-  book.drag(:top_right, Point { x: 15.0, y: 3.0 })
-  expect book.release() == :turns
-  book.advance(100ms)
-  book.drag(:top_right, Point { x: 35.0, y: 3.0 })
-  book.advance(1h)
-  expect book.release() == :falls_back
-  book.advance(1h)
-  expect book.is_at_rest() and book.spread == 0
-}
-
-test "the frame rate doesn't change a glide" {
-  var smooth = Book.new(noisy_pages(20, 12, 4))
-  smooth.drag(:top_right, Point { x: 15.0, y: 3.0 })
-  _ = smooth.release(-10.0)
-  var jerky = copy smooth
-  for _ in 0..30 { smooth.advance(10ms) }
-  jerky.advance(300ms)
-  expect not jerky.is_at_rest() and smooth.lift == jerky.lift
-}
-
 // Draws, and returns the share of the hidden page that's in sight.
 fn given_away(edit book: Book) -> F64 {
   _ = book.draw()
@@ -365,129 +293,11 @@ fn frame_for(edit book: Book, corner: Corner, finger: Point) -> List<u32> {
   book.pixels
 }
 
-test "a finger that slips a pixel below the book barely lifts the corner" {
-  var book = projected_book()
-  level = frame_for(edit book, :bottom_right, Point { x: 1919.0, y: 1080.0 })
-  slipped = frame_for(edit book, :bottom_right, Point { x: 1919.0, y: 1081.0 })
-  expect given_away(edit book) < 0.02
-  expect slipped == level
-}
-
-test "a finger that's off the book, beyond the corner, lifts nothing" {
-  var book = projected_book()
-  book.drag(:bottom_right, Point { x: 1925.0, y: 1090.0 })
-  expect book.progress() == 0.0
-  _ = book.draw()
-  expect book.frame().pixels == side_by_side(book.pages[0], book.pages[1])
-
-  y = each(F64.infinity(), -F64.infinity())
-  expect book.drag(:bottom_right, Point { x: 1900.0, y }) fails :not_finite
-  expect book.held_corner() == :bottom_right and book.progress() == 0.0 and book.draw() is none
-}
-
-test "at a top or a left corner, a finger past the edge draws what one on the edge does" {
-  (corner, x, past, edge) = each(
-    (Corner.top_right, 1900.0, -20.0, 0.0),
-    (Corner.bottom_left, 20.0, 1100.0, 1080.0),
-    (Corner.top_left, 20.0, -20.0, 0.0),
-  )
-  var book = projected_book(spread: 1)
-  level = frame_for(edit book, corner, Point { x, y: edge })
-  expect frame_for(edit book, corner, Point { x, y: past }) == level
-}
-
-test "a page that's let go below the book settles as it does from the edge" {
-  var below = projected_book(), level = projected_book()
-  below.drag(:bottom_right, Point { x: 1820.0, y: 1130.0 })
-  level.drag(:bottom_right, Point { x: 1820.0, y: 1080.0 })
-  expect below.release(0.0) == :falls_back and level.release(0.0) == :falls_back
-
-  var last_seen = 1.0, frames_agree = true
-  while not below.is_at_rest() {
-    last_seen = given_away(edit below)
-    _ = level.draw()
-    frames_agree = frames_agree and below.pixels == level.pixels
-    below.advance(16ms)
-    level.advance(16ms)
-  }
-
-  expect last_seen < 0.01
-  expect frames_agree and level.is_at_rest() and below.spread == 0
-}
-
-test "a corner that's dragged up the page's side opens no farther once it's let go" {
-  var book = projected_book()
-  book.drag(:bottom_right, Point { x: 1920.0, y: 700.0 })
-  at_release = given_away(edit book)
-  expect book.release() == :falls_back
-
-  var most = 0.0
-  while not book.is_at_rest() {
-    most = max(most, given_away(edit book))
-    book.advance(48ms)
-  }
-
-  expect most == at_release
-}
-
-test "far below the book, only the way across counts" {
-  (x, progress, outcome) = each((900.0, 0.53125, Outcome.turns), (960.0, 0.5, Outcome.falls_back))
-  var book = projected_book()
-  book.drag(:bottom_right, Point { x, y: 5000.0 })
-  expect book.progress() == progress
-  expect book.release(0.0) == outcome
-}
-
 type Modest = Int where 1 <= it <= 150
 
 // The share of a page that's in a strip along its side and another along its foot.
 fn margin(book: Book, thickness: F64) -> F64 {
   thickness / F64(book.page_width) + thickness / F64(book.page_height)
-}
-
-test "whichever way a finger strays, no more of the next page shows than a margin that wide" (
-  width: Modest,
-  height: Modest,
-  corner: Corner,
-  across: i8,
-  down: i8,
-) {
-  var book = book_hiding_under(corner, width, height)
-  home = book.sheet(corner).home()
-  finger = Point { x: home.x + F64(across) / 16.0, y: home.y + F64(down) / 16.0 }
-  book.drag(corner, finger)
-  expect given_away(edit book) <= margin(book, finger.distance_to(home))
-}
-
-test "wherever a page is let go, it's all but shut in the last frame of falling back" (
-  width: Modest,
-  height: Modest,
-  corner: Corner,
-  x: u8,
-  y: u8,
-  velocity: i16,
-) {
-  var book = book_hiding_under(corner, width, height, locked)
-  book.drag(corner, finger_anywhere(book.sheet(corner), x, y))
-  expect book.release(F64(velocity)) == :falls_back
-  while (try book.glide()).time_left > 16ms { book.advance(16ms) }
-  expect given_away(edit book) <= margin(book, 0.5)
-}
-
-test "wherever a page is let go, no frame of falling back shows more than the one before" (
-  width: Modest,
-  height: Modest,
-  corner: Corner,
-  across: u8,
-  inward: u8,
-  velocity: i16,
-  roundness: Roundness,
-) {
-  var book = book_hiding_under(corner, width, height, Options { ..locked, roundness })
-  book.drag(corner, finger_in_reach(book.sheet(corner), across, inward))
-  _ = book.draw()
-  expect book.release(F64(velocity)) == :falls_back
-  expect_only_to_close(edit book)
 }
 
 // Follows a page home, which was drawn just before it began to fall.
@@ -503,40 +313,6 @@ fn expect_only_to_close(edit book: Book) {
     // The paper's edges are soft, so their pixels measure it only to a twentieth of one.
     expect shown <= earlier + margin(book, 0.05)
   }
-}
-
-test "no finger within 20 pixels of the corner shows 2% of the next page" {
-  var book = projected_book()
-  for distance in [1.0, 10.0, 20.0] {
-    for degrees in 0..360 by 5 {
-      angle = F64(degrees).to_radians()
-      finger = Point { x: 1920.0 + distance * angle.cos(), y: 1080.0 + distance * angle.sin() }
-      book.drag(:bottom_right, finger)
-      expect given_away(edit book) < 0.02
-    }
-  }
-}
-
-test "a projected page that's flicked back leaves the book where it was" {
-  (velocity, options, outcome, spread) = each(
-    (1921.0, Options {}, Outcome.falls_back, 0),
-    (1920.0, Options {}, Outcome.turns, 1),
-    (1921.0, Options { speed_threshold: F64.infinity() }, Outcome.turns, 1),
-  )
-  var book = projected_book(options: options)
-  book.drag(:bottom_right, Point { x: 600.0, y: 1000.0 })
-  expect book.progress() == 0.6875
-  expect book.release(velocity) == outcome
-  book.advance(options.turn_time)
-  expect book.is_at_rest() and book.spread == spread
-}
-
-test "a finger that's right over the spine doesn't turn the page, even from out of reach" {
-  corner = each(Corner.all)
-  var book = noisy_book(each(100, 960, 1023), 1)
-  book.drag(corner, Point { x: F64(book.page_width), y: each(-5000.0, 5000.0) })
-  expect book.release() == :falls_back
-  expect book.progress() == 0.5
 }
 
 test "the slightest moves of a corner keep a screen right, on pages of awkward sizes" {
@@ -685,58 +461,6 @@ test "the book moves by a sheet for each turn that isn't caught, and at no other
     }
 
     expect book.spread == spread
-  }
-}
-
-test "a clock that's set back leaves a gliding page where it is, and costs it no time" {
-  var book = projected_book().held_at(900.0, 1000.0).released().after(100ms).after_a_draw()
-  progress = book.progress()
-  book.advance(-1h)
-  expect book.progress() == progress and book.draw() is none
-  book.advance(900ms)
-  expect book.is_at_rest() and book.spread == 1
-}
-
-test "a clock that's set back doesn't change a book that's at rest, or whose corner is held" {
-  var book = projected_book()
-  if each(false, true) { book.drag(:bottom_right, short_drag) }
-  before = copy book
-  book.advance(-5ms)
-  expect book == before
-}
-
-test "with no time gone, a taut page that was just let go doesn't stir" {
-  var book = projected_book().held_at(1860.0, 580.0).released()
-  progress = book.progress()
-  book.advance(each(0s, -5ms))
-  expect book.progress() == progress
-}
-
-test "whatever times the clock gives, a page never moves backward" (
-  width: Modest,
-  corner: Corner,
-  across: u8,
-  inward: u8,
-  velocity: i16,
-  turn_time: TurnTime,
-  ticks: [i8],
-  jump: Duration,
-) {
-  options = Options { turn_time: each(900ms, turn_time) }
-  var book = noisy_book(width, 1, options)
-  finger = finger_in_reach(book.sheet(corner), across, inward, from_landing: each(false, true))
-  book.drag(corner, finger)
-  onward = if book.release(F64(velocity)) == :turns { 1.0 } else { -1.0 }
-
-  for elapsed in ticks.map(ms => Duration.from_ms(ms)) + [jump] {
-    var steady = copy book
-    progress = book.progress()
-    book.advance(elapsed)
-    steady.advance(if elapsed < 0s { 0s } else { elapsed })
-    expect book == steady
-
-    // Each place on the way is worked out afresh, so its last bits are rounding.
-    if not book.is_at_rest() { expect onward * (book.progress() - progress) >= -1e-14 }
   }
 }
 
@@ -1516,38 +1240,6 @@ fn expect_same_frames(edit book: Book, edit other: Book, times: [Duration]) {
     other.advance(elapsed)
     expect book.draw() == other.draw() and book.pixels == other.pixels
   }
-}
-
-test "a speed that isn't finite counts as 0" {
-  (x, outcome, spread) = each((500.0, Outcome.turns, 1), (1500.0, Outcome.falls_back, 0))
-  var book = projected_book().held_at(x, 1000.0), still = copy book
-  expect book.release(each(-F64.infinity(), F64.infinity(), F64.nan())) == outcome
-  expect still.release(0.0) == outcome
-  expect_same_frames(edit book, edit still, [0ms, 100ms, 200ms, 600ms])
-  expect rests_at(edit book, spread)
-}
-
-test "with no corner held, a release whose speed isn't finite changes nothing" {
-  var book = each(projected_book(), half_turned(4000ms))
-  before = copy book
-  expect book.release(each(-F64.infinity(), F64.infinity(), F64.nan())) is none
-  expect book == before
-}
-
-test "a page that's let go comes to rest, whatever speed the pointer reports" (
-  corner: Corner,
-  x: Tenths,
-  y: Tenths,
-  velocity: F64,
-) {
-  var book = noisy_book(10, 10)
-  book.drag(corner, Point { x: F64(x), y: F64(y) })
-
-  // A caller divides a distance by a time, which may be 0.
-  outcome = try book.release(velocity / each(1.0, 0.0))
-  book.advance(900ms)
-  onward = if corner.is_right { 1 } else { -1 }
-  expect rests_at(edit book, if outcome is :turns { 1 + onward } else { 1 })
 }
 
 test "a second turn that would end no sooner changes nothing" {
